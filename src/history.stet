@@ -1,0 +1,75 @@
+// What a thermostat's installation history says about its firmware. A history may be in any order,
+// and may list an installation twice.
+import json { Json }
+
+// `at` is when the installation began, whether or not the thermostat was heard from again.
+pub data Install { version: Text, at: Moment }
+pub Install is Json
+
+// Whether the history shows that `version` was in place before this day, with nothing else
+// installed from then until the day was over.
+pub spec fn ran_all_day(installs: [Install], version: Str, midnight: Moment) -> Bool {
+  any install in installs {
+    install.version == version and install.at < midnight and every other in installs {
+      if install.at <= other.at < midnight + 24h {
+        other.at < midnight and other.version == version
+      }
+    }
+  }
+}
+
+// Returns the firmware that the day beginning at `midnight` belongs to. There's none for a day with
+// an installation, before the first one, or after two versions were installed at the same instant.
+pub fn firmware_on(installs: [Install], midnight: Moment) -> Str? {
+  claim if result is some(version) { ran_all_day(installs, version, midnight) }
+  claim every install in installs {
+    if ran_all_day(installs, install.version, midnight) { result == install.version }
+  }
+
+  // An installation day is always set aside.
+  claim if installs.any(install => midnight <= install.at < midnight + 24h) { result is none }
+
+  current = installs[try latest_before(installs, midnight + 24h)]
+  is_tied = installs.any(other => other.at == current.at and other.version != current.version)
+  if current.at >= midnight or is_tied { return none }
+  current.version
+}
+
+fn latest_before(installs: [Install], end: Moment) -> Size? {
+  claim if result is some(found) { found < installs.size and installs[found].at < end }
+  claim every install in installs {
+    if install.at < end { result is some(found) and install.at <= installs[found].at }
+  }
+
+  var latest: Size? = none
+  for i, install in installs {
+    invariant if latest is some(found) { found < i and installs[found].at < end }
+    invariant every seen in installs[..i] {
+      if seen.at < end { latest is some(found) and seen.at <= installs[found].at }
+    }
+
+    if install.at < end and (latest is not some(best) or installs[best].at < install.at) {
+      latest = i
+    }
+  }
+
+  latest
+}
+
+// No day can be claimed by two versions.
+pub proof fn a_day_has_one_firmware(installs: [Install], a: Str, b: Str, midnight: Moment) {
+  claim if ran_all_day(installs, a, midnight) and ran_all_day(installs, b, midnight) { a == b }
+}
+
+// Whether `version` had ever been installed before `moment`.
+pub fn had_before(installs: [Install], version: Str, moment: Moment) -> Bool {
+  installs.any(install => install.version == version and install.at < moment)
+}
+
+// Whether another version was ever installed over `version`, or at the same instant.
+pub fn was_replaced(installs: [Install], version: Str) -> Bool {
+  installs.any(install => {
+    install.version == version
+      and installs.any(other => other.version != version and other.at >= install.at)
+  })
+}

@@ -1,0 +1,74 @@
+// The thermostats, and their health reports joined to them by id. Pages can overlap, so whatever is
+// added twice counts once.
+import json { Json }
+import ./history { Install }
+
+// Thermostats that are similar enough to compare.
+pub data Group { model: Text, heating: Text }
+
+pub Group is Shown {
+  fn text(self) -> Text { "{@model} / {@heating}" }
+}
+
+pub data Device { id: Text, model: Text, heating: Text, installs: List<Install> }
+pub Device is Json
+
+pub fn Device.group(self) -> Group { Group { model: @model, heating: @heating } }
+
+// `positions` has the index in `devices` of each id.
+pub type Fleet { pub readonly devices: List<Device>, positions: Map<Text, Size> }
+
+pub data TwoGroups { id: Text }
+
+pub TwoGroups is Shown {
+  fn text(self) -> LogLine { "device {@id} is listed with two models or heating types" }
+}
+
+pub fn Fleet.new() -> Fleet { Fleet { devices: [], positions: Map() } }
+
+// A device that's listed again keeps the installations from both of its listings.
+pub fn Fleet.add(edit self, take device: Device) {
+  position = @positions.get(device.id) else {
+    @positions[device.id] = @devices.size
+    @devices.push(device)
+    return
+  }
+
+  edit known = @devices[position]
+  if known.group() != device.group() { fail TwoGroups { id: device.id } }
+  for install in device.installs { known.installs.push_unique(install) }
+}
+
+// What one thermostat reported for one day.
+pub data Health { restarts: u32, lost_connections: u32 }
+
+// One day's reports, in the order of the fleet's devices. `unmatched` has the ids that reported and
+// aren't in the fleet.
+pub data DayReports { by_device: List<Health?>, unmatched: Set<Text> }
+
+pub fn DayReports.new(fleet: Fleet) -> DayReports {
+  DayReports { by_device: List.filled(fleet.devices.size, none), unmatched: Set() }
+}
+
+pub fn DayReports.add(edit self, fleet: Fleet, id: Str, health: Health) {
+  position = fleet.positions.get(id) else {
+    @unmatched.add(id)
+    return
+  }
+
+  @by_device[position] = merged(@by_device[position], health)
+}
+
+// A day's counts only grow, so of two reports for the same day, the higher count is the fuller one.
+fn merged(earlier: Health?, report: Health) -> Health {
+  first = earlier else return report
+  Health {
+    restarts: max(first.restarts, report.restarts),
+    lost_connections: max(first.lost_connections, report.lost_connections),
+  }
+}
+
+pub proof fn repeats_and_order_change_nothing(earlier: Health?, a: Health, b: Health) {
+  claim merged(merged(earlier, a), a) == merged(earlier, a)
+  claim merged(merged(earlier, a), b) == merged(merged(earlier, b), a)
+}

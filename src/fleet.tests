@@ -1,0 +1,32 @@
+fn device(id: Str, versions: [Str]) -> Device {
+  installs = versions.map(version => Install { version, at: Moment.epoch() })
+  Device { id, model: "T1", heating: "gas", installs }
+}
+
+fn fleet_of(devices: [Device]) -> Fleet {
+  var fleet = Fleet.new()
+  for listed in devices { fleet.add(listed) }
+  fleet
+}
+
+test "a device that's listed twice is one device, with both histories" {
+  fleet = fleet_of([device("a", ["1", "2"]), device("b", ["1"]), device("a", ["2", "3"])])
+  expect fleet.devices == [device("a", ["1", "2", "3"]), device("b", ["1"])]
+}
+
+test "a device can't be in two groups" {
+  first = device("a", [])
+  expect fleet_of([first, Device { ..first, heating: "oil" }]) fails TwoGroups { id: "a" }
+  expect fleet_of([first, Device { ..first, model: "T2" }]) fails TwoGroups { id: "a" }
+}
+
+test "reports are joined by id, and a repeat keeps the higher counts" {
+  fleet = fleet_of([device("a", []), device("b", [])])
+  var day = DayReports.new(fleet)
+  day.add(fleet, "b", Health { restarts: 2, lost_connections: 1 })
+  day.add(fleet, "stranger", Health { restarts: 9, lost_connections: 9 })
+  day.add(fleet, "b", Health { restarts: 1, lost_connections: 4 })
+
+  expect day.by_device == [none, Health { restarts: 2, lost_connections: 4 }]
+  expect day.unmatched.keys() == ["stranger"]
+}

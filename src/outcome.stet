@@ -1,0 +1,117 @@
+// How one thermostat fared on the new firmware, and on the old. In this module, `reports` has an
+// entry for each day of the window.
+import ./fleet { Health }
+import ./history { Install }
+import ./window { Window }
+
+// If `old_versions` is empty, every other version counts as old.
+pub data Rollout { new_version: Text, old_versions: List<Text> = [] }
+
+pub type Side = updated | older
+
+// Returns the side of the comparison that a device's day counts for. Days after a rollback count
+// for neither, since harm that the new firmware left behind would make the old look worse.
+pub fn Rollout.side_on(self, installs: [Install], midnight: Moment) -> Side? {
+  claim (result == :updated) == history.ran_all_day(installs, @new_version, midnight)
+  claim if result == :older {
+    every install in installs {
+      install.at < midnight and install.version != @new_version or install.at >= midnight + 24h
+    }
+  }
+
+  version = try history.firmware_on(installs, midnight)
+  if version == @new_version { return :updated }
+  if history.had_before(installs, @new_version, midnight) { return none }
+  if @old_versions.is_empty() or @old_versions.any(listed => listed == version) { return :older }
+
+  none
+}
+
+pub fn Rollout.days_on(self, side: Side, window: Window, installs: [Install]) -> List<Size> {
+  claim every day in result { day < window.days }
+
+  var days = List<Size>()
+  for day in 0..window.days {
+    if @side_on(installs, window.midnight(day)) == side { days.push(day) }
+  }
+
+  days
+}
+
+pub type State = reporting | silent | rolled_back
+
+// A day with no report is missed. It's never taken for a day on which nothing went wrong.
+pub data Outcome {
+  state: State,
+  reported_days: Size = 0,
+  missed_days: Size = 0,
+  restarts: Size = 0,
+  restart_days: Size = 0,
+  lost_connections: Size = 0,
+  lost_connection_days: Size = 0,
+}
+
+fn add_up(state: State, days: [Size], reports: [Health?]) -> Outcome {
+  claim result.state == state
+
+  received = days.filter_map(day => reports[day])
+  Outcome {
+    state,
+    reported_days: received.size,
+    missed_days: days.size - received.size,
+    restarts: received.sum(health => Int(health.restarts)),
+    restart_days: received.count(health => health.restarts > 0),
+    lost_connections: received.sum(health => Int(health.lost_connections)),
+    lost_connection_days: received.count(health => health.lost_connections > 0),
+  }
+}
+
+// Returns none if the device didn't get the new firmware in time to have a day on it.
+pub fn Rollout.on_new(self, window: Window, installs: [Install], reports: [Health?]) -> Outcome? {
+  require reports.size == window.days
+
+  spec last_midnight = window.midnight(window.days - 1)
+
+  // No updated device drops out of the count, however little is heard from it.
+  claim (result is not none) == any install in installs {
+    install.version == @new_version and install.at < last_midnight
+  }
+
+  // A device that went silent after updating, or was rolled back, never counts as reporting.
+  claim if result is some(outcome) and outcome.state == :reporting {
+    reports[window.days - 1] is not none and not history.was_replaced(installs, @new_version)
+  }
+
+  last_day = window.last_day()
+  if not history.had_before(installs, @new_version, window.midnight(last_day)) { return none }
+
+  days = @days_on(:updated, window, installs)
+  is_heard = reports[last_day] is not none and days.any(day => reports[day] is not none)
+  state: State = if history.was_replaced(installs, @new_version) {
+    :rolled_back
+  } else if is_heard {
+    :reporting
+  } else {
+    :silent
+  }
+
+  add_up(state, days, reports)
+}
+
+// Counts the days from `first_day` on, and returns none if there are none on old firmware. It also
+// returns none for a device that sent nothing in the whole window. Those that were unplugged long
+// ago can't be updated, so they'd all be on this side, and would excuse silence on the other.
+pub fn Rollout.on_old(
+  self,
+  window: Window,
+  first_day: Size,
+  installs: [Install],
+  reports: [Health?],
+) -> Outcome? {
+  require reports.size == window.days
+
+  if reports.all(report => report is none) { return none }
+  days = @days_on(:older, window, installs).filter(day => day >= first_day)
+  state: State = if reports[try days.last()] is none { :silent } else { :reporting }
+  add_up(state, days, reports)
+}

@@ -1,0 +1,56 @@
+import ./fleet { Device }
+
+const week = Window { start: Moment.epoch(), days: 7 }
+const gas = Group { model: "T1", heating: "gas" }
+const oil = Group { model: "T1", heating: "oil" }
+const other_model = Group { model: "A9", heating: "gas" }
+
+// Each entry is a device's group and the day of its update. The nth restarts n times every day.
+fn compare(entries: [(Group, Int?)], required: [Group] = []) -> List<Comparison> {
+  var devices = Fleet.new()
+  for i, (group, updated_on) in entries {
+    var installs: List<history.Install> = [
+      history.Install { version: "old", at: week.midnight(-9) },
+    ]
+    if updated_on is some(day) {
+      installs.push(history.Install { version: "new", at: week.midnight(day) })
+    }
+
+    devices.add(Device { id: "{i}", model: group.model, heating: group.heating, installs })
+  }
+
+  var day = DayReports.new(devices)
+  for i in 0..entries.size {
+    day.add(devices, "{i}", Health { restarts: u32(i + 1), lost_connections: 0 })
+  }
+
+  by_group(Rollout { new_version: "new" }, week, devices, List.filled(7, day), required)
+}
+
+fn restarts(side: [Outcome]) -> List<Int> { side.map(device => Int(device.restarts)) }
+
+test "devices are compared only with those of the same model and heating type" {
+  groups = compare([(oil, -1), (gas, -1), (other_model, none), (gas, none)])
+  expect groups.map(found => found.group) == [other_model, gas, oil]
+  expect groups.map(found => restarts(found.updated).sum()) == [0, 14, 7]
+  expect groups.map(found => restarts(found.older).sum()) == [21, 28, 0]
+}
+
+test "the old firmware is measured from the group's first day on the new" {
+  groups = compare([(gas, none), (gas, 5), (gas, 3), (oil, none)])
+  expect restarts(groups[0].older) == [3, 2]
+  expect restarts(groups[0].updated) == [2, 9]
+  expect restarts(groups[1].older) == [28]
+}
+
+test "a device that was only just updated is counted apart" {
+  groups = compare([(gas, 6), (gas, 8), (gas, none)])
+  expect groups[0].too_recent == 2 and groups[0].updated.is_empty()
+}
+
+test "every group is required unless some are named, and a named one needs no devices" {
+  expect compare([(gas, 1), (oil, none)]).all(found => found.is_required)
+  expect compare([(gas, 1), (oil, 1)], [other_model, oil])
+      .map(found => (found.group, found.is_required))
+    == [(other_model, true), (gas, false), (oil, true)]
+}

@@ -1,0 +1,116 @@
+// The warning signs, and how much of each a group's updated devices may show.
+import ./comparison { Comparison }
+import ./outcome { Outcome }
+
+pub type Unit = devices | days | reports
+
+// Each count is also measured in days, so that a few old devices with huge counts can't hide a
+// problem that's widespread on the new firmware.
+pub table Signal       | title: Str                    | unit: Unit {
+  silent_devices       | "silent devices"              | :devices
+  rollbacks            | "rollbacks"                   | :devices
+  missed_days          | "days with no report"         | :days
+  restarts             | "restarts"                    | :reports
+  restart_days         | "days with a restart"         | :reports
+  lost_connections     | "lost connections"            | :reports
+  lost_connection_days | "days with a lost connection" | :reports
+}
+
+pub fn Signal.count(self, device: Outcome) -> Size {
+  match self {
+    :silent_devices => if device.state == :silent { 1 } else { 0 }
+    :rollbacks => if device.state == :rolled_back { 1 } else { 0 }
+    :missed_days => device.missed_days
+    :restarts => device.restarts
+    :restart_days => device.restart_days
+    :lost_connections => device.lost_connections
+    :lost_connection_days => device.lost_connection_days
+  }
+}
+
+// What a device adds to the bottom of this signal's rate.
+pub fn Signal.exposure(self, device: Outcome) -> Int {
+  match @unit {
+    :devices => 1
+    :days => device.reported_days + device.missed_days
+    :reports => device.reported_days
+  }
+}
+
+pub data Rate { count: Size, exposure: Size }
+
+pub fn Signal.rate(self, side: [Outcome]) -> Rate {
+  claim result.count == side.sum(device => @count(device))
+  claim result.exposure == side.sum(device => @exposure(device))
+
+  Rate {
+    count: side.sum(device => @count(device)),
+    exposure: side.sum(device => @exposure(device)),
+  }
+}
+
+// The limit on a new rate is the old rate, plus `percent` of it, plus `per_thousand`.
+pub data Tolerance { percent: u16, per_thousand: u16 }
+
+// Returns the highest count that's within the limit, or none if there's no old rate to set one.
+fn Tolerance.allows(self, baseline: Rate, exposure: Size) -> i128? {
+  claim (result is none) == (baseline.exposure == 0)
+  claim if result is some(most) {
+    most
+      == exposure * (baseline.count * (100 + @percent) * 10 + baseline.exposure * @per_thousand)
+        / (1000 * baseline.exposure)
+  }
+
+  if baseline.exposure == 0 { return none }
+  scaled =
+    i128(baseline.count) * (100 + Int(@percent)) * 10 + i128(baseline.exposure) * @per_thousand
+  i128(exposure) * scaled / (1000 * i128(baseline.exposure))
+}
+
+// Everything that went wrong on an updated device counts against the new firmware, but only those
+// that are still reporting earn it any allowance.
+pub fn Signal.allowed(self, group: Comparison, tolerance: Tolerance) -> i128? {
+  earned =
+    group.updated.sum(device => if device.state == :reporting { @exposure(device) } else { 0 })
+  tolerance.allows(@rate(group.older), earned)
+}
+
+// The new rate is at most the limit, with both sides multiplied out so that nothing is rounded.
+pub spec fn within_limit(
+  signal: Signal,
+  updated: [Outcome],
+  older: [Outcome],
+  tolerance: Tolerance,
+) -> Bool {
+  new_count = updated.sum(device => signal.count(device))
+  new_exposure =
+    updated.sum(device => if device.state == :reporting { signal.exposure(device) } else { 0 })
+  old_count = older.sum(device => signal.count(device))
+  old_exposure = older.sum(device => signal.exposure(device))
+  old_exposure > 0
+    and new_count * (1000 * old_exposure)
+      <= new_exposure
+        * (old_count * (100 + tolerance.percent) * 10 + old_exposure * tolerance.per_thousand)
+}
+
+pub fn Signal.is_within(self, group: Comparison, tolerance: Tolerance) -> Bool {
+  claim result == within_limit(self, group.updated, group.older, tolerance)
+
+  @allowed(group, tolerance) is some(most) and @rate(group.updated).count <= most
+}
+
+// Whether the count is over its limit by more than three standard deviations, even without the
+// worst device. Every device earns allowance here, so that reports which were lost on both sides
+// don't pass for a fault in the firmware.
+pub fn Signal.is_far_over(self, group: Comparison, tolerance: Tolerance) -> Bool {
+  seen = @rate(group.updated)
+  baseline = @rate(group.older)
+  most = tolerance.allows(baseline, seen.exposure) else return false
+  worst = group.updated.map(device => @count(device)).max() else return false
+  excess = i128(seen.count - worst) - most
+
+  // How the gap between the sides would vary if events fell on either by chance, rounded up.
+  spread = i128(seen.count + baseline.count) * seen.exposure
+  variance = (spread + baseline.exposure - 1) / baseline.exposure
+  excess > 0 and excess * excess > 9 * variance
+}

@@ -1,0 +1,133 @@
+// Decides what each group calls for, and from that what to recommend.
+import ./comparison { Comparison }
+import ./outcome { Outcome }
+import ./signals { Signal, Tolerance }
+
+pub type AtLeastOne = Int where it >= 1
+pub type Percent = Int where 0 <= it <= 100
+
+// The minimums apply to each side of each group.
+pub data Policy {
+  min_devices: AtLeastOne,
+  min_days: AtLeastOne,
+  min_reporting: Percent,
+  tolerance: Tolerance,
+}
+
+// `reporting` is how many of a side's devices are still reporting, and `days` is how many reports
+// those sent.
+pub data Evidence { devices: Size, reporting: Size, days: Size }
+
+pub fn Evidence.of(side: [Outcome]) -> Evidence {
+  Evidence {
+    devices: side.size,
+    reporting: side.count(device => device.state == :reporting),
+    days: side.sum(device => if device.state == :reporting { device.reported_days } else { 0 }),
+  }
+}
+
+pub type Shortfall = few_devices | few_days | many_lost
+
+pub fn Evidence.has(self, shortfall: Shortfall, policy: Policy) -> Bool {
+  match shortfall {
+    :few_devices => @reporting < policy.min_devices
+    :few_days => @days < policy.min_days
+    :many_lost => @reporting * 100 < @devices * policy.min_reporting
+  }
+}
+
+spec fn enough_evidence(side: [Outcome], policy: Policy) -> Bool {
+  reporting = side.count(device => device.state == :reporting)
+  reporting >= policy.min_devices
+    and reporting * 100 >= side.size * policy.min_reporting
+    and side.sum(device => if device.state == :reporting { device.reported_days } else { 0 })
+      >= policy.min_days
+}
+
+fn has_enough(side: [Outcome], policy: Policy) -> Bool {
+  claim result == enough_evidence(side, policy)
+
+  evidence = Evidence.of(side)
+  not Shortfall.all.any(shortfall => evidence.has(shortfall, policy))
+}
+
+spec fn acceptable(updated: [Outcome], older: [Outcome], policy: Policy) -> Bool {
+  enough_evidence(updated, policy) and enough_evidence(older, policy) and every signal: Signal {
+    signals.within_limit(signal, updated, older, policy.tolerance)
+  }
+}
+
+pub fn passes(group: Comparison, policy: Policy) -> Bool {
+  claim result == acceptable(group.updated, group.older, policy)
+
+  has_enough(group.updated, policy)
+    and has_enough(group.older, policy)
+    and Signal.all.all(signal => signal.is_within(group, policy.tolerance))
+}
+
+// A group that falls short can't be made to pass by one more device that's silent or rolled back,
+// however good its days were until then.
+pub proof fn a_lost_device_never_helps(
+  updated: [Outcome],
+  older: [Outcome],
+  lost: Outcome,
+  policy: Policy,
+) {
+  require lost.state != :reporting
+
+  claim if acceptable(updated + [lost], older, policy) { acceptable(updated, older, policy) }
+}
+
+pub table Advice | word: Str {
+  proceed        | "continue"
+  wait           | "wait"
+  stop           | "stop"
+}
+
+// Fewer lost devices than this are too few to hold the rollout up for a group that isn't required.
+const alarming_losses = 5
+
+// A stop doesn't wait for the updated side to have enough evidence, since firmware that silences
+// every device would never give it any.
+pub fn advice_from(group: Comparison, policy: Policy) -> Advice {
+  claim if acceptable(group.updated, group.older, policy) { result == :proceed }
+  claim if group.is_required and result == :proceed {
+    acceptable(group.updated, group.older, policy)
+  }
+
+  if passes(group, policy) { return :proceed }
+
+  is_far_over = Signal.all.any(signal => signal.is_far_over(group, policy.tolerance))
+  if is_far_over and group.older.size >= policy.min_devices { return :stop }
+
+  updated = Evidence.of(group.updated)
+  is_vanishing =
+    updated.has(:many_lost, policy) and updated.devices - updated.reporting >= alarming_losses
+  if group.is_required or is_far_over or is_vanishing { :wait } else { :proceed }
+}
+
+pub fn recommend(groups: [Comparison], policy: Policy) -> Advice {
+  claim if result == :proceed {
+    every group in groups {
+      if group.is_required { acceptable(group.updated, group.older, policy) }
+    }
+  }
+
+  // It's never for want of anything to look at.
+  claim if result == :proceed {
+    any group in groups { group.is_required }
+  }
+
+  // Good results are never held back.
+  claim if groups.any(group => group.is_required)
+      and every group in groups { acceptable(group.updated, group.older, policy) } {
+    result == :proceed
+  }
+
+  // One group that calls for a stop is enough, however well the others did.
+  claim (result == :stop) == any group in groups { advice_from(group, policy) == :stop }
+
+  if groups.any(group => advice_from(group, policy) == :stop) { return :stop }
+  if not groups.any(group => group.is_required) { return :wait }
+  if groups.all(group => advice_from(group, policy) == :proceed) { :proceed } else { :wait }
+}

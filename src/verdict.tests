@@ -1,0 +1,62 @@
+import ./devices { group_of, quiet, restarting, rolled_back, silent }
+
+const policy = Policy {
+  min_devices: 10,
+  min_days: 50,
+  min_reporting: 80,
+  tolerance: Tolerance { percent: 20, per_thousand: 2 },
+}
+
+fn advice(updated: [(Int, Outcome)], older: [(Int, Outcome)]) -> Advice {
+  recommend([group_of(updated, older)], policy)
+}
+
+// The recommendation when one required group passes, and this one isn't required.
+fn beside_a_good_group(updated: [(Int, Outcome)], older: [(Int, Outcome)]) -> Advice {
+  optional = Comparison { ..group_of(updated, older), is_required: false }
+  recommend([group_of([(10, quiet)], [(10, quiet)]), optional], policy)
+}
+
+test "both sides need enough devices and enough days" {
+  brief = Outcome { ..quiet, reported_days: 4 }
+  long = Outcome { ..quiet, reported_days: 7 }
+  expect advice([(10, quiet)], [(10, quiet)]) == :proceed
+  expect advice([(9, long)], [(10, quiet)]) == :wait
+  expect advice([(10, quiet)], [(9, long)]) == :wait
+  expect advice([(9, quiet), (1, brief)], [(10, quiet)]) == :wait
+  expect advice([(10, quiet)], [(9, quiet), (1, brief)]) == :wait
+}
+
+test "a small excess means wait, and a large one stop" {
+  expect advice([(99, quiet), (1, silent)], [(100, quiet)]) == :wait
+  expect advice([(100, restarting(2))], [(100, quiet)]) == :stop
+}
+
+test "firmware that loses every device is stopped, though it leaves no evidence" {
+  expect advice([(6, each(silent, rolled_back))], [(100, quiet)]) == :stop
+}
+
+test "a stop needs enough old devices to compare with" {
+  expect advice([(10, restarting(50))], [(9, quiet)]) == :wait
+  expect advice([(10, restarting(50))], [(10, quiet)]) == :stop
+}
+
+test "when much of both sides is silent, the rest can't carry the group" {
+  expect advice([(79, quiet), (21, silent)], [(80, quiet), (20, silent)]) == :wait
+  expect advice([(100, quiet)], [(79, quiet), (21, silent)]) == :wait
+  expect advice([(100, quiet)], [(80, quiet), (20, silent)]) == :proceed
+}
+
+test "with no required group, there's nothing to continue on" {
+  good = group_of([(10, quiet)], [(10, quiet)])
+  expect recommend([], policy) == :wait
+  expect recommend([Comparison { ..good, is_required: false }], policy) == :wait
+}
+
+test "a group that isn't required needs no evidence, but its harm isn't ignored" {
+  expect beside_a_good_group([], [(100, quiet)]) == :proceed
+  expect beside_a_good_group([(4, silent)], []) == :proceed
+  expect beside_a_good_group([(5, silent)], []) == :wait
+  expect beside_a_good_group([(10, restarting(50))], [(9, quiet)]) == :wait
+  expect beside_a_good_group([(10, restarting(50))], [(100, quiet)]) == :stop
+}

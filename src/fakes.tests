@@ -1,0 +1,87 @@
+// Fakes of the two services. A test begins on 2027-03-01 at 09:00 UTC, so by default the judged
+// days are February 20 to 26.
+import json
+import time
+import server/scenarios { FakeResponse, PeerRequest, Peers, peer_address }
+
+// Times count from the first judged day's midnight. `days` has the restarts and lost connections
+// for each day from then on, and none for a day with no report.
+pub data Thermostat {
+  model: Text = "T1",
+  heating: Text = "gas",
+  installs: List<(Text, Duration)>,
+  days: List<(Int, Int)?>,
+}
+
+fn first_midnight() -> Moment {
+  time.parse("2027-02-20T00:00:00Z") else panic("that's a time")
+}
+
+pub shared type FakeServices { pub thermostats: List<Thermostat> = [] }
+
+pub fn FakeServices.add(edit self, count: Int, thermostat: Thermostat) {
+  @thermostats.grow_by(count, thermostat)
+}
+
+pub FakeServices is Peers {
+  fn respond(edit self, request: PeerRequest) -> FakeResponse {
+    // Neither service ever sees the other's token.
+    expect request.header("authorization") == "Bearer placeholder-{request.peer}"
+    match request.route {
+      ["GET", "devices"] if request.peer == "installs" => page(request, devices(@thermostats))
+      ["GET", "reports"] if request.peer == "health" => {
+        date = time.Date.parse(request.query.get("day") else "")
+          else return FakeResponse { status: 400 }
+        page(request, reports(@thermostats, date))
+      }
+      else => FakeResponse { status: 404 }
+    }
+  }
+}
+
+fn devices(thermostats: [Thermostat]) -> List<Text> {
+  var items = List<Text>()
+  for i, thermostat in thermostats {
+    installs = thermostat.installs.map(((version, after)) => {
+      json.object().put("version", version).put("at", "{first_midnight() + after}").finish()
+    })
+
+    device = json.object().put("id", "d{i}").put("model", thermostat.model)
+    items.push(device.put("heating", thermostat.heating).raw_list("installs", installs).finish())
+  }
+
+  items
+}
+
+fn reports(thermostats: [Thermostat], date: time.Date) -> List<Text> {
+  day = time.days_between(time.date(first_midnight()), date)
+  var items = List<Text>()
+  for i, thermostat in thermostats {
+    if thermostat.days.get(day) is some(some((restarts, lost))) {
+      report = json.object().put("device", "d{i}").put("day", "{date}")
+      items.push(report.put("restarts", restarts).put("lost_connections", lost).finish())
+    }
+  }
+
+  items
+}
+
+const page_size = 12
+
+// Each page begins with the last item of the one before, as it can when a list grows while it's
+// read.
+fn page(request: PeerRequest, items: [Text]) -> FakeResponse {
+  start = (request.query.get("cursor") else "0").to_int() else return FakeResponse { status: 400 }
+  end = min(start + page_size, items.size)
+  next = if end < items.size { json.quote("{end - 1}") } else { "null" }
+  FakeResponse { body: "\{\"items\":[{items[start..end].join(",")}],\"next\":{next}\}" }
+}
+
+pub fn settings() -> List<Text> {
+  [
+    "INSTALLS_URL={peer_address("installs")}",
+    "INSTALLS_TOKEN=placeholder-installs",
+    "HEALTH_URL={peer_address("health")}",
+    "HEALTH_TOKEN=placeholder-health",
+  ]
+}

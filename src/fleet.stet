@@ -59,6 +59,13 @@ pub fn DayReports.add(edit self, fleet: Fleet, id: Str, health: Health) {
   @by_device[position] = merged(@by_device[position], health)
 }
 
+// Returns how many devices reported on any of these days and aren't in the fleet.
+pub fn count_unmatched(days: [DayReports]) -> Size {
+  var ids = Set<Text>()
+  for day in days { ids.add_all(day.unmatched) }
+  ids.size
+}
+
 // A day's counts only grow, so of two reports for the same day, the higher count is the fuller one.
 fn merged(earlier: Health?, report: Health) -> Health {
   first = earlier else return report

@@ -29,4 +29,5 @@ test "reports are joined by id, and a repeat keeps the higher counts" {
 
   expect day.by_device == [none, Health { restarts: 2, lost_connections: 4 }]
   expect day.unmatched.keys() == ["stranger"]
+  expect count_unmatched([day, day]) == 1
 }

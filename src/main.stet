@@ -7,6 +7,7 @@ import tasks
 import ./comparison
 import ./fleet { DayReports, Fleet, Group }
 import ./outcome { Rollout }
+import ./report { Report }
 import ./services { Services }
 import ./signals { Tolerance }
 import ./verdict { Advice, AtLeastOne, Percent, Policy }
@@ -81,8 +82,18 @@ fn main() -> u8 {
 
   rollout = Rollout { new_version: options.new_version, old_versions: options.old_versions }
   required = options.required.map(((model, heating)) => Group { model, heating })
-  groups = comparison.by_group(rollout, judged, devices, days, required)
-  advice = verdict.recommend(groups, options.policy())
-  Console.print("Recommendation: {advice.word}")
+  findings = Report {
+    version: rollout.new_version,
+    window: judged,
+    policy: options.policy(),
+    groups: comparison.by_group(rollout, judged, devices, days, required),
+    unmatched: fleet.count_unmatched(days),
+  }
+
+  advice = verdict.recommend(findings.groups, findings.policy)
+  io.write_stdout(findings.render(advice)) catch e {
+    return io.report(1, "rollout-health: can't print the report: {e}")
+  }
+
   exit_code(advice)
 }

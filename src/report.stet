@@ -1,0 +1,121 @@
+// The text that's printed: the recommendation, the groups behind it, and a line for every group.
+import printf
+import unicode
+import ./comparison { Comparison }
+import ./signals { Rate, Signal }
+import ./verdict { Advice, Evidence, Policy, Shortfall }
+import ./window { Window }
+
+// `unmatched` is how many devices sent reports and have no history.
+pub data Report {
+  version: Text,
+  window: Window,
+  policy: Policy,
+  groups: List<Comparison>,
+  unmatched: Size,
+}
+
+pub fn Report.render(self, advice: Advice) -> Text {
+  days = "{@window.date(0)} to {@window.date(@window.last_day())}"
+  var sections: List<Text> = [
+    "Recommendation: {advice.word}\nFirmware {printable(@version)}, judged on {days} (UTC).\n{@reason(advice)}\n",
+  ]
+  for group in @groups {
+    if advice != :proceed and verdict.advice_from(group, @policy) == advice {
+      sections.push(explanation(group, @policy))
+    }
+  }
+
+  if not @groups.is_empty() { sections.push(@overview()) }
+  if @unmatched > 0 {
+    sections.push(
+      "Left out: the reports of {@unmatched.with_noun("device", "devices")} with no history.\n"
+    )
+  }
+
+  sections.join("\n")
+}
+
+fn printable(name: Str) -> Text { printf.replace_control_chars(name) }
+
+fn Report.reason(self, advice: Advice) -> Text {
+  if @groups.is_empty() { return "The installation service lists no devices." }
+
+  responsible = @groups.count(group => verdict.advice_from(group, @policy) == advice)
+  match advice {
+    :proceed => "Every required group has enough evidence and is within its limits."
+    :wait => "{responsible.with_noun("group hasn't", "groups haven't")} been shown to be safe."
+    :stop => "{responsible.with_noun("group is", "groups are")} doing clearly worse on it."
+  }
+}
+
+fn explanation(group: Comparison, policy: Policy) -> Text {
+  var lines = shortfalls("New", Evidence.of(group.updated), policy)
+    + shortfalls("Old", Evidence.of(group.older), policy)
+  if not group.updated.is_empty() {
+    for line in signal_table(group, policy).lines() { lines.push(line) }
+  }
+
+  printable("{group.group}") + "\n" + lines.map(line => "  {line}\n").join("")
+}
+
+fn shortfalls(side: Str, evidence: Evidence, policy: Policy) -> List<Text> {
+  Shortfall.all.filter(shortfall => evidence.has(shortfall, policy)).map(shortfall => {
+    "{side} firmware: " + match shortfall {
+      :few_devices => "{evidence.reporting} of the {policy.min_devices} reporting devices needed."
+      :few_days => "{evidence.days} of the {policy.min_days} daily reports needed."
+      :many_lost => "{evidence.reporting} of {evidence.devices} devices still reporting, and {policy.min_reporting}% have to be."
+    }
+  })
+}
+
+fn signal_table(group: Comparison, policy: Policy) -> Text {
+  var rows: List<List<Text>> = [["warning sign", "old/1000", "new/1000", "seen", "allowed"]]
+  for signal in Signal.all {
+    seen = signal.rate(group.updated)
+    allowed = signal.allowed(group, policy.tolerance)
+    var row: List<Text> = [
+      signal.title,
+      per_thousand(signal.rate(group.older)),
+      per_thousand(seen),
+      "{seen.count}",
+      allowed.map(most => "{most}") else "-",
+    ]
+    if allowed is not none and not signal.is_within(group, policy.tolerance) {
+      row.push(if signal.is_far_over(group, policy.tolerance) { "far over" } else { "over" })
+    }
+
+    rows.push(row)
+  }
+
+  unicode.format_table(rows, [:left, :right, :right, :right, :right])
+}
+
+fn per_thousand(rate: Rate) -> Text {
+  if rate.exposure == 0 { "-" } else { (1000.0 * F64(rate.count) / F64(rate.exposure)).to_fixed(1) }
+}
+
+fn Report.overview(self) -> Text {
+  var rows: List<List<Text>> = [
+    ["group", "result", "reporting", "silent", "rolled back", "too recent", "on old"],
+  ]
+  for group in @groups {
+    rows.push([
+      "{group.group}",
+      result_of(group, @policy),
+      "{Evidence.of(group.updated).reporting}",
+      "{Signal.silent_devices.rate(group.updated).count}",
+      "{Signal.rollbacks.rate(group.updated).count}",
+      "{group.too_recent}",
+      "{group.older.size}",
+    ])
+  }
+
+  unicode.format_table(rows, [:left, :left, :right, :right, :right, :right, :right])
+}
+
+fn result_of(group: Comparison, policy: Policy) -> Str {
+  if verdict.passes(group, policy) { return "pass" }
+  advice = verdict.advice_from(group, policy)
+  if advice == :proceed { "not required" } else { advice.word }
+}

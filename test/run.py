@@ -1,0 +1,28 @@
+#!/usr/bin/env python3
+# Runs the built program over real sockets, on each of the demo's stories and on a large fleet.
+import os
+import pathlib
+import re
+import sys
+
+sys.dont_write_bytecode = True
+sys.path.insert(0, str(pathlib.Path(__file__).resolve().parent.parent / "demo"))
+import fleet
+
+
+def check(story, size, exit_code, advice, responsible):
+    command = [os.environ["PROGRAM"], "--new", "2.0"]
+    run = fleet.run(story, command, size, capture_output=True, text=True)
+    assert (run.returncode, run.stderr) == (exit_code, ""), run
+    assert run.stdout.startswith(f"Recommendation: {advice}\n"), run.stdout
+    assert re.findall(r"^(T\d+ / [a-z ]+)$", run.stdout, re.M) == responsible, run.stdout
+
+    # Every updated device is in one of the overview's first four columns.
+    rows = re.findall(r"^T\d+ / .*?((?: +\d+){4}) +\d+$", run.stdout, re.M)
+    assert sum(int(count) for row in rows for count in row.split()) == size // 10, run.stdout
+
+
+check("good", 100_000, 0, "continue", [])
+check("early", 100_000, 3, "wait", ["T200 / heat pump"])
+check("restarts", 100_000, 4, "stop", ["T200 / heat pump"])
+check("silence", 300_000, 4, "stop", ["T200 / heat pump"])

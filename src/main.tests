@@ -79,6 +79,18 @@ test "a service that fails gives no recommendation" {
   })
 }
 
+test "a device that's listed in two groups gives no recommendation" {
+  listing = `{"id":"a","model":"T1","heating":"gas","installs":[]}`
+  body = "\{\"items\":[{listing},{listing.replace("gas", "oil")}],\"next\":null\}"
+  with_services(() => {
+    set_peer_behavior("installs", Behavior { body })
+    expect check() == CommandResult {
+      exit_code: 1,
+      stderr: "rollout-health: can't read the installation histories: device a is listed with two models or heating types\n",
+    }
+  })
+}
+
 test "whatever fails on the way, the answer is the whole one or none" {
   // Without the last page of devices, this fleet would pass.
   Peers.add(12, on_old("0000000"))

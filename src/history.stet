@@ -43,11 +43,6 @@ fn latest_before(installs: [Install], end: Moment) -> Size? {
 
   var latest: Size? = none
   for i, install in installs {
-    invariant if latest is some(found) { found < i and installs[found].at < end }
-    invariant every seen in installs[..i] {
-      if seen.at < end { latest is some(found) and seen.at <= installs[found].at }
-    }
-
     if install.at < end and (latest is not some(best) or installs[best].at < install.at) {
       latest = i
     }

@@ -17,22 +17,26 @@ fn first_midnight() -> Moment {
   time.parse("2027-02-20T00:00:00Z") else panic("that's a time")
 }
 
-pub shared type FakeServices { pub thermostats: List<Thermostat> = [] }
+pub shared type FakeServices { pub thermostats: List<Thermostat> = [], pub page_size: Int = 12 }
 
 pub fn FakeServices.add(edit self, count: Int, thermostat: Thermostat) {
   @thermostats.grow_by(count, thermostat)
 }
+
+// The whole list is built for each page, so a large fleet needs large pages.
+pub fn FakeServices.set_page_size(edit self, size: Int) { @page_size = size }
 
 pub FakeServices is Peers {
   fn respond(edit self, request: PeerRequest) -> FakeResponse {
     // Neither service ever sees the other's token.
     expect request.header("authorization") == "Bearer placeholder-{request.peer}"
     match request.route {
-      ["GET", "devices"] if request.peer == "installs" => page(request, devices(@thermostats))
+      ["GET", "devices"] if request.peer == "installs" =>
+        page(request, devices(@thermostats), @page_size)
       ["GET", "reports"] if request.peer == "health" => {
         date = time.Date.parse(request.query.get("day") else "")
           else return FakeResponse { status: 400 }
-        page(request, reports(@thermostats, date))
+        page(request, reports(@thermostats, date), @page_size)
       }
       else => FakeResponse { status: 404 }
     }
@@ -66,11 +70,9 @@ fn reports(thermostats: [Thermostat], date: time.Date) -> List<Text> {
   items
 }
 
-const page_size = 12
-
 // Each page begins with the last item of the one before, as it can when a list grows while it's
 // read.
-fn page(request: PeerRequest, items: [Text]) -> FakeResponse {
+fn page(request: PeerRequest, items: [Text], page_size: Int) -> FakeResponse {
   start = (request.query.get("cursor") else "0").to_int() else return FakeResponse { status: 400 }
   end = min(start + page_size, items.size)
   next = if end < items.size { json.quote("{end - 1}") } else { "null" }

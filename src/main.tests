@@ -118,3 +118,102 @@ test "a wrong option or setting is refused before any call" {
     expect since.outgoing_calls("GET").is_empty()
   })
 }
+
+// ## Rollbacks in the latest wave
+
+const twenty_days_ago = -264h
+const yesterday_at_ten = 202h
+
+// It has had 1.9 for years, and has nothing to report on any judged day.
+fn untroubled(updates: List<(Text, Duration)>) -> Thermostat {
+  var installs: List<(Text, Duration)> = [("1.9", -30_000h)]
+  installs.extend(updates)
+  Thermostat { installs, days: List.filled(7, (0, 0)) }
+}
+
+fn add_old(count: Int, heating: Str = "gas") {
+  Peers.add(count, Thermostat { ..untroubled([]), heating })
+}
+
+// Those that are rolled back get 1.9 again yesterday at 11:00.
+fn add_wave(at: Duration, count: Int, rolled_back: Int = 0, heating: Str = "gas") {
+  undone = untroubled([("2.0", at), ("1.9", yesterday_at_ten + 1h)])
+  Peers.add(count - rolled_back, Thermostat { ..untroubled([("2.0", at)]), heating })
+  Peers.add(rolled_back, Thermostat { ..undone, heating })
+}
+
+// Gives `look` the exit code and the printed lines, with one space between their columns.
+fn check_with_defaults(options: Str, look: fn(Int, [Text])) {
+  Peers.set_page_size(20_000)
+  with_services(() => {
+    run = run_command("--new 2.0 {options}")
+    look(run.exit_code, run.stdout.lines().map(line => line.words().list().join(" ")))
+  })
+}
+
+test "it stops when the whole of the latest wave was rolled back" {
+  add_old(2000)
+  add_wave(twenty_days_ago, 1000)
+  add_wave(yesterday_at_ten, 500, rolled_back: 500)
+  check_with_defaults("", (exit_code, lines) => {
+    expect exit_code == 4 and lines[0] == "Recommendation: stop"
+    expect lines.has("T1 / gas stop 1000 0 500 0 2500")
+    expect lines.has("recent rollbacks 0.0 1000.0 500 0 far over")
+    expect lines.has("rollbacks 0.0 0.0 0 2")
+  })
+}
+
+test "it stops for rollbacks on a rollout's first days" {
+  add_old(2000)
+  add_wave(yesterday_at_ten, 100, rolled_back: 40)
+  check_with_defaults("", (exit_code, lines) => {
+    expect exit_code == 4 and lines[0] == "Recommendation: stop"
+    expect lines.has("T1 / gas stop 0 0 40 60 2100")
+    expect lines.has("recent rollbacks 0.0 400.0 40 0 far over")
+  })
+}
+
+test "recent rollbacks may reach their limit" {
+  add_old(2000)
+  add_wave(twenty_days_ago, 1000)
+  add_wave(yesterday_at_ten, 10_000, rolled_back: 19)
+  check_with_defaults("", (exit_code, lines) => {
+    expect exit_code == 0 and lines[0] == "Recommendation: continue"
+    expect lines.has("T1 / gas pass 1000 0 19 9981 12000")
+  })
+}
+
+test "one recent rollback over the limit means wait" {
+  add_old(2000)
+  add_wave(twenty_days_ago, 1000)
+  add_wave(yesterday_at_ten, 10_000, rolled_back: 20)
+  check_with_defaults("", (exit_code, lines) => {
+    expect exit_code == 3 and lines[0] == "Recommendation: wait"
+    expect lines.has("T1 / gas wait 1000 0 20 9980 12000")
+    expect lines.has("recent rollbacks 0.0 2.0 20 19 over")
+  })
+}
+
+test "a large recent wave doesn't excuse the rollbacks of an earlier one" {
+  add_old(2000)
+  add_wave(twenty_days_ago, 1000, rolled_back: 3)
+  add_wave(yesterday_at_ten, 10_000)
+  check_with_defaults("", (exit_code, lines) => {
+    expect exit_code == 3 and lines[0] == "Recommendation: wait"
+    expect lines.has("T1 / gas wait 997 0 3 10000 12000")
+    expect lines.has("rollbacks 0.0 3.0 3 1 over")
+    expect not lines.any(line => line.starts_with("recent rollbacks"))
+  })
+}
+
+test "it stops for recent rollbacks in a group that isn't required" {
+  add_old(2000)
+  add_wave(twenty_days_ago, 1000)
+  add_old(2000, "oil")
+  add_wave(yesterday_at_ten, 100, rolled_back: 40, heating: "oil")
+  check_with_defaults("--require T1 gas", (exit_code, lines) => {
+    expect exit_code == 4 and lines[0] == "Recommendation: stop"
+    expect lines.has("T1 / oil") and not lines.has("T1 / gas")
+    expect lines.has("T1 / oil stop 0 0 40 60 2100")
+  })
+}

@@ -13,6 +13,10 @@ pub data Comparison {
   too_recent: Size = 0,  // devices that got the new firmware too late to be judged
 }
 
+pub fn Comparison.rolled_back(self) -> Size {
+  @updated.count(device => device.state == :rolled_back)
+}
+
 // Returns a comparison for each group that's in the fleet or is required, in order of name. If
 // `required` is empty, all of them are required.
 pub fn by_group(
@@ -61,6 +65,10 @@ fn Comparison.add(
   installs: [history.Install],
   reports: [Health?],
 ) {
+  // A device that was rolled back is counted as that once, whenever it was updated.
+  claim @rolled_back()
+    == old @rolled_back() + if history.was_replaced(installs, rollout.new_version) { 1 } else { 0 }
+
   if rollout.on_old(window, first_day, installs, reports) is some(before) { @older.push(before) }
   if rollout.on_new(window, installs, reports) is some(after) {
     @updated.push(after)

@@ -4,6 +4,7 @@ import ./comparison { Comparison }
 import ./fleet { DayReports, Device, Fleet, Health }
 import ./history { Install }
 import ./outcome { Outcome, Rollout }
+import ./report { Report }
 import ./signals { Signal, Tolerance }
 import ./verdict { Policy }
 import ./window { Window }
@@ -41,6 +42,14 @@ fn Sample.updated_at(self) -> Int {
     else 1000
 }
 
+fn Sample.was_rolled_back(self) -> Bool {
+  @installs.any(install => install.0 != :candidate and install.1 >= @updated_at())
+}
+
+fn Sample.kept_the_update(self) -> Bool {
+  @installs.any(install => install.0 == :candidate) and not @was_rolled_back()
+}
+
 // A device's state, and the report for each of the days that count.
 data Judged { state: outcome.State, days: List<(Small, Small)?> }
 
@@ -49,9 +58,7 @@ const three_days: List<Int> = [0, 1, 2]
 fn Sample.judge_new(self) -> Judged? {
   if @updated_at() >= 4 { return none }
   days = three_days.filter(day => @version_on(day) == :candidate).map(day => @reports[day])
-  if @installs.any(install => install.0 != :candidate and install.1 >= @updated_at()) {
-    return Judged { state: :rolled_back, days }
-  }
+  if @was_rolled_back() { return Judged { state: :rolled_back, days } }
 
   is_silent = @reports[2] is none or days.all(report => report is none)
   Judged { state: if is_silent { :silent } else { :reporting }, days }
@@ -111,8 +118,9 @@ const policy = Policy {
   tolerance: Tolerance { percent: 50, per_thousand: 500 },
 }
 
+const judged = Window { start: Moment.epoch(), days: 3 }
+
 fn compare(samples: [Sample], only_previous: Bool) -> List<Comparison> {
-  judged = Window { start: Moment.epoch(), days: 3 }
   var devices = Fleet.new()
   for i, sample in samples {
     installs = sample.all_installs().map(((version, half_day)) => {
@@ -165,4 +173,35 @@ test "the rates and the recommendation match the model's" (drawn: Samples, only_
   }
 
   expect (verdict.recommend(groups, policy) == :proceed) == all_pass
+}
+
+// ## What must never happen, whenever a device was updated
+
+// The overview's reporting, silent, rolled back and too recent devices, for one group.
+fn printed_counts(groups: [Comparison], name: Str) -> List<Int> {
+  findings = Report { version: "candidate", window: judged, policy, groups, unmatched: 0 }
+  text = findings.render(verdict.recommend(groups, policy))
+  row = text.lines().last_where(line => line.starts_with(name)) else panic("each group has a row")
+  row.words().filter_map(word => word.to_int()).first_items(4)
+}
+
+test "every updated device is shown once, and as rolled back just if it was" (drawn: Samples) {
+  samples = drawn + quiet_pair
+  groups = compare(samples, false)
+  for group in groups {
+    members = samples.filter(sample => sample.is_oil == (group.group.heating == "oil"))
+    [reporting, silent, rolled_back, too_recent] =
+      printed_counts(groups, "{group.group}") else panic("a row has four counts")
+    expect rolled_back == members.count(sample => sample.was_rolled_back())
+    expect reporting + silent + too_recent == members.count(sample => sample.kept_the_update())
+  }
+}
+
+test "it never continues with more rollbacks in all than the margin allows" (wave: List<Installs>) {
+  samples = wave.map(installs => Sample { ..quiet_pair[0], installs }) + quiet_pair
+  rolled_back = samples.count(sample => sample.was_rolled_back())
+  kept = samples.count(sample => sample.kept_the_update())
+  if 1000 * rolled_back > policy.tolerance.per_thousand * kept {
+    expect verdict.recommend(compare(samples, false), policy) != :proceed
+  }
 }

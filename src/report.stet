@@ -105,7 +105,7 @@ fn Report.overview(self) -> Text {
       result_of(group, @policy),
       "{Evidence.of(group.updated).reporting}",
       "{Signal.silent_devices.rate(group.updated).count}",
-      "{Signal.rollbacks.rate(group.updated).count}",
+      "{group.rolled_back()}",
       "{group.too_recent}",
       "{group.older.size}",
     ])

@@ -4,17 +4,21 @@ import ./history
 import ./outcome { Outcome, Rollout }
 import ./window { Window }
 
+// The devices that first got the new firmware on the last judged day or later. They have no days on
+// it to judge, so all that's known is how many were rolled back and how many have kept it.
+pub data Recent { rolled_back: Size = 0, kept: Size = 0 }
+
 // A device that was updated during the window can be on both sides, with different days on each.
 pub data Comparison {
   group: Group,
   is_required: Bool = true,
   updated: List<Outcome> = [],
   older: List<Outcome> = [],
-  too_recent: Size = 0,  // devices that got the new firmware too late to be judged
+  recent: Recent = Recent {},
 }
 
-pub fn Comparison.rolled_back(self) -> Size {
-  @updated.count(device => device.state == :rolled_back)
+pub fn Comparison.rolled_back(self) -> Int {
+  @updated.count(device => device.state == :rolled_back) + @recent.rolled_back
 }
 
 // Returns a comparison for each group that's in the fleet or is required, in order of name. If
@@ -72,7 +76,9 @@ fn Comparison.add(
   if rollout.on_old(window, first_day, installs, reports) is some(before) { @older.push(before) }
   if rollout.on_new(window, installs, reports) is some(after) {
     @updated.push(after)
+  } else if history.was_replaced(installs, rollout.new_version) {
+    @recent.rolled_back += 1
   } else if installs.any(install => install.version == rollout.new_version) {
-    @too_recent += 1
+    @recent.kept += 1
   }
 }

@@ -45,7 +45,7 @@ test "the old firmware is measured from the group's first day on the new" {
 
 test "a device that was only just updated is counted apart" {
   groups = compare([(gas, 6), (gas, 8), (gas, none)])
-  expect groups[0].too_recent == 2 and groups[0].updated.is_empty()
+  expect groups[0].recent == Recent { kept: 2 } and groups[0].updated.is_empty()
 }
 
 test "every group is required unless some are named, and a named one needs no devices" {

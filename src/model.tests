@@ -3,9 +3,9 @@
 import ./comparison { Comparison }
 import ./fleet { DayReports, Device, Fleet, Health }
 import ./history { Install }
-import ./outcome { Outcome, Rollout }
+import ./outcome { Rollout }
 import ./report { Report }
-import ./signals { Signal, Tolerance }
+import ./signals { Rate, Signal, Tolerance }
 import ./verdict { Policy }
 import ./window { Window }
 
@@ -77,7 +77,11 @@ fn Sample.judge_old(self, first_day: Int, only_previous: Bool) -> Judged? {
   Judged { state: if days[days.size - 1] is none { :silent } else { :reporting }, days }
 }
 
-// A count and its exposure for each warning sign, in the order of the report.
+fn Sample.is_recent(self) -> Bool {
+  @installs.any(install => install.0 == :candidate) and @updated_at() >= 4
+}
+
+// A count and its exposure for each warning sign but the last, in the order of the report.
 fn rates(side: [Judged]) -> List<(Int, Int)> {
   days = side.flat_map(device => device.days)
   reports = days.filter_map(report => report)
@@ -98,7 +102,10 @@ fn is_enough(side: [Judged]) -> Bool {
 }
 
 // The limit is one and a half times the old rate, and one more for each two devices or days.
-fn model_passes(updated: [Judged], older: [Judged]) -> Bool {
+fn model_passes(updated: [Judged], recent: [Sample], older: [Judged]) -> Bool {
+  rolled_back = recent.count(sample => sample.was_rolled_back())
+  if rolled_back > (recent.size - rolled_back) / 2 { return false }
+
   earned = rates(updated.filter(device => device.state == :reporting))
   for i, (old_count, old_exposure) in rates(older) {
     if 2 * rates(updated)[i].0 * old_exposure > earned[i].1 * (3 * old_count + old_exposure) {
@@ -144,8 +151,8 @@ fn compare(samples: [Sample], only_previous: Bool) -> List<Comparison> {
   comparison.by_group(rollout, judged, devices, days, [])
 }
 
-fn measured(side: [Outcome]) -> List<(Int, Int)> {
-  Signal.all.map(signal => (Int(signal.rate(side).count), Int(signal.rate(side).exposure)))
+fn measured(rate_of: fn(Signal) -> Rate) -> List<(Int, Int)> {
+  Signal.all.map(signal => (Int(rate_of(signal).count), Int(rate_of(signal).exposure)))
 }
 
 // Each fleet has a quiet device on either side, so that its group often has a chance to pass.
@@ -165,11 +172,13 @@ test "the rates and the recommendation match the model's" (drawn: Samples, only_
     new_days = three_days.filter(day => members.any(sample => sample.version_on(day) == :candidate))
     updated = members.filter_map(sample => sample.judge_new())
     older = members.filter_map(sample => sample.judge_old(new_days.first() else 0, only_previous))
+    recent = members.filter(sample => sample.is_recent())
+    recent_rate = (recent.count(sample => sample.was_rolled_back()), recent.size)
 
-    expect measured(group.updated) == rates(updated)
-    expect measured(group.older) == rates(older)
-    expect verdict.passes(group, policy) == model_passes(updated, older)
-    all_pass = all_pass and model_passes(updated, older)
+    expect measured(signal => signal.seen(group)) == rates(updated) + [recent_rate]
+    expect measured(signal => signal.rate(group.older)) == rates(older) + [(0, older.size)]
+    expect verdict.passes(group, policy) == model_passes(updated, recent, older)
+    all_pass = all_pass and model_passes(updated, recent, older)
   }
 
   expect (verdict.recommend(groups, policy) == :proceed) == all_pass

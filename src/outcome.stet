@@ -82,6 +82,10 @@ pub fn Rollout.on_new(self, window: Window, installs: [Install], reports: [Healt
     reports[window.days - 1] is not none and not history.was_replaced(installs, @new_version)
   }
 
+  claim if result is some(outcome) {
+    (outcome.state == :rolled_back) == history.was_replaced(installs, @new_version)
+  }
+
   last_day = window.last_day()
   if not history.had_before(installs, @new_version, window.midnight(last_day)) { return none }
 

@@ -52,7 +52,7 @@ fn Report.reason(self, advice: Advice) -> Text {
 fn explanation(group: Comparison, policy: Policy) -> Text {
   var lines = shortfalls("New", Evidence.of(group.updated), policy)
     + shortfalls("Old", Evidence.of(group.older), policy)
-  if not group.updated.is_empty() {
+  if not group.updated.is_empty() or group.recent.rolled_back > 0 {
     for line in signal_table(group, policy).lines() { lines.push(line) }
   }
 
@@ -72,7 +72,9 @@ fn shortfalls(side: Str, evidence: Evidence, policy: Policy) -> List<Text> {
 fn signal_table(group: Comparison, policy: Policy) -> Text {
   var rows: List<List<Text>> = [["warning sign", "old/1000", "new/1000", "seen", "allowed"]]
   for signal in Signal.all {
-    seen = signal.rate(group.updated)
+    seen = signal.seen(group)
+    if signal == :recent_rollbacks and seen.count == 0 { continue }
+
     allowed = signal.allowed(group, policy.tolerance)
     var row: List<Text> = [
       signal.title,
@@ -106,7 +108,7 @@ fn Report.overview(self) -> Text {
       "{Evidence.of(group.updated).reporting}",
       "{Signal.silent_devices.rate(group.updated).count}",
       "{group.rolled_back()}",
-      "{group.too_recent}",
+      "{group.recent.kept}",
       "{group.older.size}",
     ])
   }

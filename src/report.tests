@@ -1,3 +1,4 @@
+import ./comparison { Recent }
 import ./devices { group_of, quiet, restarting, rolled_back, silent }
 import ./fleet { Group }
 
@@ -20,7 +21,7 @@ fn heated_by(heating: Str, take group: Comparison) -> Comparison {
 
 test "a stop explains just the groups that call for it" {
   worse = group_of([(19, restarting(6)), (1, silent)], [(20, restarting(1))])
-  early = Comparison { ..group_of([(2, quiet)], [(20, quiet)]), too_recent: 7 }
+  early = Comparison { ..group_of([(2, quiet)], [(20, quiet)]), recent: Recent { kept: 7 } }
   expect printed([worse, heated_by("oil", early)]) == """
     Recommendation: stop
     Firmware 2.0, judged on 1970-01-01 to 1970-01-07 (UTC).

@@ -1,5 +1,5 @@
 // The warning signs, and how much of each a group's updated devices may show.
-import ./comparison { Comparison }
+import ./comparison { Comparison, Recent }
 import ./outcome { Outcome }
 
 pub type Unit = devices | days | reports
@@ -14,8 +14,10 @@ pub table Signal       | title: Str                    | unit: Unit {
   restart_days         | "days with a restart"         | :reports
   lost_connections     | "lost connections"            | :reports
   lost_connection_days | "days with a lost connection" | :reports
+  recent_rollbacks     | "recent rollbacks"            | :devices
 }
 
+// Recent devices have no Outcome, so no device here is a recent rollback, and its old rate is zero.
 pub fn Signal.count(self, device: Outcome) -> Size {
   match self {
     :silent_devices => if device.state == :silent { 1 } else { 0 }
@@ -25,6 +27,7 @@ pub fn Signal.count(self, device: Outcome) -> Size {
     :restart_days => device.restart_days
     :lost_connections => device.lost_connections
     :lost_connection_days => device.lost_connection_days
+    :recent_rollbacks => 0
   }
 }
 
@@ -42,11 +45,31 @@ pub data Rate { count: Size, exposure: Size }
 pub fn Signal.rate(self, side: [Outcome]) -> Rate {
   claim result.count == side.sum(device => @count(device))
   claim result.exposure == side.sum(device => @exposure(device))
+  claim if self == :recent_rollbacks { result.count == 0 and result.exposure == side.size }
 
   Rate {
     count: side.sum(device => @count(device)),
     exposure: side.sum(device => @exposure(device)),
   }
+}
+
+// The rate on the new firmware. Recent devices count for their own sign, and for no other.
+pub fn Signal.seen(self, group: Comparison) -> Rate {
+  if self != :recent_rollbacks { return @rate(group.updated) }
+  Rate { count: group.recent.rolled_back, exposure: group.recent.rolled_back + group.recent.kept }
+}
+
+// Everything that went wrong on an updated device counts against the new firmware, but only those
+// that are still reporting earn it any allowance, or for recent rollbacks, those that have kept it.
+fn Signal.earned(self, group: Comparison) -> Size {
+  if self == :recent_rollbacks { return group.recent.kept }
+  group.updated.sum(device => if device.state == :reporting { @exposure(device) } else { 0 })
+}
+
+// The most that any one device adds to what's seen.
+fn Signal.worst(self, group: Comparison) -> Size {
+  if self == :recent_rollbacks { return min(group.recent.rolled_back, 1) }
+  group.updated.map(device => @count(device)).max() else 0
 }
 
 // The limit on a new rate is the old rate, plus `percent` of it, plus `per_thousand`.
@@ -61,27 +84,30 @@ fn Tolerance.allows(self, baseline: Rate, exposure: Size) -> i128? {
         / (1000 * baseline.exposure)
   }
 
+  claim if baseline.count == 0 and result is some(most) { most == exposure * @per_thousand / 1000 }
+
   if baseline.exposure == 0 { return none }
   scaled =
     i128(baseline.count) * (100 + Int(@percent)) * 10 + i128(baseline.exposure) * @per_thousand
   i128(exposure) * scaled / (1000 * i128(baseline.exposure))
 }
 
-// Everything that went wrong on an updated device counts against the new firmware, but only those
-// that are still reporting earn it any allowance.
 pub fn Signal.allowed(self, group: Comparison, tolerance: Tolerance) -> i128? {
-  earned =
-    group.updated.sum(device => if device.state == :reporting { @exposure(device) } else { 0 })
-  tolerance.allows(@rate(group.older), earned)
+  tolerance.allows(@rate(group.older), @earned(group))
 }
 
 // The new rate is at most the limit, with both sides multiplied out so that nothing is rounded.
 pub spec fn within_limit(
   signal: Signal,
   updated: [Outcome],
+  recent: Recent,
   older: [Outcome],
   tolerance: Tolerance,
 ) -> Bool {
+  if signal == :recent_rollbacks {
+    return older.size > 0 and recent.rolled_back * 1000 <= recent.kept * tolerance.per_thousand
+  }
+
   new_count = updated.sum(device => signal.count(device))
   new_exposure =
     updated.sum(device => if device.state == :reporting { signal.exposure(device) } else { 0 })
@@ -94,20 +120,19 @@ pub spec fn within_limit(
 }
 
 pub fn Signal.is_within(self, group: Comparison, tolerance: Tolerance) -> Bool {
-  claim result == within_limit(self, group.updated, group.older, tolerance)
+  claim result == within_limit(self, group.updated, group.recent, group.older, tolerance)
 
-  @allowed(group, tolerance) is some(most) and @rate(group.updated).count <= most
+  @allowed(group, tolerance) is some(most) and @seen(group).count <= most
 }
 
 // Whether the count is over its limit by more than three standard deviations, even without the
 // worst device. Every device earns allowance here, so that reports which were lost on both sides
 // don't pass for a fault in the firmware.
 pub fn Signal.is_far_over(self, group: Comparison, tolerance: Tolerance) -> Bool {
-  seen = @rate(group.updated)
+  seen = @seen(group)
   baseline = @rate(group.older)
   most = tolerance.allows(baseline, seen.exposure) else return false
-  worst = group.updated.map(device => @count(device)).max() else return false
-  excess = i128(seen.count - worst) - most
+  excess = i128(seen.count - @worst(group)) - most
 
   // How the gap between the sides would vary if events fell on either by chance, rounded up.
   spread = i128(seen.count + baseline.count) * seen.exposure

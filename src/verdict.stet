@@ -1,5 +1,5 @@
 // Decides what each group calls for, and from that what to recommend.
-import ./comparison { Comparison }
+import ./comparison { Comparison, Recent }
 import ./outcome { Outcome }
 import ./signals { Signal, Tolerance }
 
@@ -51,14 +51,14 @@ fn has_enough(side: [Outcome], policy: Policy) -> Bool {
   not Shortfall.all.any(shortfall => evidence.has(shortfall, policy))
 }
 
-spec fn acceptable(updated: [Outcome], older: [Outcome], policy: Policy) -> Bool {
+spec fn acceptable(updated: [Outcome], recent: Recent, older: [Outcome], policy: Policy) -> Bool {
   enough_evidence(updated, policy) and enough_evidence(older, policy) and every signal: Signal {
-    signals.within_limit(signal, updated, older, policy.tolerance)
+    signals.within_limit(signal, updated, recent, older, policy.tolerance)
   }
 }
 
 pub fn passes(group: Comparison, policy: Policy) -> Bool {
-  claim result == acceptable(group.updated, group.older, policy)
+  claim result == acceptable(group.updated, group.recent, group.older, policy)
 
   has_enough(group.updated, policy)
     and has_enough(group.older, policy)
@@ -69,13 +69,16 @@ pub fn passes(group: Comparison, policy: Policy) -> Bool {
 // however good its days were until then.
 pub proof fn a_lost_device_never_helps(
   updated: [Outcome],
+  recent: Recent,
   older: [Outcome],
   lost: Outcome,
   policy: Policy,
 ) {
   require lost.state != :reporting
 
-  claim if acceptable(updated + [lost], older, policy) { acceptable(updated, older, policy) }
+  claim if acceptable(updated + [lost], recent, older, policy) {
+    acceptable(updated, recent, older, policy)
+  }
 }
 
 pub table Advice | word: Str {
@@ -90,9 +93,9 @@ const alarming_losses = 5
 // A stop doesn't wait for the updated side to have enough evidence, since firmware that silences
 // every device would never give it any.
 pub fn advice_from(group: Comparison, policy: Policy) -> Advice {
-  claim if acceptable(group.updated, group.older, policy) { result == :proceed }
+  claim if acceptable(group.updated, group.recent, group.older, policy) { result == :proceed }
   claim if group.is_required and result == :proceed {
-    acceptable(group.updated, group.older, policy)
+    acceptable(group.updated, group.recent, group.older, policy)
   }
 
   if passes(group, policy) { return :proceed }
@@ -109,7 +112,7 @@ pub fn advice_from(group: Comparison, policy: Policy) -> Advice {
 pub fn recommend(groups: [Comparison], policy: Policy) -> Advice {
   claim if result == :proceed {
     every group in groups {
-      if group.is_required { acceptable(group.updated, group.older, policy) }
+      if group.is_required { acceptable(group.updated, group.recent, group.older, policy) }
     }
   }
 
@@ -120,7 +123,7 @@ pub fn recommend(groups: [Comparison], policy: Policy) -> Advice {
 
   // Good results are never held back.
   claim if groups.any(group => group.is_required)
-      and every group in groups { acceptable(group.updated, group.older, policy) } {
+      and every group in groups { acceptable(group.updated, group.recent, group.older, policy) } {
     result == :proceed
   }
 

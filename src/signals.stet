@@ -96,6 +96,19 @@ pub fn Signal.allowed(self, group: Comparison, tolerance: Tolerance) -> i128? {
   tolerance.allows(@rate(group.older), @earned(group))
 }
 
+// Recent devices change nothing that's allowed for the devices that are judged.
+pub proof fn recent_devices_earn_nothing_for_others(
+  signal: Signal,
+  group: Comparison,
+  recent: Recent,
+  tolerance: Tolerance,
+) {
+  require signal != :recent_rollbacks
+
+  claim signal.allowed(Comparison { ..group, recent }, tolerance)
+    == signal.allowed(group, tolerance)
+}
+
 // The new rate is at most the limit, with both sides multiplied out so that nothing is rounded.
 pub spec fn within_limit(
   signal: Signal,

@@ -81,6 +81,31 @@ pub proof fn a_lost_device_never_helps(
   }
 }
 
+// Nor can it be by one more recent device that was rolled back.
+pub proof fn a_recent_rollback_never_helps(
+  updated: [Outcome],
+  before: Recent,
+  after: Recent,
+  older: [Outcome],
+  policy: Policy,
+) {
+  require after.rolled_back == before.rolled_back + 1 and after.kept == before.kept
+
+  claim if acceptable(updated, after, older, policy) { acceptable(updated, before, older, policy) }
+}
+
+// However well a recent wave is going, a group that passes would have passed without it.
+pub proof fn recent_devices_are_no_evidence(
+  updated: [Outcome],
+  recent: Recent,
+  older: [Outcome],
+  policy: Policy,
+) {
+  claim if acceptable(updated, recent, older, policy) {
+    acceptable(updated, Recent {}, older, policy)
+  }
+}
+
 pub table Advice | word: Str {
   proceed        | "continue"
   wait           | "wait"
@@ -113,6 +138,13 @@ pub fn recommend(groups: [Comparison], policy: Policy) -> Advice {
   claim if result == :proceed {
     every group in groups {
       if group.is_required { acceptable(group.updated, group.recent, group.older, policy) }
+    }
+  }
+
+  // It's never while a required group's latest wave is mostly being rolled back.
+  claim if result == :proceed and policy.tolerance.per_thousand <= 1000 {
+    every group in groups {
+      if group.is_required { group.recent.rolled_back <= group.recent.kept }
     }
   }
 

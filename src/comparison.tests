@@ -48,6 +48,30 @@ test "a device that was only just updated is counted apart" {
   expect groups[0].recent == Recent { kept: 2 } and groups[0].updated.is_empty()
 }
 
+test "a recent device is rolled back by any other version, from the instant of its update on" {
+  update = week.midnight(each(6, 8, 100_000))
+  (after, expected) = each(
+    (-1ms, Recent { kept: 1 }),
+    (0s, Recent { rolled_back: 1 }),
+    (1h, Recent { rolled_back: 1 }),
+  )
+  installs: List<history.Install> = [
+    history.Install { version: "new", at: update + 2h },
+    history.Install { version: each("old", "newer"), at: update + after },
+    history.Install { version: "new", at: update },
+  ]
+
+  // It's listed twice, and has sent no report.
+  var devices = Fleet.new()
+  for _ in 0..2 {
+    devices.add(Device { id: "a", model: "T1", heating: "gas", installs })
+  }
+
+  days = List.filled(7, DayReports.new(devices))
+  expect by_group(Rollout { new_version: "new" }, week, devices, days, [])
+    == [Comparison { group: gas, recent: expected }]
+}
+
 test "every group is required unless some are named, and a named one needs no devices" {
   expect compare([(gas, 1), (oil, none)]).all(found => found.is_required)
   expect compare([(gas, 1), (oil, 1)], [other_model, oil])

@@ -1,5 +1,5 @@
 // Made-up groups of devices, for the tests of other modules.
-import ./comparison { Comparison }
+import ./comparison { Comparison, Recent }
 import ./fleet { Group }
 import ./outcome { Outcome }
 
@@ -18,4 +18,8 @@ pub fn group_of(updated: [(Int, Outcome)], older: [(Int, Outcome)]) -> Compariso
     updated: updated.flat_map(((count, device)) => List.filled(count, device)),
     older: older.flat_map(((count, device)) => List.filled(count, device)),
   }
+}
+
+pub fn with_recent(take group: Comparison, rolled_back_count: Size, kept: Size) -> Comparison {
+  Comparison { ..group, recent: Recent { rolled_back: rolled_back_count, kept } }
 }

@@ -1,5 +1,4 @@
-import ./comparison { Recent }
-import ./devices { group_of, quiet, restarting, rolled_back, silent }
+import ./devices { group_of, quiet, restarting, rolled_back, silent, with_recent }
 import ./fleet { Group }
 
 const policy = Policy {
@@ -21,7 +20,7 @@ fn heated_by(heating: Str, take group: Comparison) -> Comparison {
 
 test "a stop explains just the groups that call for it" {
   worse = group_of([(19, restarting(6)), (1, silent)], [(20, restarting(1))])
-  early = Comparison { ..group_of([(2, quiet)], [(20, quiet)]), recent: Recent { kept: 7 } }
+  early = with_recent(group_of([(2, quiet)], [(20, quiet)]), 0, 7)
   expect printed([worse, heated_by("oil", early)]) == """
     Recommendation: stop
     Firmware 2.0, judged on 1970-01-01 to 1970-01-07 (UTC).
@@ -69,6 +68,36 @@ test "a wait says what evidence is missing" {
     T1 / gas  wait            2       0            1           0       0
 
     """
+}
+
+test "recent rollbacks are the last row, even if no device can be judged yet" {
+  expect printed([with_recent(group_of([], [(100, quiet)]), 40, 60)]) == """
+    Recommendation: stop
+    Firmware 2.0, judged on 1970-01-01 to 1970-01-07 (UTC).
+    1 group is doing clearly worse on it.
+
+    T1 / gas
+      New firmware: 0 of the 10 reporting devices needed.
+      New firmware: 0 of the 50 daily reports needed.
+      warning sign                 old/1000  new/1000  seen  allowed
+      silent devices                    0.0         -     0        0
+      rollbacks                         0.0         -     0        0
+      days with no report               0.0         -     0        0
+      restarts                          0.0         -     0        0
+      days with a restart               0.0         -     0        0
+      lost connections                  0.0         -     0        0
+      days with a lost connection       0.0         -     0        0
+      recent rollbacks                  0.0     400.0    40        0  far over
+
+    group     result  reporting  silent  rolled back  too recent  on old
+    T1 / gas  stop            0       0           40          60     100
+
+    """
+}
+
+test "recent devices that all kept the firmware add nothing to an explanation" {
+  expect not printed([with_recent(group_of([], [(100, quiet)]), 0, 60)]).contains("warning sign")
+  expect not printed([with_recent(group_of([(2, quiet)], []), 0, 60)]).contains("recent rollbacks")
 }
 
 test "a group that isn't required isn't shown as having passed" {

@@ -1,4 +1,4 @@
-import ./devices { group_of, quiet, restarting, rolled_back, silent }
+import ./devices { group_of, quiet, restarting, rolled_back, silent, with_recent }
 
 const usual = Tolerance { percent: 20, per_thousand: 2 }
 
@@ -59,4 +59,28 @@ test "an excess isn't far over if a small old side could have missed it by chanc
 test "reports that were lost on both sides aren't blamed on the firmware" {
   side = [(100, restarting(3)), (900, Outcome { ..silent, restarts: 3, restart_days: 3 })]
   expect far_over(group_of(side, side)) == []
+}
+
+type Few = Int where 0 <= it <= 40
+type Many = Int where 0 <= it <= 1200
+
+test "recent rollbacks are allowed, over and far over just as other rollbacks are" (
+  undone: Few,
+  kept: Many,
+  old_count: Many,
+  margin: Few,
+) {
+  tolerance = Tolerance { percent: 20, per_thousand: u16(margin) }
+  judged = group_of([(undone, rolled_back), (kept, quiet)], [(old_count, quiet)])
+  recent = with_recent(group_of([], [(old_count, quiet)]), undone, kept)
+  (usual_sign, recent_sign) = (Signal.rollbacks, Signal.recent_rollbacks)
+  expect recent_sign.allowed(recent, tolerance) == usual_sign.allowed(judged, tolerance)
+  expect recent_sign.is_within(recent, tolerance) == usual_sign.is_within(judged, tolerance)
+  expect recent_sign.is_far_over(recent, tolerance) == usual_sign.is_far_over(judged, tolerance)
+}
+
+test "neither kind of rollback is diluted by the other kind's devices" {
+  older = [(1000, quiet)]
+  expect far_over(with_recent(group_of([(10_000, quiet)], older), 5, 0)) == [:recent_rollbacks]
+  expect far_over(with_recent(group_of([(5, rolled_back)], older), 0, 10_000)) == [:rollbacks]
 }

@@ -1,4 +1,4 @@
-import ./devices { group_of, quiet, restarting, rolled_back, silent }
+import ./devices { group_of, quiet, restarting, rolled_back, silent, with_recent }
 
 const policy = Policy {
   min_devices: 10,
@@ -59,4 +59,27 @@ test "a group that isn't required needs no evidence, but its harm isn't ignored"
   expect beside_a_good_group([(5, silent)], []) == :wait
   expect beside_a_good_group([(10, restarting(50))], [(9, quiet)]) == :wait
   expect beside_a_good_group([(10, restarting(50))], [(100, quiet)]) == :stop
+}
+
+test "recent rollbacks call for what other rollbacks do, in a group that's required or not" {
+  strict = Policy { ..policy, min_devices: 50 }
+  good = group_of([(50, quiet)], [(50, quiet)])
+  (undone, older, if_required, if_not) = each(
+    (4, 100, Advice.wait, Advice.proceed),
+    (5, 100, Advice.stop, Advice.stop),
+    (40, 50, Advice.stop, Advice.stop),
+    (40, 49, Advice.wait, Advice.wait),
+    (40, 9, Advice.wait, Advice.proceed),  // So few old devices can't show that it's far over.
+    (40, 0, Advice.wait, Advice.proceed),
+  )
+  group = with_recent(group_of([(50, quiet)], [(older, quiet)]), undone, 5)
+  expect recommend([good, group], strict) == if_required
+  expect recommend([good, Comparison { ..group, is_required: false }], strict) == if_not
+}
+
+test "recent devices count toward none of the minimums" {
+  expect recommend([with_recent(group_of([(9, quiet)], [(100, quiet)]), 0, 10_000)], policy)
+    == :wait
+  expect recommend([with_recent(group_of([(10, quiet)], [(100, quiet)]), 20, 10_000)], policy)
+    == :proceed
 }

@@ -1,8 +1,8 @@
 """Runs the program against made-up services, which stop when it does.
 
-usage: python3 demo/fleet.py good|early|restarts|silence PROGRAM [OPTION]...
+usage: python3 demo/fleet.py good|early|restarts|silence|rollbacks PROGRAM [OPTION]...
 
-A tenth of the fleet gets firmware 2.0. In `restarts` and `silence`, it harms one group.
+A tenth of the fleet gets firmware 2.0. In `restarts`, `silence` and `rollbacks`, it harms one group.
 """
 import datetime
 import functools
@@ -15,7 +15,7 @@ import sys
 import threading
 import urllib.parse
 
-STORIES = ["good", "early", "restarts", "silence"]
+STORIES = ["good", "early", "restarts", "silence", "rollbacks"]
 GROUPS = [("T100", "gas"), ("T100", "heat pump"), ("T200", "gas"), ("T200", "heat pump")]
 HARMED = ("T200", "heat pump")
 PAGE_SIZE = 1000
@@ -29,17 +29,23 @@ class Fleet:
     def group(self, number):
         return GROUPS[number // 10 % len(GROUPS)]
 
+    def is_rolled_back(self, number):
+        """Whether it's in a wave that got 2.0 yesterday, and 1.9 again an hour later."""
+        return self.story == "rollbacks" and self.group(number) == HARMED and number % 30 == 0
+
     def update_day(self, number):
         if number % 10 != 0:
             return None
         is_late = self.story == "early" and self.group(number) == HARMED and number > 1000
-        return self.today - datetime.timedelta(days=1 if is_late else 8)
+        return self.today - datetime.timedelta(days=1 if is_late or self.is_rolled_back(number) else 8)
 
     def device(self, number):
         model, heating = self.group(number)
         installs = [{"version": "1.9", "at": "2020-06-01T03:00:00Z"}]
         if day := self.update_day(number):
             installs.append({"version": "2.0", "at": f"{day}T03:00:00Z"})
+            if self.is_rolled_back(number):
+                installs.append({"version": "1.9", "at": f"{day}T04:00:00Z"})
         return {"id": f"th-{number}", "model": model, "heating": heating, "installs": installs}
 
     def report(self, number, day, chance):

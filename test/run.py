@@ -25,4 +25,5 @@ def check(story, size, exit_code, advice, responsible):
 check("good", 100_000, 0, "continue", [])
 check("early", 100_000, 3, "wait", ["T200 / heat pump"])
 check("restarts", 100_000, 4, "stop", ["T200 / heat pump"])
+check("rollbacks", 100_000, 4, "stop", ["T200 / heat pump"])
 check("silence", 300_000, 4, "stop", ["T200 / heat pump"])

@@ -1,25 +1,26 @@
 # Notes
 
 ## Open questions about the spec
-- **What do the two services look like?** SPEC.md doesn't say, so the program defines a small paged
-  JSON API for each (README.md). Only src/services.stet and the field names of `Device` and
-  `Install` depend on it.
-- **Does a history list an installation that was begun and never confirmed?** It has to. Otherwise a
-  thermostat that dies while it updates looks like a silent one on the old firmware.
-- **Whose day is a report's day?** It's taken to be the UTC day, for installations too.
-- **Which groups are required?** All of the fleet's, unless the user names some.
-- **How much evidence is enough, and what is a group's limit?** The defaults are guesses, and each is
-  an option. A limit is set by the same group's rate on the old firmware. The limits are strict, so
-  good firmware can get "wait" by chance until a group has a few thousand updated devices.
+- **May a recent device's days before its update move the limits?** They count as old, like any other
+  device's, so they're part of the old rates that set the limits and of the old side's minimums.
+  "Never raises what's allowed" is taken to be about its time on the new firmware.
+- **Should recent rollbacks hold up a group that isn't required and has almost no old devices?** They
+  don't. As with "rollbacks", the sign has no limit without old devices, and can't be far over against
+  fewer than ten. The alarm for lost devices is tied to `--min-reporting`, which leaves recent ones out.
 
 ## Rules that must always hold
 1. A thermostat's day counts for at most one firmware version, and for none if anything was
    installed on it that day.
 2. A thermostat that went silent after updating is never counted as healthy.
-3. I'm told to continue only if every required group has enough evidence and stays within its limits.
+3. I'm told to continue only if every required group has enough evidence and stays within every limit,
+   including the one on recent rollbacks.
 4. Thermostats are compared only with others of the same model and heating type.
 5. No day is judged while its reports may still be on their way.
 6. I get no recommendation from half of the data, and nothing that's sent twice counts twice.
+7. Every thermostat that was rolled back from the new firmware is shown as rolled back, once, however
+   lately it was updated.
+8. Recent devices are never evidence for the new firmware, and never raise what's allowed for the
+   devices that are judged.
 
 ## Other rules
 - Old firmware is measured from the group's first judged day on the new, so that trouble before the
@@ -32,9 +33,11 @@
   judged days, or one that was followed by the new firmware again.
 - After two versions were installed at the same instant, days belong to neither. If one was the new
   firmware, that's a rollback.
-- An installation that's dated in the future is believed, so the device is "too recent".
+- An installation that's dated in the future is believed, so the device is recent.
+- A group's explanation has "recent rollbacks" as its last row just if it has any. If none of its
+  devices can be judged yet, the other signs are listed above it with no new rate.
 - A group that isn't required raises an alarm, which means "wait", if it's far over a limit with too
-  few old devices for a stop, or if it has lost at least five updated devices and is under
+  few old devices for a stop, or if it has lost at least five judged devices and is under
   `--min-reporting`.
 - A required group that has no devices, or an empty fleet, means "wait".
 - Versions, models, heating types and ids are compared exactly as they're spelled.

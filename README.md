@@ -6,7 +6,7 @@ each group that shares a model and heating type. Silence counts as a warning sig
 
 ## Running it
 Build it with `stet build`, which writes tmp/main. This tries it on a made-up fleet, whose other
-stories are `good`, `early` and `restarts`:
+stories are `good`, `early`, `restarts` and `rollbacks`:
 
     python3 demo/fleet.py silence tmp/main --new 2.0
 
@@ -51,22 +51,29 @@ It exits with 0 for continue, 3 for wait and 4 for stop. It exits with 1 if a se
 full or the report can't be printed, and with 2 for a wrong option or setting.
 
 ## How it decides
-- An updated device is **rolled back** if any other version was installed over the new one. Otherwise
-  it's **silent** if it has no report for the last judged day, or none at all for its days on the new
-  firmware. The rest are **reporting**. One that was updated on that last day or later is **too
-  recent** to judge.
+- A device is *recent* if it first got the new firmware on the last judged day or later. The other
+  updated devices are *judged*.
+- Either kind is **rolled back** if any other version was installed over the new one, or at the same
+  instant. Otherwise a recent one is **too recent**, and a judged one is **silent** if it has no report
+  for the last judged day, or none at all for its days on the new firmware. The rest are **reporting**.
 - Each warning sign's **limit** is the group's old rate, plus the tolerance and the margin. What went
-  wrong on any updated device is *seen*, but only reporting ones add to what's *allowed*.
+  wrong on any judged device is *seen*, but only reporting ones add to what's *allowed*.
+- **Recent rollbacks** are a sign of their own, measured among the recent devices. Its old rate is
+  zero, so what's allowed is `--margin` for each 1,000 that weren't rolled back, rounded down. Recent
+  devices count for nothing else on the new firmware's side.
 - A group **passes** if both sides meet the three minimums and no sign is over its limit.
 - **Stop** if any group, required or not, is *far over* a limit and has `--min-devices` old devices to
   compare with. That means more than three standard deviations over, even without its worst device.
 - **Continue** if every required group passes and no other raises an alarm. Otherwise, **wait**.
 
-NOTES.md has the smaller rules.
+The limits are strict, so good firmware can get "wait" by chance until a group has a few thousand
+updated devices. NOTES.md has the smaller rules.
 
 ## The services
 Each gets its own bearer token, and answers with pages of up to 16 MB. The program asks for the next
-page by adding `cursor=NEXT`, until `next` is null. Other fields are ignored.
+page by adding `cursor=NEXT`, until `next` is null. Other fields are ignored. A history has to list
+installations that began and were never confirmed, or a thermostat that dies while it updates looks
+like a silent one on the old firmware.
 
     GET $INSTALLS_URL/devices
     {"items": [{"id": "th-1", "model": "T200", "heating": "gas",
@@ -83,10 +90,14 @@ page by adding `cursor=NEXT`, until `next` is null. Other fields are ignored.
 - The judged days are the latest that have been over for the whole grace period.
 - A device that got the new firmware before the last judged day always gets a state, and that's never
   "reporting" if its report for that day is missing.
+- Adding a device to its group counts it once if it ever got the new firmware, and as rolled back just
+  if a rollback was spotted in its history, however lately it was updated.
 - Given each group's devices and their counts, "continue" is recommended only if some group is
-  required, and every required one has enough evidence and is within every limit. It's always
-  recommended if some group is required and all groups are like that.
-- One more silent or rolled-back device on the new firmware never makes a group pass.
+  required, and every required one has enough evidence and is within every limit, including the one
+  on recent rollbacks. It's always recommended if some group is required and all groups are like that.
+- With the old side unchanged, one more silent or rolled-back device, recent or not, never makes a
+  group pass. A group that passes would pass without its recent devices, and they change nothing
+  that's allowed for the judged ones.
 - Merging a day's report a second time, or two of them in the other order, gives the same counts.
 
 Paging, joining reports to devices, grouping, marking the required groups, spotting rollbacks, adding

@@ -95,9 +95,10 @@ like a silent one on the old firmware.
 - Given each group's devices and their counts, "continue" is recommended only if some group is
   required, and every required one has enough evidence and is within every limit, including the one
   on recent rollbacks. It's always recommended if some group is required and all groups are like that.
-- With the old side unchanged, one more silent or rolled-back device, recent or not, never makes a
-  group pass. A group that passes would pass without its recent devices, and they change nothing
-  that's allowed for the judged ones.
+- Against the same old side, one more silent or rolled-back device, recent or not, never makes a
+  group pass.
+- Against the same old side, a group that passes would pass without its recent devices, and they
+  change nothing that's allowed for the judged ones.
 - Merging a day's report a second time, or two of them in the other order, gives the same counts.
 
 Paging, joining reports to devices, grouping, marking the required groups, spotting rollbacks, adding

@@ -71,12 +71,13 @@ fn Comparison.add(
 ) {
   // A device that was rolled back is counted as that once, whenever it was updated.
   claim @rolled_back()
-    == old @rolled_back() + if history.was_replaced(installs, rollout.new_version) { 1 } else { 0 }
+    == old @rolled_back()
+      + if history.was_rolled_back(installs, rollout.new_version) { 1 } else { 0 }
 
   // One that ever got the new firmware is counted in just one place.
   claim @updated.size + @recent.rolled_back + @recent.kept
     == old (@updated.size + @recent.rolled_back + @recent.kept)
-      + if installs.any(install => install.version == rollout.new_version) { 1 } else { 0 }
+      + if history.ever_got(installs, rollout.new_version) { 1 } else { 0 }
 
   if rollout.on_old(window, first_day, installs, reports) is some(before) { @older.push(before) }
   if rollout.on_new(window, installs, reports) is some(after) {

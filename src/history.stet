@@ -61,10 +61,45 @@ pub fn had_before(installs: [Install], version: Str, moment: Moment) -> Bool {
   installs.any(install => install.version == version and install.at < moment)
 }
 
+pub spec fn ever_got(installs: [Install], version: Str) -> Bool {
+  any install in installs { install.version == version }
+}
+
+// A device got `version`, and its other versions weren't all installed before that.
+pub spec fn was_rolled_back(installs: [Install], version: Str) -> Bool {
+  ever_got(installs, version) and not every other in installs {
+    other.version == version or every install in installs {
+      if install.version == version { other.at < install.at }
+    }
+  }
+}
+
 // Whether another version was ever installed over `version`, or at the same instant.
 pub fn was_replaced(installs: [Install], version: Str) -> Bool {
+  claim result == was_rolled_back(installs, version)
+
   installs.any(install => {
     install.version == version
       and installs.any(other => other.version != version and other.at >= install.at)
   })
+}
+
+// No device gets `version` and later spends a day on something else without being rolled back.
+pub proof fn leaving_a_version_is_a_rollback(
+  installs: [Install],
+  version: Str,
+  other: Str,
+  midnight: Moment,
+) {
+  require other != version and ran_all_day(installs, other, midnight)
+  require any install in installs { install.version == version and install.at < midnight + 24h }
+
+  claim was_rolled_back(installs, version)
+}
+
+// Nothing that's added to a history hides a rollback, even installing `version` again.
+pub proof fn a_rollback_is_never_forgotten(earlier: [Install], later: [Install], version: Str) {
+  require every install in earlier { later.has(install) }
+
+  claim if was_rolled_back(earlier, version) { was_rolled_back(later, version) }
 }

@@ -79,11 +79,11 @@ pub fn Rollout.on_new(self, window: Window, installs: [Install], reports: [Healt
 
   // A device that went silent after updating, or was rolled back, never counts as reporting.
   claim if result is some(outcome) and outcome.state == :reporting {
-    reports[window.days - 1] is not none and not history.was_replaced(installs, @new_version)
+    reports[window.days - 1] is not none and not history.was_rolled_back(installs, @new_version)
   }
 
   claim if result is some(outcome) {
-    (outcome.state == :rolled_back) == history.was_replaced(installs, @new_version)
+    (outcome.state == :rolled_back) == history.was_rolled_back(installs, @new_version)
   }
 
   last_day = window.last_day()

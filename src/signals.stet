@@ -40,12 +40,36 @@ pub fn Signal.exposure(self, device: Outcome) -> Int {
   }
 }
 
+// How much of a warning sign one side has shown. This and `measured_over` are what the claims go
+// by, so they use none of the code above.
+spec fn events(signal: Signal, side: [Outcome]) -> Int {
+  match signal {
+    :silent_devices => side.count(device => device.state == :silent)
+    :rollbacks => side.count(device => device.state == :rolled_back)
+    :missed_days => side.sum(device => device.missed_days)
+    :restarts => side.sum(device => device.restarts)
+    :restart_days => side.sum(device => device.restart_days)
+    :lost_connections => side.sum(device => device.lost_connections)
+    :lost_connection_days => side.sum(device => device.lost_connection_days)
+    :recent_rollbacks => 0
+  }
+}
+
+// A missed day is no evidence about restarts or lost connections.
+spec fn measured_over(signal: Signal, side: [Outcome]) -> Int {
+  match signal {
+    :silent_devices | :rollbacks | :recent_rollbacks => side.size
+    :missed_days => side.sum(device => device.reported_days + device.missed_days)
+    :restarts | :restart_days | :lost_connections | :lost_connection_days =>
+      side.sum(device => device.reported_days)
+  }
+}
+
 pub data Rate { count: Size, exposure: Size }
 
 pub fn Signal.rate(self, side: [Outcome]) -> Rate {
-  claim result.count == side.sum(device => @count(device))
-  claim result.exposure == side.sum(device => @exposure(device))
-  claim if self == :recent_rollbacks { result.count == 0 and result.exposure == side.size }
+  claim result.count == events(self, side) by { cases self }
+  claim result.exposure == measured_over(self, side) by { cases self }
 
   Rate {
     count: side.sum(device => @count(device)),
@@ -62,6 +86,12 @@ pub fn Signal.seen(self, group: Comparison) -> Rate {
 // Everything that went wrong on an updated device counts against the new firmware, but only those
 // that are still reporting earn it any allowance, or for recent rollbacks, those that have kept it.
 fn Signal.earned(self, group: Comparison) -> Size {
+  claim if self != :recent_rollbacks {
+    result == measured_over(self, group.updated.filter(device => device.state == :reporting))
+  } by {
+    cases self
+  }
+
   if self == :recent_rollbacks { return group.recent.kept }
   group.updated.sum(device => if device.state == :reporting { @exposure(device) } else { 0 })
 }
@@ -121,11 +151,10 @@ pub spec fn within_limit(
     return older.size > 0 and recent.rolled_back * 1000 <= recent.kept * tolerance.per_thousand
   }
 
-  new_count = updated.sum(device => signal.count(device))
-  new_exposure =
-    updated.sum(device => if device.state == :reporting { signal.exposure(device) } else { 0 })
-  old_count = older.sum(device => signal.count(device))
-  old_exposure = older.sum(device => signal.exposure(device))
+  new_count = events(signal, updated)
+  new_exposure = measured_over(signal, updated.filter(device => device.state == :reporting))
+  old_count = events(signal, older)
+  old_exposure = measured_over(signal, older)
   old_exposure > 0
     and new_count * (1000 * old_exposure)
       <= new_exposure

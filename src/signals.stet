@@ -98,6 +98,8 @@ fn Signal.earned(self, group: Comparison) -> Size {
 
 // The most that any one device adds to what's seen.
 fn Signal.worst(self, group: Comparison) -> Size {
+  claim if self != :recent_rollbacks { result == most_on_one_device(self, group.updated) }
+
   if self == :recent_rollbacks { return min(group.recent.rolled_back, 1) }
   group.updated.map(device => @count(device)).max() else 0
 }
@@ -167,10 +169,46 @@ pub fn Signal.is_within(self, group: Comparison, tolerance: Tolerance) -> Bool {
   @allowed(group, tolerance) is some(most) and @seen(group).count <= most
 }
 
-// Whether the count is over its limit by more than three standard deviations, even without the
-// worst device. Every device earns allowance here, so that reports which were lost on both sides
-// don't pass for a fault in the firmware.
+spec fn most_on_one_device(signal: Signal, side: [Outcome]) -> Int {
+  side.map(device => events(signal, [device])).max() else 0
+}
+
+// The count is over its limit by more than three standard deviations, even without the worst
+// device.
+pub spec fn far_over_limit(
+  signal: Signal,
+  updated: [Outcome],
+  recent: Recent,
+  older: [Outcome],
+  tolerance: Tolerance,
+) -> Bool {
+  opaque
+  is_recent = signal == :recent_rollbacks
+  new_count = if is_recent { recent.rolled_back } else { events(signal, updated) }
+  new_exposure = if is_recent {
+    recent.rolled_back + recent.kept
+  } else {
+    measured_over(signal, updated)
+  }
+
+  worst = if is_recent { 1 } else { most_on_one_device(signal, updated) }
+  old_count = events(signal, older)
+  old_exposure = measured_over(signal, older)
+  if old_exposure <= 0 { return false }
+
+  limit = new_exposure
+    * (old_count * (100 + tolerance.percent) * 10 + old_exposure * tolerance.per_thousand)
+    / (1000 * old_exposure)
+  variance = ((new_count + old_count) * new_exposure + old_exposure - 1) / old_exposure
+  excess = new_count - worst - limit
+  excess > 0 and excess * excess > 9 * variance
+}
+
+// Every device earns allowance here, so that reports which were lost on both sides don't pass for a
+// fault in the firmware.
 pub fn Signal.is_far_over(self, group: Comparison, tolerance: Tolerance) -> Bool {
+  claim result == far_over_limit(self, group.updated, group.recent, group.older, tolerance)
+
   seen = @seen(group)
   baseline = @rate(group.older)
   most = tolerance.allows(baseline, seen.exposure) else return false
@@ -180,4 +218,54 @@ pub fn Signal.is_far_over(self, group: Comparison, tolerance: Tolerance) -> Bool
   spread = i128(seen.count + baseline.count) * seen.exposure
   variance = (spread + baseline.exposure - 1) / baseline.exposure
   excess > 0 and excess * excess > 9 * variance
+}
+
+// Nothing is far over a limit that it's within.
+pub proof fn far_over_is_over(
+  signal: Signal,
+  updated: [Outcome],
+  recent: Recent,
+  older: [Outcome],
+  tolerance: Tolerance,
+) {
+  claim if far_over_limit(signal, updated, recent, older, tolerance) {
+    not within_limit(signal, updated, recent, older, tolerance)
+  }
+
+  old_count = events(signal, older)
+  old_exposure = measured_over(signal, older)
+  scaled = old_count * (100 + tolerance.percent) * 10 + old_exposure * tolerance.per_thousand
+  prove old_count >= 0 by { cases signal }
+  if old_exposure > 0 and signal == :recent_rollbacks {
+    prove old_count == 0 and old_exposure == older.size
+    prove if recent.rolled_back * 1000 <= recent.kept * tolerance.per_thousand {
+      recent.rolled_back * (1000 * old_exposure) <= recent.kept * scaled
+    }
+
+    more_exposure_allows_more(
+      recent.rolled_back,
+      recent.kept,
+      recent.rolled_back + recent.kept,
+      scaled,
+      1000 * old_exposure,
+    )
+  } else if old_exposure > 0 {
+    earned = measured_over(signal, updated.filter(device => device.state == :reporting))
+    prove earned <= measured_over(signal, updated) by { cases signal }
+    prove every device in updated { events(signal, [device]) >= 0 }
+    prove most_on_one_device(signal, updated) >= 0
+    more_exposure_allows_more(
+      events(signal, updated),
+      earned,
+      measured_over(signal, updated),
+      scaled,
+      1000 * old_exposure,
+    )
+  }
+}
+
+proof fn more_exposure_allows_more(count: Int, less: Int, more: Int, top: Int, bottom: Int) {
+  require less <= more and top >= 0 and bottom > 0
+
+  claim if count * bottom <= less * top { count <= more * top / bottom }
 }

@@ -115,17 +115,58 @@ pub table Advice | word: Str {
 // Fewer lost devices than this are too few to hold the rollout up for a group that isn't required.
 const alarming_losses = 5
 
+spec fn far_over_a_limit(
+  updated: [Outcome],
+  recent: Recent,
+  older: [Outcome],
+  policy: Policy,
+) -> Bool {
+  any signal: Signal {
+    signals.far_over_limit(signal, updated, recent, older, policy.tolerance)
+  }
+}
+
 // A stop doesn't wait for the updated side to have enough evidence, since firmware that silences
 // every device would never give it any.
+spec fn calls_for_stop(
+  updated: [Outcome],
+  recent: Recent,
+  older: [Outcome],
+  policy: Policy,
+) -> Bool {
+  far_over_a_limit(updated, recent, older, policy) and older.size >= policy.min_devices
+}
+
+// What holds the rollout up even in a group that isn't required.
+spec fn raises_alarm(updated: [Outcome], recent: Recent, older: [Outcome], policy: Policy) -> Bool {
+  lost = updated.count(device => device.state != :reporting)
+  far_over_a_limit(updated, recent, older, policy)
+    or lost >= 5 and (updated.size - lost) * 100 < updated.size * policy.min_reporting
+}
+
 pub fn advice_from(group: Comparison, policy: Policy) -> Advice {
+  claim (result == :stop) == calls_for_stop(group.updated, group.recent, group.older, policy)
+  claim if not group.is_required {
+    (result == :proceed) == not raises_alarm(group.updated, group.recent, group.older, policy)
+  }
+
   claim if acceptable(group.updated, group.recent, group.older, policy) { result == :proceed }
   claim if group.is_required and result == :proceed {
     acceptable(group.updated, group.recent, group.older, policy)
   }
 
+  prove every signal: Signal {
+    if signals.far_over_limit(signal, group.updated, group.recent, group.older, policy.tolerance) {
+      not signals.within_limit(signal, group.updated, group.recent, group.older, policy.tolerance)
+    }
+  } by {
+    signals.far_over_is_over(signal, group.updated, group.recent, group.older, policy.tolerance)
+  }
+
   if passes(group, policy) { return :proceed }
 
   is_far_over = Signal.all.any(signal => signal.is_far_over(group, policy.tolerance))
+  prove is_far_over == far_over_a_limit(group.updated, group.recent, group.older, policy)
   if is_far_over and group.older.size >= policy.min_devices { return :stop }
 
   updated = Evidence.of(group.updated)
@@ -159,8 +200,19 @@ pub fn recommend(groups: [Comparison], policy: Policy) -> Advice {
     result == :proceed
   }
 
+  // If the required groups pass, only an alarm in another can hold them back, and it always does.
+  claim if groups.any(group => group.is_required) and every group in groups {
+    if group.is_required { acceptable(group.updated, group.recent, group.older, policy) }
+  } {
+    (result == :proceed) == every group in groups {
+      group.is_required or not raises_alarm(group.updated, group.recent, group.older, policy)
+    }
+  }
+
   // One group that calls for a stop is enough, however well the others did.
-  claim (result == :stop) == any group in groups { advice_from(group, policy) == :stop }
+  claim (result == :stop) == any group in groups {
+    calls_for_stop(group.updated, group.recent, group.older, policy)
+  }
 
   if groups.any(group => advice_from(group, policy) == :stop) { return :stop }
   if not groups.any(group => group.is_required) { return :wait }

@@ -9,9 +9,24 @@ pub data Rollout { new_version: Text, old_versions: List<Text> = [] }
 
 pub type Side = updated | older
 
-// Returns the side of the comparison that a device's day counts for. Days after a rollback count
-// for neither, since harm that the new firmware left behind would make the old look worse.
+// Days after a rollback count for neither side, since harm that the new firmware left behind would
+// make the old look worse.
+pub spec fn Rollout.counts_for(self, side: Side, installs: [Install], midnight: Moment) -> Bool {
+  if side == :updated { return history.ran_all_day(installs, @new_version, midnight) }
+
+  is_before_update = every install in installs {
+    install.version != @new_version or install.at >= midnight + 24h
+  }
+
+  is_before_update and any install in installs {
+    history.ran_all_day(installs, install.version, midnight)
+      and (@old_versions.is_empty() or @old_versions.has(install.version))
+  }
+}
+
+// Returns the side of the comparison that a device's day counts for.
 pub fn Rollout.side_on(self, installs: [Install], midnight: Moment) -> Side? {
+  claim (result == :older) == @counts_for(:older, installs, midnight)
   claim (result == :updated) == history.ran_all_day(installs, @new_version, midnight)
   claim if result == :older {
     every install in installs {
@@ -27,7 +42,15 @@ pub fn Rollout.side_on(self, installs: [Install], midnight: Moment) -> Side? {
   none
 }
 
+pub spec fn Rollout.days_for(self, side: Side, window: Window, installs: [Install]) -> [Int] {
+  claim result.size <= window.days
+  claim every day in result { 0 <= day < window.days }
+
+  range_list(0, window.days).filter(day => @counts_for(side, installs, window.start + 24h * day))
+}
+
 pub fn Rollout.days_on(self, side: Side, window: Window, installs: [Install]) -> List<Size> {
+  claim result == @days_for(side, window, installs)
   claim every day in result { day < window.days }
 
   var days = List<Size>()
@@ -51,8 +74,37 @@ pub data Outcome {
   lost_connection_days: Size = 0,
 }
 
+spec fn is_missed(reports: [Health?], day: Int) -> Bool { reports.get(day) is not some(some(_)) }
+
+spec fn restarts_on(reports: [Health?], day: Int) -> u32 {
+  if reports.get(day) is some(some(health)) { health.restarts } else { 0 }
+}
+
+spec fn lost_connections_on(reports: [Health?], day: Int) -> u32 {
+  if reports.get(day) is some(some(health)) { health.lost_connections } else { 0 }
+}
+
+spec fn totals(state: State, days: [Int], reports: [Health?]) -> Outcome {
+  require days.size <= 366
+
+  proof sum_bounds(days, day => restarts_on(reports, day), 0, 1 << 32)
+  proof sum_bounds(days, day => lost_connections_on(reports, day), 0, 1 << 32)
+
+  Outcome {
+    state,
+    reported_days: days.count(day => not is_missed(reports, day)),
+    missed_days: days.count(day => is_missed(reports, day)),
+    restarts: days.sum(day => restarts_on(reports, day)),
+    restart_days: days.count(day => restarts_on(reports, day) > 0),
+    lost_connections: days.sum(day => lost_connections_on(reports, day)),
+    lost_connection_days: days.count(day => lost_connections_on(reports, day) > 0),
+  }
+}
+
 fn add_up(state: State, days: [Size], reports: [Health?]) -> Outcome {
-  claim result.state == state
+  proved require days.size <= 366
+
+  claim result == totals(state, days, reports)
 
   received = days.filter_map(day => reports[day])
   Outcome {
@@ -66,11 +118,35 @@ fn add_up(state: State, days: [Size], reports: [Health?]) -> Outcome {
   }
 }
 
+// A device is judged if it got the new firmware before the last day began.
+pub spec fn Rollout.is_judged(self, window: Window, installs: [Install]) -> Bool {
+  any install in installs {
+    install.version == @new_version and install.at < window.start + 24h * (window.days - 1)
+  }
+}
+
+pub spec fn Rollout.new_outcome(
+  self,
+  window: Window,
+  installs: [Install],
+  reports: [Health?],
+) -> Outcome? {
+  if not @is_judged(window, installs) { return none }
+
+  days = @days_for(:updated, window, installs)
+  if history.was_rolled_back(installs, @new_version) { return totals(:rolled_back, days, reports) }
+
+  is_silent = is_missed(reports, window.days - 1) or every day in days { is_missed(reports, day) }
+  totals(if is_silent { :silent } else { :reporting }, days, reports)
+}
+
 // Returns none if the device didn't get the new firmware in time to have a day on it.
 pub fn Rollout.on_new(self, window: Window, installs: [Install], reports: [Health?]) -> Outcome? {
   require reports.size == window.days
 
   spec last_midnight = window.midnight(window.days - 1)
+
+  claim result == @new_outcome(window, installs, reports)
 
   // No updated device drops out of the count, however little is heard from it.
   claim (result is not none) == any install in installs {
@@ -102,6 +178,18 @@ pub fn Rollout.on_new(self, window: Window, installs: [Install], reports: [Healt
   add_up(state, days, reports)
 }
 
+pub spec fn Rollout.old_outcome(
+  self,
+  window: Window,
+  first_day: Int,
+  installs: [Install],
+  reports: [Health?],
+) -> Outcome? {
+  days = @days_for(:older, window, installs).filter(day => day >= first_day)
+  if days.is_empty() or every day in 0..window.days { is_missed(reports, day) } { return none }
+  totals(if is_missed(reports, days[days.size - 1]) { :silent } else { :reporting }, days, reports)
+}
+
 // Counts the days from `first_day` on, and returns none if there are none on old firmware. It also
 // returns none for a device that sent nothing in the whole window. Those that were unplugged long
 // ago can't be updated, so they'd all be on this side, and would excuse silence on the other.
@@ -113,6 +201,8 @@ pub fn Rollout.on_old(
   reports: [Health?],
 ) -> Outcome? {
   require reports.size == window.days
+
+  claim result == @old_outcome(window, first_day, installs, reports)
 
   if reports.all(report => report is none) { return none }
   days = @days_on(:older, window, installs).filter(day => day >= first_day)

@@ -2,6 +2,7 @@
 import ./fleet { DayReports, Fleet, Group, Health }
 import ./history
 import ./outcome { Outcome, Rollout }
+import ./survey { Survey }
 import ./window { Window }
 
 // The devices that first got the new firmware on the last judged day or later. They have no days on
@@ -30,19 +31,38 @@ pub fn by_group(
   days: [DayReports],
   required: [Group],
 ) -> List<Comparison> {
+  spec found = Survey { rollout, window, fleet, days }
+
+  claim every comparison in result { found.agrees_with(comparison) }
+  claim every comparison in result {
+    comparison.is_required == (required.is_empty() or required.has(comparison.group))
+  }
+
+  // No group is left out, made up or listed twice.
+  claim every group: Group {
+    result.count(comparison => comparison.group == group)
+      == if found.has_group(required, group) { 1 } else { 0 }
+  }
+
   var members = Map<Group, List<Size>>()
   for group in required { members[group] = [] }
-  for position, device in fleet.devices { members.get_or_insert(device.group(), []).push(position) }
+  for position, device in fleet.devices {
+    invariant every group: Group {
+      members.has(group)
+        == (required.has(group) or any at in 0..position { found.is_in(group, at) })
+    }
+
+    invariant every group: Group {
+      (members.get(group) else []) == range_list(0, position).filter(at => found.is_in(group, at))
+    }
+
+    members.get_or_insert(device.group(), []).push(position)
+  }
 
   var comparisons = List<Comparison>()
   for group, positions in members {
-    var comparison = Comparison { group, is_required: required.is_empty() or required.has(group) }
-    first_day = first_updated_day(rollout, window, fleet, positions) else 0
-    for position in positions {
-      reports = days.map(day => day.by_device[position])
-      comparison.add(rollout, window, first_day, fleet.devices[position].installs, reports)
-    }
-
+    var comparison = Comparison.of(rollout, window, fleet, days, group, positions)
+    comparison.is_required = required.is_empty() or required.has(group)
     comparisons.push(comparison)
   }
 
@@ -50,9 +70,63 @@ pub fn by_group(
   comparisons
 }
 
+fn Comparison.of(
+  rollout: Rollout,
+  window: Window,
+  fleet: Fleet,
+  days: [DayReports],
+  group: Group,
+  positions: [Size],
+) -> Comparison {
+  spec found = Survey { rollout, window, fleet, days }
+  proved require positions == found.members(group)
+
+  claim result.group == group and found.agrees_with(result)
+
+  var comparison = Comparison { group }
+  first_day = first_updated_day(rollout, window, fleet, positions) else 0
+  prove every day in 0..first_day { not found.is_under_way(group, day) }
+  prove found.is_under_way(group, first_day)
+    or first_day == 0 and every day in 0..window.days { not found.is_under_way(group, day) }
+  prove first_day == found.first_day(group)
+  for at, position in positions {
+    spec done = positions[..at]
+
+    invariant comparison.group == group
+    invariant comparison.updated == done.filter_map(each => found.on_new(each))
+    invariant comparison.older == done.filter_map(each => found.on_old(first_day, each))
+    invariant comparison.recent.rolled_back
+      == done.count(each => found.is_recent(each) and found.was_rolled_back(each))
+    invariant comparison.recent.kept
+      == done.count(each => found.is_recent(each) and not found.was_rolled_back(each))
+
+    reports = days.map(day => day.by_device[position])
+    prove reports == found.reports(position)
+    comparison.add(rollout, window, first_day, fleet.devices[position].installs, reports)
+  }
+
+  comparison
+}
+
 // The old firmware is only measured from this day on, so that a storm before the rollout began
 // can't raise the limits.
 fn first_updated_day(rollout: Rollout, window: Window, fleet: Fleet, positions: [Size]) -> Size? {
+  claim if result is some(first) {
+    first < window.days and any position in positions {
+      fleet.devices.get(position) is some(device)
+        and rollout.counts_for(:updated, device.installs, window.start + 24h * first)
+    }
+  }
+
+  claim every position in positions {
+    every day in 0..window.days {
+      if fleet.devices.get(position) is some(device)
+          and rollout.counts_for(:updated, device.installs, window.start + 24h * day) {
+        result is some(first) and first <= day
+      }
+    }
+  }
+
   positions
     .filter_map(position => {
       days = rollout.days_on(:updated, window, fleet.devices[position].installs)
@@ -69,6 +143,25 @@ fn Comparison.add(
   installs: [history.Install],
   reports: [Health?],
 ) {
+  spec is_recent =
+    history.ever_got(installs, rollout.new_version) and not rollout.is_judged(window, installs)
+  spec is_undone = history.was_rolled_back(installs, rollout.new_version)
+
+  claim @group == old @group and @is_required == old @is_required
+  claim @updated
+    == old @updated
+      + if rollout.new_outcome(window, installs, reports) is some(after) { [after] } else { [] }
+  claim @older
+    == old @older
+      + if rollout.old_outcome(window, first_day, installs, reports) is some(before) {
+        [before]
+      } else {
+        []
+      }
+
+  claim @recent.rolled_back == old @recent.rolled_back + if is_recent and is_undone { 1 } else { 0 }
+  claim @recent.kept == old @recent.kept + if is_recent and not is_undone { 1 } else { 0 }
+
   // A device that was rolled back is counted as that once, whenever it was updated.
   claim @rolled_back()
     == old @rolled_back()

@@ -1,0 +1,101 @@
+// What the histories and reports say of each group. It's only for claims, and is written from the
+// rules, with no call of the code that it checks. A device is named by its position in the fleet.
+import ./comparison { Comparison, Recent }
+import ./fleet { DayReports, Device, Fleet, Group, Health }
+import ./history { Install }
+import ./outcome { Outcome, Rollout }
+import ./window { Window }
+
+// `days` has the reports for each day of the window.
+pub spec data Survey { rollout: Rollout, window: Window, fleet: Fleet, days: [DayReports] }
+
+// ## One device
+
+pub spec fn Survey.is_in(self, group: Group, position: Int) -> Bool {
+  @fleet.devices.get(position) is some(device)
+    and device.model == group.model
+    and device.heating == group.heating
+}
+
+pub spec fn Survey.installs(self, position: Int) -> [Install] {
+  if @fleet.devices.get(position) is some(device) { device.installs } else { [] }
+}
+
+pub spec fn Survey.reports(self, position: Int) -> [Health?] {
+  @days.map(day => if day.by_device.get(position) is some(report) { report } else { none })
+}
+
+pub spec fn Survey.is_recent(self, position: Int) -> Bool {
+  history.ever_got(@installs(position), @rollout.new_version)
+    and not @rollout.is_judged(@window, @installs(position))
+}
+
+pub spec fn Survey.was_rolled_back(self, position: Int) -> Bool {
+  history.was_rolled_back(@installs(position), @rollout.new_version)
+}
+
+pub spec fn Survey.on_new(self, position: Int) -> Outcome? {
+  @rollout.new_outcome(@window, @installs(position), @reports(position))
+}
+
+pub spec fn Survey.on_old(self, first_day: Int, position: Int) -> Outcome? {
+  @rollout.old_outcome(@window, first_day, @installs(position), @reports(position))
+}
+
+// ## One group
+
+pub spec fn Survey.members(self, group: Group) -> [Int] {
+  claim result.size <= @fleet.devices.size
+
+  range_list(0, @fleet.devices.size).filter(position => @is_in(group, position))
+}
+
+// Whether it's named in `required`, or has a device.
+pub spec fn Survey.has_group(self, required: [Group], group: Group) -> Bool {
+  required.has(group) or any position in 0..@fleet.devices.size { @is_in(group, position) }
+}
+
+pub spec fn Survey.is_under_way(self, group: Group, day: Int) -> Bool {
+  any position in @members(group) {
+    @rollout.counts_for(:updated, @installs(position), @window.start + 24h * day)
+  }
+}
+
+// The first judged day that one of the group's devices spent on the new firmware, if any did.
+pub spec fn Survey.first_day(self, group: Group) -> Int {
+  opaque
+
+  claim 0 <= result < @window.days
+  claim every day in 0..result { not @is_under_way(group, day) }
+  claim @is_under_way(group, result)
+    or result == 0 and every day in 0..@window.days { not @is_under_way(group, day) }
+
+  for day in 0..@window.days {
+    if @is_under_way(group, day) { return day }
+  }
+
+  0
+}
+
+pub spec fn Survey.updated(self, group: Group) -> [Outcome] {
+  @members(group).filter_map(position => @on_new(position))
+}
+
+pub spec fn Survey.older(self, group: Group) -> [Outcome] {
+  @members(group).filter_map(position => @on_old(@first_day(group), position))
+}
+
+pub spec fn Survey.recent(self, group: Group) -> Recent {
+  Recent {
+    rolled_back: @members(group)
+      .count(position => @is_recent(position) and @was_rolled_back(position)),
+    kept: @members(group)
+      .count(position => @is_recent(position) and not @was_rolled_back(position)),
+  }
+}
+
+pub spec fn Survey.agrees_with(self, given: Comparison) -> Bool {
+  given.updated == @updated(given.group)
+    and given.older == @older(given.group)
+    and given.recent == @recent(given.group)
+}

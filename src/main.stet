@@ -4,7 +4,7 @@
 import cli
 import io
 import tasks
-import ./comparison
+import ./assessment { Assessment }
 import ./fleet { DayReports, Fleet, Group }
 import ./outcome { Rollout }
 import ./report { Report }
@@ -82,15 +82,17 @@ fn main() -> u8 {
 
   rollout = Rollout { new_version: options.new_version, old_versions: options.old_versions }
   required = options.required.map(((model, heating)) => Group { model, heating })
+  policy = options.policy()
+  Assessment { groups, advice } =
+    assessment.assess(rollout, judged, devices, days, required, policy)
   findings = Report {
     version: rollout.new_version,
     window: judged,
-    policy: options.policy(),
-    groups: comparison.by_group(rollout, judged, devices, days, required),
+    policy,
+    groups,
     unmatched: fleet.count_unmatched(days),
   }
 
-  advice = verdict.recommend(findings.groups, findings.policy)
   io.write_stdout(findings.render(advice)) catch e {
     return io.report(1, "rollout-health: can't print the report: {e}")
   }

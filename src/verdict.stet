@@ -51,7 +51,12 @@ fn has_enough(side: [Outcome], policy: Policy) -> Bool {
   not Shortfall.all.any(shortfall => evidence.has(shortfall, policy))
 }
 
-spec fn acceptable(updated: [Outcome], recent: Recent, older: [Outcome], policy: Policy) -> Bool {
+pub spec fn acceptable(
+  updated: [Outcome],
+  recent: Recent,
+  older: [Outcome],
+  policy: Policy,
+) -> Bool {
   enough_evidence(updated, policy) and enough_evidence(older, policy) and every signal: Signal {
     signals.within_limit(signal, updated, recent, older, policy.tolerance)
   }
@@ -128,7 +133,7 @@ spec fn far_over_a_limit(
 
 // A stop doesn't wait for the updated side to have enough evidence, since firmware that silences
 // every device would never give it any.
-spec fn calls_for_stop(
+pub spec fn calls_for_stop(
   updated: [Outcome],
   recent: Recent,
   older: [Outcome],
@@ -138,7 +143,12 @@ spec fn calls_for_stop(
 }
 
 // What holds the rollout up even in a group that isn't required.
-spec fn raises_alarm(updated: [Outcome], recent: Recent, older: [Outcome], policy: Policy) -> Bool {
+pub spec fn raises_alarm(
+  updated: [Outcome],
+  recent: Recent,
+  older: [Outcome],
+  policy: Policy,
+) -> Bool {
   lost = updated.count(device => device.state != :reporting)
   far_over_a_limit(updated, recent, older, policy)
     or lost >= 5 and (updated.size - lost) * 100 < updated.size * policy.min_reporting

@@ -2,7 +2,9 @@
 // modules, so that they're about what was read and not about the counts that were made from it.
 import ./comparison { Comparison }
 import ./fleet { DayReports, Fleet, Group }
-import ./outcome { Rollout }
+import ./history
+import ./outcome { Rollout, State }
+import ./signals
 import ./survey { Survey }
 import ./verdict { Advice, Policy }
 import ./window { Window }
@@ -91,4 +93,111 @@ pub fn assess(
   }
 
   Assessment { groups, advice }
+}
+
+// ## What must never happen
+
+// The rollout never goes on while a required group's updated devices aren't being heard from.
+pub proof fn silence_is_never_taken_for_health(
+  found: Survey,
+  required: [Group],
+  group: Group,
+  policy: Policy,
+) {
+  require right_advice(found, required, policy) == :proceed and is_required(found, required, group)
+
+  spec judged = found.members(group)
+    .count(position => found.rollout.is_judged(found.window, found.installs(position)))
+  spec heard = found.members(group).count(position => is_heard_from(found, position))
+
+  claim heard >= policy.min_devices and heard * 100 >= judged * policy.min_reporting
+
+  prove passes(found, group, policy)
+  count_outcomes(found, found.members(group), :reporting)
+  prove found.updated(group).size == judged
+  prove every position in found.members(group) {
+    if found.on_new(position) is some(device) and device.state == :reporting {
+      is_heard_from(found, position)
+    }
+  }
+
+  prove found.updated(group).count(device => device.state == :reporting) <= heard
+}
+
+// It got the new firmware before the last judged day, has kept it, and sent a report for that day.
+spec fn is_heard_from(found: Survey, position: Int) -> Bool {
+  found.rollout.is_judged(found.window, found.installs(position))
+    and not found.was_rolled_back(position)
+    and found.days.get(found.window.days - 1) is some(last)
+    and last.by_device.get(position) is some(some(_))
+}
+
+// Nor does it while a required group has more rollbacks than the margin allows, whenever they came
+// and however badly the old firmware is doing.
+pub proof fn rollbacks_are_never_excused(
+  found: Survey,
+  required: [Group],
+  group: Group,
+  policy: Policy,
+) {
+  require right_advice(found, required, policy) == :proceed and is_required(found, required, group)
+
+  spec undone = found.members(group).count(position => found.was_rolled_back(position))
+  spec kept = found.members(group).count(position => has_kept_it(found, position))
+
+  claim undone * 1000 <= kept * policy.tolerance.per_thousand
+
+  updated = found.updated(group)
+  older = found.older(group)
+  recent = found.recent(group)
+  judged_undone = updated.count(device => device.state == :rolled_back)
+  reporting = updated.count(device => device.state == :reporting)
+  prove passes(found, group, policy)
+  prove signals.within_limit(:rollbacks, updated, recent, older, policy.tolerance)
+  prove signals.within_limit(:recent_rollbacks, updated, recent, older, policy.tolerance)
+  prove older.count(device => device.state == :rolled_back) == 0
+  prove judged_undone * 1000 <= reporting * policy.tolerance.per_thousand
+  count_outcomes(found, found.members(group), :reporting)
+  count_outcomes(found, found.members(group), :rolled_back)
+  judged_or_recent(found, found.members(group))
+  prove undone == judged_undone + recent.rolled_back
+  prove kept >= reporting + recent.kept
+}
+
+spec fn has_kept_it(found: Survey, position: Int) -> Bool {
+  history.ever_got(found.installs(position), found.rollout.new_version)
+    and not found.was_rolled_back(position)
+}
+
+// Counting outcomes is counting the devices that have one.
+proof fn count_outcomes(found: Survey, positions: [Int], state: State) {
+  spec outcomes = positions.filter_map(position => found.on_new(position))
+
+  claim outcomes.size
+    == positions.count(position => found.rollout.is_judged(found.window, found.installs(position)))
+  claim outcomes.count(device => device.state == state)
+    == positions.count(position => found.on_new(position)?.state == state)
+
+  if positions.size > 0 {
+    count_outcomes(found, positions[..positions.size - 1], state)
+  }
+}
+
+// No updated device is both judged and recent, and none that was rolled back is neither.
+proof fn judged_or_recent(found: Survey, positions: [Int]) {
+  claim positions.count(position => found.was_rolled_back(position))
+    == positions.count(position => found.on_new(position)?.state == :rolled_back)
+      + positions.count(position => found.is_recent(position) and found.was_rolled_back(position))
+  claim positions.count(position => has_kept_it(found, position))
+    >= positions.count(position => found.on_new(position)?.state == :reporting) + positions.count(
+      position => found.is_recent(position) and not found.was_rolled_back(position)
+    )
+
+  last = positions.last() else return
+  judged_or_recent(found, positions[..positions.size - 1])
+  prove (found.on_new(last)?.state == :rolled_back)
+    == (found.was_rolled_back(last) and not found.is_recent(last))
+  prove if found.on_new(last)?.state == :reporting {
+    has_kept_it(found, last) and not found.is_recent(last)
+  }
 }

@@ -15,8 +15,22 @@ pub Device is Json
 
 pub fn Device.group(self) -> Group { Group { model: @model, heating: @heating } }
 
-// `positions` has the index in `devices` of each id.
+// `positions` has the index in `devices` of each id, so no id is there twice.
 pub type Fleet { pub readonly devices: List<Device>, positions: Map<Text, Size> }
+  claim every position, device in @devices { @positions.get(device.id) == position }
+  claim every id, position in @positions {
+    position < @devices.size and @devices[position].id == id
+  }
+
+pub spec fn Fleet.lists(self, id: Str, group: Group) -> Bool {
+  any device in @devices {
+    device.id == id and device.model == group.model and device.heating == group.heating
+  }
+}
+
+pub spec fn Fleet.records(self, id: Str, install: Install) -> Bool {
+  any device in @devices { device.id == id and device.installs.has(install) }
+}
 
 pub data TwoGroups { id: Text }
 
@@ -28,6 +42,28 @@ pub fn Fleet.new() -> Fleet { Fleet { devices: [], positions: Map() } }
 
 // A device that's listed again keeps the installations from both of its listings.
 pub fn Fleet.add(edit self, take device: Device) {
+  claim fails == any known in old @devices {
+    known.id == device.id and (known.model != device.model or known.heating != device.heating)
+  }
+
+  // The fleet gains this listing's device and installations, and nothing else comes or goes.
+  claim every id: Text {
+    every group: Group {
+      is_new = succeeds
+        and id == device.id
+        and group.model == device.model
+        and group.heating == device.heating
+      @lists(id, group) == ((old self).lists(id, group) or is_new)
+    }
+  }
+
+  claim every id: Text {
+    every install: Install {
+      is_new = succeeds and id == device.id and device.installs.has(install)
+      @records(id, install) == ((old self).records(id, install) or is_new)
+    }
+  }
+
   position = @positions.get(device.id) else {
     @positions[device.id] = @devices.size
     @devices.push(device)
@@ -51,6 +87,19 @@ pub fn DayReports.new(fleet: Fleet) -> DayReports {
 }
 
 pub fn DayReports.add(edit self, fleet: Fleet, id: Str, health: Health) {
+  proved require @by_device.size == fleet.devices.size
+
+  // The report goes to the device that sent it, and to no other.
+  claim @by_device.size == fleet.devices.size
+  claim every position, device in fleet.devices {
+    earlier = (old @by_device)[position]
+    if device.id == id {
+      @by_device[position] == merged(earlier, health)
+    } else {
+      @by_device[position] == earlier
+    }
+  }
+
   position = fleet.positions.get(id) else {
     @unmatched.add(id)
     return
@@ -68,6 +117,9 @@ pub fn count_unmatched(days: [DayReports]) -> Size {
 
 // A day's counts only grow, so of two reports for the same day, the higher count is the fuller one.
 fn merged(earlier: Health?, report: Health) -> Health {
+  claim result.restarts == max(earlier?.restarts else 0, report.restarts)
+  claim result.lost_connections == max(earlier?.lost_connections else 0, report.lost_connections)
+
   first = earlier else return report
   Health {
     restarts: max(first.restarts, report.restarts),

@@ -4,6 +4,7 @@
 import cli
 import io
 import tasks
+import time
 import ./assessment { Assessment }
 import ./fleet { DayReports, Fleet, Group }
 import ./outcome { Rollout }
@@ -58,6 +59,22 @@ const days_at_once = 4
 data Unreadable { message: LogLine }
 
 fn read_services(servers: Services, judged: Window) -> (Fleet, List<DayReports>) {
+  // Nothing is returned unless the fleet was read, and each judged day's reports for that fleet.
+  claim if succeeds {
+    any Services.read_fleet(_) returned listed { identical(listed, result.0) }
+  }
+
+  claim if succeeds { result.1.size == judged.days }
+  claim if succeeds {
+    every day in 0..judged.days {
+      any Services.read_day(_, listed, date) returned reports {
+        date == time.date(judged.start + 24h * day)
+          and identical(listed, result.0)
+          and identical(reports, result.1[day])
+      }
+    }
+  }
+
   devices = servers.read_fleet() catch e {
     fail Unreadable { message: "can't read the installation histories: {e}" }
   }
@@ -73,6 +90,15 @@ fn read_services(servers: Services, judged: Window) -> (Fleet, List<DayReports>)
 }
 
 fn main() -> u8 {
+  // Unless the run fails or only prints its help, the exit code is the recommendation.
+  claim if result != 1 and result != 2 {
+    cli.read failed _ or any assessment.assess(_, _, _, _, _, _) returned assessed {
+      (result == 0) == (assessed.advice == :proceed)
+        and (result == 3) == (assessed.advice == :wait)
+        and (result == 4) == (assessed.advice == :stop)
+    }
+  }
+
   options = cli.read<Options>("rollout-health") catch e { return cli.report(e) }
   servers = services.configured() catch e { return io.report(2, "rollout-health: {e}") }
   judged = window.settled(Clock.now(), 1h * options.grace_hours, options.days)
@@ -98,4 +124,49 @@ fn main() -> u8 {
   }
 
   exit_code(advice)
+}
+
+// ## What a run is held to
+
+// A recommendation is only made from all that the services sent for the judged days.
+claim before assessment.assess(_, judged, devices, days, _, _) {
+  any read_services(_, asked) returned both {
+    asked == judged and identical(both.0, devices) and identical(both.1, days)
+  }
+}
+
+// It goes by the command line, and judges the latest days whose reports have had time to come in.
+claim before assessment.assess(rollout, judged, _, _, required, policy) {
+  any cli.read<Options>(_, _, _, _, _) returned options {
+    options.asks_for(rollout, required, policy)
+      and judged.days == options.days
+      and (judged.start - Moment.epoch()) % 24h == 0s
+      and any Clock.now() returned now {
+        0s <= now - (judged.start + 24h * judged.days + 1h * options.grace_hours) < 24h
+      }
+  }
+}
+
+// The report is of that recommendation, and of the groups and limits behind it.
+claim before Report.render(findings, advice) {
+  any assessment.assess(_, judged, _, _, _, policy) returned assessed {
+    advice == assessed.advice
+      and findings.groups == assessed.groups
+      and findings.window == judged
+      and findings.policy == policy
+  }
+}
+
+spec fn Options.asks_for(self, rollout: Rollout, required: [Group], policy: Policy) -> Bool {
+  rollout.new_version == @new_version
+    and rollout.old_versions == @old_versions
+    and required.size == @required.size
+    and every i, group in required {
+      group.model == @required[i].0 and group.heating == @required[i].1
+    }
+    and policy.min_devices == @min_devices
+    and policy.min_days == @min_days
+    and policy.min_reporting == @min_reporting
+    and policy.tolerance.percent == @tolerance
+    and policy.tolerance.per_thousand == @margin
 }

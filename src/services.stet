@@ -4,7 +4,9 @@ import error
 import json { Json }
 import time
 import web
-import ./fleet { DayReports, Device, Fleet, Health }
+import ./fleet { DayReports, Device, Fleet, Group, Health }
+import ./history { Install }
+import ./paging { Page, Pager }
 
 pub type Services { installs: web.Client, health: web.Client }
 
@@ -22,41 +24,178 @@ fn patient(take api: web.Client) -> web.Client {
   web.Client { ..api, timeout: 30s, retry }
 }
 
-// The last page has to say so with a null `next`. If it could be left out, a service that gave its
-// cursor another name would seem to have just one page.
-data Page<T> { items: List<T>, next: Text?? }
-Page<T: Json> is Json
+// ## Installation histories
 
-fn each_item<T: Json + Owned, E>(api: web.Client, list: Url, handle: fn(take T) fails E) {
-  var cursors = Set<Text>(), path = list
-  loop {
-    Page { items, next } = api.get_json<Page<T>>(path)
-    for item in take items { handle(item) }
+const devices_list: Url = "/devices"
 
-    stated = next else fail error.other("a page has no `next`")
-    cursor = stated else return
-    if not cursors.add(cursor) { fail error.other("the pages go round in a circle") }
-    path = list.add_query_param("cursor", cursor)
+pub fn Services.read_fleet(self) -> Fleet {
+  claim if succeeds { paging.was_read_in_full<Device>(devices_list) }
+
+  // The fleet has all that was listed, and nothing else.
+  claim if succeeds { has_every_listing(result) and has_only_listings(result) }
+
+  var devices = Fleet.new(), pages = Pager(devices_list)
+  while pages.next<Device>(@installs) is some(listings) {
+    invariant pages.is_on_course<Device>()
+    invariant has_every_listing(devices) and has_only_listings(devices)
+
+    add_listings(edit devices, listings)
+  }
+
+  devices
+}
+
+fn add_listings(edit devices: Fleet, take listings: List<Device>) {
+  claim if succeeds {
+    every device in old listings { is_entered(devices, device) }
+  }
+
+  claim every device: Device {
+    if is_entered(old devices, device) { is_entered(devices, device) }
+  }
+
+  claim every id: Text {
+    every group: Group {
+      if devices.lists(id, group) {
+        (old devices).lists(id, group)
+          or any device in old listings { device.id == id and device.group() == group }
+      }
+    }
+  }
+
+  claim every id: Text {
+    every install: Install {
+      if devices.records(id, install) {
+        (old devices).records(id, install)
+          or any device in old listings { device.id == id and device.installs.has(install) }
+      }
+    }
+  }
+
+  for device in take listings { devices.add(device) }
+}
+
+spec fn is_entered(devices: Fleet, device: Device) -> Bool {
+  devices.lists(device.id, Group { model: device.model, heating: device.heating })
+    and every install in device.installs { devices.records(device.id, install) }
+}
+
+spec fn has_every_listing(devices: Fleet) -> Bool {
+  every web.Client.get_json<Page<Device>>(_, _) returned page {
+    every device in page.items { is_entered(devices, device) }
   }
 }
 
-pub fn Services.read_fleet(self) -> Fleet {
-  var devices = Fleet.new()
-  each_item<Device>(@installs, "/devices", device => devices.add(device))
-  devices
+spec fn has_only_listings(devices: Fleet) -> Bool {
+  every id: Text { has_only_listings_of(devices, id) }
 }
+
+spec fn has_only_listings_of(devices: Fleet, id: Str) -> Bool {
+  (every group: Group {
+    not devices.lists(id, group) or any web.Client.get_json<Page<Device>>(_, _) returned page {
+      any device in page.items { device.id == id and device.group() == group }
+    }
+  })
+    and every install: Install {
+      not devices.records(id, install)
+        or any web.Client.get_json<Page<Device>>(_, _) returned page {
+          any device in page.items { device.id == id and device.installs.has(install) }
+        }
+    }
+}
+
+// ## Health reports
 
 // The counts have no defaults, since a missing one isn't a zero.
 data Report { device: Text, day: time.Date, restarts: u32, lost_connections: u32 }
 Report is Json
 
+fn reports_list(day: time.Date) -> Url { "/reports?day={day}" }
+
 pub fn Services.read_day(self, devices: Fleet, day: time.Date) -> DayReports {
-  var reports = DayReports.new(devices)
-  each_item<Report>(@health, "/reports?day={day}", report => {
+  claim if succeeds { paging.was_read_in_full<Report>(reports_list(day)) }
+
+  // A device has the highest of each count that it sent for this day, and no report if it sent
+  // none.
+  claim if succeeds {
+    has_every_report(result, devices) and has_only_reports(result, devices, day)
+  }
+
+  var reports = DayReports.new(devices), pages = Pager(reports_list(day))
+  while pages.next<Report>(@health) is some(items) {
+    invariant pages.is_on_course<Report>()
+    invariant has_every_report(reports, devices) and has_only_reports(reports, devices, day)
+
+    add_reports(edit reports, devices, day, items)
+  }
+
+  reports
+}
+
+fn add_reports(edit reports: DayReports, devices: Fleet, day: time.Date, items: [Report]) {
+  proved require reports.by_device.size == devices.devices.size
+
+  claim reports.by_device.size == devices.devices.size
+  claim if succeeds {
+    every report in items { is_counted(reports, devices, report) }
+  }
+
+  claim every report: Report {
+    if is_counted(old reports, devices, report) { is_counted(reports, devices, report) }
+  }
+
+  claim every position, device in devices.devices {
+    before = (old reports).by_device[position]
+    if reports.by_device[position] is some(health) {
+      (before?.restarts == health.restarts or has_restarts(items, device.id, day, health))
+        and (before?.lost_connections == health.lost_connections
+          or has_lost_connections(items, device.id, day, health))
+    }
+  }
+
+  for report in items {
     if report.day != day { fail error.other("it sent a report for {report.day}") }
     health = Health { restarts: report.restarts, lost_connections: report.lost_connections }
     reports.add(devices, report.device, health)
-  })
+  }
+}
 
-  reports
+spec fn is_counted(reports: DayReports, devices: Fleet, report: Report) -> Bool {
+  every position, device in devices.devices {
+    device.id != report.device
+      or reports.by_device.get(position) is some(some(health))
+        and health.restarts >= report.restarts
+        and health.lost_connections >= report.lost_connections
+  }
+}
+
+spec fn has_every_report(reports: DayReports, devices: Fleet) -> Bool {
+  every web.Client.get_json<Page<Report>>(_, _) returned page {
+    every report in page.items { is_counted(reports, devices, report) }
+  }
+}
+
+spec fn has_only_reports(reports: DayReports, devices: Fleet, day: time.Date) -> Bool {
+  reports.by_device.size == devices.devices.size and every position, device in devices.devices {
+    if reports.by_device[position] is some(health) {
+      (any web.Client.get_json<Page<Report>>(_, _) returned page {
+        has_restarts(page.items, device.id, day, health)
+      })
+        and any web.Client.get_json<Page<Report>>(_, _) returned page {
+          has_lost_connections(page.items, device.id, day, health)
+        }
+    }
+  }
+}
+
+spec fn has_restarts(items: [Report], id: Str, day: time.Date, health: Health) -> Bool {
+  any report in items {
+    report.device == id and report.day == day and report.restarts == health.restarts
+  }
+}
+
+spec fn has_lost_connections(items: [Report], id: Str, day: time.Date, health: Health) -> Bool {
+  any report in items {
+    report.device == id and report.day == day and report.lost_connections == health.lost_connections
+  }
 }

@@ -6,7 +6,7 @@ import ./history { Install }
 import ./outcome { Rollout }
 import ./report { Report }
 import ./signals { Rate, Signal, Tolerance }
-import ./verdict { Policy }
+import ./verdict { Advice, Policy }
 import ./window { Window }
 
 type Version = ancient | previous | candidate
@@ -30,9 +30,25 @@ data Listing { installs: Installs, reports: Reports }
 data Sample { kind: Kind, began_on: Version?, first: Listing, again: Listing? = none }
 type Samples = List<Sample> where it.size <= 8
 
-// The command line's `--old` and `--require`.
-data Choices { only_previous: Bool = false, required: Kinds = [] }
+// The command line. The limits' defaults are loose enough for a few devices to pass.
+data Choices { only_previous: Bool = false, required: Kinds = [], limits: Limits = Limits {} }
 type Kinds = List<Kind> where it.size <= 3
+
+data Limits {
+  min_devices: Minimum = 1,
+  min_days: Minimum = 2,
+  min_reporting: verdict.Percent = 50,
+  tolerance: verdict.Percent = 50,
+  margin: Margin = 500,
+}
+
+type Minimum = Int where 1 <= it <= 24
+type Margin = Int where 0 <= it <= 600
+
+// It takes a number of devices with the same trouble to be far over a limit.
+data Crowd { sample: Sample, copies: Copies }
+type Copies = Int where 1 <= it <= 12
+type Crowds = List<Crowd> where it.size <= 4
 
 fn Sample.first_installs(self) -> List<(Version, Int)> {
   var all = List<(Version, Int)>()
@@ -126,35 +142,134 @@ fn rates(side: [Judged]) -> List<(Int, Int)> {
   ]
 }
 
-fn is_enough(side: [Judged]) -> Bool {
-  heard = side.filter(device => device.state == :reporting)
-  heard.size >= 1 and rates(heard)[3].1 >= 2 and 2 * heard.size >= side.size
+// One group. `recent` says of each recent device whether it was rolled back.
+data Sides {
+  kind: Kind,
+  is_required: Bool,
+  updated: List<Judged>,
+  recent: List<Bool>,
+  older: List<Judged>,
 }
 
-// The limit is one and a half times the old rate, and one more for each two devices or days.
-fn model_passes(updated: [Judged], recent: [Sample], older: [Judged]) -> Bool {
-  rolled_back = recent.count(sample => sample.was_rolled_back())
-  if rolled_back > (recent.size - rolled_back) / 2 { return false }
+fn model_groups(samples: [Sample], choices: Choices) -> List<Sides> {
+  Kind.all.filter_map(kind => {
+    members = samples.filter(sample => sample.kind == kind)
+    if members.is_empty() and not choices.required.has(kind) { return none }
 
-  earned = rates(updated.filter(device => device.state == :reporting))
-  for i, (old_count, old_exposure) in rates(older) {
-    if 2 * rates(updated)[i].0 * old_exposure > earned[i].1 * (3 * old_count + old_exposure) {
-      return false
+    new_days = three_days.filter(day => members.any(sample => sample.version_on(day) == :candidate))
+    Sides {
+      kind,
+      is_required: choices.required.is_empty() or choices.required.has(kind),
+      updated: members.filter_map(sample => sample.judge_new()),
+      recent: members.filter(sample => sample.is_recent()).map(sample => sample.was_rolled_back()),
+      older: members.filter_map(
+        sample => sample.judge_old(new_days.first() else 0, choices.only_previous)
+      ),
     }
+  })
+}
+
+fn reporting(side: [Judged]) -> List<Judged> { side.filter(device => device.state == :reporting) }
+
+// One warning sign. `earned` is the part of the new exposure that adds to what's allowed, and
+// `worst` is the most that one device counts for.
+data Sign { old_rate: (Int, Int), new_rate: (Int, Int), earned: Int, worst: Int }
+
+fn Sides.signs(self) -> List<Sign> {
+  old_rates = rates(@older)
+  earned = rates(reporting(@updated))
+  singly = @updated.map(device => rates([device]))
+  var signs = List<Sign>()
+  for i, new_rate in rates(@updated) {
+    worst = singly.map(each_rate => each_rate[i].0).max() else 0
+    signs.push(Sign { old_rate: old_rates[i], new_rate, earned: earned[i].1, worst })
   }
 
-  is_enough(updated) and is_enough(older)
+  undone = @recent.count(was_undone => was_undone)
+  signs + [
+    Sign {
+      old_rate: (0, @older.size),
+      new_rate: (undone, @recent.size),
+      earned: @recent.size - undone,
+      worst: 1,
+    },
+  ]
+}
+
+fn Sign.allowance(self, exposure: Int, limits: Limits) -> Int? {
+  (count, old_exposure) = @old_rate
+  if old_exposure == 0 { return none }
+
+  in_thousandths = 1000 * count + 10 * limits.tolerance * count + limits.margin * old_exposure
+  exposure * in_thousandths / old_exposure / 1000
+}
+
+fn Sign.is_within(self, limits: Limits) -> Bool {
+  @allowance(@earned, limits) is some(most) and @new_rate.0 <= most
+}
+
+fn Sign.is_far_over(self, limits: Limits) -> Bool {
+  most = @allowance(@new_rate.1, limits) else return false
+  variance = ((@new_rate.0 + @old_rate.0) * @new_rate.1).ceil_div(@old_rate.1)
+  F64(@new_rate.0 - @worst) > F64(most) + 3.0 * F64(variance).sqrt()
+}
+
+fn keeps_reporting(side: [Judged], limits: Limits) -> Bool {
+  100 * reporting(side).size >= limits.min_reporting * side.size
+}
+
+fn reports_from(side: [Judged]) -> Int {
+  side.sum(device => device.days.count(report => report is not none))
+}
+
+fn is_enough(side: [Judged], limits: Limits) -> Bool {
+  reporting(side).size >= limits.min_devices
+    and reports_from(reporting(side)) >= limits.min_days
+    and keeps_reporting(side, limits)
+}
+
+fn Sides.passes(self, limits: Limits) -> Bool {
+  is_enough(@updated, limits)
+    and is_enough(@older, limits)
+    and @signs().all(sign => sign.is_within(limits))
+}
+
+fn Sides.advice(self, limits: Limits) -> Advice {
+  if @signs().any(sign => sign.is_far_over(limits)) {
+    return if @older.size >= limits.min_devices { :stop } else { :wait }
+  }
+
+  if @is_required {
+    return if @passes(limits) { :proceed } else { :wait }
+  }
+
+  lost = @updated.size - reporting(@updated).size
+  if lost >= 5 and not keeps_reporting(@updated, limits) { :wait } else { :proceed }
+}
+
+fn model_advice(groups: [Sides], limits: Limits) -> Advice {
+  calls = groups.map(group => group.advice(limits))
+  if calls.has(:stop) {
+    :stop
+  } else if calls.has(:wait) or calls.is_empty() {
+    :wait
+  } else {
+    :proceed
+  }
 }
 
 // ## The program
 
-const policy = Policy {
-  min_devices: 1,
-  min_days: 2,
-  min_reporting: 50,
-  tolerance: Tolerance { percent: 50, per_thousand: 500 },
+fn Limits.policy(self) -> Policy {
+  Policy {
+    min_devices: @min_devices,
+    min_days: @min_days,
+    min_reporting: @min_reporting,
+    tolerance: Tolerance { percent: u16(@tolerance), per_thousand: u16(@margin) },
+  }
 }
 
+const policy = Limits {}.policy()
 const judged = Window { start: Moment.epoch(), days: 3 }
 
 fn Kind.group(self) -> Group { Group { model: @model, heating: @heating } }
@@ -211,36 +326,51 @@ fn quiet(take installs: Installs) -> Sample {
 // Each fleet has a quiet device on either side, so that its group often has a chance to pass.
 const quiet_pair: List<Sample> = [quiet([]), quiet([(:candidate, 0)])]
 
-test "the rates and the recommendation match the model's" (drawn: Samples, choices: Choices) {
-  samples = drawn + quiet_pair
+fn expect_the_models_answers(samples: [Sample], choices: Choices) {
   groups = compare(samples, choices)
-  kinds = Kind.all.filter(
-    kind => choices.required.has(kind) or samples.any(sample => sample.kind == kind)
-  )
-  expect groups.map(group => group.group) == kinds.map(kind => kind.group())
+  modeled = model_groups(samples, choices)
+  expect groups.map(group => (group.group, group.is_required))
+    == modeled.map(sides => (sides.kind.group(), sides.is_required))
 
-  var all_pass = true, required_pass = true
+  chosen = choices.limits.policy()
   for i, group in groups {
-    members = samples.filter(sample => sample.kind == kinds[i])
-    expect group.is_required == (choices.required.is_empty() or choices.required.has(kinds[i]))
-
-    new_days = three_days.filter(day => members.any(sample => sample.version_on(day) == :candidate))
-    updated = members.filter_map(sample => sample.judge_new())
-    older =
-      members.filter_map(sample => sample.judge_old(new_days.first() else 0, choices.only_previous))
-    recent = members.filter(sample => sample.is_recent())
-    recent_rate = (recent.count(sample => sample.was_rolled_back()), recent.size)
-
-    expect measured(signal => signal.seen(group)) == rates(updated) + [recent_rate]
-    expect measured(signal => signal.rate(group.older)) == rates(older) + [(0, older.size)]
-    expect verdict.passes(group, policy) == model_passes(updated, recent, older)
-    all_pass = all_pass and model_passes(updated, recent, older)
-    required_pass =
-      required_pass and (not group.is_required or model_passes(updated, recent, older))
+    signs = modeled[i].signs()
+    expect measured(signal => signal.seen(group)) == signs.map(sign => sign.new_rate)
+    expect measured(signal => signal.rate(group.older)) == signs.map(sign => sign.old_rate)
+    expect verdict.passes(group, chosen) == modeled[i].passes(choices.limits)
+    expect verdict.advice_from(group, chosen) == modeled[i].advice(choices.limits)
   }
 
-  is_go = verdict.recommend(groups, policy) == :proceed
-  if all_pass == required_pass { expect is_go == all_pass }
+  expect verdict.recommend(groups, chosen) == model_advice(modeled, choices.limits)
+}
+
+test "the rates and the recommendation match the model's" (
+  drawn: Samples,
+  only_previous: Bool,
+  required: Kinds,
+) {
+  expect_the_models_answers(drawn + quiet_pair, Choices { only_previous, required })
+}
+
+// The crowds, with 12 quiet devices on each side of the first group, and `on_old` in the others.
+fn crowded_fleet(crowds: [Crowd], on_old: Copies) -> List<Sample> {
+  var samples = crowds.flat_map(crowd => List.filled(crowd.copies, crowd.sample))
+  for sample in quiet_pair { samples.grow_by(12, sample) }
+  for kind in Kind.all[1..] {
+    if crowds.any(crowd => crowd.sample.kind == kind) {
+      samples.grow_by(on_old, Sample { ..quiet([]), kind })
+    }
+  }
+
+  samples
+}
+
+test "they match for crowds of devices too, under any limits" (
+  crowds: Crowds,
+  on_old: Copies,
+  choices: Choices,
+) {
+  expect_the_models_answers(crowded_fleet(crowds, on_old), choices)
 }
 
 // ## What must never happen, whenever a device was updated

@@ -5,8 +5,11 @@ import time
 import server/scenarios { FakeResponse, PeerRequest, Peers, peer_address }
 
 // Times count from the first judged day's midnight. `days` has the restarts and lost connections
-// for each day from then on, and none for a day with no report.
+// for each day from then on, and none for a day with no report. Two with the same `id` are one
+// device that's sent twice, and one that isn't listed only sends reports.
 pub data Thermostat {
+  id: Text? = none,
+  is_listed: Bool = true,
   model: Text = "T1",
   heating: Text = "gas",
   installs: List<(Text, Duration)>,
@@ -46,11 +49,13 @@ pub FakeServices is Peers {
 fn devices(thermostats: [Thermostat]) -> List<Text> {
   var items = List<Text>()
   for i, thermostat in thermostats {
+    if not thermostat.is_listed { continue }
+
     installs = thermostat.installs.map(((version, after)) => {
       json.object().put("version", version).put("at", "{first_midnight() + after}").finish()
     })
 
-    device = json.object().put("id", "d{i}").put("model", thermostat.model)
+    device = json.object().put("id", thermostat.id else "d{i}").put("model", thermostat.model)
     items.push(device.put("heating", thermostat.heating).raw_list("installs", installs).finish())
   }
 
@@ -62,7 +67,7 @@ fn reports(thermostats: [Thermostat], date: time.Date) -> List<Text> {
   var items = List<Text>()
   for i, thermostat in thermostats {
     if thermostat.days.get(day) is some(some((restarts, lost))) {
-      report = json.object().put("device", "d{i}").put("day", "{date}")
+      report = json.object().put("device", thermostat.id else "d{i}").put("day", "{date}")
       items.push(report.put("restarts", restarts).put("lost_connections", lost).finish())
     }
   }

@@ -3,6 +3,8 @@ import server/scenarios {
   Behavior, CommandResult, Peers, checkpoint, run_command, set_peer, set_peer_behavior,
 }
 import ./fakes { FakeServices, Thermostat }
+import ./model { Choices, Copies, Crowds }
+import ./model_run
 
 with scenarios
 with Peers = FakeServices {}
@@ -119,6 +121,30 @@ test "a wrong option or setting is refused before any call" {
   })
 }
 
+// With one space between their columns.
+fn printed_lines(run: CommandResult) -> List<Text> {
+  run.stdout.lines().map(line => line.words().list().join(" "))
+}
+
+type Strangers = Int where 0 <= it <= 2
+
+test "the whole report and the exit code match the model's" (
+  crowds: Crowds,
+  on_old: Copies,
+  strangers: Strangers,
+  choices: Choices,
+) {
+  samples = model.crowded_fleet(crowds, on_old)
+  for thermostat in model_run.thermostats(samples, strangers) { Peers.add(1, thermostat) }
+  Peers.set_page_size(30)
+  with_services(() => {
+    run = run_command(model_run.command_line(choices))
+    (exit_code, lines) = model_run.expected(samples, strangers, choices)
+    expect printed_lines(run).filter(line => not line.is_empty()) == lines
+    expect run.exit_code == exit_code and run.stderr == ""
+  })
+}
+
 // ## Rollbacks in the latest wave
 
 const twenty_days_ago = -264h
@@ -147,7 +173,7 @@ fn check_with_defaults(options: Str, look: fn(Int, [Text])) {
   Peers.set_page_size(20_000)
   with_services(() => {
     run = run_command("--new 2.0 {options}")
-    look(run.exit_code, run.stdout.lines().map(line => line.words().list().join(" ")))
+    look(run.exit_code, printed_lines(run))
   })
 }
 

@@ -9,32 +9,32 @@ import ./signals { Rate, Signal, Tolerance }
 import ./verdict { Advice, Policy }
 import ./window { Window }
 
-type Version = ancient | previous | candidate
+pub type Version = ancient | previous | candidate
 type HalfDay = Int where -2 <= it <= 7
 type Small = Int where 0 <= it <= 2
 type Installs = List<(Version, HalfDay)> where it.size <= 3
 
-type Reports = [(Small, Small)?; 3]
+pub type Reports = [(Small, Small)?; 3]
 
-table Kind | model: Text | heating: Text {
-  t1_gas   | "T1"        | "gas"
-  t1_oil   | "T1"        | "oil"
-  t2_gas   | "T2"        | "gas"
-  t2_oil   | "T2"        | "oil"
+pub table Kind | model: Text | heating: Text {
+  t1_gas       | "T1"        | "gas"
+  t1_oil       | "T1"        | "oil"
+  t2_gas       | "T2"        | "gas"
+  t2_oil       | "T2"        | "oil"
 }
 
 // What the services send about a device at one time.
-data Listing { installs: Installs, reports: Reports }
+pub data Listing { installs: Installs, reports: Reports }
 
 // `began_on` was installed long ago, and `again` is sent after all the other devices.
-data Sample { kind: Kind, began_on: Version?, first: Listing, again: Listing? = none }
+pub data Sample { kind: Kind, began_on: Version?, first: Listing, again: Listing? = none }
 type Samples = List<Sample> where it.size <= 8
 
 // The command line. The limits' defaults are loose enough for a few devices to pass.
-data Choices { only_previous: Bool = false, required: Kinds = [], limits: Limits = Limits {} }
+pub data Choices { only_previous: Bool = false, required: Kinds = [], limits: Limits = Limits {} }
 type Kinds = List<Kind> where it.size <= 3
 
-data Limits {
+pub data Limits {
   min_devices: Minimum = 1,
   min_days: Minimum = 2,
   min_reporting: verdict.Percent = 50,
@@ -46,18 +46,18 @@ type Minimum = Int where 1 <= it <= 24
 type Margin = Int where 0 <= it <= 600
 
 // It takes a number of devices with the same trouble to be far over a limit.
-data Crowd { sample: Sample, copies: Copies }
-type Copies = Int where 1 <= it <= 12
-type Crowds = List<Crowd> where it.size <= 4
+pub data Crowd { sample: Sample, copies: Copies }
+pub type Copies = Int where 1 <= it <= 12
+pub type Crowds = List<Crowd> where it.size <= 4
 
-fn Sample.first_installs(self) -> List<(Version, Int)> {
+pub fn Sample.first_installs(self) -> List<(Version, Int)> {
   var all = List<(Version, Int)>()
   if @began_on is some(version) { all.push((version, -100)) }
   for (version, half_day) in @first.installs { all.push((version, half_day)) }
   all
 }
 
-fn Sample.later_installs(self) -> List<(Version, Int)> {
+pub fn Sample.later_installs(self) -> List<(Version, Int)> {
   later = @again else return []
   later.installs.map(((version, half_day)) => (version, Int(half_day)))
 }
@@ -97,7 +97,7 @@ fn Sample.kept_the_update(self) -> Bool {
 }
 
 // A device's state, and the report for each of the days that count.
-data Judged { state: outcome.State, days: List<(Small, Small)?> }
+pub data Judged { state: outcome.State, days: List<(Small, Small)?> }
 
 const three_days: List<Int> = [0, 1, 2]
 
@@ -143,7 +143,7 @@ fn rates(side: [Judged]) -> List<(Int, Int)> {
 }
 
 // One group. `recent` says of each recent device whether it was rolled back.
-data Sides {
+pub data Sides {
   kind: Kind,
   is_required: Bool,
   updated: List<Judged>,
@@ -151,7 +151,7 @@ data Sides {
   older: List<Judged>,
 }
 
-fn model_groups(samples: [Sample], choices: Choices) -> List<Sides> {
+pub fn model_groups(samples: [Sample], choices: Choices) -> List<Sides> {
   Kind.all.filter_map(kind => {
     members = samples.filter(sample => sample.kind == kind)
     if members.is_empty() and not choices.required.has(kind) { return none }
@@ -169,13 +169,15 @@ fn model_groups(samples: [Sample], choices: Choices) -> List<Sides> {
   })
 }
 
-fn reporting(side: [Judged]) -> List<Judged> { side.filter(device => device.state == :reporting) }
+pub fn reporting(side: [Judged]) -> List<Judged> {
+  side.filter(device => device.state == :reporting)
+}
 
 // One warning sign. `earned` is the part of the new exposure that adds to what's allowed, and
 // `worst` is the most that one device counts for.
-data Sign { old_rate: (Int, Int), new_rate: (Int, Int), earned: Int, worst: Int }
+pub data Sign { old_rate: (Int, Int), new_rate: (Int, Int), earned: Int, worst: Int }
 
-fn Sides.signs(self) -> List<Sign> {
+pub fn Sides.signs(self) -> List<Sign> {
   old_rates = rates(@older)
   earned = rates(reporting(@updated))
   singly = @updated.map(device => rates([device]))
@@ -196,7 +198,7 @@ fn Sides.signs(self) -> List<Sign> {
   ]
 }
 
-fn Sign.allowance(self, exposure: Int, limits: Limits) -> Int? {
+pub fn Sign.allowance(self, exposure: Int, limits: Limits) -> Int? {
   (count, old_exposure) = @old_rate
   if old_exposure == 0 { return none }
 
@@ -208,17 +210,17 @@ fn Sign.is_within(self, limits: Limits) -> Bool {
   @allowance(@earned, limits) is some(most) and @new_rate.0 <= most
 }
 
-fn Sign.is_far_over(self, limits: Limits) -> Bool {
+pub fn Sign.is_far_over(self, limits: Limits) -> Bool {
   most = @allowance(@new_rate.1, limits) else return false
   variance = ((@new_rate.0 + @old_rate.0) * @new_rate.1).ceil_div(@old_rate.1)
   F64(@new_rate.0 - @worst) > F64(most) + 3.0 * F64(variance).sqrt()
 }
 
-fn keeps_reporting(side: [Judged], limits: Limits) -> Bool {
+pub fn keeps_reporting(side: [Judged], limits: Limits) -> Bool {
   100 * reporting(side).size >= limits.min_reporting * side.size
 }
 
-fn reports_from(side: [Judged]) -> Int {
+pub fn reports_from(side: [Judged]) -> Int {
   side.sum(device => device.days.count(report => report is not none))
 }
 
@@ -228,13 +230,13 @@ fn is_enough(side: [Judged], limits: Limits) -> Bool {
     and keeps_reporting(side, limits)
 }
 
-fn Sides.passes(self, limits: Limits) -> Bool {
+pub fn Sides.passes(self, limits: Limits) -> Bool {
   is_enough(@updated, limits)
     and is_enough(@older, limits)
     and @signs().all(sign => sign.is_within(limits))
 }
 
-fn Sides.advice(self, limits: Limits) -> Advice {
+pub fn Sides.advice(self, limits: Limits) -> Advice {
   if @signs().any(sign => sign.is_far_over(limits)) {
     return if @older.size >= limits.min_devices { :stop } else { :wait }
   }
@@ -247,7 +249,7 @@ fn Sides.advice(self, limits: Limits) -> Advice {
   if lost >= 5 and not keeps_reporting(@updated, limits) { :wait } else { :proceed }
 }
 
-fn model_advice(groups: [Sides], limits: Limits) -> Advice {
+pub fn model_advice(groups: [Sides], limits: Limits) -> Advice {
   calls = groups.map(group => group.advice(limits))
   if calls.has(:stop) {
     :stop
@@ -353,7 +355,7 @@ test "the rates and the recommendation match the model's" (
 }
 
 // The crowds, with 12 quiet devices on each side of the first group, and `on_old` in the others.
-fn crowded_fleet(crowds: [Crowd], on_old: Copies) -> List<Sample> {
+pub fn crowded_fleet(crowds: [Crowd], on_old: Copies) -> List<Sample> {
   var samples = crowds.flat_map(crowd => List.filled(crowd.copies, crowd.sample))
   for sample in quiet_pair { samples.grow_by(12, sample) }
   for kind in Kind.all[1..] {

@@ -1,0 +1,180 @@
+// A whole run as the model sees it: what the services hold, the command line, and what's printed.
+import ./fakes { Thermostat }
+import ./model { Choices, Limits, Reports, Sample, Sides, Sign, Version, Judged }
+
+// ## What goes in
+
+fn thermostat(
+  id: Text,
+  sample: Sample,
+  installs: [(Version, Int)],
+  reports: Reports,
+) -> Thermostat {
+  Thermostat {
+    id,
+    model: sample.kind.model,
+    heating: sample.kind.heating,
+    installs: installs.map(((version, half_day)) => (copy version.name, 12h * half_day)),
+    days: reports.map(report => report.map(counts => (Int(counts.0), Int(counts.1)))),
+  }
+}
+
+// `strangers` is how many more devices report every day, and have no history.
+pub fn thermostats(samples: [Sample], strangers: Size) -> List<Thermostat> {
+  var all = List<Thermostat>()
+  for i, sample in samples {
+    all.push(thermostat("s{i}", sample, sample.first_installs(), sample.first.reports))
+  }
+
+  all.grow_by(strangers, Thermostat {
+    is_listed: false,
+    installs: [],
+    days: List.filled(3, (9, 9)),
+  })
+
+  for i, sample in samples {
+    if sample.again is some(later) {
+      all.push(thermostat("s{i}", sample, sample.later_installs(), later.reports))
+    }
+  }
+
+  all
+}
+
+// With this much grace, the judged days are the fakes' first three.
+pub fn command_line(choices: Choices) -> Text {
+  limits = choices.limits
+  var line = "--new candidate --days 3 --grace-hours 144"
+  line.add(" --min-devices {limits.min_devices} --min-days {limits.min_days}")
+  line.add(" --min-reporting {limits.min_reporting}")
+  line.add(" --tolerance {limits.tolerance} --margin {limits.margin}")
+  if choices.only_previous { line.add(" --old previous") }
+  for kind in choices.required { line.add(" --require {kind.model} {kind.heating}") }
+  line
+}
+
+// ## What comes out
+
+// Returns the exit code and the lines that aren't blank, with one space between their columns.
+pub fn expected(samples: [Sample], strangers: Size, choices: Choices) -> (Int, List<Text>) {
+  limits = choices.limits
+  groups = model.model_groups(samples, choices)
+  advice = model.model_advice(groups, limits)
+  responsible = groups.filter(group => advice != :proceed and group.advice(limits) == advice)
+  count = responsible.size
+  (exit_code, word, reason): (Int, Text, Text) = match advice {
+    :proceed =>
+      (0, "continue", "Every required group has enough evidence and is within its limits.")
+    :wait => (
+      3,
+      "wait",
+      "{count} {if count == 1 { "group hasn't" } else { "groups haven't" }} been shown to be safe.",
+    )
+    :stop => (
+      4,
+      "stop",
+      "{count} {if count == 1 { "group is" } else { "groups are" }} doing clearly worse on it.",
+    )
+  }
+
+  var lines: List<Text> = [
+    "Recommendation: {word}",
+    "Firmware candidate, judged on 2027-02-20 to 2027-02-22 (UTC).",
+    reason,
+  ]
+  for group in responsible { lines.extend(explanation(group, limits)) }
+  lines.push("group result reporting silent rolled back too recent on old")
+  for group in groups { lines.push(overview_row(group, limits)) }
+  if strangers > 0 {
+    lines.push(
+      "Left out: the reports of {strangers} device{if strangers == 1 { "" } else { "s" }} with no history."
+    )
+  }
+
+  (exit_code, lines)
+}
+
+fn name(group: Sides) -> Text { "{group.kind.model} / {group.kind.heating}" }
+
+const sign_titles: List<Text> = [
+  "silent devices",
+  "rollbacks",
+  "days with no report",
+  "restarts",
+  "days with a restart",
+  "lost connections",
+  "days with a lost connection",
+  "recent rollbacks",
+]
+
+fn explanation(group: Sides, limits: Limits) -> List<Text> {
+  var lines = [name(group)]
+    + shortfalls("New", group.updated, limits)
+    + shortfalls("Old", group.older, limits)
+  has_recent_rollbacks = group.recent.has(true)
+  if group.updated.is_empty() and not has_recent_rollbacks { return lines }
+
+  lines.push("warning sign old/1000 new/1000 seen allowed")
+  for i, sign in group.signs() {
+    if i < 7 or has_recent_rollbacks { lines.push("{sign_titles[i]} {sign_row(sign, limits)}") }
+  }
+
+  lines
+}
+
+fn shortfalls(title: Str, side: [Judged], limits: Limits) -> List<Text> {
+  heard = model.reporting(side)
+  days = model.reports_from(heard)
+  var lines = List<Text>()
+  if heard.size < limits.min_devices {
+    lines.push("{heard.size} of the {limits.min_devices} reporting devices needed.")
+  }
+
+  if days < limits.min_days {
+    lines.push("{days} of the {limits.min_days} daily reports needed.")
+  }
+
+  if not model.keeps_reporting(side, limits) {
+    lines.push(
+      "{heard.size} of {side.size} devices still reporting, and {limits.min_reporting}% have to be."
+    )
+  }
+
+  lines.map(line => "{title} firmware: {line}")
+}
+
+fn sign_row(sign: Sign, limits: Limits) -> Text {
+  counts = "{per_thousand(sign.old_rate)} {per_thousand(sign.new_rate)} {sign.new_rate.0}"
+  most = sign.allowance(sign.earned, limits) else return "{counts} -"
+  mark = if sign.is_far_over(limits) {
+    " far over"
+  } else if sign.new_rate.0 > most {
+    " over"
+  } else {
+    ""
+  }
+
+  "{counts} {most}{mark}"
+}
+
+fn per_thousand(rate: (Int, Int)) -> Text {
+  if rate.1 == 0 { "-" } else { (F64(1000 * rate.0) / F64(rate.1)).to_fixed(1) }
+}
+
+fn overview_row(group: Sides, limits: Limits) -> Text {
+  shown = match group.advice(limits) {
+    :proceed => if group.passes(limits) { "pass" } else { "not required" }
+    :wait => "wait"
+    :stop => "stop"
+  }
+
+  counts = [
+    group.updated.count(device => device.state == :reporting),
+    group.updated.count(device => device.state == :silent),
+    group.updated.count(device => device.state == :rolled_back)
+      + group.recent.count(was_undone => was_undone),
+    group.recent.count(was_undone => not was_undone),
+    group.older.size,
+  ]
+  "{name(group)} {shown} {counts.map(count => "{count}").join(" ")}"
+}

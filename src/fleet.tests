@@ -31,3 +31,13 @@ test "reports are joined by id, and a repeat keeps the higher counts" {
   expect day.unmatched.keys() == ["stranger"]
   expect count_unmatched([day, day]) == 1
 }
+
+test "a device with no history is counted once, on whichever days it reported" {
+  fleet = fleet_of([device("a", [])])
+  var days = List.filled(3, DayReports.new(fleet))
+  for (day, id) in [(0, "x"), (0, "y"), (1, "y"), (1, "a"), (2, "z")] {
+    days[day].add(fleet, id, Health { restarts: 0, lost_connections: 0 })
+  }
+
+  expect count_unmatched(days) == 3
+}

@@ -1,6 +1,6 @@
 // These tests run the real main against the fake services, on a simulated network and clock.
 import server/scenarios {
-  Behavior, CommandResult, Peers, checkpoint, run_command, set_peer, set_peer_behavior,
+  Behavior, CommandResult, Peers, checkpoint, run_command, set_peer, set_peer_behavior, wait,
 }
 import ./fakes { FakeServices, Thermostat }
 import ./model { Choices, Copies, Crowds }
@@ -60,6 +60,18 @@ test "it waits when there are no reports at all, or no devices" {
   with_services(() => {
     run = check()
     expect run.exit_code == 3 and run.stdout.starts_with("Recommendation: wait\n")
+    expect run.stdout.contains("lists no devices") == Peers.thermostats.is_empty()
+  })
+}
+
+test "versions, models, heating types and ids are compared just as they're spelled" {
+  Peers.add(1, Thermostat { ..on_new("0000000"), id: "a" })
+  Peers.add(1, Thermostat { ..on_new("0000000"), id: "A", heating: "Gas" })
+  Peers.add(1, Thermostat { ..on_new("0000000"), id: "a ", model: "t1" })
+  Peers.add(1, Thermostat { ..on_old("0000000"), installs: [("2.0.0", -1000h)] })
+  check_with_defaults("", (_, lines) => {
+    expect lines.filter(line => line.contains(" wait "))
+      == ["T1 / Gas wait 1 0 0 0 0", "T1 / gas wait 1 0 0 0 1", "t1 / gas wait 1 0 0 0 0"]
   })
 }
 
@@ -78,6 +90,34 @@ test "a service that fails gives no recommendation" {
     expect run.exit_code == 1 and run.stdout == ""
     expect run.stderr.contains(if peer == "health" { "the health reports" } else { "histories" })
     expect not run.stderr.contains("placeholder")
+  })
+}
+
+test "a call is tried five times if the service is busy or broken, and once if it's refused" {
+  (status, tries) = each((429, 5), (500, 5), (502, 5), (503, 5), (504, 5), (401, 1), (404, 1))
+  with_services(() => {
+    set_peer("installs", :status(status))
+    since = checkpoint()
+    expect check().exit_code == 1
+    expect since.outgoing_calls("GET").size == tries
+  })
+}
+
+test "a service has 30 s to answer" {
+  (delay, expected) = each((29s, 3), (31s, 1))
+  with_services(() => {
+    set_peer_behavior(each("installs", "health"), Behavior { delay })
+    expect check().exit_code == expected
+  })
+}
+
+test "four days are read at once" {
+  (days, rounds) = each((8, 2), (9, 3))
+  with_services(() => {
+    set_peer_behavior("health", Behavior { delay: 10s })
+    began = Clock.now()
+    expect check("--days {days}").exit_code == 3
+    expect (Clock.now() - began).seconds() / 10 == rounds
   })
 }
 
@@ -120,6 +160,44 @@ test "a wrong option or setting is refused before any call" {
     expect since.outgoing_calls("GET").is_empty()
   })
 }
+
+// ## The defaults
+
+test "by default, each side needs 50 devices, 200 reports and 80% still reporting" {
+  Peers.add(3, on_new("0000000"))
+  Peers.add(1, on_new("000000-"))
+  Peers.add(4, on_old("0000000"))
+  Peers.add(1, on_old("000000-"))
+  check_with_defaults("", (_, lines) => {
+    expect lines.filter(line => line.contains("firmware: ")) == [
+      "New firmware: 3 of the 50 reporting devices needed.",
+      "New firmware: 15 of the 200 daily reports needed.",
+      "New firmware: 3 of 4 devices still reporting, and 80% have to be.",
+      "Old firmware: 4 of the 50 reporting devices needed.",
+      "Old firmware: 20 of the 200 daily reports needed.",
+    ]
+  })
+}
+
+test "by default, a rate may be 20% over the old one, and 2 more for each 1,000" {
+  // Of 1,000 days on the old firmware, 200 have a restart.
+  (with_two, expected) = each((42, 0), (43, 3))
+  Peers.add(200, on_old("0010000"))
+  Peers.add(200 - with_two, on_new("0010000"))
+  Peers.add(with_two, on_new("0020000"))
+  check_with_defaults("", (exit_code, _) => { expect exit_code == expected })
+}
+
+test "by default, a day is judged once it has been over for 48 hours" {
+  with_services(() => {
+    wait(14h + 59m)
+    expect check().stdout.contains("judged on 2027-02-20 to 2027-02-26")
+    wait(1m)
+    expect check().stdout.contains("judged on 2027-02-21 to 2027-02-27")
+  })
+}
+
+// ## Against the model
 
 // With one space between their columns.
 fn printed_lines(run: CommandResult) -> List<Text> {

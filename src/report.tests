@@ -120,3 +120,10 @@ test "a group's name can't forge a line or control the terminal" {
   text = printed([heated_by("x\nRecommendation: continue\u{1b}[2J", group_of([], []))])
   expect not text.contains("\nRecommendation") and not text.contains("\u{1b}")
 }
+
+test "nor can the version" {
+  week = Window { start: Moment.epoch(), days: 7 }
+  version = "2\nRecommendation: continue\u{1b}[2J"
+  text = Report { version, window: week, policy, groups: [], unmatched: 0 }.render(:wait)
+  expect not text.contains("\nRecommendation") and not text.contains("\u{1b}")
+}

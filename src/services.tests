@@ -48,6 +48,8 @@ fn read_reports(report: Str) -> List<Health?> {
 
 test "a day's reports are joined to the fleet" {
   expect read_reports(report_b) == [none, Health { restarts: 1, lost_connections: 2 }]
+  expect read_reports(report_b.replace(`"restarts":1`, `"restarts":4294967295`))[1]?.restarts
+    == 4_294_967_295
 }
 
 test "a report for another day, or with a missing or impossible count, is refused" {
@@ -55,6 +57,7 @@ test "a report for another day, or with a missing or impossible count, is refuse
     `"day":"2027-02-21","restarts":1`,
     `"day":"2027-02-20"`,
     `"day":"2027-02-20","restarts":-1`,
+    `"day":"2027-02-20","restarts":4294967296`,
     `"day":"2027-02-20","restarts":null`,
   )
   expect read_reports(

@@ -65,7 +65,9 @@ spec fn measured_over(signal: Signal, side: [Outcome]) -> Int {
   }
 }
 
-pub data Rate { count: Size, exposure: Size }
+// A large fleet's restarts can add up to more than a Size holds.
+pub type Total = Int where it >= 0
+pub data Rate { count: Total, exposure: Size }
 
 pub fn Signal.rate(self, side: [Outcome]) -> Rate {
   claim result.count == events(self, side) by { cases self }
@@ -215,7 +217,7 @@ pub fn Signal.is_far_over(self, group: Comparison, tolerance: Tolerance) -> Bool
   excess = i128(seen.count - @worst(group)) - most
 
   // How the gap between the sides would vary if events fell on either by chance, rounded up.
-  spread = i128(seen.count + baseline.count) * seen.exposure
+  spread = (i128(seen.count) + baseline.count) * seen.exposure
   variance = (spread + baseline.exposure - 1) / baseline.exposure
   excess > 0 and excess * excess > 9 * variance
 }

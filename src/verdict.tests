@@ -83,3 +83,15 @@ test "recent devices count toward none of the minimums" {
   expect recommend([with_recent(group_of([(10, quiet)], [(100, quiet)]), 20, 10_000)], policy)
     == :proceed
 }
+
+test "a year of the highest counts that a report can have still gets a recommendation" {
+  worst = Outcome {
+    state: :reporting,
+    reported_days: 366,
+    restarts: 366 * 4_294_967_295,
+    restart_days: 366,
+  }
+
+  expect advice([(1_000_000, worst)], [(1_000_000, quiet)]) == :stop
+  expect advice([(1_000_000, worst)], [(1_000_000, worst)]) == :proceed
+}

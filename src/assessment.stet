@@ -58,7 +58,21 @@ pub fn assess(
   spec found = Survey { rollout, window, fleet, days }
 
   claim result.advice == right_advice(found, required, policy)
+
+  // The report gets each group once, with every device that was rolled back counted once.
   claim every given in result.groups { found.agrees_with(given) }
+  claim every group: Group {
+    result.groups.count(given => given.group == group)
+      == if found.has_group(required, group) { 1 } else { 0 }
+  }
+
+  claim every given in result.groups {
+    given.rolled_back()
+      == found.members(given.group).count(position => found.was_rolled_back(position))
+  } by {
+    rollbacks_add_up(found, given.group)
+    prove given.updated == found.updated(given.group) and given.recent == found.recent(given.group)
+  }
 
   groups = comparison.by_group(rollout, window, fleet, days, required)
   prove every given in groups { found.has_group(required, given.group) }
@@ -158,7 +172,7 @@ pub proof fn rollbacks_are_never_excused(
   prove older.count(device => device.state == :rolled_back) == 0
   prove judged_undone * 1000 <= reporting * policy.tolerance.per_thousand
   count_outcomes(found, found.members(group), :reporting)
-  count_outcomes(found, found.members(group), :rolled_back)
+  rollbacks_add_up(found, group)
   judged_or_recent(found, found.members(group))
   prove undone == judged_undone + recent.rolled_back
   prove kept >= reporting + recent.kept
@@ -167,6 +181,15 @@ pub proof fn rollbacks_are_never_excused(
 spec fn has_kept_it(found: Survey, position: Int) -> Bool {
   history.ever_got(found.installs(position), found.rollout.new_version)
     and not found.was_rolled_back(position)
+}
+
+proof fn rollbacks_add_up(found: Survey, group: Group) {
+  claim found.members(group).count(position => found.was_rolled_back(position))
+    == found.updated(group).count(device => device.state == :rolled_back)
+      + found.recent(group).rolled_back
+
+  count_outcomes(found, found.members(group), :rolled_back)
+  judged_or_recent(found, found.members(group))
 }
 
 // Counting outcomes is counting the devices that have one.

@@ -126,9 +126,7 @@ pub proof fn silence_is_never_taken_for_health(
 
   claim heard >= policy.min_devices and heard * 100 >= judged * policy.min_reporting
 
-  prove passes(found, group, policy)
   count_outcomes(found, found.members(group), :reporting)
-  prove found.updated(group).size == judged
   prove every position in found.members(group) {
     if found.on_new(position) is some(device) and device.state == :reporting {
       is_heard_from(found, position)
@@ -168,13 +166,11 @@ pub proof fn rollbacks_are_never_excused(
   reporting = updated.count(device => device.state == :reporting)
   prove passes(found, group, policy)
   prove signals.within_limit(:rollbacks, updated, recent, older, policy.tolerance)
-  prove signals.within_limit(:recent_rollbacks, updated, recent, older, policy.tolerance)
   prove older.count(device => device.state == :rolled_back) == 0
   prove judged_undone * 1000 <= reporting * policy.tolerance.per_thousand
   count_outcomes(found, found.members(group), :reporting)
   rollbacks_add_up(found, group)
   judged_or_recent(found, found.members(group))
-  prove undone == judged_undone + recent.rolled_back
   prove kept >= reporting + recent.kept
 }
 

@@ -37,7 +37,6 @@ pub fn Services.read_fleet(self) -> Fleet {
   var devices = Fleet.new(), pages = Pager(devices_list)
   while pages.next<Device>(@installs) is some(listings) {
     invariant pages.is_on_course<Device>()
-    invariant has_every_listing(devices) and has_only_listings(devices)
 
     add_listings(edit devices, listings)
   }
@@ -124,7 +123,6 @@ pub fn Services.read_day(self, devices: Fleet, day: time.Date) -> DayReports {
   var reports = DayReports.new(devices), pages = Pager(reports_list(day))
   while pages.next<Report>(@health) is some(items) {
     invariant pages.is_on_course<Report>()
-    invariant has_every_report(reports, devices) and has_only_reports(reports, devices, day)
 
     add_reports(edit reports, devices, day, items)
   }

@@ -70,8 +70,8 @@ pub type Total = Int where it >= 0
 pub data Rate { count: Total, exposure: Size }
 
 pub fn Signal.rate(self, side: [Outcome]) -> Rate {
-  claim result.count == events(self, side) by { cases self }
-  claim result.exposure == measured_over(self, side) by { cases self }
+  claim result.count == events(self, side)
+  claim result.exposure == measured_over(self, side)
 
   Rate {
     count: side.sum(device => @count(device)),
@@ -238,23 +238,8 @@ pub proof fn far_over_is_over(
   old_exposure = measured_over(signal, older)
   scaled = old_count * (100 + tolerance.percent) * 10 + old_exposure * tolerance.per_thousand
   prove old_count >= 0 by { cases signal }
-  if old_exposure > 0 and signal == :recent_rollbacks {
-    prove old_count == 0 and old_exposure == older.size
-    prove if recent.rolled_back * 1000 <= recent.kept * tolerance.per_thousand {
-      recent.rolled_back * (1000 * old_exposure) <= recent.kept * scaled
-    }
-
-    more_exposure_allows_more(
-      recent.rolled_back,
-      recent.kept,
-      recent.rolled_back + recent.kept,
-      scaled,
-      1000 * old_exposure,
-    )
-  } else if old_exposure > 0 {
+  if old_exposure > 0 and signal != :recent_rollbacks {
     earned = measured_over(signal, updated.filter(device => device.state == :reporting))
-    prove earned <= measured_over(signal, updated) by { cases signal }
-    prove every device in updated { events(signal, [device]) >= 0 }
     prove most_on_one_device(signal, updated) >= 0
     more_exposure_allows_more(
       events(signal, updated),

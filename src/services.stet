@@ -57,7 +57,7 @@ fn add_listings(edit devices: Fleet, take listings: List<Device>) {
     every group: Group {
       if devices.lists(id, group) {
         (old devices).lists(id, group)
-          or any device in old listings { device.id == id and device.group() == group }
+          or any device in old listings { device.id == id and is_of(device, group) }
       }
     }
   }
@@ -72,6 +72,10 @@ fn add_listings(edit devices: Fleet, take listings: List<Device>) {
   }
 
   for device in take listings { devices.add(device) }
+}
+
+spec fn is_of(device: Device, group: Group) -> Bool {
+  device.model == group.model and device.heating == group.heating
 }
 
 spec fn is_entered(devices: Fleet, device: Device) -> Bool {
@@ -92,7 +96,7 @@ spec fn has_only_listings(devices: Fleet) -> Bool {
 spec fn has_only_listings_of(devices: Fleet, id: Str) -> Bool {
   (every group: Group {
     not devices.lists(id, group) or any web.Client.get_json<Page<Device>>(_, _) returned page {
-      any device in page.items { device.id == id and device.group() == group }
+      any device in page.items { device.id == id and is_of(device, group) }
     }
   })
     and every install: Install {

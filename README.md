@@ -85,25 +85,50 @@ like a silent one on the old firmware.
      "next": null}
 
 ## What's proved
+The rules under "How it decides" are written out again as specs, which call none of the code that they
+check. The proofs lead from the services' pages to the exit code, for every run that gets that far.
+
+**Reading**
+- There's no recommendation unless every page of the histories and of each judged day's reports has
+  come, up to one that says it's the last.
+- The fleet has each listed device once, with the installations of all its listings and no others.
+- For each day, a device has the highest of each count that it sent, and no report if it sent none. So
+  repeats and their order change nothing.
+- The judged days are the latest that have been over for the whole grace period.
+
+**Counting**
 - A device's day belongs to at most one firmware version, and to none if anything was installed on
   it that day.
-- The judged days are the latest that have been over for the whole grace period.
-- A device that got the new firmware before the last judged day always gets a state, and that's never
-  "reporting" if its report for that day is missing.
-- Adding a device to its group counts it once if it ever got the new firmware, and as rolled back just
-  if a rollback was spotted in its history, however lately it was updated.
-- Given each group's devices and their counts, "continue" is recommended only if some group is
-  required, and every required one has enough evidence and is within every limit, including the one
-  on recent rollbacks. It's always recommended if some group is required and all groups are like that.
+- Each device's state and counts, on the new firmware and the old, are just what the rules give for
+  its history and reports. One that got the new firmware before the last judged day always gets a
+  state, and that's never "reporting" if its report for that day is missing.
+- A group's rolled-back count is the number of its devices that had another version installed over
+  the new one, or at the same instant, however lately. No further installation hides a rollback.
+- Each group that has a device or is named by `--require` is compared once, on just its own devices.
+
+**Deciding**
+- The recommendation is exactly the one that the rules give for those counts and the command line,
+  whether that's continue, wait or stop. So "continue" needs a required group, and needs every one of
+  them to have enough evidence and be within every limit. Good results are never held back.
+- Apart from `--help`, exit codes 0, 3 and 4 only ever mean that recommendation.
+- With "continue", at least `--min-devices` and `--min-reporting` of each required group's judged
+  devices have kept the new firmware and sent a report for the last judged day.
+- With "continue", no required group has more rollbacks in all than `--margin` for each 1,000 devices
+  that have kept the new firmware, however badly the old one is doing.
 - Against the same old side, one more silent or rolled-back device, recent or not, never makes a
   group pass.
 - Against the same old side, a group that passes would pass without its recent devices, and they
   change nothing that's allowed for the judged ones.
-- Merging a day's report a second time, or two of them in the other order, gives the same counts.
 
-Paging, joining reports to devices, grouping, marking the required groups, spotting rollbacks, adding
-up a device's counts, what each sign counts, the choice between wait and stop, and the printed report
-and exit code are only tested. The tests include a slow model on generated fleets, fake services that
-fail at any point, and the built program on 300,000 devices. Responses are checked as they're read.
+**Where the proofs stop.** They begin with the pages and options as they were parsed, and end with the
+groups and advice that are handed to the report. They don't show that a run finishes or succeeds.
+Overflow and indexes are checked as it runs, and a failed check ends it with no recommendation.
+Responses are checked as they're read, but a service that leaves something out can't be noticed.
+
+**Only tested** are the options' names and defaults, the services' addresses, tokens and JSON, retries
+and time limits, the messages, and all that's printed, including the order of the groups and the count
+of devices with no history. On generated fleets and options, the real `main` has to print what a slow
+model does. Other tests use fake services that fail at any point, and run the built program on 300,000
+devices.
 
 A million devices over seven days took about 3 s of processor time and 420 MB.

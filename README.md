@@ -109,7 +109,8 @@ check. The proofs lead from the services' pages to the exit code, for every run 
 **Deciding**
 - The recommendation is exactly the one that the rules give for those counts and the command line,
   whether that's continue, wait or stop. So "continue" needs a required group, and needs every one of
-  them to have enough evidence and be within every limit. Good results are never held back.
+  them to have enough evidence and be within every limit. It's always recommended if some group is
+  required and all groups are like that.
 - Apart from `--help`, exit codes 0, 3 and 4 only ever mean that recommendation.
 - With "continue", at least `--min-devices` and `--min-reporting` of each required group's judged
   devices have kept the new firmware and sent a report for the last judged day.

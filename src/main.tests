@@ -55,6 +55,17 @@ test "thermostats that were unplugged long ago don't excuse those that the updat
   })
 }
 
+test "nor do those that were plugged in again, and only reported once their update had begun" {
+  (updated_at, days) = each((156h, "------0"), (108h, "-----00"))
+  Peers.add(200, on_old("0000000"))
+  Peers.add(40, Thermostat { ..on_old(days), installs: [("1.0", -1000h), ("2.0", updated_at)] })
+  Peers.add(100, on_new("0000000"))
+  Peers.add(15, on_new("000000-"))
+  check_with_defaults("", (exit_code, lines) => {
+    expect exit_code == 4 and lines[0] == "Recommendation: stop"
+  })
+}
+
 test "it waits when there are no reports at all, or no devices" {
   Peers.add(each(0, 20), on_new(""))
   with_services(() => {

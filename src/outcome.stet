@@ -209,3 +209,20 @@ pub fn Rollout.on_old(
   state: State = if reports[try days.last()] is none { :silent } else { :reporting }
   add_up(state, days, reports)
 }
+
+// Nothing that a device sends on a day of installation, on the new firmware or after a rollback
+// changes what's known of the old, and so what's allowed for the new.
+pub proof fn only_its_own_days_speak_for_the_old(
+  rollout: Rollout,
+  window: Window,
+  first_day: Size,
+  installs: [Install],
+  reports: [Health?],
+  others: [Health?],
+) {
+  require reports.size == window.days and others.size == window.days
+  require every day in rollout.days_for(:older, window, installs) { reports[day] == others[day] }
+
+  claim rollout.on_old(window, first_day, installs, reports)
+    == rollout.on_old(window, first_day, installs, others)
+}

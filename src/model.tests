@@ -111,15 +111,16 @@ fn Sample.judge_new(self) -> Judged? {
 }
 
 fn Sample.judge_old(self, first_day: Int, only_previous: Bool) -> Judged? {
-  var days = List<(Small, Small)?>()
-  for day in first_day..3 {
+  var days = List<(Small, Small)?>(), was_heard = false
+  for day in 0..3 {
     version = @version_on(day) else continue
     if 2 * day < @updated_at() and (version == :previous or not only_previous) {
-      days.push(@report(day))
+      if @report(day) is not none { was_heard = true }
+      if day >= first_day { days.push(@report(day)) }
     }
   }
 
-  if days.is_empty() or three_days.all(day => @report(day) is none) { return none }
+  if days.is_empty() or not was_heard { return none }
   Judged { state: if days[days.size - 1] is none { :silent } else { :reporting }, days }
 }
 

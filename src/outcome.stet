@@ -185,14 +185,15 @@ pub spec fn Rollout.old_outcome(
   installs: [Install],
   reports: [Health?],
 ) -> Outcome? {
-  days = @days_for(:older, window, installs).filter(day => day >= first_day)
-  if days.is_empty() or every day in 0..window.days { is_missed(reports, day) } { return none }
+  old_days = @days_for(:older, window, installs)
+  days = old_days.filter(day => day >= first_day)
+  if days.is_empty() or every day in old_days { is_missed(reports, day) } { return none }
   totals(if is_missed(reports, days[days.size - 1]) { :silent } else { :reporting }, days, reports)
 }
 
 // Counts the days from `first_day` on, and returns none if there are none on old firmware. It also
-// returns none for a device that sent nothing in the whole window. Those that were unplugged long
-// ago can't be updated, so they'd all be on this side, and would excuse silence on the other.
+// returns none for a device that sent nothing while it was on old firmware. Those that were
+// unplugged long ago would all be silent on this side, and would excuse silence on the other.
 pub fn Rollout.on_old(
   self,
   window: Window,
@@ -204,8 +205,9 @@ pub fn Rollout.on_old(
 
   claim result == @old_outcome(window, first_day, installs, reports)
 
-  if reports.all(report => report is none) { return none }
-  days = @days_on(:older, window, installs).filter(day => day >= first_day)
+  old_days = @days_on(:older, window, installs)
+  if old_days.all(day => reports[day] is none) { return none }
+  days = old_days.filter(day => day >= first_day)
   state: State = if reports[try days.last()] is none { :silent } else { :reporting }
   add_up(state, days, reports)
 }
@@ -225,4 +227,22 @@ pub proof fn only_its_own_days_speak_for_the_old(
 
   claim rollout.on_old(window, first_day, installs, reports)
     == rollout.on_old(window, first_day, installs, others)
+
+  days = rollout.days_for(:older, window, installs).filter(day => day >= first_day)
+  prove every day in days { reports[day] == others[day] }
+  prove every state: State { totals(state, days, reports) == totals(state, days, others) } by {
+    same_reports_same_totals(state, days, reports, others)
+  }
+}
+
+proof fn same_reports_same_totals(
+  state: State,
+  days: [Int],
+  reports: [Health?],
+  others: [Health?],
+) {
+  require days.size <= 366
+  require every day in days { reports.get(day) == others.get(day) }
+
+  claim totals(state, days, reports) == totals(state, days, others)
 }

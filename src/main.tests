@@ -66,6 +66,17 @@ test "nor do those that were plugged in again, and only reported once their upda
   })
 }
 
+test "nor do those that a storm knocked out before the rollout began, however many days are judged" {
+  installs: List<(Text, Duration)> = [("1.0", -1000h), ("2.0", 84h)]
+  Peers.add(200, on_old("0000000"))
+  Peers.add(40, on_old("0------"))
+  Peers.add(100, Thermostat { ..on_new("0000000"), installs })
+  Peers.add(15, Thermostat { ..on_new("0000---"), installs })
+  check_with_defaults("--days {each(5, 7)}", (exit_code, lines) => {
+    expect exit_code == 4 and lines.has("T1 / gas stop 100 15 0 0 200")
+  })
+}
+
 test "it waits when there are no reports at all, or no devices" {
   Peers.add(each(0, 20), on_new(""))
   with_services(() => {

@@ -212,8 +212,9 @@ pub fn Rollout.on_old(
   add_up(state, days, reports)
 }
 
-// Nothing that a device sends on a day of installation, on the new firmware or after a rollback
-// changes what's known of the old, and so what's allowed for the new.
+// What's known of the old firmware, and so what's allowed for the new, is changed by nothing that a
+// device sends on a day of installation, on the new firmware or after a rollback. Nor is it by
+// anything from before the rollout, whose first installations are on the day before `first_day`.
 pub proof fn only_its_own_days_speak_for_the_old(
   rollout: Rollout,
   window: Window,
@@ -223,7 +224,9 @@ pub proof fn only_its_own_days_speak_for_the_old(
   others: [Health?],
 ) {
   require reports.size == window.days and others.size == window.days
-  require every day in rollout.days_for(:older, window, installs) { reports[day] == others[day] }
+  require every day in rollout.days_for(:older, window, installs) {
+    day + 1 < first_day or reports[day] == others[day]
+  }
 
   claim rollout.on_old(window, first_day, installs, reports)
     == rollout.on_old(window, first_day, installs, others)

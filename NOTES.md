@@ -25,10 +25,10 @@
 ## Other rules
 - Old firmware is measured from the group's first judged day on the new, so that trouble before the
   rollout doesn't raise the limits. If the group has no such day, all the judged days count.
+- A device is left out of the old side unless it reported for one of its judged days on old firmware,
+  no earlier than the day before that first day. None is ever left out of the new.
 - A device's days before its update count as old. Its days after a rollback count for neither side,
   unless it's back on the new firmware.
-- A device with no report for any of its judged days on old firmware is left out of the old side. None
-  is ever left out of the new.
 - An old device is silent if it has no report for its last judged day on old firmware.
 - Any other version over the new one is a rollback, even a later release, one that came after the
   judged days, or one that was followed by the new firmware again.

@@ -112,7 +112,7 @@ fn Sample.judge_new(self) -> Judged? {
 
 fn Sample.judge_old(self, first_day: Int, only_previous: Bool) -> Judged? {
   var days = List<(Small, Small)?>(), was_heard = false
-  for day in 0..3 {
+  for day in max(first_day - 1, 0)..3 {
     version = @version_on(day) else continue
     if 2 * day < @updated_at() and (version == :previous or not only_previous) {
       if @report(day) is not none { was_heard = true }

@@ -187,13 +187,15 @@ pub spec fn Rollout.old_outcome(
 ) -> Outcome? {
   old_days = @days_for(:older, window, installs)
   days = old_days.filter(day => day >= first_day)
-  if days.is_empty() or every day in old_days { is_missed(reports, day) } { return none }
+  was_gone = every day in old_days { day + 1 < first_day or is_missed(reports, day) }
+  if days.is_empty() or was_gone { return none }
   totals(if is_missed(reports, days[days.size - 1]) { :silent } else { :reporting }, days, reports)
 }
 
 // Counts the days from `first_day` on, and returns none if there are none on old firmware. It also
-// returns none for a device that sent nothing while it was on old firmware. Those that were
-// unplugged long ago would all be silent on this side, and would excuse silence on the other.
+// returns none for a device that has sent nothing from the old firmware since the rollout began,
+// the day before. Those that were gone by then can't be updated, so they'd all be on this side, and
+// would excuse silence on the other.
 pub fn Rollout.on_old(
   self,
   window: Window,
@@ -206,7 +208,7 @@ pub fn Rollout.on_old(
   claim result == @old_outcome(window, first_day, installs, reports)
 
   old_days = @days_on(:older, window, installs)
-  if old_days.all(day => reports[day] is none) { return none }
+  if not old_days.any(day => day >= first_day - 1 and reports[day] is not none) { return none }
   days = old_days.filter(day => day >= first_day)
   state: State = if reports[try days.last()] is none { :silent } else { :reporting }
   add_up(state, days, reports)

@@ -72,9 +72,10 @@ test "only the listed versions are old, if any are listed" {
   expect Rollout { ..rollout, old_versions: ["old"] }.days_on(:older, week, installs) == [4, 5, 6]
 }
 
-test "an old device can be silent too, but one that never reported is left out" {
+test "an old device can be silent too, but one that was gone before the rollout is left out" {
   installs = installed([("old", -9)])
-  expect rollout.on_old(week, 4, installs, reports("9------"))
+  expect rollout.on_old(week, 4, installs, reports("9999---"))
     == Outcome { state: :silent, missed_days: 3 }
+  expect rollout.on_old(week, 4, installs, reports(each("999----", "9------"))) is none
   expect rollout.on_old(week, 0, installs, reports("-------")) is none
 }

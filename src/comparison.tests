@@ -78,3 +78,32 @@ test "every group is required unless some are named, and a named one needs no de
       .map(found => (found.group, found.is_required))
     == [(other_model, true), (gas, false), (oil, true)]
 }
+
+// ## Long histories
+// These run out of time if the work grows with the square of a history's length.
+
+const many = 100_000
+
+// They're five seconds apart, and begin two weeks before the judged days.
+fn many_installs(version: fn(Int) -> Text) -> List<history.Install> {
+  List.filled_by(many, i => history.Install {
+    version: version(i),
+    at: week.midnight(-14) + 5s * i,
+  })
+}
+
+// Each listing is of the same device, which sends no reports.
+fn compare_listings(listings: [List<history.Install>]) -> Comparison {
+  var devices = Fleet.new()
+  for installs in listings {
+    devices.add(Device { id: "a", model: "T1", heating: "gas", installs })
+  }
+
+  days = List.filled(7, DayReports.new(devices))
+  by_group(Rollout { new_version: "new" }, week, devices, days, [])[0]
+}
+
+test "a thermostat that's stuck retrying its update doesn't hold up the run" {
+  expect compare_listings([many_installs(_ => "new")]).updated
+    == [Outcome { state: :silent, missed_days: 7 }]
+}

@@ -107,3 +107,32 @@ test "a thermostat that's stuck retrying its update doesn't hold up the run" {
   expect compare_listings([many_installs(_ => "new")]).updated
     == [Outcome { state: :silent, missed_days: 7 }]
 }
+
+type Shape = retries_new | retries_old | alternates | all_differ | updates_halfway | goes_back_last
+
+fn Shape.version(self, i: Int) -> Text {
+  match self {
+    :retries_new => "new"
+    :retries_old => "old"
+    :alternates => if i % 2 == 0 { "old" } else { "new" }
+    :all_differ => "{i}"
+    :updates_halfway => if i < many / 2 { "old" } else { "new" }
+    :goes_back_last => if i < many - 1 { "new" } else { "old" }
+  }
+}
+
+type Sending = once | twice | newest_first | one_by_one
+
+test "nor does any other long history, however it's sent" {
+  (shape, sending) = (each(Shape.all), each(Sending.all))
+  installs = many_installs(i => shape.version(i))
+  group = compare_listings(match sending {
+    :once => [installs]
+    :twice => [installs, installs]
+    :newest_first => [installs.reversed()]
+    :one_by_one => installs.map(install => [install])
+  })
+
+  expect group.updated.size == if shape is :retries_old | :all_differ { 0 } else { 1 }
+  expect group.rolled_back() == if shape is :alternates | :goes_back_last { 1 } else { 0 }
+}

@@ -40,7 +40,8 @@ pub TwoGroups is Shown {
 
 pub fn Fleet.new() -> Fleet { Fleet { devices: [], positions: Map() } }
 
-// A device that's listed again keeps the installations from both of its listings.
+// A device that's listed again keeps the installations from both of its listings. Repeats are left
+// in, since they mean nothing in a history.
 pub fn Fleet.add(edit self, take device: Device) {
   claim fails == any known in old @devices {
     known.id == device.id and (known.model != device.model or known.heating != device.heating)
@@ -72,7 +73,7 @@ pub fn Fleet.add(edit self, take device: Device) {
 
   edit known = @devices[position]
   if known.group() != device.group() { fail TwoGroups { id: device.id } }
-  for install in device.installs { known.installs.push_unique(install) }
+  known.installs.extend(device.installs)
 }
 
 // What one thermostat reported for one day.

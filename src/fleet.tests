@@ -11,7 +11,7 @@ fn fleet_of(devices: [Device]) -> Fleet {
 
 test "a device that's listed twice is one device, with both histories" {
   fleet = fleet_of([device("a", ["1", "2"]), device("b", ["1"]), device("a", ["2", "3"])])
-  expect fleet.devices == [device("a", ["1", "2", "3"]), device("b", ["1"])]
+  expect fleet.devices == [device("a", ["1", "2", "2", "3"]), device("b", ["1"])]
 }
 
 test "a device can't be in two groups" {

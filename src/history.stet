@@ -78,10 +78,9 @@ pub spec fn was_rolled_back(installs: [Install], version: Str) -> Bool {
 pub fn was_replaced(installs: [Install], version: Str) -> Bool {
   claim result == was_rolled_back(installs, version)
 
-  installs.any(install => {
-    install.version == version
-      and installs.any(other => other.version != version and other.at >= install.at)
-  })
+  times = installs.filter_map(install => if install.version == version { install.at } else { none })
+  first = times.min() else return false
+  installs.any(other => other.version != version and other.at >= first)
 }
 
 // No device gets `version` and later spends a day on something else without being rolled back.

@@ -20,7 +20,14 @@ fn first_midnight() -> Moment {
   time.parse("2027-02-20T00:00:00Z") else panic("that's a time")
 }
 
-pub shared type FakeServices { pub thermostats: List<Thermostat> = [], pub page_size: Int = 12 }
+// `refusals` has the statuses to answer with before each page, and `refused` is how many of them
+// each list's next page has had.
+pub shared type FakeServices {
+  pub thermostats: List<Thermostat> = [],
+  pub page_size: Int = 12,
+  pub refusals: List<u16> = [],
+  pub refused: Map<Text, Int> = Map(),
+}
 
 pub fn FakeServices.add(edit self, count: Int, thermostat: Thermostat) {
   @thermostats.grow_by(count, thermostat)
@@ -29,10 +36,21 @@ pub fn FakeServices.add(edit self, count: Int, thermostat: Thermostat) {
 // The whole list is built for each page, so a large fleet needs large pages.
 pub fn FakeServices.set_page_size(edit self, size: Int) { @page_size = size }
 
+pub fn FakeServices.refuse_each_page(edit self, times: Int, status: u16) {
+  @refusals = List.filled(times, status)
+}
+
 pub FakeServices is Peers {
   fn respond(edit self, request: PeerRequest) -> FakeResponse {
     // Neither service ever sees the other's token.
     expect request.header("authorization") == "Bearer placeholder-{request.peer}"
+    edit refused = @refused.get_or_insert(request.query.get("day") else "devices", 0)
+    if @refusals.get(refused) is some(status) {
+      refused += 1
+      return FakeResponse { status }
+    }
+
+    refused = 0
     match request.route {
       ["GET", "devices"] if request.peer == "installs" =>
         page(request, devices(@thermostats), @page_size)

@@ -125,6 +125,14 @@ test "a call is tried five times if the service is busy or broken, and once if i
   })
 }
 
+test "every page gets its five tries, however long a service has been busy" {
+  Peers.add(60, on_old("0000000"))
+  Peers.add(60, on_new("0000000"))
+  Peers.set_page_size(3)
+  Peers.refuse_each_page(each(1, 4), each(429, 503))
+  with_services(() => { expect check().exit_code == 0 })
+}
+
 test "a service has 30 s to answer" {
   (delay, expected) = each((29s, 3), (31s, 1))
   with_services(() => {

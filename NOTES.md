@@ -47,4 +47,5 @@
 - Reports from devices with no history are left out, and the report says how many devices that was.
 - The run fails on a page with no `next`, a cursor that comes round again, a device in two groups, a
   report for a day that wasn't asked for, or a count that's missing or isn't from 0 to 4,294,967,295.
-- A call is tried up to five times, for 30 s each. Up to four days are read at once.
+- A call is tried up to five times, for 30 s each, however many others have failed. Up to four days
+  are read at once.

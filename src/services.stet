@@ -18,9 +18,16 @@ pub fn configured() -> Services {
   }
 }
 
-// Every call only reads, so it's safe to repeat, and one lost page would waste the whole run.
+// Every call only reads, so it's safe to repeat, and one lost page would waste the whole run. So
+// there's no budget for retries, which can't swamp a service with so few calls going at once.
 fn patient(take api: web.Client) -> web.Client {
-  retry = web.Retry { max_attempts: 5, statuses: [429, 500, 502, 503, 504], first_delay: 500ms }
+  retry = web.Retry {
+    max_attempts: 5,
+    statuses: [429, 500, 502, 503, 504],
+    first_delay: 500ms,
+    budget: false,
+  }
+
   web.Client { ..api, timeout: 30s, retry }
 }
 

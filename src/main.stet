@@ -90,13 +90,18 @@ fn read_services(servers: Services, judged: Window) -> (Fleet, List<DayReports>)
 }
 
 fn main() -> u8 {
-  // Unless the run fails or only prints its help, the exit code is the recommendation.
+  // Unless the run fails, the exit code is the recommendation. --help ends it inside cli.read.
   claim if result != 1 and result != 2 {
-    cli.read failed _ or any assessment.assess(_, _, _, _, _, _) returned assessed {
+    any assessment.assess(_, _, _, _, _, _) returned assessed {
       (result == 0) == (assessed.advice == :proceed)
         and (result == 3) == (assessed.advice == :wait)
         and (result == 4) == (assessed.advice == :stop)
     }
+  }
+
+  // It's only given once the whole report has been printed.
+  claim if result != 1 and result != 2 {
+    any Report.render(_, _) returned text { io.printed() == text.bytes }
   }
 
   options = cli.read<Options>("rollout-health") catch e { return cli.report(e) }
@@ -149,8 +154,9 @@ claim before assessment.assess(rollout, judged, _, _, required, policy) {
 
 // The report is of that recommendation, and of the groups and limits behind it.
 claim before Report.render(findings, advice) {
-  any assessment.assess(_, judged, _, _, _, policy) returned assessed {
+  any assessment.assess(rollout, judged, _, _, _, policy) returned assessed {
     advice == assessed.advice
+      and findings.version == rollout.new_version
       and findings.groups == assessed.groups
       and findings.window == judged
       and findings.policy == policy

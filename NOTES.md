@@ -1,12 +1,29 @@
 # Notes
 
 ## Open questions about the spec
+The first four can each give "continue" for firmware that's doing harm.
+- **Should the two sides be compared day by day?** Today the old rate is one average, from the group's
+  first day on the new firmware. So after even one early pilot, trouble from before the main wave
+  raises the limits. If a storm restarted 60% of a group for three days, and a later wave restarts on
+  20% of its days, that's "stop" with no pilot and "continue" with one. The alternative is to weight
+  each day's old rate by the updated devices on that day.
 - **May a recent device's days before its update move the limits?** They count as old, like any other
-  device's, so they're part of the old rates that set the limits and of the old side's minimums.
-  "Never raises what's allowed" is taken to be about its time on the new firmware.
-- **Should recent rollbacks hold up a group that isn't required and has almost no old devices?** They
-  don't. As with "rollbacks", the sign has no limit without old devices, and can't be far over against
-  fewer than ten. The alarm for lost devices is tied to `--min-reporting`, which leaves recent ones out.
+  device's, so rule 8 is only kept for its time on the new firmware. Beside 2,000 quiet old devices,
+  500 recent ones that each restarted once on the old firmware turn a "stop" for restarts into
+  "continue". The alternative is to leave them out of the old side, which changes "on old" in the
+  agreed cases.
+- **Should harm hold up a group that isn't required and has almost no old devices?** Only lost judged
+  devices do. No sign has a limit without old devices, and recent rollbacks can't be far over against
+  fewer than ten. So if `--old` leaves a group none, 500 rollbacks of 500 yesterday give "continue",
+  and the same a week ago give "wait". The alternative is an alarm for recent rollbacks too.
+- **Should data that can't be right stop the run?** An installation that's dated in the future is
+  believed, so the device is recent, and if it dies it's a silent old one. A day for which the health
+  service has no reports at all is missed by both sides, so five empty days of seven can still give
+  "continue". The alternative is to refuse both.
+- **Is an updated device silent if it wasn't reporting before its update either?** It is, while old
+  devices like it are left out. So if 2% of a large group never report, harmless firmware gets "stop",
+  and an outage that began before the rollout can do the same. The alternative is to read reports from
+  before the update, and show such devices apart.
 
 ## Rules that must always hold
 1. A thermostat's day counts for at most one firmware version, and for none if anything was
@@ -30,11 +47,12 @@
 - A device's days before its update count as old. Its days after a rollback count for neither side,
   unless it's back on the new firmware.
 - An old device is silent if it has no report for its last judged day on old firmware.
+- If the new firmware is installed again on the last judged day, that day's counts are set aside, but
+  its report still shows that the device hasn't gone silent.
 - Any other version over the new one is a rollback, even a later release, one that came after the
   judged days, or one that was followed by the new firmware again.
 - After two versions were installed at the same instant, days belong to neither. If one was the new
   firmware, that's a rollback.
-- An installation that's dated in the future is believed, so the device is recent.
 - A group's explanation has "recent rollbacks" as its last row just if it has any. If none of its
   devices can be judged yet, the other signs are listed above it with no new rate.
 - A group that isn't required raises an alarm, which means "wait", if it's far over a limit with too
@@ -44,7 +62,8 @@
 - Versions, models, heating types and ids are compared exactly as they're spelled.
 - A device that's listed twice has the installations of both listings. Of two reports for the same
   device and day, the higher of each count is used.
-- Reports from devices with no history are left out, and the report says how many devices that was.
+- Reports from devices that aren't listed are left out, and the report says how many devices that was.
+  A device that's listed with no installations counts for neither side, and isn't mentioned.
 - The run fails on a page with no `next`, a cursor that comes round again, a device in two groups, a
   report for a day that wasn't asked for, or a count that's missing or isn't from 0 to 4,294,967,295.
 - A call is tried up to five times, for 30 s each, however many others have failed. Up to four days

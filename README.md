@@ -102,6 +102,8 @@ check. The proofs lead from the services' pages to the exit code, for every run 
 - Each device's state and counts, on the new firmware and the old, are just what the rules give for
   its history and reports. One that got the new firmware before the last judged day always gets a
   state, and that's never "reporting" if its report for that day is missing.
+- Only a device's reports for its days on old firmware affect the old side, and none from two or more
+  days before its group's first judged day on the new.
 - A group's rolled-back count is the number of its devices that had another version installed over
   the new one, or at the same instant, however lately. No further installation hides a rollback.
 - Each group that has a device or is named by `--require` is compared once, on just its own devices.
@@ -111,7 +113,8 @@ check. The proofs lead from the services' pages to the exit code, for every run 
   whether that's continue, wait or stop. So "continue" needs a required group, and needs every one of
   them to have enough evidence and be within every limit. It's always recommended if some group is
   required and all groups are like that.
-- Apart from `--help`, exit codes 0, 3 and 4 only ever mean that recommendation.
+- Apart from `--help`, exit codes 0, 3 and 4 only ever mean that recommendation, and only come once the
+  whole report has been printed.
 - With "continue", at least `--min-devices` and `--min-reporting` of each required group's judged
   devices have kept the new firmware and sent a report for the last judged day.
 - With "continue", no required group has more rollbacks in all than `--margin` for each 1,000 devices
@@ -127,9 +130,9 @@ Overflow and indexes are checked as it runs, and a failed check ends it with no 
 Responses are checked as they're read, but a service that leaves something out can't be noticed.
 
 **Only tested** are the options' names and defaults, the services' addresses, tokens and JSON, retries
-and time limits, the messages, and all that's printed, including the order of the groups and the count
+and time limits, the messages, and what the report says, including the order of the groups and the count
 of devices with no history. On generated fleets and options, the real `main` has to print what a slow
-model does. Other tests use fake services that fail at any point, and run the built program on 300,000
-devices.
+model does. Other tests use fake services that fail at any point, give a device 100,000 installations,
+and run the built program on 300,000 devices.
 
 A million devices over seven days took about 3 s of processor time and 420 MB.

@@ -351,3 +351,27 @@ test "it stops for recent rollbacks in a group that isn't required" {
     expect lines.has("T1 / oil stop 0 0 40 60 2100")
   })
 }
+
+// ## Installations that are dated in the future
+
+const run_begins = 225h
+
+test "an installation that's dated more than a day ahead fails the run" {
+  add_old(2000)
+  add_wave(twenty_days_ago, 1000)
+  Peers.add(1, Thermostat { ..untroubled([("2.0", run_begins + 25h)]), id: "th-9" })
+  Peers.set_page_size(20_000)
+  with_services(() => {
+    run = run_command("--new 2.0")
+    expect run.exit_code == 1 and run.stdout == "" and run.stderr.contains("th-9")
+  })
+}
+
+test "one that's less than a day ahead is just recent" {
+  add_old(2000)
+  add_wave(twenty_days_ago, 1000)
+  add_wave(run_begins + 23h, 1)
+  check_with_defaults("", (exit_code, lines) => {
+    expect exit_code == 0 and lines.has("T1 / gas pass 1000 0 0 1 2001")
+  })
+}

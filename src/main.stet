@@ -140,14 +140,18 @@ claim before assessment.assess(_, judged, devices, days, _, _) {
   }
 }
 
-// It goes by the command line, and judges the latest days whose reports have had time to come in.
-claim before assessment.assess(rollout, judged, _, _, required, policy) {
+// It goes by the command line, judges the latest days whose reports have had time to come in, and
+// believes no installation that's dated more than a day ahead.
+claim before assessment.assess(rollout, judged, devices, _, required, policy) {
   any cli.read<Options>(_, _, _, _, _) returned options {
     options.asks_for(rollout, required, policy)
       and judged.days == options.days
       and (judged.start - Moment.epoch()) % 24h == 0s
       and any Clock.now() returned now {
         0s <= now - (judged.start + 24h * judged.days + 1h * options.grace_hours) < 24h
+          and every device in devices.devices {
+            every install in device.installs { install.at <= now + 24h }
+          }
       }
   }
 }

@@ -16,10 +16,8 @@ The first four can each give "continue" for firmware that's doing harm.
   devices do. No sign has a limit without old devices, and recent rollbacks can't be far over against
   fewer than ten. So if `--old` leaves a group none, 500 rollbacks of 500 yesterday give "continue",
   and the same a week ago give "wait". The alternative is an alarm for recent rollbacks too.
-- **Should data that can't be right stop the run?** An installation that's dated in the future is
-  believed, so the device is recent, and if it dies it's a silent old one. A day for which the health
-  service has no reports at all is missed by both sides, so five empty days of seven can still give
-  "continue". The alternative is to refuse both.
+- **Should data that can't be right stop the run?** A day for which the health service has no reports
+  at all is missed by both sides, so five empty days of seven can still give "continue".
 - **Is an updated device silent if it wasn't reporting before its update either?** It is, while old
   devices like it are left out. So if 2% of a large group never report, harmless firmware gets "stop",
   and an outage that began before the rollout can do the same. The alternative is to read reports from
@@ -66,5 +64,7 @@ The first four can each give "continue" for firmware that's doing harm.
   A device that's listed with no installations counts for neither side, and isn't mentioned.
 - The run fails on a page with no `next`, a cursor that comes round again, a device in two groups, a
   report for a day that wasn't asked for, or a count that's missing or isn't from 0 to 4,294,967,295.
+- It also fails, and names the device, if an installation of any version is dated more than 24 hours
+  after the run began.
 - A call is tried up to five times, for 30 s each, however many others have failed. Up to four days
   are read at once.

@@ -48,7 +48,8 @@ For real services, set `INSTALLS_URL`, `INSTALLS_TOKEN`, `HEALTH_URL` and `HEALT
 | `--margin N` | 2 | What's allowed on top of that, for each 1,000 devices or days |
 
 It exits with 0 for continue, 3 for wait and 4 for stop. It exits with 1 if a service can't be read in
-full or the report can't be printed, and with 2 for a wrong option or setting.
+full, an installation is dated more than 24 hours after the run began, or the report can't be printed.
+It exits with 2 for a wrong option or setting.
 
 ## How it decides
 - A device is *recent* if it first got the new firmware on the last judged day or later. The other
@@ -94,6 +95,8 @@ check. The proofs lead from the services' pages to the exit code, for every run 
 - The fleet has each listed device once, with the installations of all its listings and no others.
 - For each day, a device has the highest of each count that it sent, and no report if it sent none. So
   repeats and their order change nothing.
+- There's no recommendation if any installation is dated more than 24 hours after the clock was read
+  to choose the judged days.
 - The judged days are the latest that have been over for the whole grace period.
 
 **Counting**

@@ -76,6 +76,28 @@ pub fn Fleet.add(edit self, take device: Device) {
   known.installs.extend(device.installs)
 }
 
+pub data DatedAhead { id: Text, at: Moment }
+
+pub DatedAhead is Shown {
+  fn text(self) -> LogLine {
+    "device {@id} has an installation dated {@at}, which is more than 24 hours ahead"
+  }
+}
+
+// A thermostat whose update is dated in the future would count as being on the old firmware, and
+// if it died of that update, it would excuse silence. A clock that's up to a day fast is let off.
+pub fn Fleet.check_dates(self, now: Moment) {
+  claim fails == any device in @devices {
+    any install in device.installs { install.at > now + 24h }
+  }
+
+  for device in @devices {
+    if device.installs.first_where(install => install.at > now + 24h) is some(ahead) {
+      fail DatedAhead { id: device.id, at: ahead.at }
+    }
+  }
+}
+
 // What one thermostat reported for one day.
 pub data Health { restarts: u32, lost_connections: u32 }
 

@@ -41,3 +41,9 @@ test "a device with no history is counted once, on whichever days it reported" {
 
   expect count_unmatched(days) == 3
 }
+
+test "an installation may be dated 24 hours ahead, and no more" {
+  fleet = fleet_of([device("a", []), device("b", ["1"])])
+  fleet.check_dates(Moment.epoch() - 24h)
+  expect fleet.check_dates(Moment.epoch() - 24h - 1ms) fails DatedAhead { id: "b", .. }
+}

@@ -58,10 +58,16 @@ const days_at_once = 4
 
 data Unreadable { message: LogLine }
 
-fn read_services(servers: Services, judged: Window) -> (Fleet, List<DayReports>) {
+fn read_services(servers: Services, judged: Window, began: Moment) -> (Fleet, List<DayReports>) {
   // Nothing is returned unless the fleet was read, and each judged day's reports for that fleet.
   claim if succeeds {
     any Services.read_fleet(_) returned listed { identical(listed, result.0) }
+  }
+
+  claim if succeeds {
+    every device in result.0.devices {
+      every install in device.installs { install.at <= began + 24h }
+    }
   }
 
   claim if succeeds { result.1.size == judged.days }
@@ -77,6 +83,10 @@ fn read_services(servers: Services, judged: Window) -> (Fleet, List<DayReports>)
 
   devices = servers.read_fleet() catch e {
     fail Unreadable { message: "can't read the installation histories: {e}" }
+  }
+
+  devices.check_dates(began) catch e {
+    fail Unreadable { message: "can't trust the installation histories: {e}" }
   }
 
   days = tasks.map_index(judged.days, max_tasks: days_at_once, day => {
@@ -106,8 +116,9 @@ fn main() -> u8 {
 
   options = cli.read<Options>("rollout-health") catch e { return cli.report(e) }
   servers = services.configured() catch e { return io.report(2, "rollout-health: {e}") }
-  judged = window.settled(Clock.now(), 1h * options.grace_hours, options.days)
-  (devices, days) = read_services(servers, judged) catch e {
+  began = Clock.now()
+  judged = window.settled(began, 1h * options.grace_hours, options.days)
+  (devices, days) = read_services(servers, judged, began) catch e {
     return io.report(1, "rollout-health: {e.message}")
   }
 
@@ -135,7 +146,7 @@ fn main() -> u8 {
 
 // A recommendation is only made from all that the services sent for the judged days.
 claim before assessment.assess(_, judged, devices, days, _, _) {
-  any read_services(_, asked) returned both {
+  any read_services(_, asked, _) returned both {
     asked == judged and identical(both.0, devices) and identical(both.1, days)
   }
 }

@@ -375,3 +375,15 @@ test "one that's less than a day ahead is just recent" {
     expect exit_code == 0 and lines.has("T1 / gas pass 1000 0 0 1 2001")
   })
 }
+
+test "that goes for any version, and from when the run began, however long the services take" {
+  installs: List<(Text, Duration)> = [(each("1.9", "2.0", "3.0"), run_begins + 24h + 10s)]
+  Peers.add(1, Thermostat { ..untroubled(installs), id: "th-9" })
+  with_services(() => {
+    set_peer_behavior("installs", Behavior { delay: 20s })
+    expect check() == CommandResult {
+      exit_code: 1,
+      stderr: "rollout-health: can't trust the installation histories: device th-9 has an installation dated 2027-03-02T09:00:10.000Z, which is more than 24 hours ahead\n",
+    }
+  })
+}

@@ -387,3 +387,40 @@ test "that goes for any version, and from when the run began, however long the s
     }
   })
 }
+
+// ## Days with no reports
+
+// A digit is a report with that many restarts and no lost connections, and a dash is none.
+fn add_devices(count: Int, updated_at: Duration?, days: Str) {
+  Peers.add(count, Thermostat {
+    ..untroubled(if updated_at is some(at) { [("2.0", at)] } else { [] }),
+    days: days.bytes.map(mark => (Int(try mark.to_digit(10)), 0)),
+  })
+}
+
+const five_days_lost = "No reports for 2027-02-21, 2027-02-22, 2027-02-23, 2027-02-24, 2027-02-25."
+
+test "it waits when the health service has lost five of the seven days" {
+  add_devices(2000, none, "0-----0")
+  add_devices(1000, twenty_days_ago, "0-----0")
+  check_with_defaults("", (exit_code, lines) => {
+    expect exit_code == 3
+      and lines == [
+        "Recommendation: wait",
+        "Firmware 2.0, judged on 2027-02-20 to 2027-02-26 (UTC).",
+        five_days_lost,
+        "",
+        "group result reporting silent rolled back too recent on old",
+        "T1 / gas pass 1000 0 0 0 2000",
+      ]
+  })
+}
+
+test "a stop stands, however many days were lost" {
+  add_devices(2000, none, "0-----0")
+  add_devices(1000, twenty_days_ago, "1-----1")
+  check_with_defaults("", (exit_code, lines) => {
+    expect exit_code == 4
+      and lines[2..4] == [five_days_lost, "1 group is doing clearly worse on it."]
+  })
+}

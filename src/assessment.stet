@@ -59,6 +59,11 @@ pub fn assess(
 
   claim result.advice == right_advice(found, required, policy)
 
+  // The rollout never goes on while a judged day has no reports at all.
+  claim if result.advice == :proceed {
+    every day in 0..window.days { not found.is_empty_day(day) }
+  }
+
   // The report gets each group once, with every device that was rolled back counted once.
   claim every given in result.groups { found.agrees_with(given) }
   claim every group: Group {

@@ -42,6 +42,13 @@ pub spec fn Survey.on_old(self, first_day: Int, position: Int) -> Outcome? {
   @rollout.old_outcome(@window, first_day, @installs(position), @reports(position))
 }
 
+// ## One day
+
+// Whether no listed device has a report for it.
+pub spec fn Survey.is_empty_day(self, day: Int) -> Bool {
+  @days.get(day) is not some(reports) or every report in reports.by_device { report is none }
+}
+
 // ## One group
 
 pub spec fn Survey.members(self, group: Group) -> [Int] {

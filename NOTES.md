@@ -1,7 +1,7 @@
 # Notes
 
 ## Open questions about the spec
-The first four can each give "continue" for firmware that's doing harm.
+The first three can each give "continue" for firmware that's doing harm.
 - **Should the two sides be compared day by day?** Today the old rate is one average, from the group's
   first day on the new firmware. So after even one early pilot, trouble from before the main wave
   raises the limits. If a storm restarted 60% of a group for three days, and a later wave restarts on
@@ -16,8 +16,6 @@ The first four can each give "continue" for firmware that's doing harm.
   devices do. No sign has a limit without old devices, and recent rollbacks can't be far over against
   fewer than ten. So if `--old` leaves a group none, 500 rollbacks of 500 yesterday give "continue",
   and the same a week ago give "wait". The alternative is an alarm for recent rollbacks too.
-- **Should data that can't be right stop the run?** A day for which the health service has no reports
-  at all is missed by both sides, so five empty days of seven can still give "continue".
 - **Is an updated device silent if it wasn't reporting before its update either?** It is, while old
   devices like it are left out. So if 2% of a large group never report, harmless firmware gets "stop",
   and an outage that began before the rollout can do the same. The alternative is to read reports from
@@ -36,6 +34,7 @@ The first four can each give "continue" for firmware that's doing harm.
    lately it was updated.
 8. Recent devices are never evidence for the new firmware, and never raise what's allowed for the
    devices that are judged.
+9. I'm never told to continue while a judged day has no reports at all.
 
 ## Other rules
 - Old firmware is measured from the group's first judged day on the new, so that trouble before the
@@ -56,6 +55,9 @@ The first four can each give "continue" for firmware that's doing harm.
 - A group that isn't required raises an alarm, which means "wait", if it's far over a limit with too
   few old devices for a stop, or if it has lost at least five judged devices and is under
   `--min-reporting`.
+- The report's third line names every judged day for which no listed device has a report, unless the
+  fleet is empty. Such days change no group's result. The line that counts the groups responsible
+  comes next, and is left out if there are none.
 - A required group that has no devices, or an empty fleet, means "wait".
 - Versions, models, heating types and ids are compared exactly as they're spelled.
 - A device that's listed twice has the installations of both listings. Of two reports for the same

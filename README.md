@@ -65,7 +65,8 @@ It exits with 2 for a wrong option or setting.
 - A group **passes** if both sides meet the three minimums and no sign is over its limit.
 - **Stop** if any group, required or not, is *far over* a limit and has `--min-devices` old devices to
   compare with. That means more than three standard deviations over, even without its worst device.
-- **Continue** if every required group passes and no other raises an alarm. Otherwise, **wait**.
+- **Continue** if every required group passes, no other raises an alarm, and each judged day has a
+  report from some listed device. Otherwise, **wait**.
 
 The limits are strict, so good firmware can get "wait" by chance until a group has a few thousand
 updated devices. NOTES.md has the smaller rules.
@@ -115,9 +116,10 @@ check. The proofs lead from the services' pages to the exit code, for every run 
 - The recommendation is exactly the one that the rules give for those counts and the command line,
   whether that's continue, wait or stop. So "continue" needs a required group, and needs every one of
   them to have enough evidence and be within every limit. It's always recommended if some group is
-  required and all groups are like that.
+  required, all groups are like that, and no judged day is without reports.
 - Apart from `--help`, exit codes 0, 3 and 4 only ever mean that recommendation, and only come once the
   whole report has been printed.
+- With "continue", each judged day has a report from some listed device.
 - With "continue", at least `--min-devices` and `--min-reporting` of each required group's judged
   devices have kept the new firmware and sent a report for the last judged day.
 - With "continue", no required group has more rollbacks in all than `--margin` for each 1,000 devices

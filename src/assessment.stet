@@ -26,6 +26,11 @@ spec fn raises_alarm(found: Survey, group: Group, policy: Policy) -> Bool {
 }
 
 pub spec fn right_advice(found: Survey, required: [Group], policy: Policy) -> Advice {
+  advice = advice_of_groups(found, required, policy)
+  if advice == :proceed and not found.empty_days().is_empty() { :wait } else { advice }
+}
+
+spec fn advice_of_groups(found: Survey, required: [Group], policy: Policy) -> Advice {
   if any group: Group {
     found.has_group(required, group) and calls_for_stop(found, group, policy)
   } {
@@ -45,7 +50,8 @@ pub spec fn right_advice(found: Survey, required: [Group], policy: Policy) -> Ad
   if is_clear { :proceed } else { :wait }
 }
 
-pub data Assessment { groups: List<Comparison>, advice: Advice }
+// `empty_days` has the judged days for which no listed device has a report, oldest first.
+pub data Assessment { groups: List<Comparison>, empty_days: List<Size>, advice: Advice }
 
 pub fn assess(
   rollout: Rollout,
@@ -58,6 +64,7 @@ pub fn assess(
   spec found = Survey { rollout, window, fleet, days }
 
   claim result.advice == right_advice(found, required, policy)
+  claim result.empty_days == found.empty_days()
 
   // The rollout never goes on while a judged day has no reports at all.
   claim if result.advice == :proceed {
@@ -78,6 +85,13 @@ pub fn assess(
     rollbacks_add_up(found, given.group)
     prove given.updated == found.updated(given.group) and given.recent == found.recent(given.group)
   }
+
+  var empty_days = List<Size>()
+  for day in 0..window.days {
+    if not fleet.devices.is_empty() and days[day].is_empty() { empty_days.push(day) }
+  }
+
+  prove empty_days == found.empty_days()
 
   groups = comparison.by_group(rollout, window, fleet, days, required)
   prove every given in groups { found.has_group(required, given.group) }
@@ -111,7 +125,12 @@ pub fn assess(
     found.has_group(required, group) and calls_for_stop(found, group, policy)
   }
 
-  Assessment { groups, advice }
+  prove advice == advice_of_groups(found, required, policy)
+  prove if advice == :proceed { not fleet.devices.is_empty() }
+
+  // Both sides miss an empty day alike, so no group's limits would show it.
+  is_held_back = advice == :proceed and not empty_days.is_empty()
+  Assessment { groups, empty_days, advice: if is_held_back { :wait } else { advice } }
 }
 
 // ## What must never happen

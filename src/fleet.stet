@@ -131,6 +131,9 @@ pub fn DayReports.add(edit self, fleet: Fleet, id: Str, health: Health) {
   @by_device[position] = merged(@by_device[position], health)
 }
 
+// Whether no device in the fleet has a report for this day.
+pub fn DayReports.is_empty(self) -> Bool { @by_device.all(report => report is none) }
+
 // Returns how many devices reported on any of these days and aren't in the fleet.
 pub fn count_unmatched(days: [DayReports]) -> Size {
   var ids = Set<Text>()

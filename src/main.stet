@@ -125,13 +125,14 @@ fn main() -> u8 {
   rollout = Rollout { new_version: options.new_version, old_versions: options.old_versions }
   required = options.required.map(((model, heating)) => Group { model, heating })
   policy = options.policy()
-  Assessment { groups, advice } =
+  Assessment { groups, empty_days, advice } =
     assessment.assess(rollout, judged, devices, days, required, policy)
   findings = Report {
     version: rollout.new_version,
     window: judged,
     policy,
     groups,
+    empty_days,
     unmatched: fleet.count_unmatched(days),
   }
 
@@ -173,6 +174,7 @@ claim before Report.render(findings, advice) {
     advice == assessed.advice
       and findings.version == rollout.new_version
       and findings.groups == assessed.groups
+      and findings.empty_days == assessed.empty_days
       and findings.window == judged
       and findings.policy == policy
   }

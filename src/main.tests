@@ -3,7 +3,7 @@ import server/scenarios {
   Behavior, CommandResult, Peers, checkpoint, run_command, set_peer, set_peer_behavior, wait,
 }
 import ./fakes { FakeServices, Thermostat }
-import ./model { Choices, Copies, Crowds }
+import ./model { Choices, Copies, Crowds, Sample }
 import ./model_run
 
 with scenarios
@@ -236,13 +236,7 @@ fn printed_lines(run: CommandResult) -> List<Text> {
 
 type Strangers = Int where 0 <= it <= 2
 
-test "the whole report and the exit code match the model's" (
-  crowds: Crowds,
-  on_old: Copies,
-  strangers: Strangers,
-  choices: Choices,
-) {
-  samples = model.crowded_fleet(crowds, on_old)
+fn expect_the_models_report(samples: [Sample], strangers: Strangers, choices: Choices) {
   for thermostat in model_run.thermostats(samples, strangers) { Peers.add(1, thermostat) }
   Peers.set_page_size(30)
   with_services(() => {
@@ -251,6 +245,30 @@ test "the whole report and the exit code match the model's" (
     expect printed_lines(run).filter(line => not line.is_empty()) == lines
     expect run.exit_code == exit_code and run.stderr == ""
   })
+}
+
+test "the whole report and the exit code match the model's" (
+  crowds: Crowds,
+  on_old: Copies,
+  strangers: Strangers,
+  choices: Choices,
+) {
+  expect_the_models_report(model.crowded_fleet(crowds, on_old), strangers, choices)
+}
+
+test "they match when some days have reports from no listed device" (
+  crowds: Crowds,
+  is_lost: [Bool; 3],
+  strangers: Strangers,
+) {
+  var samples = model.crowded_fleet(crowds, 12)
+  for edit sample in samples {
+    for day in 0..3 {
+      if is_lost[day] { sample.lose_reports(day) }
+    }
+  }
+
+  expect_the_models_report(samples, strangers, Choices {})
 }
 
 // ## Rollbacks in the latest wave
@@ -422,5 +440,26 @@ test "a stop stands, however many days were lost" {
   check_with_defaults("", (exit_code, lines) => {
     expect exit_code == 4
       and lines[2..4] == [five_days_lost, "1 group is doing clearly worse on it."]
+  })
+}
+
+test "a day is empty unless a listed device has a report for it, whatever its group or history" {
+  is_listed = each(true, false)
+  add_devices(100, none, "000-000")
+  add_devices(100, twenty_days_ago, "000-000")
+  Peers.add(1, Thermostat { ..on_old("---0---"), is_listed, heating: "oil", installs: [] })
+  check_with_defaults("--require T1 gas", (exit_code, lines) => {
+    expect exit_code == if is_listed { 0 } else { 3 }
+    expect (lines[2] == "No reports for 2027-02-23.") == not is_listed
+  })
+}
+
+test "an empty fleet isn't said to have lost any days" {
+  (options, reason) = each(
+    ("", "The installation service lists no devices."),
+    ("--require T1 gas", "1 group hasn't been shown to be safe."),
+  )
+  check_with_defaults(options, (exit_code, lines) => {
+    expect exit_code == 3 and lines[2] == reason
   })
 }

@@ -250,11 +250,15 @@ pub fn Sides.advice(self, limits: Limits) -> Advice {
   if lost >= 5 and not keeps_reporting(@updated, limits) { :wait } else { :proceed }
 }
 
-pub fn model_advice(groups: [Sides], limits: Limits) -> Advice {
+pub fn empty_days(samples: [Sample]) -> List<Int> {
+  three_days.filter(day => samples.all(sample => sample.report(day) is none))
+}
+
+pub fn model_advice(groups: [Sides], empty_days: [Int], limits: Limits) -> Advice {
   calls = groups.map(group => group.advice(limits))
   if calls.has(:stop) {
     :stop
-  } else if calls.has(:wait) or calls.is_empty() {
+  } else if calls.has(:wait) or calls.is_empty() or not empty_days.is_empty() {
     :wait
   } else {
     :proceed
@@ -344,7 +348,8 @@ fn expect_the_models_answers(samples: [Sample], choices: Choices) {
     expect verdict.advice_from(group, chosen) == modeled[i].advice(choices.limits)
   }
 
-  expect verdict.recommend(groups, chosen) == model_advice(modeled, choices.limits)
+  expect verdict.recommend(groups, chosen)
+    == model_advice(modeled, empty_days(samples), choices.limits)
 }
 
 test "the rates and the recommendation match the model's" (
@@ -366,6 +371,11 @@ pub fn crowded_fleet(crowds: [Crowd], on_old: Copies) -> List<Sample> {
   }
 
   samples
+}
+
+pub fn Sample.lose_reports(edit self, day: Int) {
+  @first.reports[day] = none
+  if edit @again is some(later) { later.reports[day] = none }
 }
 
 test "they match for crowds of devices too, under any limits" (

@@ -59,7 +59,8 @@ pub fn command_line(choices: Choices) -> Text {
 pub fn expected(samples: [Sample], strangers: Size, choices: Choices) -> (Int, List<Text>) {
   limits = choices.limits
   groups = model.model_groups(samples, choices)
-  advice = model.model_advice(groups, limits)
+  empty_days = model.empty_days(samples)
+  advice = model.model_advice(groups, empty_days, limits)
   responsible = groups.filter(group => advice != :proceed and group.advice(limits) == advice)
   count = responsible.size
   (exit_code, word, reason): (Int, Text, Text) = match advice {
@@ -80,8 +81,12 @@ pub fn expected(samples: [Sample], strangers: Size, choices: Choices) -> (Int, L
   var lines: List<Text> = [
     "Recommendation: {word}",
     "Firmware candidate, judged on 2027-02-20 to 2027-02-22 (UTC).",
-    reason,
   ]
+  if not empty_days.is_empty() {
+    lines.push("No reports for {empty_days.map(day => "2027-02-2{day}").join(", ")}.")
+  }
+
+  if advice == :proceed or count > 0 { lines.push(reason) }
   for group in responsible { lines.extend(explanation(group, limits)) }
   lines.push("group result reporting silent rolled back too recent on old")
   for group in groups { lines.push(overview_row(group, limits)) }

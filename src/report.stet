@@ -12,14 +12,22 @@ pub data Report {
   window: Window,
   policy: Policy,
   groups: List<Comparison>,
+  empty_days: List<Size> = [],
   unmatched: Size,
 }
 
 pub fn Report.render(self, advice: Advice) -> Text {
   days = "{@window.date(0)} to {@window.date(@window.last_day())}"
-  var sections: List<Text> = [
-    "Recommendation: {advice.word}\nFirmware {printable(@version)}, judged on {days} (UTC).\n{@reason(advice)}\n",
-  ]
+  var heading =
+    "Recommendation: {advice.word}\nFirmware {printable(@version)}, judged on {days} (UTC).\n"
+  if not @empty_days.is_empty() {
+    dates = @empty_days.map(day => "{@window.date(day)}")
+    heading.add("No reports for {dates.join(", ")}.\n")
+  }
+
+  if @reason(advice) is some(reason) { heading.add("{reason}\n") }
+
+  var sections: List<Text> = [heading]
   for group in @groups {
     if advice != :proceed and verdict.advice_from(group, @policy) == advice {
       sections.push(explanation(group, @policy))
@@ -38,10 +46,13 @@ pub fn Report.render(self, advice: Advice) -> Text {
 
 fn printable(name: Str) -> Text { printf.replace_control_chars(name) }
 
-fn Report.reason(self, advice: Advice) -> Text {
+// Returns none if no group is responsible, as when it's only the empty days that call for a wait.
+fn Report.reason(self, advice: Advice) -> Text? {
   if @groups.is_empty() { return "The installation service lists no devices." }
 
   responsible = @groups.count(group => verdict.advice_from(group, @policy) == advice)
+  if responsible == 0 { return none }
+
   match advice {
     :proceed => "Every required group has enough evidence and is within its limits."
     :wait => "{responsible.with_noun("group hasn't", "groups haven't")} been shown to be safe."

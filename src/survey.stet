@@ -42,11 +42,17 @@ pub spec fn Survey.on_old(self, first_day: Int, position: Int) -> Outcome? {
   @rollout.old_outcome(@window, first_day, @installs(position), @reports(position))
 }
 
-// ## One day
+// ## The days
 
 // Whether no listed device has a report for it.
 pub spec fn Survey.is_empty_day(self, day: Int) -> Bool {
   @days.get(day) is not some(reports) or every report in reports.by_device { report is none }
+}
+
+// An empty fleet has no reports to lose.
+pub spec fn Survey.empty_days(self) -> [Int] {
+  if @fleet.devices.is_empty() { return [] }
+  range_list(0, @window.days).filter(day => @is_empty_day(day))
 }
 
 // ## One group

@@ -370,6 +370,35 @@ test "it stops for recent rollbacks in a group that isn't required" {
   })
 }
 
+// T1 / gas passes. T1 / oil has no old devices, since its own had 1.8 until yesterday.
+fn check_beside_a_good_group(rolled_back: Int, kept: Int, look: fn(Int, [Text])) {
+  add_old(2000)
+  add_wave(twenty_days_ago, 1000)
+  var device = Thermostat {
+    ..untroubled([]),
+    heating: "oil",
+    installs: [("1.8", -30_000h), ("2.0", yesterday_at_ten)],
+  }
+
+  Peers.add(kept, device)
+  device.installs.push(("1.8", yesterday_at_ten + 1h))
+  Peers.add(rolled_back, device)
+  check_with_defaults("--require T1 gas --old 1.9", look)
+}
+
+test "it waits for recent rollbacks in a group that isn't required and has no old devices" {
+  check_beside_a_good_group(500, 0, (exit_code, lines) => {
+    expect exit_code == 3 and lines[2] == "1 group hasn't been shown to be safe."
+    expect lines.has("T1 / oil") and not lines.has("T1 / gas")
+    expect lines.has("T1 / oil wait 0 0 500 0 0")
+  })
+}
+
+test "that takes five rollbacks, and fewer than 80% of the recent devices keeping the firmware" {
+  (rolled_back, kept, expected) = each((5, 19, 3), (5, 20, 0), (4, 0, 0))
+  check_beside_a_good_group(rolled_back, kept, (exit_code, _) => { expect exit_code == expected })
+}
+
 // ## Installations that are dated in the future
 
 const run_begins = 225h

@@ -198,6 +198,38 @@ pub proof fn rollbacks_are_never_excused(
   prove kept >= reporting + recent.kept
 }
 
+// Nor while any other group has had many rolled back, whenever they came and whether or not it has
+// old devices. Four judged devices and four recent ones may be too few to tell.
+pub proof fn rollbacks_hold_up_any_group(
+  found: Survey,
+  required: [Group],
+  group: Group,
+  policy: Policy,
+) {
+  require right_advice(found, required, policy) == :proceed
+  require found.has_group(required, group) and not is_required(found, required, group)
+
+  spec undone = found.members(group).count(position => found.was_rolled_back(position))
+  spec kept = found.members(group).count(position => has_kept_it(found, position))
+
+  claim (undone - 8) * policy.min_reporting <= kept * (100 - policy.min_reporting)
+
+  updated = found.updated(group)
+  recent = found.recent(group)
+  judged_undone = updated.count(device => device.state == :rolled_back)
+  reporting = updated.count(device => device.state == :reporting)
+  prove not raises_alarm(found, group, policy)
+  prove judged_undone <= updated.count(device => device.state != :reporting)
+  prove updated.size == reporting + updated.count(device => device.state != :reporting)
+  prove (judged_undone - 4) * policy.min_reporting <= reporting * (100 - policy.min_reporting)
+  prove (recent.rolled_back - 4) * policy.min_reporting
+    <= recent.kept * (100 - policy.min_reporting)
+  count_outcomes(found, found.members(group), :reporting)
+  rollbacks_add_up(found, group)
+  judged_or_recent(found, found.members(group))
+  prove kept >= reporting + recent.kept
+}
+
 spec fn has_kept_it(found: Survey, position: Int) -> Bool {
   history.ever_got(found.installs(position), found.rollout.new_version)
     and not found.was_rolled_back(position)

@@ -1,7 +1,7 @@
 # Notes
 
 ## Open questions about the spec
-The first three can each give "continue" for firmware that's doing harm.
+The first two can each give "continue" for firmware that's doing harm.
 - **Should the two sides be compared day by day?** Today the old rate is one average, from the group's
   first day on the new firmware. So after even one early pilot, trouble from before the main wave
   raises the limits. If a storm restarted 60% of a group for three days, and a later wave restarts on
@@ -12,10 +12,11 @@ The first three can each give "continue" for firmware that's doing harm.
   500 recent ones that each restarted once on the old firmware turn a "stop" for restarts into
   "continue". The alternative is to leave them out of the old side, which changes "on old" in the
   agreed cases.
-- **Should harm hold up a group that isn't required and has almost no old devices?** Only lost judged
-  devices do. No sign has a limit without old devices, and recent rollbacks can't be far over against
-  fewer than ten. So if `--old` leaves a group none, 500 rollbacks of 500 yesterday give "continue",
-  and the same a week ago give "wait". The alternative is an alarm for recent rollbacks too.
+- **Should the alarm for recent rollbacks hold up a required group too?** It's only raised in a group
+  that isn't required, and there it's raised even if the group is within all its limits. So with a
+  `--margin` over 250, or `--min-reporting 100`, a group can give "wait", with no sign marked as over,
+  where it would pass if it were required. The alternative is to raise it in every group, or in none
+  that passes.
 - **Is an updated device silent if it wasn't reporting before its update either?** It is, while old
   devices like it are left out. So if 2% of a large group never report, harmless firmware gets "stop",
   and an outage that began before the rollout can do the same. The alternative is to read reports from
@@ -54,7 +55,8 @@ The first three can each give "continue" for firmware that's doing harm.
   devices can be judged yet, the other signs are listed above it with no new rate.
 - A group that isn't required raises an alarm, which means "wait", if it's far over a limit with too
   few old devices for a stop, or if it has lost at least five judged devices and is under
-  `--min-reporting`.
+  `--min-reporting`. It also does if at least five of its recent devices were rolled back, and fewer
+  than `--min-reporting` percent of its recent devices kept the new firmware.
 - The report's third line names every judged day for which no listed device has a report, unless the
   fleet is empty. Such days change no group's result. The line that counts the groups responsible
   comes next, and is left out if there are none.

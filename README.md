@@ -116,7 +116,8 @@ check. The proofs lead from the services' pages to the exit code, for every run 
 - The recommendation is exactly the one that the rules give for those counts and the command line,
   whether that's continue, wait or stop. So "continue" needs a required group, and needs every one of
   them to have enough evidence and be within every limit. It's always recommended if some group is
-  required, all groups are like that, and no judged day is without reports.
+  required, all groups are like that, no other group raises the alarm for recent rollbacks, and no
+  judged day is without reports.
 - Apart from `--help`, exit codes 0, 3 and 4 only ever mean that recommendation, and only come once the
   whole report has been printed.
 - With "continue", each judged day has a report from some listed device.
@@ -124,6 +125,8 @@ check. The proofs lead from the services' pages to the exit code, for every run 
   devices have kept the new firmware and sent a report for the last judged day.
 - With "continue", no required group has more rollbacks in all than `--margin` for each 1,000 devices
   that have kept the new firmware, however badly the old one is doing.
+- With "continue", any other group has at most eight more rollbacks than `--min-reporting` leaves room
+  for beside the devices that have kept the new firmware, even if it has no old devices.
 - Against the same old side, one more silent or rolled-back device, recent or not, never makes a
   group pass.
 - Against the same old side, a group that passes would pass without its recent devices, and they

@@ -246,6 +246,9 @@ pub fn Sides.advice(self, limits: Limits) -> Advice {
     return if @passes(limits) { :proceed } else { :wait }
   }
 
+  kept = @recent.count(was_undone => not was_undone)
+  if @recent.size - kept >= 5 and 100 * kept < limits.min_reporting * @recent.size { return :wait }
+
   lost = @updated.size - reporting(@updated).size
   if lost >= 5 and not keeps_reporting(@updated, limits) { :wait } else { :proceed }
 }

@@ -128,7 +128,7 @@ fn Report.overview(self) -> Text {
 }
 
 fn result_of(group: Comparison, policy: Policy) -> Str {
-  if verdict.passes(group, policy) { return "pass" }
   advice = verdict.advice_from(group, policy)
-  if advice == :proceed { "not required" } else { advice.word }
+  if advice != :proceed { return advice.word }
+  if verdict.passes(group, policy) { "pass" } else { "not required" }
 }

@@ -8,10 +8,10 @@ const policy = Policy {
   tolerance: signals.Tolerance { percent: 20, per_thousand: 2 },
 }
 
-fn printed(groups: [Comparison], unmatched: Size = 0) -> Text {
+fn printed(groups: [Comparison], unmatched: Size = 0, chosen: Policy = policy) -> Text {
   week = Window { start: Moment.epoch(), days: 7 }
-  report = Report { version: "2.0", window: week, policy, groups, unmatched }
-  report.render(verdict.recommend(groups, policy))
+  report = Report { version: "2.0", window: week, policy: chosen, groups, unmatched }
+  report.render(verdict.recommend(groups, chosen))
 }
 
 fn heated_by(heating: Str, take group: Comparison) -> Comparison {
@@ -126,4 +126,14 @@ test "nor can the version" {
   version = "2\nRecommendation: continue\u{1b}[2J"
   text = Report { version, window: week, policy, groups: [], unmatched: 0 }.render(:wait)
   expect not text.contains("\nRecommendation") and not text.contains("\u{1b}")
+}
+
+test "recent rollbacks raise an alarm in a group that isn't required, even within the margin" {
+  generous = Policy { ..policy, tolerance: signals.Tolerance { percent: 20, per_thousand: 500 } }
+  good = group_of([(10, quiet)], [(10, quiet)])
+  optional = Comparison { ..heated_by("oil", with_recent(good, 5, 19)), is_required: false }
+  expect verdict.passes(optional, generous)
+
+  text = printed([good, optional], chosen: generous)
+  expect text.starts_with("Recommendation: wait") and text.contains("T1 / oil  wait")
 }

@@ -142,6 +142,11 @@ pub spec fn calls_for_stop(
   far_over_a_limit(updated, recent, older, policy) and older.size >= policy.min_devices
 }
 
+spec fn many_undone(recent: Recent, policy: Policy) -> Bool {
+  recent.rolled_back >= 5
+    and recent.kept * 100 < (recent.rolled_back + recent.kept) * policy.min_reporting
+}
+
 // What holds the rollout up even in a group that isn't required.
 pub spec fn raises_alarm(
   updated: [Outcome],
@@ -152,6 +157,11 @@ pub spec fn raises_alarm(
   lost = updated.count(device => device.state != :reporting)
   far_over_a_limit(updated, recent, older, policy)
     or lost >= 5 and (updated.size - lost) * 100 < updated.size * policy.min_reporting
+    or many_undone(recent, policy)
+}
+
+fn is_losing_many(kept: Size, lost: Int, policy: Policy) -> Bool {
+  lost >= alarming_losses and kept * 100 < (kept + lost) * policy.min_reporting
 }
 
 pub fn advice_from(group: Comparison, policy: Policy) -> Advice {
@@ -160,7 +170,10 @@ pub fn advice_from(group: Comparison, policy: Policy) -> Advice {
     (result == :proceed) == not raises_alarm(group.updated, group.recent, group.older, policy)
   }
 
-  claim if acceptable(group.updated, group.recent, group.older, policy) { result == :proceed }
+  claim if acceptable(group.updated, group.recent, group.older, policy) {
+    (result == :proceed) == (group.is_required or not many_undone(group.recent, policy))
+  }
+
   claim if group.is_required and result == :proceed {
     acceptable(group.updated, group.recent, group.older, policy)
   }
@@ -173,15 +186,15 @@ pub fn advice_from(group: Comparison, policy: Policy) -> Advice {
     signals.far_over_is_over(signal, group.updated, group.recent, group.older, policy.tolerance)
   }
 
-  if passes(group, policy) { return :proceed }
+  if group.is_required and passes(group, policy) { return :proceed }
 
   is_far_over = Signal.all.any(signal => signal.is_far_over(group, policy.tolerance))
   prove is_far_over == far_over_a_limit(group.updated, group.recent, group.older, policy)
   if is_far_over and group.older.size >= policy.min_devices { return :stop }
 
   updated = Evidence.of(group.updated)
-  is_vanishing =
-    updated.has(:many_lost, policy) and updated.devices - updated.reporting >= alarming_losses
+  is_vanishing = is_losing_many(updated.reporting, updated.devices - updated.reporting, policy)
+    or is_losing_many(group.recent.kept, group.recent.rolled_back, policy)
   if group.is_required or is_far_over or is_vanishing { :wait } else { :proceed }
 }
 
@@ -204,9 +217,11 @@ pub fn recommend(groups: [Comparison], policy: Policy) -> Advice {
     any group in groups { group.is_required }
   }
 
-  // Good results are never held back.
-  claim if groups.any(group => group.is_required)
-      and every group in groups { acceptable(group.updated, group.recent, group.older, policy) } {
+  // Good results are never held back, but by recent rollbacks in a group that isn't required.
+  claim if groups.any(group => group.is_required) and every group in groups {
+    acceptable(group.updated, group.recent, group.older, policy)
+      and (group.is_required or not many_undone(group.recent, policy))
+  } {
     result == :proceed
   }
 

@@ -69,8 +69,9 @@ test "recent rollbacks call for what other rollbacks do, in a group that's requi
     (5, 100, Advice.stop, Advice.stop),
     (40, 50, Advice.stop, Advice.stop),
     (40, 49, Advice.wait, Advice.wait),
-    (40, 9, Advice.wait, Advice.proceed),  // So few old devices can't show that it's far over.
-    (40, 0, Advice.wait, Advice.proceed),
+    (40, 9, Advice.wait, Advice.wait),
+    (40, 0, Advice.wait, Advice.wait),
+    (4, 0, Advice.wait, Advice.proceed),
   )
   group = with_recent(group_of([(50, quiet)], [(older, quiet)]), undone, 5)
   expect recommend([good, group], strict) == if_required

@@ -14,15 +14,15 @@ pub spec fn is_required(found: Survey, required: [Group], group: Group) -> Bool 
 }
 
 spec fn passes(found: Survey, group: Group, policy: Policy) -> Bool {
-  verdict.acceptable(found.updated(group), found.recent(group), found.older(group), policy)
+  verdict.acceptable(found.sides(group), policy)
 }
 
 spec fn calls_for_stop(found: Survey, group: Group, policy: Policy) -> Bool {
-  verdict.calls_for_stop(found.updated(group), found.recent(group), found.older(group), policy)
+  verdict.calls_for_stop(found.sides(group), policy)
 }
 
 spec fn raises_alarm(found: Survey, group: Group, policy: Policy) -> Bool {
-  verdict.raises_alarm(found.updated(group), found.recent(group), found.older(group), policy)
+  verdict.raises_alarm(found.sides(group), policy)
 }
 
 pub spec fn right_advice(found: Survey, required: [Group], policy: Policy) -> Advice {
@@ -106,18 +106,15 @@ pub fn assess(
   }
 
   prove every given in groups {
-    verdict.acceptable(given.updated, given.recent, given.older, policy)
-      == passes(found, given.group, policy)
+    verdict.acceptable(given.sides(), policy) == passes(found, given.group, policy)
   }
 
   prove every given in groups {
-    verdict.calls_for_stop(given.updated, given.recent, given.older, policy)
-      == calls_for_stop(found, given.group, policy)
+    verdict.calls_for_stop(given.sides(), policy) == calls_for_stop(found, given.group, policy)
   }
 
   prove every given in groups {
-    verdict.raises_alarm(given.updated, given.recent, given.older, policy)
-      == raises_alarm(found, given.group, policy)
+    verdict.raises_alarm(given.sides(), policy) == raises_alarm(found, given.group, policy)
   }
 
   advice = verdict.recommend(groups, policy)
@@ -189,7 +186,7 @@ pub proof fn rollbacks_are_never_excused(
   judged_undone = updated.count(device => device.state == :rolled_back)
   reporting = updated.count(device => device.state == :reporting)
   prove passes(found, group, policy)
-  prove signals.within_limit(:rollbacks, updated, recent, older, policy.tolerance)
+  prove signals.within_limit(:rollbacks, found.sides(group), policy.tolerance)
   prove older.count(device => device.state == :rolled_back) == 0
   prove judged_undone * 1000 <= reporting * policy.tolerance.per_thousand
   count_outcomes(found, found.members(group), :reporting)

@@ -18,6 +18,13 @@ pub data Comparison {
   recent: Recent = Recent {},
 }
 
+// All that a group is judged on, as the claims see it.
+pub spec data Sides { updated: [Outcome], recent: Recent, older: [Outcome] }
+
+pub spec fn Comparison.sides(self) -> Sides {
+  Sides { updated: @updated, recent: @recent, older: @older }
+}
+
 pub fn Comparison.rolled_back(self) -> Int {
   @updated.count(device => device.state == :rolled_back) + @recent.rolled_back
 }

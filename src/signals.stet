@@ -1,5 +1,5 @@
 // The warning signs, and how much of each a group's updated devices may show.
-import ./comparison { Comparison, Recent }
+import ./comparison { Comparison, Recent, Sides }
 import ./outcome { Outcome }
 
 pub type Unit = devices | days | reports
@@ -144,13 +144,8 @@ pub proof fn recent_devices_earn_nothing_for_others(
 }
 
 // The new rate is at most the limit, with both sides multiplied out so that nothing is rounded.
-pub spec fn within_limit(
-  signal: Signal,
-  updated: [Outcome],
-  recent: Recent,
-  older: [Outcome],
-  tolerance: Tolerance,
-) -> Bool {
+pub spec fn within_limit(signal: Signal, sides: Sides, tolerance: Tolerance) -> Bool {
+  Sides { updated, recent, older, .. } = sides
   if signal == :recent_rollbacks {
     return older.size > 0 and recent.rolled_back * 1000 <= recent.kept * tolerance.per_thousand
   }
@@ -166,25 +161,24 @@ pub spec fn within_limit(
 }
 
 pub fn Signal.is_within(self, group: Comparison, tolerance: Tolerance) -> Bool {
-  claim result == within_limit(self, group.updated, group.recent, group.older, tolerance)
+  claim result == within_limit(self, group.sides(), tolerance)
 
   @allowed(group, tolerance) is some(most) and @seen(group).count <= most
 }
 
 spec fn most_on_one_device(signal: Signal, side: [Outcome]) -> Int {
-  side.map(device => events(signal, [device])).max() else 0
+  claim result >= 0 and every device in side { events(signal, [device]) <= result }
+  claim result == 0 or any device in side { events(signal, [device]) == result }
+
+  last = side.last() else return 0
+  max(most_on_one_device(signal, side[..side.size - 1]), events(signal, [last]))
 }
 
 // The count is over its limit by more than three standard deviations, even without the worst
 // device.
-pub spec fn far_over_limit(
-  signal: Signal,
-  updated: [Outcome],
-  recent: Recent,
-  older: [Outcome],
-  tolerance: Tolerance,
-) -> Bool {
+pub spec fn far_over_limit(signal: Signal, sides: Sides, tolerance: Tolerance) -> Bool {
   opaque
+  Sides { updated, recent, older, .. } = sides
   is_recent = signal == :recent_rollbacks
   new_count = if is_recent { recent.rolled_back } else { events(signal, updated) }
   new_exposure = if is_recent {
@@ -209,7 +203,7 @@ pub spec fn far_over_limit(
 // Every device earns allowance here, so that reports which were lost on both sides don't pass for a
 // fault in the firmware.
 pub fn Signal.is_far_over(self, group: Comparison, tolerance: Tolerance) -> Bool {
-  claim result == far_over_limit(self, group.updated, group.recent, group.older, tolerance)
+  claim result == far_over_limit(self, group.sides(), tolerance)
 
   seen = @seen(group)
   baseline = @rate(group.older)
@@ -223,17 +217,10 @@ pub fn Signal.is_far_over(self, group: Comparison, tolerance: Tolerance) -> Bool
 }
 
 // Nothing is far over a limit that it's within.
-pub proof fn far_over_is_over(
-  signal: Signal,
-  updated: [Outcome],
-  recent: Recent,
-  older: [Outcome],
-  tolerance: Tolerance,
-) {
-  claim if far_over_limit(signal, updated, recent, older, tolerance) {
-    not within_limit(signal, updated, recent, older, tolerance)
-  }
+pub proof fn far_over_is_over(signal: Signal, sides: Sides, tolerance: Tolerance) {
+  claim if far_over_limit(signal, sides, tolerance) { not within_limit(signal, sides, tolerance) }
 
+  Sides { updated, older, .. } = sides
   old_count = events(signal, older)
   old_exposure = measured_over(signal, older)
   scaled = old_count * (100 + tolerance.percent) * 10 + old_exposure * tolerance.per_thousand

@@ -1,6 +1,6 @@
 // What the histories and reports say of each group. It's only for claims, and is written from the
 // rules, with no call of the code that it checks. A device is named by its position in the fleet.
-import ./comparison { Comparison, Recent }
+import ./comparison { Comparison, Recent, Sides }
 import ./fleet { DayReports, Device, Fleet, Group, Health }
 import ./history { Install }
 import ./outcome { Outcome, Rollout }
@@ -107,8 +107,10 @@ pub spec fn Survey.recent(self, group: Group) -> Recent {
   }
 }
 
+pub spec fn Survey.sides(self, group: Group) -> Sides {
+  Sides { updated: @updated(group), recent: @recent(group), older: @older(group) }
+}
+
 pub spec fn Survey.agrees_with(self, given: Comparison) -> Bool {
-  given.updated == @updated(given.group)
-    and given.older == @older(given.group)
-    and given.recent == @recent(given.group)
+  given.sides() == @sides(given.group)
 }

@@ -1,5 +1,5 @@
 // Decides what each group calls for, and from that what to recommend.
-import ./comparison { Comparison, Recent }
+import ./comparison { Comparison, Recent, Sides }
 import ./outcome { Outcome }
 import ./signals { Signal, Tolerance }
 
@@ -51,19 +51,14 @@ fn has_enough(side: [Outcome], policy: Policy) -> Bool {
   not Shortfall.all.any(shortfall => evidence.has(shortfall, policy))
 }
 
-pub spec fn acceptable(
-  updated: [Outcome],
-  recent: Recent,
-  older: [Outcome],
-  policy: Policy,
-) -> Bool {
-  enough_evidence(updated, policy) and enough_evidence(older, policy) and every signal: Signal {
-    signals.within_limit(signal, updated, recent, older, policy.tolerance)
-  }
+pub spec fn acceptable(sides: Sides, policy: Policy) -> Bool {
+  enough_evidence(sides.updated, policy)
+    and enough_evidence(sides.older, policy)
+    and every signal: Signal { signals.within_limit(signal, sides, policy.tolerance) }
 }
 
 pub fn passes(group: Comparison, policy: Policy) -> Bool {
-  claim result == acceptable(group.updated, group.recent, group.older, policy)
+  claim result == acceptable(group.sides(), policy)
 
   has_enough(group.updated, policy)
     and has_enough(group.older, policy)
@@ -72,43 +67,24 @@ pub fn passes(group: Comparison, policy: Policy) -> Bool {
 
 // A group that falls short can't be made to pass by one more device that's silent or rolled back,
 // however good its days were until then.
-pub proof fn a_lost_device_never_helps(
-  updated: [Outcome],
-  recent: Recent,
-  older: [Outcome],
-  lost: Outcome,
-  policy: Policy,
-) {
+pub proof fn a_lost_device_never_helps(sides: Sides, lost: Outcome, policy: Policy) {
   require lost.state != :reporting
 
-  claim if acceptable(updated + [lost], recent, older, policy) {
-    acceptable(updated, recent, older, policy)
+  claim if acceptable(Sides { ..sides, updated: sides.updated + [lost] }, policy) {
+    acceptable(sides, policy)
   }
 }
 
 // Nor can it be by one more recent device that was rolled back.
-pub proof fn a_recent_rollback_never_helps(
-  updated: [Outcome],
-  before: Recent,
-  after: Recent,
-  older: [Outcome],
-  policy: Policy,
-) {
-  require after.rolled_back == before.rolled_back + 1 and after.kept == before.kept
+pub proof fn a_recent_rollback_never_helps(sides: Sides, after: Recent, policy: Policy) {
+  require after.rolled_back == sides.recent.rolled_back + 1 and after.kept == sides.recent.kept
 
-  claim if acceptable(updated, after, older, policy) { acceptable(updated, before, older, policy) }
+  claim if acceptable(Sides { ..sides, recent: after }, policy) { acceptable(sides, policy) }
 }
 
 // However well a recent wave is going, a group that passes would have passed without it.
-pub proof fn recent_devices_are_no_evidence(
-  updated: [Outcome],
-  recent: Recent,
-  older: [Outcome],
-  policy: Policy,
-) {
-  claim if acceptable(updated, recent, older, policy) {
-    acceptable(updated, Recent {}, older, policy)
-  }
+pub proof fn recent_devices_are_no_evidence(sides: Sides, policy: Policy) {
+  claim if acceptable(sides, policy) { acceptable(Sides { ..sides, recent: Recent {} }, policy) }
 }
 
 pub table Advice | word: Str {
@@ -120,26 +96,14 @@ pub table Advice | word: Str {
 // Fewer lost devices than this are too few to hold the rollout up for a group that isn't required.
 const alarming_losses = 5
 
-spec fn far_over_a_limit(
-  updated: [Outcome],
-  recent: Recent,
-  older: [Outcome],
-  policy: Policy,
-) -> Bool {
-  any signal: Signal {
-    signals.far_over_limit(signal, updated, recent, older, policy.tolerance)
-  }
+spec fn far_over_a_limit(sides: Sides, policy: Policy) -> Bool {
+  any signal: Signal { signals.far_over_limit(signal, sides, policy.tolerance) }
 }
 
 // A stop doesn't wait for the updated side to have enough evidence, since firmware that silences
 // every device would never give it any.
-pub spec fn calls_for_stop(
-  updated: [Outcome],
-  recent: Recent,
-  older: [Outcome],
-  policy: Policy,
-) -> Bool {
-  far_over_a_limit(updated, recent, older, policy) and older.size >= policy.min_devices
+pub spec fn calls_for_stop(sides: Sides, policy: Policy) -> Bool {
+  far_over_a_limit(sides, policy) and sides.older.size >= policy.min_devices
 }
 
 spec fn many_undone(recent: Recent, policy: Policy) -> Bool {
@@ -148,16 +112,12 @@ spec fn many_undone(recent: Recent, policy: Policy) -> Bool {
 }
 
 // What holds the rollout up even in a group that isn't required.
-pub spec fn raises_alarm(
-  updated: [Outcome],
-  recent: Recent,
-  older: [Outcome],
-  policy: Policy,
-) -> Bool {
+pub spec fn raises_alarm(sides: Sides, policy: Policy) -> Bool {
+  updated = sides.updated
   lost = updated.count(device => device.state != :reporting)
-  far_over_a_limit(updated, recent, older, policy)
+  far_over_a_limit(sides, policy)
     or lost >= 5 and (updated.size - lost) * 100 < updated.size * policy.min_reporting
-    or many_undone(recent, policy)
+    or many_undone(sides.recent, policy)
 }
 
 fn is_losing_many(kept: Size, lost: Int, policy: Policy) -> Bool {
@@ -165,43 +125,43 @@ fn is_losing_many(kept: Size, lost: Int, policy: Policy) -> Bool {
 }
 
 pub fn advice_from(group: Comparison, policy: Policy) -> Advice {
-  claim (result == :stop) == calls_for_stop(group.updated, group.recent, group.older, policy)
+  claim (result == :stop) == calls_for_stop(group.sides(), policy)
   claim if not group.is_required {
-    (result == :proceed) == not raises_alarm(group.updated, group.recent, group.older, policy)
+    (result == :proceed) == not raises_alarm(group.sides(), policy)
   }
 
-  claim if acceptable(group.updated, group.recent, group.older, policy) {
+  claim if acceptable(group.sides(), policy) {
     (result == :proceed) == (group.is_required or not many_undone(group.recent, policy))
   }
 
-  claim if group.is_required and result == :proceed {
-    acceptable(group.updated, group.recent, group.older, policy)
-  }
+  claim if group.is_required and result == :proceed { acceptable(group.sides(), policy) }
 
   prove every signal: Signal {
-    if signals.far_over_limit(signal, group.updated, group.recent, group.older, policy.tolerance) {
-      not signals.within_limit(signal, group.updated, group.recent, group.older, policy.tolerance)
+    if signals.far_over_limit(signal, group.sides(), policy.tolerance) {
+      not signals.within_limit(signal, group.sides(), policy.tolerance)
     }
   } by {
-    signals.far_over_is_over(signal, group.updated, group.recent, group.older, policy.tolerance)
+    signals.far_over_is_over(signal, group.sides(), policy.tolerance)
   }
 
   if group.is_required and passes(group, policy) { return :proceed }
 
   is_far_over = Signal.all.any(signal => signal.is_far_over(group, policy.tolerance))
-  prove is_far_over == far_over_a_limit(group.updated, group.recent, group.older, policy)
+  prove is_far_over == far_over_a_limit(group.sides(), policy)
   if is_far_over and group.older.size >= policy.min_devices { return :stop }
 
   updated = Evidence.of(group.updated)
   is_vanishing = is_losing_many(updated.reporting, updated.devices - updated.reporting, policy)
     or is_losing_many(group.recent.kept, group.recent.rolled_back, policy)
+  prove updated.devices - updated.reporting
+    == group.updated.count(device => device.state != :reporting)
   if group.is_required or is_far_over or is_vanishing { :wait } else { :proceed }
 }
 
 pub fn recommend(groups: [Comparison], policy: Policy) -> Advice {
   claim if result == :proceed {
     every group in groups {
-      if group.is_required { acceptable(group.updated, group.recent, group.older, policy) }
+      if group.is_required { acceptable(group.sides(), policy) }
     }
   }
 
@@ -219,7 +179,7 @@ pub fn recommend(groups: [Comparison], policy: Policy) -> Advice {
 
   // Good results are never held back, but by recent rollbacks in a group that isn't required.
   claim if groups.any(group => group.is_required) and every group in groups {
-    acceptable(group.updated, group.recent, group.older, policy)
+    acceptable(group.sides(), policy)
       and (group.is_required or not many_undone(group.recent, policy))
   } {
     result == :proceed
@@ -227,17 +187,14 @@ pub fn recommend(groups: [Comparison], policy: Policy) -> Advice {
 
   // If the required groups pass, only an alarm in another can hold them back, and it always does.
   claim if groups.any(group => group.is_required) and every group in groups {
-    if group.is_required { acceptable(group.updated, group.recent, group.older, policy) }
+    if group.is_required { acceptable(group.sides(), policy) }
   } {
-    (result == :proceed) == every group in groups {
-      group.is_required or not raises_alarm(group.updated, group.recent, group.older, policy)
-    }
+    (result == :proceed)
+      == every group in groups { group.is_required or not raises_alarm(group.sides(), policy) }
   }
 
   // One group that calls for a stop is enough, however well the others did.
-  claim (result == :stop) == any group in groups {
-    calls_for_stop(group.updated, group.recent, group.older, policy)
-  }
+  claim (result == :stop) == any group in groups { calls_for_stop(group.sides(), policy) }
 
   if groups.any(group => advice_from(group, policy) == :stop) { return :stop }
   if not groups.any(group => group.is_required) { return :wait }

@@ -179,7 +179,7 @@ fn Comparison.add(
     == old (@updated.size + @recent.rolled_back + @recent.kept)
       + if history.ever_got(installs, rollout.new_version) { 1 } else { 0 }
 
-  if rollout.on_old(window, first_day, installs, reports) is some(before) { @older.push(before) }
+  if rollout.on_old(window, installs, reports)[first_day] is some(before) { @older.push(before) }
   if rollout.on_new(window, installs, reports) is some(after) {
     @updated.push(after)
   } else if history.was_replaced(installs, rollout.new_version) {

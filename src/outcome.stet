@@ -1,5 +1,7 @@
 // How one thermostat fared on the new firmware, and on the old. In this module, `reports` has an
 // entry for each day of the window.
+part proofs/outcome
+
 import ./fleet { Health }
 import ./history { Install }
 import ./window { Window }
@@ -74,6 +76,8 @@ pub data Outcome {
   lost_connection_days: Size = 0,
 }
 
+fn Outcome.days(self) -> Int { @reported_days + @missed_days }
+
 spec fn is_missed(reports: [Health?], day: Int) -> Bool { reports.get(day) is not some(some(_)) }
 
 spec fn restarts_on(reports: [Health?], day: Int) -> u32 {
@@ -101,21 +105,32 @@ spec fn totals(state: State, days: [Int], reports: [Health?]) -> Outcome {
   }
 }
 
+fn Outcome.add_day(edit self, report: Health?) {
+  health = report else {
+    @missed_days += 1
+    return
+  }
+
+  @reported_days += 1
+  @restarts += health.restarts
+  @lost_connections += health.lost_connections
+  if health.restarts > 0 { @restart_days += 1 }
+  if health.lost_connections > 0 { @lost_connection_days += 1 }
+}
+
 fn add_up(state: State, days: [Size], reports: [Health?]) -> Outcome {
   proved require days.size <= 366
 
   claim result == totals(state, days, reports)
 
-  received = days.filter_map(day => reports[day])
-  Outcome {
-    state,
-    reported_days: received.size,
-    missed_days: days.size - received.size,
-    restarts: received.sum(health => Int(health.restarts)),
-    restart_days: received.count(health => health.restarts > 0),
-    lost_connections: received.sum(health => Int(health.lost_connections)),
-    lost_connection_days: received.count(health => health.lost_connections > 0),
+  var outcome = Outcome { state }
+  for at, day in days {
+    invariant outcome == totals(state, days[..at], reports)
+
+    outcome.add_day(reports[day])
   }
+
+  outcome
 }
 
 // A device is judged if it got the new firmware before the last day began.
@@ -192,26 +207,56 @@ pub spec fn Rollout.old_outcome(
   totals(if is_missed(reports, days[days.size - 1]) { :silent } else { :reporting }, days, reports)
 }
 
-// Counts the days from `first_day` on, and returns none if there are none on old firmware. It also
-// returns none for a device that has sent nothing from the old firmware since the rollout began,
-// the day before. Those that were gone by then can't be updated, so they'd all be on this side, and
-// would excuse silence on the other.
+// Returns an entry for each day that the old firmware could be measured from, which counts the days
+// from then on. It's none if none of them is on old firmware. It's also none if the device has sent
+// nothing from the old firmware since the day before, when the updates were installed. Those that
+// were gone by then can't be updated, so they'd all be on this side, and would excuse silence on
+// the other.
 pub fn Rollout.on_old(
   self,
   window: Window,
-  first_day: Size,
   installs: [Install],
   reports: [Health?],
-) -> Outcome? {
+) -> List<Outcome?> {
   require reports.size == window.days
 
-  claim result == @old_outcome(window, first_day, installs, reports)
+  claim result.size == window.days
+  claim every first_day in 0..window.days {
+    result[first_day] == @old_outcome(window, first_day, installs, reports)
+  }
 
-  old_days = @days_on(:older, window, installs)
-  if not old_days.any(day => day >= first_day - 1 and reports[day] is not none) { return none }
-  days = old_days.filter(day => day >= first_day)
-  state: State = if reports[try days.last()] is none { :silent } else { :reporting }
-  add_up(state, days, reports)
+  is_old = List.filled_by(window.days, day => @side_on(installs, window.midnight(day)) == :older)
+  var outcomes: List<Outcome?> = List.filled(window.days, none)
+
+  // Going backward, each entry is the one after it and one more day.
+  var total = Outcome { state: :silent }
+  for day in reverse 0..window.days {
+    invariant outcomes.size == window.days
+    invariant total == @old_totals(window, day, installs, reports)
+    invariant every first_day in 0..day { outcomes[first_day] is none }
+    invariant every first_day in day..window.days {
+      outcomes[first_day] == @old_outcome(window, first_day, installs, reports)
+    }
+
+    proof one_day_earlier(self, window, day, installs, reports)
+    proof when_old_totals_count(self, window, day, installs, reports)
+    prove is_old[day] == @counts_for(:older, installs, window.start + 24h * day)
+    prove if day > 0 {
+      is_old[day - 1] == @counts_for(:older, installs, window.start + 24h * (day - 1))
+    }
+
+    if is_old[day] {
+      if total.days() == 0 and reports[day] is not none { total.state = :reporting }
+      total.add_day(reports[day])
+    }
+
+    prove total == @old_totals(window, day, installs, reports)
+    was_heard =
+      total.reported_days > 0 or day > 0 and is_old[day - 1] and reports[day - 1] is not none
+    if total.days() > 0 and was_heard { outcomes[day] = total }
+  }
+
+  outcomes
 }
 
 // What's known of the old firmware, and so what's allowed for the new, is changed by nothing that a
@@ -230,8 +275,8 @@ pub proof fn only_its_own_days_speak_for_the_old(
     day + 1 < first_day or reports[day] == others[day]
   }
 
-  claim rollout.on_old(window, first_day, installs, reports)
-    == rollout.on_old(window, first_day, installs, others)
+  claim rollout.old_outcome(window, first_day, installs, reports)
+    == rollout.old_outcome(window, first_day, installs, others)
 
   days = rollout.days_for(:older, window, installs).filter(day => day >= first_day)
   prove every day in days { reports[day] == others[day] }

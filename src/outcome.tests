@@ -22,7 +22,7 @@ fn state_on_new(entries: [(Str, Int)], days: Str) -> State? {
 test "days before an update are old, days after it are new, and its own day is set aside" {
   installs = installed([("old", -9), ("new", 2)])
   days = reports("1093-20")
-  expect rollout.on_old(week, 0, installs, days) == Outcome {
+  expect rollout.on_old(week, installs, days)[0] == Outcome {
     state: :reporting,
     reported_days: 2,
     restarts: 1,
@@ -74,8 +74,14 @@ test "only the listed versions are old, if any are listed" {
 
 test "an old device can be silent too, but one that was gone before the rollout is left out" {
   installs = installed([("old", -9)])
-  expect rollout.on_old(week, 4, installs, reports("9999---"))
+  expect rollout.on_old(week, installs, reports("9999---"))[4]
     == Outcome { state: :silent, missed_days: 3 }
-  expect rollout.on_old(week, 4, installs, reports(each("999----", "9------"))) is none
-  expect rollout.on_old(week, 0, installs, reports("-------")) is none
+  expect rollout.on_old(week, installs, reports(each("999----", "9------")))[4] is none
+  expect rollout.on_old(week, installs, reports("-------"))[0] is none
+}
+
+test "the old firmware can be measured from any day" {
+  installs = installed([("older", -9), ("old", 2), ("new", 5)])
+  outcomes = rollout.on_old(week, installs, reports("12944-9"))
+  expect outcomes.map(outcome => outcome?.restarts) == [11, 10, 8, 8, 4, none, none]
 }

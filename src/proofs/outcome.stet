@@ -1,0 +1,103 @@
+// Why on_old's one backward pass gives what measuring from each day would.
+part of outcome
+
+spec fn Rollout.old_days_from(self, window: Window, first_day: Int, installs: [Install]) -> [Int] {
+  claim result.size <= window.days
+
+  @days_for(:older, window, installs).filter(day => day >= first_day)
+}
+
+// What a device's days on old firmware add up to from `first_day` on, even if it's left out.
+spec fn Rollout.old_totals(
+  self,
+  window: Window,
+  first_day: Int,
+  installs: [Install],
+  reports: [Health?],
+) -> Outcome {
+  opaque
+
+  days = @old_days_from(window, first_day, installs)
+  is_silent = days.is_empty() or is_missed(reports, days[days.size - 1])
+  totals(if is_silent { :silent } else { :reporting }, days, reports)
+}
+
+proof fn one_day_earlier(
+  rollout: Rollout,
+  window: Window,
+  day: Int,
+  installs: [Install],
+  reports: [Health?],
+) {
+  require 0 <= day < window.days
+
+  spec later = rollout.old_totals(window, day + 1, installs, reports)
+  spec now = rollout.old_totals(window, day, installs, reports)
+  spec is_old = rollout.counts_for(:older, installs, window.start + 24h * day)
+
+  claim if not is_old { now == later }
+  claim if is_old {
+    now.reported_days == later.reported_days + (if is_missed(reports, day) { 0 } else { 1 })
+      and now.missed_days == later.missed_days + (if is_missed(reports, day) { 1 } else { 0 })
+      and now.restarts == later.restarts + restarts_on(reports, day)
+      and now.restart_days == later.restart_days + min(restarts_on(reports, day), 1)
+      and now.lost_connections == later.lost_connections + lost_connections_on(reports, day)
+      and now.lost_connection_days
+        == later.lost_connection_days + min(lost_connections_on(reports, day), 1)
+      and now.state
+        == if later.reported_days + later.missed_days == 0 and not is_missed(reports, day) {
+          :reporting
+        } else {
+          later.state
+        }
+  }
+
+  filter_from(
+    window.days,
+    day,
+    each => rollout.counts_for(:older, installs, window.start + 24h * each),
+  )
+  rest = rollout.old_days_from(window, day + 1, installs)
+  prove rollout.old_days_from(window, day, installs) == if is_old { [day] + rest } else { rest }
+  prove later.reported_days + later.missed_days == rest.size
+}
+
+proof fn filter_from(size: Int, first: Int, keeps: fn(Int) -> Bool) {
+  require first >= 0
+
+  spec kept = range_list(0, size).filter(keeps)
+
+  claim kept.filter(day => day >= first)
+    == (if first < size and keeps(first) { [first] } else { [] })
+      + kept.filter(day => day >= first + 1)
+
+  if size > 0 { filter_from(size - 1, first, keeps) }
+}
+
+proof fn when_old_totals_count(
+  rollout: Rollout,
+  window: Window,
+  day: Int,
+  installs: [Install],
+  reports: [Health?],
+) {
+  require 0 <= day < window.days
+
+  spec total = rollout.old_totals(window, day, installs, reports)
+  spec was_heard = total.reported_days > 0
+    or day > 0
+      and rollout.counts_for(:older, installs, window.start + 24h * (day - 1))
+      and not is_missed(reports, day - 1)
+
+  claim rollout.old_outcome(window, day, installs, reports)
+    == if total.reported_days + total.missed_days > 0 and was_heard { total } else { none }
+
+  old_days = rollout.days_for(:older, window, installs)
+  days = rollout.old_days_from(window, day, installs)
+  prove total.reported_days + total.missed_days == days.size
+  prove (total.reported_days > 0) == any each in days { not is_missed(reports, each) }
+  prove if day > 0 { range_list(0, window.days)[day - 1] == day - 1 }
+  prove old_days.has(day - 1)
+    == (day > 0 and rollout.counts_for(:older, installs, window.start + 24h * (day - 1)))
+  prove was_heard == any each in old_days { each + 1 >= day and not is_missed(reports, each) }
+}

@@ -492,3 +492,70 @@ test "an empty fleet isn't said to have lost any days" {
     expect exit_code == 3 and lines[2] == reason
   })
 }
+
+// ## Waves
+
+// At 10:00 on the fourth judged day.
+const main_wave = 82h
+
+test "a storm before the main wave excuses nothing, even if there was a pilot" {
+  add_devices(2000, none, "1110000")
+  add_devices(1, twenty_days_ago, "0000000")
+  add_devices(400, main_wave, "1110000")
+  add_devices(100, main_wave, "1110111")
+  check_with_defaults("", (exit_code, lines) => {
+    expect exit_code == 4 and lines.has("T1 / gas stop 501 0 0 0 2500")
+    expect lines.has("restarts 2.2 199.1 300 7 far over")
+  })
+}
+
+test "a storm after the main wave isn't blamed on it" {
+  add_devices(2000, none, "0000111")
+  add_devices(1, twenty_days_ago, "0000111")
+  add_devices(500, main_wave, "0000111")
+  check_with_defaults("", (exit_code, lines) => {
+    expect exit_code == 0 and lines.has("T1 / gas pass 501 0 0 0 2500")
+  })
+}
+
+test "old devices that were gone before the main wave excuse none of its silence" {
+  add_devices(1800, none, "0000000")
+  add_devices(200, none, "00-----")
+  add_devices(1, twenty_days_ago, "0000000")
+  add_devices(470, main_wave, "0000000")
+  add_devices(30, main_wave, "0000---")
+  check_with_defaults("", (exit_code, lines) => {
+    expect exit_code == 4 and lines.has("T1 / gas stop 471 30 0 0 2500")
+    expect lines.has("silent devices 0.2 59.9 30 1 far over")
+    expect lines.has("days with no report 0.3 59.7 90 3 far over")
+  })
+}
+
+test "each wave's old rate is weighted by what its own devices give the sign" {
+  add_devices(1500, none, "0000000")
+  add_devices(400, none, "1111000")
+  add_devices(100, none, "0000111")
+  add_devices(270, twenty_days_ago, "0000000")
+  add_devices(30, twenty_days_ago, "1111111")
+  add_devices(430, main_wave, "0000000")
+  add_devices(70, main_wave, "0000111")
+  check_with_defaults("", (exit_code, lines) => {
+    expect exit_code == 3 and lines.has("T1 / gas wait 800 0 0 0 2500")
+    expect lines.has("restarts 92.3 116.7 420 406 over")
+  })
+}
+
+test "a wave with too few old devices of its own is compared with the group's" {
+  (options, expected) = each(("", 3), ("--min-devices 31", 3), ("--min-devices 30", 0))
+  add_devices(30, none, "0000111")
+  add_devices(1, twenty_days_ago, "0000000")
+  add_devices(460, main_wave, "0000000")
+  add_devices(40, main_wave, "0000111")
+  check_with_defaults(options, (exit_code, lines) => {
+    expect exit_code == expected
+    if expected == 3 {
+      expect lines.has("T1 / gas wait 501 0 0 0 530")
+        and lines.has("restarts 52.6 79.6 120 98 over")
+    }
+  })
+}

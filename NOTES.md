@@ -1,17 +1,14 @@
 # Notes
 
 ## Open questions about the spec
-The first two can each give "continue" for firmware that's doing harm.
-- **Should the two sides be compared day by day?** Today the old rate is one average, from the group's
-  first day on the new firmware. So after even one early pilot, trouble from before the main wave
-  raises the limits. If a storm restarted 60% of a group for three days, and a later wave restarts on
-  20% of its days, that's "stop" with no pilot and "continue" with one. The alternative is to weight
-  each day's old rate by the updated devices on that day.
-- **May a recent device's days before its update move the limits?** They count as old, like any other
-  device's, so rule 8 is only kept for its time on the new firmware. Beside 2,000 quiet old devices,
-  500 recent ones that each restarted once on the old firmware turn a "stop" for restarts into
-  "continue". The alternative is to leave them out of the old side, which changes "on old" in the
-  agreed cases.
+- **Should each wave be held to its own limit?** Today a group has one limit for each sign, so one wave
+  can use up what another was allowed. If trouble early in the week hit the old devices and spared
+  many pilots, what the pilots didn't use can cover a later wave's harm, and give "continue". The
+  alternative is to count and show each wave apart.
+- **How large is the old side in the standard deviation?** It has the waves' average rate, but the size
+  of the group's old side, since only the rate was to be replaced. A late wave's own old side can be
+  much smaller than that, so chance can give "stop" where "wait" would be fair. The alternative is to
+  work out each wave's variance from its own old side.
 - **Should the alarm for recent rollbacks hold up a required group too?** It's only raised in a group
   that isn't required, and there it's raised even if the group is within all its limits. So with a
   `--margin` over 250, or `--min-reporting 100`, a group can give "wait", with no sign marked as over,
@@ -36,12 +33,19 @@ The first two can each give "continue" for firmware that's doing harm.
 8. Recent devices are never evidence for the new firmware, and never raise what's allowed for the
    devices that are judged.
 9. I'm never told to continue while a judged day has no reports at all.
+10. Trouble from before the day on which a wave was updated never raises what that wave is allowed, so
+    long as it has enough old devices of its own.
+11. Silent, rolled-back and recent devices have no weight in the average of the waves.
 
 ## Other rules
-- Old firmware is measured from the group's first judged day on the new, so that trouble before the
-  rollout doesn't raise the limits. If the group has no such day, all the judged days count.
-- A device is left out of the old side unless it reported for one of its judged days on old firmware,
-  no earlier than the day before that first day. None is ever left out of the new.
+- A group's old side is measured from its first judged day on the new firmware, and a wave's from the
+  wave's. If the group has no such day, all the judged days count.
+- The average of the waves is exact if they all have the same old side. Otherwise it may be rounded
+  down, by less than two billionths.
+- The minimums, the old devices needed for a stop, "on old" and recent rollbacks go by the group's old
+  side.
+- A device is left out of an old side unless it reported for one of its judged days on old firmware,
+  no earlier than the day before that side's first day. None is ever left out of the new.
 - A device's days before its update count as old. Its days after a rollback count for neither side,
   unless it's back on the new firmware.
 - An old device is silent if it has no report for its last judged day on old firmware.

@@ -57,8 +57,14 @@ It exits with 2 for a wrong option or setting.
 - Either kind is **rolled back** if any other version was installed over the new one, or at the same
   instant. Otherwise a recent one is **too recent**, and a judged one is **silent** if it has no report
   for the last judged day, or none at all for its days on the new firmware. The rest are **reporting**.
-- Each warning sign's **limit** is the group's old rate, plus the tolerance and the margin. What went
-  wrong on any judged device is *seen*, but only reporting ones add to what's *allowed*.
+- A **wave** is a group's reporting devices that share their first judged day on the new firmware. Its
+  old side is the group's time on old firmware from that day on. If that has fewer than
+  `--min-devices` reporting devices, the wave uses the group's old side instead, which begins with the
+  group's first day on the new firmware. Trouble from before that wave can then raise its limits.
+- A warning sign's **old rate** is the average of the waves' old rates, weighted by the devices, days or
+  reports that each wave gives that sign. With no wave, it's the rate on the group's old side.
+- Each sign's **limit** is its old rate, plus the tolerance and the margin. What went wrong on any
+  judged device is *seen*, but only reporting ones add to what's *allowed*.
 - **Recent rollbacks** are a sign of their own, measured among the recent devices. Its old rate is
   zero, so what's allowed is `--margin` for each 1,000 that weren't rolled back, rounded down. Recent
   devices count for nothing else on the new firmware's side.

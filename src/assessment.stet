@@ -93,7 +93,7 @@ pub fn assess(
 
   prove empty_days == found.empty_days()
 
-  groups = comparison.by_group(rollout, window, fleet, days, required)
+  groups = comparison.by_group(rollout, window, fleet, days, required, policy.min_devices)
   prove every given in groups { found.has_group(required, given.group) }
   prove every group: Group {
     if found.has_group(required, group) {

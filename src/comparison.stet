@@ -3,6 +3,7 @@ import ./fleet { DayReports, Fleet, Group, Health }
 import ./history
 import ./outcome { Outcome, Rollout }
 import ./survey { Survey }
+import ./waves { Calendar, Wave }
 import ./window { Window }
 
 // The devices that first got the new firmware on the last judged day or later. They have no days on
@@ -16,6 +17,7 @@ pub data Comparison {
   updated: List<Outcome> = [],
   older: List<Outcome> = [],
   recent: Recent = Recent {},
+  waves: List<Wave> = [],
 }
 
 // All that a group is judged on, as the claims see it.
@@ -30,13 +32,15 @@ pub fn Comparison.rolled_back(self) -> Int {
 }
 
 // Returns a comparison for each group that's in the fleet or is required, in order of name. If
-// `required` is empty, all of them are required.
+// `required` is empty, all of them are required. A wave's own old side needs `min_devices` that are
+// reporting.
 pub fn by_group(
   rollout: Rollout,
   window: Window,
   fleet: Fleet,
   days: [DayReports],
   required: [Group],
+  min_devices: Int,
 ) -> List<Comparison> {
   spec found = Survey { rollout, window, fleet, days }
 
@@ -68,7 +72,7 @@ pub fn by_group(
 
   var comparisons = List<Comparison>()
   for group, positions in members {
-    var comparison = Comparison.of(rollout, window, fleet, days, group, positions)
+    var comparison = Comparison.of(rollout, window, fleet, days, group, positions, min_devices)
     comparison.is_required = required.is_empty() or required.has(group)
     comparisons.push(comparison)
   }
@@ -84,13 +88,14 @@ fn Comparison.of(
   days: [DayReports],
   group: Group,
   positions: [Size],
+  min_devices: Int,
 ) -> Comparison {
   spec found = Survey { rollout, window, fleet, days }
   proved require positions == found.members(group)
 
   claim result.group == group and found.agrees_with(result)
 
-  var comparison = Comparison { group }
+  var comparison = Comparison { group }, calendar = Calendar(window)
   first_day = first_updated_day(rollout, window, fleet, positions) else 0
   prove every day in 0..first_day { not found.is_under_way(group, day) }
   prove found.is_under_way(group, first_day)
@@ -109,9 +114,11 @@ fn Comparison.of(
 
     reports = days.map(day => day.by_device[position])
     prove reports == found.reports(position)
-    comparison.add(rollout, window, first_day, fleet.devices[position].installs, reports)
+    installs = fleet.devices[position].installs
+    comparison.add(edit calendar, rollout, window, first_day, installs, reports)
   }
 
+  comparison.waves = calendar.waves(first_day, min_devices)
   comparison
 }
 
@@ -144,6 +151,7 @@ fn first_updated_day(rollout: Rollout, window: Window, fleet: Fleet, positions: 
 
 fn Comparison.add(
   edit self,
+  edit calendar: Calendar,
   rollout: Rollout,
   window: Window,
   first_day: Size,
@@ -179,9 +187,14 @@ fn Comparison.add(
     == old (@updated.size + @recent.rolled_back + @recent.kept)
       + if history.ever_got(installs, rollout.new_version) { 1 } else { 0 }
 
-  if rollout.on_old(window, installs, reports)[first_day] is some(before) { @older.push(before) }
+  from_day = rollout.on_old(window, installs, reports)
+  calendar.add_older(from_day)
+  if from_day[first_day] is some(before) { @older.push(before) }
   if rollout.on_new(window, installs, reports) is some(after) {
     @updated.push(after)
+    if after.state == :reporting {
+      calendar.add_updated(rollout.days_on(:updated, window, installs)[0], after)
+    }
   } else if history.was_replaced(installs, rollout.new_version) {
     @recent.rolled_back += 1
   } else if installs.any(install => install.version == rollout.new_version) {

@@ -24,7 +24,7 @@ fn compare(entries: [(Group, Int?)], required: [Group] = []) -> List<Comparison>
     day.add(devices, "{i}", Health { restarts: u32(i + 1), lost_connections: 0 })
   }
 
-  by_group(Rollout { new_version: "new" }, week, devices, List.filled(7, day), required)
+  by_group(Rollout { new_version: "new" }, week, devices, List.filled(7, day), required, 1)
 }
 
 fn restarts(side: [Outcome]) -> List<Int> { side.map(device => Int(device.restarts)) }
@@ -68,7 +68,7 @@ test "a recent device is rolled back by any other version, from the instant of i
   }
 
   days = List.filled(7, DayReports.new(devices))
-  expect by_group(Rollout { new_version: "new" }, week, devices, days, [])
+  expect by_group(Rollout { new_version: "new" }, week, devices, days, [], 1)
     == [Comparison { group: gas, recent: expected }]
 }
 
@@ -100,7 +100,7 @@ fn compare_listings(listings: [List<history.Install>]) -> Comparison {
   }
 
   days = List.filled(7, DayReports.new(devices))
-  by_group(Rollout { new_version: "new" }, week, devices, days, [])[0]
+  by_group(Rollout { new_version: "new" }, week, devices, days, [], 1)[0]
 }
 
 test "a thermostat that's stuck retrying its update doesn't hold up the run" {

@@ -545,6 +545,21 @@ test "each wave's old rate is weighted by what its own devices give the sign" {
   })
 }
 
+test "silent, rolled-back and recent devices have no weight in the average" {
+  add_devices(2000, none, "1110000")
+  add_devices(500, main_wave, "1110000")
+  match each(0..3) {
+    0 => add_devices(500, twenty_days_ago, "000000-")
+    1 => add_wave(twenty_days_ago, 500, rolled_back: 500)
+    else => {
+      add_wave(twenty_days_ago, 1, rolled_back: 1)
+      add_wave(yesterday_at_ten, 500, rolled_back: 500)
+    }
+  }
+
+  check_with_defaults("", (_, lines) => { expect lines.has("restarts 0.0 0.0 0 3") })
+}
+
 test "a wave with too few old devices of its own is compared with the group's" {
   (options, expected) = each(("", 3), ("--min-devices 31", 3), ("--min-devices 30", 0))
   add_devices(30, none, "0000111")

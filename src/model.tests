@@ -143,6 +143,31 @@ fn rates(side: [Judged]) -> List<(Int, Int)> {
   ]
 }
 
+// A wave's devices, and the old side that it's compared with.
+pub data Wave { devices: List<Judged>, older: List<Judged> }
+
+fn Sample.first_new_day(self) -> Int? {
+  three_days.first_where(day => @version_on(day) == :candidate)
+}
+
+fn old_side(members: [Sample], first_day: Int, choices: Choices) -> List<Judged> {
+  members.filter_map(sample => sample.judge_old(first_day, choices.only_previous))
+}
+
+fn model_waves(members: [Sample], of_group: [Judged], choices: Choices) -> List<Wave> {
+  three_days.filter_map(day => {
+    began = members.filter(sample => sample.first_new_day() == day)
+    devices = reporting(began.filter_map(sample => sample.judge_new()))
+    if devices.is_empty() { return none }
+
+    own = old_side(members, day, choices)
+    Wave {
+      devices,
+      older: if reporting(own).size < choices.limits.min_devices { copy of_group } else { own },
+    }
+  })
+}
+
 // One group. `recent` says of each recent device whether it was rolled back.
 pub data Sides {
   kind: Kind,
@@ -150,6 +175,7 @@ pub data Sides {
   updated: List<Judged>,
   recent: List<Bool>,
   older: List<Judged>,
+  waves: List<Wave>,
 }
 
 pub fn model_groups(samples: [Sample], choices: Choices) -> List<Sides> {
@@ -158,14 +184,14 @@ pub fn model_groups(samples: [Sample], choices: Choices) -> List<Sides> {
     if members.is_empty() and not choices.required.has(kind) { return none }
 
     new_days = three_days.filter(day => members.any(sample => sample.version_on(day) == :candidate))
+    older = old_side(members, new_days.first() else 0, choices)
     Sides {
       kind,
       is_required: choices.required.is_empty() or choices.required.has(kind),
       updated: members.filter_map(sample => sample.judge_new()),
       recent: members.filter(sample => sample.is_recent()).map(sample => sample.was_rolled_back()),
-      older: members.filter_map(
-        sample => sample.judge_old(new_days.first() else 0, choices.only_previous)
-      ),
+      older,
+      waves: model_waves(members, older, choices),
     }
   })
 }
@@ -175,8 +201,30 @@ pub fn reporting(side: [Judged]) -> List<Judged> {
 }
 
 // One warning sign. `earned` is the part of the new exposure that adds to what's allowed, and
-// `worst` is the most that one device counts for.
-pub data Sign { old_rate: (Int, Int), new_rate: (Int, Int), earned: Int, worst: Int }
+// `worst` is the most that one device counts for. `old_exposure` is that of the group's old side.
+pub data Sign {
+  old_rate: (Int, Int),
+  old_exposure: Int,
+  new_rate: (Int, Int),
+  earned: Int,
+  worst: Int,
+}
+
+// Each wave's weight and old rate, for one sign.
+fn Sides.weighted_rates(self, sign: Int) -> List<(Int, (Int, Int))> {
+  @waves.map(wave => (rates(wave.devices)[sign].1, rates(wave.older)[sign]))
+}
+
+// The rounding has to be the program's, for their reports to match. A test holds it to a millionth.
+fn Sides.old_rate(self, sign: Int) -> (Int, Int) {
+  parts = @weighted_rates(sign)
+  if parts.is_empty() { return rates(@older)[sign] }
+  if parts.all(part => part.1 == parts[0].1) { return parts[0].1 }
+
+  billionths =
+    parts.sum(((weight, (count, exposure))) => weight * (count * 1_000_000_000 / exposure))
+  (billionths / parts.sum(part => part.0), 1_000_000_000)
+}
 
 pub fn Sides.signs(self) -> List<Sign> {
   old_rates = rates(@older)
@@ -185,13 +233,20 @@ pub fn Sides.signs(self) -> List<Sign> {
   var signs = List<Sign>()
   for i, new_rate in rates(@updated) {
     worst = singly.map(each_rate => each_rate[i].0).max() else 0
-    signs.push(Sign { old_rate: old_rates[i], new_rate, earned: earned[i].1, worst })
+    signs.push(Sign {
+      old_rate: @old_rate(i),
+      old_exposure: old_rates[i].1,
+      new_rate,
+      earned: earned[i].1,
+      worst,
+    })
   }
 
   undone = @recent.count(was_undone => was_undone)
   signs + [
     Sign {
       old_rate: (0, @older.size),
+      old_exposure: @older.size,
       new_rate: (undone, @recent.size),
       earned: @recent.size - undone,
       worst: 1,
@@ -213,7 +268,9 @@ fn Sign.is_within(self, limits: Limits) -> Bool {
 
 pub fn Sign.is_far_over(self, limits: Limits) -> Bool {
   most = @allowance(@new_rate.1, limits) else return false
-  variance = ((@new_rate.0 + @old_rate.0) * @new_rate.1).ceil_div(@old_rate.1)
+  (count, per) = @old_rate
+  variance =
+    ((@new_rate.0 * per + count * @old_exposure) * @new_rate.1).ceil_div(per * @old_exposure)
   F64(@new_rate.0 - @worst) > F64(most) + 3.0 * F64(variance).sqrt()
 }
 
@@ -317,7 +374,14 @@ fn compare(samples: [Sample], choices: Choices = Choices {}) -> List<Comparison>
 
   var rollout = Rollout { new_version: "candidate" }
   if choices.only_previous { rollout.old_versions.push("previous") }
-  comparison.by_group(rollout, judged, devices, days, choices.required.map(kind => kind.group()))
+  comparison.by_group(
+    rollout,
+    judged,
+    devices,
+    days,
+    choices.required.map(kind => kind.group()),
+    choices.limits.min_devices,
+  )
 }
 
 fn measured(rate_of: fn(Signal) -> Rate) -> List<(Int, Int)> {
@@ -336,6 +400,18 @@ fn quiet(take installs: Installs) -> Sample {
 // Each fleet has a quiet device on either side, so that its group often has a chance to pass.
 const quiet_pair: List<Sample> = [quiet([]), quiet([(:candidate, 0)])]
 
+fn expect_the_average(rounded: (Int, Int), parts: [(Int, (Int, Int))]) {
+  if parts.is_empty() or rounded.1 == 0 { return }
+
+  total = parts.sum(part => part.0)
+  var average = 0.0
+  for (weight, (count, exposure)) in parts {
+    average += F64(weight * count) / F64(total * exposure)
+  }
+
+  expect (F64(rounded.0) / F64(rounded.1) - average).abs() < 0.000_001
+}
+
 fn expect_the_models_answers(samples: [Sample], choices: Choices) {
   groups = compare(samples, choices)
   modeled = model_groups(samples, choices)
@@ -346,7 +422,13 @@ fn expect_the_models_answers(samples: [Sample], choices: Choices) {
   for i, group in groups {
     signs = modeled[i].signs()
     expect measured(signal => signal.seen(group)) == signs.map(sign => sign.new_rate)
-    expect measured(signal => signal.rate(group.older)) == signs.map(sign => sign.old_rate)
+    expect measured(signal => signal.rate(group.older))
+      == rates(modeled[i].older) + [(0, modeled[i].older.size)]
+    expect measured(signal => signal.old_rate(group)) == signs.map(sign => sign.old_rate)
+    for sign in 0..7 {
+      expect_the_average(signs[sign].old_rate, modeled[i].weighted_rates(sign))
+    }
+
     expect verdict.passes(group, chosen) == modeled[i].passes(choices.limits)
     expect verdict.advice_from(group, chosen) == modeled[i].advice(choices.limits)
   }

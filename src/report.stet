@@ -89,7 +89,7 @@ fn signal_table(group: Comparison, policy: Policy) -> Text {
     allowed = signal.allowed(group, policy.tolerance)
     var row: List<Text> = [
       signal.title,
-      per_thousand(signal.rate(group.older)),
+      per_thousand(signal.old_rate(group)),
       per_thousand(seen),
       "{seen.count}",
       allowed.map(most => "{most}") else "-",

@@ -79,6 +79,49 @@ pub fn Signal.rate(self, side: [Outcome]) -> Rate {
   }
 }
 
+// Some devices' rate for each sign. It stands in for a list of them, since an old side for each of
+// a year's waves would be too many to keep.
+pub type Tally { pub readonly reporting: Size, rates: [Rate; Signal.all.size] }
+
+pub fn Tally.new() -> Tally {
+  Tally { reporting: 0, rates: [Rate { count: 0, exposure: 0 }; Signal.all.size] }
+}
+
+pub fn Tally.add(edit self, device: Outcome) {
+  if device.state == :reporting { @reporting += 1 }
+  for signal in Signal.all {
+    edit rate = @rates[Int(signal)]
+    rate.count += signal.count(device)
+    rate.exposure += signal.exposure(device)
+  }
+}
+
+fn Tally.rate(self, signal: Signal) -> Rate { @rates[Int(signal)] }
+
+const billion = 1_000_000_000
+
+// The rate that sets the limit. It's the average of the waves' old rates, each weighted by what the
+// wave's own devices give this sign. That's exact if they all have the same, and otherwise it's
+// rounded down, by less than two billionths.
+pub fn Signal.old_rate(self, group: Comparison) -> Rate {
+  if self == :recent_rollbacks or group.waves.is_empty() { return @rate(group.older) }
+
+  first = group.waves[0].older.rate(self)
+  if group.waves.all(wave => wave.older.rate(self) == first) { return first }
+
+  // Some wave has reporting old devices of its own. They're the group's too, so no exposure is
+  // zero.
+  var weighted: i128 = 0, weights: i128 = 0
+  for wave in group.waves {
+    rate = wave.older.rate(self)
+    weight = wave.updated.rate(self).exposure
+    weighted += weight * (i128(rate.count) * billion / rate.exposure)
+    weights += weight
+  }
+
+  Rate { count: Int(weighted / weights), exposure: billion }
+}
+
 // The rate on the new firmware. Recent devices count for their own sign, and for no other.
 pub fn Signal.seen(self, group: Comparison) -> Rate {
   if self != :recent_rollbacks { return @rate(group.updated) }
@@ -127,7 +170,7 @@ fn Tolerance.allows(self, baseline: Rate, exposure: Size) -> i128? {
 }
 
 pub fn Signal.allowed(self, group: Comparison, tolerance: Tolerance) -> i128? {
-  tolerance.allows(@rate(group.older), @earned(group))
+  tolerance.allows(@old_rate(group), @earned(group))
 }
 
 // Recent devices change nothing that's allowed for the devices that are judged.
@@ -206,13 +249,16 @@ pub fn Signal.is_far_over(self, group: Comparison, tolerance: Tolerance) -> Bool
   claim result == far_over_limit(self, group.sides(), tolerance)
 
   seen = @seen(group)
-  baseline = @rate(group.older)
+  baseline = @old_rate(group)
   most = tolerance.allows(baseline, seen.exposure) else return false
   excess = i128(seen.count - @worst(group)) - most
 
-  // How the gap between the sides would vary if events fell on either by chance, rounded up.
-  spread = (i128(seen.count) + baseline.count) * seen.exposure
-  variance = (spread + baseline.exposure - 1) / baseline.exposure
+  // How the gap between the sides would vary if events fell on either by chance, rounded up. The
+  // old side is as large as the group's, and has the old rate.
+  old_exposure = i128(@rate(group.older).exposure)
+  spread = (i128(seen.count) * baseline.exposure + baseline.count * old_exposure) * seen.exposure
+  scale = baseline.exposure * old_exposure
+  variance = (spread + scale - 1) / scale
   excess > 0 and excess * excess > 9 * variance
 }
 

@@ -1,4 +1,5 @@
 import ./devices { group_of, quiet, restarting, rolled_back, silent, with_recent }
+import ./waves
 
 const policy = Policy {
   min_devices: 10,
@@ -95,4 +96,18 @@ test "a year of the highest counts that a report can have still gets a recommend
 
   expect advice([(1_000_000, worst)], [(1_000_000, quiet)]) == :stop
   expect advice([(1_000_000, worst)], [(1_000_000, worst)]) == :proceed
+
+  // So does an average of two waves' old rates.
+  var group = group_of([(1_000_000, worst)], [(1_000_000, worst)])
+  for older in [worst, Outcome { ..worst, restarts: 0 }] {
+    var wave = waves.Wave {}
+    for _ in 0..500_000 {
+      wave.updated.add(worst)
+      wave.older.add(older)
+    }
+
+    group.waves.push(wave)
+  }
+
+  expect recommend([group], policy) == :stop
 }

@@ -90,3 +90,29 @@ test "waves are allowed together what they would be one by one, but for rounding
     expect -1 <= together - singly.sum(wave => Int(wave[sign])) < 7
   }
 }
+
+// This runs out of time if the fleet is gone through again for each wave.
+test "a year with a wave on every day doesn't hold up the run" {
+  year = Window { start: Moment.epoch(), days: 366 }
+  var devices = Fleet.new()
+  for id in 0..20 * 366 {
+    var installs: List<Install> = [Install { version: "old", at: year.midnight(-9) }]
+    if id < 366 {
+      installs.push(Install { version: "new", at: year.midnight(id) - 12h })
+    }
+
+    devices.add(Device { id: "{id}", model: "T1", heating: "gas", installs })
+  }
+
+  worst = Health { restarts: u32.max_value(), lost_connections: 0 }
+  day = DayReports { by_device: List.filled(devices.devices.size, worst), unmatched: Set() }
+  assessed = assessment.assess(
+    Rollout { new_version: "new" },
+    year,
+    devices,
+    List.filled(366, day),
+    [],
+    policy,
+  )
+  expect assessed.groups[0].waves.size == 366 and assessed.advice == :proceed
+}

@@ -14,15 +14,15 @@ pub spec fn is_required(found: Survey, required: [Group], group: Group) -> Bool 
 }
 
 spec fn passes(found: Survey, group: Group, policy: Policy) -> Bool {
-  verdict.acceptable(found.sides(group), policy)
+  verdict.acceptable(found.sides(group, policy.min_devices), policy)
 }
 
 spec fn calls_for_stop(found: Survey, group: Group, policy: Policy) -> Bool {
-  verdict.calls_for_stop(found.sides(group), policy)
+  verdict.calls_for_stop(found.sides(group, policy.min_devices), policy)
 }
 
 spec fn raises_alarm(found: Survey, group: Group, policy: Policy) -> Bool {
-  verdict.raises_alarm(found.sides(group), policy)
+  verdict.raises_alarm(found.sides(group, policy.min_devices), policy)
 }
 
 pub spec fn right_advice(found: Survey, required: [Group], policy: Policy) -> Advice {
@@ -72,7 +72,7 @@ pub fn assess(
   }
 
   // The report gets each group once, with every device that was rolled back counted once.
-  claim every given in result.groups { found.agrees_with(given) }
+  claim every given in result.groups { found.agrees_with(given, policy.min_devices) }
   claim every group: Group {
     result.groups.count(given => given.group == group)
       == if found.has_group(required, group) { 1 } else { 0 }
@@ -181,13 +181,21 @@ pub proof fn rollbacks_are_never_excused(
   claim undone * 1000 <= kept * policy.tolerance.per_thousand
 
   updated = found.updated(group)
-  older = found.older(group)
   recent = found.recent(group)
   judged_undone = updated.count(device => device.state == :rolled_back)
   reporting = updated.count(device => device.state == :reporting)
   prove passes(found, group, policy)
-  prove signals.within_limit(:rollbacks, found.sides(group), policy.tolerance)
-  prove older.count(device => device.state == :rolled_back) == 0
+  prove signals.within_limit(:rollbacks, found.sides(group, policy.min_devices), policy.tolerance)
+  prove every day: Int {
+    found.older_from(group, day).count(device => device.state == :rolled_back) == 0
+  } by {
+    no_old_device_is_rolled_back(found, found.members(group), day)
+  }
+
+  prove every wave in found.waves(group, policy.min_devices) {
+    wave.older.count(device => device.state == :rolled_back) == 0
+  }
+
   prove judged_undone * 1000 <= reporting * policy.tolerance.per_thousand
   count_outcomes(found, found.members(group), :reporting)
   rollbacks_add_up(found, group)
@@ -230,6 +238,17 @@ pub proof fn rollbacks_hold_up_any_group(
 spec fn has_kept_it(found: Survey, position: Int) -> Bool {
   history.ever_got(found.installs(position), found.rollout.new_version)
     and not found.was_rolled_back(position)
+}
+
+proof fn no_old_device_is_rolled_back(found: Survey, positions: [Int], first_day: Int) {
+  claim positions
+      .filter_map(position => found.on_old(first_day, position))
+      .count(device => device.state == :rolled_back)
+    == 0
+
+  if positions.size > 0 {
+    no_old_device_is_rolled_back(found, positions[..positions.size - 1], first_day)
+  }
 }
 
 proof fn rollbacks_add_up(found: Survey, group: Group) {

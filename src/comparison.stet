@@ -3,7 +3,7 @@ import ./fleet { DayReports, Fleet, Group, Health }
 import ./history
 import ./outcome { Outcome, Rollout }
 import ./survey { Survey }
-import ./waves { Calendar, Wave }
+import ./waves { Calendar, Wave, WaveSides }
 import ./window { Window }
 
 // The devices that first got the new firmware on the last judged day or later. They have no days on
@@ -21,10 +21,15 @@ pub data Comparison {
 }
 
 // All that a group is judged on, as the claims see it.
-pub spec data Sides { updated: [Outcome], recent: Recent, older: [Outcome] }
+pub spec data Sides { updated: [Outcome], recent: Recent, older: [Outcome], waves: [WaveSides] }
 
 pub spec fn Comparison.sides(self) -> Sides {
-  Sides { updated: @updated, recent: @recent, older: @older }
+  Sides {
+    updated: @updated,
+    recent: @recent,
+    older: @older,
+    waves: @waves.map(wave => wave.sides()),
+  }
 }
 
 pub fn Comparison.rolled_back(self) -> Int {
@@ -44,7 +49,7 @@ pub fn by_group(
 ) -> List<Comparison> {
   spec found = Survey { rollout, window, fleet, days }
 
-  claim every comparison in result { found.agrees_with(comparison) }
+  claim every comparison in result { found.agrees_with(comparison, min_devices) }
   claim every comparison in result {
     comparison.is_required == (required.is_empty() or required.has(comparison.group))
   }
@@ -93,7 +98,7 @@ fn Comparison.of(
   spec found = Survey { rollout, window, fleet, days }
   proved require positions == found.members(group)
 
-  claim result.group == group and found.agrees_with(result)
+  claim result.group == group and found.agrees_with(result, min_devices)
 
   var comparison = Comparison { group }, calendar = Calendar(window)
   first_day = first_updated_day(rollout, window, fleet, positions) else 0
@@ -112,13 +117,44 @@ fn Comparison.of(
     invariant comparison.recent.kept
       == done.count(each => found.is_recent(each) and not found.was_rolled_back(each))
 
+    invariant calendar.by_day.size == window.days
+    invariant every day in 0..window.days {
+      calendar.by_day[day].updated.devices == done.filter_map(each => found.in_wave(day, each))
+    }
+
+    invariant every day in 0..window.days {
+      calendar.by_day[day].older.devices == done.filter_map(each => found.on_old(day, each))
+    }
+
     reports = days.map(day => day.by_device[position])
     prove reports == found.reports(position)
     installs = fleet.devices[position].installs
     comparison.add(edit calendar, rollout, window, first_day, installs, reports)
   }
 
-  comparison.waves = calendar.waves(first_day, min_devices)
+  prove comparison.updated == found.updated(group) and comparison.older == found.older(group)
+  prove comparison.recent == found.recent(group)
+  prove every day in 0..window.days {
+    calendar.by_day[day].updated.devices == found.wave(group, day)
+      and calendar.by_day[day].older.devices == found.older_from(group, day)
+  }
+
+  var in_order = List<Wave>()
+  for day in 0..window.days {
+    invariant in_order.map(wave => wave.sides())
+      == range_list(0, day)
+        .filter(each => not found.wave(group, each).is_empty())
+        .map(each => found.wave_sides(group, each, min_devices))
+
+    prove every device in found.wave(group, day) { device.state == :reporting }
+    prove calendar.by_day[day].updated.reporting == found.wave(group, day).size
+    if calendar.wave(day, first_day, min_devices) is some(wave) {
+      prove wave.sides() == found.wave_sides(group, day, min_devices)
+      in_order.push(wave)
+    }
+  }
+
+  comparison.waves = in_order
   comparison
 }
 
@@ -158,6 +194,8 @@ fn Comparison.add(
   installs: [history.Install],
   reports: [Health?],
 ) {
+  proved require calendar.by_day.size == window.days
+
   spec is_recent =
     history.ever_got(installs, rollout.new_version) and not rollout.is_judged(window, installs)
   spec is_undone = history.was_rolled_back(installs, rollout.new_version)
@@ -176,6 +214,27 @@ fn Comparison.add(
 
   claim @recent.rolled_back == old @recent.rolled_back + if is_recent and is_undone { 1 } else { 0 }
   claim @recent.kept == old @recent.kept + if is_recent and not is_undone { 1 } else { 0 }
+
+  claim calendar.by_day.size == window.days
+  claim every day in 0..window.days {
+    calendar.by_day[day].updated.devices
+      == (old calendar).by_day[day].updated.devices
+        + if rollout.wave_outcome(window, day, installs, reports) is some(after) {
+          [after]
+        } else {
+          []
+        }
+  }
+
+  claim every day in 0..window.days {
+    calendar.by_day[day].older.devices
+      == (old calendar).by_day[day].older.devices
+        + if rollout.old_outcome(window, day, installs, reports) is some(before) {
+          [before]
+        } else {
+          []
+        }
+  }
 
   // A device that was rolled back is counted as that once, whenever it was updated.
   claim @rolled_back()

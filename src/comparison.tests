@@ -68,8 +68,10 @@ test "a recent device is rolled back by any other version, from the instant of i
   }
 
   days = List.filled(7, DayReports.new(devices))
-  expect by_group(Rollout { new_version: "new" }, week, devices, days, [], 1)
-    == [Comparison { group: gas, recent: expected }]
+  [found] = by_group(Rollout { new_version: "new" }, week, devices, days, [], 1)
+    else panic("there's one group")
+  expect found.group == gas and found.is_required and found.recent == expected
+  expect found.updated.is_empty() and found.older.is_empty() and found.waves.is_empty()
 }
 
 test "every group is required unless some are named, and a named one needs no devices" {

@@ -193,6 +193,22 @@ pub fn Rollout.on_new(self, window: Window, installs: [Install], reports: [Healt
   add_up(state, days, reports)
 }
 
+// Its outcome, if it's in the wave that begins on `first_day`.
+pub spec fn Rollout.wave_outcome(
+  self,
+  window: Window,
+  first_day: Int,
+  installs: [Install],
+  reports: [Health?],
+) -> Outcome? {
+  outcome = try @new_outcome(window, installs, reports)
+  if outcome.state == :reporting and @days_for(:updated, window, installs).get(0) == first_day {
+    outcome
+  } else {
+    none
+  }
+}
+
 pub spec fn Rollout.old_outcome(
   self,
   window: Window,

@@ -1,6 +1,7 @@
 // The warning signs, and how much of each a group's updated devices may show.
 import ./comparison { Comparison, Recent, Sides }
 import ./outcome { Outcome }
+import ./waves { WaveSides }
 
 pub type Unit = devices | days | reports
 
@@ -81,22 +82,98 @@ pub fn Signal.rate(self, side: [Outcome]) -> Rate {
 
 // Some devices' rate for each sign. It stands in for a list of them, since an old side for each of
 // a year's waves would be too many to keep.
-pub type Tally { pub readonly reporting: Size, rates: [Rate; Signal.all.size] }
+pub type Tally {
+  pub readonly devices: ProofOnly<List<Outcome>>,
+  pub readonly reporting: Size,
+  rates: [Rate; Signal.all.size],
+}
+  claim @reporting == @devices.count(device => device.state == :reporting)
+  claim every signal: Signal {
+    @rates[Int(signal)].count == events(signal, @devices)
+      and @rates[Int(signal)].exposure == measured_over(signal, @devices)
+  }
 
 pub fn Tally.new() -> Tally {
-  Tally { reporting: 0, rates: [Rate { count: 0, exposure: 0 }; Signal.all.size] }
+  claim result.devices == []
+
+  Tally {
+    devices: proof_only([]),
+    reporting: 0,
+    rates: [Rate { count: 0, exposure: 0 }; Signal.all.size],
+  }
 }
 
 pub fn Tally.add(edit self, device: Outcome) {
-  if device.state == :reporting { @reporting += 1 }
-  for signal in Signal.all {
+  claim @devices == old @devices + [device]
+
+  spec before = @rates
+  for at, signal in Signal.all {
+    invariant @devices == old @devices and @reporting == old @reporting
+    invariant every each: Signal {
+      is_done = Int(each) < at
+      @rates[Int(each)].count
+          == before[Int(each)].count + (if is_done { each.count(device) } else { 0 })
+        and @rates[Int(each)].exposure
+          == before[Int(each)].exposure + (if is_done { each.exposure(device) } else { 0 })
+    }
+
     edit rate = @rates[Int(signal)]
     rate.count += signal.count(device)
     rate.exposure += signal.exposure(device)
   }
+
+  if device.state == :reporting { @reporting += 1 }
+  @devices = proof_only(@devices + [device])
 }
 
-fn Tally.rate(self, signal: Signal) -> Rate { @rates[Int(signal)] }
+fn Tally.rate(self, signal: Signal) -> Rate {
+  claim result.count == events(signal, @devices)
+  claim result.exposure == measured_over(signal, @devices)
+
+  @rates[Int(signal)]
+}
+
+spec data Fraction { count: Int, exposure: Int }
+
+spec fn rate_of(signal: Signal, side: [Outcome]) -> Fraction {
+  claim result.count >= 0 and result.exposure >= 0
+
+  Fraction { count: events(signal, side), exposure: measured_over(signal, side) }
+}
+
+spec fn in_billionths(rate: Fraction) -> Int {
+  claim if rate.count >= 0 { result >= 0 }
+
+  if rate.exposure <= 0 { 0 } else { rate.count * 1_000_000_000 / rate.exposure }
+}
+
+spec fn weight(signal: Signal, wave: WaveSides) -> Int { rate_of(signal, wave.updated).exposure }
+
+spec fn weighted_rate(signal: Signal, wave: WaveSides) -> Int {
+  claim result >= 0
+
+  weight(signal, wave) * in_billionths(rate_of(signal, wave.older))
+}
+
+spec fn average_old_rate(signal: Signal, older: [Outcome], waves: [WaveSides]) -> Fraction {
+  opaque
+
+  claim result.count >= 0
+
+  // Nothing comes into the average that no old device has shown.
+  claim if events(signal, older) == 0 and every wave in waves { events(signal, wave.older) == 0 } {
+    result.count == 0
+  }
+
+  if signal == :recent_rollbacks or waves.is_empty() { return rate_of(signal, older) }
+
+  first = rate_of(signal, waves[0].older)
+  if every wave in waves { rate_of(signal, wave.older) == first } { return first }
+
+  weights = waves.sum(wave => weight(signal, wave))
+  weighted = waves.sum(wave => weighted_rate(signal, wave))
+  Fraction { count: if weights > 0 { weighted / weights } else { 0 }, exposure: 1_000_000_000 }
+}
 
 const billion = 1_000_000_000
 
@@ -104,6 +181,11 @@ const billion = 1_000_000_000
 // wave's own devices give this sign. That's exact if they all have the same, and otherwise it's
 // rounded down, by less than two billionths.
 pub fn Signal.old_rate(self, group: Comparison) -> Rate {
+  spec waves = group.sides().waves
+  spec average = average_old_rate(self, group.older, waves)
+
+  claim result.count == average.count and result.exposure == average.exposure
+
   if self == :recent_rollbacks or group.waves.is_empty() { return @rate(group.older) }
 
   first = group.waves[0].older.rate(self)
@@ -112,11 +194,14 @@ pub fn Signal.old_rate(self, group: Comparison) -> Rate {
   // Some wave has reporting old devices of its own. They're the group's too, so no exposure is
   // zero.
   var weighted: i128 = 0, weights: i128 = 0
-  for wave in group.waves {
+  for at, wave in group.waves {
+    invariant weighted == waves[..at].sum(each => weighted_rate(self, each))
+    invariant weights == waves[..at].sum(each => weight(self, each))
+
     rate = wave.older.rate(self)
-    weight = wave.updated.rate(self).exposure
-    weighted += weight * (i128(rate.count) * billion / rate.exposure)
-    weights += weight
+    share = wave.updated.rate(self).exposure
+    weighted += share * (i128(rate.count) * billion / rate.exposure)
+    weights += share
   }
 
   Rate { count: Int(weighted / weights), exposure: billion }
@@ -195,8 +280,8 @@ pub spec fn within_limit(signal: Signal, sides: Sides, tolerance: Tolerance) -> 
 
   new_count = events(signal, updated)
   new_exposure = measured_over(signal, updated.filter(device => device.state == :reporting))
-  old_count = events(signal, older)
-  old_exposure = measured_over(signal, older)
+  Fraction { count: old_count, exposure: old_exposure } =
+    average_old_rate(signal, older, sides.waves)
   old_exposure > 0
     and new_count * (1000 * old_exposure)
       <= new_exposure
@@ -231,14 +316,18 @@ pub spec fn far_over_limit(signal: Signal, sides: Sides, tolerance: Tolerance) -
   }
 
   worst = if is_recent { 1 } else { most_on_one_device(signal, updated) }
-  old_count = events(signal, older)
-  old_exposure = measured_over(signal, older)
-  if old_exposure <= 0 { return false }
+  Fraction { count: old_count, exposure: old_exposure } =
+    average_old_rate(signal, older, sides.waves)
+  old_size = measured_over(signal, older)
+  if old_exposure <= 0 or old_size <= 0 { return false }
 
   limit = new_exposure
     * (old_count * (100 + tolerance.percent) * 10 + old_exposure * tolerance.per_thousand)
     / (1000 * old_exposure)
-  variance = ((new_count + old_count) * new_exposure + old_exposure - 1) / old_exposure
+
+  // It's new_exposure * (new_count / old_size + the old rate), rounded up.
+  spread = (new_count * old_exposure + old_count * old_size) * new_exposure
+  variance = (spread + old_exposure * old_size - 1) / (old_exposure * old_size)
   excess = new_count - worst - limit
   excess > 0 and excess * excess > 9 * variance
 }
@@ -267,10 +356,9 @@ pub proof fn far_over_is_over(signal: Signal, sides: Sides, tolerance: Tolerance
   claim if far_over_limit(signal, sides, tolerance) { not within_limit(signal, sides, tolerance) }
 
   Sides { updated, older, .. } = sides
-  old_count = events(signal, older)
-  old_exposure = measured_over(signal, older)
+  Fraction { count: old_count, exposure: old_exposure } =
+    average_old_rate(signal, older, sides.waves)
   scaled = old_count * (100 + tolerance.percent) * 10 + old_exposure * tolerance.per_thousand
-  prove old_count >= 0 by { cases signal }
   if old_exposure > 0 and signal != :recent_rollbacks {
     earned = measured_over(signal, updated.filter(device => device.state == :reporting))
     prove most_on_one_device(signal, updated) >= 0

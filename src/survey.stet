@@ -4,6 +4,7 @@ import ./comparison { Comparison, Recent, Sides }
 import ./fleet { DayReports, Device, Fleet, Group, Health }
 import ./history { Install }
 import ./outcome { Outcome, Rollout }
+import ./waves { WaveSides }
 import ./window { Window }
 
 // `days` has the reports for each day of the window.
@@ -36,6 +37,10 @@ pub spec fn Survey.was_rolled_back(self, position: Int) -> Bool {
 
 pub spec fn Survey.on_new(self, position: Int) -> Outcome? {
   @rollout.new_outcome(@window, @installs(position), @reports(position))
+}
+
+pub spec fn Survey.in_wave(self, first_day: Int, position: Int) -> Outcome? {
+  @rollout.wave_outcome(@window, first_day, @installs(position), @reports(position))
 }
 
 pub spec fn Survey.on_old(self, first_day: Int, position: Int) -> Outcome? {
@@ -94,8 +99,35 @@ pub spec fn Survey.updated(self, group: Group) -> [Outcome] {
   @members(group).filter_map(position => @on_new(position))
 }
 
-pub spec fn Survey.older(self, group: Group) -> [Outcome] {
-  @members(group).filter_map(position => @on_old(@first_day(group), position))
+pub spec fn Survey.older_from(self, group: Group, first_day: Int) -> [Outcome] {
+  @members(group).filter_map(position => @on_old(first_day, position))
+}
+
+pub spec fn Survey.older(self, group: Group) -> [Outcome] { @older_from(group, @first_day(group)) }
+
+pub spec fn Survey.wave(self, group: Group, first_day: Int) -> [Outcome] {
+  @members(group).filter_map(position => @in_wave(first_day, position))
+}
+
+pub spec fn Survey.has_own_old_side(self, group: Group, first_day: Int, min_devices: Int) -> Bool {
+  @older_from(group, first_day).count(device => device.state == :reporting) >= min_devices
+}
+
+pub spec fn Survey.wave_sides(self, group: Group, first_day: Int, min_devices: Int) -> WaveSides {
+  WaveSides {
+    updated: @wave(group, first_day),
+    older: if @has_own_old_side(group, first_day, min_devices) {
+      @older_from(group, first_day)
+    } else {
+      @older(group)
+    },
+  }
+}
+
+pub spec fn Survey.waves(self, group: Group, min_devices: Int) -> [WaveSides] {
+  range_list(0, @window.days)
+    .filter(day => not @wave(group, day).is_empty())
+    .map(day => @wave_sides(group, day, min_devices))
 }
 
 pub spec fn Survey.recent(self, group: Group) -> Recent {
@@ -107,10 +139,15 @@ pub spec fn Survey.recent(self, group: Group) -> Recent {
   }
 }
 
-pub spec fn Survey.sides(self, group: Group) -> Sides {
-  Sides { updated: @updated(group), recent: @recent(group), older: @older(group) }
+pub spec fn Survey.sides(self, group: Group, min_devices: Int) -> Sides {
+  Sides {
+    updated: @updated(group),
+    recent: @recent(group),
+    older: @older(group),
+    waves: @waves(group, min_devices),
+  }
 }
 
-pub spec fn Survey.agrees_with(self, given: Comparison) -> Bool {
-  given.sides() == @sides(given.group)
+pub spec fn Survey.agrees_with(self, given: Comparison, min_devices: Int) -> Bool {
+  given.sides() == @sides(given.group, min_devices)
 }

@@ -112,8 +112,13 @@ check. The proofs lead from the services' pages to the exit code, for every run 
 - Each device's state and counts, on the new firmware and the old, are just what the rules give for
   its history and reports. One that got the new firmware before the last judged day always gets a
   state, and that's never "reporting" if its report for that day is missing.
-- Only a device's reports for its days on old firmware affect the old side, and none from two or more
-  days before its group's first judged day on the new.
+- Only a device's reports for its days on old firmware affect an old side, and none from two or more
+  days before the day that it's measured from.
+- Each reporting device is in just one wave. No silent, rolled-back or recent device is in any, so they
+  have no weight in the average.
+- No report from before the day of a wave's update changes whether it has enough old devices of its own,
+  nor, if it has, its weight or its old rate. That a group is allowed the sum of what its waves would be
+  one by one, and that the rounding stays within a millionth, are only tested.
 - A group's rolled-back count is the number of its devices that had another version installed over
   the new one, or at the same instant, however lately. No further installation hides a rollback.
 - Each group that has a device or is named by `--require` is compared once, on just its own devices.
@@ -133,9 +138,9 @@ check. The proofs lead from the services' pages to the exit code, for every run 
   that have kept the new firmware, however badly the old one is doing.
 - With "continue", any other group has at most eight more rollbacks than `--min-reporting` leaves room
   for beside the devices that have kept the new firmware, even if it has no old devices.
-- Against the same old side, one more silent or rolled-back device, recent or not, never makes a
+- Against the same old sides, one more silent or rolled-back device, recent or not, never makes a
   group pass.
-- Against the same old side, a group that passes would pass without its recent devices, and they
+- Against the same old sides, a group that passes would pass without its recent devices, and they
   change nothing that's allowed for the judged ones.
 
 **Where the proofs stop.** They begin with the pages and options as they were parsed, and end with the
@@ -146,7 +151,7 @@ Responses are checked as they're read, but a service that leaves something out c
 **Only tested** are the options' names and defaults, the services' addresses, tokens and JSON, retries
 and time limits, the messages, and what the report says, including the order of the groups and the count
 of devices with no history. On generated fleets and options, the real `main` has to print what a slow
-model does. Other tests use fake services that fail at any point, give a device 100,000 installations,
-and run the built program on 300,000 devices.
+model does. Other tests use fake services that fail at any point, give a device 100,000 installations
+or a group 366 waves, and run the built program on 300,000 devices.
 
 A million devices over seven days took about 3 s of processor time and 420 MB.

@@ -235,6 +235,83 @@ pub proof fn rollbacks_hold_up_any_group(
   prove kept >= reporting + recent.kept
 }
 
+// Two runs that differ only in reports from before the day of a wave's update agree on whether it
+// has enough old devices of its own. If it has, they give it the same weight and the same old rate.
+pub proof fn earlier_trouble_changes_no_wave(
+  calm: Survey,
+  days: [DayReports],
+  group: Group,
+  first_day: Size,
+  min_devices: Int,
+) {
+  spec troubled = Survey { ..calm, days }
+
+  require calm.days.size == calm.window.days and days.size == calm.window.days
+  require first_day < calm.window.days
+  require every day in 0..days.size {
+    day + 1 < first_day or days[day].by_device == calm.days[day].by_device
+  }
+
+  claim troubled.has_own_old_side(group, first_day, min_devices)
+    == calm.has_own_old_side(group, first_day, min_devices)
+  claim if calm.has_own_old_side(group, first_day, min_devices) {
+    troubled.wave_sides(group, first_day, min_devices)
+      == calm.wave_sides(group, first_day, min_devices)
+  }
+
+  prove troubled.members(group) == calm.members(group)
+  prove every position: Int {
+    troubled.on_old(first_day, position) == calm.on_old(first_day, position)
+      and troubled.in_wave(first_day, position) == calm.in_wave(first_day, position)
+  } by {
+    prove every day in 0..days.size {
+      day + 1 < first_day or troubled.reports(position)[day] == calm.reports(position)[day]
+    }
+
+    outcome.only_its_own_days_speak_for_the_old(
+      calm.rollout,
+      calm.window,
+      first_day,
+      calm.installs(position),
+      calm.reports(position),
+      troubled.reports(position),
+    )
+    outcome.only_its_own_days_speak_for_a_wave(
+      calm.rollout,
+      calm.window,
+      first_day,
+      calm.installs(position),
+      calm.reports(position),
+      troubled.reports(position),
+    )
+  }
+
+  prove troubled.older_from(group, first_day) == calm.older_from(group, first_day)
+  prove troubled.wave(group, first_day) == calm.wave(group, first_day)
+}
+
+// No silent, rolled-back or recent device is in a wave, and each reporting one is in just one.
+pub proof fn only_reporting_devices_have_weight(found: Survey, position: Int) {
+  claim every day: Int {
+    if found.in_wave(day, position) is not none { is_heard_from(found, position) }
+  }
+
+  claim if found.on_new(position)?.state == :reporting {
+    any day in 0..found.window.days {
+      every other: Int {
+        (found.in_wave(other, position) is not none) == (other == day)
+      }
+    }
+  }
+
+  if found.on_new(position)?.state == :reporting {
+    first = found.rollout.days_for(:updated, found.window, found.installs(position))[0]
+    prove every other: Int {
+      (found.in_wave(other, position) is not none) == (other == first)
+    }
+  }
+}
+
 spec fn has_kept_it(found: Survey, position: Int) -> Bool {
   history.ever_got(found.installs(position), found.rollout.new_version)
     and not found.was_rolled_back(position)

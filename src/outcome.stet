@@ -301,6 +301,34 @@ pub proof fn only_its_own_days_speak_for_the_old(
   }
 }
 
+// Nor does anything from before a wave's first day change whether a device is in it, or its weight.
+pub proof fn only_its_own_days_speak_for_a_wave(
+  rollout: Rollout,
+  window: Window,
+  first_day: Size,
+  installs: [Install],
+  reports: [Health?],
+  others: [Health?],
+) {
+  require reports.size == window.days and others.size == window.days
+  require every day in first_day..window.days { reports[day] == others[day] }
+
+  claim rollout.wave_outcome(window, first_day, installs, reports)
+    == rollout.wave_outcome(window, first_day, installs, others)
+
+  days = rollout.days_for(:updated, window, installs)
+  if days.get(0) == first_day {
+    first_is_least(
+      window.days,
+      day => rollout.counts_for(:updated, installs, window.start + 24h * day),
+    )
+    prove every day in days { reports[day] == others[day] }
+    prove every state: State { totals(state, days, reports) == totals(state, days, others) } by {
+      same_reports_same_totals(state, days, reports, others)
+    }
+  }
+}
+
 proof fn same_reports_same_totals(
   state: State,
   days: [Int],

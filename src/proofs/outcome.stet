@@ -1,4 +1,5 @@
-// Why on_old's one backward pass gives what measuring from each day would.
+// Lemmas about a device's days. Most are for on_old, whose one backward pass has to give what
+// measuring from each day would.
 part of outcome
 
 spec fn Rollout.old_days_from(self, window: Window, first_day: Int, installs: [Install]) -> [Int] {
@@ -100,4 +101,12 @@ proof fn when_old_totals_count(
   prove old_days.has(day - 1)
     == (day > 0 and rollout.counts_for(:older, installs, window.start + 24h * (day - 1)))
   prove was_heard == any each in old_days { each + 1 >= day and not is_missed(reports, each) }
+}
+
+proof fn first_is_least(size: Int, keeps: fn(Int) -> Bool) {
+  spec kept = range_list(0, size).filter(keeps)
+
+  claim every day in kept { kept[0] <= day }
+
+  if size > 0 { first_is_least(size - 1, keeps) }
 }

@@ -14,10 +14,6 @@
   `--margin` over 250, or `--min-reporting 100`, a group can give "wait", with no sign marked as over,
   where it would pass if it were required. The alternative is to raise it in every group, or in none
   that passes.
-- **Is an updated device silent if it wasn't reporting before its update either?** It is, while old
-  devices like it are left out. So if 2% of a large group never report, harmless firmware gets "stop",
-  and an outage that began before the rollout can do the same. The alternative is to read reports from
-  before the update, and show such devices apart.
 
 ## Rules that must always hold
 1. A thermostat's day counts for at most one firmware version, and for none if anything was
@@ -30,8 +26,8 @@
 6. I get no recommendation from half of the data, and nothing that's sent twice counts twice.
 7. Every thermostat that was rolled back from the new firmware is shown as rolled back, once, however
    lately it was updated.
-8. Recent devices are never evidence for the new firmware, and never raise what's allowed for the
-   devices that are judged.
+8. A recent device's time on the new firmware is never evidence for it, and never raises what's allowed
+   for the devices that are judged.
 9. I'm never told to continue while a judged day has no reports at all.
 10. Trouble from before the day on which a wave was updated never raises what that wave is allowed, so
     long as it has enough old devices of its own.
@@ -46,8 +42,8 @@
   side.
 - A device is left out of an old side unless it reported for one of its judged days on old firmware,
   no earlier than the day before that side's first day. None is ever left out of the new.
-- A device's days before its update count as old. Its days after a rollback count for neither side,
-  unless it's back on the new firmware.
+- A device's days before its update count as old, and may move the limits, even if it's recent. Its
+  days after a rollback count for neither side, unless it's back on the new firmware.
 - An old device is silent if it has no report for its last judged day on old firmware.
 - If the new firmware is installed again on the last judged day, that day's counts are set aside, but
   its report still shows that the device hasn't gone silent.

@@ -75,7 +75,9 @@ It exits with 2 for a wrong option or setting.
   report from some listed device. Otherwise, **wait**.
 
 The limits are strict, so good firmware can get "wait" by chance until a group has a few thousand
-updated devices. NOTES.md has the smaller rules.
+updated devices. And an updated device is silent even if it wasn't reporting before its update, while
+old devices like it are left out, so such devices can give "stop" for harmless firmware. NOTES.md has the
+smaller rules.
 
 ## The services
 Each gets its own bearer token, and answers with pages of up to 16 MB. The program asks for the next

@@ -82,8 +82,7 @@ pub fn assess(
     given.rolled_back()
       == found.members(given.group).count(position => found.was_rolled_back(position))
   } by {
-    rollbacks_add_up(found, given.group)
-    prove given.updated == found.updated(given.group) and given.recent == found.recent(given.group)
+    each_rollback_is_shown(found, given, policy.min_devices)
   }
 
   var empty_days = List<Size>()
@@ -264,10 +263,6 @@ pub proof fn earlier_trouble_changes_no_wave(
     troubled.on_old(first_day, position) == calm.on_old(first_day, position)
       and troubled.in_wave(first_day, position) == calm.in_wave(first_day, position)
   } by {
-    prove every day in 0..days.size {
-      day + 1 < first_day or troubled.reports(position)[day] == calm.reports(position)[day]
-    }
-
     outcome.only_its_own_days_speak_for_the_old(
       calm.rollout,
       calm.window,
@@ -287,7 +282,6 @@ pub proof fn earlier_trouble_changes_no_wave(
   }
 
   prove troubled.older_from(group, first_day) == calm.older_from(group, first_day)
-  prove troubled.wave(group, first_day) == calm.wave(group, first_day)
 }
 
 // No silent, rolled-back or recent device is in a wave, and each reporting one is in just one.
@@ -326,6 +320,15 @@ proof fn no_old_device_is_rolled_back(found: Survey, positions: [Int], first_day
   if positions.size > 0 {
     no_old_device_is_rolled_back(found, positions[..positions.size - 1], first_day)
   }
+}
+
+proof fn each_rollback_is_shown(found: Survey, given: Comparison, min_devices: Int) {
+  require found.agrees_with(given, min_devices)
+
+  claim given.rolled_back()
+    == found.members(given.group).count(position => found.was_rolled_back(position))
+
+  rollbacks_add_up(found, given.group)
 }
 
 proof fn rollbacks_add_up(found: Survey, group: Group) {

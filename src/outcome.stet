@@ -295,7 +295,6 @@ pub proof fn only_its_own_days_speak_for_the_old(
     == rollout.old_outcome(window, first_day, installs, others)
 
   days = rollout.days_for(:older, window, installs).filter(day => day >= first_day)
-  prove every day in days { reports[day] == others[day] }
   prove every state: State { totals(state, days, reports) == totals(state, days, others) } by {
     same_reports_same_totals(state, days, reports, others)
   }
@@ -322,7 +321,6 @@ pub proof fn only_its_own_days_speak_for_a_wave(
       window.days,
       day => rollout.counts_for(:updated, installs, window.start + 24h * day),
     )
-    prove every day in days { reports[day] == others[day] }
     prove every state: State { totals(state, days, reports) == totals(state, days, others) } by {
       same_reports_same_totals(state, days, reports, others)
     }

@@ -361,7 +361,6 @@ pub proof fn far_over_is_over(signal: Signal, sides: Sides, tolerance: Tolerance
   scaled = old_count * (100 + tolerance.percent) * 10 + old_exposure * tolerance.per_thousand
   if old_exposure > 0 and signal != :recent_rollbacks {
     earned = measured_over(signal, updated.filter(device => device.state == :reporting))
-    prove most_on_one_device(signal, updated) >= 0
     more_exposure_allows_more(
       events(signal, updated),
       earned,

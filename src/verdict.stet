@@ -147,7 +147,6 @@ pub fn advice_from(group: Comparison, policy: Policy) -> Advice {
   if group.is_required and passes(group, policy) { return :proceed }
 
   is_far_over = Signal.all.any(signal => signal.is_far_over(group, policy.tolerance))
-  prove is_far_over == far_over_a_limit(group.sides(), policy)
   if is_far_over and group.older.size >= policy.min_devices { return :stop }
 
   updated = Evidence.of(group.updated)

@@ -47,7 +47,6 @@ pub fn Calendar.add_older(edit self, from_day: [Outcome?]) {
   }
 
   for day, outcome in from_day {
-    invariant @by_day.size == old @by_day.size
     invariant every each, wave in @by_day {
       before = (old @by_day)[each]
       wave.updated.devices == before.updated.devices

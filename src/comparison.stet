@@ -11,6 +11,7 @@ import ./window { Window }
 pub data Recent { rolled_back: Size = 0, kept: Size = 0 }
 
 // A device that was updated during the window can be on both sides, with different days on each.
+// `older` is the group's old side, and `waves` has the reporting devices again, oldest wave first.
 pub data Comparison {
   group: Group,
   is_required: Bool = true,
@@ -158,7 +159,7 @@ fn Comparison.of(
   comparison
 }
 
-// The old firmware is only measured from this day on, so that a storm before the rollout began
+// The group's old side is only measured from this day on, so that a storm before the rollout began
 // can't raise the limits.
 fn first_updated_day(rollout: Rollout, window: Window, fleet: Fleet, positions: [Size]) -> Size? {
   claim if result is some(first) {

@@ -81,7 +81,7 @@ pub fn Signal.rate(self, side: [Outcome]) -> Rate {
 }
 
 // Some devices' rate for each sign. It stands in for a list of them, since an old side for each of
-// a year's waves would be too many to keep.
+// a year's waves would be too many to keep. Only the proofs have the list.
 pub type Tally {
   pub readonly devices: ProofOnly<List<Outcome>>,
   pub readonly reporting: Size,

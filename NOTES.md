@@ -1,19 +1,13 @@
 # Notes
 
 ## Open questions about the spec
-- **Should each wave be held to its own limit?** Today a group has one limit for each sign, so one wave
-  can use up what another was allowed. If trouble early in the week hit the old devices and spared
-  many pilots, what the pilots didn't use can cover a later wave's harm, and give "continue". The
-  alternative is to count and show each wave apart.
-- **How large is the old side in the standard deviation?** It has the waves' average rate, but the size
-  of the group's old side, since only the rate was to be replaced. A late wave's own old side can be
-  much smaller than that, so chance can give "stop" where "wait" would be fair. The alternative is to
-  work out each wave's variance from its own old side.
-- **Should the alarm for recent rollbacks hold up a required group too?** It's only raised in a group
-  that isn't required, and there it's raised even if the group is within all its limits. So with a
-  `--margin` over 250, or `--min-reporting 100`, a group can give "wait", with no sign marked as over,
-  where it would pass if it were required. The alternative is to raise it in every group, or in none
-  that passes.
+- **Does the smallest old side go for the rollback signs too?** The ticket on baselines gives it to
+  "a sign's standard deviation", but also "leaves both rollback signs alone". So those two keep the size
+  of the group's old side, and stop a rollout just when they did before. The alternative would turn
+  some stops for rollbacks into "wait" when a late wave has few old devices.
+- **How large are the pasts for "silent devices"?** Their rate is borrowed from "days with no report",
+  so in the standard deviation their size is in days, while the old side's is in devices. Counting
+  them in devices would turn some stops into "wait".
 
 ## Rules that must always hold
 1. A thermostat's day counts for at most one firmware version, and for none if anything was
@@ -28,16 +22,25 @@
    lately it was updated.
 8. A recent device's time on the new firmware is never evidence for it, and never raises what's allowed
    for the devices that are judged.
-9. I'm never told to continue while a judged day has no reports at all.
-10. Trouble from before the day on which a wave was updated never raises what that wave is allowed, so
-    long as it has enough old devices of its own.
+9. I'm never told to continue while a judged day or a baseline day has no reports at all.
+10. Trouble on the judged days before the one on which a wave was updated never raises what that wave
+    is allowed, so long as it has enough old devices of its own.
 11. Silent, rolled-back and recent devices have no weight in the average of the waves.
+12. No day from the one on which a device first got the new firmware is ever part of its past.
+13. The past of a judged device that's silent or rolled back never changes what's allowed.
+14. With a baseline, I'm told to continue only if every required group has enough pasts of both kinds.
 
 ## Other rules
 - A group's old side is measured from its first judged day on the new firmware, and a wave's from the
   wave's. If the group has no such day, all the judged days count.
 - The average of the waves is exact if they all have the same old side. Otherwise it may be rounded
   down, by less than two billionths.
+- In a sign's standard deviation, the old side is as large as the smallest that any of the group's
+  waves uses. With no wave, and for both rollback signs, it's as large as the group's. For an adjusted
+  sign, it's no larger than the updated pasts or the other pasts. Sizes are in the devices, days or
+  reports that each rate is measured over.
+- A recent device on the group's old side isn't judged, so its past is one of the other pasts.
+- A sign with no old rate has no expected rate either.
 - The minimums, the old devices needed for a stop, "on old" and recent rollbacks go by the group's old
   side.
 - A device is left out of an old side unless it reported for one of its judged days on old firmware,
@@ -57,15 +60,20 @@
   few old devices for a stop, or if it has lost at least five judged devices and is under
   `--min-reporting`. It also does if at least five of its recent devices were rolled back, and fewer
   than `--min-reporting` percent of its recent devices kept the new firmware.
-- The report's third line names every judged day for which no listed device has a report, unless the
-  fleet is empty. Such days change no group's result. The line that counts the groups responsible
-  comes next, and is left out if there are none.
+- The report's third line names every baseline day and judged day for which no listed device has a
+  report, oldest first, unless the fleet is empty. Such days change no group's result. The line that
+  counts the groups responsible comes next, and is left out if there are none.
+- With a baseline, the second line names it, and explanations have the column `expected/1000`, with
+  `-` for a sign that isn't adjusted. A group's shortfalls of pasts come after its other shortfalls.
+- A group is said to pass "only with the baseline" if its result in the table is "pass", and wouldn't
+  be without the option. Those lines follow the table, in its order, with no blank line.
 - A required group that has no devices, or an empty fleet, means "wait".
 - Versions, models, heating types and ids are compared exactly as they're spelled.
 - A device that's listed twice has the installations of both listings. Of two reports for the same
   device and day, the higher of each count is used.
-- Reports from devices that aren't listed are left out, and the report says how many devices that was.
-  A device that's listed with no installations counts for neither side, and isn't mentioned.
+- Reports from devices that aren't listed are left out, and the report says how many devices that was,
+  over the judged days and the baseline together. A device that's listed with no installations counts
+  for neither side, and isn't mentioned.
 - The run fails on a page with no `next`, a cursor that comes round again, a device in two groups, a
   report for a day that wasn't asked for, or a count that's missing or isn't from 0 to 4,294,967,295.
 - It also fails, and names the device, if an installation of any version is dated more than 24 hours

@@ -574,3 +574,31 @@ test "a wave with too few old devices of its own is compared with the group's" {
     }
   })
 }
+
+// At 10:00 on the fifth judged day. Only 60 devices are left on the old firmware after it.
+const late_wave = 106h
+
+test "an excess isn't far over if a late wave's small old side could have missed it by chance" {
+  add_devices(60, none, "0000000")
+  add_devices(50, twenty_days_ago, "0000000")
+  add_devices(2970, late_wave, "0000000")
+  add_devices(30, late_wave, "000000-")
+  check_with_defaults("", (exit_code, lines) => {
+    expect exit_code == 3 and lines.has("T1 / gas wait 3020 30 0 0 3060")
+    expect lines.has("silent devices 0.0 9.8 30 6 over")
+  })
+}
+
+test "both kinds of rollback still go by the size of the group's old side" {
+  add_old(60)
+  add_wave(twenty_days_ago, 50)
+  add_wave(late_wave, 3000, rolled_back: 30)
+  var recent = untroubled([("1.8", -1000h), ("2.0", yesterday_at_ten)])
+  Peers.add(2970, recent)
+  recent.installs.push(("1.8", yesterday_at_ten + 1h))
+  Peers.add(30, recent)
+  check_with_defaults("--old 1.9", (exit_code, lines) => {
+    expect exit_code == 4 and lines.has("rollbacks 0.0 9.8 30 6 far over")
+    expect lines.has("recent rollbacks 0.0 10.0 30 5 far over")
+  })
+}

@@ -201,7 +201,7 @@ pub fn reporting(side: [Judged]) -> List<Judged> {
 }
 
 // One warning sign. `earned` is the part of the new exposure that adds to what's allowed, and
-// `worst` is the most that one device counts for. `old_exposure` is that of the group's old side.
+// `worst` is the most that one device counts for. `old_exposure` is for the standard deviation.
 pub data Sign {
   old_rate: (Int, Int),
   old_exposure: Int,
@@ -226,8 +226,14 @@ fn Sides.old_rate(self, sign: Int) -> (Int, Int) {
   (billionths / parts.sum(part => part.0), 1_000_000_000)
 }
 
+const rollbacks_sign = 1
+
+fn Sides.old_size(self, sign: Int) -> Int {
+  if @waves.is_empty() or sign == rollbacks_sign { return rates(@older)[sign].1 }
+  @waves.map(wave => rates(wave.older)[sign].1).sorted()[0]
+}
+
 pub fn Sides.signs(self) -> List<Sign> {
-  old_rates = rates(@older)
   earned = rates(reporting(@updated))
   singly = @updated.map(device => rates([device]))
   var signs = List<Sign>()
@@ -235,7 +241,7 @@ pub fn Sides.signs(self) -> List<Sign> {
     worst = singly.map(each_rate => each_rate[i].0).max() else 0
     signs.push(Sign {
       old_rate: @old_rate(i),
-      old_exposure: old_rates[i].1,
+      old_exposure: @old_size(i),
       new_rate,
       earned: earned[i].1,
       worst,

@@ -18,6 +18,8 @@ pub table Signal       | title: Str                    | unit: Unit {
   recent_rollbacks     | "recent rollbacks"            | :devices
 }
 
+fn Signal.is_about_rollbacks(self) -> Bool { self is :rollbacks | :recent_rollbacks }
+
 // Recent devices have no Outcome, so no device here is a recent rollback, and its old rate is zero.
 pub fn Signal.count(self, device: Outcome) -> Size {
   match self {
@@ -302,6 +304,21 @@ spec fn most_on_one_device(signal: Signal, side: [Outcome]) -> Int {
   max(most_on_one_device(signal, side[..side.size - 1]), events(signal, [last]))
 }
 
+spec fn smallest_old_side(signal: Signal, sides: Sides) -> Int {
+  of_group = measured_over(signal, sides.older)
+  if signal == :rollbacks or signal == :recent_rollbacks { return of_group }
+  sides.waves.map(wave => measured_over(signal, wave.older)).min() else of_group
+}
+
+// The old side's size in the standard deviation. A late wave's own can be far smaller than the
+// group's, and could have missed by chance what the wave shows.
+fn Signal.old_size(self, group: Comparison) -> Size {
+  claim result == smallest_old_side(self, group.sides())
+
+  if @is_about_rollbacks() { return @rate(group.older).exposure }
+  group.waves.map(wave => wave.older.rate(self).exposure).min() else @rate(group.older).exposure
+}
+
 // The count is over its limit by more than three standard deviations, even without the worst
 // device.
 pub spec fn far_over_limit(signal: Signal, sides: Sides, tolerance: Tolerance) -> Bool {
@@ -318,7 +335,7 @@ pub spec fn far_over_limit(signal: Signal, sides: Sides, tolerance: Tolerance) -
   worst = if is_recent { 1 } else { most_on_one_device(signal, updated) }
   Fraction { count: old_count, exposure: old_exposure } =
     average_old_rate(signal, older, sides.waves)
-  old_size = measured_over(signal, older)
+  old_size = smallest_old_side(signal, sides)
   if old_exposure <= 0 or old_size <= 0 { return false }
 
   limit = new_exposure
@@ -342,9 +359,8 @@ pub fn Signal.is_far_over(self, group: Comparison, tolerance: Tolerance) -> Bool
   most = tolerance.allows(baseline, seen.exposure) else return false
   excess = i128(seen.count - @worst(group)) - most
 
-  // How the gap between the sides would vary if events fell on either by chance, rounded up. The
-  // old side is as large as the group's, and has the old rate.
-  old_exposure = i128(@rate(group.older).exposure)
+  // How the gap between the sides would vary if events fell on either by chance, rounded up.
+  old_exposure = i128(@old_size(group))
   spread = (i128(seen.count) * baseline.exposure + baseline.count * old_exposure) * seen.exposure
   scale = baseline.exposure * old_exposure
   variance = (spread + scale - 1) / scale

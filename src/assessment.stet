@@ -4,6 +4,7 @@ import ./comparison { Comparison }
 import ./fleet { DayReports, Fleet, Group }
 import ./history
 import ./outcome { Rollout, State }
+import ./pasts { Baseline }
 import ./signals
 import ./survey { Survey }
 import ./verdict { Advice, Policy }
@@ -27,7 +28,8 @@ spec fn raises_alarm(found: Survey, group: Group, policy: Policy) -> Bool {
 
 pub spec fn right_advice(found: Survey, required: [Group], policy: Policy) -> Advice {
   advice = advice_of_groups(found, required, policy)
-  if advice == :proceed and not found.empty_days().is_empty() { :wait } else { advice }
+  is_complete = found.empty_days().is_empty() and found.empty_baseline_days().is_empty()
+  if advice == :proceed and not is_complete { :wait } else { advice }
 }
 
 spec fn advice_of_groups(found: Survey, required: [Group], policy: Policy) -> Advice {
@@ -51,7 +53,25 @@ spec fn advice_of_groups(found: Survey, required: [Group], policy: Policy) -> Ad
 }
 
 // `empty_days` has the judged days for which no listed device has a report, oldest first.
-pub data Assessment { groups: List<Comparison>, empty_days: List<Size>, advice: Advice }
+pub data Assessment {
+  groups: List<Comparison>,
+  empty_days: List<Size>,
+  empty_baseline_days: List<Size>,
+  advice: Advice,
+}
+
+fn find_empty_days(window: Window, fleet: Fleet, days: [DayReports]) -> List<Size> {
+  claim every rollout: Rollout {
+    result == Survey { rollout, window, fleet, days, baseline: none }.empty_days()
+  }
+
+  var empty_days = List<Size>()
+  for day in 0..window.days {
+    if not fleet.devices.is_empty() and days[day].is_empty() { empty_days.push(day) }
+  }
+
+  empty_days
+}
 
 pub fn assess(
   rollout: Rollout,
@@ -60,13 +80,19 @@ pub fn assess(
   days: [DayReports],
   required: [Group],
   policy: Policy,
+  baseline: Baseline?,
 ) -> Assessment {
-  spec found = Survey { rollout, window, fleet, days }
+  spec found = Survey { rollout, window, fleet, days, baseline }
 
   claim result.advice == right_advice(found, required, policy)
   claim result.empty_days == found.empty_days()
+  claim result.empty_baseline_days == found.empty_baseline_days()
 
-  // The rollout never goes on while a judged day has no reports at all.
+  // The rollout never goes on while a judged day or a baseline day has no reports at all.
+  claim if result.advice == :proceed and baseline is some(earlier) {
+    every day in 0..earlier.window.days { not found.during(earlier).is_empty_day(day) }
+  }
+
   claim if result.advice == :proceed {
     every day in 0..window.days { not found.is_empty_day(day) }
   }
@@ -85,12 +111,11 @@ pub fn assess(
     each_rollback_is_shown(found, given, policy.min_devices)
   }
 
-  var empty_days = List<Size>()
-  for day in 0..window.days {
-    if not fleet.devices.is_empty() and days[day].is_empty() { empty_days.push(day) }
-  }
-
+  empty_days = find_empty_days(window, fleet, days)
+  empty_baseline_days =
+    baseline.map(earlier => find_empty_days(earlier.window, fleet, earlier.days)) else []
   prove empty_days == found.empty_days()
+  prove empty_baseline_days == found.empty_baseline_days()
 
   groups = comparison.by_group(rollout, window, fleet, days, required, policy.min_devices)
   prove every given in groups { found.has_group(required, given.group) }
@@ -125,8 +150,14 @@ pub fn assess(
   prove if advice == :proceed { not fleet.devices.is_empty() }
 
   // Both sides miss an empty day alike, so no group's limits would show it.
-  is_held_back = advice == :proceed and not empty_days.is_empty()
-  Assessment { groups, empty_days, advice: if is_held_back { :wait } else { advice } }
+  is_held_back =
+    advice == :proceed and not (empty_days.is_empty() and empty_baseline_days.is_empty())
+  Assessment {
+    groups,
+    empty_days,
+    empty_baseline_days,
+    advice: if is_held_back { :wait } else { advice },
+  }
 }
 
 // ## What must never happen

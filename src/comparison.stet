@@ -48,7 +48,7 @@ pub fn by_group(
   required: [Group],
   min_devices: Int,
 ) -> List<Comparison> {
-  spec found = Survey { rollout, window, fleet, days }
+  spec found = Survey { rollout, window, fleet, days, baseline: none }
 
   claim every comparison in result { found.agrees_with(comparison, min_devices) }
   claim every comparison in result {
@@ -96,7 +96,7 @@ fn Comparison.of(
   positions: [Size],
   min_devices: Int,
 ) -> Comparison {
-  spec found = Survey { rollout, window, fleet, days }
+  spec found = Survey { rollout, window, fleet, days, baseline: none }
   proved require positions == found.members(group)
 
   claim result.group == group and found.agrees_with(result, min_devices)

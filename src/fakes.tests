@@ -6,7 +6,8 @@ import server/scenarios { FakeResponse, PeerRequest, Peers, peer_address }
 
 // Times count from the first judged day's midnight. `days` has the restarts and lost connections
 // for each day from then on, and none for a day with no report. Two with the same `id` are one
-// device that's sent twice, and one that isn't listed only sends reports.
+// device that's sent twice, and one that isn't listed only sends reports. `earlier` is like
+// `days`, for a baseline that begins `earlier_by` days before the first judged day.
 pub data Thermostat {
   id: Text? = none,
   is_listed: Bool = true,
@@ -14,6 +15,12 @@ pub data Thermostat {
   heating: Text = "gas",
   installs: List<(Text, Duration)>,
   days: List<(Int, Int)?>,
+  earlier: List<(Int, Int)?> = [],
+  earlier_by: Int = 30,
+}
+
+fn Thermostat.report(self, day: Int) -> (Int, Int)? {
+  try if day < 0 { @earlier.get(day + @earlier_by) } else { @days.get(day) }
 }
 
 fn first_midnight() -> Moment {
@@ -21,12 +28,13 @@ fn first_midnight() -> Moment {
 }
 
 // `refusals` has the statuses to answer with before each page, and `refused` is how many of them
-// each list's next page has had.
+// each list's next page has had. The health service always answers 404 for `missing_day`.
 pub shared type FakeServices {
   pub thermostats: List<Thermostat> = [],
   pub page_size: Int = 12,
   pub refusals: List<u16> = [],
   pub refused: Map<Text, Int> = Map(),
+  pub missing_day: Text? = none,
 }
 
 pub fn FakeServices.add(edit self, count: Int, thermostat: Thermostat) {
@@ -39,6 +47,8 @@ pub fn FakeServices.set_page_size(edit self, size: Int) { @page_size = size }
 pub fn FakeServices.refuse_each_page(edit self, times: Int, status: u16) {
   @refusals = List.filled(times, status)
 }
+
+pub fn FakeServices.lose_day(edit self, day: Text) { @missing_day = day }
 
 pub FakeServices is Peers {
   fn respond(edit self, request: PeerRequest) -> FakeResponse {
@@ -57,6 +67,7 @@ pub FakeServices is Peers {
       ["GET", "reports"] if request.peer == "health" => {
         date = time.Date.parse(request.query.get("day") else "")
           else return FakeResponse { status: 400 }
+        if @missing_day == "{date}" { return FakeResponse { status: 404 } }
         page(request, reports(@thermostats, date), @page_size)
       }
       else => FakeResponse { status: 404 }
@@ -84,7 +95,7 @@ fn reports(thermostats: [Thermostat], date: time.Date) -> List<Text> {
   day = time.days_between(time.date(first_midnight()), date)
   var items = List<Text>()
   for i, thermostat in thermostats {
-    if thermostat.days.get(day) is some(some((restarts, lost))) {
+    if thermostat.report(day) is some((restarts, lost)) {
       report = json.object().put("device", thermostat.id else "d{i}").put("day", "{date}")
       items.push(report.put("restarts", restarts).put("lost_connections", lost).finish())
     }

@@ -29,7 +29,7 @@ test "reports are joined by id, and a repeat keeps the higher counts" {
 
   expect day.by_device == [none, Health { restarts: 2, lost_connections: 4 }]
   expect day.unmatched.keys() == ["stranger"]
-  expect count_unmatched([day, day]) == 1
+  expect count_unmatched([day, day], []) == 1
 }
 
 test "a device with no history is counted once, on whichever days it reported" {
@@ -39,7 +39,7 @@ test "a device with no history is counted once, on whichever days it reported" {
     days[day].add(fleet, id, Health { restarts: 0, lost_connections: 0 })
   }
 
-  expect count_unmatched(days) == 3
+  expect count_unmatched(days, []) == 3
 }
 
 test "an installation may be dated 24 hours ahead, and no more" {

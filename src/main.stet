@@ -8,6 +8,7 @@ import time
 import ./assessment { Assessment }
 import ./fleet { DayReports, Fleet, Group }
 import ./outcome { Rollout }
+import ./pasts { Baseline }
 import ./report { Report }
 import ./services { Services }
 import ./signals { Tolerance }
@@ -21,6 +22,7 @@ data Options {
   old_versions: List<Text>,      // a version to compare it with (default: all others)
   required: List<(Text, Text)>,  // a group that has to pass (default: all of them)
   days: Length = 7,              // how many days to judge
+  baseline: Dates?,              // earlier days that show how the updated devices were doing
   grace_hours: GraceHours = 48,  // how long after a day its reports may arrive
   min_devices: AtLeastOne = 50,  // reporting devices needed on each side of a group
   min_days: AtLeastOne = 200,    // daily reports needed from those devices, in all
@@ -33,11 +35,28 @@ Options is cli.Cli {
   new_version as "--new VERSION"
   old_versions as "--old VERSION"
   required as "--require MODEL HEATING"
+  baseline as "--baseline FIRST LAST"
   min_reporting as "--min-reporting PERCENT"
   tolerance as "--tolerance PERCENT"
 }
 
 type GraceHours = Int where 0 <= it <= 366 * 24
+type Dates = (time.Date, time.Date)
+
+data BadBaseline { message: LogLine }
+
+fn Options.baseline_before(self, judged: Window) -> Window? {
+  (first, last) = try @baseline
+  days = window.spanning(first, last)
+    else fail BadBaseline { message: "--baseline has to span 3 to 366 days, from FIRST to LAST" }
+  if days.end() > judged.start {
+    fail BadBaseline {
+      message: "--baseline has to end before the first judged day, {judged.date(0)}",
+    }
+  }
+
+  days
+}
 
 fn Options.policy(self) -> Policy {
   Policy {
@@ -58,26 +77,14 @@ const days_at_once = 4
 
 data Unreadable { message: LogLine }
 
-fn read_services(servers: Services, judged: Window, began: Moment) -> (Fleet, List<DayReports>) {
-  // Nothing is returned unless the fleet was read, and each judged day's reports for that fleet.
+fn read_fleet(servers: Services, began: Moment) -> Fleet {
   claim if succeeds {
-    any Services.read_fleet(_) returned listed { identical(listed, result.0) }
+    any Services.read_fleet(_) returned listed { identical(listed, result) }
   }
 
   claim if succeeds {
-    every device in result.0.devices {
+    every device in result.devices {
       every install in device.installs { install.at <= began + 24h }
-    }
-  }
-
-  claim if succeeds { result.1.size == judged.days }
-  claim if succeeds {
-    every day in 0..judged.days {
-      any Services.read_day(_, listed, date) returned reports {
-        date == time.date(judged.start + 24h * day)
-          and identical(listed, result.0)
-          and identical(reports, result.1[day])
-      }
     }
   }
 
@@ -89,20 +96,34 @@ fn read_services(servers: Services, judged: Window, began: Moment) -> (Fleet, Li
     fail Unreadable { message: "can't trust the installation histories: {e}" }
   }
 
-  days = tasks.map_index(judged.days, max_tasks: days_at_once, day => {
-    date = judged.date(day)
+  devices
+}
+
+fn read_days(servers: Services, devices: Fleet, wanted: Window) -> List<DayReports> {
+  // Nothing is returned unless each day's reports were read for this fleet.
+  claim if succeeds { result.size == wanted.days }
+  claim if succeeds {
+    every day in 0..wanted.days {
+      any Services.read_day(_, listed, date) returned reports {
+        date == time.date(wanted.start + 24h * day)
+          and identical(listed, devices)
+          and identical(reports, result[day])
+      }
+    }
+  }
+
+  tasks.map_index(wanted.days, max_tasks: days_at_once, day => {
+    date = wanted.date(day)
     servers.read_day(devices, date) catch e {
       fail Unreadable { message: "can't read the health reports for {date}: {e}" }
     }
   })
-
-  (devices, days)
 }
 
 fn main() -> u8 {
   // Unless the run fails, the exit code is the recommendation. --help ends it inside cli.read.
   claim if result != 1 and result != 2 {
-    any assessment.assess(_, _, _, _, _, _) returned assessed {
+    any assessment.assess(_, _, _, _, _, _, _) returned assessed {
       (result == 0) == (assessed.advice == :proceed)
         and (result == 3) == (assessed.advice == :wait)
         and (result == 4) == (assessed.advice == :stop)
@@ -118,22 +139,34 @@ fn main() -> u8 {
   servers = services.configured() catch e { return io.report(2, "rollout-health: {e}") }
   began = Clock.now()
   judged = window.settled(began, 1h * options.grace_hours, options.days)
-  (devices, days) = read_services(servers, judged, began) catch e {
+  earlier = options.baseline_before(judged) catch e {
+    return cli.report(cli.invalid("rollout-health", e.message))
+  }
+
+  (devices, days, baseline) = {
+    listed = read_fleet(servers, began)
+    reports = read_days(servers, listed, judged)
+    before =
+      earlier.map(wanted => Baseline { window: wanted, days: read_days(servers, listed, wanted) })
+    (listed, reports, before)
+  } catch e {
     return io.report(1, "rollout-health: {e.message}")
   }
 
   rollout = Rollout { new_version: options.new_version, old_versions: options.old_versions }
   required = options.required.map(((model, heating)) => Group { model, heating })
   policy = options.policy()
-  Assessment { groups, empty_days, advice } =
-    assessment.assess(rollout, judged, devices, days, required, policy)
+  Assessment { groups, empty_days, empty_baseline_days, advice } =
+    assessment.assess(rollout, judged, devices, days, required, policy, baseline)
   findings = Report {
     version: rollout.new_version,
     window: judged,
     policy,
     groups,
     empty_days,
-    unmatched: fleet.count_unmatched(days),
+    baseline: earlier,
+    empty_baseline_days,
+    unmatched: fleet.count_unmatched(days, baseline?.days else []),
   }
 
   io.write_stdout(findings.render(advice)) catch e {
@@ -145,18 +178,26 @@ fn main() -> u8 {
 
 // ## What a run is held to
 
-// A recommendation is only made from all that the services sent for the judged days.
-claim before assessment.assess(_, judged, devices, days, _, _) {
-  any read_services(_, asked, _) returned both {
-    asked == judged and identical(both.0, devices) and identical(both.1, days)
+// A recommendation is only made from all that the services sent for the judged days and for
+// the baseline.
+claim before assessment.assess(_, judged, devices, days, _, _, baseline) {
+  (any read_fleet(_, _) returned listed { identical(listed, devices) })
+    and were_read(devices, judged, days)
+    and if baseline is some(earlier) { were_read(devices, earlier.window, earlier.days) }
+}
+
+spec fn were_read(devices: Fleet, wanted: Window, days: [DayReports]) -> Bool {
+  any read_days(_, listed, asked) returned reports {
+    asked == wanted and identical(listed, devices) and identical(reports, days)
   }
 }
 
 // It goes by the command line, judges the latest days whose reports have had time to come in, and
 // believes no installation that's dated more than a day ahead.
-claim before assessment.assess(rollout, judged, devices, _, required, policy) {
+claim before assessment.assess(rollout, judged, devices, _, required, policy, baseline) {
   any cli.read<Options>(_, _, _, _, _) returned options {
     options.asks_for(rollout, required, policy)
+      and options.asks_for_baseline(baseline?.window, judged)
       and judged.days == options.days
       and (judged.start - Moment.epoch()) % 24h == 0s
       and any Clock.now() returned now {
@@ -170,12 +211,14 @@ claim before assessment.assess(rollout, judged, devices, _, required, policy) {
 
 // The report is of that recommendation, and of the groups and limits behind it.
 claim before Report.render(findings, advice) {
-  any assessment.assess(rollout, judged, _, _, _, policy) returned assessed {
+  any assessment.assess(rollout, judged, _, _, _, policy, baseline) returned assessed {
     advice == assessed.advice
       and findings.version == rollout.new_version
       and findings.groups == assessed.groups
       and findings.empty_days == assessed.empty_days
+      and findings.empty_baseline_days == assessed.empty_baseline_days
       and findings.window == judged
+      and findings.baseline == baseline?.window
       and findings.policy == policy
   }
 }
@@ -192,4 +235,13 @@ spec fn Options.asks_for(self, rollout: Rollout, required: [Group], policy: Poli
     and policy.min_reporting == @min_reporting
     and policy.tolerance.percent == @tolerance
     and policy.tolerance.per_thousand == @margin
+}
+
+// A baseline has just the days that were named, and they're all before the judged ones.
+spec fn Options.asks_for_baseline(self, baseline: Window?, judged: Window) -> Bool {
+  (first, last) = @baseline else return baseline is none
+  baseline is some(days)
+    and days.start == first.start_of_day()
+    and days.start + 24h * (days.days - 1) == last.start_of_day()
+    and last.start_of_day() < judged.start
 }

@@ -438,10 +438,14 @@ test "that goes for any version, and from when the run began, however long the s
 // ## Days with no reports
 
 // A digit is a report with that many restarts and no lost connections, and a dash is none.
+fn restarts(days: Str) -> List<(Int, Int)?> {
+  days.bytes.map(mark => (Int(try mark.to_digit(10)), 0))
+}
+
 fn add_devices(count: Int, updated_at: Duration?, days: Str) {
   Peers.add(count, Thermostat {
     ..untroubled(if updated_at is some(at) { [("2.0", at)] } else { [] }),
-    days: days.bytes.map(mark => (Int(try mark.to_digit(10)), 0)),
+    days: restarts(days),
   })
 }
 
@@ -600,5 +604,97 @@ test "both kinds of rollback still go by the size of the group's old side" {
   check_with_defaults("--old 1.9", (exit_code, lines) => {
     expect exit_code == 4 and lines.has("rollbacks 0.0 9.8 30 6 far over")
     expect lines.has("recent rollbacks 0.0 10.0 30 5 far over")
+  })
+}
+
+// ## A baseline
+
+// The ten days that end 30 days ago.
+const ten_days = "--baseline 2027-01-21 2027-01-30"
+
+// It has nothing to report in the baseline either.
+const old_home = Thermostat { ..untroubled([]), earlier: List.filled(10, (0, 0)) }
+const pilot = Thermostat { ..untroubled([("2.0", twenty_days_ago)]), earlier: old_home.earlier }
+
+test "a baseline day with no reports is named, and holds the rollout up" {
+  earlier = restarts("00-0000000")
+  Peers.add(2000, Thermostat { ..old_home, earlier })
+  Peers.add(501, Thermostat { ..pilot, earlier })
+  check_with_defaults(ten_days, (exit_code, lines) => {
+    expect exit_code == 3
+      and lines == [
+        "Recommendation: wait",
+        "Firmware 2.0, judged on 2027-02-20 to 2027-02-26 (UTC), with a baseline of 2027-01-21 to 2027-01-30.",
+        "No reports for 2027-01-23.",
+        "",
+        "group result reporting silent rolled back too recent on old",
+        "T1 / gas pass 501 0 0 0 2000",
+      ]
+  })
+}
+
+test "empty baseline days come before empty judged days" {
+  Peers.add(1, Thermostat {
+    ..old_home,
+    earlier: restarts("-00000000-"),
+    days: restarts("-000000"),
+  })
+
+  check_with_defaults(ten_days, (_, lines) => {
+    expect lines[2] == "No reports for 2027-01-21, 2027-01-30, 2027-02-20."
+  })
+}
+
+test "a baseline day that can't be read gives no recommendation" {
+  Peers.add(20, old_home)
+  Peers.add(10, pilot)
+  Peers.lose_day("2027-01-23")
+  with_services(() => {
+    run = check(ten_days)
+    expect run.exit_code == 1 and run.stdout == ""
+    expect run.stderr.contains("can't read the health reports for 2027-01-23")
+  })
+}
+
+test "a device with no history is counted once, whichever days it reported for" {
+  Peers.add(1, Thermostat { ..old_home, is_listed: false })
+  Peers.add(1, Thermostat { ..old_home, is_listed: false, days: [] })
+  Peers.add(1, Thermostat { ..old_home, is_listed: false, earlier: [] })
+  check_with_defaults(ten_days, (_, lines) => {
+    expect lines.has("Left out: the reports of 3 devices with no history.")
+  })
+}
+
+test "a wrong baseline is refused before any call" {
+  dates = each(
+    "2027-01-21 2027-01-22",
+    "2026-01-29 2027-01-30",
+    "2027-01-30 2027-01-21",
+    "2027-02-11 2027-02-20",
+    "2027-03-11 2027-03-20",
+    "2026-02-30 2026-03-09",
+    "2027-1-21 2027-1-30",
+    "0000-01-01 9999-12-31",
+    "2027-01-21",
+  )
+  with_services(() => {
+    since = checkpoint()
+    run = check("--baseline {dates}")
+    expect run.exit_code == 2 and run.stdout == "" and run.stderr.contains("--baseline")
+    expect since.outgoing_calls("GET").is_empty()
+  })
+}
+
+test "a baseline has 3 to 366 days, and may end just before the judged ones" {
+  (options, days) = each(
+    ("", 0),
+    ("--baseline 2027-02-17 2027-02-19", 3),
+    ("--baseline 0000-01-01 0000-01-03", 3),
+    ("--baseline 2026-01-30 2027-01-30", 366),
+  )
+  with_services(() => {
+    since = checkpoint()
+    expect check(options).exit_code == 3
+    expect since.outgoing_calls("GET").size == 1 + 7 + days
   })
 }

@@ -13,18 +13,22 @@ pub data Report {
   policy: Policy,
   groups: List<Comparison>,
   empty_days: List<Size> = [],
+  baseline: Window? = none,
+  empty_baseline_days: List<Size> = [],
   unmatched: Size,
 }
 
 pub fn Report.render(self, advice: Advice) -> Text {
-  days = "{@window.date(0)} to {@window.date(@window.last_day())}"
-  var heading =
-    "Recommendation: {advice.word}\nFirmware {printable(@version)}, judged on {days} (UTC).\n"
-  if not @empty_days.is_empty() {
-    dates = @empty_days.map(day => "{@window.date(day)}")
-    heading.add("No reports for {dates.join(", ")}.\n")
+  var heading = "Recommendation: {advice.word}\n"
+  heading.add("Firmware {printable(@version)}, judged on {@window} (UTC)")
+  var empty_dates = @empty_days.map(day => "{@window.date(day)}")
+  if @baseline is some(baseline) {
+    heading.add(", with a baseline of {baseline}")
+    empty_dates = @empty_baseline_days.map(day => "{baseline.date(day)}") + empty_dates
   }
 
+  heading.add(".\n")
+  if not empty_dates.is_empty() { heading.add("No reports for {empty_dates.join(", ")}.\n") }
   if @reason(advice) is some(reason) { heading.add("{reason}\n") }
 
   var sections: List<Text> = [heading]

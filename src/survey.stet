@@ -4,11 +4,23 @@ import ./comparison { Comparison, Recent, Sides }
 import ./fleet { DayReports, Device, Fleet, Group, Health }
 import ./history { Install }
 import ./outcome { Outcome, Rollout }
+import ./pasts { Baseline }
 import ./waves { WaveSides }
 import ./window { Window }
 
 // `days` has the reports for each day of the window.
-pub spec data Survey { rollout: Rollout, window: Window, fleet: Fleet, days: [DayReports] }
+pub spec data Survey {
+  rollout: Rollout,
+  window: Window,
+  fleet: Fleet,
+  days: [DayReports],
+  baseline: Baseline?,
+}
+
+// The same fleet over a baseline's days.
+pub spec fn Survey.during(self, baseline: Baseline) -> Survey {
+  Survey { ..self, window: baseline.window, days: baseline.days, baseline: none }
+}
 
 // ## One device
 
@@ -58,6 +70,10 @@ pub spec fn Survey.is_empty_day(self, day: Int) -> Bool {
 pub spec fn Survey.empty_days(self) -> [Int] {
   if @fleet.devices.is_empty() { return [] }
   range_list(0, @window.days).filter(day => @is_empty_day(day))
+}
+
+pub spec fn Survey.empty_baseline_days(self) -> [Int] {
+  if @baseline is some(baseline) { @during(baseline).empty_days() } else { [] }
 }
 
 // ## One group

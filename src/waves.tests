@@ -51,7 +51,8 @@ fn allowed(samples: [Sample]) -> List<i128> {
     }
   }
 
-  assessed = assessment.assess(Rollout { new_version: "new" }, week, devices, days, [], policy)
+  assessed =
+    assessment.assess(Rollout { new_version: "new" }, week, devices, days, [], policy, none)
   Signal.all.map(signal => {
     signal.allowed(assessed.groups[0], policy.tolerance) else panic("there are old devices")
   })
@@ -113,6 +114,7 @@ test "a year with a wave on every day doesn't hold up the run" {
     List.filled(366, day),
     [],
     policy,
+    none,
   )
   expect assessed.groups[0].waves.size == 366 and assessed.advice == :proceed
 }

@@ -1,4 +1,5 @@
-// The days that are judged. They end early enough for late reports to have come in.
+// The days that are judged, which end early enough for late reports to have come in, and the days
+// of a baseline.
 import time
 
 pub type Length = Int where 3 <= it <= 366
@@ -25,3 +26,17 @@ pub fn Window.midnight(self, day: Int) -> Moment { @start + 24h * day }
 pub fn Window.end(self) -> Moment { @midnight(@days) }
 pub fn Window.last_day(self) -> Size { @days - 1 }
 pub fn Window.date(self, day: Int) -> time.Date { time.date(@midnight(day)) }
+
+// Returns the days from `first` to `last`, or none if there are too few or too many.
+pub fn spanning(first: time.Date, last: time.Date) -> Window? {
+  claim (result is not none) == (3 <= last.day_number() - first.day_number() + 1 <= 366)
+  claim if result is some(days) {
+    days.start == first.start_of_day() and days.end() == last.start_of_day() + 24h
+  }
+
+  Window { start: first.start_of_day(), days: try Length.of(time.days_between(first, last) + 1) }
+}
+
+pub Window is Shown {
+  fn text(self) -> Text { "{@date(0)} to {@date(@last_day())}" }
+}

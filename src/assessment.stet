@@ -117,7 +117,7 @@ pub fn assess(
   prove empty_days == found.empty_days()
   prove empty_baseline_days == found.empty_baseline_days()
 
-  groups = comparison.by_group(rollout, window, fleet, days, required, policy.min_devices)
+  groups = comparison.by_group(rollout, window, fleet, days, required, policy.min_devices, baseline)
   prove every given in groups { found.has_group(required, given.group) }
   prove every group: Group {
     if found.has_group(required, group) {

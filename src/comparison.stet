@@ -2,6 +2,7 @@
 import ./fleet { DayReports, Fleet, Group, Health }
 import ./history
 import ./outcome { Outcome, Rollout }
+import ./pasts { Baseline, PastSides, Pasts }
 import ./survey { Survey }
 import ./waves { Calendar, Wave, WaveSides }
 import ./window { Window }
@@ -12,6 +13,7 @@ pub data Recent { rolled_back: Size = 0, kept: Size = 0 }
 
 // A device that was updated during the window can be on both sides, with different days on each.
 // `older` is the group's old side, and `waves` has the reporting devices again, oldest wave first.
+// `pasts` is none in a run with no baseline.
 pub data Comparison {
   group: Group,
   is_required: Bool = true,
@@ -19,10 +21,17 @@ pub data Comparison {
   older: List<Outcome> = [],
   recent: Recent = Recent {},
   waves: List<Wave> = [],
+  pasts: Pasts? = none,
 }
 
 // All that a group is judged on, as the claims see it.
-pub spec data Sides { updated: [Outcome], recent: Recent, older: [Outcome], waves: [WaveSides] }
+pub spec data Sides {
+  updated: [Outcome],
+  recent: Recent,
+  older: [Outcome],
+  waves: [WaveSides],
+  pasts: PastSides?,
+}
 
 pub spec fn Comparison.sides(self) -> Sides {
   Sides {
@@ -30,6 +39,7 @@ pub spec fn Comparison.sides(self) -> Sides {
     recent: @recent,
     older: @older,
     waves: @waves.map(wave => wave.sides()),
+    pasts: if @pasts is some(known) { known.sides() } else { none },
   }
 }
 
@@ -47,8 +57,9 @@ pub fn by_group(
   days: [DayReports],
   required: [Group],
   min_devices: Int,
+  baseline: Baseline? = none,
 ) -> List<Comparison> {
-  spec found = Survey { rollout, window, fleet, days, baseline: none }
+  spec found = Survey { rollout, window, fleet, days, baseline }
 
   claim every comparison in result { found.agrees_with(comparison, min_devices) }
   claim every comparison in result {
@@ -78,7 +89,8 @@ pub fn by_group(
 
   var comparisons = List<Comparison>()
   for group, positions in members {
-    var comparison = Comparison.of(rollout, window, fleet, days, group, positions, min_devices)
+    var comparison =
+      Comparison.of(rollout, window, fleet, days, group, positions, min_devices, baseline)
     comparison.is_required = required.is_empty() or required.has(group)
     comparisons.push(comparison)
   }
@@ -95,13 +107,15 @@ fn Comparison.of(
   group: Group,
   positions: [Size],
   min_devices: Int,
+  baseline: Baseline?,
 ) -> Comparison {
-  spec found = Survey { rollout, window, fleet, days, baseline: none }
+  spec found = Survey { rollout, window, fleet, days, baseline }
   proved require positions == found.members(group)
 
   claim result.group == group and found.agrees_with(result, min_devices)
 
   var comparison = Comparison { group }, calendar = Calendar(window)
+  if baseline is not none { comparison.pasts = Pasts {} }
   first_day = first_updated_day(rollout, window, fleet, positions) else 0
   prove every day in 0..first_day { not found.is_under_way(group, day) }
   prove found.is_under_way(group, first_day)
@@ -118,6 +132,8 @@ fn Comparison.of(
     invariant comparison.recent.kept
       == done.count(each => found.is_recent(each) and not found.was_rolled_back(each))
 
+    invariant comparison.sides().pasts == found.pasts_of(done, first_day)
+
     invariant calendar.by_day.size == window.days
     invariant every day in 0..window.days {
       calendar.by_day[day].updated.devices == done.filter_map(each => found.in_wave(day, each))
@@ -130,7 +146,13 @@ fn Comparison.of(
     reports = days.map(day => day.by_device[position])
     prove reports == found.reports(position)
     installs = fleet.devices[position].installs
-    comparison.add(edit calendar, rollout, window, first_day, installs, reports)
+    past = if baseline is some(earlier) {
+      rollout.past(earlier.window, installs, earlier.days.map(day => day.by_device[position]))
+    } else {
+      none
+    }
+
+    comparison.add(edit calendar, rollout, window, first_day, installs, reports, past)
   }
 
   prove comparison.updated == found.updated(group) and comparison.older == found.older(group)
@@ -194,6 +216,7 @@ fn Comparison.add(
   first_day: Size,
   installs: [history.Install],
   reports: [Health?],
+  past: Outcome?,
 ) {
   proved require calendar.by_day.size == window.days
 
@@ -250,7 +273,9 @@ fn Comparison.add(
   from_day = rollout.on_old(window, installs, reports)
   calendar.add_older(from_day)
   if from_day[first_day] is some(before) { @older.push(before) }
-  if rollout.on_new(window, installs, reports) is some(after) {
+  on_new = rollout.on_new(window, installs, reports)
+  if edit @pasts is some(known) { known.add(past, on_new, from_day[first_day] is not none) }
+  if on_new is some(after) {
     @updated.push(after)
     if after.state == :reporting {
       calendar.add_updated(rollout.days_on(:updated, window, installs)[0], after)

@@ -698,3 +698,81 @@ test "a baseline has 3 to 366 days, and may end just before the judged ones" {
     expect since.outgoing_calls("GET").size == 1 + 7 + days
   })
 }
+
+// ## Enough pasts
+
+// Only `heard` of them send anything in the baseline.
+fn add_partly_heard(count: Int, heard: Int, device: Thermostat) {
+  Peers.add(heard, device)
+  Peers.add(count - heard, Thermostat { ..device, earlier: [] })
+}
+
+fn baseline_shortfalls(lines: [Text]) -> List<Text> {
+  lines.filter(line => line.starts_with("Baseline: "))
+}
+
+test "a group passes only if 80% of each kind of device have a past" {
+  (old_heard, pilots_heard, shortfall) = each(
+    (2000, 400, "Baseline: 400 of the 401 updated devices needed."),
+    (2000, 401, ""),
+    (1599, 501, "Baseline: 1599 of the 1600 other devices needed."),
+    (1600, 501, ""),
+  )
+  add_partly_heard(2000, old_heard, old_home)
+  add_partly_heard(501, pilots_heard, pilot)
+  check_with_defaults(ten_days, (exit_code, lines) => {
+    expect exit_code == if shortfall == "" { 0 } else { 3 }
+    expect baseline_shortfalls(lines).join("") == shortfall
+    expect not lines.any(line => line.contains("passes only"))
+  })
+}
+
+test "each kind also needs --min-devices pasts, and says so after the other shortfalls" {
+  add_partly_heard(50, 49, old_home)
+  add_partly_heard(49, 48, pilot)
+  check_with_defaults(ten_days, (exit_code, lines) => {
+    expect exit_code == 3
+      and lines[4..8] == [
+        "T1 / gas",
+        "New firmware: 49 of the 50 reporting devices needed.",
+        "Baseline: 48 of the 50 updated devices needed.",
+        "Baseline: 49 of the 50 other devices needed.",
+      ]
+  })
+}
+
+test "a recent device's past is one of the others, and a silent or rolled-back one's is of no kind" {
+  Peers.add(1, old_home)
+  Peers.add(2, Thermostat {
+    ..old_home,
+    installs: untroubled([("2.0", yesterday_at_ten)]).installs,
+  })
+
+  Peers.add(4, Thermostat { ..pilot, installs: untroubled([("2.0", main_wave)]).installs })
+  Peers.add(8, Thermostat { ..pilot, days: restarts("000000-") })
+  Peers.add(16, Thermostat {
+    ..pilot,
+    installs: untroubled([("2.0", main_wave), ("1.9", late_wave)]).installs,
+  })
+
+  // These aren't on the old side, since they sent nothing for the judged days or aren't on 1.9.
+  Peers.add(32, Thermostat { ..old_home, days: [] })
+  Peers.add(64, Thermostat { ..old_home, installs: [("1.8", -30_000h)] })
+  check_with_defaults("{ten_days} --old 1.9", (_, lines) => {
+    expect baseline_shortfalls(lines) == [
+      "Baseline: 4 of the 50 updated devices needed.",
+      "Baseline: 3 of the 50 other devices needed.",
+    ]
+  })
+}
+
+test "a group that isn't required needs no pasts" {
+  for device in [old_home, pilot] {
+    Peers.add(50, device)
+    Peers.add(50, Thermostat { ..device, heating: "oil", earlier: [] })
+  }
+
+  check_with_defaults("{ten_days} --require T1 gas", (exit_code, lines) => {
+    expect exit_code == 0 and lines.has("T1 / oil not required 50 0 0 0 50")
+  })
+}

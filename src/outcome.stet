@@ -275,6 +275,29 @@ pub fn Rollout.on_old(
   outcomes
 }
 
+pub spec fn Rollout.past_outcome(
+  self,
+  baseline: Window,
+  installs: [Install],
+  reports: [Health?],
+) -> Outcome? {
+  days = @days_for(:older, baseline, installs)
+  if every day in days { is_missed(reports, day) } { return none }
+  totals(:reporting, days, reports)
+}
+
+// Adds up a baseline's days on old firmware, or returns none if the device reported for none of
+// them. No past is silent, since only its days are counted.
+pub fn Rollout.past(self, baseline: Window, installs: [Install], reports: [Health?]) -> Outcome? {
+  require reports.size == baseline.days
+
+  claim result == @past_outcome(baseline, installs, reports)
+
+  days = @days_on(:older, baseline, installs)
+  if days.all(day => reports[day] is none) { return none }
+  add_up(:reporting, days, reports)
+}
+
 // What's known of the old firmware, and so what's allowed for the new, is changed by nothing that a
 // device sends on a day of installation, on the new firmware or after a rollback. Nor is it by
 // anything from before the rollout, whose first installations are on the day before `first_day`.

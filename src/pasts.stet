@@ -1,7 +1,68 @@
 // How a group's devices were doing before their update. Those that are updated first aren't a fair
 // sample, so the old firmware's rates alone don't say what to expect of them.
 import ./fleet { DayReports }
+import ./outcome { Outcome }
+import ./signals { Tally }
+import ./verdict { Policy }
 import ./window { Window }
 
 // Some days from before the judged ones, and the reports for each.
 pub data Baseline { window: Window, days: List<DayReports> }
+
+// The pasts of some of a group's devices. `devices` also counts those that have none.
+pub data Cohort { devices: Size = 0, pasts: Tally = Tally.new() }
+
+// `updated` is the group's reporting judged devices, and `other` is those on its old side that
+// aren't judged. `judged` has the silent and rolled-back devices as well as the reporting ones.
+pub data Pasts {
+  updated: Cohort = Cohort {},
+  other: Cohort = Cohort {},
+  judged: Cohort = Cohort {},
+}
+
+// The same, as the claims see them.
+pub spec data CohortSide { devices: Int, pasts: [Outcome] }
+pub spec data PastSides { updated: CohortSide, other: CohortSide, judged: CohortSide }
+
+spec fn Cohort.side(self) -> CohortSide { CohortSide { devices: @devices, pasts: @pasts.devices } }
+
+pub spec fn Pasts.sides(self) -> PastSides {
+  PastSides { updated: @updated.side(), other: @other.side(), judged: @judged.side() }
+}
+
+fn Cohort.add(edit self, past: Outcome?) {
+  @devices += 1
+  if past is some(days) { @pasts.add(days) }
+}
+
+// `on_new` is how the device fared on the new firmware, if it's judged.
+pub fn Pasts.add(edit self, past: Outcome?, on_new: Outcome?, is_on_old_side: Bool) {
+  if on_new is some(after) {
+    @judged.add(past)
+    if after.state == :reporting { @updated.add(past) }
+  } else if is_on_old_side {
+    @other.add(past)
+  }
+}
+
+// ## Enough pasts
+
+pub fn Cohort.needed(self, policy: Policy) -> Int {
+  max(policy.min_devices, (@devices * policy.min_reporting).ceil_div(100))
+}
+
+pub fn Cohort.is_short(self, policy: Policy) -> Bool { @pasts.size() < @needed(policy) }
+
+spec fn CohortSide.has_enough(self, policy: Policy) -> Bool {
+  @pasts.size >= policy.min_devices and @pasts.size * 100 >= @devices * policy.min_reporting
+}
+
+pub spec fn PastSides.are_enough(self, policy: Policy) -> Bool {
+  @updated.has_enough(policy) and @other.has_enough(policy)
+}
+
+pub fn Pasts.are_enough(self, policy: Policy) -> Bool {
+  claim result == @sides().are_enough(policy)
+
+  not @updated.is_short(policy) and not @other.is_short(policy)
+}

@@ -2,6 +2,7 @@
 import printf
 import unicode
 import ./comparison { Comparison }
+import ./pasts { Cohort }
 import ./signals { Rate, Signal }
 import ./verdict { Advice, Evidence, Policy, Shortfall }
 import ./window { Window }
@@ -67,6 +68,11 @@ fn Report.reason(self, advice: Advice) -> Text? {
 fn explanation(group: Comparison, policy: Policy) -> Text {
   var lines = shortfalls("New", Evidence.of(group.updated), policy)
     + shortfalls("Old", Evidence.of(group.older), policy)
+  if group.pasts is some(pasts) {
+    lines += missing_pasts("updated", pasts.updated, policy)
+      + missing_pasts("other", pasts.other, policy)
+  }
+
   if not group.updated.is_empty() or group.recent.rolled_back > 0 {
     for line in signal_table(group, policy).lines() { lines.push(line) }
   }
@@ -82,6 +88,11 @@ fn shortfalls(side: Str, evidence: Evidence, policy: Policy) -> List<Text> {
       :many_lost => "{evidence.reporting} of {evidence.devices} devices still reporting, and {policy.min_reporting}% have to be."
     }
   })
+}
+
+fn missing_pasts(kind: Str, cohort: Cohort, policy: Policy) -> List<Text> {
+  if not cohort.is_short(policy) { return [] }
+  ["Baseline: {cohort.pasts.size()} of the {cohort.needed(policy)} {kind} devices needed."]
 }
 
 fn signal_table(group: Comparison, policy: Policy) -> Text {

@@ -135,6 +135,12 @@ fn Tally.rate(self, signal: Signal) -> Rate {
   @rates[Int(signal)]
 }
 
+pub fn Tally.size(self) -> Size {
+  claim result == @devices.size
+
+  @rate(:silent_devices).exposure
+}
+
 spec data Fraction { count: Int, exposure: Int }
 
 spec fn rate_of(signal: Signal, side: [Outcome]) -> Fraction {

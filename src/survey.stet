@@ -4,7 +4,7 @@ import ./comparison { Comparison, Recent, Sides }
 import ./fleet { DayReports, Device, Fleet, Group, Health }
 import ./history { Install }
 import ./outcome { Outcome, Rollout }
-import ./pasts { Baseline }
+import ./pasts { Baseline, CohortSide, PastSides }
 import ./waves { WaveSides }
 import ./window { Window }
 
@@ -57,6 +57,11 @@ pub spec fn Survey.in_wave(self, first_day: Int, position: Int) -> Outcome? {
 
 pub spec fn Survey.on_old(self, first_day: Int, position: Int) -> Outcome? {
   @rollout.old_outcome(@window, first_day, @installs(position), @reports(position))
+}
+
+pub spec fn Survey.past(self, position: Int) -> Outcome? {
+  baseline = try @baseline
+  @rollout.past_outcome(baseline.window, @installs(position), @during(baseline).reports(position))
 }
 
 // ## The days
@@ -155,12 +160,32 @@ pub spec fn Survey.recent(self, group: Group) -> Recent {
   }
 }
 
+pub spec fn Survey.cohort(self, positions: [Int]) -> CohortSide {
+  CohortSide { devices: positions.size, pasts: positions.filter_map(position => @past(position)) }
+}
+
+// The pasts of these devices, whose old side is measured from `first_day`.
+pub spec fn Survey.pasts_of(self, positions: [Int], first_day: Int) -> PastSides? {
+  if @baseline is none { return none }
+
+  PastSides {
+    updated: @cohort(positions.filter(position => @on_new(position)?.state == :reporting)),
+    other: @cohort(
+      positions.filter(
+        position => @on_new(position) is none and @on_old(first_day, position) is not none
+      )
+    ),
+    judged: @cohort(positions.filter(position => @on_new(position) is not none)),
+  }
+}
+
 pub spec fn Survey.sides(self, group: Group, min_devices: Int) -> Sides {
   Sides {
     updated: @updated(group),
     recent: @recent(group),
     older: @older(group),
     waves: @waves(group, min_devices),
+    pasts: @pasts_of(@members(group), @first_day(group)),
   }
 }
 

@@ -54,6 +54,7 @@ fn has_enough(side: [Outcome], policy: Policy) -> Bool {
 pub spec fn acceptable(sides: Sides, policy: Policy) -> Bool {
   enough_evidence(sides.updated, policy)
     and enough_evidence(sides.older, policy)
+    and (sides.pasts is not some(pasts) or pasts.are_enough(policy))
     and every signal: Signal { signals.within_limit(signal, sides, policy.tolerance) }
 }
 
@@ -62,6 +63,7 @@ pub fn passes(group: Comparison, policy: Policy) -> Bool {
 
   has_enough(group.updated, policy)
     and has_enough(group.older, policy)
+    and (group.pasts is not some(pasts) or pasts.are_enough(policy))
     and Signal.all.all(signal => signal.is_within(group, policy.tolerance))
 }
 

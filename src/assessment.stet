@@ -215,7 +215,7 @@ pub proof fn rollbacks_are_never_excused(
   judged_undone = updated.count(device => device.state == :rolled_back)
   reporting = updated.count(device => device.state == :reporting)
   prove passes(found, group, policy)
-  prove signals.within_limit(:rollbacks, found.sides(group, policy.min_devices), policy.tolerance)
+  prove signals.within_limit(:rollbacks, found.sides(group, policy.min_devices), policy)
   prove every day: Int {
     found.older_from(group, day).count(device => device.state == :rolled_back) == 0
   } by {

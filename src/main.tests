@@ -776,3 +776,114 @@ test "a group that isn't required needs no pasts" {
     expect exit_code == 0 and lines.has("T1 / oil not required 50 0 0 0 50")
   })
 }
+
+// ## Expected rates
+
+// It loses this many connections on each baseline day, and on each judged day.
+fn losing(device: Thermostat, before: Int, after: Int) -> Thermostat {
+  Thermostat { ..device, earlier: List.filled(10, (0, before)), days: List.filled(7, (0, after)) }
+}
+
+// Runs without the baseline, and then gives `look` what a run with it does.
+fn check_both_ways(exit_code_without: Int, look: fn(Int, [Text])) {
+  Peers.set_page_size(20_000)
+  with_services(() => {
+    expect run_command("--new 2.0").exit_code == exit_code_without
+    run = run_command("--new 2.0 {ten_days}")
+    look(run.exit_code, printed_lines(run))
+  })
+}
+
+test "it stops for harm to the best-connected homes, though they still do better than the rest" {
+  Peers.add(2000, losing(old_home, 2, 2))
+  Peers.add(501, losing(pilot, 0, 1))
+  check_both_ways(0, (exit_code, lines) => {
+    expect exit_code == 4 and lines.has("warning sign old/1000 expected/1000 new/1000 seen allowed")
+    expect lines.has("lost connections 2000.0 0.0 1000.0 3507 7 far over")
+    expect lines.has("rollbacks 0.0 - 0.0 0 1")
+  })
+}
+
+const restarting_pilot = Thermostat {
+  ..pilot,
+  earlier: restarts("1111111111"),
+  days: restarts("1111111"),
+}
+
+test "it continues when troubled homes do no worse than they did" {
+  Peers.add(2000, old_home)
+  Peers.add(501, restarting_pilot)
+  check_both_ways(4, (exit_code, lines) => {
+    expect exit_code == 0 and lines.has("T1 / gas pass 501 0 0 0 2000")
+  })
+}
+
+test "baseline days from a device's update on excuse nothing" {
+  // That's 10:00 on the sixth baseline day.
+  installs = untroubled([("2.0", -590h)]).installs
+  Peers.add(2000, old_home)
+  Peers.add(501, Thermostat { ..restarting_pilot, installs, earlier: restarts("0000011111") })
+  check_with_defaults(ten_days, (exit_code, lines) => {
+    expect exit_code == 4 and lines.has("restarts 0.0 0.0 1000.0 3507 7 far over")
+  })
+}
+
+test "a rise on the old firmware is added to the expected rate, and a fall scales it" {
+  (on_old, on_new, row) = each(
+    (3, 7, "lost connections 3000.0 5000.0 7000.0 24549 21049 far over"),
+    (3, 6, ""),
+    (1, 3, "lost connections 1000.0 2000.0 3000.0 10521 8423 far over"),
+    (1, 2, ""),
+  )
+  Peers.add(2000, losing(old_home, 2, on_old))
+  Peers.add(501, losing(pilot, 4, on_new))
+  check_with_defaults(ten_days, (exit_code, lines) => {
+    expect if row == "" { exit_code == 0 } else { exit_code == 4 and lines.has(row) }
+  })
+}
+
+test "silent devices go by the days with no report in the pasts" {
+  Peers.add(1800, old_home)
+  Peers.add(200, Thermostat {
+    ..old_home,
+    earlier: restarts("00000-----"),
+    days: restarts("000000-"),
+  })
+
+  Peers.add(471, pilot)
+  Peers.add(30, Thermostat { ..pilot, days: restarts("000000-") })
+  check_both_ways(0, (exit_code, lines) => {
+    expect exit_code == 4 and lines.has("T1 / gas stop 471 30 0 0 2000")
+    expect lines.has("silent devices 100.0 50.0 59.9 30 29 over")
+    expect lines.has("days with no report 14.3 0.0 8.6 30 6 far over")
+  })
+}
+
+test "silent devices' pasts can spare the firmware a stop, but allow it nothing" {
+  Peers.add(1800, old_home)
+  Peers.add(200, Thermostat { ..old_home, days: restarts("000000-") })
+  Peers.add(1001, pilot)
+  Peers.add(100, Thermostat { ..restarting_pilot, days: restarts("111111-") })
+  check_both_ways(4, (exit_code, lines) => {
+    expect exit_code == 3 and lines.has("T1 / gas wait 1001 100 0 0 2000")
+    expect lines.has("restarts 0.0 0.0 78.9 600 14 over")
+  })
+}
+
+test "a group that's short of pasts isn't adjusted, and can still stop" {
+  Peers.add(2000, old_home)
+  add_partly_heard(501, 400, restarting_pilot)
+  check_with_defaults(ten_days, (exit_code, lines) => {
+    expect exit_code == 4 and lines.has("restarts 0.0 - 1000.0 3507 7 far over")
+  })
+}
+
+test "a sign with no old rate has no expected rate" {
+  // The old devices were last heard from on the day of the update.
+  Peers.add(50, Thermostat { ..old_home, days: restarts("0000---") })
+  Peers.add(50, Thermostat { ..pilot, installs: untroubled([("2.0", main_wave)]).installs })
+  check_with_defaults(ten_days, (exit_code, lines) => {
+    expect exit_code == 3 and lines.has("restarts - - 0.0 0 -")
+    expect lines.has("silent devices 1000.0 1000.0 0.0 0 60")
+  })
+}

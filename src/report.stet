@@ -96,12 +96,16 @@ fn missing_pasts(kind: Str, cohort: Cohort, policy: Policy) -> List<Text> {
 }
 
 fn signal_table(group: Comparison, policy: Policy) -> Text {
-  var rows: List<List<Text>> = [["warning sign", "old/1000", "new/1000", "seen", "allowed"]]
+  has_baseline = group.pasts is not none
+  var titles: List<Text> = ["warning sign", "old/1000", "new/1000", "seen", "allowed"]
+  if has_baseline { titles.insert(2, "expected/1000") }
+
+  var rows: List<List<Text>> = [titles]
   for signal in Signal.all {
     seen = signal.seen(group)
     if signal == :recent_rollbacks and seen.count == 0 { continue }
 
-    allowed = signal.allowed(group, policy.tolerance)
+    allowed = signal.allowed(group, policy)
     var row: List<Text> = [
       signal.title,
       per_thousand(signal.old_rate(group)),
@@ -109,14 +113,18 @@ fn signal_table(group: Comparison, policy: Policy) -> Text {
       "{seen.count}",
       allowed.map(most => "{most}") else "-",
     ]
-    if allowed is not none and not signal.is_within(group, policy.tolerance) {
-      row.push(if signal.is_far_over(group, policy.tolerance) { "far over" } else { "over" })
+    if has_baseline {
+      row.insert(2, signal.expected(group, policy).map(per_thousand) else "-")
+    }
+
+    if allowed is not none and not signal.is_within(group, policy) {
+      row.push(if signal.is_far_over(group, policy) { "far over" } else { "over" })
     }
 
     rows.push(row)
   }
 
-  unicode.format_table(rows, [:left, :right, :right, :right, :right])
+  unicode.format_table(rows, List.filled_by(titles.size, i => if i == 0 { :left } else { :right }))
 }
 
 fn per_thousand(rate: Rate) -> Text {

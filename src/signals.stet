@@ -1,6 +1,10 @@
 // The warning signs, and how much of each a group's updated devices may show.
+part expected
+
 import ./comparison { Comparison, Recent, Sides }
 import ./outcome { Outcome }
+import ./pasts { Cohort, Pasts }
+import ./verdict { Policy }
 import ./waves { WaveSides }
 
 pub type Unit = devices | days | reports
@@ -185,9 +189,9 @@ spec fn average_old_rate(signal: Signal, older: [Outcome], waves: [WaveSides]) -
 
 const billion = 1_000_000_000
 
-// The rate that sets the limit. It's the average of the waves' old rates, each weighted by what the
-// wave's own devices give this sign. That's exact if they all have the same, and otherwise it's
-// rounded down, by less than two billionths.
+// The rate that sets the limit, unless a baseline adjusts it. It's the average of the waves' old
+// rates, each weighted by what the wave's own devices give this sign. That's exact if they all have
+// the same, and otherwise it's rounded down, by less than two billionths.
 pub fn Signal.old_rate(self, group: Comparison) -> Rate {
   spec waves = group.sides().waves
   spec average = average_old_rate(self, group.older, waves)
@@ -242,28 +246,27 @@ fn Signal.worst(self, group: Comparison) -> Size {
   group.updated.map(device => @count(device)).max() else 0
 }
 
-// The limit on a new rate is the old rate, plus `percent` of it, plus `per_thousand`.
+// The limit on a new rate is the old or expected rate, plus `percent` of it, plus `per_thousand`.
 pub data Tolerance { percent: u16, per_thousand: u16 }
 
 // Returns the highest count that's within the limit, or none if there's no old rate to set one.
-fn Tolerance.allows(self, baseline: Rate, exposure: Size) -> i128? {
-  claim (result is none) == (baseline.exposure == 0)
+fn Tolerance.allows(self, usual: Rate, exposure: Size) -> i128? {
+  claim (result is none) == (usual.exposure == 0)
   claim if result is some(most) {
     most
-      == exposure * (baseline.count * (100 + @percent) * 10 + baseline.exposure * @per_thousand)
-        / (1000 * baseline.exposure)
+      == exposure * (usual.count * (100 + @percent) * 10 + usual.exposure * @per_thousand)
+        / (1000 * usual.exposure)
   }
 
-  claim if baseline.count == 0 and result is some(most) { most == exposure * @per_thousand / 1000 }
+  claim if usual.count == 0 and result is some(most) { most == exposure * @per_thousand / 1000 }
 
-  if baseline.exposure == 0 { return none }
-  scaled =
-    i128(baseline.count) * (100 + Int(@percent)) * 10 + i128(baseline.exposure) * @per_thousand
-  i128(exposure) * scaled / (1000 * i128(baseline.exposure))
+  if usual.exposure == 0 { return none }
+  scaled = i128(usual.count) * (100 + Int(@percent)) * 10 + i128(usual.exposure) * @per_thousand
+  i128(exposure) * scaled / (1000 * i128(usual.exposure))
 }
 
-pub fn Signal.allowed(self, group: Comparison, tolerance: Tolerance) -> i128? {
-  tolerance.allows(@old_rate(group), @earned(group))
+pub fn Signal.allowed(self, group: Comparison, policy: Policy) -> i128? {
+  policy.tolerance.allows(@limit_rate(group, policy), @earned(group))
 }
 
 // Recent devices change nothing that's allowed for the devices that are judged.
@@ -271,16 +274,16 @@ pub proof fn recent_devices_earn_nothing_for_others(
   signal: Signal,
   group: Comparison,
   recent: Recent,
-  tolerance: Tolerance,
+  policy: Policy,
 ) {
   require signal != :recent_rollbacks
 
-  claim signal.allowed(Comparison { ..group, recent }, tolerance)
-    == signal.allowed(group, tolerance)
+  claim signal.allowed(Comparison { ..group, recent }, policy) == signal.allowed(group, policy)
 }
 
 // The new rate is at most the limit, with both sides multiplied out so that nothing is rounded.
-pub spec fn within_limit(signal: Signal, sides: Sides, tolerance: Tolerance) -> Bool {
+pub spec fn within_limit(signal: Signal, sides: Sides, policy: Policy) -> Bool {
+  tolerance = policy.tolerance
   Sides { updated, recent, older, .. } = sides
   if signal == :recent_rollbacks {
     return older.size > 0 and recent.rolled_back * 1000 <= recent.kept * tolerance.per_thousand
@@ -288,18 +291,17 @@ pub spec fn within_limit(signal: Signal, sides: Sides, tolerance: Tolerance) -> 
 
   new_count = events(signal, updated)
   new_exposure = measured_over(signal, updated.filter(device => device.state == :reporting))
-  Fraction { count: old_count, exposure: old_exposure } =
-    average_old_rate(signal, older, sides.waves)
+  Fraction { count: old_count, exposure: old_exposure } = rate_for_limit(signal, sides, policy)
   old_exposure > 0
     and new_count * (1000 * old_exposure)
       <= new_exposure
         * (old_count * (100 + tolerance.percent) * 10 + old_exposure * tolerance.per_thousand)
 }
 
-pub fn Signal.is_within(self, group: Comparison, tolerance: Tolerance) -> Bool {
-  claim result == within_limit(self, group.sides(), tolerance)
+pub fn Signal.is_within(self, group: Comparison, policy: Policy) -> Bool {
+  claim result == within_limit(self, group.sides(), policy)
 
-  @allowed(group, tolerance) is some(most) and @seen(group).count <= most
+  @allowed(group, policy) is some(most) and @seen(group).count <= most
 }
 
 spec fn most_on_one_device(signal: Signal, side: [Outcome]) -> Int {
@@ -327,9 +329,10 @@ fn Signal.old_size(self, group: Comparison) -> Size {
 
 // The count is over its limit by more than three standard deviations, even without the worst
 // device.
-pub spec fn far_over_limit(signal: Signal, sides: Sides, tolerance: Tolerance) -> Bool {
+pub spec fn far_over_limit(signal: Signal, sides: Sides, policy: Policy) -> Bool {
   opaque
-  Sides { updated, recent, older, .. } = sides
+  Sides { updated, recent, .. } = sides
+  tolerance = policy.tolerance
   is_recent = signal == :recent_rollbacks
   new_count = if is_recent { recent.rolled_back } else { events(signal, updated) }
   new_exposure = if is_recent {
@@ -339,9 +342,8 @@ pub spec fn far_over_limit(signal: Signal, sides: Sides, tolerance: Tolerance) -
   }
 
   worst = if is_recent { 1 } else { most_on_one_device(signal, updated) }
-  Fraction { count: old_count, exposure: old_exposure } =
-    average_old_rate(signal, older, sides.waves)
-  old_size = smallest_old_side(signal, sides)
+  Fraction { count: old_count, exposure: old_exposure } = rate_for_far_over(signal, sides, policy)
+  old_size = size_compared_with(signal, sides, policy)
   if old_exposure <= 0 or old_size <= 0 { return false }
 
   limit = new_exposure
@@ -357,29 +359,29 @@ pub spec fn far_over_limit(signal: Signal, sides: Sides, tolerance: Tolerance) -
 
 // Every device earns allowance here, so that reports which were lost on both sides don't pass for a
 // fault in the firmware.
-pub fn Signal.is_far_over(self, group: Comparison, tolerance: Tolerance) -> Bool {
-  claim result == far_over_limit(self, group.sides(), tolerance)
+pub fn Signal.is_far_over(self, group: Comparison, policy: Policy) -> Bool {
+  claim result == far_over_limit(self, group.sides(), policy)
 
   seen = @seen(group)
-  baseline = @old_rate(group)
-  most = tolerance.allows(baseline, seen.exposure) else return false
+  usual = @far_over_rate(group, policy)
+  most = policy.tolerance.allows(usual, seen.exposure) else return false
   excess = i128(seen.count - @worst(group)) - most
 
   // How the gap between the sides would vary if events fell on either by chance, rounded up.
-  old_exposure = i128(@old_size(group))
-  spread = (i128(seen.count) * baseline.exposure + baseline.count * old_exposure) * seen.exposure
-  scale = baseline.exposure * old_exposure
+  old_exposure = i128(@compared_size(group, policy))
+  spread = (i128(seen.count) * usual.exposure + usual.count * old_exposure) * seen.exposure
+  scale = usual.exposure * old_exposure
   variance = (spread + scale - 1) / scale
   excess > 0 and excess * excess > 9 * variance
 }
 
 // Nothing is far over a limit that it's within.
-pub proof fn far_over_is_over(signal: Signal, sides: Sides, tolerance: Tolerance) {
-  claim if far_over_limit(signal, sides, tolerance) { not within_limit(signal, sides, tolerance) }
+pub proof fn far_over_is_over(signal: Signal, sides: Sides, policy: Policy) {
+  claim if far_over_limit(signal, sides, policy) { not within_limit(signal, sides, policy) }
 
-  Sides { updated, older, .. } = sides
-  Fraction { count: old_count, exposure: old_exposure } =
-    average_old_rate(signal, older, sides.waves)
+  updated = sides.updated
+  tolerance = policy.tolerance
+  Fraction { count: old_count, exposure: old_exposure } = rate_for_far_over(signal, sides, policy)
   scaled = old_count * (100 + tolerance.percent) * 10 + old_exposure * tolerance.per_thousand
   if old_exposure > 0 and signal != :recent_rollbacks {
     earned = measured_over(signal, updated.filter(device => device.state == :reporting))

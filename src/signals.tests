@@ -1,6 +1,11 @@
 import ./devices { group_of, quiet, restarting, rolled_back, silent, with_recent }
 
-const usual = Tolerance { percent: 20, per_thousand: 2 }
+const usual = Policy {
+  min_devices: 1,
+  min_days: 1,
+  min_reporting: 80,
+  tolerance: Tolerance { percent: 20, per_thousand: 2 },
+}
 
 fn over(group: Comparison) -> List<Signal> {
   Signal.all.filter(signal => not signal.is_within(group, usual))
@@ -70,13 +75,13 @@ test "recent rollbacks are allowed, over and far over just as other rollbacks ar
   old_count: Many,
   margin: Few,
 ) {
-  tolerance = Tolerance { percent: 20, per_thousand: u16(margin) }
+  policy = Policy { ..usual, tolerance: Tolerance { percent: 20, per_thousand: u16(margin) } }
   judged = group_of([(undone, rolled_back), (kept, quiet)], [(old_count, quiet)])
   recent = with_recent(group_of([], [(old_count, quiet)]), undone, kept)
   (usual_sign, recent_sign) = (Signal.rollbacks, Signal.recent_rollbacks)
-  expect recent_sign.allowed(recent, tolerance) == usual_sign.allowed(judged, tolerance)
-  expect recent_sign.is_within(recent, tolerance) == usual_sign.is_within(judged, tolerance)
-  expect recent_sign.is_far_over(recent, tolerance) == usual_sign.is_far_over(judged, tolerance)
+  expect recent_sign.allowed(recent, policy) == usual_sign.allowed(judged, policy)
+  expect recent_sign.is_within(recent, policy) == usual_sign.is_within(judged, policy)
+  expect recent_sign.is_far_over(recent, policy) == usual_sign.is_far_over(judged, policy)
 }
 
 test "neither kind of rollback is diluted by the other kind's devices" {

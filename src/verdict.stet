@@ -55,7 +55,7 @@ pub spec fn acceptable(sides: Sides, policy: Policy) -> Bool {
   enough_evidence(sides.updated, policy)
     and enough_evidence(sides.older, policy)
     and (sides.pasts is not some(pasts) or pasts.are_enough(policy))
-    and every signal: Signal { signals.within_limit(signal, sides, policy.tolerance) }
+    and every signal: Signal { signals.within_limit(signal, sides, policy) }
 }
 
 pub fn passes(group: Comparison, policy: Policy) -> Bool {
@@ -64,7 +64,7 @@ pub fn passes(group: Comparison, policy: Policy) -> Bool {
   has_enough(group.updated, policy)
     and has_enough(group.older, policy)
     and (group.pasts is not some(pasts) or pasts.are_enough(policy))
-    and Signal.all.all(signal => signal.is_within(group, policy.tolerance))
+    and Signal.all.all(signal => signal.is_within(group, policy))
 }
 
 // A group that falls short can't be made to pass by one more device that's silent or rolled back,
@@ -99,7 +99,7 @@ pub table Advice | word: Str {
 const alarming_losses = 5
 
 spec fn far_over_a_limit(sides: Sides, policy: Policy) -> Bool {
-  any signal: Signal { signals.far_over_limit(signal, sides, policy.tolerance) }
+  any signal: Signal { signals.far_over_limit(signal, sides, policy) }
 }
 
 // A stop doesn't wait for the updated side to have enough evidence, since firmware that silences
@@ -139,16 +139,16 @@ pub fn advice_from(group: Comparison, policy: Policy) -> Advice {
   claim if group.is_required and result == :proceed { acceptable(group.sides(), policy) }
 
   prove every signal: Signal {
-    if signals.far_over_limit(signal, group.sides(), policy.tolerance) {
-      not signals.within_limit(signal, group.sides(), policy.tolerance)
+    if signals.far_over_limit(signal, group.sides(), policy) {
+      not signals.within_limit(signal, group.sides(), policy)
     }
   } by {
-    signals.far_over_is_over(signal, group.sides(), policy.tolerance)
+    signals.far_over_is_over(signal, group.sides(), policy)
   }
 
   if group.is_required and passes(group, policy) { return :proceed }
 
-  is_far_over = Signal.all.any(signal => signal.is_far_over(group, policy.tolerance))
+  is_far_over = Signal.all.any(signal => signal.is_far_over(group, policy))
   if is_far_over and group.older.size >= policy.min_devices { return :stop }
 
   updated = Evidence.of(group.updated)

@@ -54,7 +54,7 @@ fn allowed(samples: [Sample]) -> List<i128> {
   assessed =
     assessment.assess(Rollout { new_version: "new" }, week, devices, days, [], policy, none)
   Signal.all.map(signal => {
-    signal.allowed(assessed.groups[0], policy.tolerance) else panic("there are old devices")
+    signal.allowed(assessed.groups[0], policy) else panic("there are old devices")
   })
 }
 

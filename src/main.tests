@@ -814,7 +814,28 @@ test "it continues when troubled homes do no worse than they did" {
   Peers.add(2000, old_home)
   Peers.add(501, restarting_pilot)
   check_both_ways(4, (exit_code, lines) => {
-    expect exit_code == 0 and lines.has("T1 / gas pass 501 0 0 0 2000")
+    expect exit_code == 0
+      and lines.last_items(2)
+        == ["T1 / gas pass 501 0 0 0 2000", "T1 / gas passes only with the baseline."]
+  })
+}
+
+test "each group that passes only with the baseline says so, whatever the recommendation" {
+  for heating in ["wood\nfire", "oil", "gas", "coal"] {
+    Peers.add(50, Thermostat { ..old_home, heating })
+    device = if heating == "gas" { pilot } else { restarting_pilot }
+    Peers.add(if heating == "coal" { 49 } else { 50 }, Thermostat { ..device, heating })
+  }
+
+  Peers.add(1, Thermostat { ..old_home, is_listed: false })
+  check_with_defaults("{ten_days} {each("", "--require T1 gas")}", (exit_code, lines) => {
+    expect exit_code == 4 and lines[lines.size - 5].ends_with("fire pass 50 0 0 0 50")
+    expect lines.last_items(4) == [
+      "T1 / oil passes only with the baseline.",
+      "T1 / wood\u{fffd}fire passes only with the baseline.",
+      "",
+      "Left out: the reports of 1 device with no history.",
+    ]
   })
 }
 

@@ -147,7 +147,20 @@ fn Report.overview(self) -> Text {
     ])
   }
 
-  unicode.format_table(rows, [:left, :left, :right, :right, :right, :right, :right])
+  var text = unicode.format_table(rows, [:left, :left, :right, :right, :right, :right, :right])
+  for group in @groups {
+    if needs_its_baseline(group, @policy) {
+      text.add(printable("{group.group}") + " passes only with the baseline.\n")
+    }
+  }
+
+  text
+}
+
+fn needs_its_baseline(group: Comparison, policy: Policy) -> Bool {
+  group.pasts is not none
+    and result_of(group, policy) == "pass"
+    and not verdict.passes(Comparison { ..group, pasts: none }, policy)
 }
 
 fn result_of(group: Comparison, policy: Policy) -> Str {

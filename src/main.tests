@@ -3,7 +3,7 @@ import server/scenarios {
   Behavior, CommandResult, Peers, checkpoint, run_command, set_peer, set_peer_behavior, wait,
 }
 import ./fakes { FakeServices, Thermostat }
-import ./model { Choices, Copies, Crowds, Sample }
+import ./model { Choices, Copies, Crowds, Homes, Limits, Sample }
 import ./model_run
 
 with scenarios
@@ -258,17 +258,23 @@ test "the whole report and the exit code match the model's" (
 
 test "they match when some days have reports from no listed device" (
   crowds: Crowds,
-  is_lost: [Bool; 3],
+  is_lost: [Bool; 6],
+  has_baseline: Bool,
   strangers: Strangers,
 ) {
   var samples = model.crowded_fleet(crowds, 12)
   for edit sample in samples {
-    for day in 0..3 {
-      if is_lost[day] { sample.lose_reports(day) }
+    for day in -3..3 {
+      if is_lost[day + 3] { sample.lose_reports(day) }
     }
   }
 
-  expect_the_models_report(samples, strangers, Choices {})
+  expect_the_models_report(samples, strangers, Choices { has_baseline })
+}
+
+test "they match for homes with all sorts of pasts" (homes: Homes) {
+  limits = Limits { min_reporting: 10, margin: 100 }
+  expect_the_models_report(model.fleet_of(homes), 0, Choices { limits, has_baseline: true })
 }
 
 // ## Rollbacks in the latest wave

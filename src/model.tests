@@ -1,9 +1,10 @@
 // Compares the program's logic with a slow model of the rules, on generated fleets. The model
-// counts in half days from the start of a three-day window.
+// counts in half days from the start of a three-day window. A baseline is the three days before it.
 import ./comparison { Comparison }
 import ./fleet { DayReports, Device, Fleet, Group, Health }
 import ./history { Install }
 import ./outcome { Rollout }
+import ./pasts { Baseline }
 import ./report { Report }
 import ./signals { Rate, Signal, Tolerance }
 import ./verdict { Advice, Policy }
@@ -26,12 +27,29 @@ pub table Kind | model: Text | heating: Text {
 // What the services send about a device at one time.
 pub data Listing { installs: Installs, reports: Reports }
 
+// What happened to a device during the baseline.
+pub data Earlier { install: (Version, EarlierHalfDay)? = none, reports: Reports = [(0, 0); 3] }
+type EarlierHalfDay = Int where -7 <= it <= -3
+
 // `began_on` was installed long ago, and `again` is sent after all the other devices.
-pub data Sample { kind: Kind, began_on: Version?, first: Listing, again: Listing? = none }
+pub data Sample {
+  kind: Kind,
+  began_on: Version?,
+  earlier: Earlier = Earlier {},
+  first: Listing,
+  again: Listing? = none,
+}
+
 type Samples = List<Sample> where it.size <= 8
 
 // The command line. The limits' defaults are loose enough for a few devices to pass.
-pub data Choices { only_previous: Bool = false, required: Kinds = [], limits: Limits = Limits {} }
+pub data Choices {
+  only_previous: Bool = false,
+  required: Kinds = [],
+  limits: Limits = Limits {},
+  has_baseline: Bool = false,
+}
+
 type Kinds = List<Kind> where it.size <= 3
 
 pub data Limits {
@@ -53,6 +71,7 @@ pub type Crowds = List<Crowd> where it.size <= 4
 pub fn Sample.first_installs(self) -> List<(Version, Int)> {
   var all = List<(Version, Int)>()
   if @began_on is some(version) { all.push((version, -100)) }
+  if @earlier.install is some((version, half_day)) { all.push((version, half_day)) }
   for (version, half_day) in @first.installs { all.push((version, half_day)) }
   all
 }
@@ -67,6 +86,8 @@ pub fn Sample.later_installs(self) -> List<(Version, Int)> {
 fn Sample.all_installs(self) -> List<(Version, Int)> { @first_installs() + @later_installs() }
 
 fn Sample.report(self, day: Int) -> (Small, Small)? {
+  if day < 0 { return @earlier.reports[day + 3] }
+
   var sent = [@first.reports[day]].filter_map(report => report)
   if @again is some(later) and later.reports[day] is some(report) { sent.push(report) }
   (try sent.map(report => report.0).max(), try sent.map(report => report.1).max())
@@ -100,6 +121,7 @@ fn Sample.kept_the_update(self) -> Bool {
 pub data Judged { state: outcome.State, days: List<(Small, Small)?> }
 
 const three_days: List<Int> = [0, 1, 2]
+const baseline_days: List<Int> = [-3, -2, -1]
 
 fn Sample.judge_new(self) -> Judged? {
   if @updated_at() >= 4 { return none }
@@ -168,6 +190,50 @@ fn model_waves(members: [Sample], of_group: [Judged], choices: Choices) -> List<
   })
 }
 
+// A rate in the pasts doesn't go by the state.
+fn Sample.past(self, only_previous: Bool) -> Judged? {
+  days = baseline_days.filter(day => {
+    @version_on(day) is some(version)
+      and 2 * day < @updated_at()
+      and (version == :previous or not only_previous)
+  })
+
+  if days.all(day => @report(day) is none) { return none }
+  Judged { state: :reporting, days: days.map(day => @report(day)) }
+}
+
+// How many pasts some devices need, and those that they have.
+pub data PastKind { needed: Int, pasts: List<Judged> }
+pub data ModelPasts { updated: PastKind, other: PastKind, all_judged: PastKind }
+
+fn past_kind(devices: [Sample], choices: Choices) -> PastKind {
+  var needed: Int = choices.limits.min_devices
+  while 100 * needed < choices.limits.min_reporting * devices.size { needed += 1 }
+  PastKind { needed, pasts: devices.filter_map(sample => sample.past(choices.only_previous)) }
+}
+
+fn model_pasts(members: [Sample], first_day: Int, choices: Choices) -> ModelPasts? {
+  if not choices.has_baseline { return none }
+
+  all_judged = members.filter(sample => sample.updated_at() < 4)
+  others = members.filter(sample => {
+    sample.updated_at() >= 4 and sample.judge_old(first_day, choices.only_previous) is not none
+  })
+
+  ModelPasts {
+    updated: past_kind(
+      all_judged.filter(sample => sample.judge_new()?.state == :reporting),
+      choices,
+    ),
+    other: past_kind(others, choices),
+    all_judged: past_kind(all_judged, choices),
+  }
+}
+
+fn ModelPasts.is_short(self) -> Bool {
+  [@updated, @other].any(kind => kind.pasts.size < kind.needed)
+}
+
 // One group. `recent` says of each recent device whether it was rolled back.
 pub data Sides {
   kind: Kind,
@@ -176,6 +242,7 @@ pub data Sides {
   recent: List<Bool>,
   older: List<Judged>,
   waves: List<Wave>,
+  pasts: ModelPasts?,
 }
 
 pub fn model_groups(samples: [Sample], choices: Choices) -> List<Sides> {
@@ -192,6 +259,7 @@ pub fn model_groups(samples: [Sample], choices: Choices) -> List<Sides> {
       recent: members.filter(sample => sample.is_recent()).map(sample => sample.was_rolled_back()),
       older,
       waves: model_waves(members, older, choices),
+      pasts: model_pasts(members, new_days.first() else 0, choices),
     }
   })
 }
@@ -202,8 +270,11 @@ pub fn reporting(side: [Judged]) -> List<Judged> {
 
 // One warning sign. `earned` is the part of the new exposure that adds to what's allowed, and
 // `worst` is the most that one device counts for. `old_exposure` is for the standard deviation.
+// If the sign is adjusted, it has an `expected` rate, and another for deciding "far over".
 pub data Sign {
   old_rate: (Int, Int),
+  expected: (Int, Int)? = none,
+  expected_for_far_over: (Int, Int)? = none,
   old_exposure: Int,
   new_rate: (Int, Int),
   earned: Int,
@@ -233,19 +304,63 @@ fn Sides.old_size(self, sign: Int) -> Int {
   @waves.map(wave => rates(wave.older)[sign].1).sorted()[0]
 }
 
+// The first sign borrows from the third.
+fn PastKind.rate(self, sign: Int) -> (Int, Int) {
+  rates(@pasts)[if sign == 0 { 2 } else { sign }]
+}
+
+// It's worked out in exact fractions, and then rounded up to a billionth as the program's is.
+fn Sides.expected(self, sign: Int, start: (Int, Int), other: (Int, Int)) -> (Int, Int) {
+  var top: i128 = 0, bottom: i128 = 1
+  parts = @weighted_rates(sign)
+  for (weight, (count, exposure)) in parts {
+    top = top * exposure + bottom * weight * count
+    bottom *= exposure
+  }
+
+  bottom *= parts.sum(part => part.0)
+  rise = top * other.1 - bottom * other.0
+  if rise >= 0 {
+    top = bottom * other.1 * start.0 + rise * start.1
+    bottom *= other.1 * start.1
+  } else {
+    top *= start.0 * other.1
+    bottom *= start.1 * other.0
+  }
+
+  (Int((top * 1_000_000_000 + bottom - 1) / bottom), 1_000_000_000)
+}
+
+fn Sides.adjust(self, sign: Int, plain: Sign) -> Sign {
+  known = @pasts else return plain
+  if known.is_short() or sign == rollbacks_sign or plain.old_rate.1 == 0 { return plain }
+
+  (own, other, all) =
+    (known.updated.rate(sign), known.other.rate(sign), known.all_judged.rate(sign))
+  higher = if all.0 * own.1 > own.0 * all.1 { all } else { own }
+  Sign {
+    ..plain,
+    expected: @expected(sign, own, other),
+    expected_for_far_over: @expected(sign, higher, other),
+    old_exposure: [plain.old_exposure, own.1, other.1].sorted()[0],
+  }
+}
+
 pub fn Sides.signs(self) -> List<Sign> {
   earned = rates(reporting(@updated))
   singly = @updated.map(device => rates([device]))
   var signs = List<Sign>()
   for i, new_rate in rates(@updated) {
     worst = singly.map(each_rate => each_rate[i].0).max() else 0
-    signs.push(Sign {
+    plain = Sign {
       old_rate: @old_rate(i),
       old_exposure: @old_size(i),
       new_rate,
       earned: earned[i].1,
       worst,
-    })
+    }
+
+    signs.push(@adjust(i, plain))
   }
 
   undone = @recent.count(was_undone => was_undone)
@@ -260,21 +375,25 @@ pub fn Sides.signs(self) -> List<Sign> {
   ]
 }
 
-pub fn Sign.allowance(self, exposure: Int, limits: Limits) -> Int? {
-  (count, old_exposure) = @old_rate
+fn allowance(rate: (Int, Int), exposure: Int, limits: Limits) -> Int? {
+  (count, old_exposure) = rate
   if old_exposure == 0 { return none }
 
   in_thousandths = 1000 * count + 10 * limits.tolerance * count + limits.margin * old_exposure
   exposure * in_thousandths / old_exposure / 1000
 }
 
+pub fn Sign.allowed(self, limits: Limits) -> Int? {
+  allowance(@expected else @old_rate, @earned, limits)
+}
+
 fn Sign.is_within(self, limits: Limits) -> Bool {
-  @allowance(@earned, limits) is some(most) and @new_rate.0 <= most
+  @allowed(limits) is some(most) and @new_rate.0 <= most
 }
 
 pub fn Sign.is_far_over(self, limits: Limits) -> Bool {
-  most = @allowance(@new_rate.1, limits) else return false
-  (count, per) = @old_rate
+  (count, per) = @expected_for_far_over else @old_rate
+  most = allowance((count, per), @new_rate.1, limits) else return false
   variance =
     ((@new_rate.0 * per + count * @old_exposure) * @new_rate.1).ceil_div(per * @old_exposure)
   F64(@new_rate.0 - @worst) > F64(most) + 3.0 * F64(variance).sqrt()
@@ -297,6 +416,7 @@ fn is_enough(side: [Judged], limits: Limits) -> Bool {
 pub fn Sides.passes(self, limits: Limits) -> Bool {
   is_enough(@updated, limits)
     and is_enough(@older, limits)
+    and not (@pasts is some(known) and known.is_short())
     and @signs().all(sign => sign.is_within(limits))
 }
 
@@ -316,8 +436,9 @@ pub fn Sides.advice(self, limits: Limits) -> Advice {
   if lost >= 5 and not keeps_reporting(@updated, limits) { :wait } else { :proceed }
 }
 
-pub fn empty_days(samples: [Sample]) -> List<Int> {
-  three_days.filter(day => samples.all(sample => sample.report(day) is none))
+pub fn empty_days(samples: [Sample], choices: Choices) -> List<Int> {
+  days = if choices.has_baseline { baseline_days + three_days } else { three_days }
+  days.filter(day => samples.all(sample => sample.report(day) is none))
 }
 
 pub fn model_advice(groups: [Sides], empty_days: [Int], limits: Limits) -> Advice {
@@ -378,6 +499,15 @@ fn compare(samples: [Sample], choices: Choices = Choices {}) -> List<Comparison>
     if sample.again is some(later) { send_reports(edit days, devices, i, later.reports) }
   }
 
+  var baseline = Baseline {
+    window: Window { start: judged.midnight(-3), days: 3 },
+    days: List.filled(3, DayReports.new(devices)),
+  }
+
+  for i, sample in samples {
+    send_reports(edit baseline.days, devices, i, sample.earlier.reports)
+  }
+
   var rollout = Rollout { new_version: "candidate" }
   if choices.only_previous { rollout.old_versions.push("previous") }
   comparison.by_group(
@@ -387,6 +517,7 @@ fn compare(samples: [Sample], choices: Choices = Choices {}) -> List<Comparison>
     days,
     choices.required.map(kind => kind.group()),
     choices.limits.min_devices,
+    if choices.has_baseline { baseline } else { none },
   )
 }
 
@@ -431,6 +562,11 @@ fn expect_the_models_answers(samples: [Sample], choices: Choices) {
     expect measured(signal => signal.rate(group.older))
       == rates(modeled[i].older) + [(0, modeled[i].older.size)]
     expect measured(signal => signal.old_rate(group)) == signs.map(sign => sign.old_rate)
+    expect Signal.all.map(
+      signal => signal.expected(group, chosen).map(rate => (Int(rate.count), Int(rate.exposure)))
+    ) == signs.map(sign => sign.expected)
+    expect Signal.all.map(signal => signal.is_far_over(group, chosen))
+      == signs.map(sign => sign.is_far_over(choices.limits))
     for sign in 0..7 {
       expect_the_average(signs[sign].old_rate, modeled[i].weighted_rates(sign))
     }
@@ -440,7 +576,7 @@ fn expect_the_models_answers(samples: [Sample], choices: Choices) {
   }
 
   expect verdict.recommend(groups, chosen)
-    == model_advice(modeled, empty_days(samples), choices.limits)
+    == model_advice(modeled, empty_days(samples, choices), choices.limits)
 }
 
 test "the rates and the recommendation match the model's" (
@@ -448,7 +584,9 @@ test "the rates and the recommendation match the model's" (
   only_previous: Bool,
   required: Kinds,
 ) {
-  expect_the_models_answers(drawn + quiet_pair, Choices { only_previous, required })
+  for has_baseline in [false, true] {
+    expect_the_models_answers(drawn + quiet_pair, Choices { only_previous, required, has_baseline })
+  }
 }
 
 // The crowds, with 12 quiet devices on each side of the first group, and `on_old` in the others.
@@ -465,6 +603,11 @@ pub fn crowded_fleet(crowds: [Crowd], on_old: Copies) -> List<Sample> {
 }
 
 pub fn Sample.lose_reports(edit self, day: Int) {
+  if day < 0 {
+    @earlier.reports[day + 3] = none
+    return
+  }
+
   @first.reports[day] = none
   if edit @again is some(later) { later.reports[day] = none }
 }
@@ -474,7 +617,27 @@ test "they match for crowds of devices too, under any limits" (
   on_old: Copies,
   choices: Choices,
 ) {
-  expect_the_models_answers(crowded_fleet(crowds, on_old), choices)
+  for has_baseline in [false, true] {
+    expect_the_models_answers(crowded_fleet(crowds, on_old), Choices { ..choices, has_baseline })
+  }
+}
+
+// Each crowd is in the first group and has one history, so that most signs are adjusted.
+pub data Home { copies: Copies, updated_at: HalfDay?, before: Reports, after: Reports }
+pub type Homes = List<Home> where it.size <= 6
+
+pub fn fleet_of(homes: [Home]) -> List<Sample> {
+  homes.flat_map(home => {
+    var sample = quiet(if home.updated_at is some(at) { [(:candidate, at)] } else { [] })
+    sample.earlier.reports = home.before
+    sample.first.reports = home.after
+    List.filled(home.copies, sample)
+  }) + quiet_pair
+}
+
+test "they match for homes with all sorts of pasts" (homes: Homes, margin: Margin) {
+  limits = Limits { min_reporting: 10, tolerance: 0, margin: margin / 10 }
+  expect_the_models_answers(fleet_of(homes), Choices { limits, has_baseline: true })
 }
 
 // ## What must never happen, whenever a device was updated

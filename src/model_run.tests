@@ -15,8 +15,14 @@ fn thermostat(
     model: sample.kind.model,
     heating: sample.kind.heating,
     installs: installs.map(((version, half_day)) => (copy version.name, 12h * half_day)),
-    days: reports.map(report => report.map(counts => (Int(counts.0), Int(counts.1)))),
+    days: as_sent(reports),
+    earlier: as_sent(sample.earlier.reports),
+    earlier_by: 3,
   }
+}
+
+fn as_sent(reports: Reports) -> List<(Int, Int)?> {
+  reports.map(report => report.map(counts => (Int(counts.0), Int(counts.1))))
 }
 
 // `strangers` is how many more devices report every day, and have no history.
@@ -49,6 +55,7 @@ pub fn command_line(choices: Choices) -> Text {
   line.add(" --min-reporting {limits.min_reporting}")
   line.add(" --tolerance {limits.tolerance} --margin {limits.margin}")
   if choices.only_previous { line.add(" --old previous") }
+  if choices.has_baseline { line.add(" --baseline 2027-02-17 2027-02-19") }
   for kind in choices.required { line.add(" --require {kind.model} {kind.heating}") }
   line
 }
@@ -59,7 +66,7 @@ pub fn command_line(choices: Choices) -> Text {
 pub fn expected(samples: [Sample], strangers: Size, choices: Choices) -> (Int, List<Text>) {
   limits = choices.limits
   groups = model.model_groups(samples, choices)
-  empty_days = model.empty_days(samples)
+  empty_days = model.empty_days(samples, choices)
   advice = model.model_advice(groups, empty_days, limits)
   responsible = groups.filter(group => advice != :proceed and group.advice(limits) == advice)
   count = responsible.size
@@ -78,18 +85,25 @@ pub fn expected(samples: [Sample], strangers: Size, choices: Choices) -> (Int, L
     )
   }
 
+  ending = if choices.has_baseline { ", with a baseline of 2027-02-17 to 2027-02-19." } else { "." }
   var lines: List<Text> = [
     "Recommendation: {word}",
-    "Firmware candidate, judged on 2027-02-20 to 2027-02-22 (UTC).",
+    "Firmware candidate, judged on 2027-02-20 to 2027-02-22 (UTC){ending}",
   ]
   if not empty_days.is_empty() {
-    lines.push("No reports for {empty_days.map(day => "2027-02-2{day}").join(", ")}.")
+    lines.push("No reports for {empty_days.map(day => "2027-02-{20 + day}").join(", ")}.")
   }
 
   if advice == :proceed or count > 0 { lines.push(reason) }
   for group in responsible { lines.extend(explanation(group, limits)) }
   lines.push("group result reporting silent rolled back too recent on old")
   for group in groups { lines.push(overview_row(group, limits)) }
+  for i, without in model.model_groups(samples, Choices { ..choices, has_baseline: false }) {
+    if result_of(groups[i], limits) == "pass" and result_of(without, limits) != "pass" {
+      lines.push("{name(without)} passes only with the baseline.")
+    }
+  }
+
   if strangers > 0 {
     lines.push(
       "Left out: the reports of {strangers} device{if strangers == 1 { "" } else { "s" }} with no history."
@@ -116,12 +130,25 @@ fn explanation(group: Sides, limits: Limits) -> List<Text> {
   var lines = [name(group)]
     + shortfalls("New", group.updated, limits)
     + shortfalls("Old", group.older, limits)
+  if group.pasts is some(known) {
+    for (title, kind) in [("updated", known.updated), ("other", known.other)] {
+      if kind.pasts.size < kind.needed {
+        lines.push("Baseline: {kind.pasts.size} of the {kind.needed} {title} devices needed.")
+      }
+    }
+  }
+
   has_recent_rollbacks = group.recent.has(true)
   if group.updated.is_empty() and not has_recent_rollbacks { return lines }
 
-  lines.push("warning sign old/1000 new/1000 seen allowed")
+  has_baseline = group.pasts is not none
+  lines.push(
+    "warning sign old/1000 {if has_baseline { "expected/1000 " } else { "" }}new/1000 seen allowed"
+  )
   for i, sign in group.signs() {
-    if i < 7 or has_recent_rollbacks { lines.push("{sign_titles[i]} {sign_row(sign, limits)}") }
+    if i < 7 or has_recent_rollbacks {
+      lines.push("{sign_titles[i]} {sign_row(sign, has_baseline, limits)}")
+    }
   }
 
   lines
@@ -148,9 +175,10 @@ fn shortfalls(title: Str, side: [Judged], limits: Limits) -> List<Text> {
   lines.map(line => "{title} firmware: {line}")
 }
 
-fn sign_row(sign: Sign, limits: Limits) -> Text {
-  counts = "{per_thousand(sign.old_rate)} {per_thousand(sign.new_rate)} {sign.new_rate.0}"
-  most = sign.allowance(sign.earned, limits) else return "{counts} -"
+fn sign_row(sign: Sign, has_baseline: Bool, limits: Limits) -> Text {
+  adjusted = if has_baseline { " {sign.expected.map(per_thousand) else "-"}" } else { "" }
+  counts = "{per_thousand(sign.old_rate)}{adjusted} {per_thousand(sign.new_rate)} {sign.new_rate.0}"
+  most = sign.allowed(limits) else return "{counts} -"
   mark = if sign.is_far_over(limits) {
     " far over"
   } else if sign.new_rate.0 > most {
@@ -166,13 +194,15 @@ fn per_thousand(rate: (Int, Int)) -> Text {
   if rate.1 == 0 { "-" } else { (F64(1000 * rate.0) / F64(rate.1)).to_fixed(1) }
 }
 
-fn overview_row(group: Sides, limits: Limits) -> Text {
-  shown = match group.advice(limits) {
+fn result_of(group: Sides, limits: Limits) -> Str {
+  match group.advice(limits) {
     :proceed => if group.passes(limits) { "pass" } else { "not required" }
     :wait => "wait"
     :stop => "stop"
   }
+}
 
+fn overview_row(group: Sides, limits: Limits) -> Text {
   counts = [
     group.updated.count(device => device.state == :reporting),
     group.updated.count(device => device.state == :silent),
@@ -181,5 +211,5 @@ fn overview_row(group: Sides, limits: Limits) -> Text {
     group.recent.count(was_undone => not was_undone),
     group.older.size,
   ]
-  "{name(group)} {shown} {counts.map(count => "{count}").join(" ")}"
+  "{name(group)} {result_of(group, limits)} {counts.map(count => "{count}").join(" ")}"
 }

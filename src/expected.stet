@@ -58,7 +58,9 @@ fn Signal.expected_from(self, start: Cohort, other: Cohort, group: Comparison) -
   own = @past_rate(start).finely()
   then = @past_rate(other).finely()
   now = @fine_old_rate(group)
-  moved = if now >= then { own + (now - then) } else { scaled(own, now, then) }
+
+  // The divisor is rounded up, so that the last step never starts from above the exact answer.
+  moved = if now >= then { own + (now - then) } else { scaled(own, now, then + 1) }
   Rate { count: Int((moved + fine / billion - 1) / (fine / billion)), exposure: billion }
 }
 
@@ -138,13 +140,13 @@ spec fn moved_rate(signal: Signal, start: [Outcome], other: [Outcome], sides: Si
   start_rate = in_fine_units(rate_in_pasts(signal, start))
   other_rate = in_fine_units(rate_in_pasts(signal, other))
   old_rate = finer_average(signal, sides.older, sides.waves)
-  exact = if old_rate >= other_rate {
+  moved = if old_rate >= other_rate {
     start_rate + old_rate - other_rate
   } else {
-    share_of(start_rate, old_rate, other_rate)
+    share_of(start_rate, old_rate, other_rate + 1)
   }
 
-  Fraction { count: exact.ceil_div(10_000_000_000_000_000_000), exposure: 1_000_000_000 }
+  Fraction { count: moved.ceil_div(10_000_000_000_000_000_000), exposure: 1_000_000_000 }
 }
 
 spec fn rate_for_limit(signal: Signal, sides: Sides, policy: Policy) -> Fraction {

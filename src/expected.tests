@@ -72,3 +72,16 @@ test "the highest counts that reports can have still get an answer" {
   expect Signal.restarts.is_within(group, policy) == is_excused
   expect Signal.restarts.is_far_over(group, policy) == not is_excused
 }
+
+test "an excess isn't far over if either kind of past is so small that chance could explain it" {
+  (own, other, on_old, expected) = each(
+    (9000, 9000, 9000, true),
+    (100, 9000, 9000, false),
+    (9000, 100, 9000, false),
+    (9000, 9000, 100, false),
+  )
+
+  // The worst device doesn't count, so there are two that each have 50 restarts.
+  group = adjusted((0, own), (0, other), [(0, on_old), (0, on_old)], seen: 50)
+  expect Signal.restarts.is_far_over(group, policy) == expected
+}

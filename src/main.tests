@@ -914,3 +914,13 @@ test "a sign with no old rate has no expected rate" {
     expect lines.has("silent devices 1000.0 1000.0 0.0 0 60")
   })
 }
+
+test "for silent devices, the size of the pasts is in days" {
+  // Counted as 50 devices, the other pasts could have missed this by chance.
+  add_partly_heard(2000, 50, old_home)
+  Peers.add(980, pilot)
+  Peers.add(30, Thermostat { ..pilot, days: restarts("000000-") })
+  check_with_defaults("{ten_days} --min-reporting 0", (exit_code, lines) => {
+    expect exit_code == 4 and lines.has("silent devices 0.0 0.0 29.7 30 1 far over")
+  })
+}

@@ -5,7 +5,7 @@ import ./fleet { DayReports, Fleet, Group }
 import ./history
 import ./outcome { Rollout, State }
 import ./pasts { Baseline }
-import ./signals
+import ./signals { Signal }
 import ./survey { Survey }
 import ./verdict { Advice, Policy }
 import ./window { Window }
@@ -61,12 +61,20 @@ pub data Assessment {
 }
 
 fn find_empty_days(window: Window, fleet: Fleet, days: [DayReports]) -> List<Size> {
-  claim every rollout: Rollout {
-    result == Survey { rollout, window, fleet, days, baseline: none }.empty_days()
+  claim result == survey.empty_days_in(window, fleet, days)
+  claim if result.is_empty() and not fleet.devices.is_empty() {
+    every day in 0..window.days { not survey.is_empty_day(days, day) }
   }
 
   var empty_days = List<Size>()
   for day in 0..window.days {
+    invariant empty_days
+      == if fleet.devices.is_empty() {
+        []
+      } else {
+        range_list(0, day).filter(each => survey.is_empty_day(days, each))
+      }
+
     if not fleet.devices.is_empty() and days[day].is_empty() { empty_days.push(day) }
   }
 
@@ -90,11 +98,11 @@ pub fn assess(
 
   // The rollout never goes on while a judged day or a baseline day has no reports at all.
   claim if result.advice == :proceed and baseline is some(earlier) {
-    every day in 0..earlier.window.days { not found.during(earlier).is_empty_day(day) }
+    every day in 0..earlier.window.days { not survey.is_empty_day(earlier.days, day) }
   }
 
   claim if result.advice == :proceed {
-    every day in 0..window.days { not found.is_empty_day(day) }
+    every day in 0..window.days { not survey.is_empty_day(days, day) }
   }
 
   // The report gets each group once, with every device that was rolled back counted once.
@@ -231,6 +239,9 @@ pub proof fn rollbacks_are_never_excused(
   rollbacks_add_up(found, group)
   judged_or_recent(found, found.members(group))
   prove kept >= reporting + recent.kept
+  prove signals.within_limit(:recent_rollbacks, found.sides(group, policy.min_devices), policy)
+  prove recent.rolled_back * 1000 <= recent.kept * policy.tolerance.per_thousand
+  prove undone == judged_undone + recent.rolled_back
 }
 
 // Nor while any other group has had many rolled back, whenever they came and whether or not it has
@@ -334,6 +345,111 @@ pub proof fn only_reporting_devices_have_weight(found: Survey, position: Int) {
     prove every other: Int {
       (found.in_wave(other, position) is not none) == (other == first)
     }
+  }
+}
+
+// With a baseline, the rollout never goes on unless enough of each required group's updated
+// devices, and enough of its other devices, reported from the old firmware during it.
+pub proof fn continuing_takes_enough_pasts(
+  found: Survey,
+  required: [Group],
+  group: Group,
+  policy: Policy,
+) {
+  require right_advice(found, required, policy) == :proceed and is_required(found, required, group)
+  require found.baseline is not none
+
+  spec updated = found.reporting_among(found.members(group))
+  spec others = found.others_among(found.members(group), found.first_day(group))
+
+  claim are_well_known(found, updated, policy) and are_well_known(found, others, policy)
+
+  prove passes(found, group, policy)
+  pasts = found.pasts_of(found.members(group), found.first_day(group)) else return
+  prove pasts.are_enough(policy)
+  prove pasts.updated == found.cohort(updated) and pasts.other == found.cohort(others)
+  count_pasts(found, updated)
+  count_pasts(found, others)
+}
+
+spec fn are_well_known(found: Survey, positions: [Int], policy: Policy) -> Bool {
+  known = positions.count(position => was_heard_before(found, position))
+  known >= policy.min_devices and known * 100 >= positions.size * policy.min_reporting
+}
+
+// It sent a report for a baseline day that counts as old firmware.
+spec fn was_heard_before(found: Survey, position: Int) -> Bool {
+  found.baseline is some(baseline)
+    and any day in found.rollout.days_for(:older, baseline.window, found.installs(position)) {
+      found.during(baseline).reports(position).get(day) is some(some(_))
+    }
+}
+
+proof fn count_pasts(found: Survey, positions: [Int]) {
+  claim found.cohort(positions).pasts.size
+    == positions.count(position => was_heard_before(found, position))
+
+  last = positions.last() else return
+  count_pasts(found, positions[..positions.size - 1])
+  prove (found.past(last) is not none) == was_heard_before(found, last)
+}
+
+// Two runs that differ only in the pasts of silent and rolled-back judged devices hold each sign to
+// the same limit, and agree on whether the group has enough pasts.
+pub proof fn lost_devices_pasts_allow_nothing(
+  found: Survey,
+  baseline: Baseline,
+  group: Group,
+  policy: Policy,
+) {
+  spec changed = Survey { ..found, baseline }
+  spec before = found.sides(group, policy.min_devices)
+  spec after = changed.sides(group, policy.min_devices)
+
+  require found.baseline is not none
+  require every position in found.members(group) {
+    changed.past(position) == found.past(position)
+      or found.on_new(position) is some(device) and device.state != :reporting
+  }
+
+  claim every signal: Signal {
+    signals.rate_for_limit(signal, after, policy) == signals.rate_for_limit(signal, before, policy)
+  }
+
+  claim verdict.acceptable(after, policy) == verdict.acceptable(before, policy)
+
+  prove changed.members(group) == found.members(group)
+  prove every day: Int {
+    changed.is_under_way(group, day) == found.is_under_way(group, day)
+  }
+
+  prove changed.first_day(group) == found.first_day(group)
+  prove after.updated == before.updated and after.recent == before.recent
+  prove after.older == before.older
+  prove after.waves == before.waves
+  updated = found.reporting_among(found.members(group))
+  others = found.others_among(found.members(group), found.first_day(group))
+  prove changed.reporting_among(found.members(group)) == updated
+  prove changed.others_among(found.members(group), found.first_day(group)) == others
+  prove every position in updated { changed.past(position) == found.past(position) }
+  prove every position in others { changed.past(position) == found.past(position) }
+  same_pasts_same_cohort(found, changed, updated)
+  same_pasts_same_cohort(found, changed, others)
+  prove before.pasts?.updated == found.cohort(updated)
+    and before.pasts?.other == found.cohort(others)
+  prove after.pasts?.updated == changed.cohort(updated)
+    and after.pasts?.other == changed.cohort(others)
+  prove after.pasts?.updated == before.pasts?.updated
+  prove after.pasts?.other == before.pasts?.other
+}
+
+proof fn same_pasts_same_cohort(found: Survey, changed: Survey, positions: [Int]) {
+  require every position in positions { changed.past(position) == found.past(position) }
+
+  claim changed.cohort(positions) == found.cohort(positions)
+
+  if positions.size > 0 {
+    same_pasts_same_cohort(found, changed, positions[..positions.size - 1])
   }
 }
 

@@ -33,13 +33,17 @@ pub spec data Sides {
   pasts: PastSides?,
 }
 
+spec fn Comparison.past_sides(self) -> PastSides? {
+  if @pasts is some(known) { known.sides() } else { none }
+}
+
 pub spec fn Comparison.sides(self) -> Sides {
   Sides {
     updated: @updated,
     recent: @recent,
     older: @older,
     waves: @waves.map(wave => wave.sides()),
-    pasts: if @pasts is some(known) { known.sides() } else { none },
+    pasts: @past_sides(),
   }
 }
 
@@ -132,7 +136,7 @@ fn Comparison.of(
     invariant comparison.recent.kept
       == done.count(each => found.is_recent(each) and not found.was_rolled_back(each))
 
-    invariant comparison.sides().pasts == found.pasts_of(done, first_day)
+    invariant comparison.past_sides() == found.pasts_of(done, first_day)
 
     invariant calendar.by_day.size == window.days
     invariant every day in 0..window.days {
@@ -146,12 +150,9 @@ fn Comparison.of(
     reports = days.map(day => day.by_device[position])
     prove reports == found.reports(position)
     installs = fleet.devices[position].installs
-    past = if baseline is some(earlier) {
-      rollout.past(earlier.window, installs, earlier.days.map(day => day.by_device[position]))
-    } else {
-      none
-    }
-
+    past = past_of(rollout, fleet, baseline, position)
+    prove past == found.past(position)
+    proof survey.one_more_past(found, positions, at, first_day)
     comparison.add(edit calendar, rollout, window, first_day, installs, reports, past)
   }
 
@@ -179,6 +180,20 @@ fn Comparison.of(
 
   comparison.waves = in_order
   comparison
+}
+
+fn past_of(rollout: Rollout, fleet: Fleet, baseline: Baseline?, position: Size) -> Outcome? {
+  claim result
+    == if baseline is some(earlier) {
+      survey.of_baseline(rollout, fleet, earlier).as_past(position)
+    } else {
+      none
+    }
+
+  earlier = try baseline
+  reports = earlier.days.map(day => day.by_device[position])
+  prove reports == survey.of_baseline(rollout, fleet, earlier).reports(position)
+  rollout.past(earlier.window, fleet.devices[position].installs, reports)
 }
 
 // The group's old side is only measured from this day on, so that a storm before the rollout began
@@ -238,6 +253,17 @@ fn Comparison.add(
 
   claim @recent.rolled_back == old @recent.rolled_back + if is_recent and is_undone { 1 } else { 0 }
   claim @recent.kept == old @recent.kept + if is_recent and not is_undone { 1 } else { 0 }
+
+  claim @past_sides()
+    == if (old self).past_sides() is some(so_far) {
+      so_far.plus(
+        past,
+        rollout.new_outcome(window, installs, reports),
+        rollout.old_outcome(window, first_day, installs, reports) is not none,
+      )
+    } else {
+      none
+    }
 
   claim calendar.by_day.size == window.days
   claim every day in 0..window.days {

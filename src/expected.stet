@@ -33,9 +33,16 @@ fn Signal.fine_old_rate(self, group: Comparison) -> i128 {
   if group.waves.is_empty() { return @rate(group.older).finely() }
 
   weights = group.waves.sum(wave => wave.updated.rate(self).exposure)
-  group.waves.sum(
-    wave => scaled(wave.older.rate(self).finely(), wave.updated.rate(self).exposure, weights)
-  )
+  prove weights == waves.sum(wave => weight(self, wave))
+
+  var average: i128 = 0
+  for at, wave in group.waves {
+    invariant average == waves[..at].sum(each => fine_part(self, each, weights))
+
+    average += scaled(wave.older.rate(self).finely(), wave.updated.rate(self).exposure, weights)
+  }
+
+  average
 }
 
 // Returns the group's pasts, if they adjust this sign.
@@ -122,19 +129,27 @@ spec fn share_of(amount: Int, top: Int, bottom: Int) -> Int {
 
 spec fn in_fine_units(rate: Fraction) -> Int { share_of(fine, rate.count, rate.exposure) }
 
+spec fn fine_part(signal: Signal, wave: WaveSides, weights: Int) -> Int {
+  claim result >= 0
+
+  share_of(in_fine_units(rate_of(signal, wave.older)), weight(signal, wave), weights)
+}
+
 spec fn finer_average(signal: Signal, older: [Outcome], waves: [WaveSides]) -> Int {
+  opaque
+
   claim result >= 0
 
   if waves.is_empty() { return in_fine_units(rate_of(signal, older)) }
 
   weights = waves.sum(wave => weight(signal, wave))
-  waves.sum(
-    wave => share_of(in_fine_units(rate_of(signal, wave.older)), weight(signal, wave), weights)
-  )
+  waves.sum(wave => fine_part(signal, wave, weights))
 }
 
 // The expected rate, starting from the rate in the pasts `start`.
 spec fn moved_rate(signal: Signal, start: [Outcome], other: [Outcome], sides: Sides) -> Fraction {
+  opaque
+
   claim result.count >= 0 and result.exposure == 1_000_000_000
 
   start_rate = in_fine_units(rate_in_pasts(signal, start))
@@ -149,7 +164,7 @@ spec fn moved_rate(signal: Signal, start: [Outcome], other: [Outcome], sides: Si
   Fraction { count: moved.ceil_div(10_000_000_000_000_000_000), exposure: 1_000_000_000 }
 }
 
-spec fn rate_for_limit(signal: Signal, sides: Sides, policy: Policy) -> Fraction {
+pub spec fn rate_for_limit(signal: Signal, sides: Sides, policy: Policy) -> Fraction {
   claim result.count >= 0
 
   if sides.pasts is some(pasts) and is_adjusted(signal, sides, policy) {
@@ -171,6 +186,8 @@ spec fn rate_for_far_over(signal: Signal, sides: Sides, policy: Policy) -> Fract
 }
 
 spec fn size_compared_with(signal: Signal, sides: Sides, policy: Policy) -> Int {
+  opaque
+
   old_size = smallest_old_side(signal, sides)
   if sides.pasts is some(pasts) and is_adjusted(signal, sides, policy) {
     updated_size = rate_in_pasts(signal, pasts.updated.pasts).exposure

@@ -298,6 +298,34 @@ pub fn Rollout.past(self, baseline: Window, installs: [Install], reports: [Healt
   add_up(:reporting, days, reports)
 }
 
+// A past is changed by nothing that a device sends from the day on which it first got the new
+// firmware, even if it was rolled back, and it has no more days than came before that one.
+pub proof fn a_past_ends_before_the_update(
+  rollout: Rollout,
+  baseline: Window,
+  installs: [Install],
+  update: Install,
+  reports: [Health?],
+  others: [Health?],
+) {
+  spec days_before =
+    range_list(0, baseline.days).filter(day => baseline.start + 24h * (day + 1) <= update.at)
+
+  require installs.has(update) and update.version == rollout.new_version
+  require every day in days_before { reports.get(day) == others.get(day) }
+
+  claim rollout.past_outcome(baseline, installs, reports)
+    == rollout.past_outcome(baseline, installs, others)
+  claim if rollout.past_outcome(baseline, installs, reports) is some(past) {
+    past.reported_days + past.missed_days <= days_before.size
+  }
+
+  days = rollout.days_for(:older, baseline, installs)
+  prove every day in days { days_before.has(day) }
+  prove days.size <= days_before.size
+  same_reports_same_totals(:reporting, days, reports, others)
+}
+
 // What's known of the old firmware, and so what's allowed for the new, is changed by nothing that a
 // device sends on a day of installation, on the new firmware or after a rollback. Nor is it by
 // anything from before the rollout, whose first installations are on the day before `first_day`.

@@ -30,13 +30,36 @@ pub spec fn Pasts.sides(self) -> PastSides {
   PastSides { updated: @updated.side(), other: @other.side(), judged: @judged.side() }
 }
 
+pub spec fn CohortSide.plus(self, past: Outcome?) -> CohortSide {
+  CohortSide { devices: @devices + 1, pasts: @pasts + if past is some(days) { [days] } else { [] } }
+}
+
+pub spec fn PastSides.plus(
+  self,
+  past: Outcome?,
+  on_new: Outcome?,
+  is_on_old_side: Bool,
+) -> PastSides {
+  opaque
+
+  PastSides {
+    updated: if on_new?.state == :reporting { @updated.plus(past) } else { @updated },
+    other: if on_new is none and is_on_old_side { @other.plus(past) } else { @other },
+    judged: if on_new is not none { @judged.plus(past) } else { @judged },
+  }
+}
+
 fn Cohort.add(edit self, past: Outcome?) {
+  claim @side() == (old self).side().plus(past)
+
   @devices += 1
   if past is some(days) { @pasts.add(days) }
 }
 
 // `on_new` is how the device fared on the new firmware, if it's judged.
 pub fn Pasts.add(edit self, past: Outcome?, on_new: Outcome?, is_on_old_side: Bool) {
+  claim @sides() == (old self).sides().plus(past, on_new, is_on_old_side)
+
   if on_new is some(after) {
     @judged.add(past)
     if after.state == :reporting { @updated.add(past) }

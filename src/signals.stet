@@ -145,7 +145,7 @@ pub fn Tally.size(self) -> Size {
   @rate(:silent_devices).exposure
 }
 
-spec data Fraction { count: Int, exposure: Int }
+pub spec data Fraction { count: Int, exposure: Int }
 
 spec fn rate_of(signal: Signal, side: [Outcome]) -> Fraction {
   claim result.count >= 0 and result.exposure >= 0
@@ -312,10 +312,25 @@ spec fn most_on_one_device(signal: Signal, side: [Outcome]) -> Int {
   max(most_on_one_device(signal, side[..side.size - 1]), events(signal, [last]))
 }
 
+spec fn smallest_of_waves(signal: Signal, waves: [WaveSides]) -> Int {
+  claim every wave in waves { result <= measured_over(signal, wave.older) }
+  claim waves.is_empty() or any wave in waves { result == measured_over(signal, wave.older) }
+
+  last = waves.last() else return 0
+  size = measured_over(signal, last.older)
+  if waves.size == 1 {
+    size
+  } else {
+    min(smallest_of_waves(signal, waves[..waves.size - 1]), size)
+  }
+}
+
 spec fn smallest_old_side(signal: Signal, sides: Sides) -> Int {
-  of_group = measured_over(signal, sides.older)
-  if signal == :rollbacks or signal == :recent_rollbacks { return of_group }
-  sides.waves.map(wave => measured_over(signal, wave.older)).min() else of_group
+  if signal == :rollbacks or signal == :recent_rollbacks or sides.waves.is_empty() {
+    measured_over(signal, sides.older)
+  } else {
+    smallest_of_waves(signal, sides.waves)
+  }
 }
 
 // The old side's size in the standard deviation. A late wave's own can be far smaller than the
@@ -380,23 +395,33 @@ pub proof fn far_over_is_over(signal: Signal, sides: Sides, policy: Policy) {
   claim if far_over_limit(signal, sides, policy) { not within_limit(signal, sides, policy) }
 
   updated = sides.updated
-  tolerance = policy.tolerance
-  Fraction { count: old_count, exposure: old_exposure } = rate_for_far_over(signal, sides, policy)
-  scaled = old_count * (100 + tolerance.percent) * 10 + old_exposure * tolerance.per_thousand
-  if old_exposure > 0 and signal != :recent_rollbacks {
+  Tolerance { percent, per_thousand } = policy.tolerance
+  usual = rate_for_limit(signal, sides, policy)
+  higher = rate_for_far_over(signal, sides, policy)
+  prove higher.exposure == usual.exposure and higher.count >= usual.count
+  if usual.exposure > 0 and signal != :recent_rollbacks {
     earned = measured_over(signal, updated.filter(device => device.state == :reporting))
+    prove 0 <= earned <= measured_over(signal, updated)
     more_exposure_allows_more(
       events(signal, updated),
       earned,
       measured_over(signal, updated),
-      scaled,
-      1000 * old_exposure,
+      usual.count * (100 + percent) * 10 + usual.exposure * per_thousand,
+      higher.count * (100 + percent) * 10 + higher.exposure * per_thousand,
+      1000 * usual.exposure,
     )
   }
 }
 
-proof fn more_exposure_allows_more(count: Int, less: Int, more: Int, top: Int, bottom: Int) {
-  require less <= more and top >= 0 and bottom > 0
+proof fn more_exposure_allows_more(
+  count: Int,
+  less: Int,
+  more: Int,
+  top: Int,
+  higher: Int,
+  bottom: Int,
+) {
+  require 0 <= less <= more and 0 <= top <= higher and bottom > 0
 
-  claim if count * bottom <= less * top { count <= more * top / bottom }
+  claim if count * bottom <= less * top { count <= more * higher / bottom }
 }

@@ -17,9 +17,13 @@ pub spec data Survey {
   baseline: Baseline?,
 }
 
-// The same fleet over a baseline's days.
+// The fleet over a baseline's days.
+pub spec fn of_baseline(rollout: Rollout, fleet: Fleet, baseline: Baseline) -> Survey {
+  Survey { rollout, window: baseline.window, fleet, days: baseline.days, baseline: none }
+}
+
 pub spec fn Survey.during(self, baseline: Baseline) -> Survey {
-  Survey { ..self, window: baseline.window, days: baseline.days, baseline: none }
+  of_baseline(@rollout, @fleet, baseline)
 }
 
 // ## One device
@@ -59,23 +63,29 @@ pub spec fn Survey.on_old(self, first_day: Int, position: Int) -> Outcome? {
   @rollout.old_outcome(@window, first_day, @installs(position), @reports(position))
 }
 
+// Its past, if this survey's days are a baseline's.
+pub spec fn Survey.as_past(self, position: Int) -> Outcome? {
+  @rollout.past_outcome(@window, @installs(position), @reports(position))
+}
+
 pub spec fn Survey.past(self, position: Int) -> Outcome? {
-  baseline = try @baseline
-  @rollout.past_outcome(baseline.window, @installs(position), @during(baseline).reports(position))
+  @during(try @baseline).as_past(position)
 }
 
 // ## The days
 
 // Whether no listed device has a report for it.
-pub spec fn Survey.is_empty_day(self, day: Int) -> Bool {
-  @days.get(day) is not some(reports) or every report in reports.by_device { report is none }
+pub spec fn is_empty_day(days: [DayReports], day: Int) -> Bool {
+  days.get(day) is not some(reports) or every report in reports.by_device { report is none }
 }
 
 // An empty fleet has no reports to lose.
-pub spec fn Survey.empty_days(self) -> [Int] {
-  if @fleet.devices.is_empty() { return [] }
-  range_list(0, @window.days).filter(day => @is_empty_day(day))
+pub spec fn empty_days_in(window: Window, fleet: Fleet, days: [DayReports]) -> [Int] {
+  if fleet.devices.is_empty() { return [] }
+  range_list(0, window.days).filter(day => is_empty_day(days, day))
 }
+
+pub spec fn Survey.empty_days(self) -> [Int] { empty_days_in(@window, @fleet, @days) }
 
 pub spec fn Survey.empty_baseline_days(self) -> [Int] {
   if @baseline is some(baseline) { @during(baseline).empty_days() } else { [] }
@@ -164,19 +174,61 @@ pub spec fn Survey.cohort(self, positions: [Int]) -> CohortSide {
   CohortSide { devices: positions.size, pasts: positions.filter_map(position => @past(position)) }
 }
 
+pub spec fn Survey.reporting_among(self, positions: [Int]) -> [Int] {
+  positions.filter(position => @on_new(position)?.state == :reporting)
+}
+
+// Those on the old side that aren't judged.
+pub spec fn Survey.others_among(self, positions: [Int], first_day: Int) -> [Int] {
+  positions.filter(
+    position => @on_new(position) is none and @on_old(first_day, position) is not none
+  )
+}
+
 // The pasts of these devices, whose old side is measured from `first_day`.
 pub spec fn Survey.pasts_of(self, positions: [Int], first_day: Int) -> PastSides? {
+  opaque
+
+  claim (result is none) == (@baseline is none)
+
   if @baseline is none { return none }
 
   PastSides {
-    updated: @cohort(positions.filter(position => @on_new(position)?.state == :reporting)),
-    other: @cohort(
-      positions.filter(
-        position => @on_new(position) is none and @on_old(first_day, position) is not none
-      )
-    ),
+    updated: @cohort(@reporting_among(positions)),
+    other: @cohort(@others_among(positions, first_day)),
     judged: @cohort(positions.filter(position => @on_new(position) is not none)),
   }
+}
+
+pub proof fn one_more_past(found: Survey, positions: [Int], at: Int, first_day: Int) {
+  require 0 <= at < positions.size
+
+  spec position = positions[at]
+
+  claim if found.pasts_of(positions[..at], first_day) is some(so_far) {
+    found.pasts_of(positions[..at + 1], first_day) == so_far.plus(
+      found.past(position),
+      found.on_new(position),
+      found.on_old(first_day, position) is not none,
+    )
+  }
+
+  prove positions[..at + 1] == positions[..at] + [position]
+  cohort_grows(found, positions[..at], position, each => found.on_new(each)?.state == :reporting)
+  cohort_grows(found, positions[..at], position, each => found.on_new(each) is not none)
+  cohort_grows(
+    found,
+    positions[..at],
+    position,
+    each => found.on_new(each) is none and found.on_old(first_day, each) is not none,
+  )
+}
+
+proof fn cohort_grows(found: Survey, positions: [Int], position: Int, is_member: fn(Int) -> Bool) {
+  spec so_far = found.cohort(positions.filter(is_member))
+
+  claim found.cohort((positions + [position]).filter(is_member))
+    == if is_member(position) { so_far.plus(found.past(position)) } else { so_far }
 }
 
 pub spec fn Survey.sides(self, group: Group, min_devices: Int) -> Sides {

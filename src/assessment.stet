@@ -300,7 +300,6 @@ pub proof fn earlier_trouble_changes_no_wave(
       == calm.wave_sides(group, first_day, min_devices)
   }
 
-  prove troubled.members(group) == calm.members(group)
   prove every position: Int {
     troubled.on_old(first_day, position) == calm.on_old(first_day, position)
       and troubled.in_wave(first_day, position) == calm.in_wave(first_day, position)
@@ -366,8 +365,9 @@ pub proof fn continuing_takes_enough_pasts(
 
   prove passes(found, group, policy)
   pasts = found.pasts_of(found.members(group), found.first_day(group)) else return
-  prove pasts.are_enough(policy)
   prove pasts.updated == found.cohort(updated) and pasts.other == found.cohort(others)
+
+  // In each kind, the pasts are as many as the devices that were heard from.
   count_pasts(found, updated)
   count_pasts(found, others)
 }

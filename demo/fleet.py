@@ -1,8 +1,9 @@
 """Runs the program against made-up services, which stop when it does.
 
-usage: python3 demo/fleet.py good|early|restarts|silence|rollbacks PROGRAM [OPTION]...
+usage: python3 demo/fleet.py good|early|restarts|silence|rollbacks|hidden PROGRAM [OPTION]...
 
 A tenth of the fleet gets firmware 2.0. In `restarts`, `silence` and `rollbacks`, it harms one group.
+In `hidden` it does too, but only a baseline shows it, since the best-connected homes were updated.
 """
 import datetime
 import functools
@@ -15,7 +16,7 @@ import sys
 import threading
 import urllib.parse
 
-STORIES = ["good", "early", "restarts", "silence", "rollbacks"]
+STORIES = ["good", "early", "restarts", "silence", "rollbacks", "hidden"]
 GROUPS = [("T100", "gas"), ("T100", "heat pump"), ("T200", "gas"), ("T200", "heat pump")]
 HARMED = ("T200", "heat pump")
 PAGE_SIZE = 1000
@@ -54,11 +55,14 @@ class Fleet:
         if chance() < 0.005 or (is_harmed and self.story == "silence" and number % 7 == 0):
             return None
         restart_rate = 0.3 if is_harmed and self.story == "restarts" else 0.05
+        most_lost = 2
+        if self.story == "hidden" and updated and self.group(number) == HARMED and not is_harmed:
+            most_lost = 1
         return {
             "device": f"th-{number}",
             "day": str(day),
             "restarts": int(chance() < restart_rate),
-            "lost_connections": int(chance() * 3),
+            "lost_connections": int(chance() * (most_lost + 1)),
         }
 
     def page(self, start, day):

@@ -1,5 +1,6 @@
 #!/usr/bin/env python3
 # Runs the built program over real sockets, on each of the demo's stories and on a large fleet.
+import datetime
 import os
 import pathlib
 import re
@@ -10,8 +11,8 @@ sys.path.insert(0, str(pathlib.Path(__file__).resolve().parent.parent / "demo"))
 import fleet
 
 
-def check(story, size, exit_code, advice, responsible):
-    command = [os.environ["PROGRAM"], "--new", "2.0"]
+def check(story, size, exit_code, advice, responsible, options=()):
+    command = [os.environ["PROGRAM"], "--new", "2.0", *options]
     run = fleet.run(story, command, size, capture_output=True, text=True)
     assert (run.returncode, run.stderr) == (exit_code, ""), run
     assert run.stdout.startswith(f"Recommendation: {advice}\n"), run.stdout
@@ -27,3 +28,8 @@ check("early", 100_000, 3, "wait", ["T200 / heat pump"])
 check("restarts", 100_000, 4, "stop", ["T200 / heat pump"])
 check("rollbacks", 100_000, 4, "stop", ["T200 / heat pump"])
 check("silence", 300_000, 4, "stop", ["T200 / heat pump"])
+
+today = datetime.datetime.now(datetime.timezone.utc).date()
+baseline = ["--baseline", *(str(today - datetime.timedelta(days=ago)) for ago in (36, 30))]
+check("hidden", 100_000, 0, "continue", [])
+check("hidden", 100_000, 4, "stop", ["T200 / heat pump"], baseline)

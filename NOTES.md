@@ -41,6 +41,8 @@
   reports that each rate is measured over.
 - A recent device on the group's old side isn't judged, so its past is one of the other pasts.
 - A sign with no old rate has no expected rate either.
+- An expected rate is rounded up to a billionth, so that a count that's exactly at its limit passes.
+  It's worked out from the waves' average before that is rounded to billionths.
 - The minimums, the old devices needed for a stop, "on old" and recent rollbacks go by the group's old
   side.
 - A device is left out of an old side unless it reported for one of its judged days on old firmware,
@@ -61,8 +63,9 @@
   `--min-reporting`. It also does if at least five of its recent devices were rolled back, and fewer
   than `--min-reporting` percent of its recent devices kept the new firmware.
 - The report's third line names every baseline day and judged day for which no listed device has a
-  report, oldest first, unless the fleet is empty. Such days change no group's result. The line that
-  counts the groups responsible comes next, and is left out if there are none.
+  report, oldest first, unless the fleet is empty. A group can still pass, and has them as days
+  with no report. The line that counts the groups responsible comes next, and is left out if there are
+  none.
 - With a baseline, the second line names it, and explanations have the column `expected/1000`, with
   `-` for a sign that isn't adjusted. A group's shortfalls of pasts come after its other shortfalls.
 - A group is said to pass "only with the baseline" if its result in the table is "pass", and wouldn't

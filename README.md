@@ -6,7 +6,7 @@ each group that shares a model and heating type. Silence counts as a warning sig
 
 ## Running it
 Build it with `stet build`, which writes tmp/main. This tries it on a made-up fleet, whose other
-stories are `good`, `early`, `restarts` and `rollbacks`:
+stories are `good`, `early`, `restarts`, `rollbacks` and `hidden`, whose harm only a baseline shows:
 
     python3 demo/fleet.py silence tmp/main --new 2.0
 
@@ -40,6 +40,7 @@ For real services, set `INSTALLS_URL`, `INSTALLS_TOKEN`, `HEALTH_URL` and `HEALT
 | `--old VERSION` | all others | A version to compare with. It can be repeated |
 | `--require MODEL HEATING` | all groups | A group that has to pass. It can be repeated |
 | `--days N` | 7 | How many UTC days to judge, from 3 to 366 |
+| `--baseline FIRST LAST` | none | Two UTC dates, as YYYY-MM-DD, that span 3 to 366 days with both included, all before the judged days. See "With a baseline" |
 | `--grace-hours N` | 48 | How long a day has to be over before it's judged |
 | `--min-devices N` | 50 | Reporting devices needed on each side of a group |
 | `--min-days N` | 200 | Daily reports needed from those devices, in all |
@@ -71,6 +72,8 @@ It exits with 2 for a wrong option or setting.
 - A group **passes** if both sides meet the three minimums and no sign is over its limit.
 - **Stop** if any group, required or not, is *far over* a limit and has `--min-devices` old devices to
   compare with. That means more than three standard deviations over, even without its worst device.
+  For that, the old side is as large as the smallest that any wave uses. With no wave, and for both
+  rollback signs, it's as large as the group's.
 - **Continue** if every required group passes, no other raises an alarm, and each judged day has a
   report from some listed device. Otherwise, **wait**.
 
@@ -78,6 +81,37 @@ The limits are strict, so good firmware can get "wait" by chance until a group h
 updated devices. And an updated device is silent even if it wasn't reporting before its update, while
 old devices like it are left out, so such devices can give "stop" for harmless firmware. NOTES.md has the
 smaller rules.
+
+A group's waves share one limit for each sign. So allowance that one wave didn't use, after a storm for
+instance, can cover another wave's harm.
+
+### With a baseline
+Updated thermostats aren't a fair sample. If the best-connected go first, harmful firmware can get
+"continue", and if troubled homes do, harmless firmware can get "stop". `--baseline` allows for how they
+were doing before their update.
+
+**Choose calm days, and not the days by which devices were picked for the update.** A storm in the
+baseline distorts what's expected. And homes that were picked for a bad week tend to do better afterward
+anyway, so that week would excuse harm.
+
+- A device's **past** is its baseline days that count as old firmware, if it reported for any of them.
+  The *updated* pasts are those of a group's reporting judged devices. The *other* pasts are those of the
+  devices on its old side that aren't judged.
+- Each kind needs `--min-devices` pasts, or `--min-reporting` percent of its devices, rounded up, if
+  that's more. A group that's short of either isn't adjusted and can't pass. It can still stop or raise
+  an alarm.
+- A sign's **expected rate** replaces its old rate in the limit and the standard deviation. It starts as
+  the updated pasts' rate. If the old rate is at least the other pasts' rate, the difference is added.
+  Otherwise it's multiplied by the old rate over the other pasts' rate.
+- In the pasts, "silent devices" has the counts and days of "days with no report". Neither rollback sign
+  is adjusted.
+- Just to decide *far over*, the expected rate starts from the rate in all the judged devices' pasts, if
+  that's higher. In the standard deviation, the old side is no larger than either kind of pasts.
+- The baseline's reports are read and checked as the judged days' are, and a baseline day with none
+  holds up "continue" too.
+
+Explanations gain the column `expected/1000`, and each group that passes only with the baseline is named
+after the table of groups.
 
 ## The services
 Each gets its own bearer token, and answers with pages of up to 16 MB. The program asks for the next
@@ -99,14 +133,15 @@ The rules under "How it decides" are written out again as specs, which call none
 check. The proofs lead from the services' pages to the exit code, for every run that gets that far.
 
 **Reading**
-- There's no recommendation unless every page of the histories and of each judged day's reports has
-  come, up to one that says it's the last.
+- There's no recommendation unless every page of the histories and of each judged day's and baseline
+  day's reports has come, up to one that says it's the last.
 - The fleet has each listed device once, with the installations of all its listings and no others.
 - For each day, a device has the highest of each count that it sent, and no report if it sent none. So
   repeats and their order change nothing.
 - There's no recommendation if any installation is dated more than 24 hours after the clock was read
   to choose the judged days.
 - The judged days are the latest that have been over for the whole grace period.
+- A baseline has just the days from FIRST to LAST, and they're all before the judged days.
 
 **Counting**
 - A device's day belongs to at most one firmware version, and to none if anything was installed on
@@ -118,9 +153,12 @@ check. The proofs lead from the services' pages to the exit code, for every run 
   days before the day that it's measured from.
 - Each reporting device is in just one wave. No silent, rolled-back or recent device is in any, so they
   have no weight in the average.
-- No report from before the day of a wave's update changes whether it has enough old devices of its own,
-  nor, if it has, its weight or its old rate. That a group is allowed the sum of what its waves would be
-  one by one, and that the rounding stays within a millionth, are only tested.
+- No report for a judged day before that of a wave's update changes whether it has enough old devices of
+  its own, nor, if it has, its weight or its old rate. That a group with no baseline is allowed the sum
+  of what its waves would be one by one, and that the rounding stays within a millionth, are only tested.
+- Each device's past, and each group's kinds of pasts, are just what the rules give. Nothing that a device
+  sent from the day on which it first got the new firmware changes its past, which has no more days than
+  the baseline had before that one.
 - A group's rolled-back count is the number of its devices that had another version installed over
   the new one, or at the same instant, however lately. No further installation hides a rollback.
 - Each group that has a device or is named by `--require` is compared once, on just its own devices.
@@ -130,20 +168,23 @@ check. The proofs lead from the services' pages to the exit code, for every run 
   whether that's continue, wait or stop. So "continue" needs a required group, and needs every one of
   them to have enough evidence and be within every limit. It's always recommended if some group is
   required, all groups are like that, no other group raises the alarm for recent rollbacks, and no
-  judged day is without reports.
+  judged day or baseline day is without reports. The specs round an expected rate as the code does. That
+  it's within a millionth of the exact one is only tested.
 - Apart from `--help`, exit codes 0, 3 and 4 only ever mean that recommendation, and only come once the
   whole report has been printed.
-- With "continue", each judged day has a report from some listed device.
+- With "continue", each judged day and baseline day has a report from some listed device.
+- With "continue" and a baseline, every required group has enough pasts of both kinds.
+- The past of a judged device that's silent or rolled back changes no limit, nor whether its group passes.
 - With "continue", at least `--min-devices` and `--min-reporting` of each required group's judged
   devices have kept the new firmware and sent a report for the last judged day.
 - With "continue", no required group has more rollbacks in all than `--margin` for each 1,000 devices
   that have kept the new firmware, however badly the old one is doing.
 - With "continue", any other group has at most eight more rollbacks than `--min-reporting` leaves room
   for beside the devices that have kept the new firmware, even if it has no old devices.
-- Against the same old sides, one more silent or rolled-back device, recent or not, never makes a
-  group pass.
-- Against the same old sides, a group that passes would pass without its recent devices, and they
-  change nothing that's allowed for the judged ones.
+- Against the same old sides and pasts, one more silent or rolled-back device, recent or not, never
+  makes a group pass.
+- Against the same old sides and pasts, a group that passes would pass without its recent devices, and
+  they change nothing that's allowed for the judged ones.
 
 **Where the proofs stop.** They begin with the pages and options as they were parsed, and end with the
 groups and advice that are handed to the report. They don't show that a run finishes or succeeds.
@@ -151,9 +192,11 @@ Overflow and indexes are checked as it runs, and a failed check ends it with no 
 Responses are checked as they're read, but a service that leaves something out can't be noticed.
 
 **Only tested** are the options' names and defaults, the services' addresses, tokens and JSON, retries
-and time limits, the messages, and what the report says, including the order of the groups and the count
-of devices with no history. On generated fleets and options, the real `main` has to print what a slow
-model does. Other tests use fake services that fail at any point, give a device 100,000 installations
-or a group 366 waves, and run the built program on 300,000 devices.
+and time limits, the messages, and what the report says, including the order of the groups, which of them
+pass only with the baseline, and the count of devices with no history. On generated fleets and options,
+the real `main` has to print what a slow model does, whose expected rates come from exact fractions.
+Other tests use fake services that fail at any point, give a device 100,000 installations or a group 366
+waves, and run the built program on 300,000 devices.
 
-A million devices over seven days took about 3 s of processor time and 420 MB.
+A million devices over seven days took about 5 s of processor time and 410 MB, or 9 s and 470 MB with
+a baseline of seven days.

@@ -276,8 +276,9 @@ pub proof fn rollbacks_hold_up_any_group(
   prove kept >= reporting + recent.kept
 }
 
-// Two runs that differ only in reports from before the day of a wave's update agree on whether it
-// has enough old devices of its own. If it has, they give it the same weight and the same old rate.
+// Two runs that differ only in reports for the judged days before that of a wave's update agree on
+// whether it has enough old devices of its own. If it has, they give it the same weight and the
+// same old rate.
 pub proof fn earlier_trouble_changes_no_wave(
   calm: Survey,
   days: [DayReports],

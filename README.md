@@ -174,7 +174,8 @@ check. The proofs lead from the services' pages to the exit code, for every run 
   whole report has been printed.
 - With "continue", each judged day and baseline day has a report from some listed device.
 - With "continue" and a baseline, every required group has enough pasts of both kinds.
-- The past of a judged device that's silent or rolled back changes no limit, nor whether its group passes.
+- The past of a judged device that's silent or rolled back changes nothing that's allowed, nor whether
+  its group passes.
 - With "continue", at least `--min-devices` and `--min-reporting` of each required group's judged
   devices have kept the new firmware and sent a report for the last judged day.
 - With "continue", no required group has more rollbacks in all than `--margin` for each 1,000 devices

@@ -1,13 +1,14 @@
 # Notes
 
 ## Open questions about the spec
-- **Does the smallest old side go for the rollback signs too?** The ticket on baselines gives it to
-  "a sign's standard deviation", but also "leaves both rollback signs alone". So those two keep the size
-  of the group's old side, and stop a rollout just when they did before. The alternative would turn
-  some stops for rollbacks into "wait" when a late wave has few old devices.
-- **How large are the pasts for "silent devices"?** Their rate is borrowed from "days with no report",
-  so in the standard deviation their size is in days, while the old side's is in devices. Counting
-  them in devices would turn some stops into "wait".
+- **Should a later release wipe out a real rollback?** The ticket on `--later` says that a device that
+  got a later release "at some time after" the new firmware isn't rolled back. For 2.0, then 1.9, then
+  2.1, that clashes with rule 7, which the ticket doesn't name. So rule 7 wins, and the device stays
+  rolled back. Otherwise sending 2.1 to the homes that were rolled back would turn "stop" into
+  "continue". The same goes for 2.0, 2.1, 2.0, 1.9.
+- **Is going back from a later release a rollback?** For 2.0, then 2.1, then 1.9, it's 2.1 that was
+  undone, so rule 7 doesn't apply and the ticket does: the device isn't rolled back. But 2.1 may have
+  been undone for a fault that it shares with 2.0. Counting it would give more stops.
 
 ## Rules that must always hold
 1. A thermostat's day counts for at most one firmware version, and for none if anything was
@@ -25,10 +26,14 @@
 9. I'm never told to continue while a judged day or a baseline day has no reports at all.
 10. Trouble on the judged days before the one on which a wave was updated never raises what that wave
     is allowed, so long as it has enough old devices of its own.
-11. Silent, rolled-back and recent devices have no weight in the average of the waves.
+11. Silent, rolled-back, moved-on and recent devices have no weight in the average of the waves.
 12. No day from the one on which a device first got the new firmware is ever part of its past.
 13. The past of a judged device that's silent or rolled back never changes what's allowed.
 14. With a baseline, I'm told to continue only if every required group has enough pasts of both kinds.
+15. A day on a later release counts for neither side.
+16. Each device that ever got the new firmware is counted in exactly one of reporting, silent, rolled
+    back, moved on and too recent.
+17. Without `--later`, no version is a later release, and the report has no column `moved on`.
 
 ## Other rules
 - A group's old side is measured from its first judged day on the new firmware, and a wave's from the
@@ -38,8 +43,9 @@
 - In a sign's standard deviation, the old side is as large as the smallest that any of the group's
   waves uses. With no wave, and for both rollback signs, it's as large as the group's. For an adjusted
   sign, it's no larger than the updated pasts or the other pasts. Sizes are in the devices, days or
-  reports that each rate is measured over.
-- A recent device on the group's old side isn't judged, so its past is one of the other pasts.
+  reports that each rate is measured over, so for "silent devices" the pasts' are in days.
+- A recent or moved-on device on the group's old side isn't judged, so its past is one of the other
+  pasts. The past of any other moved-on device is of no kind.
 - A sign with no old rate has no expected rate either.
 - An expected rate is rounded up to a billionth, so that a count that's exactly at its limit passes.
   It's worked out from the waves' average before that is rounded to billionths.
@@ -47,15 +53,22 @@
   side.
 - A device is left out of an old side unless it reported for one of its judged days on old firmware,
   no earlier than the day before that side's first day. None is ever left out of the new.
-- A device's days before its update count as old, and may move the limits, even if it's recent. Its
-  days after a rollback count for neither side, unless it's back on the new firmware.
+- A device's days before its update count as old, and may move the limits, even if it's recent or
+  has moved on. Its days after a rollback or a later release count for neither side, unless it's back
+  on the new firmware.
+- A device that never had the new firmware is on old firmware again if it goes back from a later release.
 - An old device is silent if it has no report for its last judged day on old firmware.
 - If the new firmware is installed again on the last judged day, that day's counts are set aside, but
-  its report still shows that the device hasn't gone silent.
-- Any other version over the new one is a rollback, even a later release, one that came after the
-  judged days, or one that was followed by the new firmware again.
+  its report still shows that the device hasn't gone silent. So does a report for that day from a
+  later release.
+- Any version over the new one that `--later` doesn't name is a rollback, even a higher one, one that
+  came after the judged days, or one that was followed by the new firmware or a later release. It isn't
+  over the new one if a later release came strictly between them.
+- A device that got a later release after it first got the new firmware, and wasn't rolled back, is
+  reporting or silent if it has a judged day on the new firmware. Otherwise it has moved on.
 - After two versions were installed at the same instant, days belong to neither. If one was the new
-  firmware, that's a rollback.
+  firmware, that's a rollback, unless the other was a later release and the device got a later release
+  strictly after it first got the new firmware.
 - A group's explanation has "recent rollbacks" as its last row just if it has any. If none of its
   devices can be judged yet, the other signs are listed above it with no new rate.
 - A group that isn't required raises an alarm, which means "wait", if it's far over a limit with too

@@ -20,6 +20,7 @@ import ./window { Length, Window }
 data Options {
   new_version: Text,             // the firmware that's being rolled out
   old_versions: List<Text>,      // a version to compare it with (default: all others)
+  later_versions: List<Text>,    // a release that follows the new firmware, and isn't a rollback
   required: List<(Text, Text)>,  // a group that has to pass (default: all of them)
   days: Length = 7,              // how many days to judge
   baseline: Dates?,              // earlier days that show how the updated devices were doing
@@ -29,11 +30,16 @@ data Options {
   min_reporting: Percent = 80,   // the share of each side that has to be still reporting
   tolerance: u16 = 20,           // how far a new rate may be above the old one
   margin: u16 = 2,               // what's allowed on top of that, for each 1,000 devices or days
-} where not old_versions.has(new_version), "--new can't be an --old version too"
+}
+  where not old_versions.has(new_version), "--new can't be an --old version too",
+    not later_versions.has(new_version), "--new can't be a --later version too",
+    not later_versions.any(later => old_versions.has(later)),
+    "an --old version can't be a --later version too"
 
 Options is cli.Cli {
   new_version as "--new VERSION"
   old_versions as "--old VERSION"
+  later_versions as "--later VERSION"
   required as "--require MODEL HEATING"
   baseline as "--baseline FIRST LAST"
   min_reporting as "--min-reporting PERCENT"
@@ -153,7 +159,12 @@ fn main() -> u8 {
     return io.report(1, "rollout-health: {e.message}")
   }
 
-  rollout = Rollout { new_version: options.new_version, old_versions: options.old_versions }
+  rollout = Rollout {
+    new_version: options.new_version,
+    old_versions: options.old_versions,
+    later_versions: options.later_versions,
+  }
+
   required = options.required.map(((model, heating)) => Group { model, heating })
   policy = options.policy()
   Assessment { groups, empty_days, empty_baseline_days, advice } =
@@ -226,6 +237,7 @@ claim before Report.render(findings, advice) {
 spec fn Options.asks_for(self, rollout: Rollout, required: [Group], policy: Policy) -> Bool {
   rollout.new_version == @new_version
     and rollout.old_versions == @old_versions
+    and rollout.later_versions == @later_versions
     and required.size == @required.size
     and every i, group in required {
       group.model == @required[i].0 and group.heating == @required[i].1

@@ -924,3 +924,49 @@ test "for silent devices, the size of the pasts is in days" {
     expect exit_code == 4 and lines.has("silent devices 0.0 0.0 29.7 30 1 far over")
   })
 }
+
+// ## Later releases
+
+// Runs without `--later`, and then with it.
+fn check_later(without: fn(Int, [Text]), look: fn(Int, [Text])) {
+  Peers.set_page_size(20_000)
+  with_services(() => {
+    plain = run_command("--new 2.0")
+    without(plain.exit_code, printed_lines(plain))
+    run = run_command("--new 2.0 --later 2.1")
+    look(run.exit_code, printed_lines(run))
+  })
+}
+
+test "devices that went straight to a later release excuse nothing" {
+  add_old(2000)
+  add_devices(501, twenty_days_ago, "1110000")
+  Peers.add(2000, Thermostat {
+    ..untroubled([("2.1", twenty_days_ago)]),
+    days: restarts("1111111"),
+  })
+
+  check_later(
+    (exit_code, lines) => {
+      expect exit_code == 0 and lines.has("T1 / gas pass 501 0 0 0 4000")
+    },
+    (exit_code, lines) => {
+      expect exit_code == 4 and lines.has("T1 / gas stop 501 0 0 0 2000")
+      expect lines.has("restarts 0.0 428.6 1503 7 far over")
+    },
+  )
+}
+
+test "a later release can't be the new firmware or an old one" {
+  (options, message) = each(
+    ("--later 2.0", "--new can't be a --later version too"),
+    ("--old 2.1", "an --old version can't be a --later version too"),
+    ("--old 1.9 --later 2.2 --old 2.2", "an --old version can't be a --later version too"),
+  )
+  with_services(() => {
+    since = checkpoint()
+    run = run_command("--new 2.0 --later 2.1 {options}")
+    expect run.exit_code == 2 and run.stdout == "" and run.stderr.contains(message)
+    expect since.outgoing_calls("GET").is_empty()
+  })
+}

@@ -6,13 +6,18 @@ import ./fleet { Health }
 import ./history { Install }
 import ./window { Window }
 
-// If `old_versions` is empty, every other version counts as old.
-pub data Rollout { new_version: Text, old_versions: List<Text> = [] }
+// `later_versions` are releases that follow the new one. If `old_versions` is empty, every other
+// version counts as old.
+pub data Rollout {
+  new_version: Text,
+  old_versions: List<Text> = [],
+  later_versions: List<Text> = [],
+}
 
 pub type Side = updated | older
 
 // Days after a rollback count for neither side, since harm that the new firmware left behind would
-// make the old look worse.
+// make the old look worse. Nor do days on a later release, which may share its faults.
 pub spec fn Rollout.counts_for(self, side: Side, installs: [Install], midnight: Moment) -> Bool {
   if side == :updated { return history.ran_all_day(installs, @new_version, midnight) }
 
@@ -22,6 +27,7 @@ pub spec fn Rollout.counts_for(self, side: Side, installs: [Install], midnight: 
 
   is_before_update and any install in installs {
     history.ran_all_day(installs, install.version, midnight)
+      and not @later_versions.has(install.version)
       and (@old_versions.is_empty() or @old_versions.has(install.version))
   }
 }
@@ -39,6 +45,7 @@ pub fn Rollout.side_on(self, installs: [Install], midnight: Moment) -> Side? {
   version = try history.firmware_on(installs, midnight)
   if version == @new_version { return :updated }
   if history.had_before(installs, @new_version, midnight) { return none }
+  if @later_versions.any(listed => listed == version) { return none }
   if @old_versions.is_empty() or @old_versions.any(listed => listed == version) { return :older }
 
   none

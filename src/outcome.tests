@@ -72,6 +72,14 @@ test "only the listed versions are old, if any are listed" {
   expect Rollout { ..rollout, old_versions: ["old"] }.days_on(:older, week, installs) == [4, 5, 6]
 }
 
+test "a later release's days are never old, even before the update or without one" {
+  ahead = Rollout { ..rollout, later_versions: ["next"] }
+  expect ahead.days_on(:older, week, installed([("old", -9), ("next", 2), ("old", 4)]))
+    == [0, 1, 5, 6]
+  expect ahead.days_on(:older, week, installed([("old", -9), ("next", 2), ("new", 5)])) == [0, 1]
+  expect ahead.past(week, installed([("next", -9)]), reports("0000000")) is none
+}
+
 test "an old device can be silent too, but one that was gone before the rollout is left out" {
   installs = installed([("old", -9)])
   expect rollout.on_old(week, installs, reports("9999---"))[4]

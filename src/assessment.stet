@@ -457,6 +457,7 @@ proof fn same_pasts_same_cohort(found: Survey, changed: Survey, positions: [Int]
 spec fn has_kept_it(found: Survey, position: Int) -> Bool {
   history.ever_got(found.installs(position), found.rollout.new_version)
     and not found.was_rolled_back(position)
+    and not found.moved_on(position)
 }
 
 proof fn no_old_device_is_rolled_back(found: Survey, positions: [Int], first_day: Int) {

@@ -13,13 +13,14 @@ pub data Recent { rolled_back: Size = 0, kept: Size = 0 }
 
 // A device that was updated during the window can be on both sides, with different days on each.
 // `older` is the group's old side, and `waves` has the reporting devices again, oldest wave first.
-// `pasts` is none in a run with no baseline.
+// `pasts` is none in a run with no baseline. `moved_on` is only for the report.
 pub data Comparison {
   group: Group,
   is_required: Bool = true,
   updated: List<Outcome> = [],
   older: List<Outcome> = [],
   recent: Recent = Recent {},
+  moved_on: Size = 0,
   waves: List<Wave> = [],
   pasts: Pasts? = none,
 }
@@ -135,6 +136,7 @@ fn Comparison.of(
       == done.count(each => found.is_recent(each) and found.was_rolled_back(each))
     invariant comparison.recent.kept
       == done.count(each => found.is_recent(each) and not found.was_rolled_back(each))
+    invariant comparison.moved_on == done.count(each => found.moved_on(each))
 
     invariant comparison.past_sides() == found.pasts_of(done, first_day)
 
@@ -235,9 +237,11 @@ fn Comparison.add(
 ) {
   proved require calendar.by_day.size == window.days
 
-  spec is_recent =
-    history.ever_got(installs, rollout.new_version) and not rollout.is_judged(window, installs)
-  spec is_undone = history.was_rolled_back(installs, rollout.new_version)
+  spec has_left = rollout.moved_on(window, installs)
+  spec is_recent = history.ever_got(installs, rollout.new_version)
+    and not rollout.is_judged(window, installs)
+    and not has_left
+  spec is_undone = rollout.was_rolled_back(installs)
 
   claim @group == old @group and @is_required == old @is_required
   claim @updated
@@ -253,6 +257,7 @@ fn Comparison.add(
 
   claim @recent.rolled_back == old @recent.rolled_back + if is_recent and is_undone { 1 } else { 0 }
   claim @recent.kept == old @recent.kept + if is_recent and not is_undone { 1 } else { 0 }
+  claim @moved_on == old @moved_on + if has_left { 1 } else { 0 }
 
   claim @past_sides()
     == if (old self).past_sides() is some(so_far) {
@@ -287,13 +292,11 @@ fn Comparison.add(
   }
 
   // A device that was rolled back is counted as that once, whenever it was updated.
-  claim @rolled_back()
-    == old @rolled_back()
-      + if history.was_rolled_back(installs, rollout.new_version) { 1 } else { 0 }
+  claim @rolled_back() == old @rolled_back() + if rollout.was_rolled_back(installs) { 1 } else { 0 }
 
   // One that ever got the new firmware is counted in just one place.
-  claim @updated.size + @recent.rolled_back + @recent.kept
-    == old (@updated.size + @recent.rolled_back + @recent.kept)
+  claim @updated.size + @recent.rolled_back + @recent.kept + @moved_on
+    == old (@updated.size + @recent.rolled_back + @recent.kept + @moved_on)
       + if history.ever_got(installs, rollout.new_version) { 1 } else { 0 }
 
   from_day = rollout.on_old(window, installs, reports)
@@ -306,7 +309,9 @@ fn Comparison.add(
     if after.state == :reporting {
       calendar.add_updated(rollout.days_on(:updated, window, installs)[0], after)
     }
-  } else if history.was_replaced(installs, rollout.new_version) {
+  } else if rollout.has_moved_on(window, installs) {
+    @moved_on += 1
+  } else if history.was_replaced(installs, rollout.new_version, rollout.later_versions) {
     @recent.rolled_back += 1
   } else if installs.any(install => install.version == rollout.new_version) {
     @recent.kept += 1

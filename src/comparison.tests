@@ -95,14 +95,17 @@ fn many_installs(version: fn(Int) -> Text) -> List<history.Install> {
 }
 
 // Each listing is of the same device, which sends no reports.
-fn compare_listings(listings: [List<history.Install>]) -> Comparison {
+fn compare_listings(
+  listings: [List<history.Install>],
+  later_versions: List<Text> = [],
+) -> Comparison {
   var devices = Fleet.new()
   for installs in listings {
     devices.add(Device { id: "a", model: "T1", heating: "gas", installs })
   }
 
   days = List.filled(7, DayReports.new(devices))
-  by_group(Rollout { new_version: "new" }, week, devices, days, [], 1)[0]
+  by_group(Rollout { new_version: "new", later_versions }, week, devices, days, [], 1)[0]
 }
 
 test "a thermostat that's stuck retrying its update doesn't hold up the run" {
@@ -137,4 +140,12 @@ test "nor does any other long history, however it's sent" {
 
   expect group.updated.size == if shape is :retries_old | :all_differ { 0 } else { 1 }
   expect group.rolled_back() == if shape is :alternates | :goes_back_last { 1 } else { 0 }
+}
+
+test "nor does one that keeps going on to a later release and back from it" {
+  (last, rolled_back) = each(("next", 0), ("old", 1))
+  versions: List<Text> = ["next", "old", "new"]
+  installs = many_installs(i => if i == many - 1 { copy last } else { versions[i % 3] })
+  group = compare_listings([each(installs, installs.reversed())], ["next"])
+  expect group.rolled_back() == rolled_back and group.moved_on == 1 - rolled_back
 }

@@ -65,8 +65,33 @@ pub spec fn ever_got(installs: [Install], version: Str) -> Bool {
   any install in installs { install.version == version }
 }
 
-// A device got `version`, and its other versions weren't all installed before that.
-pub spec fn was_rolled_back(installs: [Install], version: Str) -> Bool {
+// It got one of the `later` releases after it first got `version`.
+pub spec fn went_on(installs: [Install], version: Str, later: [Text]) -> Bool {
+  any update in installs {
+    update.version == version
+      and any next in installs { later.has(next.version) and update.at < next.at }
+  }
+}
+
+// It went from `version` to one that isn't a `later` release, with none of those between them.
+pub spec fn went_back(installs: [Install], version: Str, later: [Text]) -> Bool {
+  any update in installs {
+    update.version == version and any other in installs {
+      other.version != version
+        and not later.has(other.version)
+        and update.at <= other.at
+        and every next in installs {
+          not (later.has(next.version) and update.at < next.at < other.at)
+        }
+    }
+  }
+}
+
+// A device got `version`, and its other versions weren't all installed before that. Going on to a
+// `later` release is no rollback, but doesn't make up for one either.
+pub spec fn was_rolled_back(installs: [Install], version: Str, later: [Text]) -> Bool {
+  if went_on(installs, version, later) { return went_back(installs, version, later) }
+
   ever_got(installs, version) and not every other in installs {
     other.version == version or every install in installs {
       if install.version == version { other.at < install.at }
@@ -74,31 +99,85 @@ pub spec fn was_rolled_back(installs: [Install], version: Str) -> Bool {
   }
 }
 
-// Whether another version was ever installed over `version`, or at the same instant.
-pub fn was_replaced(installs: [Install], version: Str) -> Bool {
-  claim result == was_rolled_back(installs, version)
+fn first_got(installs: [Install], version: Str) -> Moment? {
+  installs.filter_map(install => if install.version == version { install.at } else { none }).min()
+}
 
-  times = installs.filter_map(install => if install.version == version { install.at } else { none })
-  first = times.min() else return false
+pub fn got_later_release(installs: [Install], version: Str, later: [Text]) -> Bool {
+  claim result == went_on(installs, version, later)
+
+  if later.is_empty() { return false }
+
+  first = first_got(installs, version) else return false
+  installs.any(next => later.has(next.version) and next.at > first)
+}
+
+// The times are sorted, so that a long history doesn't take a search for each of its updates.
+fn was_undone(installs: [Install], version: Str, later: [Text]) -> Bool {
+  claim result == went_back(installs, version, later)
+
+  releases = sorted_times(installs, install => later.has(install.version))
+  others =
+    sorted_times(installs, install => install.version != version and not later.has(install.version))
+  installs.any(update => {
+    update.version == version
+      and others.get(others.partition_point(at => at < update.at)) is some(back)
+      and (releases.get(releases.partition_point(at => at <= update.at)) is not some(next)
+        or back <= next)
+  })
+}
+
+fn sorted_times(installs: [Install], is_wanted: fn(Install) -> Bool) -> List<Moment> {
+  installs.filter_map(install => if is_wanted(install) { install.at } else { none }).sorted()
+}
+
+// Whether another version was ever installed over `version`, or at the same instant, other than in
+// going on to a `later` release.
+pub fn was_replaced(installs: [Install], version: Str, later: [Text]) -> Bool {
+  claim result == was_rolled_back(installs, version, later)
+
+  if got_later_release(installs, version, later) { return was_undone(installs, version, later) }
+
+  first = first_got(installs, version) else return false
   installs.any(other => other.version != version and other.at >= first)
 }
 
-// No device gets `version` and later spends a day on something else without being rolled back.
+// No device gets `version` and later spends a day on something else without being rolled back,
+// unless it went on to a later release.
 pub proof fn leaving_a_version_is_a_rollback(
   installs: [Install],
   version: Str,
+  later: [Text],
   other: Str,
   midnight: Moment,
 ) {
   require other != version and ran_all_day(installs, other, midnight)
   require any install in installs { install.version == version and install.at < midnight + 24h }
 
-  claim was_rolled_back(installs, version)
+  claim was_rolled_back(installs, version, later) or went_on(installs, version, later)
 }
 
-// Nothing that's added to a history hides a rollback, even installing `version` again.
-pub proof fn a_rollback_is_never_forgotten(earlier: [Install], later: [Install], version: Str) {
-  require every install in earlier { later.has(install) }
+// Nothing that's added to a history hides a rollback, even installing `version` again or going on
+// to a later release. That leaves out a later release that turns out to have come earlier, and one
+// that came at the same instant as `version`.
+pub proof fn a_rollback_is_never_forgotten(
+  earlier: [Install],
+  longer: [Install],
+  version: Str,
+  later: [Text],
+) {
+  require every install in earlier { longer.has(install) }
+  require every next in longer {
+    if later.has(next.version) and not earlier.has(next) {
+      every install in earlier { install.at <= next.at }
+    }
+  }
 
-  claim if was_rolled_back(earlier, version) { was_rolled_back(later, version) }
+  require every next in earlier {
+    every update in earlier {
+      if later.has(next.version) and update.version == version { next.at != update.at }
+    }
+  }
+
+  claim if was_rolled_back(earlier, version, later) { was_rolled_back(longer, version, later) }
 }

@@ -33,10 +33,33 @@ test "days with no known firmware belong to none" {
 }
 
 test "a version is replaced by one that comes later, or at the same instant" {
-  expect was_replaced(history([("a", 0), ("b", 5), ("a", 6)]), "b")
-  expect was_replaced(history([("a", 5), ("b", 5)]), "b")
-  expect not was_replaced(history([("b", 5), ("a", 0), ("b", 9)]), "b")
-  expect not was_replaced(history([("a", 0), ("c", 5)]), "b")
+  expect was_replaced(history([("a", 0), ("b", 5), ("a", 6)]), "b", [])
+  expect was_replaced(history([("a", 5), ("b", 5)]), "b", [])
+  expect not was_replaced(history([("b", 5), ("a", 0), ("b", 9)]), "b", [])
+  expect not was_replaced(history([("a", 0), ("c", 5)]), "b", [])
+}
+
+// Each letter is a version that was installed an hour after the one before, or at the same instant
+// if it follows a plus. The new one is n, and l is a later release.
+fn is_rollback(letters: Str) -> Bool {
+  var installs = List<Install>()
+  for hour, instant in letters.words().list() {
+    for version in instant.split('+') { installs.push(Install { version, at: at_hour(hour) }) }
+  }
+
+  was_replaced(each(installs, installs.reversed()), "n", ["l"])
+}
+
+test "going on to a later release is no rollback, and nor is going back from it" {
+  expect not is_rollback(each("o n l", "n l n", "l n", "n l o", "n l o n", "n l n+l", "n+l l"))
+}
+
+test "a later release doesn't make up for a rollback" {
+  expect is_rollback(each("n o l", "n o n l", "n l n o", "n+o l", "n l+o", "n l n+o", "n+l o l"))
+}
+
+test "a later release at the same instant as the update didn't come after it" {
+  expect is_rollback(each("n+l", "l n+l", "n+l n"))
 }
 
 test "a version wasn't had before the instant of its installation" {

@@ -177,6 +177,7 @@ fn main() -> u8 {
     empty_days,
     baseline: earlier,
     empty_baseline_days,
+    has_later_releases: not rollout.later_versions.is_empty(),
     unmatched: fleet.count_unmatched(days, baseline?.days else []),
   }
 
@@ -231,6 +232,7 @@ claim before Report.render(findings, advice) {
       and findings.window == judged
       and findings.baseline == baseline?.window
       and findings.policy == policy
+      and findings.has_later_releases == (rollout.later_versions.size > 0)
   }
 }
 

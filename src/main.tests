@@ -951,7 +951,7 @@ test "devices that went straight to a later release excuse nothing" {
       expect exit_code == 0 and lines.has("T1 / gas pass 501 0 0 0 4000")
     },
     (exit_code, lines) => {
-      expect exit_code == 4 and lines.has("T1 / gas stop 501 0 0 0 2000")
+      expect exit_code == 4 and lines.has("T1 / gas stop 501 0 0 0 0 2000")
       expect lines.has("restarts 0.0 428.6 1503 7 far over")
     },
   )
@@ -968,5 +968,152 @@ test "a later release can't be the new firmware or an old one" {
     run = run_command("--new 2.0 --later 2.1 {options}")
     expect run.exit_code == 2 and run.stdout == "" and run.stderr.contains(message)
     expect since.outgoing_calls("GET").is_empty()
+  })
+}
+
+const twelve_days_ago = -72h
+
+// It got 2.0 twenty days ago, and these versions afterward.
+fn tester(updates: List<(Text, Duration)>, days: Str = "0000000") -> Thermostat {
+  var device = Thermostat { ..pilot, days: restarts(days) }
+  device.installs.extend(updates)
+  device
+}
+
+// They join 2,000 old devices and 501 pilots.
+fn add_testers(count: Int, device: Thermostat) {
+  Peers.add(2000, old_home)
+  Peers.add(501, pilot)
+  Peers.add(count, device)
+}
+
+test "devices that went on to a later release before the judged days have moved on" {
+  add_testers(100, tester([("2.1", twelve_days_ago)], "1111111"))
+  Peers.set_page_size(20_000)
+  with_services(() => {
+    run = run_command("--new 2.0 --later 2.1")
+    expect run.exit_code == 0 and run.stdout == """
+      Recommendation: continue
+      Firmware 2.0, judged on 2027-02-20 to 2027-02-26 (UTC).
+      Every required group has enough evidence and is within its limits.
+
+      group     result  reporting  silent  rolled back  moved on  too recent  on old
+      T1 / gas  pass          501       0            0       100           0    2000
+
+      """
+    expect run_command("--new 2.0 --later 2.1 --old 1.9") == run
+
+    plain = run_command("--new 2.0")
+    expect plain.exit_code == 4
+      and printed_lines(plain).last_items(2) == [
+        "group result reporting silent rolled back too recent on old",
+        "T1 / gas stop 501 0 100 0 2000",
+      ]
+  })
+}
+
+test "trouble on a later release isn't blamed on the new firmware" {
+  add_testers(100, tester([("2.1", main_wave)], "0001111"))
+  check_with_defaults("--later 2.1", (exit_code, lines) => {
+    expect exit_code == 0 and lines.has("T1 / gas pass 601 0 0 0 0 2000")
+  })
+}
+
+test "trouble before it still is" {
+  add_testers(100, tester([("2.1", main_wave)], "1110000"))
+  check_with_defaults("--later 2.1", (exit_code, lines) => {
+    expect exit_code == 4 and lines.has("restarts 0.0 78.8 300 7 far over")
+  })
+}
+
+test "a device is judged if it went on after the judged days, or came back before them" {
+  add_testers(
+    100,
+    each(tester([("2.1", yesterday_at_ten)]), tester([("2.1", -144h), ("2.0", twelve_days_ago)])),
+  )
+  check_with_defaults("--later 2.1", (exit_code, lines) => {
+    expect exit_code == 0 and lines.has("T1 / gas pass 601 0 0 0 0 2000")
+  })
+}
+
+test "it's silent with no report for the last judged day, or for its days on the new firmware" {
+  add_testers(100, tester([("2.1", main_wave)], each("000000-", "---0000")))
+  check_with_defaults("--later 2.1", (exit_code, lines) => {
+    expect exit_code == 4 and lines.has("T1 / gas stop 501 100 0 0 0 2000")
+  })
+}
+
+test "a device that has moved on isn't recent, and keeps its days on the old firmware" {
+  // That's 10:00 on the last judged day.
+  add_testers(100, untroubled([("2.0", 154h), ("2.1", yesterday_at_ten)]))
+  check_later(
+    (exit_code, lines) => {
+      expect exit_code == 4 and lines.has("recent rollbacks 0.0 1000.0 100 0 far over")
+    },
+    (exit_code, lines) => {
+      expect exit_code == 0 and lines.has("T1 / gas pass 501 0 0 100 0 2100")
+    },
+  )
+}
+
+test "only the releases that are named are later ones" {
+  (options, expected, row) = each(
+    ("--later 2.1", 4, "T1 / gas stop 501 0 40 60 0 2000"),
+    ("--later 2.1 --later 2.2", 0, "T1 / gas pass 501 0 0 100 0 2000"),
+    ("--later 3.0", 4, "T1 / gas stop 501 0 100 0 0 2000"),
+  )
+  add_testers(60, tester([("2.1", twelve_days_ago)]))
+  Peers.add(40, tester([("2.2", twelve_days_ago)]))
+  check_with_defaults(options, (exit_code, lines) => {
+    expect exit_code == expected and lines.has(row)
+  })
+}
+
+test "sending a later release to the homes that were rolled back hides nothing" {
+  (updates, on_old): (List<(Text, Duration)>, Int) = each(
+    ([("2.0", twenty_days_ago), ("1.9", -144h), ("2.1", twelve_days_ago)], 2000),
+    ([("2.0", twenty_days_ago), ("1.9", main_wave), ("2.1", yesterday_at_ten)], 2000),
+    (
+      [("2.0", twenty_days_ago), ("2.1", -144h), ("2.0", twelve_days_ago), ("1.9", main_wave)],
+      2000,
+    ),
+    (
+      [("2.0", yesterday_at_ten), ("1.9", yesterday_at_ten + 1h), ("2.1", yesterday_at_ten + 2h)],
+      2100,
+    ),
+  )
+  add_testers(100, untroubled(updates))
+  check_with_defaults("--later 2.1", (exit_code, lines) => {
+    expect exit_code == 4 and lines.has("T1 / gas stop 501 0 100 0 0 {on_old}")
+  })
+}
+
+test "the pasts of devices that have moved on don't spare the firmware a stop" {
+  Peers.add(2000, old_home)
+  Peers.add(501, Thermostat { ..pilot, days: restarts("1111111") })
+  Peers.add(100, Thermostat {
+    ..tester([("2.1", twelve_days_ago)]),
+    earlier: List.filled(10, (10, 0)),
+  })
+
+  check_with_defaults("--later 2.1 {ten_days}", (exit_code, lines) => {
+    expect exit_code == 4 and lines.has("T1 / gas stop 501 0 0 100 0 2000")
+    expect lines.has("restarts 0.0 0.0 1000.0 3507 7 far over")
+  })
+}
+
+test "a moved-on device's past is one of the others just if it's on the old side" {
+  Peers.add(1, Thermostat {
+    ..old_home,
+    installs: untroubled([("2.0", main_wave), ("2.1", late_wave)]).installs,
+  })
+
+  Peers.add(2, tester([("2.1", twelve_days_ago)]))
+  Peers.add(4, tester([("2.1", main_wave)]))
+  check_with_defaults("--later 2.1 {ten_days}", (_, lines) => {
+    expect baseline_shortfalls(lines) == [
+      "Baseline: 4 of the 50 updated devices needed.",
+      "Baseline: 1 of the 50 other devices needed.",
+    ]
   })
 }

@@ -140,9 +140,28 @@ fn add_up(state: State, days: [Size], reports: [Health?]) -> Outcome {
   outcome
 }
 
-// A device is judged if it got the new firmware before the last day began.
+pub spec fn Rollout.was_rolled_back(self, installs: [Install]) -> Bool {
+  history.was_rolled_back(installs, @new_version, @later_versions)
+}
+
+pub spec fn Rollout.moved_on(self, window: Window, installs: [Install]) -> Bool {
+  history.went_on(installs, @new_version, @later_versions)
+    and not @was_rolled_back(installs)
+    and @days_for(:updated, window, installs).is_empty()
+}
+
+// Whether a device went on to a later release, and left the new firmware no day to be judged by.
+pub fn Rollout.has_moved_on(self, window: Window, installs: [Install]) -> Bool {
+  claim result == @moved_on(window, installs)
+
+  history.got_later_release(installs, @new_version, @later_versions)
+    and @days_on(:updated, window, installs).is_empty()
+    and not history.was_replaced(installs, @new_version, @later_versions)
+}
+
+// A device is judged if it got the new firmware before the last day began, and hasn't moved on.
 pub spec fn Rollout.is_judged(self, window: Window, installs: [Install]) -> Bool {
-  any install in installs {
+  not @moved_on(window, installs) and any install in installs {
     install.version == @new_version and install.at < window.start + 24h * (window.days - 1)
   }
 }
@@ -156,13 +175,14 @@ pub spec fn Rollout.new_outcome(
   if not @is_judged(window, installs) { return none }
 
   days = @days_for(:updated, window, installs)
-  if history.was_rolled_back(installs, @new_version) { return totals(:rolled_back, days, reports) }
+  if @was_rolled_back(installs) { return totals(:rolled_back, days, reports) }
 
   is_silent = is_missed(reports, window.days - 1) or every day in days { is_missed(reports, day) }
   totals(if is_silent { :silent } else { :reporting }, days, reports)
 }
 
-// Returns none if the device didn't get the new firmware in time to have a day on it.
+// Returns none if the device didn't get the new firmware in time to have a day on it, or has moved
+// on.
 pub fn Rollout.on_new(self, window: Window, installs: [Install], reports: [Health?]) -> Outcome? {
   require reports.size == window.days
 
@@ -170,26 +190,28 @@ pub fn Rollout.on_new(self, window: Window, installs: [Install], reports: [Healt
 
   claim result == @new_outcome(window, installs, reports)
 
-  // No updated device drops out of the count, however little is heard from it.
-  claim (result is not none) == any install in installs {
-    install.version == @new_version and install.at < last_midnight
-  }
+  // No updated device drops out of the count, however little is heard from it, unless it moved on.
+  claim (result is not none)
+    == (not @moved_on(window, installs) and any install in installs {
+      install.version == @new_version and install.at < last_midnight
+    })
 
   // A device that went silent after updating, or was rolled back, never counts as reporting.
   claim if result is some(outcome) and outcome.state == :reporting {
-    reports[window.days - 1] is not none and not history.was_rolled_back(installs, @new_version)
+    reports[window.days - 1] is not none and not @was_rolled_back(installs)
   }
 
   claim if result is some(outcome) {
-    (outcome.state == :rolled_back) == history.was_rolled_back(installs, @new_version)
+    (outcome.state == :rolled_back) == @was_rolled_back(installs)
   }
 
   last_day = window.last_day()
   if not history.had_before(installs, @new_version, window.midnight(last_day)) { return none }
+  if @has_moved_on(window, installs) { return none }
 
   days = @days_on(:updated, window, installs)
   is_heard = reports[last_day] is not none and days.any(day => reports[day] is not none)
-  state: State = if history.was_replaced(installs, @new_version) {
+  state: State = if history.was_replaced(installs, @new_version, @later_versions) {
     :rolled_back
   } else if is_heard {
     :reporting

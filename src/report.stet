@@ -16,6 +16,7 @@ pub data Report {
   empty_days: List<Size> = [],
   baseline: Window? = none,
   empty_baseline_days: List<Size> = [],
+  has_later_releases: Bool = false,
   unmatched: Size,
 }
 
@@ -132,11 +133,14 @@ fn per_thousand(rate: Rate) -> Text {
 }
 
 fn Report.overview(self) -> Text {
-  var rows: List<List<Text>> = [
-    ["group", "result", "reporting", "silent", "rolled back", "too recent", "on old"],
+  var titles: List<Text> = [
+    "group", "result", "reporting", "silent", "rolled back", "too recent", "on old",
   ]
+  if @has_later_releases { titles.insert(5, "moved on") }
+
+  var rows: List<List<Text>> = [titles]
   for group in @groups {
-    rows.push([
+    var row: List<Text> = [
       "{group.group}",
       result_of(group, @policy),
       "{Evidence.of(group.updated).reporting}",
@@ -144,10 +148,13 @@ fn Report.overview(self) -> Text {
       "{group.rolled_back()}",
       "{group.recent.kept}",
       "{group.older.size}",
-    ])
+    ]
+    if @has_later_releases { row.insert(5, "{group.moved_on}") }
+    rows.push(row)
   }
 
-  var text = unicode.format_table(rows, [:left, :left, :right, :right, :right, :right, :right])
+  var text =
+    unicode.format_table(rows, List.filled_by(titles.size, i => if i < 2 { :left } else { :right }))
   for group in @groups {
     if needs_its_baseline(group, @policy) {
       text.add(printable("{group.group}") + " passes only with the baseline.\n")

@@ -45,10 +45,15 @@ pub spec fn Survey.reports(self, position: Int) -> [Health?] {
 pub spec fn Survey.is_recent(self, position: Int) -> Bool {
   history.ever_got(@installs(position), @rollout.new_version)
     and not @rollout.is_judged(@window, @installs(position))
+    and not @moved_on(position)
+}
+
+pub spec fn Survey.moved_on(self, position: Int) -> Bool {
+  @rollout.moved_on(@window, @installs(position))
 }
 
 pub spec fn Survey.was_rolled_back(self, position: Int) -> Bool {
-  history.was_rolled_back(@installs(position), @rollout.new_version)
+  @rollout.was_rolled_back(@installs(position))
 }
 
 pub spec fn Survey.on_new(self, position: Int) -> Outcome? {
@@ -243,4 +248,5 @@ pub spec fn Survey.sides(self, group: Group, min_devices: Int) -> Sides {
 
 pub spec fn Survey.agrees_with(self, given: Comparison, min_devices: Int) -> Bool {
   given.sides() == @sides(given.group, min_devices)
+    and given.moved_on == @members(given.group).count(position => @moved_on(position))
 }

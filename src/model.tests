@@ -10,7 +10,7 @@ import ./signals { Rate, Signal, Tolerance }
 import ./verdict { Advice, Policy }
 import ./window { Window }
 
-pub type Version = ancient | previous | candidate
+pub type Version = ancient | previous | candidate | successor
 type HalfDay = Int where -2 <= it <= 7
 type Small = Int where 0 <= it <= 2
 type Installs = List<(Version, HalfDay)> where it.size <= 3
@@ -45,6 +45,7 @@ type Samples = List<Sample> where it.size <= 8
 // The command line. The limits' defaults are loose enough for a few devices to pass.
 pub data Choices {
   only_previous: Bool = false,
+  has_later: Bool = false,
   required: Kinds = [],
   limits: Limits = Limits {},
   has_baseline: Bool = false,
@@ -109,12 +110,41 @@ fn Sample.updated_at(self) -> Int {
     else 1000
 }
 
-fn Sample.was_rolled_back(self) -> Bool {
+fn Sample.was_updated(self) -> Bool { @all_installs().any(install => install.0 == :candidate) }
+
+fn Sample.went_on(self, choices: Choices) -> Bool {
+  choices.has_later
+    and @all_installs().any(install => install.0 == :successor and install.1 > @updated_at())
+}
+
+// It plays the history through, and looks for an older version while the new one may be running.
+fn Sample.went_back(self) -> Bool {
+  var is_on_new = false
+  for half_day in @all_installs().map(install => install.1).sorted() {
+    versions = @all_installs().filter(install => install.1 == half_day).map(install => install.0)
+    if versions.has(:candidate) { is_on_new = true }
+    if is_on_new and (versions.has(:ancient) or versions.has(:previous)) { return true }
+    if not versions.has(:candidate) { is_on_new = false }
+  }
+
+  false
+}
+
+fn Sample.was_rolled_back(self, choices: Choices) -> Bool {
+  if @went_on(choices) { return @went_back() }
   @all_installs().any(install => install.0 != :candidate and install.1 >= @updated_at())
 }
 
-fn Sample.kept_the_update(self) -> Bool {
-  @all_installs().any(install => install.0 == :candidate) and not @was_rolled_back()
+fn Sample.has_moved_on(self, choices: Choices) -> Bool {
+  @went_on(choices) and not @went_back() and @first_new_day() is none
+}
+
+fn Sample.kept_the_update(self, choices: Choices) -> Bool {
+  @was_updated() and not @was_rolled_back(choices) and not @has_moved_on(choices)
+}
+
+fn Choices.is_old(self, version: Version) -> Bool {
+  if @only_previous { version == :previous } else { version != :successor or not @has_later }
 }
 
 // A device's state, and the report for each of the days that count.
@@ -123,20 +153,20 @@ pub data Judged { state: outcome.State, days: List<(Small, Small)?> }
 const three_days: List<Int> = [0, 1, 2]
 const baseline_days: List<Int> = [-3, -2, -1]
 
-fn Sample.judge_new(self) -> Judged? {
-  if @updated_at() >= 4 { return none }
+fn Sample.judge_new(self, choices: Choices) -> Judged? {
+  if @updated_at() >= 4 or @has_moved_on(choices) { return none }
   days = three_days.filter(day => @version_on(day) == :candidate).map(day => @report(day))
-  if @was_rolled_back() { return Judged { state: :rolled_back, days } }
+  if @was_rolled_back(choices) { return Judged { state: :rolled_back, days } }
 
   is_silent = @report(2) is none or days.all(report => report is none)
   Judged { state: if is_silent { :silent } else { :reporting }, days }
 }
 
-fn Sample.judge_old(self, first_day: Int, only_previous: Bool) -> Judged? {
+fn Sample.judge_old(self, first_day: Int, choices: Choices) -> Judged? {
   var days = List<(Small, Small)?>(), was_heard = false
   for day in max(first_day - 1, 0)..3 {
     version = @version_on(day) else continue
-    if 2 * day < @updated_at() and (version == :previous or not only_previous) {
+    if 2 * day < @updated_at() and choices.is_old(version) {
       if @report(day) is not none { was_heard = true }
       if day >= first_day { days.push(@report(day)) }
     }
@@ -146,8 +176,8 @@ fn Sample.judge_old(self, first_day: Int, only_previous: Bool) -> Judged? {
   Judged { state: if days[days.size - 1] is none { :silent } else { :reporting }, days }
 }
 
-fn Sample.is_recent(self) -> Bool {
-  @all_installs().any(install => install.0 == :candidate) and @updated_at() >= 4
+fn Sample.is_recent(self, choices: Choices) -> Bool {
+  @was_updated() and @updated_at() >= 4 and not @has_moved_on(choices)
 }
 
 // A count and its exposure for each warning sign but the last, in the order of the report.
@@ -173,13 +203,13 @@ fn Sample.first_new_day(self) -> Int? {
 }
 
 fn old_side(members: [Sample], first_day: Int, choices: Choices) -> List<Judged> {
-  members.filter_map(sample => sample.judge_old(first_day, choices.only_previous))
+  members.filter_map(sample => sample.judge_old(first_day, choices))
 }
 
 fn model_waves(members: [Sample], of_group: [Judged], choices: Choices) -> List<Wave> {
   three_days.filter_map(day => {
     began = members.filter(sample => sample.first_new_day() == day)
-    devices = reporting(began.filter_map(sample => sample.judge_new()))
+    devices = reporting(began.filter_map(sample => sample.judge_new(choices)))
     if devices.is_empty() { return none }
 
     own = old_side(members, day, choices)
@@ -191,11 +221,9 @@ fn model_waves(members: [Sample], of_group: [Judged], choices: Choices) -> List<
 }
 
 // A rate in the pasts doesn't go by the state.
-fn Sample.past(self, only_previous: Bool) -> Judged? {
+fn Sample.past(self, choices: Choices) -> Judged? {
   days = baseline_days.filter(day => {
-    @version_on(day) is some(version)
-      and 2 * day < @updated_at()
-      and (version == :previous or not only_previous)
+    @version_on(day) is some(version) and 2 * day < @updated_at() and choices.is_old(version)
   })
 
   if days.all(day => @report(day) is none) { return none }
@@ -209,20 +237,20 @@ pub data ModelPasts { updated: PastKind, other: PastKind, all_judged: PastKind }
 fn past_kind(devices: [Sample], choices: Choices) -> PastKind {
   var needed: Int = choices.limits.min_devices
   while 100 * needed < choices.limits.min_reporting * devices.size { needed += 1 }
-  PastKind { needed, pasts: devices.filter_map(sample => sample.past(choices.only_previous)) }
+  PastKind { needed, pasts: devices.filter_map(sample => sample.past(choices)) }
 }
 
 fn model_pasts(members: [Sample], first_day: Int, choices: Choices) -> ModelPasts? {
   if not choices.has_baseline { return none }
 
-  all_judged = members.filter(sample => sample.updated_at() < 4)
+  all_judged = members.filter(sample => sample.judge_new(choices) is not none)
   others = members.filter(sample => {
-    sample.updated_at() >= 4 and sample.judge_old(first_day, choices.only_previous) is not none
+    sample.judge_new(choices) is none and sample.judge_old(first_day, choices) is not none
   })
 
   ModelPasts {
     updated: past_kind(
-      all_judged.filter(sample => sample.judge_new()?.state == :reporting),
+      all_judged.filter(sample => sample.judge_new(choices)?.state == :reporting),
       choices,
     ),
     other: past_kind(others, choices),
@@ -240,6 +268,7 @@ pub data Sides {
   is_required: Bool,
   updated: List<Judged>,
   recent: List<Bool>,
+  moved_on: Int,
   older: List<Judged>,
   waves: List<Wave>,
   pasts: ModelPasts?,
@@ -255,8 +284,11 @@ pub fn model_groups(samples: [Sample], choices: Choices) -> List<Sides> {
     Sides {
       kind,
       is_required: choices.required.is_empty() or choices.required.has(kind),
-      updated: members.filter_map(sample => sample.judge_new()),
-      recent: members.filter(sample => sample.is_recent()).map(sample => sample.was_rolled_back()),
+      updated: members.filter_map(sample => sample.judge_new(choices)),
+      recent: members
+        .filter(sample => sample.is_recent(choices))
+        .map(sample => sample.was_rolled_back(choices)),
+      moved_on: members.count(sample => sample.has_moved_on(choices)),
       older,
       waves: model_waves(members, older, choices),
       pasts: model_pasts(members, new_days.first() else 0, choices),
@@ -510,6 +542,7 @@ fn compare(samples: [Sample], choices: Choices = Choices {}) -> List<Comparison>
 
   var rollout = Rollout { new_version: "candidate" }
   if choices.only_previous { rollout.old_versions.push("previous") }
+  if choices.has_later { rollout.later_versions.push("successor") }
   comparison.by_group(
     rollout,
     judged,
@@ -557,6 +590,7 @@ fn expect_the_models_answers(samples: [Sample], choices: Choices) {
 
   chosen = choices.limits.policy()
   for i, group in groups {
+    expect group.moved_on == modeled[i].moved_on
     signs = modeled[i].signs()
     expect measured(signal => signal.seen(group)) == signs.map(sign => sign.new_rate)
     expect measured(signal => signal.rate(group.older))
@@ -585,7 +619,14 @@ test "the rates and the recommendation match the model's" (
   required: Kinds,
 ) {
   for has_baseline in [false, true] {
-    expect_the_models_answers(drawn + quiet_pair, Choices { only_previous, required, has_baseline })
+    for has_later in [false, true] {
+      expect_the_models_answers(drawn + quiet_pair, Choices {
+        only_previous,
+        has_later,
+        required,
+        has_baseline,
+      })
+    }
   }
 }
 
@@ -640,33 +681,67 @@ test "they match for homes with all sorts of pasts" (homes: Homes, margin: Margi
   expect_the_models_answers(fleet_of(homes), Choices { limits, has_baseline: true })
 }
 
+test "they match for every short history that has the new firmware and a later release" {
+  times: List<HalfDay> = [-2, 0, 1, 3, 4, 6]
+  for updated_at in times {
+    for went_on_at in times {
+      for at in times {
+        for version in Version.all {
+          var sample = quiet([(:candidate, updated_at), (:successor, went_on_at), (version, at)])
+          sample.first.reports = [(1, 0), (2, 0), (0, 1)]
+          sample.earlier.reports = [(1, 2); 3]
+          expect_the_models_answers([sample] + quiet_pair, Choices {
+            has_later: true,
+            has_baseline: true,
+          })
+        }
+      }
+    }
+  }
+}
+
 // ## What must never happen, whenever a device was updated
 
-// The overview's reporting, silent, rolled back and too recent devices, for one group.
-fn printed_counts(groups: [Comparison], name: Str) -> List<Int> {
-  findings = Report { version: "candidate", window: judged, policy, groups, unmatched: 0 }
+// The overview's reporting, silent, rolled back, moved on and too recent devices, for one group.
+fn printed_counts(groups: [Comparison], name: Str, has_later_releases: Bool) -> List<Int> {
+  findings = Report {
+    version: "candidate",
+    window: judged,
+    policy,
+    groups,
+    has_later_releases,
+    unmatched: 0,
+  }
+
   text = findings.render(verdict.recommend(groups, policy))
   row = text.lines().last_where(line => line.starts_with(name)) else panic("each group has a row")
-  row.words().filter_map(word => word.to_int()).first_items(4)
+  var counts = row.words().filter_map(word => word.to_int())
+  if not has_later_releases { counts.insert(3, 0) }
+  counts.first_items(5)
 }
 
 test "every updated device is shown once, and as rolled back just if it was" (drawn: Samples) {
   samples = drawn + quiet_pair
-  groups = compare(samples)
+  choices = Choices { has_later: each(false, true) }
+  groups = compare(samples, choices)
   for group in groups {
     members = samples.filter(sample => sample.kind.group() == group.group)
-    [reporting, silent, rolled_back, too_recent] =
-      printed_counts(groups, "{group.group}") else panic("a row has four counts")
-    expect rolled_back == members.count(sample => sample.was_rolled_back())
-    expect reporting + silent + too_recent == members.count(sample => sample.kept_the_update())
+    [reporting, silent, rolled_back, moved_on, too_recent] =
+      printed_counts(groups, "{group.group}", choices.has_later) else panic("a row has five counts")
+    expect rolled_back == members.count(sample => sample.was_rolled_back(choices))
+    expect reporting + silent + too_recent
+      == members.count(sample => sample.kept_the_update(choices))
+    expect reporting + silent + rolled_back + moved_on + too_recent
+      == members.count(sample => sample.was_updated())
   }
 }
 
 test "it never continues with more rollbacks in all than the margin allows" (wave: List<Installs>) {
   samples = wave.map(installs => quiet(installs)) + quiet_pair
-  rolled_back = samples.count(sample => sample.was_rolled_back())
-  kept = samples.count(sample => sample.kept_the_update())
+  choices = Choices { has_later: each(false, true) }
+  rolled_back = samples.count(sample => sample.was_rolled_back(choices))
+  kept = samples.count(sample => sample.kept_the_update(choices))
   if 1000 * rolled_back > policy.tolerance.per_thousand * kept {
-    expect verdict.recommend(compare(samples), policy) != :proceed
+    expect verdict.recommend(compare(samples, choices), policy) != :proceed
   }
 }

@@ -55,6 +55,7 @@ pub fn command_line(choices: Choices) -> Text {
   line.add(" --min-reporting {limits.min_reporting}")
   line.add(" --tolerance {limits.tolerance} --margin {limits.margin}")
   if choices.only_previous { line.add(" --old previous") }
+  if choices.has_later { line.add(" --later successor") }
   if choices.has_baseline { line.add(" --baseline 2027-02-17 2027-02-19") }
   for kind in choices.required { line.add(" --require {kind.model} {kind.heating}") }
   line
@@ -96,8 +97,9 @@ pub fn expected(samples: [Sample], strangers: Size, choices: Choices) -> (Int, L
 
   if advice == :proceed or count > 0 { lines.push(reason) }
   for group in responsible { lines.extend(explanation(group, limits)) }
-  lines.push("group result reporting silent rolled back too recent on old")
-  for group in groups { lines.push(overview_row(group, limits)) }
+  moved_on = if choices.has_later { "moved on " } else { "" }
+  lines.push("group result reporting silent rolled back {moved_on}too recent on old")
+  for group in groups { lines.push(overview_row(group, choices)) }
   for i, without in model.model_groups(samples, Choices { ..choices, has_baseline: false }) {
     if result_of(groups[i], limits) == "pass" and result_of(without, limits) != "pass" {
       lines.push("{name(without)} passes only with the baseline.")
@@ -202,8 +204,8 @@ fn result_of(group: Sides, limits: Limits) -> Str {
   }
 }
 
-fn overview_row(group: Sides, limits: Limits) -> Text {
-  counts = [
+fn overview_row(group: Sides, choices: Choices) -> Text {
+  var counts: List<Int> = [
     group.updated.count(device => device.state == :reporting),
     group.updated.count(device => device.state == :silent),
     group.updated.count(device => device.state == :rolled_back)
@@ -211,5 +213,6 @@ fn overview_row(group: Sides, limits: Limits) -> Text {
     group.recent.count(was_undone => not was_undone),
     group.older.size,
   ]
-  "{name(group)} {result_of(group, limits)} {counts.map(count => "{count}").join(" ")}"
+  if choices.has_later { counts.insert(3, group.moved_on) }
+  "{name(group)} {result_of(group, choices.limits)} {counts.map(count => "{count}").join(" ")}"
 }

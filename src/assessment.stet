@@ -119,6 +119,13 @@ pub fn assess(
     each_rollback_is_shown(found, given, policy.min_devices)
   }
 
+  // A group's five counts add up to its devices that ever got the new firmware.
+  claim every given in result.groups {
+    counted(given) == found.members(given.group).count(position => was_updated(found, position))
+  } by {
+    each_update_is_shown(found, given, policy.min_devices)
+  }
+
   empty_days = find_empty_days(window, fleet, days)
   empty_baseline_days =
     baseline.map(earlier => find_empty_days(earlier.window, fleet, earlier.days)) else []
@@ -326,7 +333,8 @@ pub proof fn earlier_trouble_changes_no_wave(
   prove troubled.older_from(group, first_day) == calm.older_from(group, first_day)
 }
 
-// No silent, rolled-back or recent device is in a wave, and each reporting one is in just one.
+// No silent, rolled-back, moved-on or recent device is in a wave, and each reporting one is in just
+// one.
 pub proof fn only_reporting_devices_have_weight(found: Survey, position: Int) {
   claim every day: Int {
     if found.in_wave(day, position) is not none { is_heard_from(found, position) }
@@ -346,6 +354,18 @@ pub proof fn only_reporting_devices_have_weight(found: Survey, position: Int) {
       (found.in_wave(other, position) is not none) == (other == first)
     }
   }
+}
+
+// A device that ever got the new firmware is just one of reporting, silent, rolled back, moved on
+// and too recent. Any other is none of them.
+pub proof fn each_device_is_counted_once(found: Survey, position: Int) {
+  claim [
+    found.on_new(position)?.state == :reporting,
+    found.on_new(position)?.state == :silent,
+    found.was_rolled_back(position),
+    found.moved_on(position),
+    found.is_recent(position) and not found.was_rolled_back(position),
+  ].count(is_so => is_so) == if was_updated(found, position) { 1 } else { 0 }
 }
 
 // With a baseline, the rollout never goes on unless enough of each required group's updated
@@ -454,8 +474,12 @@ proof fn same_pasts_same_cohort(found: Survey, changed: Survey, positions: [Int]
   }
 }
 
-spec fn has_kept_it(found: Survey, position: Int) -> Bool {
+spec fn was_updated(found: Survey, position: Int) -> Bool {
   history.ever_got(found.installs(position), found.rollout.new_version)
+}
+
+spec fn has_kept_it(found: Survey, position: Int) -> Bool {
+  was_updated(found, position)
     and not found.was_rolled_back(position)
     and not found.moved_on(position)
 }
@@ -487,6 +511,41 @@ proof fn rollbacks_add_up(found: Survey, group: Group) {
 
   count_outcomes(found, found.members(group), :rolled_back)
   judged_or_recent(found, found.members(group))
+}
+
+// A group's reporting, silent, rolled-back, moved-on and too recent devices, in all.
+spec fn counted(given: Comparison) -> Int {
+  given.updated.count(device => device.state == :reporting)
+    + given.updated.count(device => device.state == :silent)
+    + given.updated.count(device => device.state == :rolled_back)
+    + given.recent.rolled_back
+    + given.moved_on
+    + given.recent.kept
+}
+
+proof fn each_update_is_shown(found: Survey, given: Comparison, min_devices: Int) {
+  require found.agrees_with(given, min_devices)
+
+  claim counted(given) == found.members(given.group).count(position => was_updated(found, position))
+
+  updates_add_up(found, found.members(given.group))
+  prove given.updated == found.updated(given.group) and given.recent == found.recent(given.group)
+  prove counted(given)
+    == given.updated.size + given.recent.rolled_back + given.moved_on + given.recent.kept
+}
+
+proof fn updates_add_up(found: Survey, positions: [Int]) {
+  claim positions.count(position => was_updated(found, position))
+    == positions.filter_map(position => found.on_new(position)).size
+      + positions.count(position => found.is_recent(position) and found.was_rolled_back(position))
+      + positions.count(position => found.moved_on(position))
+      + positions.count(
+        position => found.is_recent(position) and not found.was_rolled_back(position)
+      )
+
+  last = positions.last() else return
+  updates_add_up(found, positions[..positions.size - 1])
+  each_device_is_counted_once(found, last)
 }
 
 // Counting outcomes is counting the devices that have one.

@@ -157,6 +157,21 @@ pub proof fn leaving_a_version_is_a_rollback(
   claim was_rolled_back(installs, version, later) or went_on(installs, version, later)
 }
 
+// Going straight from `version` to one that isn't a later release is a rollback, whatever came
+// before or after.
+pub proof fn going_back_is_always_a_rollback(
+  installs: [Install],
+  update: Install,
+  other: Install,
+  later: [Text],
+) {
+  require installs.has(update) and installs.has(other) and update.at <= other.at
+  require other.version != update.version and not later.has(other.version)
+  require every install in installs { not (update.at < install.at < other.at) }
+
+  claim was_rolled_back(installs, update.version, later)
+}
+
 // Nothing that's added to a history hides a rollback, even installing `version` again or going on
 // to a later release. That leaves out a later release that turns out to have come earlier, and one
 // that came at the same instant as `version`.

@@ -240,6 +240,7 @@ spec fn Options.asks_for(self, rollout: Rollout, required: [Group], policy: Poli
   rollout.new_version == @new_version
     and rollout.old_versions == @old_versions
     and rollout.later_versions == @later_versions
+    and not rollout.later_versions.has(rollout.new_version)
     and required.size == @required.size
     and every i, group in required {
       group.model == @required[i].0 and group.heating == @required[i].1

@@ -327,6 +327,33 @@ pub fn Rollout.past(self, baseline: Window, installs: [Install], reports: [Healt
   add_up(:reporting, days, reports)
 }
 
+// A day on a later release isn't a day on either side, whether it's judged or in a baseline.
+pub proof fn a_later_release_counts_for_neither_side(
+  rollout: Rollout,
+  window: Window,
+  installs: [Install],
+  release: Text,
+  day: Int,
+) {
+  require rollout.later_versions.has(release)
+    and not rollout.later_versions.has(rollout.new_version)
+  require history.ran_all_day(installs, release, window.start + 24h * day)
+
+  claim every side: Side { not rollout.days_for(side, window, installs).has(day) }
+}
+
+// With no later release, no device moves on, and any other version over the new one is a rollback.
+pub proof fn only_a_later_release_excuses(rollout: Rollout, window: Window, installs: [Install]) {
+  require rollout.later_versions.is_empty()
+
+  claim not rollout.moved_on(window, installs)
+  claim rollout.was_rolled_back(installs) == any update in installs {
+    update.version == rollout.new_version and any other in installs {
+      other.version != rollout.new_version and other.at >= update.at
+    }
+  }
+}
+
 // A past is changed by nothing that a device sends from the day on which it first got the new
 // firmware, even if it was rolled back, and it has no more days than came before that one.
 pub proof fn a_past_ends_before_the_update(

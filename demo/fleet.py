@@ -1,9 +1,10 @@
 """Runs the program against made-up services, which stop when it does.
 
-usage: python3 demo/fleet.py good|early|restarts|silence|rollbacks|hidden PROGRAM [OPTION]...
+usage: python3 demo/fleet.py good|early|restarts|silence|rollbacks|hidden|ahead PROGRAM [OPTION]...
 
 A tenth of the fleet gets firmware 2.0. In `restarts`, `silence` and `rollbacks`, it harms one group.
 In `hidden` it does too, but only a baseline shows it, since the best-connected homes were updated.
+In `ahead` it's harmless, but some of that group's homes went on to 2.1, which needs `--later 2.1`.
 """
 import datetime
 import functools
@@ -16,7 +17,7 @@ import sys
 import threading
 import urllib.parse
 
-STORIES = ["good", "early", "restarts", "silence", "rollbacks", "hidden"]
+STORIES = ["good", "early", "restarts", "silence", "rollbacks", "hidden", "ahead"]
 GROUPS = [("T100", "gas"), ("T100", "heat pump"), ("T200", "gas"), ("T200", "heat pump")]
 HARMED = ("T200", "heat pump")
 PAGE_SIZE = 1000
@@ -47,6 +48,9 @@ class Fleet:
             installs.append({"version": "2.0", "at": f"{day}T03:00:00Z"})
             if self.is_rolled_back(number):
                 installs.append({"version": "1.9", "at": f"{day}T04:00:00Z"})
+            if self.story == "ahead" and (model, heating) == HARMED and number % 30 == 0:
+                went_on = day + datetime.timedelta(days=number % 7)
+                installs.append({"version": "2.1", "at": f"{went_on}T04:00:00Z"})
         return {"id": f"th-{number}", "model": model, "heating": heating, "installs": installs}
 
     def report(self, number, day, chance):

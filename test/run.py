@@ -18,8 +18,9 @@ def check(story, size, exit_code, advice, responsible, options=()):
     assert run.stdout.startswith(f"Recommendation: {advice}\n"), run.stdout
     assert re.findall(r"^(T\d+ / [a-z ]+)$", run.stdout, re.M) == responsible, run.stdout
 
-    # Every updated device is in one of the overview's first four columns.
-    rows = re.findall(r"^T\d+ / .*?((?: +\d+){4}) +\d+$", run.stdout, re.M)
+    # Every updated device is in one of the overview's columns before "on old".
+    columns = 5 if "--later" in options else 4
+    rows = re.findall(rf"^T\d+ / .*?((?: +\d+){{{columns}}}) +\d+$", run.stdout, re.M)
     assert sum(int(count) for row in rows for count in row.split()) == size // 10, run.stdout
 
 
@@ -28,6 +29,8 @@ check("early", 100_000, 3, "wait", ["T200 / heat pump"])
 check("restarts", 100_000, 4, "stop", ["T200 / heat pump"])
 check("rollbacks", 100_000, 4, "stop", ["T200 / heat pump"])
 check("silence", 300_000, 4, "stop", ["T200 / heat pump"])
+check("ahead", 100_000, 4, "stop", ["T200 / heat pump"])
+check("ahead", 100_000, 0, "continue", [], ["--later", "2.1"])
 
 today = datetime.datetime.now(datetime.timezone.utc).date()
 baseline = ["--baseline", *(str(today - datetime.timedelta(days=ago)) for ago in (36, 30))]

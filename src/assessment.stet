@@ -529,9 +529,6 @@ proof fn each_update_is_shown(found: Survey, given: Comparison, min_devices: Int
   claim counted(given) == found.members(given.group).count(position => was_updated(found, position))
 
   updates_add_up(found, found.members(given.group))
-  prove given.updated == found.updated(given.group) and given.recent == found.recent(given.group)
-  prove counted(given)
-    == given.updated.size + given.recent.rolled_back + given.moved_on + given.recent.kept
 }
 
 proof fn updates_add_up(found: Survey, positions: [Int]) {

@@ -33,7 +33,6 @@
 15. A day on a later release counts for neither side.
 16. Each device that ever got the new firmware is counted in exactly one of reporting, silent, rolled
     back, moved on and too recent.
-17. Without `--later`, no version is a later release, and the report has no column `moved on`.
 
 ## Other rules
 - A group's old side is measured from its first judged day on the new firmware, and a wave's from the

@@ -6,7 +6,8 @@ each group that shares a model and heating type. Silence counts as a warning sig
 
 ## Running it
 Build it with `stet build`, which writes tmp/main. This tries it on a made-up fleet, whose other
-stories are `good`, `early`, `restarts`, `rollbacks` and `hidden`, whose harm only a baseline shows:
+stories are `good`, `early`, `restarts`, `rollbacks`, `hidden`, whose harm only a baseline shows, and
+`ahead`, which needs `--later 2.1`:
 
     python3 demo/fleet.py silence tmp/main --new 2.0
 
@@ -38,6 +39,7 @@ For real services, set `INSTALLS_URL`, `INSTALLS_TOKEN`, `HEALTH_URL` and `HEALT
 | Option | Default | Meaning |
 |-|-|-|
 | `--old VERSION` | all others | A version to compare with. It can be repeated |
+| `--later VERSION` | none | A release that follows the new firmware, and so isn't the `--new` version or an `--old` one. It can be repeated. See "With later releases" |
 | `--require MODEL HEATING` | all groups | A group that has to pass. It can be repeated |
 | `--days N` | 7 | How many UTC days to judge, from 3 to 366 |
 | `--baseline FIRST LAST` | none | Two UTC dates, as YYYY-MM-DD, that span 3 to 366 days with both included, all before the judged days. See "With a baseline" |
@@ -54,7 +56,7 @@ It exits with 2 for a wrong option or setting.
 
 ## How it decides
 - A device is *recent* if it first got the new firmware on the last judged day or later. The other
-  updated devices are *judged*.
+  updated devices are *judged*. `--later` makes exceptions to this rule and the next.
 - Either kind is **rolled back** if any other version was installed over the new one, or at the same
   instant. Otherwise a recent one is **too recent**, and a judged one is **silent** if it has no report
   for the last judged day, or none at all for its days on the new firmware. The rest are **reporting**.
@@ -113,6 +115,26 @@ anyway, so that week would excuse harm.
 Explanations gain the column `expected/1000`, and each group that passes only with the baseline is named
 after the table of groups.
 
+### With later releases
+Test homes often get the next release while this one is still rolling out. That counts as a rollback,
+unless `--later` names the release.
+
+**Naming a fix that was sent to the homes that the new firmware harmed can hide that harm.** Those homes
+no longer count as rolled back, and if they have no judged day on the new firmware, nothing that went
+wrong on them is seen, even silence.
+
+- A device that got a later release after it first got the new firmware isn't rolled back. If any judged
+  day counts for it as new firmware, it's reporting or silent as usual, and its report for the last
+  judged day may come from the later release. Otherwise it has **moved on**. It's then neither judged
+  nor recent, and counts for nothing on the new firmware's side.
+- But a later release doesn't make up for a real rollback. A device that ever went from the new firmware
+  to a version that `--later` doesn't name, with no later release between them, is still rolled back.
+- A device's days from before it first got the new firmware count as usual.
+- A later release may share the new firmware's faults. So its days count for neither side, and are in no
+  past, even on a device that never had the new firmware.
+
+The table of groups gains the column `moved on`, after `rolled back`.
+
 ## The services
 Each gets its own bearer token, and answers with pages of up to 16 MB. The program asks for the next
 page by adding `cursor=NEXT`, until `next` is null. Other fields are ignored. A history has to list
@@ -145,25 +167,31 @@ check. The proofs lead from the services' pages to the exit code, for every run 
 
 **Counting**
 - A device's day belongs to at most one firmware version, and to none if anything was installed on
-  it that day.
+  it that day. A day on a later release is a day of neither side, and of no past.
 - Each device's state and counts, on the new firmware and the old, are just what the rules give for
   its history and reports. One that got the new firmware before the last judged day always gets a
-  state, and that's never "reporting" if its report for that day is missing.
+  state unless it has moved on, and that's never "reporting" if its report for that day is missing.
+- Each device that ever got the new firmware is just one of reporting, silent, rolled back, moved on and
+  too recent, and a group's five counts add up to those devices.
 - Only a device's reports for its days on old firmware affect an old side, and none from two or more
   days before the day that it's measured from.
-- Each reporting device is in just one wave. No silent, rolled-back or recent device is in any, so they
-  have no weight in the average.
+- Each reporting device is in just one wave. No silent, rolled-back, moved-on or recent device is in any,
+  so they have no weight in the average.
 - No report for a judged day before that of a wave's update changes whether it has enough old devices of
   its own, nor, if it has, its weight or its old rate. That a group with no baseline is allowed the sum
   of what its waves would be one by one, and that the rounding stays within a millionth, are only tested.
 - Each device's past, and each group's kinds of pasts, are just what the rules give. Nothing that a device
   sent from the day on which it first got the new firmware changes its past, which has no more days than
   the baseline had before that one.
-- A group's rolled-back count is the number of its devices that had another version installed over
-  the new one, or at the same instant, however lately. No further installation hides a rollback.
+- A group's rolled-back count is the number of its devices that the rules call rolled back, however
+  lately. Going straight from the new firmware to a version that `--later` doesn't name always counts,
+  and nothing that's installed afterward hides it.
+- Without `--later`, no device has moved on, and one is rolled back just if another version was installed
+  over the new one, or at the same instant.
 - Each group that has a device or is named by `--require` is compared once, on just its own devices.
 
-**Deciding**
+**Deciding.** Here a device has *kept* the new firmware if it got it, and is neither rolled back nor
+moved on.
 - The recommendation is exactly the one that the rules give for those counts and the command line,
   whether that's continue, wait or stop. So "continue" needs a required group, and needs every one of
   them to have enough evidence and be within every limit. It's always recommended if some group is

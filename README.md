@@ -151,8 +151,19 @@ like a silent one on the old firmware.
      "next": null}
 
 ## What's proved
-The rules under "How it decides" are written out again as specs, which call none of the code that they
-check. The proofs lead from the services' pages to the exit code, for every run that gets that far.
+The program is proved to follow the rules under "How it decides", from the services' pages to the exit
+code. For that, the rules are written out a second time, with none of the code that they check. That
+doesn't show that the rules are fair to the firmware: REVIEWS.md has cases where they aren't.
+
+Three gaps run through what follows:
+- **Recent devices are never called silent.** One that's "too recent" adds to the recent rollbacks that
+  are allowed, even if it hasn't been heard from since its update.
+- **`--later` takes devices out of the checks.** Nothing is promised about silence on a device that has
+  moved on. And one that went back to old firmware by way of a later release isn't rolled back. It can
+  even be "reporting" by a report from the old firmware.
+- **The two sides needn't cover the same days.** A wave's old side runs to the last judged day, even if
+  the wave went on to a later release before then. So trouble on the old side in those days can excuse
+  harm, and calm can give "stop" for harmless firmware.
 
 **Reading**
 - There's no recommendation unless every page of the histories and of each judged day's and baseline
@@ -160,60 +171,51 @@ check. The proofs lead from the services' pages to the exit code, for every run 
 - The fleet has each listed device once, with the installations of all its listings and no others.
 - For each day, a device has the highest of each count that it sent, and no report if it sent none. So
   repeats and their order change nothing.
-- There's no recommendation if any installation is dated more than 24 hours after the clock was read
-  to choose the judged days.
+- There's no recommendation if any installation is dated more than 24 hours after the run began.
 - The judged days are the latest that have been over for the whole grace period.
 - A baseline has just the days from FIRST to LAST, and they're all before the judged days.
 
 **Counting**
+- Each group that has a device or is named by `--require` is compared once, on just its own devices.
 - A device's day belongs to at most one firmware version, and to none if anything was installed on
-  it that day. A day on a later release is a day of neither side, and of no past.
-- Each device's state and counts, on the new firmware and the old, are just what the rules give for
-  its history and reports. One that got the new firmware before the last judged day always gets a
-  state unless it has moved on, and that's never "reporting" if its report for that day is missing.
-- Each device that ever got the new firmware is just one of reporting, silent, rolled back, moved on and
-  too recent, and a group's five counts add up to those devices.
-- Only a device's reports for its days on old firmware affect an old side, and none from two or more
-  days before the day that it's measured from.
-- Each reporting device is in just one wave. No silent, rolled-back, moved-on or recent device is in any,
-  so they have no weight in the average.
-- No report for a judged day before that of a wave's update changes whether it has enough old devices of
-  its own, nor, if it has, its weight or its old rate. That a group with no baseline is allowed the sum
-  of what its waves would be one by one, and that the rounding stays within a millionth, are only tested.
-- Each device's past, and each group's kinds of pasts, are just what the rules give. Nothing that a device
-  sent from the day on which it first got the new firmware changes its past, which has no more days than
-  the baseline had before that one.
-- A group's rolled-back count is the number of its devices that the rules call rolled back, however
-  lately. Going straight from the new firmware to a version that `--later` doesn't name always counts,
-  and nothing that's installed afterward hides it.
+  it that day. A day on a release that `--later` names counts for neither side, and is in no past.
+- Each device's state, counts and past are just what the rules give for its history and reports.
+- Each device that ever got the new firmware is counted in just one of reporting, silent, rolled back,
+  moved on and too recent. It's never "reporting" if its report for the last judged day is missing.
+- Going straight from the new firmware to a version that `--later` doesn't name is always counted as a
+  rollback, however lately it happened, and whatever was installed afterward.
 - Without `--later`, no device has moved on, and one is rolled back just if another version was installed
   over the new one, or at the same instant.
-- Each group that has a device or is named by `--require` is compared once, on just its own devices.
+- An old side uses only reports for days on old firmware, and none from two or more days before it begins.
+- Each reporting device is in just one wave. No other device is in any, or has weight in their average.
+- If a wave has enough old devices of its own, no report for a judged day before the day of its update
+  changes that, or its weight, or its old rate.
+- Nothing that a device sent from the day on which it first got the new firmware changes its past, and
+  none of those days is in it.
 
-**Deciding.** Here a device has *kept* the new firmware if it got it, and is neither rolled back nor
-moved on.
+**Deciding**
 - The recommendation is exactly the one that the rules give for those counts and the command line,
-  whether that's continue, wait or stop. So "continue" needs a required group, and needs every one of
-  them to have enough evidence and be within every limit. It's always recommended if some group is
-  required, all groups are like that, no other group raises the alarm for recent rollbacks, and no
-  judged day or baseline day is without reports. The specs round an expected rate as the code does. That
-  it's within a millionth of the exact one is only tested.
+  whether that's continue, wait or stop.
 - Apart from `--help`, exit codes 0, 3 and 4 only ever mean that recommendation, and only come once the
   whole report has been printed.
-- With "continue", each judged day and baseline day has a report from some listed device.
-- With "continue" and a baseline, every required group has enough pasts of both kinds.
+- "Continue" is given only if all of these hold:
+  - Some group is required, and every required group has enough evidence and is within every limit. With
+    a baseline, each also has enough pasts of both kinds.
+  - Each judged day and baseline day has a report from some listed device. One report is enough.
+  - In each required group, at least `--min-devices` and `--min-reporting` percent of the judged devices
+    weren't rolled back, and sent a report for the last judged day.
+  - No required group has more rollbacks than `--margin` for each 1,000 of its reporting, silent and too
+    recent devices, however badly the old firmware is doing.
+  - In any other group, once up to eight rollbacks are set aside, at least `--min-reporting` percent of the
+    updated devices weren't rolled back. Those that moved on aren't counted.
+- "Continue" is always given if some group is required, every group passes, no day is without reports,
+  and no group that isn't required raises the alarm for recent rollbacks.
 - The past of a judged device that's silent or rolled back changes nothing that's allowed, nor whether
-  its group passes.
-- With "continue", at least `--min-devices` and `--min-reporting` of each required group's judged
-  devices have kept the new firmware and sent a report for the last judged day.
-- With "continue", no required group has more rollbacks in all than `--margin` for each 1,000 devices
-  that have kept the new firmware, however badly the old one is doing.
-- With "continue", any other group has at most eight more rollbacks than `--min-reporting` leaves room
-  for beside the devices that have kept the new firmware, even if it has no old devices.
-- Against the same old sides and pasts, one more silent or rolled-back device, recent or not, never
-  makes a group pass.
-- Against the same old sides and pasts, a group that passes would pass without its recent devices, and
-  they change nothing that's allowed for the judged ones.
+  its group passes. It can change whether the group is far over a limit.
+- So long as a group's old sides and pasts stay the same:
+  - One more silent judged device, or one more rollback, never makes it pass.
+  - If it passes, it would pass without its recent devices, which change nothing that's allowed for the
+    judged ones.
 
 **Where the proofs stop.** They begin with the pages and options as they were parsed, and end with the
 groups and advice that are handed to the report. They don't show that a run finishes or succeeds.
@@ -222,10 +224,13 @@ Responses are checked as they're read, but a service that leaves something out c
 
 **Only tested** are the options' names and defaults, the services' addresses, tokens and JSON, retries
 and time limits, the messages, and what the report says, including the order of the groups, which of them
-pass only with the baseline, and the count of devices with no history. On generated fleets and options,
-the real `main` has to print what a slow model does, whose expected rates come from exact fractions.
-Other tests use fake services that fail at any point, give a device 100,000 installations or a group 366
-waves, and run the built program on 300,000 devices.
+pass only with the baseline, and the count of devices with no history. The proofs round rates as the code
+does, so it's also only tested that old and expected rates are within a millionth of the exact ones, and
+that a group with no baseline is allowed the sum of what its waves would be one by one.
+
+On generated fleets and options, the real `main` has to print what a slow model does, whose expected rates
+come from exact fractions. Other tests use fake services that fail at any point, give a device 100,000
+installations or a group 366 waves, and run the built program on 300,000 devices.
 
 A million devices over seven days took about 5 s of processor time and 410 MB, or 9 s and 470 MB with
 a baseline of seven days.

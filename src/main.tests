@@ -1117,3 +1117,36 @@ test "a moved-on device's past is one of the others just if it's on the old side
     ]
   })
 }
+
+// ## Moving on takes a sign of life
+
+// At 10:00 on a judged day. They're numbered from 1.
+fn on_day(day: Int) -> Duration { 24h * (day - 1) + 10h }
+
+test "a later release doesn't hide devices that were never heard from after the new firmware" {
+  add_testers(100, tester([("2.1", twelve_days_ago)], "-------"))
+  check_with_defaults("--later 2.1", (exit_code, lines) => {
+    expect exit_code == 4 and lines.has("T1 / gas stop 501 100 0 0 0 2000")
+    expect lines.has("silent devices 0.0 166.4 100 1 far over")
+  })
+}
+
+test "one report is enough to have moved on" {
+  add_testers(100, tester([("2.1", twelve_days_ago)], "0------"))
+  check_with_defaults("--later 2.1", (exit_code, lines) => {
+    expect exit_code == 0 and lines.has("T1 / gas pass 501 0 0 100 0 2000")
+  })
+}
+
+test "it has to be for a day after that of the update, if one has been judged" {
+  (updated_at, went_on_at, days, expected, row) = each(
+    (on_day(3), on_day(4), "000----", 4, "T1 / gas stop 501 100 0 0 0 2100"),
+    (on_day(3), on_day(4), "0000---", 0, "T1 / gas pass 501 0 0 100 0 2100"),
+    (on_day(7), yesterday_at_ten, "000000-", 0, "T1 / gas pass 501 0 0 100 0 2100"),
+  )
+  device = untroubled([("2.0", updated_at), ("2.1", went_on_at)])
+  add_testers(100, Thermostat { ..device, days: restarts(days) })
+  check_with_defaults("--later 2.1", (exit_code, lines) => {
+    expect exit_code == expected and lines.has(row)
+  })
+}

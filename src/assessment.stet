@@ -2,7 +2,7 @@
 // modules, so that they're about what was read and not about the counts that were made from it.
 import ./comparison { Comparison }
 import ./fleet { DayReports, Fleet, Group }
-import ./history
+import ./history { Install }
 import ./outcome { Rollout, State }
 import ./pasts { Baseline }
 import ./signals { Signal }
@@ -354,6 +354,26 @@ pub proof fn only_reporting_devices_have_weight(found: Survey, position: Int) {
       (found.in_wave(other, position) is not none) == (other == first)
     }
   }
+}
+
+// A device that has sent nothing for the judged days after the one on which it first got the new
+// firmware is counted against it, once there's such a day, whatever it was sent afterward.
+pub proof fn nothing_hides_a_dead_device(found: Survey, position: Int, update: Install) {
+  require found.installs(position).has(update) and update.version == found.rollout.new_version
+  require every install in found.installs(position) {
+    install.version != update.version or update.at <= install.at
+  }
+
+  require update.at < found.window.start + 24h * (found.window.days - 1)
+  require every day in 0..found.window.days {
+    if update.at < found.window.start + 24h * day {
+      found.reports(position).get(day) is not some(some(_))
+    }
+  }
+
+  claim not found.moved_on(position)
+  claim found.on_new(position)?.state
+    == if found.was_rolled_back(position) { State.rolled_back } else { State.silent }
 }
 
 // A device that ever got the new firmware is just one of reporting, silent, rolled back, moved on

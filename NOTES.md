@@ -1,14 +1,7 @@
 # Notes
 
 ## Open questions about the spec
-- **Should a later release wipe out a real rollback?** The ticket on `--later` says that a device that
-  got a later release "at some time after" the new firmware isn't rolled back. For 2.0, then 1.9, then
-  2.1, that clashes with rule 7, which the ticket doesn't name. So rule 7 wins, and the device stays
-  rolled back. Otherwise sending 2.1 to the homes that were rolled back would turn "stop" into
-  "continue". The same goes for 2.0, 2.1, 2.0, 1.9.
-- **Is going back from a later release a rollback?** For 2.0, then 2.1, then 1.9, it's 2.1 that was
-  undone, so rule 7 doesn't apply and the ticket does: the device isn't rolled back. But 2.1 may have
-  been undone for a fault that it shares with 2.0. Counting it would give more stops.
+None.
 
 ## Rules that must always hold
 1. A thermostat's day counts for at most one firmware version, and for none if anything was
@@ -33,6 +26,8 @@
 15. A day on a later release counts for neither side.
 16. Each device that ever got the new firmware is counted in exactly one of reporting, silent, rolled
     back, moved on and too recent.
+17. No device has moved on if it sent nothing for the judged days after it got the new firmware, once
+    there's such a day.
 
 ## Other rules
 - A group's old side is measured from its first judged day on the new firmware, and a wave's from the
@@ -62,9 +57,11 @@
   later release.
 - Any version over the new one that `--later` doesn't name is a rollback, even a higher one, one that
   came after the judged days, or one that was followed by the new firmware or a later release. It isn't
-  over the new one if a later release came strictly between them.
+  over the new one if a later release came strictly between them. So 2.0, 1.9, 2.1 is a rollback, and
+  2.0, 2.1, 1.9 isn't.
 - A device that got a later release after it first got the new firmware, and wasn't rolled back, is
-  reporting or silent if it has a judged day on the new firmware. Otherwise it has moved on.
+  reporting or silent if it has a judged day on the new firmware. Otherwise it has moved on, or is silent
+  by rule 17. Its sign of life may be for any such day, even one of installation.
 - After two versions were installed at the same instant, days belong to neither. If one was the new
   firmware, that's a rollback, unless the other was a later release and the device got a later release
   strictly after it first got the new firmware.

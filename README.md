@@ -120,13 +120,18 @@ Test homes often get the next release while this one is still rolling out. That 
 unless `--later` names the release.
 
 **Naming a fix that was sent to the homes that the new firmware harmed can hide that harm.** Those homes
-no longer count as rolled back, and if they have no judged day on the new firmware, nothing that went
-wrong on them is seen, even silence.
+no longer count as rolled back, and if they have no judged day on the new firmware, one report is enough
+for nothing that went wrong on them to be seen.
+
+**The program can't tell which release silenced a device.** One that's counted as silent may have died of
+the later release, and the new firmware gets the blame.
 
 - A device that got a later release after it first got the new firmware isn't rolled back. If any judged
   day counts for it as new firmware, it's reporting or silent as usual, and its report for the last
   judged day may come from the later release. Otherwise it has **moved on**. It's then neither judged
   nor recent, and counts for nothing on the new firmware's side.
+- Moving on takes a sign of life. A device is judged instead, and silent, if it has no report for any
+  judged day after the one on which it first got the new firmware. Until there's such a day, it has moved on.
 - But a later release doesn't make up for a real rollback. A device that ever went from the new firmware
   to a version that `--later` doesn't name, with no later release between them, is still rolled back.
 - A device's days from before it first got the new firmware count as usual.

@@ -186,8 +186,7 @@ pub proof fn silence_is_never_taken_for_health(
 ) {
   require right_advice(found, required, policy) == :proceed and is_required(found, required, group)
 
-  spec judged = found.members(group)
-    .count(position => found.rollout.is_judged(found.window, found.installs(position)))
+  spec judged = found.members(group).count(position => found.is_judged(position))
   spec heard = found.members(group).count(position => is_heard_from(found, position))
 
   claim heard >= policy.min_devices and heard * 100 >= judged * policy.min_reporting
@@ -204,7 +203,7 @@ pub proof fn silence_is_never_taken_for_health(
 
 // It got the new firmware before the last judged day, has kept it, and sent a report for that day.
 spec fn is_heard_from(found: Survey, position: Int) -> Bool {
-  found.rollout.is_judged(found.window, found.installs(position))
+  found.is_judged(position)
     and not found.was_rolled_back(position)
     and found.days.get(found.window.days - 1) is some(last)
     and last.by_device.get(position) is some(some(_))
@@ -569,8 +568,7 @@ proof fn updates_add_up(found: Survey, positions: [Int]) {
 proof fn count_outcomes(found: Survey, positions: [Int], state: State) {
   spec outcomes = positions.filter_map(position => found.on_new(position))
 
-  claim outcomes.size
-    == positions.count(position => found.rollout.is_judged(found.window, found.installs(position)))
+  claim outcomes.size == positions.count(position => found.is_judged(position))
   claim outcomes.count(device => device.state == state)
     == positions.count(position => found.on_new(position)?.state == state)
 

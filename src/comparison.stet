@@ -237,9 +237,9 @@ fn Comparison.add(
 ) {
   proved require calendar.by_day.size == window.days
 
-  spec has_left = rollout.moved_on(window, installs)
+  spec has_left = rollout.moved_on(window, installs, reports)
   spec is_recent = history.ever_got(installs, rollout.new_version)
-    and not rollout.is_judged(window, installs)
+    and not rollout.is_judged(window, installs, reports)
     and not has_left
   spec is_undone = rollout.was_rolled_back(installs)
 
@@ -309,7 +309,7 @@ fn Comparison.add(
     if after.state == :reporting {
       calendar.add_updated(rollout.days_on(:updated, window, installs)[0], after)
     }
-  } else if rollout.has_moved_on(window, installs) {
+  } else if rollout.has_moved_on(window, installs, reports) {
     @moved_on += 1
   } else if history.was_replaced(installs, rollout.new_version, rollout.later_versions) {
     @recent.rolled_back += 1

@@ -147,5 +147,6 @@ test "nor does one that keeps going on to a later release and back from it" {
   versions: List<Text> = ["next", "old", "new"]
   installs = many_installs(i => if i == many - 1 { copy last } else { versions[i % 3] })
   group = compare_listings([each(installs, installs.reversed())], ["next"])
-  expect group.rolled_back() == rolled_back and group.moved_on == 1 - rolled_back
+  expect group.rolled_back() == rolled_back and group.moved_on == 0
+  expect group.updated.count(device => device.state == :silent) == 1 - rolled_back
 }

@@ -136,7 +136,9 @@ fn Sample.was_rolled_back(self, choices: Choices) -> Bool {
 }
 
 fn Sample.has_moved_on(self, choices: Choices) -> Bool {
-  @went_on(choices) and not @went_back() and @first_new_day() is none
+  since_update = three_days.filter(day => 2 * day > @updated_at())
+  is_alive = since_update.is_empty() or since_update.any(day => @report(day) is not none)
+  @went_on(choices) and not @went_back() and @first_new_day() is none and is_alive
 }
 
 fn Sample.kept_the_update(self, choices: Choices) -> Bool {
@@ -682,13 +684,15 @@ test "they match for homes with all sorts of pasts" (homes: Homes, margin: Margi
 }
 
 test "they match for every short history that has the new firmware and a later release" {
+  reports: Reports =
+    each([(1, 0), (2, 0), (0, 1)], [(1, 0), (2, 0), none], [(1, 0), none, none], [none, none, none])
   times: List<HalfDay> = [-2, 0, 1, 3, 4, 6]
   for updated_at in times {
     for went_on_at in times {
       for at in times {
         for version in Version.all {
           var sample = quiet([(:candidate, updated_at), (:successor, went_on_at), (version, at)])
-          sample.first.reports = [(1, 0), (2, 0), (0, 1)]
+          sample.first.reports = reports
           sample.earlier.reports = [(1, 2); 3]
           expect_the_models_answers([sample] + quiet_pair, Choices {
             has_later: true,

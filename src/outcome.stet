@@ -144,26 +144,65 @@ pub spec fn Rollout.was_rolled_back(self, installs: [Install]) -> Bool {
   history.was_rolled_back(installs, @new_version, @later_versions)
 }
 
-pub spec fn Rollout.moved_on(self, window: Window, installs: [Install]) -> Bool {
+// The judged day comes after the one on which the device first got the new firmware.
+spec fn Rollout.is_after_update(self, window: Window, installs: [Install], day: Int) -> Bool {
+  any install in installs {
+    install.version == @new_version and install.at < window.start + 24h * day
+  }
+}
+
+// Some judged day comes after that of its update, and it has a report for none of them.
+spec fn Rollout.vanished(self, window: Window, installs: [Install], reports: [Health?]) -> Bool {
+  @is_after_update(window, installs, window.days - 1) and every day in 0..window.days {
+    if @is_after_update(window, installs, day) { is_missed(reports, day) }
+  }
+}
+
+fn Rollout.has_vanished(self, window: Window, installs: [Install], reports: [Health?]) -> Bool {
+  require reports.size == window.days
+
+  claim result == @vanished(window, installs, reports)
+
+  was_updated_by_then =
+    history.had_before(installs, @new_version, window.midnight(window.last_day()))
+  last_heard = reports.find_last_where(report => report is not none) else return was_updated_by_then
+  was_updated_by_then
+    and not history.had_before(installs, @new_version, window.midnight(last_heard))
+}
+
+pub spec fn Rollout.moved_on(
+  self,
+  window: Window,
+  installs: [Install],
+  reports: [Health?],
+) -> Bool {
   history.went_on(installs, @new_version, @later_versions)
     and not @was_rolled_back(installs)
     and @days_for(:updated, window, installs).is_empty()
+    and not @vanished(window, installs, reports)
 }
 
 // Whether a device went on to a later release, and left the new firmware no day to be judged by.
-pub fn Rollout.has_moved_on(self, window: Window, installs: [Install]) -> Bool {
-  claim result == @moved_on(window, installs)
+// That takes a sign of life, since a history also lists what was sent to a dead thermostat.
+pub fn Rollout.has_moved_on(self, window: Window, installs: [Install], reports: [Health?]) -> Bool {
+  require reports.size == window.days
+
+  claim result == @moved_on(window, installs, reports)
 
   history.got_later_release(installs, @new_version, @later_versions)
     and @days_on(:updated, window, installs).is_empty()
     and not history.was_replaced(installs, @new_version, @later_versions)
+    and not @has_vanished(window, installs, reports)
 }
 
 // A device is judged if it got the new firmware before the last day began, and hasn't moved on.
-pub spec fn Rollout.is_judged(self, window: Window, installs: [Install]) -> Bool {
-  not @moved_on(window, installs) and any install in installs {
-    install.version == @new_version and install.at < window.start + 24h * (window.days - 1)
-  }
+pub spec fn Rollout.is_judged(
+  self,
+  window: Window,
+  installs: [Install],
+  reports: [Health?],
+) -> Bool {
+  not @moved_on(window, installs, reports) and @is_after_update(window, installs, window.days - 1)
 }
 
 pub spec fn Rollout.new_outcome(
@@ -172,7 +211,7 @@ pub spec fn Rollout.new_outcome(
   installs: [Install],
   reports: [Health?],
 ) -> Outcome? {
-  if not @is_judged(window, installs) { return none }
+  if not @is_judged(window, installs, reports) { return none }
 
   days = @days_for(:updated, window, installs)
   if @was_rolled_back(installs) { return totals(:rolled_back, days, reports) }
@@ -192,7 +231,7 @@ pub fn Rollout.on_new(self, window: Window, installs: [Install], reports: [Healt
 
   // No updated device drops out of the count, however little is heard from it, unless it moved on.
   claim (result is not none)
-    == (not @moved_on(window, installs) and any install in installs {
+    == (not @moved_on(window, installs, reports) and any install in installs {
       install.version == @new_version and install.at < last_midnight
     })
 
@@ -207,7 +246,7 @@ pub fn Rollout.on_new(self, window: Window, installs: [Install], reports: [Healt
 
   last_day = window.last_day()
   if not history.had_before(installs, @new_version, window.midnight(last_day)) { return none }
-  if @has_moved_on(window, installs) { return none }
+  if @has_moved_on(window, installs, reports) { return none }
 
   days = @days_on(:updated, window, installs)
   is_heard = reports[last_day] is not none and days.any(day => reports[day] is not none)
@@ -343,10 +382,15 @@ pub proof fn a_later_release_counts_for_neither_side(
 }
 
 // With no later release, no device moves on, and any other version over the new one is a rollback.
-pub proof fn only_a_later_release_excuses(rollout: Rollout, window: Window, installs: [Install]) {
+pub proof fn only_a_later_release_excuses(
+  rollout: Rollout,
+  window: Window,
+  installs: [Install],
+  reports: [Health?],
+) {
   require rollout.later_versions.is_empty()
 
-  claim not rollout.moved_on(window, installs)
+  claim not rollout.moved_on(window, installs, reports)
   claim rollout.was_rolled_back(installs) == any update in installs {
     update.version == rollout.new_version and any other in installs {
       other.version != rollout.new_version and other.at >= update.at

@@ -42,14 +42,18 @@ pub spec fn Survey.reports(self, position: Int) -> [Health?] {
   @days.map(day => if day.by_device.get(position) is some(report) { report } else { none })
 }
 
+pub spec fn Survey.is_judged(self, position: Int) -> Bool {
+  @rollout.is_judged(@window, @installs(position), @reports(position))
+}
+
 pub spec fn Survey.is_recent(self, position: Int) -> Bool {
   history.ever_got(@installs(position), @rollout.new_version)
-    and not @rollout.is_judged(@window, @installs(position))
+    and not @is_judged(position)
     and not @moved_on(position)
 }
 
 pub spec fn Survey.moved_on(self, position: Int) -> Bool {
-  @rollout.moved_on(@window, @installs(position))
+  @rollout.moved_on(@window, @installs(position), @reports(position))
 }
 
 pub spec fn Survey.was_rolled_back(self, position: Int) -> Bool {

@@ -1150,3 +1150,36 @@ test "it has to be for a day after that of the update, if one has been judged" {
     expect exit_code == expected and lines.has(row)
   })
 }
+
+// ## The same days
+
+// A digit is a report with that many lost connections and no restarts, and a dash is none.
+fn losses(days: Str) -> List<(Int, Int)?> {
+  days.bytes.map(mark => (0, Int(try mark.to_digit(10))))
+}
+
+test "a storm after the pilots went on to a later release excuses nothing" {
+  Peers.add(2000, Thermostat { ..old_home, days: losses("0000111") })
+  Peers.add(501, Thermostat { ..tester([("2.1", on_day(4))]), days: losses("1000111") })
+  check_with_defaults("--later 2.1", (exit_code, lines) => {
+    expect exit_code == 4 and lines.has("T1 / gas stop 501 0 0 0 0 2000")
+    expect lines.has("lost connections 0.0 333.3 501 3 far over")
+  })
+}
+
+test "nor is calm after that held against them" {
+  Peers.add(2000, Thermostat { ..old_home, days: losses("1000000") })
+  Peers.add(501, Thermostat { ..tester([("2.1", on_day(4))]), days: losses("1000000") })
+  check_with_defaults("--later 2.1", (exit_code, _) => { expect exit_code == 0 })
+}
+
+test "a day's own old rate takes --min-devices old reports" {
+  heard = each(50, 49)
+  Peers.add(heard, Thermostat { ..old_home, days: losses("1000000") })
+  Peers.add(2000 - heard, Thermostat { ..old_home, days: losses("-000000") })
+  Peers.add(501, Thermostat { ..pilot, days: losses("1000000") })
+  check_with_defaults("", (exit_code, lines) => {
+    expect exit_code == if heard == 50 { 0 } else { 4 }
+    expect lines.has("lost connections 4.1 142.9 501 24 far over") == (heard == 49)
+  })
+}

@@ -1,9 +1,10 @@
 // What a wave is allowed, on generated fleets with any number of waves.
 import ./assessment
+import ./comparison { Comparison }
 import ./fleet { DayReports, Device, Fleet, Health }
 import ./history { Install }
 import ./outcome { Rollout }
-import ./signals { Signal, Tolerance }
+import ./signals { Rate, Signal, Tolerance }
 import ./verdict { Policy }
 import ./window { Window }
 
@@ -20,18 +21,22 @@ type Count = Int where 0 <= it <= 3
 type Day = Int where 0 <= it <= 6
 type Reports = [(Count, Count)?; 7]
 
-// `first_day` is its first on the new firmware, which it got at noon on the day before.
-data Sample { first_day: Day?, reports: Reports }
+// `first_day` is its first on the new firmware, which it got at noon on the day before. It got a
+// later release on the evening of `went_on`.
+data Sample { first_day: Day?, went_on: Day? = none, reports: Reports }
 type Samples = List<Sample> where it.size <= 8
 
-// Returns what's allowed of each sign, with 20 devices for each sample. There are also 20 quiet old
-// ones, so every wave has enough old devices of its own.
-fn allowed(samples: [Sample]) -> List<i128> {
+// There are 20 devices for each sample.
+fn compare(samples: [Sample]) -> Comparison {
   var devices = Fleet.new(), sent = List<Reports>()
-  for sample in samples + [Sample { first_day: none, reports: [(0, 0); 7] }] {
+  for sample in samples {
     var installs: List<Install> = [Install { version: "old", at: week.midnight(-9) }]
     if sample.first_day is some(day) {
       installs.push(Install { version: "new", at: week.midnight(day) - 12h })
+    }
+
+    if sample.went_on is some(day) {
+      installs.push(Install { version: "next", at: week.midnight(day) + 18h })
     }
 
     for _ in 0..20 {
@@ -51,11 +56,15 @@ fn allowed(samples: [Sample]) -> List<i128> {
     }
   }
 
-  assessed =
-    assessment.assess(Rollout { new_version: "new" }, week, devices, days, [], policy, none)
-  Signal.all.map(signal => {
-    signal.allowed(assessed.groups[0], policy) else panic("there are old devices")
-  })
+  rollout = Rollout { new_version: "new", later_versions: ["next"] }
+  assessment.assess(rollout, week, devices, days, [], policy, none).groups[0]
+}
+
+// Returns what's allowed of each sign. There are also some quiet old devices, so every wave has
+// enough of its own.
+fn allowed(samples: [Sample]) -> List<i128> {
+  group = compare(samples + [Sample { first_day: none, reports: [(0, 0); 7] }])
+  Signal.all.map(signal => signal.allowed(group, policy) else panic("there are old devices"))
 }
 
 // Every other updated device goes silent on the last day, which leaves the old side as it was.
@@ -90,6 +99,38 @@ test "waves are allowed together what they would be one by one, but for rounding
   for sign, together in allowed(samples) {
     expect -1 <= together - singly.sum(wave => Int(wave[sign])) < 7
   }
+}
+
+// With no tolerance and no margin, that makes their count exactly its limit.
+fn expect_their_own_rates(group: Comparison, rate_of: fn(Signal) -> Rate) {
+  reporting = group.updated.filter(device => device.state == :reporting)
+  strict = Policy { ..policy, tolerance: Tolerance { percent: 0, per_thousand: 0 } }
+  for signal in Signal.all.filter(signal => signal.unit == :reports) {
+    (found, own) = (rate_of(signal), signal.rate(reporting))
+    expect (F64(found.count) / F64(found.exposure) - F64(own.count) / F64(own.exposure)).abs()
+      < 0.000_001
+    expect signal.allowed(group, strict) == own.count
+  }
+}
+
+test "if every device has the same days, the old rates are the reporting devices' own" (
+  drawn: Samples,
+  first_day: Day,
+  weather: [(Count, Count); 7],
+) {
+  var samples = copy drawn
+  for day in [first_day, none] {
+    samples.push(Sample { first_day: day, reports: [(0, 0); 7] })
+  }
+
+  for edit sample in samples {
+    for day, counts in weather {
+      if sample.reports[day] is not none { sample.reports[day] = counts }
+    }
+  }
+
+  group = compare(samples)
+  expect_their_own_rates(group, signal => signal.old_rate(group))
 }
 
 // This runs out of time if the fleet is gone through again for each wave.

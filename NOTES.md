@@ -28,12 +28,14 @@ None.
     back, moved on and too recent.
 17. No device has moved on if it sent nothing for the judged days after it got the new firmware, once
     there's such a day.
+18. If all devices have the same restarts and lost connections as each other on each day, and each day
+    has enough old reports, those signs' old rates are the reporting devices' own rates.
 
 ## Other rules
 - A group's old side is measured from its first judged day on the new firmware, and a wave's from the
   wave's. If the group has no such day, all the judged days count.
-- The average of the waves is exact if they all have the same old side. Otherwise it may be rounded
-  down, by less than two billionths.
+- An old rate is exact if all the old sides and days that it averages have the same counts. Otherwise
+  it's rounded up to a billionth, for every sign, so that a count that's exactly at its limit passes.
 - In a sign's standard deviation, the old side is as large as the smallest that any of the group's
   waves uses. With no wave, and for both rollback signs, it's as large as the group's. For an adjusted
   sign, it's no larger than the updated pasts or the other pasts. Sizes are in the devices, days or
@@ -41,8 +43,7 @@ None.
 - A recent or moved-on device on the group's old side isn't judged, so its past is one of the other
   pasts. The past of any other moved-on device is of no kind.
 - A sign with no old rate has no expected rate either.
-- An expected rate is rounded up to a billionth, so that a count that's exactly at its limit passes.
-  It's worked out from the waves' average before that is rounded to billionths.
+- An expected rate is rounded up to a billionth too, and is worked out from rates that aren't.
 - The minimums, the old devices needed for a stop, "on old" and recent rollbacks go by the group's old
   side.
 - A device is left out of an old side unless it reported for one of its judged days on old firmware,

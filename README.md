@@ -64,6 +64,10 @@ It exits with 2 for a wrong option or setting.
   old side is the group's time on old firmware from that day on. If that has fewer than
   `--min-devices` reporting devices, the wave uses the group's old side instead, which begins with the
   group's first day on the new firmware. Trouble from before that wave can then raise its limits.
+- For the four signs of restarts and lost connections, a wave is compared **day by day**. Its old rate is
+  the average of the group's daily rates on old firmware, weighted by its own reports on the new firmware
+  for each day. That takes `--min-devices` old reports for each day with any weight. Otherwise, and for
+  the other signs, its old rate is the rate on its old side.
 - A warning sign's **old rate** is the average of the waves' old rates, weighted by the devices, days or
   reports that each wave gives that sign. With no wave, it's the rate on the group's old side.
 - Each sign's **limit** is its old rate, plus the tolerance and the margin. What went wrong on any
@@ -83,6 +87,12 @@ The limits are strict, so good firmware can get "wait" by chance until a group h
 updated devices. And an updated device is silent even if it wasn't reporting before its update, while
 old devices like it are left out, so such devices can give "stop" for harmless firmware. NOTES.md has the
 smaller rules.
+
+**The days can still differ.** An old side runs to the last judged day, whichever days the wave was on the
+new firmware or reported for. That goes for "silent devices" and "days with no report", and for every sign
+of a wave that has even one report for a day with too few old ones. Trouble on the old side on other days
+can then excuse harm, and calm can give "stop" for harmless firmware. The reports of silent and
+rolled-back devices are seen too, though their days have no weight.
 
 A group's waves share one limit for each sign. So allowance that one wave didn't use, after a storm for
 instance, can cover another wave's harm.
@@ -166,9 +176,7 @@ Three gaps run through what follows:
 - **`--later` takes devices out of the checks.** Nothing is promised about silence on a device that has
   moved on. And one that went back to old firmware by way of a later release isn't rolled back. It can
   even be "reporting" by a report from the old firmware.
-- **The two sides needn't cover the same days.** A wave's old side runs to the last judged day, even if
-  the wave went on to a later release before then. So trouble on the old side in those days can excuse
-  harm, and calm can give "stop" for harmless firmware.
+- **The two sides needn't cover the same days,** except where a wave is compared day by day.
 
 **Reading**
 - There's no recommendation unless every page of the histories and of each judged day's and baseline

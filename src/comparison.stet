@@ -4,7 +4,7 @@ import ./history
 import ./outcome { Outcome, Rollout }
 import ./pasts { Baseline, PastSides, Pasts }
 import ./survey { Survey }
-import ./waves { Calendar, Wave, WaveSides }
+import ./waves { Calendar, Share, ShareSides, Wave, WaveSides }
 import ./window { Window }
 
 // The devices that first got the new firmware on the last judged day or later. They have no days on
@@ -13,7 +13,8 @@ pub data Recent { rolled_back: Size = 0, kept: Size = 0 }
 
 // A device that was updated during the window can be on both sides, with different days on each.
 // `older` is the group's old side, and `waves` has the reporting devices again, oldest wave first.
-// `pasts` is none in a run with no baseline. `moved_on` is only for the report.
+// `days` has the old days that stand in for the old sides of the waves that go by day. `pasts` is
+// none in a run with no baseline. `moved_on` is only for the report.
 pub data Comparison {
   group: Group,
   is_required: Bool = true,
@@ -22,6 +23,7 @@ pub data Comparison {
   recent: Recent = Recent {},
   moved_on: Size = 0,
   waves: List<Wave> = [],
+  days: List<Share> = [],
   pasts: Pasts? = none,
 }
 
@@ -31,6 +33,7 @@ pub spec data Sides {
   recent: Recent,
   older: [Outcome],
   waves: [WaveSides],
+  days: [ShareSides],
   pasts: PastSides?,
 }
 
@@ -44,6 +47,7 @@ pub spec fn Comparison.sides(self) -> Sides {
     recent: @recent,
     older: @older,
     waves: @waves.map(wave => wave.sides()),
+    days: @days.map(day => day.sides()),
     pasts: @past_sides(),
   }
 }
@@ -181,6 +185,7 @@ fn Comparison.of(
   }
 
   comparison.waves = in_order
+  comparison.days = calendar.days(min_devices)
   comparison
 }
 
@@ -300,14 +305,15 @@ fn Comparison.add(
       + if history.ever_got(installs, rollout.new_version) { 1 } else { 0 }
 
   from_day = rollout.on_old(window, installs, reports)
-  calendar.add_older(from_day)
+  calendar.add_older(from_day, rollout.on_each_day(:older, window, installs, reports))
   if from_day[first_day] is some(before) { @older.push(before) }
   on_new = rollout.on_new(window, installs, reports)
   if edit @pasts is some(known) { known.add(past, on_new, from_day[first_day] is not none) }
   if on_new is some(after) {
     @updated.push(after)
     if after.state == :reporting {
-      calendar.add_updated(rollout.days_on(:updated, window, installs)[0], after)
+      each_day = rollout.on_each_day(:updated, window, installs, reports)
+      calendar.add_updated(rollout.days_on(:updated, window, installs)[0], after, each_day)
     }
   } else if rollout.has_moved_on(window, installs, reports) {
     @moved_on += 1

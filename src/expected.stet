@@ -2,47 +2,12 @@
 // moved as the other devices' has moved since then.
 part of signals
 
-// A rate is worked out in units of 10^-28, since dividing by a rare sign's rate magnifies any
-// rounding. The highest rate that reports can give still fits an i128 three times over.
-const fine: i128 = 10_000_000_000_000_000_000_000_000_000
-
-fn scaled(amount: i128, top: i128, bottom: i128) -> i128 {
-  require amount >= 0 and top >= 0 and bottom > 0
-
-  claim result == amount * top / bottom
-
-  amount.mul_div(top, bottom, :floor) else panic("a day's count is under 2^32")
-}
-
-fn Rate.finely(self) -> i128 { scaled(fine, @count, @exposure) }
-
 // No past is silent, so that sign goes by the days with no report.
 fn Signal.past_rate(self, cohort: Cohort) -> Rate {
   claim result.count == rate_in_pasts(self, cohort.pasts.devices).count
   claim result.exposure == rate_in_pasts(self, cohort.pasts.devices).exposure
 
   cohort.pasts.rate(if self == :silent_devices { :missed_days } else { self })
-}
-
-// The same average as `old_rate`, which is rounded too much to be divided by another rate.
-fn Signal.fine_old_rate(self, group: Comparison) -> i128 {
-  spec waves = group.sides().waves
-
-  claim result == finer_average(self, group.older, waves)
-
-  if group.waves.is_empty() { return @rate(group.older).finely() }
-
-  weights = group.waves.sum(wave => wave.updated.rate(self).exposure)
-  prove weights == waves.sum(wave => weight(self, wave))
-
-  var average: i128 = 0
-  for at, wave in group.waves {
-    invariant average == waves[..at].sum(each => fine_part(self, each, weights))
-
-    average += scaled(wave.older.rate(self).finely(), wave.updated.rate(self).exposure, weights)
-  }
-
-  average
 }
 
 // Returns the group's pasts, if they adjust this sign.
@@ -56,19 +21,17 @@ fn Signal.adjusted_by(self, group: Comparison, policy: Policy) -> read Pasts? {
   pasts
 }
 
-// It's rounded up to a billionth, so that a count that's exactly at its limit is within it.
 fn Signal.expected_from(self, start: Cohort, other: Cohort, group: Comparison) -> Rate {
   spec wanted = moved_rate(self, start.pasts.devices, other.pasts.devices, group.sides())
 
   claim result.count == wanted.count and result.exposure == wanted.exposure
 
-  own = @past_rate(start).finely()
-  then = @past_rate(other).finely()
-  now = @fine_old_rate(group)
+  own = @past_rate(start).finely() else panic("every past has a report")
+  then = @past_rate(other).finely() else panic("every past has a report")
+  now = @average(@shares(group)) else panic("an adjusted sign has an old rate")
 
   // The divisor is rounded up, so that the last step never starts from above the exact answer.
-  moved = if now >= then { own + (now - then) } else { scaled(own, now, then + 1) }
-  Rate { count: Int((moved + fine / billion - 1) / (fine / billion)), exposure: billion }
+  Rate.from_fine(if now >= then { own + (now - then) } else { scaled(own, now, then + 1) })
 }
 
 // Returns none if the sign isn't adjusted.
@@ -114,36 +77,11 @@ spec fn is_adjusted(signal: Signal, sides: Sides, policy: Policy) -> Bool {
     and signal != :recent_rollbacks
     and sides.pasts is some(pasts)
     and pasts.are_enough(policy)
-    and average_old_rate(signal, sides.older, sides.waves).exposure != 0
+    and average_old_rate(signal, sides.older, sides.waves, sides.days).exposure != 0
 }
 
 spec fn rate_in_pasts(signal: Signal, pasts: [Outcome]) -> Fraction {
   if signal == :silent_devices { rate_of(:missed_days, pasts) } else { rate_of(signal, pasts) }
-}
-
-spec fn share_of(amount: Int, top: Int, bottom: Int) -> Int {
-  claim result >= 0
-
-  if amount < 0 or top < 0 or bottom <= 0 { 0 } else { amount * top / bottom }
-}
-
-spec fn in_fine_units(rate: Fraction) -> Int { share_of(fine, rate.count, rate.exposure) }
-
-spec fn fine_part(signal: Signal, wave: WaveSides, weights: Int) -> Int {
-  claim result >= 0
-
-  share_of(in_fine_units(rate_of(signal, wave.older)), weight(signal, wave), weights)
-}
-
-spec fn finer_average(signal: Signal, older: [Outcome], waves: [WaveSides]) -> Int {
-  opaque
-
-  claim result >= 0
-
-  if waves.is_empty() { return in_fine_units(rate_of(signal, older)) }
-
-  weights = waves.sum(wave => weight(signal, wave))
-  waves.sum(wave => fine_part(signal, wave, weights))
 }
 
 // The expected rate, starting from the rate in the pasts `start`.
@@ -152,16 +90,16 @@ spec fn moved_rate(signal: Signal, start: [Outcome], other: [Outcome], sides: Si
 
   claim result.count >= 0 and result.exposure == 1_000_000_000
 
-  start_rate = in_fine_units(rate_in_pasts(signal, start))
-  other_rate = in_fine_units(rate_in_pasts(signal, other))
-  old_rate = finer_average(signal, sides.older, sides.waves)
-  moved = if old_rate >= other_rate {
-    start_rate + old_rate - other_rate
-  } else {
-    share_of(start_rate, old_rate, other_rate + 1)
-  }
-
-  Fraction { count: moved.ceil_div(10_000_000_000_000_000_000), exposure: 1_000_000_000 }
+  start_rate = in_fine_units(rate_in_pasts(signal, start)) else 0
+  other_rate = in_fine_units(rate_in_pasts(signal, other)) else 0
+  old_rate = average_of(signal, shares_of(signal, sides.waves, sides.days)) else 0
+  in_billionths(
+    if old_rate >= other_rate {
+      start_rate + old_rate - other_rate
+    } else {
+      start_rate * old_rate / (other_rate + 1)
+    }
+  )
 }
 
 pub spec fn rate_for_limit(signal: Signal, sides: Sides, policy: Policy) -> Fraction {
@@ -170,7 +108,7 @@ pub spec fn rate_for_limit(signal: Signal, sides: Sides, policy: Policy) -> Frac
   if sides.pasts is some(pasts) and is_adjusted(signal, sides, policy) {
     moved_rate(signal, pasts.updated.pasts, pasts.other.pasts, sides)
   } else {
-    average_old_rate(signal, sides.older, sides.waves)
+    average_old_rate(signal, sides.older, sides.waves, sides.days)
   }
 }
 

@@ -515,7 +515,7 @@ test "a storm before the main wave excuses nothing, even if there was a pilot" {
   add_devices(100, main_wave, "1110111")
   check_with_defaults("", (exit_code, lines) => {
     expect exit_code == 4 and lines.has("T1 / gas stop 501 0 0 0 2500")
-    expect lines.has("restarts 2.2 199.1 300 7 far over")
+    expect lines.has("restarts 2.0 199.1 300 6 far over")
   })
 }
 
@@ -551,7 +551,7 @@ test "each wave's old rate is weighted by what its own devices give the sign" {
   add_devices(70, main_wave, "0000111")
   check_with_defaults("", (exit_code, lines) => {
     expect exit_code == 3 and lines.has("T1 / gas wait 800 0 0 0 2500")
-    expect lines.has("restarts 92.3 116.7 420 406 over")
+    expect lines.has("restarts 90.0 116.7 420 396 over")
   })
 }
 

@@ -1,6 +1,7 @@
 // Compares the program's logic with a slow model of the rules, on generated fleets. The model
 // counts in half days from the start of a three-day window. A baseline is the three days before it.
 import ./comparison { Comparison }
+import ./exact { Exact }
 import ./fleet { DayReports, Device, Fleet, Group, Health }
 import ./history { Install }
 import ./outcome { Rollout }
@@ -197,8 +198,10 @@ fn rates(side: [Judged]) -> List<(Int, Int)> {
   ]
 }
 
-// A wave's devices, and the old side that it's compared with.
-pub data Wave { devices: List<Judged>, older: List<Judged> }
+// A wave's devices, and the old side that it's compared with. `days` has the same for each day on
+// which it has reports, unless one of them has too few old reports.
+pub data Pairing { devices: List<Judged>, older: List<Judged> }
+pub data Wave { whole: Pairing, days: List<Pairing>? }
 
 fn Sample.first_new_day(self) -> Int? {
   three_days.first_where(day => @version_on(day) == :candidate)
@@ -208,26 +211,45 @@ fn old_side(members: [Sample], first_day: Int, choices: Choices) -> List<Judged>
   members.filter_map(sample => sample.judge_old(first_day, choices))
 }
 
+fn Sample.is_old_on(self, day: Int, choices: Choices) -> Bool {
+  @version_on(day) is some(version) and 2 * day < @updated_at() and choices.is_old(version)
+}
+
+fn reports_for(day: Int, samples: [Sample]) -> List<Judged> {
+  samples.filter_map(sample => Judged { state: :reporting, days: [try sample.report(day)] })
+}
+
+fn model_days(wave: [Sample], members: [Sample], choices: Choices) -> List<Pairing>? {
+  days = three_days
+    .map(day => Pairing {
+      devices: reports_for(day, wave.filter(sample => sample.version_on(day) == :candidate)),
+      older: reports_for(day, members.filter(sample => sample.is_old_on(day, choices))),
+    })
+    .filter(day => not day.devices.is_empty())
+  if days.any(day => day.older.size < choices.limits.min_devices) { none } else { days }
+}
+
 fn model_waves(members: [Sample], of_group: [Judged], choices: Choices) -> List<Wave> {
   three_days.filter_map(day => {
-    began = members.filter(sample => sample.first_new_day() == day)
-    devices = reporting(began.filter_map(sample => sample.judge_new(choices)))
-    if devices.is_empty() { return none }
+    wave = members.filter(sample => {
+      sample.first_new_day() == day and sample.judge_new(choices)?.state == :reporting
+    })
+
+    if wave.is_empty() { return none }
 
     own = old_side(members, day, choices)
-    Wave {
-      devices,
+    whole = Pairing {
+      devices: wave.filter_map(sample => sample.judge_new(choices)),
       older: if reporting(own).size < choices.limits.min_devices { copy of_group } else { own },
     }
+
+    Wave { whole, days: model_days(wave, members, choices) }
   })
 }
 
 // A rate in the pasts doesn't go by the state.
 fn Sample.past(self, choices: Choices) -> Judged? {
-  days = baseline_days.filter(day => {
-    @version_on(day) is some(version) and 2 * day < @updated_at() and choices.is_old(version)
-  })
-
+  days = baseline_days.filter(day => @is_old_on(day, choices))
   if days.all(day => @report(day) is none) { return none }
   Judged { state: :reporting, days: days.map(day => @report(day)) }
 }
@@ -315,27 +337,34 @@ pub data Sign {
   worst: Int,
 }
 
-// Each wave's weight and old rate, for one sign.
-fn Sides.weighted_rates(self, sign: Int) -> List<(Int, (Int, Int))> {
-  @waves.map(wave => (rates(wave.devices)[sign].1, rates(wave.older)[sign]))
+const first_sign_in_reports = 3
+
+// A wave's days weigh as much together as the wave does, so they can stand in for it.
+fn Sides.pairings(self, sign: Int) -> List<Pairing> {
+  @waves.flat_map(wave => {
+    if sign >= first_sign_in_reports and wave.days is some(days) { copy days } else { [wave.whole] }
+  })
 }
 
-// The rounding has to be the program's, for their reports to match. A test holds it to a millionth.
-fn Sides.old_rate(self, sign: Int) -> (Int, Int) {
-  parts = @weighted_rates(sign)
-  if parts.is_empty() { return rates(@older)[sign] }
-  if parts.all(part => part.1 == parts[0].1) { return parts[0].1 }
+fn Sides.exact_old_rate(self, sign: Int) -> Exact {
+  exact.average(
+    @pairings(sign)
+      .map(pairing => (rates(pairing.devices)[sign].1, Exact(rates(pairing.older)[sign])))
+  ) else panic("there's a wave")
+}
 
-  billionths =
-    parts.sum(((weight, (count, exposure))) => weight * (count * 1_000_000_000 / exposure))
-  (billionths / parts.sum(part => part.0), 1_000_000_000)
+fn Sides.old_rate(self, sign: Int) -> (Int, Int) {
+  parts = @pairings(sign).map(pairing => rates(pairing.older)[sign])
+  if parts.is_empty() { return rates(@older)[sign] }
+  if parts.all(part => part == parts[0]) { return parts[0] }
+  @exact_old_rate(sign).rounded_up()
 }
 
 const rollbacks_sign = 1
 
 fn Sides.old_size(self, sign: Int) -> Int {
   if @waves.is_empty() or sign == rollbacks_sign { return rates(@older)[sign].1 }
-  @waves.map(wave => rates(wave.older)[sign].1).sorted()[0]
+  @waves.map(wave => rates(wave.whole.older)[sign].1).sorted()[0]
 }
 
 // The first sign borrows from the third.
@@ -343,26 +372,15 @@ fn PastKind.rate(self, sign: Int) -> (Int, Int) {
   rates(@pasts)[if sign == 0 { 2 } else { sign }]
 }
 
-// It's worked out in exact fractions, and then rounded up to a billionth as the program's is.
 fn Sides.expected(self, sign: Int, start: (Int, Int), other: (Int, Int)) -> (Int, Int) {
-  var top: i128 = 0, bottom: i128 = 1
-  parts = @weighted_rates(sign)
-  for (weight, (count, exposure)) in parts {
-    top = top * exposure + bottom * weight * count
-    bottom *= exposure
-  }
-
-  bottom *= parts.sum(part => part.0)
-  rise = top * other.1 - bottom * other.0
-  if rise >= 0 {
-    top = bottom * other.1 * start.0 + rise * start.1
-    bottom *= other.1 * start.1
+  (own, before, after) = (Exact(start), Exact(other), @exact_old_rate(sign))
+  moved = if after.is_below(before) {
+    own.times(after).over(before)
   } else {
-    top *= start.0 * other.1
-    bottom *= start.1 * other.0
+    own.plus(after).minus(before)
   }
 
-  (Int((top * 1_000_000_000 + bottom - 1) / bottom), 1_000_000_000)
+  moved.rounded_up()
 }
 
 fn Sides.adjust(self, sign: Int, plain: Sign) -> Sign {
@@ -572,18 +590,6 @@ fn quiet(take installs: Installs) -> Sample {
 // Each fleet has a quiet device on either side, so that its group often has a chance to pass.
 const quiet_pair: List<Sample> = [quiet([]), quiet([(:candidate, 0)])]
 
-fn expect_the_average(rounded: (Int, Int), parts: [(Int, (Int, Int))]) {
-  if parts.is_empty() or rounded.1 == 0 { return }
-
-  total = parts.sum(part => part.0)
-  var average = 0.0
-  for (weight, (count, exposure)) in parts {
-    average += F64(weight * count) / F64(total * exposure)
-  }
-
-  expect (F64(rounded.0) / F64(rounded.1) - average).abs() < 0.000_001
-}
-
 fn expect_the_models_answers(samples: [Sample], choices: Choices) {
   groups = compare(samples, choices)
   modeled = model_groups(samples, choices)
@@ -603,10 +609,6 @@ fn expect_the_models_answers(samples: [Sample], choices: Choices) {
     ) == signs.map(sign => sign.expected)
     expect Signal.all.map(signal => signal.is_far_over(group, chosen))
       == signs.map(sign => sign.is_far_over(choices.limits))
-    for sign in 0..7 {
-      expect_the_average(signs[sign].old_rate, modeled[i].weighted_rates(sign))
-    }
-
     expect verdict.passes(group, chosen) == modeled[i].passes(choices.limits)
     expect verdict.advice_from(group, chosen) == modeled[i].advice(choices.limits)
   }

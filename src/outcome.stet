@@ -343,6 +343,43 @@ pub fn Rollout.on_old(
   outcomes
 }
 
+// What it reported for one day, if that day counts for `side`.
+pub spec fn Rollout.day_outcome(
+  self,
+  side: Side,
+  window: Window,
+  day: Int,
+  installs: [Install],
+  reports: [Health?],
+) -> Outcome? {
+  if is_missed(reports, day) or not @counts_for(side, installs, window.start + 24h * day) {
+    return none
+  }
+
+  totals(:reporting, [day], reports)
+}
+
+// Returns an entry for each day, which is none unless the device reported for it from `side`.
+pub fn Rollout.on_each_day(
+  self,
+  side: Side,
+  window: Window,
+  installs: [Install],
+  reports: [Health?],
+) -> List<Outcome?> {
+  require reports.size == window.days
+
+  claim result.size == window.days
+  claim every day in 0..window.days {
+    result[day] == @day_outcome(side, window, day, installs, reports)
+  }
+
+  List.filled_by(window.days, day => {
+    if reports[day] is none or @side_on(installs, window.midnight(day)) != side { return none }
+    add_up(:reporting, [day], reports)
+  })
+}
+
 pub spec fn Rollout.past_outcome(
   self,
   baseline: Window,

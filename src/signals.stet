@@ -1,11 +1,12 @@
 // The warning signs, and how much of each a group's updated devices may show.
-part expected
+part old_rate, expected
 
 import ./comparison { Comparison, Recent, Sides }
+import ./mean { Amount, Mean }
 import ./outcome { Outcome }
 import ./pasts { Cohort, Pasts }
 import ./verdict { Policy }
-import ./waves { WaveSides }
+import ./waves { Share, ShareSides, WaveSides }
 
 pub type Unit = devices | days | reports
 
@@ -151,72 +152,6 @@ spec fn rate_of(signal: Signal, side: [Outcome]) -> Fraction {
   claim result.count >= 0 and result.exposure >= 0
 
   Fraction { count: events(signal, side), exposure: measured_over(signal, side) }
-}
-
-spec fn in_billionths(rate: Fraction) -> Int {
-  claim if rate.count >= 0 { result >= 0 }
-
-  if rate.exposure <= 0 { 0 } else { rate.count * 1_000_000_000 / rate.exposure }
-}
-
-spec fn weight(signal: Signal, wave: WaveSides) -> Int { rate_of(signal, wave.updated).exposure }
-
-spec fn weighted_rate(signal: Signal, wave: WaveSides) -> Int {
-  claim result >= 0
-
-  weight(signal, wave) * in_billionths(rate_of(signal, wave.older))
-}
-
-spec fn average_old_rate(signal: Signal, older: [Outcome], waves: [WaveSides]) -> Fraction {
-  opaque
-
-  claim result.count >= 0
-
-  // Nothing comes into the average that no old device has shown.
-  claim if events(signal, older) == 0 and every wave in waves { events(signal, wave.older) == 0 } {
-    result.count == 0
-  }
-
-  if signal == :recent_rollbacks or waves.is_empty() { return rate_of(signal, older) }
-
-  first = rate_of(signal, waves[0].older)
-  if every wave in waves { rate_of(signal, wave.older) == first } { return first }
-
-  weights = waves.sum(wave => weight(signal, wave))
-  weighted = waves.sum(wave => weighted_rate(signal, wave))
-  Fraction { count: if weights > 0 { weighted / weights } else { 0 }, exposure: 1_000_000_000 }
-}
-
-const billion = 1_000_000_000
-
-// The rate that sets the limit, unless a baseline adjusts it. It's the average of the waves' old
-// rates, each weighted by what the wave's own devices give this sign. That's exact if they all have
-// the same, and otherwise it's rounded down, by less than two billionths.
-pub fn Signal.old_rate(self, group: Comparison) -> Rate {
-  spec waves = group.sides().waves
-  spec average = average_old_rate(self, group.older, waves)
-
-  claim result.count == average.count and result.exposure == average.exposure
-
-  if self == :recent_rollbacks or group.waves.is_empty() { return @rate(group.older) }
-
-  first = group.waves[0].older.rate(self)
-  if group.waves.all(wave => wave.older.rate(self) == first) { return first }
-
-  // Some wave has reporting old devices of its own. They're the group's too, so no exposure is
-  // zero.
-  var weighted: i128 = 0, weights: i128 = 0
-  for at, wave in group.waves {
-    invariant weighted == waves[..at].sum(each => weighted_rate(self, each))
-    invariant weights == waves[..at].sum(each => weight(self, each))
-
-    rate = wave.older.rate(self)
-    share = wave.updated.rate(self).exposure
-    weighted += share * (i128(rate.count) * billion / rate.exposure)
-    weights += share
-  }
-
-  Rate { count: Int(weighted / weights), exposure: billion }
 }
 
 // The rate on the new firmware. Recent devices count for their own sign, and for no other.

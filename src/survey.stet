@@ -3,9 +3,9 @@
 import ./comparison { Comparison, Recent, Sides }
 import ./fleet { DayReports, Device, Fleet, Group, Health }
 import ./history { Install }
-import ./outcome { Outcome, Rollout }
+import ./outcome { Outcome, Rollout, Side }
 import ./pasts { Baseline, CohortSide, PastSides }
-import ./waves { WaveSides }
+import ./waves { ShareSides, WaveSides }
 import ./window { Window }
 
 // `days` has the reports for each day of the window.
@@ -70,6 +70,10 @@ pub spec fn Survey.in_wave(self, first_day: Int, position: Int) -> Outcome? {
 
 pub spec fn Survey.on_old(self, first_day: Int, position: Int) -> Outcome? {
   @rollout.old_outcome(@window, first_day, @installs(position), @reports(position))
+}
+
+pub spec fn Survey.on_day(self, side: Side, day: Int, position: Int) -> Outcome? {
+  @rollout.day_outcome(side, @window, day, @installs(position), @reports(position))
 }
 
 // Its past, if this survey's days are a baseline's.
@@ -153,6 +157,24 @@ pub spec fn Survey.has_own_old_side(self, group: Group, first_day: Int, min_devi
   @older_from(group, first_day).count(device => device.state == :reporting) >= min_devices
 }
 
+// The reports from the old firmware for one day.
+pub spec fn Survey.old_day(self, group: Group, day: Int) -> [Outcome] {
+  @members(group).filter_map(position => @on_day(:older, day, position))
+}
+
+// How many reports a wave has on the new firmware for one day.
+pub spec fn Survey.wave_reports(self, group: Group, first_day: Int, day: Int) -> Int {
+  @members(group).count(position => {
+    @in_wave(first_day, position) is not none and @on_day(:updated, day, position) is not none
+  })
+}
+
+pub spec fn Survey.is_by_day(self, group: Group, first_day: Int, min_devices: Int) -> Bool {
+  every day in 0..@window.days {
+    @wave_reports(group, first_day, day) == 0 or @old_day(group, day).size >= min_devices
+  }
+}
+
 pub spec fn Survey.wave_sides(self, group: Group, first_day: Int, min_devices: Int) -> WaveSides {
   WaveSides {
     updated: @wave(group, first_day),
@@ -161,6 +183,7 @@ pub spec fn Survey.wave_sides(self, group: Group, first_day: Int, min_devices: I
     } else {
       @older(group)
     },
+    is_by_day: @is_by_day(group, first_day, min_devices),
   }
 }
 
@@ -168,6 +191,22 @@ pub spec fn Survey.waves(self, group: Group, min_devices: Int) -> [WaveSides] {
   range_list(0, @window.days)
     .filter(day => not @wave(group, day).is_empty())
     .map(day => @wave_sides(group, day, min_devices))
+}
+
+// A day's weight is the reports for it from the waves that go by day.
+pub spec fn Survey.day_weight(self, group: Group, day: Int, min_devices: Int) -> Int {
+  range_list(0, @window.days)
+    .filter(first => not @wave(group, first).is_empty() and @is_by_day(group, first, min_devices))
+    .sum(first => @wave_reports(group, first, day))
+}
+
+pub spec fn Survey.weighted_days(self, group: Group, min_devices: Int) -> [ShareSides] {
+  range_list(0, @window.days)
+    .filter(day => @day_weight(group, day, min_devices) > 0)
+    .map(day => ShareSides {
+      weight: @day_weight(group, day, min_devices),
+      older: @old_day(group, day),
+    })
 }
 
 pub spec fn Survey.recent(self, group: Group) -> Recent {
@@ -246,6 +285,7 @@ pub spec fn Survey.sides(self, group: Group, min_devices: Int) -> Sides {
     recent: @recent(group),
     older: @older(group),
     waves: @waves(group, min_devices),
+    days: @weighted_days(group, min_devices),
     pasts: @pasts_of(@members(group), @first_day(group)),
   }
 }

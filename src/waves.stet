@@ -1,28 +1,53 @@
 // A wave is a group's reporting devices that share their first judged day on the new firmware. Each
 // is compared with the old firmware from that day on, so that trouble before its update can't
-// excuse it.
+// excuse it. Its reports are compared with the old ones for the same days, if there are enough.
 import ./outcome { Outcome }
 import ./signals { Tally }
 import ./window { Window }
 
-// `older` is the old side that it's compared with.
-pub data Wave { updated: Tally = Tally.new(), older: Tally = Tally.new() }
+// `older` is the old side that it's compared with. If it `is_by_day`, that's only for the signs
+// that aren't measured in reports.
+pub data Wave { updated: Tally = Tally.new(), older: Tally = Tally.new(), is_by_day: Bool = false }
 
-// A wave as the claims see it.
-pub spec data WaveSides { updated: [Outcome], older: [Outcome] }
+// An old side, or one day on the old firmware, and its weight in an old rate.
+pub data Share { weight: Size, older: Tally }
+
+// The same, as the claims see them.
+pub spec data WaveSides { updated: [Outcome], older: [Outcome], is_by_day: Bool }
+pub spec data ShareSides { weight: Int, older: [Outcome] }
 
 pub spec fn Wave.sides(self) -> WaveSides {
-  WaveSides { updated: @updated.devices, older: @older.devices }
+  WaveSides { updated: @updated.devices, older: @older.devices, is_by_day: @is_by_day }
 }
 
-// For each judged day, the wave that begins on it, which may have no devices, and its own old side.
-pub type Calendar { pub readonly by_day: List<Wave> }
+pub spec fn Share.sides(self) -> ShareSides {
+  ShareSides { weight: @weight, older: @older.devices }
+}
+
+// For each judged day, `by_day` has the wave that begins on it, which may have no devices, and its
+// own old side. `old_days` has the reports from the old firmware for just that day, and
+// `new_reports` counts each wave's by its first day and theirs.
+pub type Calendar {
+  pub readonly by_day: List<Wave>,
+  pub readonly old_days: List<Tally>,
+  new_reports: Map<(Int, Int), Size>,
+}
 
 pub fn Calendar.new(window: Window) -> Calendar {
-  Calendar { by_day: List.filled(window.days, Wave {}) }
+  Calendar {
+    by_day: List.filled(window.days, Wave {}),
+    old_days: List.filled(window.days, Tally.new()),
+    new_reports: Map(),
+  }
 }
 
-pub fn Calendar.add_updated(edit self, first_day: Size, device: Outcome) {
+// How many reports the wave that begins on `first_day` sent from the new firmware for `day`.
+pub fn Calendar.reports(self, first_day: Int, day: Int) -> Size {
+  @new_reports.get((first_day, day)) else 0
+}
+
+// `each_day` has the device's report from the new firmware for each day.
+pub fn Calendar.add_updated(edit self, first_day: Size, device: Outcome, each_day: [Outcome?]) {
   claim @by_day.size == old @by_day.size
   claim every day, wave in @by_day {
     before = (old @by_day)[day]
@@ -32,11 +57,15 @@ pub fn Calendar.add_updated(edit self, first_day: Size, device: Outcome) {
   }
 
   @by_day[first_day].updated.add(device)
+  for day, report in each_day {
+    if report is not none { @new_reports.get_or_insert((first_day, day), 0) += 1 }
+  }
 }
 
-// `from_day` has how one device counts on an old side that's measured from each day.
-pub fn Calendar.add_older(edit self, from_day: [Outcome?]) {
-  require from_day.size == @by_day.size
+// `from_day` has how one device counts on an old side that's measured from each day, and
+// `each_day` has its report from the old firmware for each.
+pub fn Calendar.add_older(edit self, from_day: [Outcome?], each_day: [Outcome?]) {
+  require from_day.size == @by_day.size and each_day.size == @old_days.size
 
   claim @by_day.size == old @by_day.size
   claim every day, wave in @by_day {
@@ -57,6 +86,19 @@ pub fn Calendar.add_older(edit self, from_day: [Outcome?]) {
 
     if outcome is some(device) { @by_day[day].older.add(device) }
   }
+
+  for day, report in each_day {
+    if report is some(device) { @old_days[day].add(device) }
+  }
+}
+
+// Whether there are enough old reports for every day on which this wave has any of its own.
+fn Calendar.is_by_day(self, first_day: Size, min_devices: Int) -> Bool {
+  for day, older in @old_days {
+    if @reports(first_day, day) > 0 and older.size() < min_devices { return false }
+  }
+
+  true
 }
 
 // Returns the wave that begins on `day`, if one does. If it has too few old devices of its own, it
@@ -64,6 +106,24 @@ pub fn Calendar.add_older(edit self, from_day: [Outcome?]) {
 pub fn Calendar.wave(self, day: Size, first_day: Size, min_devices: Int) -> Wave? {
   wave = @by_day[day]
   if wave.updated.reporting == 0 { return none }
-  if wave.older.reporting >= min_devices { return wave }
-  Wave { ..wave, older: @by_day[first_day].older }
+
+  side_from = if wave.older.reporting >= min_devices { day } else { first_day }
+  Wave { ..wave, older: @by_day[side_from].older, is_by_day: @is_by_day(day, min_devices) }
+}
+
+// Returns the days that have reports from the waves that go by day, weighted by those reports. The
+// waves are merged here, so that an old rate doesn't take a pass over the days for each of them.
+pub fn Calendar.days(self, min_devices: Int) -> List<Share> {
+  var first_days = List<Size>()
+  for day, wave in @by_day {
+    if wave.updated.reporting > 0 and @is_by_day(day, min_devices) { first_days.push(day) }
+  }
+
+  var days = List<Share>()
+  for day, older in @old_days {
+    weight = first_days.sum(first_day => @reports(first_day, day))
+    if weight > 0 { days.push(Share { weight, older }) }
+  }
+
+  days
 }

@@ -1,0 +1,128 @@
+// What a sign's rate is on the old firmware, over the same days as the updated devices' rate.
+part of signals
+
+const billion = 1_000_000_000
+
+// An average is worked out in units of 10^-28, since dividing by a rare sign's rate magnifies any
+// rounding. The highest rate that reports can give still fits an i128 three times over.
+const fine: i128 = 10_000_000_000_000_000_000_000_000_000
+
+fn scaled(amount: Amount, top: Amount, bottom: i128) -> Amount {
+  require bottom > 0
+
+  claim result == amount * top / bottom
+
+  amount.mul_div(top, bottom, :floor) else panic("a day's count is under 2^32")
+}
+
+// Returns none if nothing was measured.
+fn Rate.finely(self) -> Amount? {
+  claim result == in_fine_units(Fraction { count: @count, exposure: @exposure })
+
+  if @exposure == 0 { none } else { scaled(fine, @count, @exposure) }
+}
+
+// It's rounded up to a billionth, so that a count that's exactly at its limit is within it.
+fn Rate.from_fine(amount: Amount) -> Rate {
+  claim result.count == in_billionths(amount).count and result.exposure == billion
+
+  Rate { count: Int((amount + fine / billion - 1) / (fine / billion)), exposure: billion }
+}
+
+// The old sides and days that this sign's old rate is the average of. Each is weighted by what the
+// devices that are compared with it give the sign.
+fn Signal.shares(self, group: Comparison) -> List<Share> {
+  claim result.map(share => share.sides())
+    == shares_of(self, group.sides().waves, group.sides().days)
+
+  is_daily = @unit == :reports
+  var shares = List<Share>()
+  for wave in group.waves {
+    if not (is_daily and wave.is_by_day) {
+      shares.push(Share { weight: wave.updated.rate(self).exposure, older: wave.older })
+    }
+  }
+
+  if is_daily { shares.extend(group.days) }
+  shares
+}
+
+// It skips the shares that give no rate, and is none if they all do.
+fn Signal.average(self, shares: [Share]) -> Amount? {
+  claim result == average_of(self, shares.map(share => share.sides()))
+
+  var mean = Mean()
+  for share in shares {
+    if share.older.rate(self).finely() is some(rate) { mean.add(rate, share.weight) }
+  }
+
+  mean.value()
+}
+
+// The rate that sets the limit, unless a baseline adjusts it. It's exact if all its shares have the
+// same counts.
+pub fn Signal.old_rate(self, group: Comparison) -> Rate {
+  spec wanted = average_old_rate(self, group.older, group.sides().waves, group.sides().days)
+
+  claim result.count == wanted.count and result.exposure == wanted.exposure
+
+  shares = @shares(group)
+  if self == :recent_rollbacks or shares.is_empty() { return @rate(group.older) }
+
+  first = shares[0].older.rate(self)
+  if shares.all(share => share.older.rate(self) == first) { return first }
+  Rate.from_fine(@average(shares) else panic("of two rates that differ, one was measured"))
+}
+
+// ## What the claims go by
+
+spec fn in_fine_units(rate: Fraction) -> Int? {
+  if rate.exposure <= 0 { none } else { rate.count * fine / rate.exposure }
+}
+
+spec fn in_billionths(amount: Int) -> Fraction {
+  Fraction { count: max(amount, 0).ceil_div(10_000_000_000_000_000_000), exposure: 1_000_000_000 }
+}
+
+spec fn shares_of(signal: Signal, waves: [WaveSides], days: [ShareSides]) -> [ShareSides] {
+  is_daily = signal is :restarts | :restart_days | :lost_connections | :lost_connection_days
+  waves
+      .filter(wave => not (is_daily and wave.is_by_day))
+      .map(wave => ShareSides { weight: measured_over(signal, wave.updated), older: wave.older })
+    + if is_daily { days } else { [] }
+}
+
+spec fn average_of(signal: Signal, shares: [ShareSides]) -> Int? {
+  weights = shares.sum(share => if in_fine_units(rate_of(signal, share.older)) is none {
+    0
+  } else {
+    share.weight
+  })
+
+  if weights <= 0 { return none }
+  shares.sum(share => share.weight * (in_fine_units(rate_of(signal, share.older)) else 0)) / weights
+}
+
+spec fn average_old_rate(
+  signal: Signal,
+  older: [Outcome],
+  waves: [WaveSides],
+  days: [ShareSides],
+) -> Fraction {
+  opaque
+
+  claim result.count >= 0
+
+  // Nothing comes into the average that no old device has shown.
+  claim if events(signal, older) == 0
+      and every share in shares_of(signal, waves, days) { events(signal, share.older) == 0 } {
+    result.count == 0
+  }
+
+  shares = shares_of(signal, waves, days)
+  if signal == :recent_rollbacks or shares.is_empty() { return rate_of(signal, older) }
+
+  first = rate_of(signal, shares[0].older)
+  if every share in shares { rate_of(signal, share.older) == first } { return first }
+  in_billionths(average_of(signal, shares) else 0)
+}

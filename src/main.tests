@@ -1183,3 +1183,51 @@ test "a day's own old rate takes --min-devices old reports" {
     expect lines.has("lost connections 4.1 142.9 501 24 far over") == (heard == 49)
   })
 }
+
+// ## The same homes
+
+// It got 2.0 on this judged day. It lost `before` connections on each baseline day.
+fn updated_on(day: Int, before: Int, days: Str) -> Thermostat {
+  Thermostat { ..losing(untroubled([("2.0", on_day(day))]), before, before), days: losses(days) }
+}
+
+test "a late wave of homes just like the pilots doesn't hide harm" {
+  Peers.add(2000, losing(old_home, 1, 1))
+  Peers.add(2000, losing(pilot, 4, 6))
+  Peers.add(2000, updated_on(6, 4, "4444446"))
+  check_with_defaults(ten_days, (exit_code, lines) => {
+    expect exit_code == 4 and lines.has("T1 / gas stop 4000 0 0 0 4000")
+    expect lines.has("lost connections 1937.5 4000.0 6000.0 96000 76832 far over")
+  })
+}
+
+test "nor does it stop harmless firmware" {
+  Peers.add(2000, losing(old_home, 4, 4))
+  Peers.add(2000, losing(pilot, 1, 1))
+  Peers.add(2000, updated_on(6, 1, "1111111"))
+  check_with_defaults(ten_days, (exit_code, _) => { expect exit_code == 0 })
+}
+
+// There's one pilot, and 200 troubled old homes that are gone before the main wave.
+fn add_early_leavers(days_heard: Size, main_wave_days: Str) {
+  Peers.add(2000, losing(old_home, 1, 1))
+  Peers.add(1, losing(pilot, 1, 1))
+  Peers.add(500, updated_on(4, 1, main_wave_days))
+  Peers.add(200, Thermostat { ..losing(old_home, 10, 10), days: List.filled(days_heard, (0, 10)) })
+}
+
+test "one pilot doesn't hold the main wave to the pasts of homes that were gone by then" {
+  add_early_leavers(2, "1111111")
+  check_with_defaults(ten_days, (exit_code, lines) => {
+    expect exit_code == 0 and lines.has("T1 / gas pass 501 0 0 0 2700")
+  })
+}
+
+test "an outage before the main wave doesn't change what's allowed" {
+  (days_heard, old_rate) = each((2, "1000.9"), (0, "1000.0"))
+  add_early_leavers(days_heard, "1111222")
+  check_with_defaults(ten_days, (exit_code, lines) => {
+    expect exit_code == 4
+    expect lines.has("lost connections {old_rate} 1000.0 1995.4 3007 1811 far over")
+  })
+}

@@ -1,9 +1,11 @@
 // What a wave is allowed, on generated fleets with any number of waves.
+import arrays
 import ./assessment
 import ./comparison { Comparison }
 import ./fleet { DayReports, Device, Fleet, Health }
 import ./history { Install }
 import ./outcome { Rollout }
+import ./pasts { Baseline }
 import ./signals { Rate, Signal, Tolerance }
 import ./verdict { Policy }
 import ./window { Window }
@@ -21,14 +23,34 @@ type Count = Int where 0 <= it <= 3
 type Day = Int where 0 <= it <= 6
 type Reports = [(Count, Count)?; 7]
 
+type Earlier = [(Count, Count)?; 3]
+
 // `first_day` is its first on the new firmware, which it got at noon on the day before. It got a
-// later release on the evening of `went_on`.
-data Sample { first_day: Day?, went_on: Day? = none, reports: Reports }
+// later release on the evening of `went_on`. `earlier` has its reports for the baseline.
+data Sample {
+  first_day: Day?,
+  went_on: Day? = none,
+  earlier: Earlier = [(0, 0); 3],
+  reports: Reports,
+}
+
 type Samples = List<Sample> where it.size <= 8
 
-// There are 20 devices for each sample.
-fn compare(samples: [Sample]) -> Comparison {
-  var devices = Fleet.new(), sent = List<Reports>()
+const copies = 20
+
+// `sent` has each sample's reports.
+fn day_reports(devices: Fleet, sent: [(Count, Count)?]) -> DayReports {
+  var day = DayReports.new(devices)
+  for id in 0..copies * sent.size {
+    (restarts, lost) = sent[id / copies] else continue
+    day.add(devices, "{id}", Health { restarts: u32(restarts), lost_connections: u32(lost) })
+  }
+
+  day
+}
+
+fn compare(samples: [Sample], has_baseline: Bool = false) -> Comparison {
+  var devices = Fleet.new()
   for sample in samples {
     var installs: List<Install> = [Install { version: "old", at: week.midnight(-9) }]
     if sample.first_day is some(day) {
@@ -39,32 +61,38 @@ fn compare(samples: [Sample]) -> Comparison {
       installs.push(Install { version: "next", at: week.midnight(day) + 18h })
     }
 
-    for _ in 0..20 {
-      devices.add(Device { id: "{sent.size}", model: "T1", heating: "gas", installs })
-      sent.push(sample.reports)
+    for _ in 0..copies {
+      devices.add(Device { id: "{devices.devices.size}", model: "T1", heating: "gas", installs })
     }
   }
 
-  var days = List.filled(7, DayReports.new(devices))
-  for id, reports in sent {
-    for day, report in reports {
-      (restarts, lost) = report else continue
-      days[day].add(devices, "{id}", Health {
-        restarts: u32(restarts),
-        lost_connections: u32(lost),
-      })
-    }
+  days = List.filled_by(7, day => day_reports(devices, samples.map(sample => sample.reports[day])))
+  baseline = Baseline {
+    window: Window { start: week.midnight(-5), days: 3 },
+    days: List.filled_by(
+      3,
+      day => day_reports(devices, samples.map(sample => sample.earlier[day])),
+    ),
   }
 
   rollout = Rollout { new_version: "new", later_versions: ["next"] }
-  assessment.assess(rollout, week, devices, days, [], policy, none).groups[0]
+  assessment.assess(
+    rollout,
+    week,
+    devices,
+    days,
+    [],
+    policy,
+    if has_baseline { baseline } else { none },
+  ).groups[0]
 }
 
 // Returns what's allowed of each sign. There are also some quiet old devices, so every wave has
-// enough of its own.
-fn allowed(samples: [Sample]) -> List<i128> {
-  group = compare(samples + [Sample { first_day: none, reports: [(0, 0); 7] }])
-  Signal.all.map(signal => signal.allowed(group, policy) else panic("there are old devices"))
+// enough of its own. Their pasts are enough too, however many others have none.
+fn allowed(samples: [Sample], has_baseline: Bool = false) -> List<i128> {
+  group = compare(samples + [Sample { first_day: none, reports: [(0, 0); 7] }], has_baseline)
+  lenient = Policy { ..policy, min_reporting: 0 }
+  Signal.all.map(signal => signal.allowed(group, lenient) else panic("there are old devices"))
 }
 
 // Every other updated device goes silent on the last day, which leaves the old side as it was.
@@ -81,15 +109,21 @@ test "nothing from before the day of its update changes what a wave is allowed" 
   samples: Samples,
   first_day: Day,
   trouble: Reports,
+  earlier: Earlier,
 ) {
-  wave = Sample { first_day, reports: [(0, 0); 7] }
-  calm = with_only_wave(samples + [wave], first_day)
+  // The group's old side begins with the pilot, and has a home that's gone after that day.
+  wave = Sample { first_day, earlier: [(1, 1); 3], reports: [(0, 0); 7] }
+  var leaver = Sample { first_day: none, earlier, reports: [none; 7] }
+  leaver.reports[0] = (0, 0)
+  calm = with_only_wave(samples + [wave, Sample { ..wave, first_day: 0 }, leaver], first_day)
   var troubled = copy calm
   for edit sample in troubled {
     for day in 0..first_day - 1 { sample.reports[day] = trouble[day] }
   }
 
-  expect allowed(troubled) == allowed(calm)
+  for has_baseline in [false, true] {
+    expect allowed(troubled, has_baseline) == allowed(calm, has_baseline)
+  }
 }
 
 test "waves are allowed together what they would be one by one, but for rounding" (
@@ -131,6 +165,40 @@ test "if every device has the same days, the old rates are the reporting devices
 
   group = compare(samples)
   expect_their_own_rates(group, signal => signal.old_rate(group))
+}
+
+// It has the same counts whenever it reports, and reports for the baseline's first day.
+fn Sample.steady(self, counts: (Count, Count)) -> Sample {
+  var home = Sample {
+    ..self,
+    earlier: arrays.map(@earlier, report => report.map(_ => counts)),
+    reports: arrays.map(@reports, report => report.map(_ => counts)),
+  }
+
+  home.earlier[0] = counts
+  home
+}
+
+type Homes = List<(Sample, (Count, Count))> where it.size <= 8
+
+test "if no home ever changes, the expected rates are the reporting devices' own" (
+  homes: Homes,
+  first_day: Day,
+  of_updated: (Count, Count),
+) {
+  var samples = homes.map(((sample, counts)) => {
+    sample.steady(if sample.first_day is none { counts } else { of_updated })
+  })
+
+  for day in [first_day, none] {
+    samples.push(Sample { first_day: day, reports: [(0, 0); 7] }.steady(of_updated))
+  }
+
+  group = compare(samples, has_baseline: true)
+  expect_their_own_rates(
+    group,
+    signal => signal.expected(group, policy) else panic("all have pasts"),
+  )
 }
 
 // This runs out of time if the fleet is gone through again for each wave.

@@ -1,7 +1,14 @@
 # Notes
 
 ## Open questions about the spec
-None.
+- **Where does a skipped day's weight go?** *After* and *before* skip a day on which no device with an
+  other past reported. Here its weight is dropped, so its wave weighs that much less. The ticket could also
+  mean that the wave keeps its whole weight, over its remaining days. The two only differ in a group with
+  several waves, on a day whose old reports all come from judged devices or ones with no past.
+- **Should rule 10 cover whether a group has enough pasts?** The ticket leaves the pasts that a group needs
+  unchanged, so they're still counted over the group's old side. An outage before a wave's update can take
+  devices off that side, and so decide whether the group is adjusted at all, which changes what's allowed.
+  If it's adjusted either way, rule 10 holds.
 
 ## Rules that must always hold
 1. A thermostat's day counts for at most one firmware version, and for none if anything was

@@ -112,9 +112,12 @@ anyway, so that week would excuse harm.
 - Each kind needs `--min-devices` pasts, or `--min-reporting` percent of its devices, rounded up, if
   that's more. A group that's short of either isn't adjusted and can't pass. It can still stop or raise
   an alarm.
+- How the old firmware has moved is measured on just the devices with other pasts. *After* is the old
+  rate, worked out again from them alone, over the same days and old sides, skipping any where they give
+  no rate. *Before* is the same, as if each had kept to its own past rate.
 - A sign's **expected rate** replaces its old rate in the limit and the standard deviation. It starts as
-  the updated pasts' rate. If the old rate is at least the other pasts' rate, the difference is added.
-  Otherwise it's multiplied by the old rate over the other pasts' rate.
+  the updated pasts' rate. If after is at least before, the difference is added. Otherwise it's multiplied
+  by after over before. If everything was skipped, nothing has moved.
 - In the pasts, "silent devices" has the counts and days of "days with no report". Neither rollback sign
   is adjusted.
 - Just to decide *far over*, the expected rate starts from the rate in all the judged devices' pasts, if
@@ -122,8 +125,8 @@ anyway, so that week would excuse harm.
 - The baseline's reports are read and checked as the judged days' are, and a baseline day with none
   holds up "continue" too.
 
-Explanations gain the column `expected/1000`, and each group that passes only with the baseline is named
-after the table of groups.
+Explanations gain the column `expected/1000`, and `old/1000` still comes from all the old devices. Each
+group that passes only with the baseline is named after the table of groups.
 
 ### With later releases
 Test homes often get the next release while this one is still rolling out. That counts as a rollback,

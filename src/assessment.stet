@@ -237,7 +237,7 @@ pub proof fn rollbacks_are_never_excused(
   }
 
   prove every wave in found.waves(group, policy.min_devices) {
-    wave.older.count(device => device.state == :rolled_back) == 0
+    wave.older.all.count(device => device.state == :rolled_back) == 0
   }
 
   prove judged_undone * 1000 <= reporting * policy.tolerance.per_thousand

@@ -3,6 +3,7 @@ import ./fleet { DayReports, Fleet, Group, Health }
 import ./history
 import ./outcome { Outcome, Rollout }
 import ./pasts { Baseline, PastSides, Pasts }
+import ./signals { Past }
 import ./survey { Survey }
 import ./waves { Calendar, Share, ShareSides, Wave, WaveSides }
 import ./window { Window }
@@ -150,7 +151,7 @@ fn Comparison.of(
     }
 
     invariant every day in 0..window.days {
-      calendar.by_day[day].older.devices == done.filter_map(each => found.on_old(day, each))
+      calendar.by_day[day].older.all.devices == done.filter_map(each => found.on_old(day, each))
     }
 
     reports = days.map(day => day.by_device[position])
@@ -166,7 +167,7 @@ fn Comparison.of(
   prove comparison.recent == found.recent(group)
   prove every day in 0..window.days {
     calendar.by_day[day].updated.devices == found.wave(group, day)
-      and calendar.by_day[day].older.devices == found.older_from(group, day)
+      and calendar.by_day[day].older.all.devices == found.older_from(group, day)
   }
 
   var in_order = List<Wave>()
@@ -287,8 +288,8 @@ fn Comparison.add(
   }
 
   claim every day in 0..window.days {
-    calendar.by_day[day].older.devices
-      == (old calendar).by_day[day].older.devices
+    calendar.by_day[day].older.all.devices
+      == (old calendar).by_day[day].older.all.devices
         + if rollout.old_outcome(window, day, installs, reports) is some(before) {
           [before]
         } else {
@@ -305,9 +306,10 @@ fn Comparison.add(
       + if history.ever_got(installs, rollout.new_version) { 1 } else { 0 }
 
   from_day = rollout.on_old(window, installs, reports)
-  calendar.add_older(from_day, rollout.on_each_day(:older, window, installs, reports))
-  if from_day[first_day] is some(before) { @older.push(before) }
   on_new = rollout.on_new(window, installs, reports)
+  other_past = if on_new is none { past.map(days => Past(days)) } else { none }
+  calendar.add_older(from_day, rollout.on_each_day(:older, window, installs, reports), other_past)
+  if from_day[first_day] is some(before) { @older.push(before) }
   if edit @pasts is some(known) { known.add(past, on_new, from_day[first_day] is not none) }
   if on_new is some(after) {
     @updated.push(after)

@@ -1,13 +1,12 @@
 // What a sign's rate is expected to be on the updated devices. It's their rate in the baseline,
-// moved as the other devices' has moved since then.
+// moved as the other devices' has moved since then, on the days and old sides of the old rate.
 part of signals
 
-// No past is silent, so that sign goes by the days with no report.
 fn Signal.past_rate(self, cohort: Cohort) -> Rate {
   claim result.count == rate_in_pasts(self, cohort.pasts.devices).count
   claim result.exposure == rate_in_pasts(self, cohort.pasts.devices).exposure
 
-  cohort.pasts.rate(if self == :silent_devices { :missed_days } else { self })
+  cohort.pasts.rate(@in_pasts())
 }
 
 // Returns the group's pasts, if they adjust this sign.
@@ -21,23 +20,33 @@ fn Signal.adjusted_by(self, group: Comparison, policy: Policy) -> read Pasts? {
   pasts
 }
 
-fn Signal.expected_from(self, start: Cohort, other: Cohort, group: Comparison) -> Rate {
-  spec wanted = moved_rate(self, start.pasts.devices, other.pasts.devices, group.sides())
+// `before` is rounded down three times, each by less than one fine unit.
+const rounding = 3
+
+fn Signal.expected_from(self, start: Cohort, group: Comparison) -> Rate {
+  spec wanted = moved_rate(self, start.pasts.devices, group.sides().waves, group.sides().days)
 
   claim result.count == wanted.count and result.exposure == wanted.exposure
 
   own = @past_rate(start).finely() else panic("every past has a report")
-  then = @past_rate(other).finely() else panic("every past has a report")
-  now = @average(@shares(group)) else panic("an adjusted sign has an old rate")
+  shares = @shares(group)
+  (some(before), some(after)) =
+    (@average(shares, :before), @average(shares, :after)) else return Rate.from_fine(own)
 
-  // The divisor is rounded up, so that the last step never starts from above the exact answer.
-  Rate.from_fine(if now >= then { own + (now - then) } else { scaled(own, now, then + 1) })
+  // Starting from just above the exact answer would round it up by a whole billionth.
+  Rate.from_fine(
+    if after >= before {
+      max(own + after - (before + rounding), 0)
+    } else {
+      scaled(own, after, before + rounding)
+    }
+  )
 }
 
 // Returns none if the sign isn't adjusted.
 pub fn Signal.expected(self, group: Comparison, policy: Policy) -> Rate? {
   pasts = try @adjusted_by(group, policy)
-  @expected_from(pasts.updated, pasts.other, group)
+  @expected_from(pasts.updated, group)
 }
 
 // The rate that sets the limit.
@@ -57,8 +66,8 @@ fn Signal.far_over_rate(self, group: Comparison, policy: Policy) -> Rate {
   claim result.count == wanted.count and result.exposure == wanted.exposure
 
   pasts = @adjusted_by(group, policy) else return @old_rate(group)
-  of_reporting = @expected_from(pasts.updated, pasts.other, group)
-  of_all = @expected_from(pasts.judged, pasts.other, group)
+  of_reporting = @expected_from(pasts.updated, group)
+  of_all = @expected_from(pasts.judged, group)
   if of_all.count > of_reporting.count { of_all } else { of_reporting }
 }
 
@@ -80,25 +89,23 @@ spec fn is_adjusted(signal: Signal, sides: Sides, policy: Policy) -> Bool {
     and average_old_rate(signal, sides.older, sides.waves, sides.days).exposure != 0
 }
 
-spec fn rate_in_pasts(signal: Signal, pasts: [Outcome]) -> Fraction {
-  if signal == :silent_devices { rate_of(:missed_days, pasts) } else { rate_of(signal, pasts) }
-}
-
 // The expected rate, starting from the rate in the pasts `start`.
-spec fn moved_rate(signal: Signal, start: [Outcome], other: [Outcome], sides: Sides) -> Fraction {
+spec fn moved_rate(
+  signal: Signal,
+  start: [Outcome],
+  waves: [WaveSides],
+  days: [ShareSides],
+) -> Fraction {
   opaque
 
   claim result.count >= 0 and result.exposure == 1_000_000_000
 
-  start_rate = in_fine_units(rate_in_pasts(signal, start)) else 0
-  other_rate = in_fine_units(rate_in_pasts(signal, other)) else 0
-  old_rate = average_of(signal, shares_of(signal, sides.waves, sides.days)) else 0
+  own = in_fine_units(rate_in_pasts(signal, start)) else 0
+  shares = shares_of(signal, waves, days)
+  before = average_of(signal, shares, :before) else return in_billionths(own)
+  after = average_of(signal, shares, :after) else return in_billionths(own)
   in_billionths(
-    if old_rate >= other_rate {
-      start_rate + old_rate - other_rate
-    } else {
-      start_rate * old_rate / (other_rate + 1)
-    }
+    if after >= before { own + after - before - 3 } else { own * after / (max(before, 0) + 3) }
   )
 }
 
@@ -106,7 +113,7 @@ pub spec fn rate_for_limit(signal: Signal, sides: Sides, policy: Policy) -> Frac
   claim result.count >= 0
 
   if sides.pasts is some(pasts) and is_adjusted(signal, sides, policy) {
-    moved_rate(signal, pasts.updated.pasts, pasts.other.pasts, sides)
+    moved_rate(signal, pasts.updated.pasts, sides.waves, sides.days)
   } else {
     average_old_rate(signal, sides.older, sides.waves, sides.days)
   }
@@ -116,7 +123,7 @@ pub spec fn rate_for_limit(signal: Signal, sides: Sides, policy: Policy) -> Frac
 spec fn rate_for_far_over(signal: Signal, sides: Sides, policy: Policy) -> Fraction {
   usual = rate_for_limit(signal, sides, policy)
   if sides.pasts is some(pasts) and is_adjusted(signal, sides, policy) {
-    of_all = moved_rate(signal, pasts.judged.pasts, pasts.other.pasts, sides)
+    of_all = moved_rate(signal, pasts.judged.pasts, sides.waves, sides.days)
     Fraction { ..usual, count: max(usual.count, of_all.count) }
   } else {
     usual

@@ -25,7 +25,7 @@ fn adjusted(
   for rate in old_rates {
     var wave = Wave {}
     wave.updated.add(updated)
-    wave.older.add(device(rate))
+    wave.older.add(device(rate), Past(device(other)))
     group.waves.push(wave)
   }
 

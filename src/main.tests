@@ -1231,3 +1231,19 @@ test "an outage before the main wave doesn't change what's allowed" {
     expect lines.has("lost connections {old_rate} 1000.0 1995.4 3007 1811 far over")
   })
 }
+
+test "days on which no device with another past reported are skipped, and if all are, nothing moved" {
+  // The pilots are on 2.0 for days 1 and 2. The old reports for day 1 all come from a later wave.
+  (others_days, row) = each(
+    ("-100000", "lost connections 1000.0 2000.0 9000.0 9018 2406 far over"),
+    ("--00000", "lost connections 1000.0 4000.0 9000.0 9018 4811 far over"),
+  )
+  Peers.add(100, Thermostat { ..losing(old_home, 2, 2), days: losses(others_days) })
+  Peers.add(100, updated_on(6, 1, "11-----"))
+  Peers.add(501, Thermostat {
+    ..losing(tester([("2.1", on_day(3))]), 4, 4),
+    days: losses("9900000"),
+  })
+
+  check_with_defaults("--later 2.1 {ten_days}", (_, lines) => { expect lines.has(row) })
+}

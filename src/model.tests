@@ -198,9 +198,11 @@ fn rates(side: [Judged]) -> List<(Int, Int)> {
   ]
 }
 
+pub data WithPast { past: Judged, now: Judged }
+
 // A wave's devices, and the old side that it's compared with. `days` has the same for each day on
 // which it has reports, unless one of them has too few old reports.
-pub data Pairing { devices: List<Judged>, older: List<Judged> }
+pub data Pairing { devices: List<Judged>, older: List<Judged>, others: List<WithPast> }
 pub data Wave { whole: Pairing, days: List<Pairing>? }
 
 fn Sample.first_new_day(self) -> Int? {
@@ -215,21 +217,46 @@ fn Sample.is_old_on(self, day: Int, choices: Choices) -> Bool {
   @version_on(day) is some(version) and 2 * day < @updated_at() and choices.is_old(version)
 }
 
-fn reports_for(day: Int, samples: [Sample]) -> List<Judged> {
-  samples.filter_map(sample => Judged { state: :reporting, days: [try sample.report(day)] })
+fn Sample.on_day(self, day: Int) -> Judged? {
+  Judged { state: :reporting, days: [try @report(day)] }
 }
 
-fn model_days(wave: [Sample], members: [Sample], choices: Choices) -> List<Pairing>? {
+fn reports_for(day: Int, samples: [Sample]) -> List<Judged> {
+  samples.filter_map(sample => sample.on_day(day))
+}
+
+fn with_pasts(samples: [Sample], choices: Choices, judge: fn(Sample) -> Judged?) -> List<WithPast> {
+  samples.filter_map(sample => WithPast { past: try sample.past(choices), now: try judge(sample) })
+}
+
+fn other_devices(members: [Sample], first_day: Int, choices: Choices) -> List<Sample> {
+  members.filter(sample => {
+    sample.judge_new(choices) is none and sample.judge_old(first_day, choices) is not none
+  })
+}
+
+fn model_days(
+  wave: [Sample],
+  members: [Sample],
+  others: [Sample],
+  choices: Choices,
+) -> List<Pairing>? {
   days = three_days
     .map(day => Pairing {
       devices: reports_for(day, wave.filter(sample => sample.version_on(day) == :candidate)),
       older: reports_for(day, members.filter(sample => sample.is_old_on(day, choices))),
+      others: with_pasts(
+        others.filter(sample => sample.is_old_on(day, choices)),
+        choices,
+        sample => sample.on_day(day),
+      ),
     })
     .filter(day => not day.devices.is_empty())
   if days.any(day => day.older.size < choices.limits.min_devices) { none } else { days }
 }
 
-fn model_waves(members: [Sample], of_group: [Judged], choices: Choices) -> List<Wave> {
+fn model_waves(members: [Sample], first_day: Int, choices: Choices) -> List<Wave> {
+  others = other_devices(members, first_day, choices)
   three_days.filter_map(day => {
     wave = members.filter(sample => {
       sample.first_new_day() == day and sample.judge_new(choices)?.state == :reporting
@@ -237,13 +264,15 @@ fn model_waves(members: [Sample], of_group: [Judged], choices: Choices) -> List<
 
     if wave.is_empty() { return none }
 
-    own = old_side(members, day, choices)
+    has_own = reporting(old_side(members, day, choices)).size >= choices.limits.min_devices
+    side_from = if has_own { day } else { first_day }
     whole = Pairing {
       devices: wave.filter_map(sample => sample.judge_new(choices)),
-      older: if reporting(own).size < choices.limits.min_devices { copy of_group } else { own },
+      older: old_side(members, side_from, choices),
+      others: with_pasts(others, choices, sample => sample.judge_old(side_from, choices)),
     }
 
-    Wave { whole, days: model_days(wave, members, choices) }
+    Wave { whole, days: model_days(wave, members, others, choices) }
   })
 }
 
@@ -268,16 +297,12 @@ fn model_pasts(members: [Sample], first_day: Int, choices: Choices) -> ModelPast
   if not choices.has_baseline { return none }
 
   all_judged = members.filter(sample => sample.judge_new(choices) is not none)
-  others = members.filter(sample => {
-    sample.judge_new(choices) is none and sample.judge_old(first_day, choices) is not none
-  })
-
   ModelPasts {
     updated: past_kind(
       all_judged.filter(sample => sample.judge_new(choices)?.state == :reporting),
       choices,
     ),
-    other: past_kind(others, choices),
+    other: past_kind(other_devices(members, first_day, choices), choices),
     all_judged: past_kind(all_judged, choices),
   }
 }
@@ -304,7 +329,7 @@ pub fn model_groups(samples: [Sample], choices: Choices) -> List<Sides> {
     if members.is_empty() and not choices.required.has(kind) { return none }
 
     new_days = three_days.filter(day => members.any(sample => sample.version_on(day) == :candidate))
-    older = old_side(members, new_days.first() else 0, choices)
+    first_day = new_days.first() else 0
     Sides {
       kind,
       is_required: choices.required.is_empty() or choices.required.has(kind),
@@ -313,9 +338,9 @@ pub fn model_groups(samples: [Sample], choices: Choices) -> List<Sides> {
         .filter(sample => sample.is_recent(choices))
         .map(sample => sample.was_rolled_back(choices)),
       moved_on: members.count(sample => sample.has_moved_on(choices)),
-      older,
-      waves: model_waves(members, older, choices),
-      pasts: model_pasts(members, new_days.first() else 0, choices),
+      older: old_side(members, first_day, choices),
+      waves: model_waves(members, first_day, choices),
+      pasts: model_pasts(members, first_day, choices),
     }
   })
 }
@@ -346,18 +371,23 @@ fn Sides.pairings(self, sign: Int) -> List<Pairing> {
   })
 }
 
-fn Sides.exact_old_rate(self, sign: Int) -> Exact {
+fn rate_on(side: [Judged], sign: Int) -> Exact? {
+  rate = rates(side)[sign]
+  if rate.1 == 0 { none } else { Exact(rate) }
+}
+
+fn Sides.average(self, sign: Int, rate_of: fn(Pairing) -> Exact?) -> Exact? {
   exact.average(
-    @pairings(sign)
-      .map(pairing => (rates(pairing.devices)[sign].1, Exact(rates(pairing.older)[sign])))
-  ) else panic("there's a wave")
+    @pairings(sign).filter_map(pairing => (rates(pairing.devices)[sign].1, try rate_of(pairing)))
+  )
 }
 
 fn Sides.old_rate(self, sign: Int) -> (Int, Int) {
   parts = @pairings(sign).map(pairing => rates(pairing.older)[sign])
   if parts.is_empty() { return rates(@older)[sign] }
   if parts.all(part => part == parts[0]) { return parts[0] }
-  @exact_old_rate(sign).rounded_up()
+  (@average(sign, pairing => rate_on(pairing.older, sign))
+    else panic("some part has a rate")).rounded_up()
 }
 
 const rollbacks_sign = 1
@@ -368,12 +398,21 @@ fn Sides.old_size(self, sign: Int) -> Int {
 }
 
 // The first sign borrows from the third.
-fn PastKind.rate(self, sign: Int) -> (Int, Int) {
-  rates(@pasts)[if sign == 0 { 2 } else { sign }]
+fn past_rate(pasts: [Judged], sign: Int) -> (Int, Int) {
+  rates(pasts)[if sign == 0 { 2 } else { sign }]
 }
 
-fn Sides.expected(self, sign: Int, start: (Int, Int), other: (Int, Int)) -> (Int, Int) {
-  (own, before, after) = (Exact(start), Exact(other), @exact_old_rate(sign))
+fn PastKind.rate(self, sign: Int) -> (Int, Int) { past_rate(@pasts, sign) }
+
+fn if_unchanged(homes: [WithPast], sign: Int) -> Exact? {
+  exact.average(homes.map(home => (rates([home.now])[sign].1, Exact(past_rate([home.past], sign)))))
+}
+
+fn Sides.expected(self, sign: Int, own: Exact) -> (Int, Int) {
+  after = @average(sign, pairing => rate_on(pairing.others.map(home => home.now), sign))
+    else return own.rounded_up()
+  before =
+    @average(sign, pairing => if_unchanged(pairing.others, sign)) else panic("after has a rate")
   moved = if after.is_below(before) {
     own.times(after).over(before)
   } else {
@@ -392,8 +431,8 @@ fn Sides.adjust(self, sign: Int, plain: Sign) -> Sign {
   higher = if all.0 * own.1 > own.0 * all.1 { all } else { own }
   Sign {
     ..plain,
-    expected: @expected(sign, own, other),
-    expected_for_far_over: @expected(sign, higher, other),
+    expected: @expected(sign, Exact(own)),
+    expected_for_far_over: @expected(sign, Exact(higher)),
     old_exposure: [plain.old_exposure, own.1, other.1].sorted()[0],
   }
 }

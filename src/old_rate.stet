@@ -47,13 +47,27 @@ fn Signal.shares(self, group: Comparison) -> List<Share> {
   shares
 }
 
+// The old rate comes from all the old devices. How the old firmware has moved comes from just those
+// with other pasts: their rate `after` the baseline, and what it would be if they were as `before`.
+type Measure = all | after | before
+
+fn Signal.measure(self, older: Older, measure: Measure) -> Amount? {
+  claim result == measure_of(self, older.side(), measure)
+
+  match measure {
+    :all => older.all.rate(self).finely()
+    :after => older.others.now.rate(self).finely()
+    :before => older.others.rate_as_before(self)
+  }
+}
+
 // It skips the shares that give no rate, and is none if they all do.
-fn Signal.average(self, shares: [Share]) -> Amount? {
-  claim result == average_of(self, shares.map(share => share.sides()))
+fn Signal.average(self, shares: [Share], measure: Measure) -> Amount? {
+  claim result == average_of(self, shares.map(share => share.sides()), measure)
 
   var mean = Mean()
   for share in shares {
-    if share.older.rate(self).finely() is some(rate) { mean.add(rate, share.weight) }
+    if @measure(share.older, measure) is some(rate) { mean.add(rate, share.weight) }
   }
 
   mean.value()
@@ -69,9 +83,9 @@ pub fn Signal.old_rate(self, group: Comparison) -> Rate {
   shares = @shares(group)
   if self == :recent_rollbacks or shares.is_empty() { return @rate(group.older) }
 
-  first = shares[0].older.rate(self)
-  if shares.all(share => share.older.rate(self) == first) { return first }
-  Rate.from_fine(@average(shares) else panic("of two rates that differ, one was measured"))
+  first = shares[0].older.all.rate(self)
+  if shares.all(share => share.older.all.rate(self) == first) { return first }
+  Rate.from_fine(@average(shares, :all) else panic("of two rates that differ, one was measured"))
 }
 
 // ## What the claims go by
@@ -92,15 +106,23 @@ spec fn shares_of(signal: Signal, waves: [WaveSides], days: [ShareSides]) -> [Sh
     + if is_daily { days } else { [] }
 }
 
-spec fn average_of(signal: Signal, shares: [ShareSides]) -> Int? {
-  weights = shares.sum(share => if in_fine_units(rate_of(signal, share.older)) is none {
+spec fn measure_of(signal: Signal, older: OlderSide, measure: Measure) -> Int? {
+  match measure {
+    :all => in_fine_units(rate_of(signal, older.all))
+    :after => in_fine_units(rate_of(signal, older.others.map(home => home.now)))
+    :before => rate_if_unchanged(signal, older.others)
+  }
+}
+
+spec fn average_of(signal: Signal, shares: [ShareSides], measure: Measure) -> Int? {
+  weights = shares.sum(share => if measure_of(signal, share.older, measure) is none {
     0
   } else {
     share.weight
   })
 
   if weights <= 0 { return none }
-  shares.sum(share => share.weight * (in_fine_units(rate_of(signal, share.older)) else 0)) / weights
+  shares.sum(share => share.weight * (measure_of(signal, share.older, measure) else 0)) / weights
 }
 
 spec fn average_old_rate(
@@ -115,14 +137,14 @@ spec fn average_old_rate(
 
   // Nothing comes into the average that no old device has shown.
   claim if events(signal, older) == 0
-      and every share in shares_of(signal, waves, days) { events(signal, share.older) == 0 } {
+      and every share in shares_of(signal, waves, days) { events(signal, share.older.all) == 0 } {
     result.count == 0
   }
 
   shares = shares_of(signal, waves, days)
   if signal == :recent_rollbacks or shares.is_empty() { return rate_of(signal, older) }
 
-  first = rate_of(signal, shares[0].older)
-  if every share in shares { rate_of(signal, share.older) == first } { return first }
-  in_billionths(average_of(signal, shares) else 0)
+  first = rate_of(signal, shares[0].older.all)
+  if every share in shares { rate_of(signal, share.older.all) == first } { return first }
+  in_billionths(average_of(signal, shares, :all) else 0)
 }

@@ -1,12 +1,12 @@
 // The warning signs, and how much of each a group's updated devices may show.
-part old_rate, expected
+part old_rate, homes, expected
 
 import ./comparison { Comparison, Recent, Sides }
 import ./mean { Amount, Mean }
 import ./outcome { Outcome }
 import ./pasts { Cohort, Pasts }
 import ./verdict { Policy }
-import ./waves { Share, ShareSides, WaveSides }
+import ./waves { Older, OlderSide, Share, ShareSides, WaveSides }
 
 pub type Unit = devices | days | reports
 
@@ -248,11 +248,11 @@ spec fn most_on_one_device(signal: Signal, side: [Outcome]) -> Int {
 }
 
 spec fn smallest_of_waves(signal: Signal, waves: [WaveSides]) -> Int {
-  claim every wave in waves { result <= measured_over(signal, wave.older) }
-  claim waves.is_empty() or any wave in waves { result == measured_over(signal, wave.older) }
+  claim every wave in waves { result <= measured_over(signal, wave.older.all) }
+  claim waves.is_empty() or any wave in waves { result == measured_over(signal, wave.older.all) }
 
   last = waves.last() else return 0
-  size = measured_over(signal, last.older)
+  size = measured_over(signal, last.older.all)
   if waves.size == 1 {
     size
   } else {
@@ -274,7 +274,7 @@ fn Signal.old_size(self, group: Comparison) -> Size {
   claim result == smallest_old_side(self, group.sides())
 
   if @is_about_rollbacks() { return @rate(group.older).exposure }
-  group.waves.map(wave => wave.older.rate(self).exposure).min() else @rate(group.older).exposure
+  group.waves.map(wave => wave.older.all.rate(self).exposure).min() else @rate(group.older).exposure
 }
 
 // The count is over its limit by more than three standard deviations, even without the worst

@@ -5,7 +5,8 @@ import ./fleet { DayReports, Device, Fleet, Group, Health }
 import ./history { Install }
 import ./outcome { Outcome, Rollout, Side }
 import ./pasts { Baseline, CohortSide, PastSides }
-import ./waves { ShareSides, WaveSides }
+import ./signals { Home }
+import ./waves { OlderSide, ShareSides, WaveSides }
 import ./window { Window }
 
 // `days` has the reports for each day of the window.
@@ -85,6 +86,10 @@ pub spec fn Survey.past(self, position: Int) -> Outcome? {
   @during(try @baseline).as_past(position)
 }
 
+pub spec fn Survey.other_past(self, position: Int) -> Outcome? {
+  if @on_new(position) is none { @past(position) } else { none }
+}
+
 // ## The days
 
 // Whether no listed device has a report for it.
@@ -157,9 +162,24 @@ pub spec fn Survey.has_own_old_side(self, group: Group, first_day: Int, min_devi
   @older_from(group, first_day).count(device => device.state == :reporting) >= min_devices
 }
 
+// An old side of these devices, on which each counts as `outcome_of` says.
+pub spec fn Survey.old_side(self, positions: [Int], outcome_of: fn(Int) -> Outcome?) -> OlderSide {
+  OlderSide {
+    all: positions.filter_map(outcome_of),
+    others: positions.filter_map(position => Home {
+      past: try @other_past(position),
+      now: try outcome_of(position),
+    }),
+  }
+}
+
+pub spec fn Survey.old_side_from(self, group: Group, first_day: Int) -> OlderSide {
+  @old_side(@members(group), position => @on_old(first_day, position))
+}
+
 // The reports from the old firmware for one day.
-pub spec fn Survey.old_day(self, group: Group, day: Int) -> [Outcome] {
-  @members(group).filter_map(position => @on_day(:older, day, position))
+pub spec fn Survey.old_day(self, group: Group, day: Int) -> OlderSide {
+  @old_side(@members(group), position => @on_day(:older, day, position))
 }
 
 // How many reports a wave has on the new firmware for one day.
@@ -171,7 +191,7 @@ pub spec fn Survey.wave_reports(self, group: Group, first_day: Int, day: Int) ->
 
 pub spec fn Survey.is_by_day(self, group: Group, first_day: Int, min_devices: Int) -> Bool {
   every day in 0..@window.days {
-    @wave_reports(group, first_day, day) == 0 or @old_day(group, day).size >= min_devices
+    @wave_reports(group, first_day, day) == 0 or @old_day(group, day).all.size >= min_devices
   }
 }
 
@@ -179,9 +199,9 @@ pub spec fn Survey.wave_sides(self, group: Group, first_day: Int, min_devices: I
   WaveSides {
     updated: @wave(group, first_day),
     older: if @has_own_old_side(group, first_day, min_devices) {
-      @older_from(group, first_day)
+      @old_side_from(group, first_day)
     } else {
-      @older(group)
+      @old_side_from(group, @first_day(group))
     },
     is_by_day: @is_by_day(group, first_day, min_devices),
   }

@@ -103,7 +103,7 @@ test "a year of the highest counts that a report can have still gets a recommend
     var wave = waves.Wave {}
     for _ in 0..500_000 {
       wave.updated.add(worst)
-      wave.older.add(older)
+      wave.older.add(older, none)
     }
 
     group.waves.push(wave)

@@ -2,26 +2,46 @@
 // is compared with the old firmware from that day on, so that trouble before its update can't
 // excuse it. Its reports are compared with the old ones for the same days, if there are enough.
 import ./outcome { Outcome }
-import ./signals { Tally }
+import ./signals { Home, Homes, Past, Tally }
 import ./window { Window }
+
+// An old side, or one day on the old firmware. `others` has those of its devices that have a past
+// and aren't judged.
+pub data Older { all: Tally = Tally.new(), others: Homes = Homes.new() }
 
 // `older` is the old side that it's compared with. If it `is_by_day`, that's only for the signs
 // that aren't measured in reports.
-pub data Wave { updated: Tally = Tally.new(), older: Tally = Tally.new(), is_by_day: Bool = false }
+pub data Wave { updated: Tally = Tally.new(), older: Older = Older {}, is_by_day: Bool = false }
 
-// An old side, or one day on the old firmware, and its weight in an old rate.
-pub data Share { weight: Size, older: Tally }
+// An old side or a day, and its weight in an old rate.
+pub data Share { weight: Size, older: Older }
 
 // The same, as the claims see them.
-pub spec data WaveSides { updated: [Outcome], older: [Outcome], is_by_day: Bool }
-pub spec data ShareSides { weight: Int, older: [Outcome] }
+pub spec data OlderSide { all: [Outcome], others: [Home] }
+pub spec data WaveSides { updated: [Outcome], older: OlderSide, is_by_day: Bool }
+pub spec data ShareSides { weight: Int, older: OlderSide }
+
+pub spec fn Older.side(self) -> OlderSide { OlderSide { all: @all.devices, others: @others.homes } }
 
 pub spec fn Wave.sides(self) -> WaveSides {
-  WaveSides { updated: @updated.devices, older: @older.devices, is_by_day: @is_by_day }
+  WaveSides { updated: @updated.devices, older: @older.side(), is_by_day: @is_by_day }
 }
 
-pub spec fn Share.sides(self) -> ShareSides {
-  ShareSides { weight: @weight, older: @older.devices }
+pub spec fn Share.sides(self) -> ShareSides { ShareSides { weight: @weight, older: @older.side() } }
+
+pub spec fn OlderSide.plus(self, device: Outcome?, other_past: Outcome?) -> OlderSide {
+  now = device else return self
+  OlderSide {
+    all: @all + [now],
+    others: @others + if other_past is some(past) { [Home { past, now }] } else { [] },
+  }
+}
+
+pub fn Older.add(edit self, device: Outcome, other_past: Past?) {
+  claim @side() == (old self).side().plus(device, other_past?.days)
+
+  @all.add(device)
+  if other_past is some(past) { @others.add(past, device) }
 }
 
 // For each judged day, `by_day` has the wave that begins on it, which may have no devices, and its
@@ -29,14 +49,14 @@ pub spec fn Share.sides(self) -> ShareSides {
 // `new_reports` counts each wave's by its first day and theirs.
 pub type Calendar {
   pub readonly by_day: List<Wave>,
-  pub readonly old_days: List<Tally>,
+  pub readonly old_days: List<Older>,
   new_reports: Map<(Int, Int), Size>,
 }
 
 pub fn Calendar.new(window: Window) -> Calendar {
   Calendar {
     by_day: List.filled(window.days, Wave {}),
-    old_days: List.filled(window.days, Tally.new()),
+    old_days: List.filled(window.days, Older {}),
     new_reports: Map(),
   }
 }
@@ -51,7 +71,7 @@ pub fn Calendar.add_updated(edit self, first_day: Size, device: Outcome, each_da
   claim @by_day.size == old @by_day.size
   claim every day, wave in @by_day {
     before = (old @by_day)[day]
-    wave.older.devices == before.older.devices
+    wave.older.side() == before.older.side()
       and wave.updated.devices
         == before.updated.devices + if day == first_day { [device] } else { [] }
   }
@@ -64,38 +84,34 @@ pub fn Calendar.add_updated(edit self, first_day: Size, device: Outcome, each_da
 
 // `from_day` has how one device counts on an old side that's measured from each day, and
 // `each_day` has its report from the old firmware for each.
-pub fn Calendar.add_older(edit self, from_day: [Outcome?], each_day: [Outcome?]) {
+pub fn Calendar.add_older(
+  edit self,
+  from_day: [Outcome?],
+  each_day: [Outcome?],
+  other_past: Past?,
+) {
   require from_day.size == @by_day.size and each_day.size == @old_days.size
 
   claim @by_day.size == old @by_day.size
   claim every day, wave in @by_day {
     before = (old @by_day)[day]
     wave.updated.devices == before.updated.devices
-      and wave.older.devices
-        == before.older.devices + if from_day[day] is some(device) { [device] } else { [] }
+      and wave.older.side() == before.older.side().plus(from_day[day], other_past?.days)
   }
 
   for day, outcome in from_day {
-    invariant every each, wave in @by_day {
-      before = (old @by_day)[each]
-      wave.updated.devices == before.updated.devices
-        and wave.older.devices
-          == before.older.devices
-            + if each < day and from_day[each] is some(device) { [device] } else { [] }
-    }
-
-    if outcome is some(device) { @by_day[day].older.add(device) }
+    if outcome is some(device) { @by_day[day].older.add(device, other_past) }
   }
 
   for day, report in each_day {
-    if report is some(device) { @old_days[day].add(device) }
+    if report is some(device) { @old_days[day].add(device, other_past) }
   }
 }
 
 // Whether there are enough old reports for every day on which this wave has any of its own.
 fn Calendar.is_by_day(self, first_day: Size, min_devices: Int) -> Bool {
   for day, older in @old_days {
-    if @reports(first_day, day) > 0 and older.size() < min_devices { return false }
+    if @reports(first_day, day) > 0 and older.all.size() < min_devices { return false }
   }
 
   true
@@ -107,7 +123,7 @@ pub fn Calendar.wave(self, day: Size, first_day: Size, min_devices: Int) -> Wave
   wave = @by_day[day]
   if wave.updated.reporting == 0 { return none }
 
-  side_from = if wave.older.reporting >= min_devices { day } else { first_day }
+  side_from = if wave.older.all.reporting >= min_devices { day } else { first_day }
   Wave { ..wave, older: @by_day[side_from].older, is_by_day: @is_by_day(day, min_devices) }
 }
 

@@ -179,10 +179,10 @@ fn Sample.steady(self, counts: (Count, Count)) -> Sample {
   home
 }
 
-type Homes = List<(Sample, (Count, Count))> where it.size <= 8
+type WithCounts = List<(Sample, (Count, Count))> where it.size <= 8
 
 test "if no home ever changes, the expected rates are the reporting devices' own" (
-  homes: Homes,
+  homes: WithCounts,
   first_day: Day,
   of_updated: (Count, Count),
 ) {

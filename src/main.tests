@@ -1247,3 +1247,36 @@ test "days on which no device with another past reported are skipped, and if all
 
   check_with_defaults("--later 2.1 {ten_days}", (_, lines) => { expect lines.has(row) })
 }
+
+test "a late wave of troubled homes doesn't excuse harm to the pilots" {
+  Peers.add(2000, losing(old_home, 1, 1))
+  Peers.add(501, losing(pilot, 1, 2))
+
+  var troubled = losing(untroubled([("2.0", on_day(6))]), 10, 10)
+  troubled.days[6] = (0, 20)
+  Peers.add(500, troubled)
+  check_with_defaults(ten_days, (exit_code, lines) => {
+    expect exit_code == 4 and lines.has("T1 / gas stop 1001 0 0 0 2500")
+    expect lines.has("lost connections 2125.3 2123.0 4246.1 17014 10216 far over")
+  })
+}
+
+test "a late wave of quiet homes doesn't stop harmless firmware" {
+  Peers.add(2000, losing(old_home, 1, 1))
+  Peers.add(501, losing(pilot, 4, 4))
+  Peers.add(2000, updated_on(6, 1, "1111111"))
+  check_with_defaults(ten_days, (exit_code, lines) => {
+    expect exit_code == 0 and lines.has("T1 / gas pass 2501 0 0 0 4000")
+  })
+}
+
+test "a late wave's gaps in the baseline don't excuse the pilots' missing days" {
+  Peers.add(2000, old_home)
+  Peers.add(351, pilot)
+  Peers.add(150, Thermostat { ..pilot, days: losses("0----00") })
+  Peers.add(500, Thermostat { ..updated_on(6, 0, "0000000"), earlier: losses("-----00000") })
+  check_with_defaults(ten_days, (exit_code, lines) => {
+    expect exit_code == 4 and lines.has("T1 / gas stop 1001 0 0 0 2500")
+    expect lines.has("days with no report 0.0 62.4 149.7 600 308 far over")
+  })
+}

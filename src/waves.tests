@@ -184,14 +184,11 @@ type WithCounts = List<(Sample, (Count, Count))> where it.size <= 8
 test "if no home ever changes, the expected rates are the reporting devices' own" (
   homes: WithCounts,
   first_day: Day,
-  of_updated: (Count, Count),
+  counts: (Count, Count),
 ) {
-  var samples = homes.map(((sample, counts)) => {
-    sample.steady(if sample.first_day is none { counts } else { of_updated })
-  })
-
+  var samples = homes.map(((sample, its_own)) => sample.steady(its_own))
   for day in [first_day, none] {
-    samples.push(Sample { first_day: day, reports: [(0, 0); 7] }.steady(of_updated))
+    samples.push(Sample { first_day: day, reports: [(0, 0); 7] }.steady(counts))
   }
 
   group = compare(samples, has_baseline: true)

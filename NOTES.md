@@ -37,6 +37,8 @@
     there's such a day.
 18. If all devices have the same restarts and lost connections as each other on each day, and each day
     has enough old reports, those signs' old rates are the reporting devices' own rates.
+19. If every device has a past, and its restarts and lost connections never change, those signs' expected
+    rates are the reporting devices' own rates, whenever each was updated.
 
 ## Other rules
 - A group's old side is measured from its first judged day on the new firmware, and a wave's from the

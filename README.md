@@ -112,6 +112,8 @@ anyway, so that week would excuse harm.
 - Each kind needs `--min-devices` pasts, or `--min-reporting` percent of its devices, rounded up, if
   that's more. A group that's short of either isn't adjusted and can't pass. It can still stop or raise
   an alarm.
+- The **updated pasts' rate** is the average of those devices' own past rates, each weighted by the devices,
+  days or reports that it gives the sign on the judged days.
 - How the old firmware has moved is measured on just the devices with other pasts. *After* is the old
   rate, worked out again from them alone, over the same days and old sides, skipping any where they give
   no rate. *Before* is the same, as if each had kept to its own past rate.
@@ -120,8 +122,9 @@ anyway, so that week would excuse harm.
   by after over before. If everything was skipped, nothing has moved.
 - In the pasts, "silent devices" has the counts and days of "days with no report". Neither rollback sign
   is adjusted.
-- Just to decide *far over*, the expected rate starts from the rate in all the judged devices' pasts, if
-  that's higher. In the standard deviation, the old side is no larger than either kind of pasts.
+- Just to decide *far over*, the expected rate starts from the rate in all the judged devices' pasts,
+  weighted in the same way, if that's higher. In the standard deviation, the old side is no larger than
+  either kind of pasts.
 - The baseline's reports are read and checked as the judged days' are, and a baseline day with none
   holds up "continue" too.
 

@@ -158,7 +158,7 @@ fn Comparison.of(
     prove reports == found.reports(position)
     installs = fleet.devices[position].installs
     past = past_of(rollout, fleet, baseline, position)
-    prove past == found.past(position)
+    prove past?.days == found.past(position)
     proof survey.one_more_past(found, positions, at, first_day)
     comparison.add(edit calendar, rollout, window, first_day, installs, reports, past)
   }
@@ -190,8 +190,8 @@ fn Comparison.of(
   comparison
 }
 
-fn past_of(rollout: Rollout, fleet: Fleet, baseline: Baseline?, position: Size) -> Outcome? {
-  claim result
+fn past_of(rollout: Rollout, fleet: Fleet, baseline: Baseline?, position: Size) -> Past? {
+  claim result?.days
     == if baseline is some(earlier) {
       survey.of_baseline(rollout, fleet, earlier).as_past(position)
     } else {
@@ -201,7 +201,7 @@ fn past_of(rollout: Rollout, fleet: Fleet, baseline: Baseline?, position: Size) 
   earlier = try baseline
   reports = earlier.days.map(day => day.by_device[position])
   prove reports == survey.of_baseline(rollout, fleet, earlier).reports(position)
-  rollout.past(earlier.window, fleet.devices[position].installs, reports)
+  Past(try rollout.past(earlier.window, fleet.devices[position].installs, reports))
 }
 
 // The group's old side is only measured from this day on, so that a storm before the rollout began
@@ -239,7 +239,7 @@ fn Comparison.add(
   first_day: Size,
   installs: [history.Install],
   reports: [Health?],
-  past: Outcome?,
+  past: Past?,
 ) {
   proved require calendar.by_day.size == window.days
 
@@ -268,7 +268,7 @@ fn Comparison.add(
   claim @past_sides()
     == if (old self).past_sides() is some(so_far) {
       so_far.plus(
-        past,
+        past?.days,
         rollout.new_outcome(window, installs, reports),
         rollout.old_outcome(window, first_day, installs, reports) is not none,
       )
@@ -307,7 +307,7 @@ fn Comparison.add(
 
   from_day = rollout.on_old(window, installs, reports)
   on_new = rollout.on_new(window, installs, reports)
-  other_past = if on_new is none { past.map(days => Past(days)) } else { none }
+  other_past = if on_new is none { past } else { none }
   calendar.add_older(from_day, rollout.on_each_day(:older, window, installs, reports), other_past)
   if from_day[first_day] is some(before) { @older.push(before) }
   if edit @pasts is some(known) { known.add(past, on_new, from_day[first_day] is not none) }

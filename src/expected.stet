@@ -2,13 +2,6 @@
 // moved as the other devices' has moved since then, on the days and old sides of the old rate.
 part of signals
 
-fn Signal.past_rate(self, cohort: Cohort) -> Rate {
-  claim result.count == rate_in_pasts(self, cohort.pasts.devices).count
-  claim result.exposure == rate_in_pasts(self, cohort.pasts.devices).exposure
-
-  cohort.pasts.rate(@in_pasts())
-}
-
 // Returns the group's pasts, if they adjust this sign.
 fn Signal.adjusted_by(self, group: Comparison, policy: Policy) -> read Pasts? {
   claim (result is not none) == is_adjusted(self, group.sides(), policy)
@@ -23,12 +16,12 @@ fn Signal.adjusted_by(self, group: Comparison, policy: Policy) -> read Pasts? {
 // `before` is rounded down three times, each by less than one fine unit.
 const rounding = 3
 
-fn Signal.expected_from(self, start: Cohort, group: Comparison) -> Rate {
-  spec wanted = moved_rate(self, start.pasts.devices, group.sides().waves, group.sides().days)
+fn Signal.expected_from(self, start: Homes, group: Comparison) -> Rate {
+  spec wanted = moved_rate(self, start.homes, group.sides().waves, group.sides().days)
 
   claim result.count == wanted.count and result.exposure == wanted.exposure
 
-  own = @past_rate(start).finely() else panic("every past has a report")
+  own = start.rate_as_before(self) else panic("some reporting device has a past")
   shares = @shares(group)
   (some(before), some(after)) =
     (@average(shares, :before), @average(shares, :after)) else return Rate.from_fine(own)
@@ -46,7 +39,7 @@ fn Signal.expected_from(self, start: Cohort, group: Comparison) -> Rate {
 // Returns none if the sign isn't adjusted.
 pub fn Signal.expected(self, group: Comparison, policy: Policy) -> Rate? {
   pasts = try @adjusted_by(group, policy)
-  @expected_from(pasts.updated, group)
+  @expected_from(pasts.reporting, group)
 }
 
 // The rate that sets the limit.
@@ -66,9 +59,15 @@ fn Signal.far_over_rate(self, group: Comparison, policy: Policy) -> Rate {
   claim result.count == wanted.count and result.exposure == wanted.exposure
 
   pasts = @adjusted_by(group, policy) else return @old_rate(group)
-  of_reporting = @expected_from(pasts.updated, group)
+  of_reporting = @expected_from(pasts.reporting, group)
   of_all = @expected_from(pasts.judged, group)
   if of_all.count > of_reporting.count { of_all } else { of_reporting }
+}
+
+fn Signal.size_of(self, cohort: Cohort) -> Size {
+  claim result == rate_in_pasts(self, cohort.pasts.devices).exposure
+
+  cohort.pasts.rate(@in_pasts()).exposure
 }
 
 // The size of what the updated devices are compared with, for the standard deviation.
@@ -76,7 +75,7 @@ fn Signal.compared_size(self, group: Comparison, policy: Policy) -> Size {
   claim result == size_compared_with(self, group.sides(), policy)
 
   pasts = @adjusted_by(group, policy) else return @old_size(group)
-  min(@old_size(group), min(@past_rate(pasts.updated).exposure, @past_rate(pasts.other).exposure))
+  min(@old_size(group), min(@size_of(pasts.updated), @size_of(pasts.other)))
 }
 
 // ## What the claims go by
@@ -89,10 +88,10 @@ spec fn is_adjusted(signal: Signal, sides: Sides, policy: Policy) -> Bool {
     and average_old_rate(signal, sides.older, sides.waves, sides.days).exposure != 0
 }
 
-// The expected rate, starting from the rate in the pasts `start`.
+// The expected rate, starting from the past rates of the homes in `start`.
 spec fn moved_rate(
   signal: Signal,
-  start: [Outcome],
+  start: [Home],
   waves: [WaveSides],
   days: [ShareSides],
 ) -> Fraction {
@@ -100,7 +99,7 @@ spec fn moved_rate(
 
   claim result.count >= 0 and result.exposure == 1_000_000_000
 
-  own = in_fine_units(rate_in_pasts(signal, start)) else 0
+  own = rate_if_unchanged(signal, start) else 0
   shares = shares_of(signal, waves, days)
   before = average_of(signal, shares, :before) else return in_billionths(own)
   after = average_of(signal, shares, :after) else return in_billionths(own)
@@ -113,7 +112,7 @@ pub spec fn rate_for_limit(signal: Signal, sides: Sides, policy: Policy) -> Frac
   claim result.count >= 0
 
   if sides.pasts is some(pasts) and is_adjusted(signal, sides, policy) {
-    moved_rate(signal, pasts.updated.pasts, sides.waves, sides.days)
+    moved_rate(signal, pasts.reporting, sides.waves, sides.days)
   } else {
     average_old_rate(signal, sides.older, sides.waves, sides.days)
   }
@@ -123,7 +122,7 @@ pub spec fn rate_for_limit(signal: Signal, sides: Sides, policy: Policy) -> Frac
 spec fn rate_for_far_over(signal: Signal, sides: Sides, policy: Policy) -> Fraction {
   usual = rate_for_limit(signal, sides, policy)
   if sides.pasts is some(pasts) and is_adjusted(signal, sides, policy) {
-    of_all = moved_rate(signal, pasts.judged.pasts, sides.waves, sides.days)
+    of_all = moved_rate(signal, pasts.judged, sides.waves, sides.days)
     Fraction { ..usual, count: max(usual.count, of_all.count) }
   } else {
     usual

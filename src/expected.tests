@@ -30,8 +30,8 @@ fn adjusted(
   }
 
   var known = Pasts {}
-  known.add(device(own), updated, false)
-  known.add(device(other), none, true)
+  known.add(Past(device(own)), updated, false)
+  known.add(Past(device(other)), none, true)
   Comparison { ..group, pasts: known }
 }
 

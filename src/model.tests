@@ -285,7 +285,7 @@ fn Sample.past(self, choices: Choices) -> Judged? {
 
 // How many pasts some devices need, and those that they have.
 pub data PastKind { needed: Int, pasts: List<Judged> }
-pub data ModelPasts { updated: PastKind, other: PastKind, all_judged: PastKind }
+pub data ModelPasts { updated: PastKind, other: PastKind, all_judged: List<WithPast> }
 
 fn past_kind(devices: [Sample], choices: Choices) -> PastKind {
   var needed: Int = choices.limits.min_devices
@@ -303,7 +303,7 @@ fn model_pasts(members: [Sample], first_day: Int, choices: Choices) -> ModelPast
       choices,
     ),
     other: past_kind(other_devices(members, first_day, choices), choices),
-    all_judged: past_kind(all_judged, choices),
+    all_judged: with_pasts(all_judged, choices, sample => sample.judge_new(choices)),
   }
 }
 
@@ -402,7 +402,7 @@ fn past_rate(pasts: [Judged], sign: Int) -> (Int, Int) {
   rates(pasts)[if sign == 0 { 2 } else { sign }]
 }
 
-fn PastKind.rate(self, sign: Int) -> (Int, Int) { past_rate(@pasts, sign) }
+fn PastKind.size(self, sign: Int) -> Int { past_rate(@pasts, sign).1 }
 
 fn if_unchanged(homes: [WithPast], sign: Int) -> Exact? {
   exact.average(homes.map(home => (rates([home.now])[sign].1, Exact(past_rate([home.past], sign)))))
@@ -426,14 +426,18 @@ fn Sides.adjust(self, sign: Int, plain: Sign) -> Sign {
   known = @pasts else return plain
   if known.is_short() or sign == rollbacks_sign or plain.old_rate.1 == 0 { return plain }
 
-  (own, other, all) =
-    (known.updated.rate(sign), known.other.rate(sign), known.all_judged.rate(sign))
-  higher = if all.0 * own.1 > own.0 * all.1 { all } else { own }
+  own = if_unchanged(known.all_judged.filter(home => home.now.state == :reporting), sign)
+    else panic("it has enough pasts")
+  all = if_unchanged(known.all_judged, sign) else panic("those are among them")
   Sign {
     ..plain,
-    expected: @expected(sign, Exact(own)),
-    expected_for_far_over: @expected(sign, Exact(higher)),
-    old_exposure: [plain.old_exposure, own.1, other.1].sorted()[0],
+    expected: @expected(sign, own),
+    expected_for_far_over: @expected(sign, if own.is_below(all) { all } else { own }),
+    old_exposure: [
+      plain.old_exposure,
+      known.updated.size(sign),
+      known.other.size(sign),
+    ].sorted()[0],
   }
 }
 

@@ -2,7 +2,7 @@
 // sample, so the old firmware's rates alone don't say what to expect of them.
 import ./fleet { DayReports }
 import ./outcome { Outcome }
-import ./signals { Tally }
+import ./signals { Home, Homes, Past, Tally }
 import ./verdict { Policy }
 import ./window { Window }
 
@@ -13,21 +13,34 @@ pub data Baseline { window: Window, days: List<DayReports> }
 pub data Cohort { devices: Size = 0, pasts: Tally = Tally.new() }
 
 // `updated` is the group's reporting judged devices, and `other` is those on its old side that
-// aren't judged. `judged` has the silent and rolled-back devices as well as the reporting ones.
+// aren't judged. `reporting` sets each updated past beside that device's time on the new firmware,
+// and `judged` does so for the silent and rolled-back devices as well.
 pub data Pasts {
   updated: Cohort = Cohort {},
   other: Cohort = Cohort {},
-  judged: Cohort = Cohort {},
+  reporting: Homes = Homes.new(),
+  judged: Homes = Homes.new(),
 }
 
 // The same, as the claims see them.
 pub spec data CohortSide { devices: Int, pasts: [Outcome] }
-pub spec data PastSides { updated: CohortSide, other: CohortSide, judged: CohortSide }
+
+pub spec data PastSides {
+  updated: CohortSide,
+  other: CohortSide,
+  reporting: [Home],
+  judged: [Home],
+}
 
 spec fn Cohort.side(self) -> CohortSide { CohortSide { devices: @devices, pasts: @pasts.devices } }
 
 pub spec fn Pasts.sides(self) -> PastSides {
-  PastSides { updated: @updated.side(), other: @other.side(), judged: @judged.side() }
+  PastSides {
+    updated: @updated.side(),
+    other: @other.side(),
+    reporting: @reporting.homes,
+    judged: @judged.homes,
+  }
 }
 
 pub spec fn CohortSide.plus(self, past: Outcome?) -> CohortSide {
@@ -42,30 +55,41 @@ pub spec fn PastSides.plus(
 ) -> PastSides {
   opaque
 
+  is_reporting = on_new?.state == :reporting
+  home: [Home] = if past is some(days) and on_new is some(now) {
+    [Home { past: days, now }]
+  } else {
+    []
+  }
+
   PastSides {
-    updated: if on_new?.state == :reporting { @updated.plus(past) } else { @updated },
+    updated: if is_reporting { @updated.plus(past) } else { @updated },
     other: if on_new is none and is_on_old_side { @other.plus(past) } else { @other },
-    judged: if on_new is not none { @judged.plus(past) } else { @judged },
+    reporting: if is_reporting { @reporting + home } else { @reporting },
+    judged: @judged + home,
   }
 }
 
-fn Cohort.add(edit self, past: Outcome?) {
-  claim @side() == (old self).side().plus(past)
+fn Cohort.add(edit self, past: Past?) {
+  claim @side() == (old self).side().plus(past?.days)
 
   @devices += 1
-  if past is some(days) { @pasts.add(days) }
+  if past is some(known) { @pasts.add(known.days) }
 }
 
 // `on_new` is how the device fared on the new firmware, if it's judged.
-pub fn Pasts.add(edit self, past: Outcome?, on_new: Outcome?, is_on_old_side: Bool) {
-  claim @sides() == (old self).sides().plus(past, on_new, is_on_old_side)
+pub fn Pasts.add(edit self, past: Past?, on_new: Outcome?, is_on_old_side: Bool) {
+  claim @sides() == (old self).sides().plus(past?.days, on_new, is_on_old_side)
 
-  if on_new is some(after) {
-    @judged.add(past)
-    if after.state == :reporting { @updated.add(past) }
-  } else if is_on_old_side {
-    @other.add(past)
+  now = on_new else {
+    if is_on_old_side { @other.add(past) }
+    return
   }
+
+  if now.state == :reporting { @updated.add(past) }
+  known = past else return
+  @judged.add(known, now)
+  if now.state == :reporting { @reporting.add(known, now) }
 }
 
 // ## Enough pasts

@@ -242,6 +242,11 @@ pub spec fn Survey.cohort(self, positions: [Int]) -> CohortSide {
   CohortSide { devices: positions.size, pasts: positions.filter_map(position => @past(position)) }
 }
 
+// Those that are judged and have a past.
+pub spec fn Survey.homes(self, positions: [Int]) -> [Home] {
+  positions.filter_map(position => Home { past: try @past(position), now: try @on_new(position) })
+}
+
 pub spec fn Survey.reporting_among(self, positions: [Int]) -> [Int] {
   positions.filter(position => @on_new(position)?.state == :reporting)
 }
@@ -264,7 +269,8 @@ pub spec fn Survey.pasts_of(self, positions: [Int], first_day: Int) -> PastSides
   PastSides {
     updated: @cohort(@reporting_among(positions)),
     other: @cohort(@others_among(positions, first_day)),
-    judged: @cohort(positions.filter(position => @on_new(position) is not none)),
+    reporting: @homes(@reporting_among(positions)),
+    judged: @homes(positions),
   }
 }
 
@@ -283,7 +289,6 @@ pub proof fn one_more_past(found: Survey, positions: [Int], at: Int, first_day: 
 
   prove positions[..at + 1] == positions[..at] + [position]
   cohort_grows(found, positions[..at], position, each => found.on_new(each)?.state == :reporting)
-  cohort_grows(found, positions[..at], position, each => found.on_new(each) is not none)
   cohort_grows(
     found,
     positions[..at],

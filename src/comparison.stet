@@ -224,10 +224,7 @@ fn first_updated_day(rollout: Rollout, window: Window, fleet: Fleet, positions: 
   }
 
   positions
-    .filter_map(position => {
-      days = rollout.days_on(:updated, window, fleet.devices[position].installs)
-      days.first()
-    })
+    .filter_map(position => rollout.first_new_day(window, fleet.devices[position].installs))
     .min()
 }
 
@@ -315,7 +312,9 @@ fn Comparison.add(
     @updated.push(after)
     if after.state == :reporting {
       each_day = rollout.on_each_day(:updated, window, installs, reports)
-      calendar.add_updated(rollout.days_on(:updated, window, installs)[0], after, each_day)
+      began =
+        rollout.first_new_day(window, installs) else panic("it reported from the new firmware")
+      calendar.add_updated(began, after, each_day)
     }
   } else if rollout.has_moved_on(window, installs, reports) {
     @moved_on += 1

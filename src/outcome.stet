@@ -70,6 +70,27 @@ pub fn Rollout.days_on(self, side: Side, window: Window, installs: [Install]) ->
   days
 }
 
+pub fn Rollout.first_new_day(self, window: Window, installs: [Install]) -> Size? {
+  claim result == @days_for(:updated, window, installs).get(0)
+  claim if result is some(first) {
+    first < window.days and @counts_for(:updated, installs, window.start + 24h * first)
+  }
+
+  claim every day in 0..window.days {
+    if @counts_for(:updated, installs, window.start + 24h * day) {
+      result is some(first) and first <= day
+    }
+  }
+
+  if not history.had_before(installs, @new_version, window.end()) { return none }
+
+  for day in 0..window.days {
+    if @side_on(installs, window.midnight(day)) == :updated { return day }
+  }
+
+  none
+}
+
 pub type State = reporting | silent | rolled_back
 
 // A day with no report is missed. It's never taken for a day on which nothing went wrong.

@@ -1,5 +1,7 @@
 // From the histories and reports to the recommendation. The claims here join up those of the other
 // modules, so that they're about what was read and not about the counts that were made from it.
+part proofs/assessment
+
 import ./comparison { Comparison }
 import ./fleet { DayReports, Fleet, Group }
 import ./history { Install }
@@ -283,8 +285,8 @@ pub proof fn rollbacks_hold_up_any_group(
 }
 
 // Two runs that differ only in reports for the judged days before that of a wave's update agree on
-// whether it has enough old devices of its own. If it has, they give it the same weight and the
-// same old rate.
+// whether it has enough old devices of its own. If it has, they give it the same weights, and the
+// same old side and old days, with the same pasts on them.
 pub proof fn earlier_trouble_changes_no_wave(
   calm: Survey,
   days: [DayReports],
@@ -307,28 +309,29 @@ pub proof fn earlier_trouble_changes_no_wave(
       == calm.wave_sides(group, first_day, min_devices)
   }
 
-  prove every position: Int {
-    troubled.on_old(first_day, position) == calm.on_old(first_day, position)
-      and troubled.in_wave(first_day, position) == calm.in_wave(first_day, position)
-  } by {
-    outcome.only_its_own_days_speak_for_the_old(
-      calm.rollout,
-      calm.window,
-      first_day,
-      calm.installs(position),
-      calm.reports(position),
-      troubled.reports(position),
-    )
-    outcome.only_its_own_days_speak_for_a_wave(
-      calm.rollout,
-      calm.window,
-      first_day,
-      calm.installs(position),
-      calm.reports(position),
-      troubled.reports(position),
-    )
+  claim every day in 0..calm.window.days {
+    troubled.wave_reports(group, first_day, day) == calm.wave_reports(group, first_day, day)
+      and (calm.wave_reports(group, first_day, day) == 0
+        or troubled.old_day(group, day) == calm.old_day(group, day))
   }
 
+  members = calm.members(group)
+  prove troubled.members(group) == members
+  prove every position in members { counts_alike(calm, troubled, first_day, position) } by {
+    earlier_trouble_changes_no_device(calm, days, first_day, position)
+  }
+
+  same_devices_same_wave(calm, troubled, members, first_day)
+  prove every day in 0..calm.window.days {
+    troubled.wave_reports(group, first_day, day) == calm.wave_reports(group, first_day, day)
+      and (calm.wave_reports(group, first_day, day) == 0
+        or troubled.old_day(group, day) == calm.old_day(group, day))
+  } by {
+    same_devices_same_day(calm, troubled, members, first_day, day)
+  }
+
+  prove troubled.is_by_day(group, first_day, min_devices)
+    == calm.is_by_day(group, first_day, min_devices)
   prove troubled.older_from(group, first_day) == calm.older_from(group, first_day)
 }
 
@@ -466,7 +469,15 @@ pub proof fn lost_devices_pasts_allow_nothing(
   prove changed.first_day(group) == found.first_day(group)
   prove after.updated == before.updated and after.recent == before.recent
   prove after.older == before.older
-  prove after.waves == before.waves
+  prove every day: Int {
+    changed.old_side_of(found.members(group), day) == found.old_side_of(found.members(group), day)
+      and changed.old_day(group, day) == found.old_day(group, day)
+  } by {
+    same_pasts_same_old_sides(found, baseline, found.members(group), day)
+  }
+
+  same_old_sides_same_shares(found, baseline, group, policy.min_devices)
+  prove after.waves == before.waves and after.days == before.days
   updated = found.reporting_among(found.members(group))
   others = found.others_among(found.members(group), found.first_day(group))
   prove changed.reporting_among(found.members(group)) == updated
@@ -481,12 +492,17 @@ pub proof fn lost_devices_pasts_allow_nothing(
     and after.pasts?.other == changed.cohort(others)
   prove after.pasts?.updated == before.pasts?.updated
   prove after.pasts?.other == before.pasts?.other
+  prove before.pasts?.reporting == found.homes(updated)
+    and after.pasts?.reporting == changed.homes(updated)
+  prove after.pasts?.reporting == before.pasts?.reporting
 }
 
 proof fn same_pasts_same_cohort(found: Survey, changed: Survey, positions: [Int]) {
   require every position in positions { changed.past(position) == found.past(position) }
+  require every position in positions { changed.on_new(position) == found.on_new(position) }
 
   claim changed.cohort(positions) == found.cohort(positions)
+  claim changed.homes(positions) == found.homes(positions)
 
   if positions.size > 0 {
     same_pasts_same_cohort(found, changed, positions[..positions.size - 1])

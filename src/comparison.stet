@@ -5,7 +5,7 @@ import ./outcome { Outcome, Rollout }
 import ./pasts { Baseline, PastSides, Pasts }
 import ./signals { Past }
 import ./survey { Survey }
-import ./waves { Calendar, Share, ShareSides, Wave, WaveSides }
+import ./waves { Calendar, Share, ShareSides, Source, Wave, WaveSides }
 import ./window { Window }
 
 // The devices that first got the new firmware on the last judged day or later. They have no days on
@@ -145,13 +145,23 @@ fn Comparison.of(
 
     invariant comparison.past_sides() == found.pasts_of(done, first_day)
 
-    invariant calendar.by_day.size == window.days
+    invariant calendar.by_day.size == window.days and calendar.old_days.size == window.days
     invariant every day in 0..window.days {
       calendar.by_day[day].updated.devices == done.filter_map(each => found.in_wave(day, each))
     }
 
     invariant every day in 0..window.days {
-      calendar.by_day[day].older.all.devices == done.filter_map(each => found.on_old(day, each))
+      calendar.by_day[day].older.side() == found.old_side_of(done, day)
+    }
+
+    invariant every day in 0..window.days {
+      calendar.old_days[day].side() == found.old_day_of(done, day)
+    }
+
+    invariant every first in 0..window.days {
+      every day in 0..window.days {
+        calendar.reports(first, day) == found.reports_of(done, first, day)
+      }
     }
 
     reports = days.map(day => day.by_device[position])
@@ -160,33 +170,23 @@ fn Comparison.of(
     past = past_of(rollout, fleet, baseline, position)
     prove past?.days == found.past(position)
     proof survey.one_more_past(found, positions, at, first_day)
+    prove every day in 0..window.days {
+      found.old_side_of(positions[..at + 1], day) == found.old_side_of(positions[..at], day)
+          .plus(found.on_old(day, position), found.other_past(position))
+        and found.old_day_of(positions[..at + 1], day)
+          == found.old_day_of(positions[..at], day)
+            .plus(found.on_day(:older, day, position), found.other_past(position))
+    } by {
+      survey.one_more_day(found, positions, at, day)
+    }
+
     comparison.add(edit calendar, rollout, window, first_day, installs, reports, past)
   }
 
   prove comparison.updated == found.updated(group) and comparison.older == found.older(group)
   prove comparison.recent == found.recent(group)
-  prove every day in 0..window.days {
-    calendar.by_day[day].updated.devices == found.wave(group, day)
-      and calendar.by_day[day].older.all.devices == found.older_from(group, day)
-  }
-
-  var in_order = List<Wave>()
-  for day in 0..window.days {
-    invariant in_order.map(wave => wave.sides())
-      == range_list(0, day)
-        .filter(each => not found.wave(group, each).is_empty())
-        .map(each => found.wave_sides(group, each, min_devices))
-
-    prove every device in found.wave(group, day) { device.state == :reporting }
-    prove calendar.by_day[day].updated.reporting == found.wave(group, day).size
-    if calendar.wave(day, first_day, min_devices) is some(wave) {
-      prove wave.sides() == found.wave_sides(group, day, min_devices)
-      in_order.push(wave)
-    }
-  }
-
-  comparison.waves = in_order
-  comparison.days = calendar.days(min_devices)
+  comparison.waves = calendar.waves(first_day, min_devices, proof_only(Source { found, group }))
+  comparison.days = calendar.days(min_devices, proof_only(Source { found, group }))
   comparison
 }
 
@@ -238,13 +238,18 @@ fn Comparison.add(
   reports: [Health?],
   past: Past?,
 ) {
-  proved require calendar.by_day.size == window.days
+  proved require calendar.by_day.size == window.days and calendar.old_days.size == window.days
 
   spec has_left = rollout.moved_on(window, installs, reports)
   spec is_recent = history.ever_got(installs, rollout.new_version)
     and not rollout.is_judged(window, installs, reports)
     and not has_left
   spec is_undone = rollout.was_rolled_back(installs)
+  spec its_other_past = if rollout.new_outcome(window, installs, reports) is none {
+    past?.days
+  } else {
+    none
+  }
 
   claim @group == old @group and @is_required == old @is_required
   claim @updated
@@ -273,7 +278,7 @@ fn Comparison.add(
       none
     }
 
-  claim calendar.by_day.size == window.days
+  claim calendar.by_day.size == window.days and calendar.old_days.size == window.days
   claim every day in 0..window.days {
     calendar.by_day[day].updated.devices
       == (old calendar).by_day[day].updated.devices
@@ -285,13 +290,22 @@ fn Comparison.add(
   }
 
   claim every day in 0..window.days {
-    calendar.by_day[day].older.all.devices
-      == (old calendar).by_day[day].older.all.devices
-        + if rollout.old_outcome(window, day, installs, reports) is some(before) {
-          [before]
-        } else {
-          []
-        }
+    calendar.by_day[day].older.side() == (old calendar).by_day[day].older.side()
+      .plus(rollout.old_outcome(window, day, installs, reports), its_other_past)
+  }
+
+  claim every day in 0..window.days {
+    calendar.old_days[day].side() == (old calendar).old_days[day].side()
+      .plus(rollout.day_outcome(:older, window, day, installs, reports), its_other_past)
+  }
+
+  claim every first in 0..window.days {
+    every day in 0..window.days {
+      is_counted = rollout.wave_outcome(window, first, installs, reports) is not none
+        and rollout.day_outcome(:updated, window, day, installs, reports) is not none
+      calendar.reports(first, day)
+        == (old calendar).reports(first, day) + if is_counted { 1 } else { 0 }
+    }
   }
 
   // A device that was rolled back is counted as that once, whenever it was updated.

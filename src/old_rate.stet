@@ -63,10 +63,16 @@ fn Signal.measure(self, older: Older, measure: Measure) -> Amount? {
 
 // It skips the shares that give no rate, and is none if they all do.
 fn Signal.average(self, shares: [Share], measure: Measure) -> Amount? {
-  claim result == average_of(self, shares.map(share => share.sides()), measure)
+  spec sides = shares.map(share => share.sides())
+
+  claim result == average_of(self, sides, measure)
 
   var mean = Mean()
-  for share in shares {
+  for at, share in shares {
+    invariant mean.weight == sides[..at].sum(each => weight_of(self, each, measure))
+    invariant mean.sum() == sides[..at].sum(each => weighted_rate(self, each, measure))
+
+    prove sides[at] == share.sides()
     if @measure(share.older, measure) is some(rate) { mean.add(rate, share.weight) }
   }
 
@@ -114,15 +120,21 @@ spec fn measure_of(signal: Signal, older: OlderSide, measure: Measure) -> Int? {
   }
 }
 
-spec fn average_of(signal: Signal, shares: [ShareSides], measure: Measure) -> Int? {
-  weights = shares.sum(share => if measure_of(signal, share.older, measure) is none {
-    0
-  } else {
-    share.weight
-  })
+spec fn weight_of(signal: Signal, share: ShareSides, measure: Measure) -> Int {
+  if measure_of(signal, share.older, measure) is none { 0 } else { share.weight }
+}
 
-  if weights <= 0 { return none }
-  shares.sum(share => share.weight * (measure_of(signal, share.older, measure) else 0)) / weights
+spec fn weighted_rate(signal: Signal, share: ShareSides, measure: Measure) -> Int {
+  if measure_of(signal, share.older, measure) is some(rate) { share.weight * rate } else { 0 }
+}
+
+spec fn average_of(signal: Signal, shares: [ShareSides], measure: Measure) -> Int? {
+  weights = shares.sum(share => weight_of(signal, share, measure))
+  if weights <= 0 {
+    none
+  } else {
+    shares.sum(share => weighted_rate(signal, share, measure)) / weights
+  }
 }
 
 spec fn average_old_rate(

@@ -523,6 +523,10 @@ pub proof fn only_its_own_days_speak_for_a_wave(
 
   claim rollout.wave_outcome(window, first_day, installs, reports)
     == rollout.wave_outcome(window, first_day, installs, others)
+  claim every day in 0..first_day {
+    rollout.wave_outcome(window, first_day, installs, reports) is none
+      or not rollout.counts_for(:updated, installs, window.start + 24h * day)
+  }
 
   days = rollout.days_for(:updated, window, installs)
   if days.get(0) == first_day {
@@ -534,6 +538,47 @@ pub proof fn only_its_own_days_speak_for_a_wave(
       same_reports_same_totals(state, days, reports, others)
     }
   }
+}
+
+// Nor whether a device is judged, if it's on the old firmware on the wave's first day or later.
+pub proof fn earlier_days_unjudge_no_old_device(
+  rollout: Rollout,
+  window: Window,
+  first_day: Size,
+  installs: [Install],
+  reports: [Health?],
+  others: [Health?],
+) {
+  require reports.size == window.days and others.size == window.days
+  require every day in first_day..window.days { reports[day] == others[day] }
+
+  claim every day in first_day..window.days {
+    if rollout.counts_for(:older, installs, window.start + 24h * day) {
+      rollout.is_judged(window, installs, reports) == rollout.is_judged(window, installs, others)
+    }
+  }
+
+  claim if rollout.old_outcome(window, first_day, installs, reports) is not none {
+    rollout.is_judged(window, installs, reports) == rollout.is_judged(window, installs, others)
+  }
+}
+
+pub proof fn only_its_own_report_speaks_for_a_day(
+  rollout: Rollout,
+  window: Window,
+  day: Int,
+  installs: [Install],
+  reports: [Health?],
+  others: [Health?],
+) {
+  require reports.get(day) == others.get(day)
+
+  claim every side: Side {
+    rollout.day_outcome(side, window, day, installs, reports)
+      == rollout.day_outcome(side, window, day, installs, others)
+  }
+
+  same_reports_same_totals(:reporting, [day], reports, others)
 }
 
 proof fn same_reports_same_totals(

@@ -162,31 +162,42 @@ pub spec fn Survey.has_own_old_side(self, group: Group, first_day: Int, min_devi
   @older_from(group, first_day).count(device => device.state == :reporting) >= min_devices
 }
 
-// An old side of these devices, on which each counts as `outcome_of` says.
-pub spec fn Survey.old_side(self, positions: [Int], outcome_of: fn(Int) -> Outcome?) -> OlderSide {
+// These devices' old side, measured from `first_day`.
+pub spec fn Survey.old_side_of(self, positions: [Int], first_day: Int) -> OlderSide {
   OlderSide {
-    all: positions.filter_map(outcome_of),
-    others: positions.filter_map(position => Home {
-      past: try @other_past(position),
-      now: try outcome_of(position),
-    }),
+    all: positions.filter_map(position => @on_old(first_day, position)),
+    others: positions.filter_map(
+      position => as_home(@other_past(position), @on_old(first_day, position))
+    ),
   }
 }
 
-pub spec fn Survey.old_side_from(self, group: Group, first_day: Int) -> OlderSide {
-  @old_side(@members(group), position => @on_old(first_day, position))
+// Their reports from the old firmware for one day.
+pub spec fn Survey.old_day_of(self, positions: [Int], day: Int) -> OlderSide {
+  OlderSide {
+    all: positions.filter_map(position => @on_day(:older, day, position)),
+    others: positions.filter_map(
+      position => as_home(@other_past(position), @on_day(:older, day, position))
+    ),
+  }
 }
 
-// The reports from the old firmware for one day.
-pub spec fn Survey.old_day(self, group: Group, day: Int) -> OlderSide {
-  @old_side(@members(group), position => @on_day(:older, day, position))
-}
-
-// How many reports a wave has on the new firmware for one day.
-pub spec fn Survey.wave_reports(self, group: Group, first_day: Int, day: Int) -> Int {
-  @members(group).count(position => {
+// How many of them are in the wave that begins on `first_day`, and have a report on the new
+// firmware for `day`.
+pub spec fn Survey.reports_of(self, positions: [Int], first_day: Int, day: Int) -> Int {
+  positions.count(position => {
     @in_wave(first_day, position) is not none and @on_day(:updated, day, position) is not none
   })
+}
+
+spec fn as_home(past: Outcome?, now: Outcome?) -> Home? { Home { past: try past, now: try now } }
+
+pub spec fn Survey.old_day(self, group: Group, day: Int) -> OlderSide {
+  @old_day_of(@members(group), day)
+}
+
+pub spec fn Survey.wave_reports(self, group: Group, first_day: Int, day: Int) -> Int {
+  @reports_of(@members(group), first_day, day)
 }
 
 pub spec fn Survey.is_by_day(self, group: Group, first_day: Int, min_devices: Int) -> Bool {
@@ -199,9 +210,9 @@ pub spec fn Survey.wave_sides(self, group: Group, first_day: Int, min_devices: I
   WaveSides {
     updated: @wave(group, first_day),
     older: if @has_own_old_side(group, first_day, min_devices) {
-      @old_side_from(group, first_day)
+      @old_side_of(@members(group), first_day)
     } else {
-      @old_side_from(group, @first_day(group))
+      @old_side_of(@members(group), @first_day(group))
     },
     is_by_day: @is_by_day(group, first_day, min_devices),
   }
@@ -244,7 +255,7 @@ pub spec fn Survey.cohort(self, positions: [Int]) -> CohortSide {
 
 // Those that are judged and have a past.
 pub spec fn Survey.homes(self, positions: [Int]) -> [Home] {
-  positions.filter_map(position => Home { past: try @past(position), now: try @on_new(position) })
+  positions.filter_map(position => as_home(@past(position), @on_new(position)))
 }
 
 pub spec fn Survey.reporting_among(self, positions: [Int]) -> [Int] {
@@ -289,12 +300,39 @@ pub proof fn one_more_past(found: Survey, positions: [Int], at: Int, first_day: 
 
   prove positions[..at + 1] == positions[..at] + [position]
   cohort_grows(found, positions[..at], position, each => found.on_new(each)?.state == :reporting)
+  homes_grow(found, found.reporting_among(positions[..at]), position)
+  homes_grow(found, positions[..at], position)
+  prove found.reporting_among(positions[..at + 1])
+    == found.reporting_among(positions[..at])
+      + if found.on_new(position)?.state == :reporting { [position] } else { [] }
   cohort_grows(
     found,
     positions[..at],
     position,
     each => found.on_new(each) is none and found.on_old(first_day, each) is not none,
   )
+}
+
+proof fn homes_grow(found: Survey, positions: [Int], position: Int) {
+  claim found.homes(positions + [position])
+    == found.homes(positions)
+      + if as_home(found.past(position), found.on_new(position)) is some(home) {
+        [home]
+      } else {
+        []
+      }
+}
+
+pub proof fn one_more_day(found: Survey, positions: [Int], at: Int, day: Int) {
+  require 0 <= at < positions.size
+
+  spec position = positions[at]
+  spec past = found.other_past(position)
+
+  claim found.old_side_of(positions[..at + 1], day)
+    == found.old_side_of(positions[..at], day).plus(found.on_old(day, position), past)
+  claim found.old_day_of(positions[..at + 1], day)
+    == found.old_day_of(positions[..at], day).plus(found.on_day(:older, day, position), past)
 }
 
 proof fn cohort_grows(found: Survey, positions: [Int], position: Int, is_member: fn(Int) -> Bool) {

@@ -1,8 +1,10 @@
 // A wave is a group's reporting devices that share their first judged day on the new firmware. Each
 // is compared with the old firmware from that day on, so that trouble before its update can't
 // excuse it. Its reports are compared with the old ones for the same days, if there are enough.
+import ./fleet { Group }
 import ./outcome { Outcome }
 import ./signals { Home, Homes, Past, Tally }
+import ./survey { Survey }
 import ./window { Window }
 
 // An old side, or one day on the old firmware. `others` has those of its devices that have a past
@@ -68,6 +70,15 @@ pub fn Calendar.reports(self, first_day: Int, day: Int) -> Size {
 
 // `each_day` has the device's report from the new firmware for each day.
 pub fn Calendar.add_updated(edit self, first_day: Size, device: Outcome, each_day: [Outcome?]) {
+  claim identical(@old_days, old @old_days)
+  claim every first: Int {
+    every day in 0..each_day.size {
+      @reports(first, day)
+        == (old self).reports(first, day)
+          + if first == first_day and each_day[day] is not none { 1 } else { 0 }
+    }
+  }
+
   claim @by_day.size == old @by_day.size
   claim every day, wave in @by_day {
     before = (old @by_day)[day]
@@ -78,6 +89,14 @@ pub fn Calendar.add_updated(edit self, first_day: Size, device: Outcome, each_da
 
   @by_day[first_day].updated.add(device)
   for day, report in each_day {
+    invariant every first: Int {
+      every each in 0..each_day.size {
+        @reports(first, each)
+          == (old self).reports(first, each)
+            + if each < day and first == first_day and each_day[each] is not none { 1 } else { 0 }
+      }
+    }
+
     if report is not none { @new_reports.get_or_insert((first_day, day), 0) += 1 }
   }
 }
@@ -99,6 +118,15 @@ pub fn Calendar.add_older(
       and wave.older.side() == before.older.side().plus(from_day[day], other_past?.days)
   }
 
+  claim @old_days.size == old @old_days.size
+  claim every day, older in @old_days {
+    older.side() == (old @old_days)[day].side().plus(each_day[day], other_past?.days)
+  }
+
+  claim every first: Int {
+    every day: Int { @reports(first, day) == (old self).reports(first, day) }
+  }
+
   for day, outcome in from_day {
     if outcome is some(device) { @by_day[day].older.add(device, other_past) }
   }
@@ -108,8 +136,39 @@ pub fn Calendar.add_older(
   }
 }
 
+// It has just what the devices at these positions give each day.
+pub spec fn Calendar.holds(self, found: Survey, positions: [Int]) -> Bool {
+  @by_day.size == found.window.days
+    and @old_days.size == found.window.days
+    and (every day in 0..found.window.days {
+      @by_day[day].updated.devices == positions.filter_map(each => found.in_wave(day, each))
+    })
+    and (every day in 0..found.window.days {
+      @by_day[day].older.side() == found.old_side_of(positions, day)
+    })
+    and (every day in 0..found.window.days {
+      @old_days[day].side() == found.old_day_of(positions, day)
+    })
+    and every first in 0..found.window.days {
+      every day in 0..found.window.days {
+        @reports(first, day) == found.reports_of(positions, first, day)
+      }
+    }
+}
+
+// The group that a whole calendar was made from. It's only for the claims.
+pub spec data Source { found: Survey, group: Group }
+
+spec fn Calendar.is_of(self, source: Source) -> Bool {
+  @holds(source.found, source.found.members(source.group))
+}
+
 // Whether there are enough old reports for every day on which this wave has any of its own.
-fn Calendar.is_by_day(self, first_day: Size, min_devices: Int) -> Bool {
+fn Calendar.is_by_day(self, first_day: Size, min_devices: Int, source: ProofOnly<Source>) -> Bool {
+  proved require @is_of(source) and first_day < @by_day.size
+
+  claim result == source.found.is_by_day(source.group, first_day, min_devices)
+
   for day, older in @old_days {
     if @reports(first_day, day) > 0 and older.all.size() < min_devices { return false }
   }
@@ -117,27 +176,81 @@ fn Calendar.is_by_day(self, first_day: Size, min_devices: Int) -> Bool {
   true
 }
 
-// Returns the wave that begins on `day`, if one does. If it has too few old devices of its own, it
-// gets the group's old side, which is measured from `first_day`.
-pub fn Calendar.wave(self, day: Size, first_day: Size, min_devices: Int) -> Wave? {
-  wave = @by_day[day]
-  if wave.updated.reporting == 0 { return none }
+// Returns the waves, oldest first. One that has too few old devices of its own gets the group's old
+// side, which is measured from `first_day`.
+pub fn Calendar.waves(
+  self,
+  first_day: Size,
+  min_devices: Int,
+  source: ProofOnly<Source>,
+) -> List<Wave> {
+  spec found = source.found
+  spec group = source.group
+  proved require @is_of(source) and first_day == found.first_day(group)
 
-  side_from = if wave.older.all.reporting >= min_devices { day } else { first_day }
-  Wave { ..wave, older: @by_day[side_from].older, is_by_day: @is_by_day(day, min_devices) }
+  claim result.map(wave => wave.sides()) == found.waves(group, min_devices)
+
+  var waves = List<Wave>()
+  for day, wave in @by_day {
+    invariant waves.map(each => each.sides())
+      == range_list(0, day)
+        .filter(each => not found.wave(group, each).is_empty())
+        .map(each => found.wave_sides(group, each, min_devices))
+
+    prove wave.updated.devices == found.wave(group, day)
+    if wave.updated.size() == 0 { continue }
+
+    side_from = if wave.older.all.reporting >= min_devices { day } else { first_day }
+    paired = Wave {
+      ..wave,
+      older: @by_day[side_from].older,
+      is_by_day: @is_by_day(day, min_devices, source),
+    }
+
+    prove paired.sides() == found.wave_sides(group, day, min_devices)
+    waves.push(paired)
+  }
+
+  waves
 }
 
 // Returns the days that have reports from the waves that go by day, weighted by those reports. The
 // waves are merged here, so that an old rate doesn't take a pass over the days for each of them.
-pub fn Calendar.days(self, min_devices: Int) -> List<Share> {
+pub fn Calendar.days(self, min_devices: Int, source: ProofOnly<Source>) -> List<Share> {
+  spec found = source.found
+  spec group = source.group
+  proved require @is_of(source)
+
+  claim result.map(day => day.sides()) == found.weighted_days(group, min_devices)
+
   var first_days = List<Size>()
   for day, wave in @by_day {
-    if wave.updated.reporting > 0 and @is_by_day(day, min_devices) { first_days.push(day) }
+    invariant first_days == range_list(0, day).filter(
+      first => not found.wave(group, first).is_empty()
+        and found.is_by_day(group, first, min_devices)
+    )
+
+    prove wave.updated.devices == found.wave(group, day)
+    if wave.updated.size() > 0 and @is_by_day(day, min_devices, source) { first_days.push(day) }
   }
 
   var days = List<Share>()
   for day, older in @old_days {
+    invariant days.map(each => each.sides())
+      == range_list(0, day)
+        .filter(each => found.day_weight(group, each, min_devices) > 0)
+        .map(each => ShareSides {
+          weight: found.day_weight(group, each, min_devices),
+          older: found.old_day(group, each),
+        })
+
     weight = first_days.sum(first_day => @reports(first_day, day))
+    prove every first in first_days {
+      @reports(first, day) == found.wave_reports(group, first, day)
+    }
+
+    prove weight == found.day_weight(group, day, min_devices)
+    prove older.side() == found.old_day(group, day)
     if weight > 0 { days.push(Share { weight, older }) }
   }
 

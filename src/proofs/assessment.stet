@@ -1,0 +1,140 @@
+// Lemmas for the claims that compare two runs.
+part of assessment
+
+// ## Runs that differ before a wave's update
+
+// The device counts the same in both, for the wave that begins on `first_day`.
+spec fn counts_alike(calm: Survey, troubled: Survey, first_day: Int, position: Int) -> Bool {
+  has_same_past = troubled.other_past(position) == calm.other_past(position)
+  troubled.in_wave(first_day, position) == calm.in_wave(first_day, position)
+    and troubled.on_old(first_day, position) == calm.on_old(first_day, position)
+    and (calm.on_old(first_day, position) is none or has_same_past)
+    and (every day in first_day..calm.window.days {
+      troubled.on_day(:updated, day, position) == calm.on_day(:updated, day, position)
+        and troubled.on_day(:older, day, position) == calm.on_day(:older, day, position)
+        and (calm.on_day(:older, day, position) is none or has_same_past)
+    })
+    and every day in 0..first_day {
+      calm.in_wave(first_day, position) is none
+        or calm.on_day(:updated, day, position) is none
+          and troubled.on_day(:updated, day, position) is none
+    }
+}
+
+proof fn earlier_trouble_changes_no_device(
+  calm: Survey,
+  days: [DayReports],
+  first_day: Size,
+  position: Int,
+) {
+  spec troubled = Survey { ..calm, days }
+
+  require calm.days.size == calm.window.days and days.size == calm.window.days
+  require first_day < calm.window.days
+  require every day in 0..days.size {
+    day + 1 < first_day or days[day].by_device == calm.days[day].by_device
+  }
+
+  claim counts_alike(calm, troubled, first_day, position)
+
+  Survey { rollout, window, .. } = calm
+  installs = calm.installs(position)
+  (reports, others) = (calm.reports(position), troubled.reports(position))
+  prove troubled.past(position) == calm.past(position)
+  outcome.only_its_own_days_speak_for_the_old(rollout, window, first_day, installs, reports, others)
+  outcome.only_its_own_days_speak_for_a_wave(rollout, window, first_day, installs, reports, others)
+  outcome.earlier_days_unjudge_no_old_device(rollout, window, first_day, installs, reports, others)
+  prove every day in first_day..window.days {
+    troubled.on_day(:updated, day, position) == calm.on_day(:updated, day, position)
+      and troubled.on_day(:older, day, position) == calm.on_day(:older, day, position)
+  } by {
+    outcome.only_its_own_report_speaks_for_a_day(rollout, window, day, installs, reports, others)
+  }
+}
+
+proof fn same_devices_same_wave(calm: Survey, troubled: Survey, positions: [Int], first_day: Int) {
+  require every position in positions { counts_alike(calm, troubled, first_day, position) }
+
+  claim troubled.old_side_of(positions, first_day) == calm.old_side_of(positions, first_day)
+  claim positions.filter_map(position => troubled.in_wave(first_day, position))
+    == positions.filter_map(position => calm.in_wave(first_day, position))
+
+  last = positions.last() else return
+  same_devices_same_wave(calm, troubled, positions[..positions.size - 1], first_day)
+  prove counts_alike(calm, troubled, first_day, last)
+}
+
+proof fn same_devices_same_day(
+  calm: Survey,
+  troubled: Survey,
+  positions: [Int],
+  first_day: Int,
+  day: Int,
+) {
+  require every position in positions { counts_alike(calm, troubled, first_day, position) }
+  require 0 <= day < calm.window.days
+
+  claim troubled.reports_of(positions, first_day, day) == calm.reports_of(positions, first_day, day)
+  claim if day < first_day {
+    calm.reports_of(positions, first_day, day) == 0
+  } else {
+    troubled.old_day_of(positions, day) == calm.old_day_of(positions, day)
+  }
+
+  last = positions.last() else return
+  same_devices_same_day(calm, troubled, positions[..positions.size - 1], first_day, day)
+  prove counts_alike(calm, troubled, first_day, last)
+}
+
+// ## Runs that differ in the baseline
+
+proof fn same_pasts_same_old_sides(found: Survey, baseline: Baseline, positions: [Int], day: Int) {
+  spec changed = Survey { ..found, baseline }
+
+  require every position in positions { changed.other_past(position) == found.other_past(position) }
+
+  claim changed.old_side_of(positions, day) == found.old_side_of(positions, day)
+  claim changed.old_day_of(positions, day) == found.old_day_of(positions, day)
+
+  if positions.size > 0 {
+    same_pasts_same_old_sides(found, baseline, positions[..positions.size - 1], day)
+  }
+}
+
+proof fn same_old_sides_same_shares(
+  found: Survey,
+  baseline: Baseline,
+  group: Group,
+  min_devices: Int,
+) {
+  spec changed = Survey { ..found, baseline }
+
+  require changed.members(group) == found.members(group)
+    and changed.first_day(group) == found.first_day(group)
+  require every day: Int {
+    changed.old_side_of(found.members(group), day) == found.old_side_of(found.members(group), day)
+      and changed.old_day(group, day) == found.old_day(group, day)
+  }
+
+  claim changed.waves(group, min_devices) == found.waves(group, min_devices)
+  claim changed.weighted_days(group, min_devices) == found.weighted_days(group, min_devices)
+
+  prove every day: Int { changed.wave(group, day) == found.wave(group, day) }
+  prove every first: Int {
+    every day: Int {
+      changed.wave_reports(group, first, day) == found.wave_reports(group, first, day)
+    }
+  }
+
+  prove every day: Int {
+    changed.is_by_day(group, day, min_devices) == found.is_by_day(group, day, min_devices)
+  }
+
+  prove every day: Int {
+    changed.wave_sides(group, day, min_devices) == found.wave_sides(group, day, min_devices)
+  }
+
+  prove every day: Int {
+    changed.day_weight(group, day, min_devices) == found.day_weight(group, day, min_devices)
+  }
+}

@@ -242,6 +242,9 @@ pub proof fn rollbacks_are_never_excused(
     wave.older.all.count(device => device.state == :rolled_back) == 0
   }
 
+  // No old device was rolled back, so only the margin is left.
+  prove signals.rate_for_limit(:rollbacks, found.sides(group, policy.min_devices), policy).count
+    == 0
   prove judged_undone * 1000 <= reporting * policy.tolerance.per_thousand
   count_outcomes(found, found.members(group), :reporting)
   rollbacks_add_up(found, group)
@@ -316,7 +319,6 @@ pub proof fn earlier_trouble_changes_no_wave(
   }
 
   members = calm.members(group)
-  prove troubled.members(group) == members
   prove every position in members { counts_alike(calm, troubled, first_day, position) } by {
     earlier_trouble_changes_no_device(calm, days, first_day, position)
   }
@@ -332,7 +334,6 @@ pub proof fn earlier_trouble_changes_no_wave(
 
   prove troubled.is_by_day(group, first_day, min_devices)
     == calm.is_by_day(group, first_day, min_devices)
-  prove troubled.older_from(group, first_day) == calm.older_from(group, first_day)
 }
 
 // No silent, rolled-back, moved-on or recent device is in a wave, and each reporting one is in just
@@ -461,13 +462,10 @@ pub proof fn lost_devices_pasts_allow_nothing(
 
   claim verdict.acceptable(after, policy) == verdict.acceptable(before, policy)
 
-  prove changed.members(group) == found.members(group)
   prove every day: Int {
     changed.is_under_way(group, day) == found.is_under_way(group, day)
   }
 
-  prove changed.first_day(group) == found.first_day(group)
-  prove after.updated == before.updated and after.recent == before.recent
   prove after.older == before.older
   prove every day: Int {
     changed.old_side_of(found.members(group), day) == found.old_side_of(found.members(group), day)
@@ -477,12 +475,10 @@ pub proof fn lost_devices_pasts_allow_nothing(
   }
 
   same_old_sides_same_shares(found, baseline, group, policy.min_devices)
-  prove after.waves == before.waves and after.days == before.days
   updated = found.reporting_among(found.members(group))
   others = found.others_among(found.members(group), found.first_day(group))
   prove changed.reporting_among(found.members(group)) == updated
   prove changed.others_among(found.members(group), found.first_day(group)) == others
-  prove every position in updated { changed.past(position) == found.past(position) }
   prove every position in others { changed.past(position) == found.past(position) }
   same_pasts_same_cohort(found, changed, updated)
   same_pasts_same_cohort(found, changed, others)
@@ -490,11 +486,8 @@ pub proof fn lost_devices_pasts_allow_nothing(
     and before.pasts?.other == found.cohort(others)
   prove after.pasts?.updated == changed.cohort(updated)
     and after.pasts?.other == changed.cohort(others)
-  prove after.pasts?.updated == before.pasts?.updated
-  prove after.pasts?.other == before.pasts?.other
   prove before.pasts?.reporting == found.homes(updated)
     and after.pasts?.reporting == changed.homes(updated)
-  prove after.pasts?.reporting == before.pasts?.reporting
 }
 
 proof fn same_pasts_same_cohort(found: Survey, changed: Survey, positions: [Int]) {

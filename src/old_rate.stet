@@ -72,7 +72,6 @@ fn Signal.average(self, shares: [Share], measure: Measure) -> Amount? {
     invariant mean.weight == sides[..at].sum(each => weight_of(self, each, measure))
     invariant mean.sum() == sides[..at].sum(each => weighted_rate(self, each, measure))
 
-    prove sides[at] == share.sides()
     if @measure(share.older, measure) is some(rate) { mean.add(rate, share.weight) }
   }
 

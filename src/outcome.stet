@@ -563,24 +563,6 @@ pub proof fn earlier_days_unjudge_no_old_device(
   }
 }
 
-pub proof fn only_its_own_report_speaks_for_a_day(
-  rollout: Rollout,
-  window: Window,
-  day: Int,
-  installs: [Install],
-  reports: [Health?],
-  others: [Health?],
-) {
-  require reports.get(day) == others.get(day)
-
-  claim every side: Side {
-    rollout.day_outcome(side, window, day, installs, reports)
-      == rollout.day_outcome(side, window, day, installs, others)
-  }
-
-  same_reports_same_totals(:reporting, [day], reports, others)
-}
-
 proof fn same_reports_same_totals(
   state: State,
   days: [Int],

@@ -40,16 +40,9 @@ proof fn earlier_trouble_changes_no_device(
   Survey { rollout, window, .. } = calm
   installs = calm.installs(position)
   (reports, others) = (calm.reports(position), troubled.reports(position))
-  prove troubled.past(position) == calm.past(position)
   outcome.only_its_own_days_speak_for_the_old(rollout, window, first_day, installs, reports, others)
   outcome.only_its_own_days_speak_for_a_wave(rollout, window, first_day, installs, reports, others)
   outcome.earlier_days_unjudge_no_old_device(rollout, window, first_day, installs, reports, others)
-  prove every day in first_day..window.days {
-    troubled.on_day(:updated, day, position) == calm.on_day(:updated, day, position)
-      and troubled.on_day(:older, day, position) == calm.on_day(:older, day, position)
-  } by {
-    outcome.only_its_own_report_speaks_for_a_day(rollout, window, day, installs, reports, others)
-  }
 }
 
 proof fn same_devices_same_wave(calm: Survey, troubled: Survey, positions: [Int], first_day: Int) {
@@ -118,13 +111,6 @@ proof fn same_old_sides_same_shares(
 
   claim changed.waves(group, min_devices) == found.waves(group, min_devices)
   claim changed.weighted_days(group, min_devices) == found.weighted_days(group, min_devices)
-
-  prove every day: Int { changed.wave(group, day) == found.wave(group, day) }
-  prove every first: Int {
-    every day: Int {
-      changed.wave_reports(group, first, day) == found.wave_reports(group, first, day)
-    }
-  }
 
   prove every day: Int {
     changed.is_by_day(group, day, min_devices) == found.is_by_day(group, day, min_devices)

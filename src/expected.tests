@@ -63,6 +63,16 @@ test "a rare sign doesn't magnify the rounding of the waves' average" {
   expect error.abs() < 1000
 }
 
+test "a count that's exactly at its limit is within it, however its rates were rounded" {
+  // The old firmware's rate has halved, and neither of its rates has an exact decimal.
+  (own, reports) = (each(1, 7, highest - 1), each(3, 7, 365))
+  limit = 1800 * own + 6
+  for seen in [limit, limit + 1] {
+    group = adjusted((own, 1), (2, reports), [(1, reports)], seen)
+    expect Signal.restarts.is_within(group, policy) == (seen == limit)
+  }
+}
+
 test "the highest counts that reports can have still get an answer" {
   worst = (highest * 366, 366)
   (own, other, on_old) = (each(worst, (0, 1)), each(worst, (0, 1)), each(worst, (0, 1)))

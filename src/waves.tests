@@ -220,7 +220,10 @@ test "a year with a wave on every day doesn't hold up the run" {
     List.filled(366, day),
     [],
     policy,
-    none,
+    each(none, Baseline {
+      window: Window { start: year.midnight(-5), days: 3 },
+      days: List.filled(3, day),
+    }),
   )
   expect assessed.groups[0].waves.size == 366 and assessed.advice == :proceed
 }

@@ -52,7 +52,9 @@
 - A recent or moved-on device on the group's old side isn't judged, so its past is one of the other
   pasts. The past of any other moved-on device is of no kind.
 - A sign with no old rate has no expected rate either.
-- An expected rate is rounded up to a billionth too, and is worked out from rates that aren't.
+- An expected rate is rounded up to a billionth too, and is worked out from much finer ones.
+- A device with no past has no weight in the updated pasts' rate. A silent or rolled-back one with no
+  judged day on the new firmware has weight just for "silent devices", in deciding "far over".
 - The minimums, the old devices needed for a stop, "on old" and recent rollbacks go by the group's old
   side.
 - A device is left out of an old side unless it reported for one of its judged days on old firmware,

@@ -112,8 +112,8 @@ anyway, so that week would excuse harm.
 - Each kind needs `--min-devices` pasts, or `--min-reporting` percent of its devices, rounded up, if
   that's more. A group that's short of either isn't adjusted and can't pass. It can still stop or raise
   an alarm.
-- The **updated pasts' rate** is the average of those devices' own past rates, each weighted by the devices,
-  days or reports that it gives the sign on the judged days.
+- The **updated pasts' rate** is the average of those devices' own past rates, each weighted by the
+  devices, days or reports that it gives the sign on the judged days.
 - How the old firmware has moved is measured on just the devices with other pasts. *After* is the old
   rate, worked out again from them alone, over the same days and old sides, skipping any where they give
   no rate. *Before* is the same, as if each had kept to its own past rate.
@@ -136,8 +136,8 @@ Test homes often get the next release while this one is still rolling out. That 
 unless `--later` names the release.
 
 **Naming a fix that was sent to the homes that the new firmware harmed can hide that harm.** Those homes
-no longer count as rolled back, and if they have no judged day on the new firmware, one report is enough
-for nothing that went wrong on them to be seen.
+no longer count as rolled back, and if they have no judged day on the new firmware, a single report lets
+them move on. Nothing that went wrong on them is seen then.
 
 **The program can't tell which release silenced a device.** One that's counted as silent may have died of
 the later release, and the new firmware gets the blame.
@@ -147,7 +147,8 @@ the later release, and the new firmware gets the blame.
   judged day may come from the later release. Otherwise it has **moved on**. It's then neither judged
   nor recent, and counts for nothing on the new firmware's side.
 - Moving on takes a sign of life. A device is judged instead, and silent, if it has no report for any
-  judged day after the one on which it first got the new firmware. Until there's such a day, it has moved on.
+  judged day after the one on which it first got the new firmware. Until there's such a day, it has
+  moved on.
 - But a later release doesn't make up for a real rollback. A device that ever went from the new firmware
   to a version that `--later` doesn't name, with no later release between them, is still rolled back.
 - A device's days from before it first got the new firmware count as usual.
@@ -179,8 +180,8 @@ doesn't show that the rules are fair to the firmware: REVIEWS.md has cases where
 Three gaps run through what follows:
 - **Recent devices are never called silent.** One that's "too recent" adds to the recent rollbacks that
   are allowed, even if it hasn't been heard from since its update.
-- **`--later` takes devices out of the checks.** Nothing is promised about silence on a device that has
-  moved on. And one that went back to old firmware by way of a later release isn't rolled back. It can
+- **`--later` takes devices out of the checks.** A device that has moved on may have gone silent after
+  one report. And one that went back to old firmware by way of a later release isn't rolled back. It can
   even be "reporting" by a report from the old firmware.
 - **The two sides needn't cover the same days,** except where a wave is compared day by day.
 
@@ -201,6 +202,8 @@ Three gaps run through what follows:
 - Each device's state, counts and past are just what the rules give for its history and reports.
 - Each device that ever got the new firmware is counted in just one of reporting, silent, rolled back,
   moved on and too recent. It's never "reporting" if its report for the last judged day is missing.
+- A device that sent nothing for the judged days after the one on which it first got the new firmware is
+  counted as silent or rolled back, once there's such a day. It has never moved on.
 - Going straight from the new firmware to a version that `--later` doesn't name is always counted as a
   rollback, however lately it happened, and whatever was installed afterward.
 - Without `--later`, no device has moved on, and one is rolled back just if another version was installed
@@ -208,7 +211,9 @@ Three gaps run through what follows:
 - An old side uses only reports for days on old firmware, and none from two or more days before it begins.
 - Each reporting device is in just one wave. No other device is in any, or has weight in their average.
 - If a wave has enough old devices of its own, no report for a judged day before the day of its update
-  changes that, or its weight, or its old rate.
+  changes that, or its weights, or the old side and days that it's compared with, or the pasts on them.
+  That this leaves what it's allowed unchanged is only tested, and with a baseline, only where the group
+  has enough pasts either way.
 - Nothing that a device sent from the day on which it first got the new firmware changes its past, and
   none of those days is in it.
 
@@ -245,11 +250,16 @@ Responses are checked as they're read, but a service that leaves something out c
 and time limits, the messages, and what the report says, including the order of the groups, which of them
 pass only with the baseline, and the count of devices with no history. The proofs round rates as the code
 does, so it's also only tested that old and expected rates are within a millionth of the exact ones, and
-that a group with no baseline is allowed the sum of what its waves would be one by one.
+that a count that's exactly at its limit passes. These are only tested too, on generated fleets:
+- If all devices have the same restarts and lost connections as each other on each day, and each day has
+  enough old reports, those signs' old rates are the reporting devices' own.
+- If every device has a past, and its restarts and lost connections never change, those signs' expected
+  rates are the reporting devices' own.
+- A group with no baseline is allowed the sum of what its waves would be one by one.
 
-On generated fleets and options, the real `main` has to print what a slow model does, whose expected rates
-come from exact fractions. Other tests use fake services that fail at any point, give a device 100,000
-installations or a group 366 waves, and run the built program on 300,000 devices.
+On generated fleets and options, the real `main` has to print what a slow model does, whose old and
+expected rates come from exact fractions. Other tests use fake services that fail at any point, give a
+device 100,000 installations or a group 366 waves, and run the built program on 300,000 devices.
 
-A million devices over seven days took about 5 s of processor time and 410 MB, or 9 s and 470 MB with
-a baseline of seven days.
+A million devices over seven days took about 3.5 s of processor time and 420 MB, or 6 s and 480 MB with
+a baseline of seven days. 20,000 devices over 366 days took 2.2 s in one wave, and 2.6 s in 366.

@@ -1,4 +1,6 @@
 # Reviews
+Each review describes the program at its commit. The rules behind the four bugs below have since changed,
+and so has the one behind case 2.
 
 ## 2027-01-07, at e1a8a50
 One bug, and eight cases for the owner to decide. Each was seen in the built program, over HTTP.

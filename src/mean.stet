@@ -18,8 +18,7 @@ pub fn Mean.new() -> Mean {
 pub fn Mean.add(edit self, value: Amount, weight: Size) {
   claim @sum() == (old self).sum() + weight * value and @weight == old @weight + weight
 
-  // This runs for each sign of each device's day, and 64-bit digits make it one multiplication
-  // each.
+  // This is a hot path, and a u64 digit takes just one multiplication.
   @high += i128(u64(value >> 64)) * weight
   @low += i128(u64(value & (base - 1))) * weight
   @weight += weight

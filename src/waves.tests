@@ -1,5 +1,4 @@
 // What a wave is allowed, on generated fleets with any number of waves.
-import arrays
 import ./assessment
 import ./comparison { Comparison }
 import ./fleet { DayReports, Device, Fleet, Health }
@@ -169,12 +168,9 @@ test "if every device has the same days, the old rates are the reporting devices
 
 // It has the same counts whenever it reports, and reports for the baseline's first day.
 fn Sample.steady(self, counts: (Count, Count)) -> Sample {
-  var home = Sample {
-    ..self,
-    earlier: arrays.map(@earlier, report => report.map(_ => counts)),
-    reports: arrays.map(@reports, report => report.map(_ => counts)),
-  }
-
+  var home = self
+  for edit report in home.earlier { report = report.map(_ => counts) }
+  for edit report in home.reports { report = report.map(_ => counts) }
   home.earlier[0] = counts
   home
 }

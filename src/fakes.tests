@@ -1,27 +1,8 @@
-// Fakes of the two services. A test begins on 2027-03-01 at 09:00 UTC, so by default the judged
-// days are February 20 to 26.
+// Fakes of the two services.
 import json
 import time
 import server/scenarios { FakeResponse, PeerRequest, Peers, peer_address }
-
-// Times count from the first judged day's midnight. `days` has the restarts and lost connections
-// for each day from then on, and none for a day with no report. Two with the same `id` are one
-// device that's sent twice, and one that isn't listed only sends reports. `earlier` is like
-// `days`, for a baseline that begins `earlier_by` days before the first judged day.
-pub data Thermostat {
-  id: Text? = none,
-  is_listed: Bool = true,
-  model: Text = "T1",
-  heating: Text = "gas",
-  installs: List<(Text, Duration)>,
-  days: List<(Int, Int)?>,
-  earlier: List<(Int, Int)?> = [],
-  earlier_by: Int = 30,
-}
-
-fn Thermostat.report(self, day: Int) -> (Int, Int)? {
-  try if day < 0 { @earlier.get(day + @earlier_by) } else { @days.get(day) }
-}
+import ./thermostats { Thermostat }
 
 fn first_midnight() -> Moment {
   time.parse("2027-02-20T00:00:00Z") else panic("that's a time")

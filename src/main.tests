@@ -2,19 +2,41 @@
 import server/scenarios {
   Behavior, CommandResult, Peers, checkpoint, run_command, set_peer, set_peer_behavior, wait,
 }
-import ./fakes { FakeServices, Thermostat }
+import ./fakes { FakeServices }
 import ./model { Choices, Copies, Crowds, Homes, Limits, Sample }
 import ./model_run
+import ./thermostats { Thermostat }
 
 with scenarios
 with Peers = FakeServices {}
 
-fn with_services(scene: fn()) {
+pub fn with_services(scene: fn()) {
   variables = fakes.settings()
   scenarios.run(main, autostart: false, settings: variables.map(line => line[..]), scene)
 }
 
-fn check(options: Str = "") -> CommandResult {
+// With one space between their columns.
+pub fn printed_lines(run: CommandResult) -> List<Text> {
+  run.stdout.lines().map(line => line.words().list().join(" "))
+}
+
+pub data Run { exit_code: Int, stdout: Text, stderr: Text, lines: List<Text> }
+
+// Runs the program once, with `--new 2.0` and these options, on the thermostats added so far.
+pub fn check(options: Str = "") -> Run {
+  if Peers.thermostats.size > 100 { Peers.set_page_size(20_000) }
+
+  var run = CommandResult {}
+  with_services(() => { run = run_command("--new 2.0 {options}") })
+  Run {
+    exit_code: run.exit_code,
+    stdout: run.stdout,
+    stderr: run.stderr,
+    lines: printed_lines(run),
+  }
+}
+
+fn run_small(options: Str = "") -> CommandResult {
   run_command("--new 2.0 --min-devices 10 --min-days 40 {options}")
 }
 
@@ -36,51 +58,18 @@ test "it continues, whatever happened on installation day or after the judged da
   Peers.add(10, on_old("000000000"))
   Peers.add(10, on_new("09000009-"))
   with_services(() => {
-    run = check()
+    run = run_small()
     expect run.exit_code == 0 and run.stdout.starts_with("Recommendation: continue\n")
-    expect check("--grace-hours 24").exit_code == 4
-    expect check("--require T1 gas --require T1 oil").exit_code == 3
-    expect check("--old 0.9").exit_code == 3
-  })
-}
-
-test "thermostats that were unplugged long ago don't excuse those that the update silenced" {
-  Peers.add(20, on_old("0000000"))
-  Peers.add(20, on_old("-------"))
-  Peers.add(10, on_new("0000000"))
-  Peers.add(10, on_new("00-----"))
-  with_services(() => {
-    run = check()
-    expect run.exit_code == 4 and run.stdout.starts_with("Recommendation: stop\n")
-  })
-}
-
-test "nor do those that were plugged in again, and only reported once their update had begun" {
-  (updated_at, days) = each((156h, "------0"), (108h, "-----00"))
-  Peers.add(200, on_old("0000000"))
-  Peers.add(40, Thermostat { ..on_old(days), installs: [("1.0", -1000h), ("2.0", updated_at)] })
-  Peers.add(100, on_new("0000000"))
-  Peers.add(15, on_new("000000-"))
-  check_with_defaults("", (exit_code, lines) => {
-    expect exit_code == 4 and lines[0] == "Recommendation: stop"
-  })
-}
-
-test "nor do those that a storm knocked out before the rollout began, however many days are judged" {
-  installs: List<(Text, Duration)> = [("1.0", -1000h), ("2.0", 84h)]
-  Peers.add(200, on_old("0000000"))
-  Peers.add(40, on_old("0------"))
-  Peers.add(100, Thermostat { ..on_new("0000000"), installs })
-  Peers.add(15, Thermostat { ..on_new("0000---"), installs })
-  check_with_defaults("--days {each(5, 7)}", (exit_code, lines) => {
-    expect exit_code == 4 and lines.has("T1 / gas stop 100 15 0 0 200")
+    expect run_small("--grace-hours 24").exit_code == 4
+    expect run_small("--require T1 gas --require T1 oil").exit_code == 3
+    expect run_small("--old 0.9").exit_code == 3
   })
 }
 
 test "it waits when there are no reports at all, or no devices" {
   Peers.add(each(0, 20), on_new(""))
   with_services(() => {
-    run = check()
+    run = run_small()
     expect run.exit_code == 3 and run.stdout.starts_with("Recommendation: wait\n")
     expect run.stdout.contains("lists no devices") == Peers.thermostats.is_empty()
   })
@@ -108,7 +97,7 @@ test "a service that fails gives no recommendation" {
         Behavior { body: "<html>" },
       ),
     )
-    run = check()
+    run = run_small()
     expect run.exit_code == 1 and run.stdout == ""
     expect run.stderr.contains(if peer == "health" { "the health reports" } else { "histories" })
     expect not run.stderr.contains("placeholder")
@@ -120,7 +109,7 @@ test "a call is tried five times if the service is busy or broken, and once if i
   with_services(() => {
     set_peer("installs", :status(status))
     since = checkpoint()
-    expect check().exit_code == 1
+    expect run_small().exit_code == 1
     expect since.outgoing_calls("GET").size == tries
   })
 }
@@ -130,14 +119,14 @@ test "every page gets its five tries, however long a service has been busy" {
   Peers.add(60, on_new("0000000"))
   Peers.set_page_size(3)
   Peers.refuse_each_page(each(1, 4), each(429, 503))
-  with_services(() => { expect check().exit_code == 0 })
+  with_services(() => { expect run_small().exit_code == 0 })
 }
 
 test "a service has 30 s to answer" {
   (delay, expected) = each((29s, 3), (31s, 1))
   with_services(() => {
     set_peer_behavior(each("installs", "health"), Behavior { delay })
-    expect check().exit_code == expected
+    expect run_small().exit_code == expected
   })
 }
 
@@ -146,7 +135,7 @@ test "four days are read at once" {
   with_services(() => {
     set_peer_behavior("health", Behavior { delay: 10s })
     began = Clock.now()
-    expect check("--days {days}").exit_code == 3
+    expect run_small("--days {days}").exit_code == 3
     expect (Clock.now() - began).seconds() / 10 == rounds
   })
 }
@@ -156,7 +145,7 @@ test "a device that's listed in two groups gives no recommendation" {
   body = "\{\"items\":[{listing},{listing.replace("gas", "oil")}],\"next\":null\}"
   with_services(() => {
     set_peer_behavior("installs", Behavior { body })
-    expect check() == CommandResult {
+    expect run_small() == CommandResult {
       exit_code: 1,
       stderr: "rollout-health: can't read the installation histories: device a is listed with two models or heating types\n",
     }
@@ -169,13 +158,13 @@ test "whatever fails on the way, the answer is the whole one or none" {
   Peers.add(11, on_new("0000000"))
   Peers.add(8, on_new("0055555"))
   with_services(() => {
-    whole = check()
+    whole = run_small()
     expect whole.exit_code == 4
 
     set_peer(each("installs", "health"), :flaky(30))
 
     // The program saves nothing, so a run that's killed leaves nothing to look at.
-    run = simulate(except: [:crash, :power_loss], () => check())
+    run = simulate(except: [:crash, :power_loss], () => run_small())
     expect (run.exit_code, run.stdout) == (4, whole.stdout)
       or (run.exit_code, run.stdout) == (1, "")
   })
@@ -184,8 +173,9 @@ test "whatever fails on the way, the answer is the whole one or none" {
 test "a wrong option or setting is refused before any call" {
   with_services(() => {
     since = checkpoint()
-    expect check(each("--old 2.0", "--days 2", "--grace-hours -1", "--min-reporting 101")).exit_code
-      == 2
+    expect run_small(
+      each("--old 2.0", "--days 2", "--grace-hours -1", "--min-reporting 101")
+    ).exit_code == 2
     expect run_command(each("", "HEALTH_URL=nowhere --new 2.0")).exit_code == 2
     expect since.outgoing_calls("GET").is_empty()
   })
@@ -221,23 +211,18 @@ test "by default, a rate may be 20% over the old one, and 2 more for each 1,000"
 test "by default, a day is judged once it has been over for 48 hours" {
   with_services(() => {
     wait(14h + 59m)
-    expect check().stdout.contains("judged on 2027-02-20 to 2027-02-26")
+    expect run_small().stdout.contains("judged on 2027-02-20 to 2027-02-26")
     wait(1m)
-    expect check().stdout.contains("judged on 2027-02-21 to 2027-02-27")
+    expect run_small().stdout.contains("judged on 2027-02-21 to 2027-02-27")
   })
 }
 
 // ## Against the model
 
-// With one space between their columns.
-fn printed_lines(run: CommandResult) -> List<Text> {
-  run.stdout.lines().map(line => line.words().list().join(" "))
-}
-
 type Strangers = Int where 0 <= it <= 2
 
 fn expect_the_models_report(samples: [Sample], strangers: Strangers, choices: Choices) {
-  for thermostat in model_run.thermostats(samples, strangers) { Peers.add(1, thermostat) }
+  for thermostat in model_run.fleet_for(samples, strangers) { Peers.add(1, thermostat) }
   Peers.set_page_size(30)
   with_services(() => {
     run = run_command(model_run.command_line(choices))
@@ -309,102 +294,6 @@ fn check_with_defaults(options: Str, look: fn(Int, [Text])) {
   })
 }
 
-test "it stops when the whole of the latest wave was rolled back" {
-  add_old(2000)
-  add_wave(twenty_days_ago, 1000)
-  add_wave(yesterday_at_ten, 500, rolled_back: 500)
-  check_with_defaults("", (exit_code, lines) => {
-    expect exit_code == 4 and lines[0] == "Recommendation: stop"
-    expect lines.has("T1 / gas stop 1000 0 500 0 2500")
-    expect lines.has("recent rollbacks 0.0 1000.0 500 0 far over")
-    expect lines.has("rollbacks 0.0 0.0 0 2")
-  })
-}
-
-test "it stops for rollbacks on a rollout's first days" {
-  add_old(2000)
-  add_wave(yesterday_at_ten, 100, rolled_back: 40)
-  check_with_defaults("", (exit_code, lines) => {
-    expect exit_code == 4 and lines[0] == "Recommendation: stop"
-    expect lines.has("T1 / gas stop 0 0 40 60 2100")
-    expect lines.has("recent rollbacks 0.0 400.0 40 0 far over")
-  })
-}
-
-test "recent rollbacks may reach their limit" {
-  add_old(2000)
-  add_wave(twenty_days_ago, 1000)
-  add_wave(yesterday_at_ten, 10_000, rolled_back: 19)
-  check_with_defaults("", (exit_code, lines) => {
-    expect exit_code == 0 and lines[0] == "Recommendation: continue"
-    expect lines.has("T1 / gas pass 1000 0 19 9981 12000")
-  })
-}
-
-test "one recent rollback over the limit means wait" {
-  add_old(2000)
-  add_wave(twenty_days_ago, 1000)
-  add_wave(yesterday_at_ten, 10_000, rolled_back: 20)
-  check_with_defaults("", (exit_code, lines) => {
-    expect exit_code == 3 and lines[0] == "Recommendation: wait"
-    expect lines.has("T1 / gas wait 1000 0 20 9980 12000")
-    expect lines.has("recent rollbacks 0.0 2.0 20 19 over")
-  })
-}
-
-test "a large recent wave doesn't excuse the rollbacks of an earlier one" {
-  add_old(2000)
-  add_wave(twenty_days_ago, 1000, rolled_back: 3)
-  add_wave(yesterday_at_ten, 10_000)
-  check_with_defaults("", (exit_code, lines) => {
-    expect exit_code == 3 and lines[0] == "Recommendation: wait"
-    expect lines.has("T1 / gas wait 997 0 3 10000 12000")
-    expect lines.has("rollbacks 0.0 3.0 3 1 over")
-    expect not lines.any(line => line.starts_with("recent rollbacks"))
-  })
-}
-
-test "it stops for recent rollbacks in a group that isn't required" {
-  add_old(2000)
-  add_wave(twenty_days_ago, 1000)
-  add_old(2000, "oil")
-  add_wave(yesterday_at_ten, 100, rolled_back: 40, heating: "oil")
-  check_with_defaults("--require T1 gas", (exit_code, lines) => {
-    expect exit_code == 4 and lines[0] == "Recommendation: stop"
-    expect lines.has("T1 / oil") and not lines.has("T1 / gas")
-    expect lines.has("T1 / oil stop 0 0 40 60 2100")
-  })
-}
-
-// T1 / gas passes. T1 / oil has no old devices, since its own had 1.8 until yesterday.
-fn check_beside_a_good_group(rolled_back: Int, kept: Int, look: fn(Int, [Text])) {
-  add_old(2000)
-  add_wave(twenty_days_ago, 1000)
-  var device = Thermostat {
-    ..untroubled([]),
-    heating: "oil",
-    installs: [("1.8", -30_000h), ("2.0", yesterday_at_ten)],
-  }
-
-  Peers.add(kept, device)
-  device.installs.push(("1.8", yesterday_at_ten + 1h))
-  Peers.add(rolled_back, device)
-  check_with_defaults("--require T1 gas --old 1.9", look)
-}
-
-test "it waits for recent rollbacks in a group that isn't required and has no old devices" {
-  check_beside_a_good_group(500, 0, (exit_code, lines) => {
-    expect exit_code == 3 and lines[2] == "1 group hasn't been shown to be safe."
-    expect lines.has("T1 / oil") and not lines.has("T1 / gas")
-    expect lines.has("T1 / oil wait 0 0 500 0 0")
-  })
-}
-
-test "that takes five rollbacks, and fewer than 80% of the recent devices keeping the firmware" {
-  (rolled_back, kept, expected) = each((5, 19, 3), (5, 20, 0), (4, 0, 0))
-  check_beside_a_good_group(rolled_back, kept, (exit_code, _) => { expect exit_code == expected })
-}
-
 // ## Installations that are dated in the future
 
 const run_begins = 225h
@@ -434,7 +323,7 @@ test "that goes for any version, and from when the run began, however long the s
   Peers.add(1, Thermostat { ..untroubled(installs), id: "th-9" })
   with_services(() => {
     set_peer_behavior("installs", Behavior { delay: 20s })
-    expect check() == CommandResult {
+    expect run_small() == CommandResult {
       exit_code: 1,
       stderr: "rollout-health: can't trust the installation histories: device th-9 has an installation dated 2027-03-02T09:00:10.000Z, which is more than 24 hours ahead\n",
     }
@@ -656,7 +545,7 @@ test "a baseline day that can't be read gives no recommendation" {
   Peers.add(10, pilot)
   Peers.lose_day("2027-01-23")
   with_services(() => {
-    run = check(ten_days)
+    run = run_small(ten_days)
     expect run.exit_code == 1 and run.stdout == ""
     expect run.stderr.contains("can't read the health reports for 2027-01-23")
   })
@@ -685,7 +574,7 @@ test "a wrong baseline is refused before any call" {
   )
   with_services(() => {
     since = checkpoint()
-    run = check("--baseline {dates}")
+    run = run_small("--baseline {dates}")
     expect run.exit_code == 2 and run.stdout == "" and run.stderr.contains("--baseline")
     expect since.outgoing_calls("GET").is_empty()
   })
@@ -700,7 +589,7 @@ test "a baseline has 3 to 366 days, and may end just before the judged ones" {
   )
   with_services(() => {
     since = checkpoint()
-    expect check(options).exit_code == 3
+    expect run_small(options).exit_code == 3
     expect since.outgoing_calls("GET").size == 1 + 7 + days
   })
 }

@@ -1,6 +1,6 @@
 // A whole run as the model sees it: what the services hold, the command line, and what's printed.
-import ./fakes { Thermostat }
 import ./model { Choices, Limits, Reports, Sample, Sides, Sign, Version, Judged }
+import ./thermostats { Thermostat }
 
 // ## What goes in
 
@@ -26,7 +26,7 @@ fn as_sent(reports: Reports) -> List<(Int, Int)?> {
 }
 
 // `strangers` is how many more devices report every day, and have no history.
-pub fn thermostats(samples: [Sample], strangers: Size) -> List<Thermostat> {
+pub fn fleet_for(samples: [Sample], strangers: Size) -> List<Thermostat> {
   var all = List<Thermostat>()
   for i, sample in samples {
     all.push(thermostat("s{i}", sample, sample.first_installs(), sample.first.reports))

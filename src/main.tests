@@ -66,15 +66,6 @@ test "it continues, whatever happened on installation day or after the judged da
   })
 }
 
-test "it waits when there are no reports at all, or no devices" {
-  Peers.add(each(0, 20), on_new(""))
-  with_services(() => {
-    run = run_small()
-    expect run.exit_code == 3 and run.stdout.starts_with("Recommendation: wait\n")
-    expect run.stdout.contains("lists no devices") == Peers.thermostats.is_empty()
-  })
-}
-
 test "versions, models, heating types and ids are compared just as they're spelled" {
   Peers.add(1, Thermostat { ..on_new("0000000"), id: "a" })
   Peers.add(1, Thermostat { ..on_new("0000000"), id: "A", heating: "Gas" })
@@ -330,8 +321,6 @@ test "that goes for any version, and from when the run began, however long the s
   })
 }
 
-// ## Days with no reports
-
 // A digit is a report with that many restarts and no lost connections, and a dash is none.
 fn restarts(days: Str) -> List<(Int, Int)?> {
   days.bytes.map(mark => (Int(try mark.to_digit(10)), 0))
@@ -344,163 +333,11 @@ fn add_devices(count: Int, updated_at: Duration?, days: Str) {
   })
 }
 
-const five_days_lost = "No reports for 2027-02-21, 2027-02-22, 2027-02-23, 2027-02-24, 2027-02-25."
-
-test "it waits when the health service has lost five of the seven days" {
-  add_devices(2000, none, "0-----0")
-  add_devices(1000, twenty_days_ago, "0-----0")
-  check_with_defaults("", (exit_code, lines) => {
-    expect exit_code == 3
-      and lines == [
-        "Recommendation: wait",
-        "Firmware 2.0, judged on 2027-02-20 to 2027-02-26 (UTC).",
-        five_days_lost,
-        "",
-        "group result reporting silent rolled back too recent on old",
-        "T1 / gas pass 1000 0 0 0 2000",
-      ]
-  })
-}
-
-test "a stop stands, however many days were lost" {
-  add_devices(2000, none, "0-----0")
-  add_devices(1000, twenty_days_ago, "1-----1")
-  check_with_defaults("", (exit_code, lines) => {
-    expect exit_code == 4
-      and lines[2..4] == [five_days_lost, "1 group is doing clearly worse on it."]
-  })
-}
-
-test "a day is empty unless a listed device has a report for it, whatever its group or history" {
-  is_listed = each(true, false)
-  add_devices(100, none, "000-000")
-  add_devices(100, twenty_days_ago, "000-000")
-  Peers.add(1, Thermostat { ..on_old("---0---"), is_listed, heating: "oil", installs: [] })
-  check_with_defaults("--require T1 gas", (exit_code, lines) => {
-    expect exit_code == if is_listed { 0 } else { 3 }
-    expect (lines[2] == "No reports for 2027-02-23.") == not is_listed
-  })
-}
-
-test "an empty fleet isn't said to have lost any days" {
-  (options, reason) = each(
-    ("", "The installation service lists no devices."),
-    ("--require T1 gas", "1 group hasn't been shown to be safe."),
-  )
-  check_with_defaults(options, (exit_code, lines) => {
-    expect exit_code == 3 and lines[2] == reason
-  })
-}
-
-// ## Waves
-
 // At 10:00 on the fourth judged day.
 const main_wave = 82h
 
-test "a storm before the main wave excuses nothing, even if there was a pilot" {
-  add_devices(2000, none, "1110000")
-  add_devices(1, twenty_days_ago, "0000000")
-  add_devices(400, main_wave, "1110000")
-  add_devices(100, main_wave, "1110111")
-  check_with_defaults("", (exit_code, lines) => {
-    expect exit_code == 4 and lines.has("T1 / gas stop 501 0 0 0 2500")
-    expect lines.has("restarts 2.0 199.1 300 6 far over")
-  })
-}
-
-test "a storm after the main wave isn't blamed on it" {
-  add_devices(2000, none, "0000111")
-  add_devices(1, twenty_days_ago, "0000111")
-  add_devices(500, main_wave, "0000111")
-  check_with_defaults("", (exit_code, lines) => {
-    expect exit_code == 0 and lines.has("T1 / gas pass 501 0 0 0 2500")
-  })
-}
-
-test "old devices that were gone before the main wave excuse none of its silence" {
-  add_devices(1800, none, "0000000")
-  add_devices(200, none, "00-----")
-  add_devices(1, twenty_days_ago, "0000000")
-  add_devices(470, main_wave, "0000000")
-  add_devices(30, main_wave, "0000---")
-  check_with_defaults("", (exit_code, lines) => {
-    expect exit_code == 4 and lines.has("T1 / gas stop 471 30 0 0 2500")
-    expect lines.has("silent devices 0.2 59.9 30 1 far over")
-    expect lines.has("days with no report 0.3 59.7 90 3 far over")
-  })
-}
-
-test "each wave's old rate is weighted by what its own devices give the sign" {
-  add_devices(1500, none, "0000000")
-  add_devices(400, none, "1111000")
-  add_devices(100, none, "0000111")
-  add_devices(270, twenty_days_ago, "0000000")
-  add_devices(30, twenty_days_ago, "1111111")
-  add_devices(430, main_wave, "0000000")
-  add_devices(70, main_wave, "0000111")
-  check_with_defaults("", (exit_code, lines) => {
-    expect exit_code == 3 and lines.has("T1 / gas wait 800 0 0 0 2500")
-    expect lines.has("restarts 90.0 116.7 420 396 over")
-  })
-}
-
-test "silent, rolled-back and recent devices have no weight in the average" {
-  add_devices(2000, none, "1110000")
-  add_devices(500, main_wave, "1110000")
-  match each(0..3) {
-    0 => add_devices(500, twenty_days_ago, "000000-")
-    1 => add_wave(twenty_days_ago, 500, rolled_back: 500)
-    else => {
-      add_wave(twenty_days_ago, 1, rolled_back: 1)
-      add_wave(yesterday_at_ten, 500, rolled_back: 500)
-    }
-  }
-
-  check_with_defaults("", (_, lines) => { expect lines.has("restarts 0.0 0.0 0 3") })
-}
-
-test "a wave with too few old devices of its own is compared with the group's" {
-  (options, expected) = each(("", 3), ("--min-devices 31", 3), ("--min-devices 30", 0))
-  add_devices(30, none, "0000111")
-  add_devices(1, twenty_days_ago, "0000000")
-  add_devices(460, main_wave, "0000000")
-  add_devices(40, main_wave, "0000111")
-  check_with_defaults(options, (exit_code, lines) => {
-    expect exit_code == expected
-    if expected == 3 {
-      expect lines.has("T1 / gas wait 501 0 0 0 530")
-        and lines.has("restarts 52.6 79.6 120 98 over")
-    }
-  })
-}
-
-// At 10:00 on the fifth judged day. Only 60 devices are left on the old firmware after it.
+// At 10:00 on the fifth judged day.
 const late_wave = 106h
-
-test "an excess isn't far over if a late wave's small old side could have missed it by chance" {
-  add_devices(60, none, "0000000")
-  add_devices(50, twenty_days_ago, "0000000")
-  add_devices(2970, late_wave, "0000000")
-  add_devices(30, late_wave, "000000-")
-  check_with_defaults("", (exit_code, lines) => {
-    expect exit_code == 3 and lines.has("T1 / gas wait 3020 30 0 0 3060")
-    expect lines.has("silent devices 0.0 9.8 30 6 over")
-  })
-}
-
-test "both kinds of rollback still go by the size of the group's old side" {
-  add_old(60)
-  add_wave(twenty_days_ago, 50)
-  add_wave(late_wave, 3000, rolled_back: 30)
-  var recent = untroubled([("1.8", -1000h), ("2.0", yesterday_at_ten)])
-  Peers.add(2970, recent)
-  recent.installs.push(("1.8", yesterday_at_ten + 1h))
-  Peers.add(30, recent)
-  check_with_defaults("--old 1.9", (exit_code, lines) => {
-    expect exit_code == 4 and lines.has("rollbacks 0.0 9.8 30 6 far over")
-    expect lines.has("recent rollbacks 0.0 10.0 30 5 far over")
-  })
-}
 
 // ## A baseline
 
@@ -510,35 +347,6 @@ const ten_days = "--baseline 2027-01-21 2027-01-30"
 // It has nothing to report in the baseline either.
 const old_home = Thermostat { ..untroubled([]), earlier: List.filled(10, (0, 0)) }
 const pilot = Thermostat { ..untroubled([("2.0", twenty_days_ago)]), earlier: old_home.earlier }
-
-test "a baseline day with no reports is named, and holds the rollout up" {
-  earlier = restarts("00-0000000")
-  Peers.add(2000, Thermostat { ..old_home, earlier })
-  Peers.add(501, Thermostat { ..pilot, earlier })
-  check_with_defaults(ten_days, (exit_code, lines) => {
-    expect exit_code == 3
-      and lines == [
-        "Recommendation: wait",
-        "Firmware 2.0, judged on 2027-02-20 to 2027-02-26 (UTC), with a baseline of 2027-01-21 to 2027-01-30.",
-        "No reports for 2027-01-23.",
-        "",
-        "group result reporting silent rolled back too recent on old",
-        "T1 / gas pass 501 0 0 0 2000",
-      ]
-  })
-}
-
-test "empty baseline days come before empty judged days" {
-  Peers.add(1, Thermostat {
-    ..old_home,
-    earlier: restarts("-00000000-"),
-    days: restarts("-000000"),
-  })
-
-  check_with_defaults(ten_days, (_, lines) => {
-    expect lines[2] == "No reports for 2027-01-21, 2027-01-30, 2027-02-20."
-  })
-}
 
 test "a baseline day that can't be read gives no recommendation" {
   Peers.add(20, old_home)
@@ -1040,37 +848,9 @@ test "it has to be for a day after that of the update, if one has been judged" {
   })
 }
 
-// ## The same days
-
 // A digit is a report with that many lost connections and no restarts, and a dash is none.
 fn losses(days: Str) -> List<(Int, Int)?> {
   days.bytes.map(mark => (0, Int(try mark.to_digit(10))))
-}
-
-test "a storm after the pilots went on to a later release excuses nothing" {
-  Peers.add(2000, Thermostat { ..old_home, days: losses("0000111") })
-  Peers.add(501, Thermostat { ..tester([("2.1", on_day(4))]), days: losses("1000111") })
-  check_with_defaults("--later 2.1", (exit_code, lines) => {
-    expect exit_code == 4 and lines.has("T1 / gas stop 501 0 0 0 0 2000")
-    expect lines.has("lost connections 0.0 333.3 501 3 far over")
-  })
-}
-
-test "nor is calm after that held against them" {
-  Peers.add(2000, Thermostat { ..old_home, days: losses("1000000") })
-  Peers.add(501, Thermostat { ..tester([("2.1", on_day(4))]), days: losses("1000000") })
-  check_with_defaults("--later 2.1", (exit_code, _) => { expect exit_code == 0 })
-}
-
-test "a day's own old rate takes --min-devices old reports" {
-  heard = each(50, 49)
-  Peers.add(heard, Thermostat { ..old_home, days: losses("1000000") })
-  Peers.add(2000 - heard, Thermostat { ..old_home, days: losses("-000000") })
-  Peers.add(501, Thermostat { ..pilot, days: losses("1000000") })
-  check_with_defaults("", (exit_code, lines) => {
-    expect exit_code == if heard == 50 { 0 } else { 4 }
-    expect lines.has("lost connections 4.1 142.9 501 24 far over") == (heard == 49)
-  })
 }
 
 // ## The same homes

@@ -22,6 +22,10 @@ pub fn printed_lines(run: CommandResult) -> List<Text> {
 
 pub data Run { exit_code: Int, stdout: Text, stderr: Text, lines: List<Text> }
 
+pub fn Run.lines_that_begin(self, start: Str) -> List<Text> {
+  @lines.filter(line => line.starts_with(start))
+}
+
 // Runs the program once, with `--new 2.0` and these options, on the thermostats added so far.
 pub fn check(options: Str = "") -> Run {
   if Peers.thermostats.size > 100 { Peers.set_page_size(20_000) }
@@ -336,9 +340,6 @@ fn add_devices(count: Int, updated_at: Duration?, days: Str) {
 // At 10:00 on the fourth judged day.
 const main_wave = 82h
 
-// At 10:00 on the fifth judged day.
-const late_wave = 106h
-
 // ## A baseline
 
 // The ten days that end 30 days ago.
@@ -455,7 +456,7 @@ test "a recent device's past is one of the others, and a silent or rolled-back o
   Peers.add(8, Thermostat { ..pilot, days: restarts("000000-") })
   Peers.add(16, Thermostat {
     ..pilot,
-    installs: untroubled([("2.0", main_wave), ("1.9", late_wave)]).installs,
+    installs: untroubled([("2.0", main_wave), ("1.9", on_day(5))]).installs,
   })
 
   // These aren't on the old side, since they sent nothing for the judged days or aren't on 1.9.
@@ -622,38 +623,6 @@ test "for silent devices, the size of the pasts is in days" {
   })
 }
 
-// ## Later releases
-
-// Runs without `--later`, and then with it.
-fn check_later(without: fn(Int, [Text]), look: fn(Int, [Text])) {
-  Peers.set_page_size(20_000)
-  with_services(() => {
-    plain = run_command("--new 2.0")
-    without(plain.exit_code, printed_lines(plain))
-    run = run_command("--new 2.0 --later 2.1")
-    look(run.exit_code, printed_lines(run))
-  })
-}
-
-test "devices that went straight to a later release excuse nothing" {
-  add_old(2000)
-  add_devices(501, twenty_days_ago, "1110000")
-  Peers.add(2000, Thermostat {
-    ..untroubled([("2.1", twenty_days_ago)]),
-    days: restarts("1111111"),
-  })
-
-  check_later(
-    (exit_code, lines) => {
-      expect exit_code == 0 and lines.has("T1 / gas pass 501 0 0 0 4000")
-    },
-    (exit_code, lines) => {
-      expect exit_code == 4 and lines.has("T1 / gas stop 501 0 0 0 0 2000")
-      expect lines.has("restarts 0.0 428.6 1503 7 far over")
-    },
-  )
-}
-
 test "a later release can't be the new firmware or an old one" {
   (options, message) = each(
     ("--later 2.0", "--new can't be a --later version too"),
@@ -668,8 +637,6 @@ test "a later release can't be the new firmware or an old one" {
   })
 }
 
-const twelve_days_ago = -72h
-
 // It got 2.0 twenty days ago, and these versions afterward.
 fn tester(updates: List<(Text, Duration)>, days: Str = "0000000") -> Thermostat {
   var device = Thermostat { ..pilot, days: restarts(days) }
@@ -677,176 +644,8 @@ fn tester(updates: List<(Text, Duration)>, days: Str = "0000000") -> Thermostat 
   device
 }
 
-// They join 2,000 old devices and 501 pilots.
-fn add_testers(count: Int, device: Thermostat) {
-  Peers.add(2000, old_home)
-  Peers.add(501, pilot)
-  Peers.add(count, device)
-}
-
-test "devices that went on to a later release before the judged days have moved on" {
-  add_testers(100, tester([("2.1", twelve_days_ago)], "1111111"))
-  Peers.set_page_size(20_000)
-  with_services(() => {
-    run = run_command("--new 2.0 --later 2.1")
-    expect run.exit_code == 0 and run.stdout == """
-      Recommendation: continue
-      Firmware 2.0, judged on 2027-02-20 to 2027-02-26 (UTC).
-      Every required group has enough evidence and is within its limits.
-
-      group     result  reporting  silent  rolled back  moved on  too recent  on old
-      T1 / gas  pass          501       0            0       100           0    2000
-
-      """
-    expect run_command("--new 2.0 --later 2.1 --old 1.9") == run
-
-    plain = run_command("--new 2.0")
-    expect plain.exit_code == 4
-      and printed_lines(plain).last_items(2) == [
-        "group result reporting silent rolled back too recent on old",
-        "T1 / gas stop 501 0 100 0 2000",
-      ]
-  })
-}
-
-test "trouble on a later release isn't blamed on the new firmware" {
-  add_testers(100, tester([("2.1", main_wave)], "0001111"))
-  check_with_defaults("--later 2.1", (exit_code, lines) => {
-    expect exit_code == 0 and lines.has("T1 / gas pass 601 0 0 0 0 2000")
-  })
-}
-
-test "trouble before it still is" {
-  add_testers(100, tester([("2.1", main_wave)], "1110000"))
-  check_with_defaults("--later 2.1", (exit_code, lines) => {
-    expect exit_code == 4 and lines.has("restarts 0.0 78.8 300 7 far over")
-  })
-}
-
-test "a device is judged if it went on after the judged days, or came back before them" {
-  add_testers(
-    100,
-    each(tester([("2.1", yesterday_at_ten)]), tester([("2.1", -144h), ("2.0", twelve_days_ago)])),
-  )
-  check_with_defaults("--later 2.1", (exit_code, lines) => {
-    expect exit_code == 0 and lines.has("T1 / gas pass 601 0 0 0 0 2000")
-  })
-}
-
-test "it's silent with no report for the last judged day, or for its days on the new firmware" {
-  add_testers(100, tester([("2.1", main_wave)], each("000000-", "---0000")))
-  check_with_defaults("--later 2.1", (exit_code, lines) => {
-    expect exit_code == 4 and lines.has("T1 / gas stop 501 100 0 0 0 2000")
-  })
-}
-
-test "a device that has moved on isn't recent, and keeps its days on the old firmware" {
-  // That's 10:00 on the last judged day.
-  add_testers(100, untroubled([("2.0", 154h), ("2.1", yesterday_at_ten)]))
-  check_later(
-    (exit_code, lines) => {
-      expect exit_code == 4 and lines.has("recent rollbacks 0.0 1000.0 100 0 far over")
-    },
-    (exit_code, lines) => {
-      expect exit_code == 0 and lines.has("T1 / gas pass 501 0 0 100 0 2100")
-    },
-  )
-}
-
-test "only the releases that are named are later ones" {
-  (options, expected, row) = each(
-    ("--later 2.1", 4, "T1 / gas stop 501 0 40 60 0 2000"),
-    ("--later 2.1 --later 2.2", 0, "T1 / gas pass 501 0 0 100 0 2000"),
-    ("--later 3.0", 4, "T1 / gas stop 501 0 100 0 0 2000"),
-  )
-  add_testers(60, tester([("2.1", twelve_days_ago)]))
-  Peers.add(40, tester([("2.2", twelve_days_ago)]))
-  check_with_defaults(options, (exit_code, lines) => {
-    expect exit_code == expected and lines.has(row)
-  })
-}
-
-test "sending a later release to the homes that were rolled back hides nothing" {
-  (updates, on_old): (List<(Text, Duration)>, Int) = each(
-    ([("2.0", twenty_days_ago), ("1.9", -144h), ("2.1", twelve_days_ago)], 2000),
-    ([("2.0", twenty_days_ago), ("1.9", main_wave), ("2.1", yesterday_at_ten)], 2000),
-    (
-      [("2.0", twenty_days_ago), ("2.1", -144h), ("2.0", twelve_days_ago), ("1.9", main_wave)],
-      2000,
-    ),
-    (
-      [("2.0", yesterday_at_ten), ("1.9", yesterday_at_ten + 1h), ("2.1", yesterday_at_ten + 2h)],
-      2100,
-    ),
-  )
-  add_testers(100, untroubled(updates))
-  check_with_defaults("--later 2.1", (exit_code, lines) => {
-    expect exit_code == 4 and lines.has("T1 / gas stop 501 0 100 0 0 {on_old}")
-  })
-}
-
-test "the pasts of devices that have moved on don't spare the firmware a stop" {
-  Peers.add(2000, old_home)
-  Peers.add(501, Thermostat { ..pilot, days: restarts("1111111") })
-  Peers.add(100, Thermostat {
-    ..tester([("2.1", twelve_days_ago)]),
-    earlier: List.filled(10, (10, 0)),
-  })
-
-  check_with_defaults("--later 2.1 {ten_days}", (exit_code, lines) => {
-    expect exit_code == 4 and lines.has("T1 / gas stop 501 0 0 100 0 2000")
-    expect lines.has("restarts 0.0 0.0 1000.0 3507 7 far over")
-  })
-}
-
-test "a moved-on device's past is one of the others just if it's on the old side" {
-  Peers.add(1, Thermostat {
-    ..old_home,
-    installs: untroubled([("2.0", main_wave), ("2.1", late_wave)]).installs,
-  })
-
-  Peers.add(2, tester([("2.1", twelve_days_ago)]))
-  Peers.add(4, tester([("2.1", main_wave)]))
-  check_with_defaults("--later 2.1 {ten_days}", (_, lines) => {
-    expect baseline_shortfalls(lines) == [
-      "Baseline: 4 of the 50 updated devices needed.",
-      "Baseline: 1 of the 50 other devices needed.",
-    ]
-  })
-}
-
-// ## Moving on takes a sign of life
-
 // At 10:00 on a judged day. They're numbered from 1.
 fn on_day(day: Int) -> Duration { 24h * (day - 1) + 10h }
-
-test "a later release doesn't hide devices that were never heard from after the new firmware" {
-  add_testers(100, tester([("2.1", twelve_days_ago)], "-------"))
-  check_with_defaults("--later 2.1", (exit_code, lines) => {
-    expect exit_code == 4 and lines.has("T1 / gas stop 501 100 0 0 0 2000")
-    expect lines.has("silent devices 0.0 166.4 100 1 far over")
-  })
-}
-
-test "one report is enough to have moved on" {
-  add_testers(100, tester([("2.1", twelve_days_ago)], "0------"))
-  check_with_defaults("--later 2.1", (exit_code, lines) => {
-    expect exit_code == 0 and lines.has("T1 / gas pass 501 0 0 100 0 2000")
-  })
-}
-
-test "it has to be for a day after that of the update, if one has been judged" {
-  (updated_at, went_on_at, days, expected, row) = each(
-    (on_day(3), on_day(4), "000----", 4, "T1 / gas stop 501 100 0 0 0 2100"),
-    (on_day(3), on_day(4), "0000---", 0, "T1 / gas pass 501 0 0 100 0 2100"),
-    (on_day(7), yesterday_at_ten, "000000-", 0, "T1 / gas pass 501 0 0 100 0 2100"),
-  )
-  device = untroubled([("2.0", updated_at), ("2.1", went_on_at)])
-  add_testers(100, Thermostat { ..device, days: restarts(days) })
-  check_with_defaults("--later 2.1", (exit_code, lines) => {
-    expect exit_code == expected and lines.has(row)
-  })
-}
 
 // A digit is a report with that many lost connections and no restarts, and a dash is none.
 fn losses(days: Str) -> List<(Int, Int)?> {

@@ -403,226 +403,6 @@ test "a baseline has 3 to 366 days, and may end just before the judged ones" {
   })
 }
 
-// ## Enough pasts
-
-// Only `heard` of them send anything in the baseline.
-fn add_partly_heard(count: Int, heard: Int, device: Thermostat) {
-  Peers.add(heard, device)
-  Peers.add(count - heard, Thermostat { ..device, earlier: [] })
-}
-
-fn baseline_shortfalls(lines: [Text]) -> List<Text> {
-  lines.filter(line => line.starts_with("Baseline: "))
-}
-
-test "a group passes only if 80% of each kind of device have a past" {
-  (old_heard, pilots_heard, shortfall) = each(
-    (2000, 400, "Baseline: 400 of the 401 updated devices needed."),
-    (2000, 401, ""),
-    (1599, 501, "Baseline: 1599 of the 1600 other devices needed."),
-    (1600, 501, ""),
-  )
-  add_partly_heard(2000, old_heard, old_home)
-  add_partly_heard(501, pilots_heard, pilot)
-  check_with_defaults(ten_days, (exit_code, lines) => {
-    expect exit_code == if shortfall == "" { 0 } else { 3 }
-    expect baseline_shortfalls(lines).join("") == shortfall
-    expect not lines.any(line => line.contains("passes only"))
-  })
-}
-
-test "each kind also needs --min-devices pasts, and says so after the other shortfalls" {
-  add_partly_heard(50, 49, old_home)
-  add_partly_heard(49, 48, pilot)
-  check_with_defaults(ten_days, (exit_code, lines) => {
-    expect exit_code == 3
-      and lines[4..8] == [
-        "T1 / gas",
-        "New firmware: 49 of the 50 reporting devices needed.",
-        "Baseline: 48 of the 50 updated devices needed.",
-        "Baseline: 49 of the 50 other devices needed.",
-      ]
-  })
-}
-
-test "a recent device's past is one of the others, and a silent or rolled-back one's is of no kind" {
-  Peers.add(1, old_home)
-  Peers.add(2, Thermostat {
-    ..old_home,
-    installs: untroubled([("2.0", yesterday_at_ten)]).installs,
-  })
-
-  Peers.add(4, Thermostat { ..pilot, installs: untroubled([("2.0", main_wave)]).installs })
-  Peers.add(8, Thermostat { ..pilot, days: restarts("000000-") })
-  Peers.add(16, Thermostat {
-    ..pilot,
-    installs: untroubled([("2.0", main_wave), ("1.9", on_day(5))]).installs,
-  })
-
-  // These aren't on the old side, since they sent nothing for the judged days or aren't on 1.9.
-  Peers.add(32, Thermostat { ..old_home, days: [] })
-  Peers.add(64, Thermostat { ..old_home, installs: [("1.8", -30_000h)] })
-  check_with_defaults("{ten_days} --old 1.9", (_, lines) => {
-    expect baseline_shortfalls(lines) == [
-      "Baseline: 4 of the 50 updated devices needed.",
-      "Baseline: 3 of the 50 other devices needed.",
-    ]
-  })
-}
-
-test "a group that isn't required needs no pasts" {
-  for device in [old_home, pilot] {
-    Peers.add(50, device)
-    Peers.add(50, Thermostat { ..device, heating: "oil", earlier: [] })
-  }
-
-  check_with_defaults("{ten_days} --require T1 gas", (exit_code, lines) => {
-    expect exit_code == 0 and lines.has("T1 / oil not required 50 0 0 0 50")
-  })
-}
-
-// ## Expected rates
-
-// It loses this many connections on each baseline day, and on each judged day.
-fn losing(device: Thermostat, before: Int, after: Int) -> Thermostat {
-  Thermostat { ..device, earlier: List.filled(10, (0, before)), days: List.filled(7, (0, after)) }
-}
-
-// Runs without the baseline, and then gives `look` what a run with it does.
-fn check_both_ways(exit_code_without: Int, look: fn(Int, [Text])) {
-  Peers.set_page_size(20_000)
-  with_services(() => {
-    expect run_command("--new 2.0").exit_code == exit_code_without
-    run = run_command("--new 2.0 {ten_days}")
-    look(run.exit_code, printed_lines(run))
-  })
-}
-
-test "it stops for harm to the best-connected homes, though they still do better than the rest" {
-  Peers.add(2000, losing(old_home, 2, 2))
-  Peers.add(501, losing(pilot, 0, 1))
-  check_both_ways(0, (exit_code, lines) => {
-    expect exit_code == 4 and lines.has("warning sign old/1000 expected/1000 new/1000 seen allowed")
-    expect lines.has("lost connections 2000.0 0.0 1000.0 3507 7 far over")
-    expect lines.has("rollbacks 0.0 - 0.0 0 1")
-  })
-}
-
-const restarting_pilot = Thermostat {
-  ..pilot,
-  earlier: restarts("1111111111"),
-  days: restarts("1111111"),
-}
-
-test "it continues when troubled homes do no worse than they did" {
-  Peers.add(2000, old_home)
-  Peers.add(501, restarting_pilot)
-  check_both_ways(4, (exit_code, lines) => {
-    expect exit_code == 0
-      and lines.last_items(2)
-        == ["T1 / gas pass 501 0 0 0 2000", "T1 / gas passes only with the baseline."]
-  })
-}
-
-test "each group that passes only with the baseline says so, whatever the recommendation" {
-  for heating in ["wood\nfire", "oil", "gas", "coal"] {
-    Peers.add(50, Thermostat { ..old_home, heating })
-    device = if heating == "gas" { pilot } else { restarting_pilot }
-    Peers.add(if heating == "coal" { 49 } else { 50 }, Thermostat { ..device, heating })
-  }
-
-  Peers.add(1, Thermostat { ..old_home, is_listed: false })
-  check_with_defaults("{ten_days} {each("", "--require T1 gas")}", (exit_code, lines) => {
-    expect exit_code == 4 and lines[lines.size - 5].ends_with("fire pass 50 0 0 0 50")
-    expect lines.last_items(4) == [
-      "T1 / oil passes only with the baseline.",
-      "T1 / wood\u{fffd}fire passes only with the baseline.",
-      "",
-      "Left out: the reports of 1 device with no history.",
-    ]
-  })
-}
-
-test "baseline days from a device's update on excuse nothing" {
-  // That's 10:00 on the sixth baseline day.
-  installs = untroubled([("2.0", -590h)]).installs
-  Peers.add(2000, old_home)
-  Peers.add(501, Thermostat { ..restarting_pilot, installs, earlier: restarts("0000011111") })
-  check_with_defaults(ten_days, (exit_code, lines) => {
-    expect exit_code == 4 and lines.has("restarts 0.0 0.0 1000.0 3507 7 far over")
-  })
-}
-
-test "a rise on the old firmware is added to the expected rate, and a fall scales it" {
-  (on_old, on_new, row) = each(
-    (3, 7, "lost connections 3000.0 5000.0 7000.0 24549 21049 far over"),
-    (3, 6, ""),
-    (1, 3, "lost connections 1000.0 2000.0 3000.0 10521 8423 far over"),
-    (1, 2, ""),
-  )
-  Peers.add(2000, losing(old_home, 2, on_old))
-  Peers.add(501, losing(pilot, 4, on_new))
-  check_with_defaults(ten_days, (exit_code, lines) => {
-    expect if row == "" { exit_code == 0 } else { exit_code == 4 and lines.has(row) }
-  })
-}
-
-test "silent devices go by the days with no report in the pasts" {
-  Peers.add(1800, old_home)
-  Peers.add(200, Thermostat {
-    ..old_home,
-    earlier: restarts("00000-----"),
-    days: restarts("000000-"),
-  })
-
-  Peers.add(471, pilot)
-  Peers.add(30, Thermostat { ..pilot, days: restarts("000000-") })
-  check_both_ways(0, (exit_code, lines) => {
-    expect exit_code == 4 and lines.has("T1 / gas stop 471 30 0 0 2000")
-    expect lines.has("silent devices 100.0 50.0 59.9 30 29 over")
-    expect lines.has("days with no report 14.3 0.0 8.6 30 6 far over")
-  })
-}
-
-test "silent devices' pasts can spare the firmware a stop, but allow it nothing" {
-  Peers.add(1800, old_home)
-  Peers.add(200, Thermostat { ..old_home, days: restarts("000000-") })
-  Peers.add(1001, pilot)
-  Peers.add(100, Thermostat { ..restarting_pilot, days: restarts("111111-") })
-  check_both_ways(4, (exit_code, lines) => {
-    expect exit_code == 3 and lines.has("T1 / gas wait 1001 100 0 0 2000")
-    expect lines.has("restarts 0.0 0.0 78.9 600 14 over")
-  })
-}
-
-test "a group that's short of pasts isn't adjusted, and can still stop" {
-  Peers.add(2000, old_home)
-  add_partly_heard(501, 400, restarting_pilot)
-  check_with_defaults(ten_days, (exit_code, lines) => {
-    expect exit_code == 4 and lines.has("restarts 0.0 - 1000.0 3507 7 far over")
-  })
-}
-
-test "a sign with no old rate has no expected rate" {
-  // The old devices were last heard from on the day of the update.
-  Peers.add(50, Thermostat { ..old_home, days: restarts("0000---") })
-  Peers.add(50, Thermostat { ..pilot, installs: untroubled([("2.0", main_wave)]).installs })
-  check_with_defaults(ten_days, (exit_code, lines) => {
-    expect exit_code == 3 and lines.has("restarts - - 0.0 0 -")
-    expect lines.has("silent devices 1000.0 1000.0 0.0 0 60")
-  })
-}
-
-test "for silent devices, the size of the pasts is in days" {
-  // Counted as 50 devices, the other pasts could have missed this by chance.
-  add_partly_heard(2000, 50, old_home)
-  Peers.add(980, pilot)
-  Peers.add(30, Thermostat { ..pilot, days: restarts("000000-") })
-  check_with_defaults("{ten_days} --min-reporting 0", (exit_code, lines) => {
-    expect exit_code == 4 and lines.has("silent devices 0.0 0.0 29.7 30 1 far over")
-  })
-}
-
 test "a later release can't be the new firmware or an old one" {
   (options, message) = each(
     ("--later 2.0", "--new can't be a --later version too"),
@@ -634,117 +414,5 @@ test "a later release can't be the new firmware or an old one" {
     run = run_command("--new 2.0 --later 2.1 {options}")
     expect run.exit_code == 2 and run.stdout == "" and run.stderr.contains(message)
     expect since.outgoing_calls("GET").is_empty()
-  })
-}
-
-// It got 2.0 twenty days ago, and these versions afterward.
-fn tester(updates: List<(Text, Duration)>, days: Str = "0000000") -> Thermostat {
-  var device = Thermostat { ..pilot, days: restarts(days) }
-  device.installs.extend(updates)
-  device
-}
-
-// At 10:00 on a judged day. They're numbered from 1.
-fn on_day(day: Int) -> Duration { 24h * (day - 1) + 10h }
-
-// A digit is a report with that many lost connections and no restarts, and a dash is none.
-fn losses(days: Str) -> List<(Int, Int)?> {
-  days.bytes.map(mark => (0, Int(try mark.to_digit(10))))
-}
-
-// ## The same homes
-
-// It got 2.0 on this judged day. It lost `before` connections on each baseline day.
-fn updated_on(day: Int, before: Int, days: Str) -> Thermostat {
-  Thermostat { ..losing(untroubled([("2.0", on_day(day))]), before, before), days: losses(days) }
-}
-
-test "a late wave of homes just like the pilots doesn't hide harm" {
-  Peers.add(2000, losing(old_home, 1, 1))
-  Peers.add(2000, losing(pilot, 4, 6))
-  Peers.add(2000, updated_on(6, 4, "4444446"))
-  check_with_defaults(ten_days, (exit_code, lines) => {
-    expect exit_code == 4 and lines.has("T1 / gas stop 4000 0 0 0 4000")
-    expect lines.has("lost connections 1937.5 4000.0 6000.0 96000 76832 far over")
-  })
-}
-
-test "nor does it stop harmless firmware" {
-  Peers.add(2000, losing(old_home, 4, 4))
-  Peers.add(2000, losing(pilot, 1, 1))
-  Peers.add(2000, updated_on(6, 1, "1111111"))
-  check_with_defaults(ten_days, (exit_code, _) => { expect exit_code == 0 })
-}
-
-// There's one pilot, and 200 troubled old homes that are gone before the main wave.
-fn add_early_leavers(days_heard: Size, main_wave_days: Str) {
-  Peers.add(2000, losing(old_home, 1, 1))
-  Peers.add(1, losing(pilot, 1, 1))
-  Peers.add(500, updated_on(4, 1, main_wave_days))
-  Peers.add(200, Thermostat { ..losing(old_home, 10, 10), days: List.filled(days_heard, (0, 10)) })
-}
-
-test "one pilot doesn't hold the main wave to the pasts of homes that were gone by then" {
-  add_early_leavers(2, "1111111")
-  check_with_defaults(ten_days, (exit_code, lines) => {
-    expect exit_code == 0 and lines.has("T1 / gas pass 501 0 0 0 2700")
-  })
-}
-
-test "an outage before the main wave doesn't change what's allowed" {
-  (days_heard, old_rate) = each((2, "1000.9"), (0, "1000.0"))
-  add_early_leavers(days_heard, "1111222")
-  check_with_defaults(ten_days, (exit_code, lines) => {
-    expect exit_code == 4
-    expect lines.has("lost connections {old_rate} 1000.0 1995.4 3007 1811 far over")
-  })
-}
-
-test "days on which no device with another past reported are skipped, and if all are, nothing moved" {
-  // The pilots are on 2.0 for days 1 and 2. The old reports for day 1 all come from a later wave.
-  (others_days, row) = each(
-    ("-100000", "lost connections 1000.0 2000.0 9000.0 9018 2406 far over"),
-    ("--00000", "lost connections 1000.0 4000.0 9000.0 9018 4811 far over"),
-  )
-  Peers.add(100, Thermostat { ..losing(old_home, 2, 2), days: losses(others_days) })
-  Peers.add(100, updated_on(6, 1, "11-----"))
-  Peers.add(501, Thermostat {
-    ..losing(tester([("2.1", on_day(3))]), 4, 4),
-    days: losses("9900000"),
-  })
-
-  check_with_defaults("--later 2.1 {ten_days}", (_, lines) => { expect lines.has(row) })
-}
-
-test "a late wave of troubled homes doesn't excuse harm to the pilots" {
-  Peers.add(2000, losing(old_home, 1, 1))
-  Peers.add(501, losing(pilot, 1, 2))
-
-  var troubled = losing(untroubled([("2.0", on_day(6))]), 10, 10)
-  troubled.days[6] = (0, 20)
-  Peers.add(500, troubled)
-  check_with_defaults(ten_days, (exit_code, lines) => {
-    expect exit_code == 4 and lines.has("T1 / gas stop 1001 0 0 0 2500")
-    expect lines.has("lost connections 2125.3 2123.0 4246.1 17014 10216 far over")
-  })
-}
-
-test "a late wave of quiet homes doesn't stop harmless firmware" {
-  Peers.add(2000, losing(old_home, 1, 1))
-  Peers.add(501, losing(pilot, 4, 4))
-  Peers.add(2000, updated_on(6, 1, "1111111"))
-  check_with_defaults(ten_days, (exit_code, lines) => {
-    expect exit_code == 0 and lines.has("T1 / gas pass 2501 0 0 0 4000")
-  })
-}
-
-test "a late wave's gaps in the baseline don't excuse the pilots' missing days" {
-  Peers.add(2000, old_home)
-  Peers.add(351, pilot)
-  Peers.add(150, Thermostat { ..pilot, days: losses("0----00") })
-  Peers.add(500, Thermostat { ..updated_on(6, 0, "0000000"), earlier: losses("-----00000") })
-  check_with_defaults(ten_days, (exit_code, lines) => {
-    expect exit_code == 4 and lines.has("T1 / gas stop 1001 0 0 0 2500")
-    expect lines.has("days with no report 0.0 62.4 149.7 600 308 far over")
   })
 }

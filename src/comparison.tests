@@ -128,7 +128,7 @@ fn Shape.version(self, i: Int) -> Text {
 
 type Sending = once | twice | newest_first | one_by_one
 
-test "nor does any other long history, however it's sent" {
+test "a long history of any shape doesn't hold up the run, however it's sent" {
   (shape, sending) = (each(Shape.all), each(Sending.all))
   installs = many_installs(i => shape.version(i))
   group = compare_listings(match sending {
@@ -142,7 +142,7 @@ test "nor does any other long history, however it's sent" {
   expect group.rolled_back() == if shape is :alternates | :goes_back_last { 1 } else { 0 }
 }
 
-test "nor does one that keeps going on to a later release and back from it" {
+test "a history that keeps going on to a later release and back doesn't hold up the run" {
   (last, rolled_back) = each(("next", 0), ("old", 1))
   versions: List<Text> = ["next", "old", "new"]
   installs = many_installs(i => if i == many - 1 { copy last } else { versions[i % 3] })

@@ -1,7 +1,19 @@
-// Made-up groups of devices, for the tests of other modules.
+// Made-up groups of devices, and policies to judge them by, for the tests of other modules.
 import ./comparison { Comparison, Recent }
 import ./fleet { Group }
 import ./outcome { Outcome }
+import ./signals { Tolerance }
+import ./verdict { Policy }
+
+// These are the command line's defaults, but for how many devices and reports are enough.
+pub const one_is_enough = Policy {
+  min_devices: 1,
+  min_days: 1,
+  min_reporting: 80,
+  tolerance: Tolerance { percent: 20, per_thousand: 2 },
+}
+
+pub const ten_are_enough = Policy { ..one_is_enough, min_devices: 10, min_days: 50 }
 
 pub const quiet = Outcome { state: :reporting, reported_days: 5 }
 pub const silent = Outcome { state: :silent, reported_days: 4, missed_days: 1 }

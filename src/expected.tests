@@ -1,12 +1,7 @@
-import ./devices { group_of }
+import ./devices { group_of, one_is_enough }
 import ./waves { Wave }
 
-const policy = Policy {
-  min_devices: 1,
-  min_days: 1,
-  min_reporting: 80,
-  tolerance: Tolerance { percent: 20, per_thousand: 2 },
-}
+const policy = one_is_enough
 
 // One device stands for a whole side, with this many restarts in this many reports.
 fn device(rate: (Int, Int)) -> Outcome {

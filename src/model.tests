@@ -700,7 +700,7 @@ pub fn Sample.lose_reports(edit self, day: Int) {
   if edit @again is some(later) { later.reports[day] = none }
 }
 
-test "they match for crowds of devices too, under any limits" (
+test "the answers match the model's for crowds of devices, under any limits" (
   crowds: Crowds,
   on_old: Copies,
   choices: Choices,
@@ -723,12 +723,15 @@ pub fn fleet_of(homes: [Home]) -> List<Sample> {
   }) + quiet_pair
 }
 
-test "they match for homes with all sorts of pasts" (homes: Homes, margin: Margin) {
+test "the answers match the model's for homes with all sorts of pasts" (
+  homes: Homes,
+  margin: Margin,
+) {
   limits = Limits { min_reporting: 10, tolerance: 0, margin: margin / 10 }
   expect_the_models_answers(fleet_of(homes), Choices { limits, has_baseline: true })
 }
 
-test "they match for every short history that has the new firmware and a later release" {
+test "the answers match the model's for every short history with an update and a later release" {
   reports: Reports =
     each([(1, 0), (2, 0), (0, 1)], [(1, 0), (2, 0), none], [(1, 0), none, none], [none, none, none])
   times: List<HalfDay> = [-2, 0, 1, 3, 4, 6]

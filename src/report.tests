@@ -1,12 +1,7 @@
-import ./devices { group_of, quiet, restarting, rolled_back, silent, with_recent }
+import ./devices { group_of, quiet, restarting, rolled_back, silent, ten_are_enough, with_recent }
 import ./fleet { Group }
 
-const policy = Policy {
-  min_devices: 10,
-  min_days: 50,
-  min_reporting: 80,
-  tolerance: signals.Tolerance { percent: 20, per_thousand: 2 },
-}
+const policy = ten_are_enough
 
 fn printed(groups: [Comparison], unmatched: Size = 0, chosen: Policy = policy) -> Text {
   week = Window { start: Moment.epoch(), days: 7 }
@@ -121,7 +116,7 @@ test "a group's name can't forge a line or control the terminal" {
   expect not text.contains("\nRecommendation") and not text.contains("\u{1b}")
 }
 
-test "nor can the version" {
+test "the version can't forge a line or control the terminal" {
   week = Window { start: Moment.epoch(), days: 7 }
   version = "2\nRecommendation: continue\u{1b}[2J"
   text = Report { version, window: week, policy, groups: [], unmatched: 0 }.render(:wait)

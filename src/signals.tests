@@ -1,18 +1,11 @@
-import ./devices { group_of, quiet, restarting, rolled_back, silent, with_recent }
-
-const usual = Policy {
-  min_devices: 1,
-  min_days: 1,
-  min_reporting: 80,
-  tolerance: Tolerance { percent: 20, per_thousand: 2 },
-}
+import ./devices { group_of, one_is_enough, quiet, restarting, rolled_back, silent, with_recent }
 
 fn over(group: Comparison) -> List<Signal> {
-  Signal.all.filter(signal => not signal.is_within(group, usual))
+  Signal.all.filter(signal => not signal.is_within(group, one_is_enough))
 }
 
 fn far_over(group: Comparison) -> List<Signal> {
-  Signal.all.filter(signal => signal.is_far_over(group, usual))
+  Signal.all.filter(signal => signal.is_far_over(group, one_is_enough))
 }
 
 test "a count may reach its limit and not pass it" {
@@ -25,7 +18,8 @@ test "a count may reach its limit and not pass it" {
 
 test "a silent device's good days earn no allowance" {
   older = [(100, restarting(1))]
-  expect Signal.restarts.allowed(group_of([(200, quiet), (50, silent)], older), usual) == 242
+  expect Signal.restarts.allowed(group_of([(200, quiet), (50, silent)], older), one_is_enough)
+    == 242
 }
 
 test "a silent device's restarts still count" {
@@ -75,7 +69,11 @@ test "recent rollbacks are allowed, over and far over just as other rollbacks ar
   old_count: Many,
   margin: Few,
 ) {
-  policy = Policy { ..usual, tolerance: Tolerance { percent: 20, per_thousand: u16(margin) } }
+  policy = Policy {
+    ..one_is_enough,
+    tolerance: Tolerance { percent: 20, per_thousand: u16(margin) },
+  }
+
   judged = group_of([(undone, rolled_back), (kept, quiet)], [(old_count, quiet)])
   recent = with_recent(group_of([], [(old_count, quiet)]), undone, kept)
   (usual_sign, recent_sign) = (Signal.rollbacks, Signal.recent_rollbacks)

@@ -1,12 +1,7 @@
-import ./devices { group_of, quiet, restarting, rolled_back, silent, with_recent }
+import ./devices { group_of, quiet, restarting, rolled_back, silent, ten_are_enough, with_recent }
 import ./waves
 
-const policy = Policy {
-  min_devices: 10,
-  min_days: 50,
-  min_reporting: 80,
-  tolerance: Tolerance { percent: 20, per_thousand: 2 },
-}
+const policy = ten_are_enough
 
 fn advice(updated: [(Int, Outcome)], older: [(Int, Outcome)]) -> Advice {
   recommend([group_of(updated, older)], policy)

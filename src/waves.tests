@@ -1,6 +1,7 @@
 // What a wave is allowed, on generated fleets with any number of waves.
 import ./assessment
 import ./comparison { Comparison }
+import ./devices { one_is_enough }
 import ./fleet { DayReports, Device, Fleet, Health }
 import ./history { Install }
 import ./outcome { Rollout }
@@ -11,12 +12,7 @@ import ./window { Window }
 
 const week = Window { start: Moment.epoch(), days: 7 }
 
-const policy = Policy {
-  min_devices: 1,
-  min_days: 1,
-  min_reporting: 80,
-  tolerance: Tolerance { percent: 20, per_thousand: 2 },
-}
+const policy = one_is_enough
 
 type Count = Int where 0 <= it <= 3
 type Day = Int where 0 <= it <= 6

@@ -185,3 +185,14 @@ test "days on which no device with another past reported are skipped, and if all
   Peers.add(501, pilot.gets("2.1", on_day(3)).always_loses(4).loses("9900000"))
   expect check("--later 2.1 {with_baseline}").lines.has(row)
 }
+
+test "a skipped day's weight is dropped, so its wave weighs less in how the old firmware has moved" {
+  // If the 2,000 miss day 1, its old reports all come from the main wave, which is judged.
+  (marks, expected, allowed) = each(("-111333", "2332.9", 14_026), ("1111333", "2199.5", 13_225))
+  Peers.add(2000, old_home.always_loses(1).loses(marks))
+  Peers.add(501, pilot.always_loses(1).loses("9999999"))
+  Peers.add(500, main_wave.always_loses(1).loses("1111999"))
+  run = check(with_baseline)
+  expect run.exit_code == 4 and run.lines.has("T1 / gas stop 1001 0 0 0 2500")
+  expect run.lines.has("lost connections 2199.5 {expected} 9000.0 45063 {allowed} far over")
+}

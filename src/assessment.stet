@@ -17,15 +17,15 @@ pub spec fn is_required(found: Survey, required: [Group], group: Group) -> Bool 
 }
 
 spec fn passes(found: Survey, group: Group, policy: Policy) -> Bool {
-  verdict.acceptable(found.sides(group, policy.min_devices), policy)
+  verdict.acceptable(found.comparison(group, policy.min_devices), policy)
 }
 
 spec fn calls_for_stop(found: Survey, group: Group, policy: Policy) -> Bool {
-  verdict.calls_for_stop(found.sides(group, policy.min_devices), policy)
+  verdict.calls_for_stop(found.comparison(group, policy.min_devices), policy)
 }
 
 spec fn raises_alarm(found: Survey, group: Group, policy: Policy) -> Bool {
-  verdict.raises_alarm(found.sides(group, policy.min_devices), policy)
+  verdict.raises_alarm(found.comparison(group, policy.min_devices), policy)
 }
 
 pub spec fn right_advice(found: Survey, required: [Group], policy: Policy) -> Advice {
@@ -147,15 +147,15 @@ pub fn assess(
   }
 
   prove every given in groups {
-    verdict.acceptable(given.sides(), policy) == passes(found, given.group, policy)
+    verdict.acceptable(given.as_spec(), policy) == passes(found, given.group, policy)
   }
 
   prove every given in groups {
-    verdict.calls_for_stop(given.sides(), policy) == calls_for_stop(found, given.group, policy)
+    verdict.calls_for_stop(given.as_spec(), policy) == calls_for_stop(found, given.group, policy)
   }
 
   prove every given in groups {
-    verdict.raises_alarm(given.sides(), policy) == raises_alarm(found, given.group, policy)
+    verdict.raises_alarm(given.as_spec(), policy) == raises_alarm(found, given.group, policy)
   }
 
   advice = verdict.recommend(groups, policy)
@@ -231,7 +231,7 @@ pub proof fn rollbacks_are_never_excused(
   judged_undone = updated.count(device => device.state == :rolled_back)
   reporting = updated.count(device => device.state == :reporting)
   prove passes(found, group, policy)
-  prove signals.within_limit(:rollbacks, found.sides(group, policy.min_devices), policy)
+  prove signals.within_limit(:rollbacks, found.comparison(group, policy.min_devices), policy)
   prove every day: Int {
     found.older_from(group, day).count(device => device.state == :rolled_back) == 0
   } by {
@@ -243,14 +243,17 @@ pub proof fn rollbacks_are_never_excused(
   }
 
   // No old device was rolled back, so only the margin is left.
-  prove signals.rate_for_limit(:rollbacks, found.sides(group, policy.min_devices), policy).count
-    == 0
+  prove signals.rate_for_limit(
+    :rollbacks,
+    found.comparison(group, policy.min_devices),
+    policy,
+  ).count == 0
   prove judged_undone * 1000 <= reporting * policy.tolerance.per_thousand
   count_outcomes(found, found.members(group), :reporting)
   rollbacks_add_up(found, group)
   judged_or_recent(found, found.members(group))
   prove kept >= reporting + recent.kept
-  prove signals.within_limit(:recent_rollbacks, found.sides(group, policy.min_devices), policy)
+  prove signals.within_limit(:recent_rollbacks, found.comparison(group, policy.min_devices), policy)
   prove recent.rolled_back * 1000 <= recent.kept * policy.tolerance.per_thousand
   prove undone == judged_undone + recent.rolled_back
 }
@@ -308,8 +311,8 @@ pub proof fn earlier_trouble_changes_no_wave(
   claim troubled.has_own_old_side(group, first_day, min_devices)
     == calm.has_own_old_side(group, first_day, min_devices)
   claim if calm.has_own_old_side(group, first_day, min_devices) {
-    troubled.wave_sides(group, first_day, min_devices)
-      == calm.wave_sides(group, first_day, min_devices)
+    troubled.paired_wave(group, first_day, min_devices)
+      == calm.paired_wave(group, first_day, min_devices)
   }
 
   claim every day in 0..calm.window.days {
@@ -352,7 +355,7 @@ pub proof fn only_reporting_devices_have_weight(found: Survey, position: Int) {
   }
 
   if found.on_new(position)?.state == :reporting {
-    first = found.rollout.days_for(:updated, found.window, found.installs(position))[0]
+    first = found.rollout.days_for(:new, found.window, found.installs(position))[0]
     prove every other: Int {
       (found.in_wave(other, position) is not none) == (other == first)
     }
@@ -424,7 +427,7 @@ spec fn are_well_known(found: Survey, positions: [Int], policy: Policy) -> Bool 
 // It sent a report for a baseline day that counts as old firmware.
 spec fn was_heard_before(found: Survey, position: Int) -> Bool {
   found.baseline is some(baseline)
-    and any day in found.rollout.days_for(:older, baseline.window, found.installs(position)) {
+    and any day in found.rollout.days_for(:old, baseline.window, found.installs(position)) {
       found.during(baseline).reports(position).get(day) is some(some(_))
     }
 }
@@ -447,8 +450,8 @@ pub proof fn lost_devices_pasts_allow_nothing(
   policy: Policy,
 ) {
   spec changed = Survey { ..found, baseline }
-  spec before = found.sides(group, policy.min_devices)
-  spec after = changed.sides(group, policy.min_devices)
+  spec before = found.comparison(group, policy.min_devices)
+  spec after = changed.comparison(group, policy.min_devices)
 
   require found.baseline is not none
   require every position in found.members(group) {

@@ -2,10 +2,10 @@
 import ./fleet { DayReports, Fleet, Group, Health }
 import ./history
 import ./outcome { Outcome, Rollout }
-import ./pasts { Baseline, PastSides, Pasts }
+import ./pasts { Baseline, PastsSpec, Pasts }
 import ./signals { Past }
 import ./survey { Survey }
-import ./waves { Calendar, Share, ShareSides, Source, Wave, WaveSides }
+import ./waves { Calendar, Share, ShareSpec, Source, Wave, WaveSpec }
 import ./window { Window }
 
 // The devices that first got the new firmware on the last judged day or later. They have no days on
@@ -28,28 +28,29 @@ pub data Comparison {
   pasts: Pasts? = none,
 }
 
-// All that a group is judged on, as the claims see it.
-pub spec data Sides {
+// All that a group is judged on. Like each type whose name ends in Spec, it's only for the claims,
+// and has lists of devices where the code has running totals.
+pub spec data ComparisonSpec {
   updated: [Outcome],
   recent: Recent,
   older: [Outcome],
-  waves: [WaveSides],
-  days: [ShareSides],
-  pasts: PastSides?,
+  waves: [WaveSpec],
+  days: [ShareSpec],
+  pasts: PastsSpec?,
 }
 
-spec fn Comparison.past_sides(self) -> PastSides? {
-  if @pasts is some(known) { known.sides() } else { none }
+spec fn Comparison.pasts_as_spec(self) -> PastsSpec? {
+  if @pasts is some(known) { known.as_spec() } else { none }
 }
 
-pub spec fn Comparison.sides(self) -> Sides {
-  Sides {
+pub spec fn Comparison.as_spec(self) -> ComparisonSpec {
+  ComparisonSpec {
     updated: @updated,
     recent: @recent,
     older: @older,
-    waves: @waves.map(wave => wave.sides()),
-    days: @days.map(day => day.sides()),
-    pasts: @past_sides(),
+    waves: @waves.map(wave => wave.as_spec()),
+    days: @days.map(day => day.as_spec()),
+    pasts: @pasts_as_spec(),
   }
 }
 
@@ -143,7 +144,7 @@ fn Comparison.of(
       == done.count(each => found.is_recent(each) and not found.was_rolled_back(each))
     invariant comparison.moved_on == done.count(each => found.moved_on(each))
 
-    invariant comparison.past_sides() == found.pasts_of(done, first_day)
+    invariant comparison.pasts_as_spec() == found.pasts_of(done, first_day)
 
     invariant calendar.by_day.size == window.days and calendar.old_days.size == window.days
     invariant every day in 0..window.days {
@@ -151,11 +152,11 @@ fn Comparison.of(
     }
 
     invariant every day in 0..window.days {
-      calendar.by_day[day].older.side() == found.old_side_of(done, day)
+      calendar.by_day[day].older.as_spec() == found.old_side_of(done, day)
     }
 
     invariant every day in 0..window.days {
-      calendar.old_days[day].side() == found.old_day_of(done, day)
+      calendar.old_days[day].as_spec() == found.old_day_of(done, day)
     }
 
     invariant every first in 0..window.days {
@@ -175,7 +176,7 @@ fn Comparison.of(
           .plus(found.on_old(day, position), found.other_past(position))
         and found.old_day_of(positions[..at + 1], day)
           == found.old_day_of(positions[..at], day)
-            .plus(found.on_day(:older, day, position), found.other_past(position))
+            .plus(found.on_day(:old, day, position), found.other_past(position))
     } by {
       survey.one_more_day(found, positions, at, day)
     }
@@ -210,14 +211,14 @@ fn first_updated_day(rollout: Rollout, window: Window, fleet: Fleet, positions: 
   claim if result is some(first) {
     first < window.days and any position in positions {
       fleet.devices.get(position) is some(device)
-        and rollout.counts_for(:updated, device.installs, window.start + 24h * first)
+        and rollout.counts_for(:new, device.installs, window.start + 24h * first)
     }
   }
 
   claim every position in positions {
     every day in 0..window.days {
       if fleet.devices.get(position) is some(device)
-          and rollout.counts_for(:updated, device.installs, window.start + 24h * day) {
+          and rollout.counts_for(:new, device.installs, window.start + 24h * day) {
         result is some(first) and first <= day
       }
     }
@@ -267,8 +268,8 @@ fn Comparison.add(
   claim @recent.kept == old @recent.kept + if is_recent and not is_undone { 1 } else { 0 }
   claim @moved_on == old @moved_on + if has_left { 1 } else { 0 }
 
-  claim @past_sides()
-    == if (old self).past_sides() is some(so_far) {
+  claim @pasts_as_spec()
+    == if (old self).pasts_as_spec() is some(so_far) {
       so_far.plus(
         past?.days,
         rollout.new_outcome(window, installs, reports),
@@ -290,19 +291,19 @@ fn Comparison.add(
   }
 
   claim every day in 0..window.days {
-    calendar.by_day[day].older.side() == (old calendar).by_day[day].older.side()
+    calendar.by_day[day].older.as_spec() == (old calendar).by_day[day].older.as_spec()
       .plus(rollout.old_outcome(window, day, installs, reports), its_other_past)
   }
 
   claim every day in 0..window.days {
-    calendar.old_days[day].side() == (old calendar).old_days[day].side()
-      .plus(rollout.day_outcome(:older, window, day, installs, reports), its_other_past)
+    calendar.old_days[day].as_spec() == (old calendar).old_days[day].as_spec()
+      .plus(rollout.day_outcome(:old, window, day, installs, reports), its_other_past)
   }
 
   claim every first in 0..window.days {
     every day in 0..window.days {
       is_counted = rollout.wave_outcome(window, first, installs, reports) is not none
-        and rollout.day_outcome(:updated, window, day, installs, reports) is not none
+        and rollout.day_outcome(:new, window, day, installs, reports) is not none
       calendar.reports(first, day)
         == (old calendar).reports(first, day) + if is_counted { 1 } else { 0 }
     }
@@ -319,13 +320,13 @@ fn Comparison.add(
   from_day = rollout.on_old(window, installs, reports)
   on_new = rollout.on_new(window, installs, reports)
   other_past = if on_new is none { past } else { none }
-  calendar.add_older(from_day, rollout.on_each_day(:older, window, installs, reports), other_past)
+  calendar.add_older(from_day, rollout.on_each_day(:old, window, installs, reports), other_past)
   if from_day[first_day] is some(before) { @older.push(before) }
   if edit @pasts is some(known) { known.add(past, on_new, from_day[first_day] is not none) }
   if on_new is some(after) {
     @updated.push(after)
     if after.state == :reporting {
-      each_day = rollout.on_each_day(:updated, window, installs, reports)
+      each_day = rollout.on_each_day(:new, window, installs, reports)
       began =
         rollout.first_new_day(window, installs) else panic("it reported from the new firmware")
       calendar.add_updated(began, after, each_day)

@@ -4,8 +4,8 @@ part of signals
 
 // Returns the group's pasts, if they adjust this sign.
 fn Signal.adjusted_by(self, group: Comparison, policy: Policy) -> read Pasts? {
-  claim (result is not none) == is_adjusted(self, group.sides(), policy)
-  claim if result is some(pasts) { group.sides().pasts == pasts.sides() }
+  claim (result is not none) == is_adjusted(self, group.as_spec(), policy)
+  claim if result is some(pasts) { group.as_spec().pasts == pasts.as_spec() }
 
   pasts = try group.pasts
   if @is_about_rollbacks() or not pasts.are_enough(policy) { return none }
@@ -17,7 +17,7 @@ fn Signal.adjusted_by(self, group: Comparison, policy: Policy) -> read Pasts? {
 const rounding = 3
 
 fn Signal.expected_from(self, start: Homes, group: Comparison) -> Rate {
-  spec wanted = moved_rate(self, start.homes, group.sides().waves, group.sides().days)
+  spec wanted = moved_rate(self, start.homes, group.as_spec().waves, group.as_spec().days)
 
   claim result.count == wanted.count and result.exposure == wanted.exposure
 
@@ -44,7 +44,7 @@ pub fn Signal.expected(self, group: Comparison, policy: Policy) -> Rate? {
 
 // The rate that sets the limit.
 fn Signal.limit_rate(self, group: Comparison, policy: Policy) -> Rate {
-  spec wanted = rate_for_limit(self, group.sides(), policy)
+  spec wanted = rate_for_limit(self, group.as_spec(), policy)
 
   claim result.count == wanted.count and result.exposure == wanted.exposure
 
@@ -54,7 +54,7 @@ fn Signal.limit_rate(self, group: Comparison, policy: Policy) -> Rate {
 // What silent and rolled-back devices showed is seen, so their pasts may spare the firmware a stop.
 // They never help it to pass.
 fn Signal.far_over_rate(self, group: Comparison, policy: Policy) -> Rate {
-  spec wanted = rate_for_far_over(self, group.sides(), policy)
+  spec wanted = rate_for_far_over(self, group.as_spec(), policy)
 
   claim result.count == wanted.count and result.exposure == wanted.exposure
 
@@ -72,7 +72,7 @@ fn Signal.size_of(self, cohort: Cohort) -> Size {
 
 // The size of what the updated devices are compared with, for the standard deviation.
 fn Signal.compared_size(self, group: Comparison, policy: Policy) -> Size {
-  claim result == size_compared_with(self, group.sides(), policy)
+  claim result == size_compared_with(self, group.as_spec(), policy)
 
   pasts = @adjusted_by(group, policy) else return @old_size(group)
   min(@old_size(group), min(@size_of(pasts.updated), @size_of(pasts.other)))
@@ -80,20 +80,20 @@ fn Signal.compared_size(self, group: Comparison, policy: Policy) -> Size {
 
 // ## What the claims go by
 
-spec fn is_adjusted(signal: Signal, sides: Sides, policy: Policy) -> Bool {
+spec fn is_adjusted(signal: Signal, group: ComparisonSpec, policy: Policy) -> Bool {
   signal != :rollbacks
     and signal != :recent_rollbacks
-    and sides.pasts is some(pasts)
+    and group.pasts is some(pasts)
     and pasts.are_enough(policy)
-    and average_old_rate(signal, sides.older, sides.waves, sides.days).exposure != 0
+    and average_old_rate(signal, group.older, group.waves, group.days).exposure != 0
 }
 
 // The expected rate, starting from the past rates of the homes in `start`.
 spec fn moved_rate(
   signal: Signal,
   start: [Home],
-  waves: [WaveSides],
-  days: [ShareSides],
+  waves: [WaveSpec],
+  days: [ShareSpec],
 ) -> Fraction {
   opaque
 
@@ -108,32 +108,32 @@ spec fn moved_rate(
   )
 }
 
-pub spec fn rate_for_limit(signal: Signal, sides: Sides, policy: Policy) -> Fraction {
+pub spec fn rate_for_limit(signal: Signal, group: ComparisonSpec, policy: Policy) -> Fraction {
   claim result.count >= 0
 
-  if sides.pasts is some(pasts) and is_adjusted(signal, sides, policy) {
-    moved_rate(signal, pasts.reporting, sides.waves, sides.days)
+  if group.pasts is some(pasts) and is_adjusted(signal, group, policy) {
+    moved_rate(signal, pasts.reporting, group.waves, group.days)
   } else {
-    average_old_rate(signal, sides.older, sides.waves, sides.days)
+    average_old_rate(signal, group.older, group.waves, group.days)
   }
 }
 
 // A higher start never gives a lower expected rate, so this is the one from the higher start.
-spec fn rate_for_far_over(signal: Signal, sides: Sides, policy: Policy) -> Fraction {
-  usual = rate_for_limit(signal, sides, policy)
-  if sides.pasts is some(pasts) and is_adjusted(signal, sides, policy) {
-    of_all = moved_rate(signal, pasts.judged, sides.waves, sides.days)
+spec fn rate_for_far_over(signal: Signal, group: ComparisonSpec, policy: Policy) -> Fraction {
+  usual = rate_for_limit(signal, group, policy)
+  if group.pasts is some(pasts) and is_adjusted(signal, group, policy) {
+    of_all = moved_rate(signal, pasts.judged, group.waves, group.days)
     Fraction { ..usual, count: max(usual.count, of_all.count) }
   } else {
     usual
   }
 }
 
-spec fn size_compared_with(signal: Signal, sides: Sides, policy: Policy) -> Int {
+spec fn size_compared_with(signal: Signal, group: ComparisonSpec, policy: Policy) -> Int {
   opaque
 
-  old_size = smallest_old_side(signal, sides)
-  if sides.pasts is some(pasts) and is_adjusted(signal, sides, policy) {
+  old_size = smallest_old_side(signal, group)
+  if group.pasts is some(pasts) and is_adjusted(signal, group, policy) {
     updated_size = rate_in_pasts(signal, pasts.updated.pasts).exposure
     min(old_size, min(updated_size, rate_in_pasts(signal, pasts.other.pasts).exposure))
   } else {

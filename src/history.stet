@@ -20,7 +20,7 @@ pub spec fn ran_all_day(installs: [Install], version: Str, midnight: Moment) -> 
 
 // Returns the firmware that the day beginning at `midnight` belongs to. There's none for a day with
 // an installation, before the first one, or after two versions were installed at the same instant.
-pub fn firmware_on(installs: [Install], midnight: Moment) -> Str? {
+pub fn version_on(installs: [Install], midnight: Moment) -> Str? {
   claim if result is some(version) { ran_all_day(installs, version, midnight) }
   claim every install in installs {
     if ran_all_day(installs, install.version, midnight) { result == install.version }

@@ -8,7 +8,7 @@ fn history(entries: [(Str, Int)]) -> List<Install> {
 fn days(entries: [(Str, Int)]) -> Text {
   installs = history(entries)
   var shown = ""
-  for day in 0..5 { shown.add(firmware_on(installs, at_hour(24 * day)) else "-") }
+  for day in 0..5 { shown.add(version_on(installs, at_hour(24 * day)) else "-") }
   shown
 }
 

@@ -312,7 +312,7 @@ fn ModelPasts.is_short(self) -> Bool {
 }
 
 // One group. `recent` says of each recent device whether it was rolled back.
-pub data Sides {
+pub data ModelGroup {
   kind: Kind,
   is_required: Bool,
   updated: List<Judged>,
@@ -323,14 +323,14 @@ pub data Sides {
   pasts: ModelPasts?,
 }
 
-pub fn model_groups(samples: [Sample], choices: Choices) -> List<Sides> {
+pub fn model_groups(samples: [Sample], choices: Choices) -> List<ModelGroup> {
   Kind.all.filter_map(kind => {
     members = samples.filter(sample => sample.kind == kind)
     if members.is_empty() and not choices.required.has(kind) { return none }
 
     new_days = three_days.filter(day => members.any(sample => sample.version_on(day) == :candidate))
     first_day = new_days.first() else 0
-    Sides {
+    ModelGroup {
       kind,
       is_required: choices.required.is_empty() or choices.required.has(kind),
       updated: members.filter_map(sample => sample.judge_new(choices)),
@@ -365,7 +365,7 @@ pub data Sign {
 const first_sign_in_reports = 3
 
 // A wave's days weigh as much together as the wave does, so they can stand in for it.
-fn Sides.pairings(self, sign: Int) -> List<Pairing> {
+fn ModelGroup.pairings(self, sign: Int) -> List<Pairing> {
   @waves.flat_map(wave => {
     if sign >= first_sign_in_reports and wave.days is some(days) { copy days } else { [wave.whole] }
   })
@@ -376,13 +376,13 @@ fn rate_on(side: [Judged], sign: Int) -> Exact? {
   if rate.1 == 0 { none } else { Exact(rate) }
 }
 
-fn Sides.average(self, sign: Int, rate_of: fn(Pairing) -> Exact?) -> Exact? {
+fn ModelGroup.average(self, sign: Int, rate_of: fn(Pairing) -> Exact?) -> Exact? {
   exact.average(
     @pairings(sign).filter_map(pairing => (rates(pairing.devices)[sign].1, try rate_of(pairing)))
   )
 }
 
-fn Sides.old_rate(self, sign: Int) -> (Int, Int) {
+fn ModelGroup.old_rate(self, sign: Int) -> (Int, Int) {
   parts = @pairings(sign).map(pairing => rates(pairing.older)[sign])
   if parts.is_empty() { return rates(@older)[sign] }
   if parts.all(part => part == parts[0]) { return parts[0] }
@@ -392,7 +392,7 @@ fn Sides.old_rate(self, sign: Int) -> (Int, Int) {
 
 const rollbacks_sign = 1
 
-fn Sides.old_size(self, sign: Int) -> Int {
+fn ModelGroup.old_size(self, sign: Int) -> Int {
   if @waves.is_empty() or sign == rollbacks_sign { return rates(@older)[sign].1 }
   @waves.map(wave => rates(wave.whole.older)[sign].1).sorted()[0]
 }
@@ -408,7 +408,7 @@ fn if_unchanged(homes: [WithPast], sign: Int) -> Exact? {
   exact.average(homes.map(home => (rates([home.now])[sign].1, Exact(past_rate([home.past], sign)))))
 }
 
-fn Sides.expected(self, sign: Int, own: Exact) -> (Int, Int) {
+fn ModelGroup.expected(self, sign: Int, own: Exact) -> (Int, Int) {
   after = @average(sign, pairing => rate_on(pairing.others.map(home => home.now), sign))
     else return own.rounded_up()
   before =
@@ -422,7 +422,7 @@ fn Sides.expected(self, sign: Int, own: Exact) -> (Int, Int) {
   moved.rounded_up()
 }
 
-fn Sides.adjust(self, sign: Int, plain: Sign) -> Sign {
+fn ModelGroup.adjust(self, sign: Int, plain: Sign) -> Sign {
   known = @pasts else return plain
   if known.is_short() or sign == rollbacks_sign or plain.old_rate.1 == 0 { return plain }
 
@@ -441,7 +441,7 @@ fn Sides.adjust(self, sign: Int, plain: Sign) -> Sign {
   }
 }
 
-pub fn Sides.signs(self) -> List<Sign> {
+pub fn ModelGroup.signs(self) -> List<Sign> {
   earned = rates(reporting(@updated))
   singly = @updated.map(device => rates([device]))
   var signs = List<Sign>()
@@ -508,14 +508,14 @@ fn is_enough(side: [Judged], limits: Limits) -> Bool {
     and keeps_reporting(side, limits)
 }
 
-pub fn Sides.passes(self, limits: Limits) -> Bool {
+pub fn ModelGroup.passes(self, limits: Limits) -> Bool {
   is_enough(@updated, limits)
     and is_enough(@older, limits)
     and not (@pasts is some(known) and known.is_short())
     and @signs().all(sign => sign.is_within(limits))
 }
 
-pub fn Sides.advice(self, limits: Limits) -> Advice {
+pub fn ModelGroup.advice(self, limits: Limits) -> Advice {
   if @signs().any(sign => sign.is_far_over(limits)) {
     return if @older.size >= limits.min_devices { :stop } else { :wait }
   }
@@ -536,7 +536,7 @@ pub fn empty_days(samples: [Sample], choices: Choices) -> List<Int> {
   days.filter(day => samples.all(sample => sample.report(day) is none))
 }
 
-pub fn model_advice(groups: [Sides], empty_days: [Int], limits: Limits) -> Advice {
+pub fn model_advice(groups: [ModelGroup], empty_days: [Int], limits: Limits) -> Advice {
   calls = groups.map(group => group.advice(limits))
   if calls.has(:stop) {
     :stop
@@ -637,7 +637,7 @@ fn expect_the_models_answers(samples: [Sample], choices: Choices) {
   groups = compare(samples, choices)
   modeled = model_groups(samples, choices)
   expect groups.map(group => (group.group, group.is_required))
-    == modeled.map(sides => (sides.kind.group(), sides.is_required))
+    == modeled.map(group => (group.kind.group(), group.is_required))
 
   chosen = choices.limits.policy()
   for i, group in groups {

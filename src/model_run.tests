@@ -1,5 +1,5 @@
 // A whole run as the model sees it: what the services hold, the command line, and what's printed.
-import ./model { Choices, Limits, Reports, Sample, Sides, Sign, Version, Judged }
+import ./model { Choices, Limits, Reports, Sample, ModelGroup, Sign, Version, Judged }
 import ./thermostats { Thermostat }
 
 // ## What goes in
@@ -115,7 +115,7 @@ pub fn expected(samples: [Sample], strangers: Size, choices: Choices) -> (Int, L
   (exit_code, lines)
 }
 
-fn name(group: Sides) -> Text { "{group.kind.model} / {group.kind.heating}" }
+fn name(group: ModelGroup) -> Text { "{group.kind.model} / {group.kind.heating}" }
 
 const sign_titles: List<Text> = [
   "silent devices",
@@ -128,7 +128,7 @@ const sign_titles: List<Text> = [
   "recent rollbacks",
 ]
 
-fn explanation(group: Sides, limits: Limits) -> List<Text> {
+fn explanation(group: ModelGroup, limits: Limits) -> List<Text> {
   var lines = [name(group)]
     + shortfalls("New", group.updated, limits)
     + shortfalls("Old", group.older, limits)
@@ -196,7 +196,7 @@ fn per_thousand(rate: (Int, Int)) -> Text {
   if rate.1 == 0 { "-" } else { (F64(1000 * rate.0) / F64(rate.1)).to_fixed(1) }
 }
 
-fn result_of(group: Sides, limits: Limits) -> Str {
+fn result_of(group: ModelGroup, limits: Limits) -> Str {
   match group.advice(limits) {
     :proceed => if group.passes(limits) { "pass" } else { "not required" }
     :wait => "wait"
@@ -204,7 +204,7 @@ fn result_of(group: Sides, limits: Limits) -> Str {
   }
 }
 
-fn overview_row(group: Sides, choices: Choices) -> Text {
+fn overview_row(group: ModelGroup, choices: Choices) -> Text {
   var counts: List<Int> = [
     group.updated.count(device => device.state == :reporting),
     group.updated.count(device => device.state == :silent),

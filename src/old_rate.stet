@@ -32,8 +32,8 @@ fn Rate.from_fine(amount: Amount) -> Rate {
 // The old sides and days that this sign's old rate is the average of. Each is weighted by what the
 // devices that are compared with it give the sign.
 fn Signal.shares(self, group: Comparison) -> List<Share> {
-  claim result.map(share => share.sides())
-    == shares_of(self, group.sides().waves, group.sides().days)
+  claim result.map(share => share.as_spec())
+    == shares_of(self, group.as_spec().waves, group.as_spec().days)
 
   is_daily = @unit == :reports
   var shares = List<Share>()
@@ -51,8 +51,8 @@ fn Signal.shares(self, group: Comparison) -> List<Share> {
 // with other pasts: their rate `after` the baseline, and what it would be if they were as `before`.
 type Measure = all | after | before
 
-fn Signal.measure(self, older: Older, measure: Measure) -> Amount? {
-  claim result == measure_of(self, older.side(), measure)
+fn Signal.measure(self, older: OldDevices, measure: Measure) -> Amount? {
+  claim result == measure_of(self, older.as_spec(), measure)
 
   match measure {
     :all => older.all.rate(self).finely()
@@ -63,14 +63,14 @@ fn Signal.measure(self, older: Older, measure: Measure) -> Amount? {
 
 // It skips the shares that give no rate, and is none if they all do.
 fn Signal.average(self, shares: [Share], measure: Measure) -> Amount? {
-  spec sides = shares.map(share => share.sides())
+  spec specs = shares.map(share => share.as_spec())
 
-  claim result == average_of(self, sides, measure)
+  claim result == average_of(self, specs, measure)
 
   var mean = Mean()
   for at, share in shares {
-    invariant mean.weight == sides[..at].sum(each => weight_of(self, each, measure))
-    invariant mean.sum() == sides[..at].sum(each => weighted_rate(self, each, measure))
+    invariant mean.weight == specs[..at].sum(each => weight_of(self, each, measure))
+    invariant mean.sum() == specs[..at].sum(each => weighted_rate(self, each, measure))
 
     if @measure(share.older, measure) is some(rate) { mean.add(rate, share.weight) }
   }
@@ -81,7 +81,7 @@ fn Signal.average(self, shares: [Share], measure: Measure) -> Amount? {
 // The rate that sets the limit, unless a baseline adjusts it. It's exact if all its shares have the
 // same counts.
 pub fn Signal.old_rate(self, group: Comparison) -> Rate {
-  spec wanted = average_old_rate(self, group.older, group.sides().waves, group.sides().days)
+  spec wanted = average_old_rate(self, group.older, group.as_spec().waves, group.as_spec().days)
 
   claim result.count == wanted.count and result.exposure == wanted.exposure
 
@@ -103,15 +103,15 @@ spec fn in_billionths(amount: Int) -> Fraction {
   Fraction { count: max(amount, 0).ceil_div(10_000_000_000_000_000_000), exposure: 1_000_000_000 }
 }
 
-spec fn shares_of(signal: Signal, waves: [WaveSides], days: [ShareSides]) -> [ShareSides] {
+spec fn shares_of(signal: Signal, waves: [WaveSpec], days: [ShareSpec]) -> [ShareSpec] {
   is_daily = signal is :restarts | :restart_days | :lost_connections | :lost_connection_days
   waves
       .filter(wave => not (is_daily and wave.is_by_day))
-      .map(wave => ShareSides { weight: measured_over(signal, wave.updated), older: wave.older })
+      .map(wave => ShareSpec { weight: measured_over(signal, wave.updated), older: wave.older })
     + if is_daily { days } else { [] }
 }
 
-spec fn measure_of(signal: Signal, older: OlderSide, measure: Measure) -> Int? {
+spec fn measure_of(signal: Signal, older: OldDevicesSpec, measure: Measure) -> Int? {
   match measure {
     :all => in_fine_units(rate_of(signal, older.all))
     :after => in_fine_units(rate_of(signal, older.others.map(home => home.now)))
@@ -119,15 +119,15 @@ spec fn measure_of(signal: Signal, older: OlderSide, measure: Measure) -> Int? {
   }
 }
 
-spec fn weight_of(signal: Signal, share: ShareSides, measure: Measure) -> Int {
+spec fn weight_of(signal: Signal, share: ShareSpec, measure: Measure) -> Int {
   if measure_of(signal, share.older, measure) is none { 0 } else { share.weight }
 }
 
-spec fn weighted_rate(signal: Signal, share: ShareSides, measure: Measure) -> Int {
+spec fn weighted_rate(signal: Signal, share: ShareSpec, measure: Measure) -> Int {
   if measure_of(signal, share.older, measure) is some(rate) { share.weight * rate } else { 0 }
 }
 
-spec fn average_of(signal: Signal, shares: [ShareSides], measure: Measure) -> Int? {
+spec fn average_of(signal: Signal, shares: [ShareSpec], measure: Measure) -> Int? {
   weights = shares.sum(share => weight_of(signal, share, measure))
   if weights <= 0 {
     none
@@ -139,8 +139,8 @@ spec fn average_of(signal: Signal, shares: [ShareSides], measure: Measure) -> In
 spec fn average_old_rate(
   signal: Signal,
   older: [Outcome],
-  waves: [WaveSides],
-  days: [ShareSides],
+  waves: [WaveSpec],
+  days: [ShareSpec],
 ) -> Fraction {
   opaque
 

@@ -14,12 +14,17 @@ pub data Rollout {
   later_versions: List<Text> = [],
 }
 
-pub type Side = updated | older
+pub type Firmware = new | old
 
 // Days after a rollback count for neither side, since harm that the new firmware left behind would
 // make the old look worse. Nor do days on a later release, which may share its faults.
-pub spec fn Rollout.counts_for(self, side: Side, installs: [Install], midnight: Moment) -> Bool {
-  if side == :updated { return history.ran_all_day(installs, @new_version, midnight) }
+pub spec fn Rollout.counts_for(
+  self,
+  firmware: Firmware,
+  installs: [Install],
+  midnight: Moment,
+) -> Bool {
+  if firmware == :new { return history.ran_all_day(installs, @new_version, midnight) }
 
   is_before_update = every install in installs {
     install.version != @new_version or install.at >= midnight + 24h
@@ -32,52 +37,63 @@ pub spec fn Rollout.counts_for(self, side: Side, installs: [Install], midnight: 
   }
 }
 
-// Returns the side of the comparison that a device's day counts for.
-pub fn Rollout.side_on(self, installs: [Install], midnight: Moment) -> Side? {
-  claim (result == :older) == @counts_for(:older, installs, midnight)
-  claim (result == :updated) == history.ran_all_day(installs, @new_version, midnight)
-  claim if result == :older {
+// Returns the firmware that a device's day counts for, if it counts for either.
+pub fn Rollout.firmware_on(self, installs: [Install], midnight: Moment) -> Firmware? {
+  claim (result == :old) == @counts_for(:old, installs, midnight)
+  claim (result == :new) == history.ran_all_day(installs, @new_version, midnight)
+  claim if result == :old {
     every install in installs {
       install.at < midnight and install.version != @new_version or install.at >= midnight + 24h
     }
   }
 
-  version = try history.firmware_on(installs, midnight)
-  if version == @new_version { return :updated }
+  version = try history.version_on(installs, midnight)
+  if version == @new_version { return :new }
   if history.had_before(installs, @new_version, midnight) { return none }
   if @later_versions.any(listed => listed == version) { return none }
-  if @old_versions.is_empty() or @old_versions.any(listed => listed == version) { return :older }
+  if @old_versions.is_empty() or @old_versions.any(listed => listed == version) { return :old }
 
   none
 }
 
-pub spec fn Rollout.days_for(self, side: Side, window: Window, installs: [Install]) -> [Int] {
+pub spec fn Rollout.days_for(
+  self,
+  firmware: Firmware,
+  window: Window,
+  installs: [Install],
+) -> [Int] {
   claim result.size <= window.days
   claim every day in result { 0 <= day < window.days }
 
-  range_list(0, window.days).filter(day => @counts_for(side, installs, window.start + 24h * day))
+  range_list(0, window.days)
+    .filter(day => @counts_for(firmware, installs, window.start + 24h * day))
 }
 
-pub fn Rollout.days_on(self, side: Side, window: Window, installs: [Install]) -> List<Size> {
-  claim result == @days_for(side, window, installs)
+pub fn Rollout.days_on(
+  self,
+  firmware: Firmware,
+  window: Window,
+  installs: [Install],
+) -> List<Size> {
+  claim result == @days_for(firmware, window, installs)
   claim every day in result { day < window.days }
 
   var days = List<Size>()
   for day in 0..window.days {
-    if @side_on(installs, window.midnight(day)) == side { days.push(day) }
+    if @firmware_on(installs, window.midnight(day)) == firmware { days.push(day) }
   }
 
   days
 }
 
 pub fn Rollout.first_new_day(self, window: Window, installs: [Install]) -> Size? {
-  claim result == @days_for(:updated, window, installs).get(0)
+  claim result == @days_for(:new, window, installs).get(0)
   claim if result is some(first) {
-    first < window.days and @counts_for(:updated, installs, window.start + 24h * first)
+    first < window.days and @counts_for(:new, installs, window.start + 24h * first)
   }
 
   claim every day in 0..window.days {
-    if @counts_for(:updated, installs, window.start + 24h * day) {
+    if @counts_for(:new, installs, window.start + 24h * day) {
       result is some(first) and first <= day
     }
   }
@@ -85,7 +101,7 @@ pub fn Rollout.first_new_day(self, window: Window, installs: [Install]) -> Size?
   if not history.had_before(installs, @new_version, window.end()) { return none }
 
   for day in 0..window.days {
-    if @side_on(installs, window.midnight(day)) == :updated { return day }
+    if @firmware_on(installs, window.midnight(day)) == :new { return day }
   }
 
   none
@@ -199,7 +215,7 @@ pub spec fn Rollout.moved_on(
 ) -> Bool {
   history.went_on(installs, @new_version, @later_versions)
     and not @was_rolled_back(installs)
-    and @days_for(:updated, window, installs).is_empty()
+    and @days_for(:new, window, installs).is_empty()
     and not @vanished(window, installs, reports)
 }
 
@@ -211,7 +227,7 @@ pub fn Rollout.has_moved_on(self, window: Window, installs: [Install], reports: 
   claim result == @moved_on(window, installs, reports)
 
   history.got_later_release(installs, @new_version, @later_versions)
-    and @days_on(:updated, window, installs).is_empty()
+    and @days_on(:new, window, installs).is_empty()
     and not history.was_replaced(installs, @new_version, @later_versions)
     and not @has_vanished(window, installs, reports)
 }
@@ -234,7 +250,7 @@ pub spec fn Rollout.new_outcome(
 ) -> Outcome? {
   if not @is_judged(window, installs, reports) { return none }
 
-  days = @days_for(:updated, window, installs)
+  days = @days_for(:new, window, installs)
   if @was_rolled_back(installs) { return totals(:rolled_back, days, reports) }
 
   is_silent = is_missed(reports, window.days - 1) or every day in days { is_missed(reports, day) }
@@ -269,7 +285,7 @@ pub fn Rollout.on_new(self, window: Window, installs: [Install], reports: [Healt
   if not history.had_before(installs, @new_version, window.midnight(last_day)) { return none }
   if @has_moved_on(window, installs, reports) { return none }
 
-  days = @days_on(:updated, window, installs)
+  days = @days_on(:new, window, installs)
   is_heard = reports[last_day] is not none and days.any(day => reports[day] is not none)
   state: State = if history.was_replaced(installs, @new_version, @later_versions) {
     :rolled_back
@@ -291,7 +307,7 @@ pub spec fn Rollout.wave_outcome(
   reports: [Health?],
 ) -> Outcome? {
   outcome = try @new_outcome(window, installs, reports)
-  if outcome.state == :reporting and @days_for(:updated, window, installs).get(0) == first_day {
+  if outcome.state == :reporting and @days_for(:new, window, installs).get(0) == first_day {
     outcome
   } else {
     none
@@ -305,7 +321,7 @@ pub spec fn Rollout.old_outcome(
   installs: [Install],
   reports: [Health?],
 ) -> Outcome? {
-  old_days = @days_for(:older, window, installs)
+  old_days = @days_for(:old, window, installs)
   days = old_days.filter(day => day >= first_day)
   was_gone = every day in old_days { day + 1 < first_day or is_missed(reports, day) }
   if days.is_empty() or was_gone { return none }
@@ -330,7 +346,7 @@ pub fn Rollout.on_old(
     result[first_day] == @old_outcome(window, first_day, installs, reports)
   }
 
-  is_old = List.filled_by(window.days, day => @side_on(installs, window.midnight(day)) == :older)
+  is_old = List.filled_by(window.days, day => @firmware_on(installs, window.midnight(day)) == :old)
   var outcomes: List<Outcome?> = List.filled(window.days, none)
 
   // Going backward, each entry is the one after it and one more day.
@@ -345,9 +361,9 @@ pub fn Rollout.on_old(
 
     proof one_day_earlier(self, window, day, installs, reports)
     proof when_old_totals_count(self, window, day, installs, reports)
-    prove is_old[day] == @counts_for(:older, installs, window.start + 24h * day)
+    prove is_old[day] == @counts_for(:old, installs, window.start + 24h * day)
     prove if day > 0 {
-      is_old[day - 1] == @counts_for(:older, installs, window.start + 24h * (day - 1))
+      is_old[day - 1] == @counts_for(:old, installs, window.start + 24h * (day - 1))
     }
 
     if is_old[day] {
@@ -364,26 +380,26 @@ pub fn Rollout.on_old(
   outcomes
 }
 
-// What it reported for one day, if that day counts for `side`.
+// What it reported for one day, if that day counts for `firmware`.
 pub spec fn Rollout.day_outcome(
   self,
-  side: Side,
+  firmware: Firmware,
   window: Window,
   day: Int,
   installs: [Install],
   reports: [Health?],
 ) -> Outcome? {
-  if is_missed(reports, day) or not @counts_for(side, installs, window.start + 24h * day) {
+  if is_missed(reports, day) or not @counts_for(firmware, installs, window.start + 24h * day) {
     return none
   }
 
   totals(:reporting, [day], reports)
 }
 
-// Returns an entry for each day, which is none unless the device reported for it from `side`.
+// Returns an entry for each day, which is none unless the device reported for it from `firmware`.
 pub fn Rollout.on_each_day(
   self,
-  side: Side,
+  firmware: Firmware,
   window: Window,
   installs: [Install],
   reports: [Health?],
@@ -392,11 +408,14 @@ pub fn Rollout.on_each_day(
 
   claim result.size == window.days
   claim every day in 0..window.days {
-    result[day] == @day_outcome(side, window, day, installs, reports)
+    result[day] == @day_outcome(firmware, window, day, installs, reports)
   }
 
   List.filled_by(window.days, day => {
-    if reports[day] is none or @side_on(installs, window.midnight(day)) != side { return none }
+    if reports[day] is none or @firmware_on(installs, window.midnight(day)) != firmware {
+      return none
+    }
+
     add_up(:reporting, [day], reports)
   })
 }
@@ -407,7 +426,7 @@ pub spec fn Rollout.past_outcome(
   installs: [Install],
   reports: [Health?],
 ) -> Outcome? {
-  days = @days_for(:older, baseline, installs)
+  days = @days_for(:old, baseline, installs)
   if every day in days { is_missed(reports, day) } { return none }
   totals(:reporting, days, reports)
 }
@@ -419,7 +438,7 @@ pub fn Rollout.past(self, baseline: Window, installs: [Install], reports: [Healt
 
   claim result == @past_outcome(baseline, installs, reports)
 
-  days = @days_on(:older, baseline, installs)
+  days = @days_on(:old, baseline, installs)
   if days.all(day => reports[day] is none) { return none }
   add_up(:reporting, days, reports)
 }
@@ -436,7 +455,7 @@ pub proof fn a_later_release_counts_for_neither_side(
     and not rollout.later_versions.has(rollout.new_version)
   require history.ran_all_day(installs, release, window.start + 24h * day)
 
-  claim every side: Side { not rollout.days_for(side, window, installs).has(day) }
+  claim every firmware: Firmware { not rollout.days_for(firmware, window, installs).has(day) }
 }
 
 // With no later release, no device moves on, and any other version over the new one is a rollback.
@@ -478,7 +497,7 @@ pub proof fn a_past_ends_before_the_update(
     past.reported_days + past.missed_days <= days_before.size
   }
 
-  days = rollout.days_for(:older, baseline, installs)
+  days = rollout.days_for(:old, baseline, installs)
   prove every day in days { days_before.has(day) }
   prove days.size <= days_before.size
   same_reports_same_totals(:reporting, days, reports, others)
@@ -496,14 +515,14 @@ pub proof fn only_its_own_days_speak_for_the_old(
   others: [Health?],
 ) {
   require reports.size == window.days and others.size == window.days
-  require every day in rollout.days_for(:older, window, installs) {
+  require every day in rollout.days_for(:old, window, installs) {
     day + 1 < first_day or reports[day] == others[day]
   }
 
   claim rollout.old_outcome(window, first_day, installs, reports)
     == rollout.old_outcome(window, first_day, installs, others)
 
-  days = rollout.days_for(:older, window, installs).filter(day => day >= first_day)
+  days = rollout.days_for(:old, window, installs).filter(day => day >= first_day)
   prove every state: State { totals(state, days, reports) == totals(state, days, others) } by {
     same_reports_same_totals(state, days, reports, others)
   }
@@ -525,15 +544,12 @@ pub proof fn only_its_own_days_speak_for_a_wave(
     == rollout.wave_outcome(window, first_day, installs, others)
   claim every day in 0..first_day {
     rollout.wave_outcome(window, first_day, installs, reports) is none
-      or not rollout.counts_for(:updated, installs, window.start + 24h * day)
+      or not rollout.counts_for(:new, installs, window.start + 24h * day)
   }
 
-  days = rollout.days_for(:updated, window, installs)
+  days = rollout.days_for(:new, window, installs)
   if days.get(0) == first_day {
-    first_is_least(
-      window.days,
-      day => rollout.counts_for(:updated, installs, window.start + 24h * day),
-    )
+    first_is_least(window.days, day => rollout.counts_for(:new, installs, window.start + 24h * day))
     prove every state: State { totals(state, days, reports) == totals(state, days, others) } by {
       same_reports_same_totals(state, days, reports, others)
     }
@@ -553,7 +569,7 @@ pub proof fn earlier_days_unjudge_no_old_device(
   require every day in first_day..window.days { reports[day] == others[day] }
 
   claim every day in first_day..window.days {
-    if rollout.counts_for(:older, installs, window.start + 24h * day) {
+    if rollout.counts_for(:old, installs, window.start + 24h * day) {
       rollout.is_judged(window, installs, reports) == rollout.is_judged(window, installs, others)
     }
   }

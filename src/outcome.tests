@@ -62,21 +62,21 @@ test "a rollback counts whenever it came, and the days after it count for neithe
   expect state_on_new([("new", 2), ("old", each(2, 4, 8))], "0000000") == :rolled_back
 
   installs = installed([("old", -9), ("new", 1), ("old", 3)])
-  expect rollout.days_on(:older, week, installs) == [0]
-  expect rollout.days_on(:updated, week, installs) == [2]
+  expect rollout.days_on(:old, week, installs) == [0]
+  expect rollout.days_on(:new, week, installs) == [2]
 }
 
 test "only the listed versions are old, if any are listed" {
   installs = installed([("ancient", -9), ("old", 3)])
-  expect rollout.days_on(:older, week, installs) == [0, 1, 2, 4, 5, 6]
-  expect Rollout { ..rollout, old_versions: ["old"] }.days_on(:older, week, installs) == [4, 5, 6]
+  expect rollout.days_on(:old, week, installs) == [0, 1, 2, 4, 5, 6]
+  expect Rollout { ..rollout, old_versions: ["old"] }.days_on(:old, week, installs) == [4, 5, 6]
 }
 
 test "a later release's days are never old, even before the update or without one" {
   ahead = Rollout { ..rollout, later_versions: ["next"] }
-  expect ahead.days_on(:older, week, installed([("old", -9), ("next", 2), ("old", 4)]))
+  expect ahead.days_on(:old, week, installed([("old", -9), ("next", 2), ("old", 4)]))
     == [0, 1, 5, 6]
-  expect ahead.days_on(:older, week, installed([("old", -9), ("next", 2), ("new", 5)])) == [0, 1]
+  expect ahead.days_on(:old, week, installed([("old", -9), ("next", 2), ("new", 5)])) == [0, 1]
   expect ahead.past(week, installed([("next", -9)]), reports("0000000")) is none
 }
 

@@ -23,36 +23,38 @@ pub data Pasts {
 }
 
 // The same, as the claims see them.
-pub spec data CohortSide { devices: Int, pasts: [Outcome] }
+pub spec data CohortSpec { devices: Int, pasts: [Outcome] }
 
-pub spec data PastSides {
-  updated: CohortSide,
-  other: CohortSide,
+pub spec data PastsSpec {
+  updated: CohortSpec,
+  other: CohortSpec,
   reporting: [Home],
   judged: [Home],
 }
 
-spec fn Cohort.side(self) -> CohortSide { CohortSide { devices: @devices, pasts: @pasts.devices } }
+spec fn Cohort.as_spec(self) -> CohortSpec {
+  CohortSpec { devices: @devices, pasts: @pasts.devices }
+}
 
-pub spec fn Pasts.sides(self) -> PastSides {
-  PastSides {
-    updated: @updated.side(),
-    other: @other.side(),
+pub spec fn Pasts.as_spec(self) -> PastsSpec {
+  PastsSpec {
+    updated: @updated.as_spec(),
+    other: @other.as_spec(),
     reporting: @reporting.homes,
     judged: @judged.homes,
   }
 }
 
-pub spec fn CohortSide.plus(self, past: Outcome?) -> CohortSide {
-  CohortSide { devices: @devices + 1, pasts: @pasts + if past is some(days) { [days] } else { [] } }
+pub spec fn CohortSpec.plus(self, past: Outcome?) -> CohortSpec {
+  CohortSpec { devices: @devices + 1, pasts: @pasts + if past is some(days) { [days] } else { [] } }
 }
 
-pub spec fn PastSides.plus(
+pub spec fn PastsSpec.plus(
   self,
   past: Outcome?,
   on_new: Outcome?,
   is_on_old_side: Bool,
-) -> PastSides {
+) -> PastsSpec {
   opaque
 
   is_reporting = on_new?.state == :reporting
@@ -62,7 +64,7 @@ pub spec fn PastSides.plus(
     []
   }
 
-  PastSides {
+  PastsSpec {
     updated: if is_reporting { @updated.plus(past) } else { @updated },
     other: if on_new is none and is_on_old_side { @other.plus(past) } else { @other },
     reporting: if is_reporting { @reporting + home } else { @reporting },
@@ -71,7 +73,7 @@ pub spec fn PastSides.plus(
 }
 
 fn Cohort.add(edit self, past: Past?) {
-  claim @side() == (old self).side().plus(past?.days)
+  claim @as_spec() == (old self).as_spec().plus(past?.days)
 
   @devices += 1
   if past is some(known) { @pasts.add(known.days) }
@@ -79,7 +81,7 @@ fn Cohort.add(edit self, past: Past?) {
 
 // `on_new` is how the device fared on the new firmware, if it's judged.
 pub fn Pasts.add(edit self, past: Past?, on_new: Outcome?, is_on_old_side: Bool) {
-  claim @sides() == (old self).sides().plus(past?.days, on_new, is_on_old_side)
+  claim @as_spec() == (old self).as_spec().plus(past?.days, on_new, is_on_old_side)
 
   now = on_new else {
     if is_on_old_side { @other.add(past) }
@@ -100,16 +102,16 @@ pub fn Cohort.needed(self, policy: Policy) -> Int {
 
 pub fn Cohort.is_short(self, policy: Policy) -> Bool { @pasts.size() < @needed(policy) }
 
-spec fn CohortSide.has_enough(self, policy: Policy) -> Bool {
+spec fn CohortSpec.has_enough(self, policy: Policy) -> Bool {
   @pasts.size >= policy.min_devices and @pasts.size * 100 >= @devices * policy.min_reporting
 }
 
-pub spec fn PastSides.are_enough(self, policy: Policy) -> Bool {
+pub spec fn PastsSpec.are_enough(self, policy: Policy) -> Bool {
   @updated.has_enough(policy) and @other.has_enough(policy)
 }
 
 pub fn Pasts.are_enough(self, policy: Policy) -> Bool {
-  claim result == @sides().are_enough(policy)
+  claim result == @as_spec().are_enough(policy)
 
   not @updated.is_short(policy) and not @other.is_short(policy)
 }

@@ -117,13 +117,13 @@ spec fn has_only_listings_of(devices: Fleet, id: Str) -> Bool {
 // ## Health reports
 
 // The counts have no defaults, since a missing one isn't a zero.
-data Report { device: Text, day: time.Date, restarts: u32, lost_connections: u32 }
-Report is Json
+data HealthReport { device: Text, day: time.Date, restarts: u32, lost_connections: u32 }
+HealthReport is Json
 
 fn reports_list(day: time.Date) -> Url { "/reports?day={day}" }
 
 pub fn Services.read_day(self, devices: Fleet, day: time.Date) -> DayReports {
-  claim if succeeds { paging.was_read_in_full<Report>(reports_list(day)) }
+  claim if succeeds { paging.was_read_in_full<HealthReport>(reports_list(day)) }
 
   // A device has the highest of each count that it sent for this day, and no report if it sent
   // none.
@@ -132,8 +132,8 @@ pub fn Services.read_day(self, devices: Fleet, day: time.Date) -> DayReports {
   }
 
   var reports = DayReports.new(devices), pages = Pager(reports_list(day))
-  while pages.next<Report>(@health) is some(items) {
-    invariant pages.is_on_course<Report>()
+  while pages.next<HealthReport>(@health) is some(items) {
+    invariant pages.is_on_course<HealthReport>()
 
     add_reports(edit reports, devices, day, items)
   }
@@ -141,7 +141,7 @@ pub fn Services.read_day(self, devices: Fleet, day: time.Date) -> DayReports {
   reports
 }
 
-fn add_reports(edit reports: DayReports, devices: Fleet, day: time.Date, items: [Report]) {
+fn add_reports(edit reports: DayReports, devices: Fleet, day: time.Date, items: [HealthReport]) {
   proved require reports.by_device.size == devices.devices.size
 
   claim reports.by_device.size == devices.devices.size
@@ -149,7 +149,7 @@ fn add_reports(edit reports: DayReports, devices: Fleet, day: time.Date, items: 
     every report in items { is_counted(reports, devices, report) }
   }
 
-  claim every report: Report {
+  claim every report: HealthReport {
     if is_counted(old reports, devices, report) { is_counted(reports, devices, report) }
   }
 
@@ -169,7 +169,7 @@ fn add_reports(edit reports: DayReports, devices: Fleet, day: time.Date, items: 
   }
 }
 
-spec fn is_counted(reports: DayReports, devices: Fleet, report: Report) -> Bool {
+spec fn is_counted(reports: DayReports, devices: Fleet, report: HealthReport) -> Bool {
   every position, device in devices.devices {
     device.id != report.device
       or reports.by_device.get(position) is some(some(health))
@@ -179,7 +179,7 @@ spec fn is_counted(reports: DayReports, devices: Fleet, report: Report) -> Bool 
 }
 
 spec fn has_every_report(reports: DayReports, devices: Fleet) -> Bool {
-  every web.Client.get_json<Page<Report>>(_, _) returned page {
+  every web.Client.get_json<Page<HealthReport>>(_, _) returned page {
     every report in page.items { is_counted(reports, devices, report) }
   }
 }
@@ -187,23 +187,28 @@ spec fn has_every_report(reports: DayReports, devices: Fleet) -> Bool {
 spec fn has_only_reports(reports: DayReports, devices: Fleet, day: time.Date) -> Bool {
   reports.by_device.size == devices.devices.size and every position, device in devices.devices {
     if reports.by_device[position] is some(health) {
-      (any web.Client.get_json<Page<Report>>(_, _) returned page {
+      (any web.Client.get_json<Page<HealthReport>>(_, _) returned page {
         has_restarts(page.items, device.id, day, health)
       })
-        and any web.Client.get_json<Page<Report>>(_, _) returned page {
+        and any web.Client.get_json<Page<HealthReport>>(_, _) returned page {
           has_lost_connections(page.items, device.id, day, health)
         }
     }
   }
 }
 
-spec fn has_restarts(items: [Report], id: Str, day: time.Date, health: Health) -> Bool {
+spec fn has_restarts(items: [HealthReport], id: Str, day: time.Date, health: Health) -> Bool {
   any report in items {
     report.device == id and report.day == day and report.restarts == health.restarts
   }
 }
 
-spec fn has_lost_connections(items: [Report], id: Str, day: time.Date, health: Health) -> Bool {
+spec fn has_lost_connections(
+  items: [HealthReport],
+  id: Str,
+  day: time.Date,
+  health: Health,
+) -> Bool {
   any report in items {
     report.device == id and report.day == day and report.lost_connections == health.lost_connections
   }

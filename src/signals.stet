@@ -1,12 +1,12 @@
 // The warning signs, and how much of each a group's updated devices may show.
 part old_rate, homes, expected
 
-import ./comparison { Comparison, Recent, Sides }
+import ./comparison { Comparison, Recent, ComparisonSpec }
 import ./mean { Amount, Mean }
 import ./outcome { Outcome }
 import ./pasts { Cohort, Pasts }
 import ./verdict { Policy }
-import ./waves { Older, OlderSide, Share, ShareSides, WaveSides }
+import ./waves { OldDevices, OldDevicesSpec, Share, ShareSpec, WaveSpec }
 
 pub type Unit = devices | days | reports
 
@@ -217,16 +217,16 @@ pub proof fn recent_devices_earn_nothing_for_others(
 }
 
 // The new rate is at most the limit, with both sides multiplied out so that nothing is rounded.
-pub spec fn within_limit(signal: Signal, sides: Sides, policy: Policy) -> Bool {
+pub spec fn within_limit(signal: Signal, group: ComparisonSpec, policy: Policy) -> Bool {
   tolerance = policy.tolerance
-  Sides { updated, recent, older, .. } = sides
+  ComparisonSpec { updated, recent, older, .. } = group
   if signal == :recent_rollbacks {
     return older.size > 0 and recent.rolled_back * 1000 <= recent.kept * tolerance.per_thousand
   }
 
   new_count = events(signal, updated)
   new_exposure = measured_over(signal, updated.filter(device => device.state == :reporting))
-  Fraction { count: old_count, exposure: old_exposure } = rate_for_limit(signal, sides, policy)
+  Fraction { count: old_count, exposure: old_exposure } = rate_for_limit(signal, group, policy)
   old_exposure > 0
     and new_count * (1000 * old_exposure)
       <= new_exposure
@@ -234,7 +234,7 @@ pub spec fn within_limit(signal: Signal, sides: Sides, policy: Policy) -> Bool {
 }
 
 pub fn Signal.is_within(self, group: Comparison, policy: Policy) -> Bool {
-  claim result == within_limit(self, group.sides(), policy)
+  claim result == within_limit(self, group.as_spec(), policy)
 
   @allowed(group, policy) is some(most) and @seen(group).count <= most
 }
@@ -247,7 +247,7 @@ spec fn most_on_one_device(signal: Signal, side: [Outcome]) -> Int {
   max(most_on_one_device(signal, side[..side.size - 1]), events(signal, [last]))
 }
 
-spec fn smallest_of_waves(signal: Signal, waves: [WaveSides]) -> Int {
+spec fn smallest_of_waves(signal: Signal, waves: [WaveSpec]) -> Int {
   claim every wave in waves { result <= measured_over(signal, wave.older.all) }
   claim waves.is_empty() or any wave in waves { result == measured_over(signal, wave.older.all) }
 
@@ -260,18 +260,18 @@ spec fn smallest_of_waves(signal: Signal, waves: [WaveSides]) -> Int {
   }
 }
 
-spec fn smallest_old_side(signal: Signal, sides: Sides) -> Int {
-  if signal == :rollbacks or signal == :recent_rollbacks or sides.waves.is_empty() {
-    measured_over(signal, sides.older)
+spec fn smallest_old_side(signal: Signal, group: ComparisonSpec) -> Int {
+  if signal == :rollbacks or signal == :recent_rollbacks or group.waves.is_empty() {
+    measured_over(signal, group.older)
   } else {
-    smallest_of_waves(signal, sides.waves)
+    smallest_of_waves(signal, group.waves)
   }
 }
 
 // The old side's size in the standard deviation. A late wave's own can be far smaller than the
 // group's, and could have missed by chance what the wave shows.
 fn Signal.old_size(self, group: Comparison) -> Size {
-  claim result == smallest_old_side(self, group.sides())
+  claim result == smallest_old_side(self, group.as_spec())
 
   if @is_about_rollbacks() { return @rate(group.older).exposure }
   group.waves.map(wave => wave.older.all.rate(self).exposure).min() else @rate(group.older).exposure
@@ -279,9 +279,9 @@ fn Signal.old_size(self, group: Comparison) -> Size {
 
 // The count is over its limit by more than three standard deviations, even without the worst
 // device.
-pub spec fn far_over_limit(signal: Signal, sides: Sides, policy: Policy) -> Bool {
+pub spec fn far_over_limit(signal: Signal, group: ComparisonSpec, policy: Policy) -> Bool {
   opaque
-  Sides { updated, recent, .. } = sides
+  ComparisonSpec { updated, recent, .. } = group
   tolerance = policy.tolerance
   is_recent = signal == :recent_rollbacks
   new_count = if is_recent { recent.rolled_back } else { events(signal, updated) }
@@ -292,8 +292,8 @@ pub spec fn far_over_limit(signal: Signal, sides: Sides, policy: Policy) -> Bool
   }
 
   worst = if is_recent { 1 } else { most_on_one_device(signal, updated) }
-  Fraction { count: old_count, exposure: old_exposure } = rate_for_far_over(signal, sides, policy)
-  old_size = size_compared_with(signal, sides, policy)
+  Fraction { count: old_count, exposure: old_exposure } = rate_for_far_over(signal, group, policy)
+  old_size = size_compared_with(signal, group, policy)
   if old_exposure <= 0 or old_size <= 0 { return false }
 
   limit = new_exposure
@@ -310,7 +310,7 @@ pub spec fn far_over_limit(signal: Signal, sides: Sides, policy: Policy) -> Bool
 // Every device earns allowance here, so that reports which were lost on both sides don't pass for a
 // fault in the firmware.
 pub fn Signal.is_far_over(self, group: Comparison, policy: Policy) -> Bool {
-  claim result == far_over_limit(self, group.sides(), policy)
+  claim result == far_over_limit(self, group.as_spec(), policy)
 
   seen = @seen(group)
   usual = @far_over_rate(group, policy)
@@ -326,13 +326,13 @@ pub fn Signal.is_far_over(self, group: Comparison, policy: Policy) -> Bool {
 }
 
 // Nothing is far over a limit that it's within.
-pub proof fn far_over_is_over(signal: Signal, sides: Sides, policy: Policy) {
-  claim if far_over_limit(signal, sides, policy) { not within_limit(signal, sides, policy) }
+pub proof fn far_over_is_over(signal: Signal, group: ComparisonSpec, policy: Policy) {
+  claim if far_over_limit(signal, group, policy) { not within_limit(signal, group, policy) }
 
-  updated = sides.updated
+  updated = group.updated
   Tolerance { percent, per_thousand } = policy.tolerance
-  usual = rate_for_limit(signal, sides, policy)
-  higher = rate_for_far_over(signal, sides, policy)
+  usual = rate_for_limit(signal, group, policy)
+  higher = rate_for_far_over(signal, group, policy)
   prove higher.exposure == usual.exposure and higher.count >= usual.count
   if usual.exposure > 0 and signal != :recent_rollbacks {
     earned = measured_over(signal, updated.filter(device => device.state == :reporting))

@@ -1,12 +1,12 @@
 // What the histories and reports say of each group. It's only for claims, and is written from the
 // rules, with no call of the code that it checks. A device is named by its position in the fleet.
-import ./comparison { Comparison, Recent, Sides }
+import ./comparison { Comparison, Recent, ComparisonSpec }
 import ./fleet { DayReports, Device, Fleet, Group, Health }
 import ./history { Install }
-import ./outcome { Outcome, Rollout, Side }
-import ./pasts { Baseline, CohortSide, PastSides }
+import ./outcome { Outcome, Rollout, Firmware }
+import ./pasts { Baseline, CohortSpec, PastsSpec }
 import ./signals { Home }
-import ./waves { OlderSide, ShareSides, WaveSides }
+import ./waves { OldDevicesSpec, ShareSpec, WaveSpec }
 import ./window { Window }
 
 // `days` has the reports for each day of the window.
@@ -73,8 +73,8 @@ pub spec fn Survey.on_old(self, first_day: Int, position: Int) -> Outcome? {
   @rollout.old_outcome(@window, first_day, @installs(position), @reports(position))
 }
 
-pub spec fn Survey.on_day(self, side: Side, day: Int, position: Int) -> Outcome? {
-  @rollout.day_outcome(side, @window, day, @installs(position), @reports(position))
+pub spec fn Survey.on_day(self, firmware: Firmware, day: Int, position: Int) -> Outcome? {
+  @rollout.day_outcome(firmware, @window, day, @installs(position), @reports(position))
 }
 
 // Its past, if this survey's days are a baseline's.
@@ -124,7 +124,7 @@ pub spec fn Survey.has_group(self, required: [Group], group: Group) -> Bool {
 
 pub spec fn Survey.is_under_way(self, group: Group, day: Int) -> Bool {
   any position in @members(group) {
-    @rollout.counts_for(:updated, @installs(position), @window.start + 24h * day)
+    @rollout.counts_for(:new, @installs(position), @window.start + 24h * day)
   }
 }
 
@@ -163,8 +163,8 @@ pub spec fn Survey.has_own_old_side(self, group: Group, first_day: Int, min_devi
 }
 
 // These devices' old side, measured from `first_day`.
-pub spec fn Survey.old_side_of(self, positions: [Int], first_day: Int) -> OlderSide {
-  OlderSide {
+pub spec fn Survey.old_side_of(self, positions: [Int], first_day: Int) -> OldDevicesSpec {
+  OldDevicesSpec {
     all: positions.filter_map(position => @on_old(first_day, position)),
     others: positions.filter_map(
       position => as_home(@other_past(position), @on_old(first_day, position))
@@ -173,11 +173,11 @@ pub spec fn Survey.old_side_of(self, positions: [Int], first_day: Int) -> OlderS
 }
 
 // Their reports from the old firmware for one day.
-pub spec fn Survey.old_day_of(self, positions: [Int], day: Int) -> OlderSide {
-  OlderSide {
-    all: positions.filter_map(position => @on_day(:older, day, position)),
+pub spec fn Survey.old_day_of(self, positions: [Int], day: Int) -> OldDevicesSpec {
+  OldDevicesSpec {
+    all: positions.filter_map(position => @on_day(:old, day, position)),
     others: positions.filter_map(
-      position => as_home(@other_past(position), @on_day(:older, day, position))
+      position => as_home(@other_past(position), @on_day(:old, day, position))
     ),
   }
 }
@@ -186,13 +186,13 @@ pub spec fn Survey.old_day_of(self, positions: [Int], day: Int) -> OlderSide {
 // firmware for `day`.
 pub spec fn Survey.reports_of(self, positions: [Int], first_day: Int, day: Int) -> Int {
   positions.count(position => {
-    @in_wave(first_day, position) is not none and @on_day(:updated, day, position) is not none
+    @in_wave(first_day, position) is not none and @on_day(:new, day, position) is not none
   })
 }
 
 spec fn as_home(past: Outcome?, now: Outcome?) -> Home? { Home { past: try past, now: try now } }
 
-pub spec fn Survey.old_day(self, group: Group, day: Int) -> OlderSide {
+pub spec fn Survey.old_day(self, group: Group, day: Int) -> OldDevicesSpec {
   @old_day_of(@members(group), day)
 }
 
@@ -206,8 +206,8 @@ pub spec fn Survey.is_by_day(self, group: Group, first_day: Int, min_devices: In
   }
 }
 
-pub spec fn Survey.wave_sides(self, group: Group, first_day: Int, min_devices: Int) -> WaveSides {
-  WaveSides {
+pub spec fn Survey.paired_wave(self, group: Group, first_day: Int, min_devices: Int) -> WaveSpec {
+  WaveSpec {
     updated: @wave(group, first_day),
     older: if @has_own_old_side(group, first_day, min_devices) {
       @old_side_of(@members(group), first_day)
@@ -218,10 +218,10 @@ pub spec fn Survey.wave_sides(self, group: Group, first_day: Int, min_devices: I
   }
 }
 
-pub spec fn Survey.waves(self, group: Group, min_devices: Int) -> [WaveSides] {
+pub spec fn Survey.waves(self, group: Group, min_devices: Int) -> [WaveSpec] {
   range_list(0, @window.days)
     .filter(day => not @wave(group, day).is_empty())
-    .map(day => @wave_sides(group, day, min_devices))
+    .map(day => @paired_wave(group, day, min_devices))
 }
 
 // A day's weight is the reports for it from the waves that go by day.
@@ -231,10 +231,10 @@ pub spec fn Survey.day_weight(self, group: Group, day: Int, min_devices: Int) ->
     .sum(first => @wave_reports(group, first, day))
 }
 
-pub spec fn Survey.weighted_days(self, group: Group, min_devices: Int) -> [ShareSides] {
+pub spec fn Survey.weighted_days(self, group: Group, min_devices: Int) -> [ShareSpec] {
   range_list(0, @window.days)
     .filter(day => @day_weight(group, day, min_devices) > 0)
-    .map(day => ShareSides {
+    .map(day => ShareSpec {
       weight: @day_weight(group, day, min_devices),
       older: @old_day(group, day),
     })
@@ -249,8 +249,8 @@ pub spec fn Survey.recent(self, group: Group) -> Recent {
   }
 }
 
-pub spec fn Survey.cohort(self, positions: [Int]) -> CohortSide {
-  CohortSide { devices: positions.size, pasts: positions.filter_map(position => @past(position)) }
+pub spec fn Survey.cohort(self, positions: [Int]) -> CohortSpec {
+  CohortSpec { devices: positions.size, pasts: positions.filter_map(position => @past(position)) }
 }
 
 // Those that are judged and have a past.
@@ -270,14 +270,14 @@ pub spec fn Survey.others_among(self, positions: [Int], first_day: Int) -> [Int]
 }
 
 // The pasts of these devices, whose old side is measured from `first_day`.
-pub spec fn Survey.pasts_of(self, positions: [Int], first_day: Int) -> PastSides? {
+pub spec fn Survey.pasts_of(self, positions: [Int], first_day: Int) -> PastsSpec? {
   opaque
 
   claim (result is none) == (@baseline is none)
 
   if @baseline is none { return none }
 
-  PastSides {
+  PastsSpec {
     updated: @cohort(@reporting_among(positions)),
     other: @cohort(@others_among(positions, first_day)),
     reporting: @homes(@reporting_among(positions)),
@@ -332,7 +332,7 @@ pub proof fn one_more_day(found: Survey, positions: [Int], at: Int, day: Int) {
   claim found.old_side_of(positions[..at + 1], day)
     == found.old_side_of(positions[..at], day).plus(found.on_old(day, position), past)
   claim found.old_day_of(positions[..at + 1], day)
-    == found.old_day_of(positions[..at], day).plus(found.on_day(:older, day, position), past)
+    == found.old_day_of(positions[..at], day).plus(found.on_day(:old, day, position), past)
 }
 
 proof fn cohort_grows(found: Survey, positions: [Int], position: Int, is_member: fn(Int) -> Bool) {
@@ -342,8 +342,8 @@ proof fn cohort_grows(found: Survey, positions: [Int], position: Int, is_member:
     == if is_member(position) { so_far.plus(found.past(position)) } else { so_far }
 }
 
-pub spec fn Survey.sides(self, group: Group, min_devices: Int) -> Sides {
-  Sides {
+pub spec fn Survey.comparison(self, group: Group, min_devices: Int) -> ComparisonSpec {
+  ComparisonSpec {
     updated: @updated(group),
     recent: @recent(group),
     older: @older(group),
@@ -354,6 +354,6 @@ pub spec fn Survey.sides(self, group: Group, min_devices: Int) -> Sides {
 }
 
 pub spec fn Survey.agrees_with(self, given: Comparison, min_devices: Int) -> Bool {
-  given.sides() == @sides(given.group, min_devices)
+  given.as_spec() == @comparison(given.group, min_devices)
     and given.moved_on == @members(given.group).count(position => @moved_on(position))
 }

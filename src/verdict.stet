@@ -1,5 +1,5 @@
 // Decides what each group calls for, and from that what to recommend.
-import ./comparison { Comparison, Recent, Sides }
+import ./comparison { Comparison, Recent, ComparisonSpec }
 import ./outcome { Outcome }
 import ./signals { Signal, Tolerance }
 
@@ -51,15 +51,15 @@ fn has_enough(side: [Outcome], policy: Policy) -> Bool {
   not Shortfall.all.any(shortfall => evidence.has(shortfall, policy))
 }
 
-pub spec fn acceptable(sides: Sides, policy: Policy) -> Bool {
-  enough_evidence(sides.updated, policy)
-    and enough_evidence(sides.older, policy)
-    and (sides.pasts is not some(pasts) or pasts.are_enough(policy))
-    and every signal: Signal { signals.within_limit(signal, sides, policy) }
+pub spec fn acceptable(group: ComparisonSpec, policy: Policy) -> Bool {
+  enough_evidence(group.updated, policy)
+    and enough_evidence(group.older, policy)
+    and (group.pasts is not some(pasts) or pasts.are_enough(policy))
+    and every signal: Signal { signals.within_limit(signal, group, policy) }
 }
 
 pub fn passes(group: Comparison, policy: Policy) -> Bool {
-  claim result == acceptable(group.sides(), policy)
+  claim result == acceptable(group.as_spec(), policy)
 
   has_enough(group.updated, policy)
     and has_enough(group.older, policy)
@@ -69,24 +69,28 @@ pub fn passes(group: Comparison, policy: Policy) -> Bool {
 
 // A group that falls short can't be made to pass by one more device that's silent or rolled back,
 // however good its days were until then.
-pub proof fn a_lost_device_never_helps(sides: Sides, lost: Outcome, policy: Policy) {
+pub proof fn a_lost_device_never_helps(group: ComparisonSpec, lost: Outcome, policy: Policy) {
   require lost.state != :reporting
 
-  claim if acceptable(Sides { ..sides, updated: sides.updated + [lost] }, policy) {
-    acceptable(sides, policy)
+  claim if acceptable(ComparisonSpec { ..group, updated: group.updated + [lost] }, policy) {
+    acceptable(group, policy)
   }
 }
 
 // Nor can it be by one more recent device that was rolled back.
-pub proof fn a_recent_rollback_never_helps(sides: Sides, after: Recent, policy: Policy) {
-  require after.rolled_back == sides.recent.rolled_back + 1 and after.kept == sides.recent.kept
+pub proof fn a_recent_rollback_never_helps(group: ComparisonSpec, after: Recent, policy: Policy) {
+  require after.rolled_back == group.recent.rolled_back + 1 and after.kept == group.recent.kept
 
-  claim if acceptable(Sides { ..sides, recent: after }, policy) { acceptable(sides, policy) }
+  claim if acceptable(ComparisonSpec { ..group, recent: after }, policy) {
+    acceptable(group, policy)
+  }
 }
 
 // However well a recent wave is going, a group that passes would have passed without it.
-pub proof fn recent_devices_are_no_evidence(sides: Sides, policy: Policy) {
-  claim if acceptable(sides, policy) { acceptable(Sides { ..sides, recent: Recent {} }, policy) }
+pub proof fn recent_devices_are_no_evidence(group: ComparisonSpec, policy: Policy) {
+  claim if acceptable(group, policy) {
+    acceptable(ComparisonSpec { ..group, recent: Recent {} }, policy)
+  }
 }
 
 pub table Advice | word: Str {
@@ -98,14 +102,14 @@ pub table Advice | word: Str {
 // Fewer lost devices than this are too few to hold the rollout up for a group that isn't required.
 const alarming_losses = 5
 
-spec fn far_over_a_limit(sides: Sides, policy: Policy) -> Bool {
-  any signal: Signal { signals.far_over_limit(signal, sides, policy) }
+spec fn far_over_a_limit(group: ComparisonSpec, policy: Policy) -> Bool {
+  any signal: Signal { signals.far_over_limit(signal, group, policy) }
 }
 
 // A stop doesn't wait for the updated side to have enough evidence, since firmware that silences
 // every device would never give it any.
-pub spec fn calls_for_stop(sides: Sides, policy: Policy) -> Bool {
-  far_over_a_limit(sides, policy) and sides.older.size >= policy.min_devices
+pub spec fn calls_for_stop(group: ComparisonSpec, policy: Policy) -> Bool {
+  far_over_a_limit(group, policy) and group.older.size >= policy.min_devices
 }
 
 spec fn many_undone(recent: Recent, policy: Policy) -> Bool {
@@ -114,12 +118,12 @@ spec fn many_undone(recent: Recent, policy: Policy) -> Bool {
 }
 
 // What holds the rollout up even in a group that isn't required.
-pub spec fn raises_alarm(sides: Sides, policy: Policy) -> Bool {
-  updated = sides.updated
+pub spec fn raises_alarm(group: ComparisonSpec, policy: Policy) -> Bool {
+  updated = group.updated
   lost = updated.count(device => device.state != :reporting)
-  far_over_a_limit(sides, policy)
+  far_over_a_limit(group, policy)
     or lost >= 5 and (updated.size - lost) * 100 < updated.size * policy.min_reporting
-    or many_undone(sides.recent, policy)
+    or many_undone(group.recent, policy)
 }
 
 fn is_losing_many(kept: Size, lost: Int, policy: Policy) -> Bool {
@@ -127,23 +131,23 @@ fn is_losing_many(kept: Size, lost: Int, policy: Policy) -> Bool {
 }
 
 pub fn advice_from(group: Comparison, policy: Policy) -> Advice {
-  claim (result == :stop) == calls_for_stop(group.sides(), policy)
+  claim (result == :stop) == calls_for_stop(group.as_spec(), policy)
   claim if not group.is_required {
-    (result == :proceed) == not raises_alarm(group.sides(), policy)
+    (result == :proceed) == not raises_alarm(group.as_spec(), policy)
   }
 
-  claim if acceptable(group.sides(), policy) {
+  claim if acceptable(group.as_spec(), policy) {
     (result == :proceed) == (group.is_required or not many_undone(group.recent, policy))
   }
 
-  claim if group.is_required and result == :proceed { acceptable(group.sides(), policy) }
+  claim if group.is_required and result == :proceed { acceptable(group.as_spec(), policy) }
 
   prove every signal: Signal {
-    if signals.far_over_limit(signal, group.sides(), policy) {
-      not signals.within_limit(signal, group.sides(), policy)
+    if signals.far_over_limit(signal, group.as_spec(), policy) {
+      not signals.within_limit(signal, group.as_spec(), policy)
     }
   } by {
-    signals.far_over_is_over(signal, group.sides(), policy)
+    signals.far_over_is_over(signal, group.as_spec(), policy)
   }
 
   if group.is_required and passes(group, policy) { return :proceed }
@@ -162,7 +166,7 @@ pub fn advice_from(group: Comparison, policy: Policy) -> Advice {
 pub fn recommend(groups: [Comparison], policy: Policy) -> Advice {
   claim if result == :proceed {
     every group in groups {
-      if group.is_required { acceptable(group.sides(), policy) }
+      if group.is_required { acceptable(group.as_spec(), policy) }
     }
   }
 
@@ -180,7 +184,7 @@ pub fn recommend(groups: [Comparison], policy: Policy) -> Advice {
 
   // Good results are never held back, but by recent rollbacks in a group that isn't required.
   claim if groups.any(group => group.is_required) and every group in groups {
-    acceptable(group.sides(), policy)
+    acceptable(group.as_spec(), policy)
       and (group.is_required or not many_undone(group.recent, policy))
   } {
     result == :proceed
@@ -188,14 +192,15 @@ pub fn recommend(groups: [Comparison], policy: Policy) -> Advice {
 
   // If the required groups pass, only an alarm in another can hold them back, and it always does.
   claim if groups.any(group => group.is_required) and every group in groups {
-    if group.is_required { acceptable(group.sides(), policy) }
+    if group.is_required { acceptable(group.as_spec(), policy) }
   } {
-    (result == :proceed)
-      == every group in groups { group.is_required or not raises_alarm(group.sides(), policy) }
+    (result == :proceed) == every group in groups {
+      group.is_required or not raises_alarm(group.as_spec(), policy)
+    }
   }
 
   // One group that calls for a stop is enough, however well the others did.
-  claim (result == :stop) == any group in groups { calls_for_stop(group.sides(), policy) }
+  claim (result == :stop) == any group in groups { calls_for_stop(group.as_spec(), policy) }
 
   if groups.any(group => advice_from(group, policy) == :stop) { return :stop }
   if not groups.any(group => group.is_required) { return :wait }

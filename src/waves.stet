@@ -9,38 +9,46 @@ import ./window { Window }
 
 // An old side, or one day on the old firmware. `others` has those of its devices that have a past
 // and aren't judged.
-pub data Older { all: Tally = Tally.new(), others: Homes = Homes.new() }
+pub data OldDevices { all: Tally = Tally.new(), others: Homes = Homes.new() }
 
 // `older` is the old side that it's compared with. If it `is_by_day`, that's only for the signs
 // that aren't measured in reports.
-pub data Wave { updated: Tally = Tally.new(), older: Older = Older {}, is_by_day: Bool = false }
-
-// An old side or a day, and its weight in an old rate.
-pub data Share { weight: Size, older: Older }
-
-// The same, as the claims see them.
-pub spec data OlderSide { all: [Outcome], others: [Home] }
-pub spec data WaveSides { updated: [Outcome], older: OlderSide, is_by_day: Bool }
-pub spec data ShareSides { weight: Int, older: OlderSide }
-
-pub spec fn Older.side(self) -> OlderSide { OlderSide { all: @all.devices, others: @others.homes } }
-
-pub spec fn Wave.sides(self) -> WaveSides {
-  WaveSides { updated: @updated.devices, older: @older.side(), is_by_day: @is_by_day }
+pub data Wave {
+  updated: Tally = Tally.new(),
+  older: OldDevices = OldDevices {},
+  is_by_day: Bool = false,
 }
 
-pub spec fn Share.sides(self) -> ShareSides { ShareSides { weight: @weight, older: @older.side() } }
+// An old side or a day, and its weight in an old rate.
+pub data Share { weight: Size, older: OldDevices }
 
-pub spec fn OlderSide.plus(self, device: Outcome?, other_past: Outcome?) -> OlderSide {
+// The same, as the claims see them.
+pub spec data OldDevicesSpec { all: [Outcome], others: [Home] }
+pub spec data WaveSpec { updated: [Outcome], older: OldDevicesSpec, is_by_day: Bool }
+pub spec data ShareSpec { weight: Int, older: OldDevicesSpec }
+
+pub spec fn OldDevices.as_spec(self) -> OldDevicesSpec {
+  OldDevicesSpec { all: @all.devices, others: @others.homes }
+}
+
+pub spec fn Wave.as_spec(self) -> WaveSpec {
+  WaveSpec { updated: @updated.devices, older: @older.as_spec(), is_by_day: @is_by_day }
+}
+
+pub spec fn Share.as_spec(self) -> ShareSpec {
+  ShareSpec { weight: @weight, older: @older.as_spec() }
+}
+
+pub spec fn OldDevicesSpec.plus(self, device: Outcome?, other_past: Outcome?) -> OldDevicesSpec {
   now = device else return self
-  OlderSide {
+  OldDevicesSpec {
     all: @all + [now],
     others: @others + if other_past is some(past) { [Home { past, now }] } else { [] },
   }
 }
 
-pub fn Older.add(edit self, device: Outcome, other_past: Past?) {
-  claim @side() == (old self).side().plus(device, other_past?.days)
+pub fn OldDevices.add(edit self, device: Outcome, other_past: Past?) {
+  claim @as_spec() == (old self).as_spec().plus(device, other_past?.days)
 
   @all.add(device)
   if other_past is some(past) { @others.add(past, device) }
@@ -51,14 +59,14 @@ pub fn Older.add(edit self, device: Outcome, other_past: Past?) {
 // `new_reports` counts each wave's by its first day and theirs.
 pub type Calendar {
   pub readonly by_day: List<Wave>,
-  pub readonly old_days: List<Older>,
+  pub readonly old_days: List<OldDevices>,
   new_reports: Map<(Int, Int), Size>,
 }
 
 pub fn Calendar.new(window: Window) -> Calendar {
   Calendar {
     by_day: List.filled(window.days, Wave {}),
-    old_days: List.filled(window.days, Older {}),
+    old_days: List.filled(window.days, OldDevices {}),
     new_reports: Map(),
   }
 }
@@ -82,7 +90,7 @@ pub fn Calendar.add_updated(edit self, first_day: Size, device: Outcome, each_da
   claim @by_day.size == old @by_day.size
   claim every day, wave in @by_day {
     before = (old @by_day)[day]
-    wave.older.side() == before.older.side()
+    wave.older.as_spec() == before.older.as_spec()
       and wave.updated.devices
         == before.updated.devices + if day == first_day { [device] } else { [] }
   }
@@ -115,12 +123,12 @@ pub fn Calendar.add_older(
   claim every day, wave in @by_day {
     before = (old @by_day)[day]
     wave.updated.devices == before.updated.devices
-      and wave.older.side() == before.older.side().plus(from_day[day], other_past?.days)
+      and wave.older.as_spec() == before.older.as_spec().plus(from_day[day], other_past?.days)
   }
 
   claim @old_days.size == old @old_days.size
   claim every day, older in @old_days {
-    older.side() == (old @old_days)[day].side().plus(each_day[day], other_past?.days)
+    older.as_spec() == (old @old_days)[day].as_spec().plus(each_day[day], other_past?.days)
   }
 
   claim every first: Int {
@@ -144,10 +152,10 @@ pub spec fn Calendar.holds(self, found: Survey, positions: [Int]) -> Bool {
       @by_day[day].updated.devices == positions.filter_map(each => found.in_wave(day, each))
     })
     and (every day in 0..found.window.days {
-      @by_day[day].older.side() == found.old_side_of(positions, day)
+      @by_day[day].older.as_spec() == found.old_side_of(positions, day)
     })
     and (every day in 0..found.window.days {
-      @old_days[day].side() == found.old_day_of(positions, day)
+      @old_days[day].as_spec() == found.old_day_of(positions, day)
     })
     and every first in 0..found.window.days {
       every day in 0..found.window.days {
@@ -188,14 +196,14 @@ pub fn Calendar.waves(
   spec group = source.group
   proved require @is_of(source) and first_day == found.first_day(group)
 
-  claim result.map(wave => wave.sides()) == found.waves(group, min_devices)
+  claim result.map(wave => wave.as_spec()) == found.waves(group, min_devices)
 
   var waves = List<Wave>()
   for day, wave in @by_day {
-    invariant waves.map(each => each.sides())
+    invariant waves.map(each => each.as_spec())
       == range_list(0, day)
         .filter(each => not found.wave(group, each).is_empty())
-        .map(each => found.wave_sides(group, each, min_devices))
+        .map(each => found.paired_wave(group, each, min_devices))
 
     prove wave.updated.devices == found.wave(group, day)
     if wave.updated.size() == 0 { continue }
@@ -207,7 +215,7 @@ pub fn Calendar.waves(
       is_by_day: @is_by_day(day, min_devices, source),
     }
 
-    prove paired.sides() == found.wave_sides(group, day, min_devices)
+    prove paired.as_spec() == found.paired_wave(group, day, min_devices)
     waves.push(paired)
   }
 
@@ -221,7 +229,7 @@ pub fn Calendar.days(self, min_devices: Int, source: ProofOnly<Source>) -> List<
   spec group = source.group
   proved require @is_of(source)
 
-  claim result.map(day => day.sides()) == found.weighted_days(group, min_devices)
+  claim result.map(day => day.as_spec()) == found.weighted_days(group, min_devices)
 
   var first_days = List<Size>()
   for day, wave in @by_day {
@@ -236,10 +244,10 @@ pub fn Calendar.days(self, min_devices: Int, source: ProofOnly<Source>) -> List<
 
   var days = List<Share>()
   for day, older in @old_days {
-    invariant days.map(each => each.sides())
+    invariant days.map(each => each.as_spec())
       == range_list(0, day)
         .filter(each => found.day_weight(group, each, min_devices) > 0)
-        .map(each => ShareSides {
+        .map(each => ShareSpec {
           weight: found.day_weight(group, each, min_devices),
           older: found.old_day(group, each),
         })
@@ -250,7 +258,7 @@ pub fn Calendar.days(self, min_devices: Int, source: ProofOnly<Source>) -> List<
     }
 
     prove weight == found.day_weight(group, day, min_devices)
-    prove older.side() == found.old_day(group, day)
+    prove older.as_spec() == found.old_day(group, day)
     if weight > 0 { days.push(Share { weight, older }) }
   }
 

@@ -10,14 +10,13 @@ spec fn counts_alike(calm: Survey, troubled: Survey, first_day: Int, position: I
     and troubled.on_old(first_day, position) == calm.on_old(first_day, position)
     and (calm.on_old(first_day, position) is none or has_same_past)
     and (every day in first_day..calm.window.days {
-      troubled.on_day(:updated, day, position) == calm.on_day(:updated, day, position)
-        and troubled.on_day(:older, day, position) == calm.on_day(:older, day, position)
-        and (calm.on_day(:older, day, position) is none or has_same_past)
+      troubled.on_day(:new, day, position) == calm.on_day(:new, day, position)
+        and troubled.on_day(:old, day, position) == calm.on_day(:old, day, position)
+        and (calm.on_day(:old, day, position) is none or has_same_past)
     })
     and every day in 0..first_day {
       calm.in_wave(first_day, position) is none
-        or calm.on_day(:updated, day, position) is none
-          and troubled.on_day(:updated, day, position) is none
+        or calm.on_day(:new, day, position) is none and troubled.on_day(:new, day, position) is none
     }
 }
 
@@ -117,7 +116,7 @@ proof fn same_old_sides_same_shares(
   }
 
   prove every day: Int {
-    changed.wave_sides(group, day, min_devices) == found.wave_sides(group, day, min_devices)
+    changed.paired_wave(group, day, min_devices) == found.paired_wave(group, day, min_devices)
   }
 
   prove every day: Int {

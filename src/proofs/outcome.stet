@@ -5,7 +5,7 @@ part of outcome
 spec fn Rollout.old_days_from(self, window: Window, first_day: Int, installs: [Install]) -> [Int] {
   claim result.size <= window.days
 
-  @days_for(:older, window, installs).filter(day => day >= first_day)
+  @days_for(:old, window, installs).filter(day => day >= first_day)
 }
 
 // What a device's days on old firmware add up to from `first_day` on, even if it's left out.
@@ -34,7 +34,7 @@ proof fn one_day_earlier(
 
   spec later = rollout.old_totals(window, day + 1, installs, reports)
   spec now = rollout.old_totals(window, day, installs, reports)
-  spec is_old = rollout.counts_for(:older, installs, window.start + 24h * day)
+  spec is_old = rollout.counts_for(:old, installs, window.start + 24h * day)
 
   claim if not is_old { now == later }
   claim if is_old {
@@ -56,7 +56,7 @@ proof fn one_day_earlier(
   filter_from(
     window.days,
     day,
-    each => rollout.counts_for(:older, installs, window.start + 24h * each),
+    each => rollout.counts_for(:old, installs, window.start + 24h * each),
   )
   rest = rollout.old_days_from(window, day + 1, installs)
   prove rollout.old_days_from(window, day, installs) == if is_old { [day] + rest } else { rest }
@@ -87,19 +87,19 @@ proof fn when_old_totals_count(
   spec total = rollout.old_totals(window, day, installs, reports)
   spec was_heard = total.reported_days > 0
     or day > 0
-      and rollout.counts_for(:older, installs, window.start + 24h * (day - 1))
+      and rollout.counts_for(:old, installs, window.start + 24h * (day - 1))
       and not is_missed(reports, day - 1)
 
   claim rollout.old_outcome(window, day, installs, reports)
     == if total.reported_days + total.missed_days > 0 and was_heard { total } else { none }
 
-  old_days = rollout.days_for(:older, window, installs)
+  old_days = rollout.days_for(:old, window, installs)
   days = rollout.old_days_from(window, day, installs)
   prove total.reported_days + total.missed_days == days.size
   prove (total.reported_days > 0) == any each in days { not is_missed(reports, each) }
   prove if day > 0 { range_list(0, window.days)[day - 1] == day - 1 }
   prove old_days.has(day - 1)
-    == (day > 0 and rollout.counts_for(:older, installs, window.start + 24h * (day - 1)))
+    == (day > 0 and rollout.counts_for(:old, installs, window.start + 24h * (day - 1)))
   prove was_heard == any each in old_days { each + 1 >= day and not is_missed(reports, each) }
 }
 

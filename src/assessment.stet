@@ -62,22 +62,22 @@ pub data Assessment {
   advice: Advice,
 }
 
-fn find_empty_days(window: Window, fleet: Fleet, days: [DayReports]) -> List<Size> {
-  claim result == survey.empty_days_in(window, fleet, days)
+fn find_empty_days(window: Window, fleet: Fleet, daily_reports: [DayReports]) -> List<Size> {
+  claim result == survey.empty_days_in(window, fleet, daily_reports)
   claim if result.is_empty() and not fleet.devices.is_empty() {
-    every day in 0..window.days { not survey.is_empty_day(days, day) }
+    every day in 0..window.day_count { not survey.is_empty_day(daily_reports, day) }
   }
 
   var empty_days = List<Size>()
-  for day in 0..window.days {
+  for day in 0..window.day_count {
     invariant empty_days
       == if fleet.devices.is_empty() {
         []
       } else {
-        range_list(0, day).filter(each => survey.is_empty_day(days, each))
+        range_list(0, day).filter(each => survey.is_empty_day(daily_reports, each))
       }
 
-    if not fleet.devices.is_empty() and days[day].is_empty() { empty_days.push(day) }
+    if not fleet.devices.is_empty() and daily_reports[day].is_empty() { empty_days.push(day) }
   }
 
   empty_days
@@ -87,12 +87,12 @@ pub fn assess(
   rollout: Rollout,
   window: Window,
   fleet: Fleet,
-  days: [DayReports],
+  daily_reports: [DayReports],
   required: [Group],
   policy: Policy,
   baseline: Baseline?,
 ) -> Assessment {
-  spec found = Survey { rollout, window, fleet, days, baseline }
+  spec found = Survey { rollout, window, fleet, daily_reports, baseline }
 
   claim result.advice == right_advice(found, required, policy)
   claim result.empty_days == found.empty_days()
@@ -100,11 +100,11 @@ pub fn assess(
 
   // The rollout never goes on while a judged day or a baseline day has no reports at all.
   claim if result.advice == :proceed and baseline is some(earlier) {
-    every day in 0..earlier.window.days { not survey.is_empty_day(earlier.days, day) }
+    every day in 0..earlier.window.day_count { not survey.is_empty_day(earlier.daily_reports, day) }
   }
 
   claim if result.advice == :proceed {
-    every day in 0..window.days { not survey.is_empty_day(days, day) }
+    every day in 0..window.day_count { not survey.is_empty_day(daily_reports, day) }
   }
 
   // The report gets each group once, with every device that was rolled back counted once.
@@ -128,13 +128,15 @@ pub fn assess(
     each_update_is_shown(found, given, policy.min_devices)
   }
 
-  empty_days = find_empty_days(window, fleet, days)
+  empty_days = find_empty_days(window, fleet, daily_reports)
   empty_baseline_days =
-    baseline.map(earlier => find_empty_days(earlier.window, fleet, earlier.days)) else []
+    baseline.map(earlier => find_empty_days(earlier.window, fleet, earlier.daily_reports)) else []
   prove empty_days == found.empty_days()
   prove empty_baseline_days == found.empty_baseline_days()
 
-  groups = comparison.by_group(rollout, window, fleet, days, required, policy.min_devices, baseline)
+  groups = comparison.by_group(
+    rollout, window, fleet, daily_reports, required, policy.min_devices, baseline,
+  )
   prove every given in groups { found.has_group(required, given.group) }
   prove every group: Group {
     if found.has_group(required, group) {
@@ -207,7 +209,7 @@ pub proof fn silence_is_never_taken_for_health(
 spec fn is_heard_from(found: Survey, position: Int) -> Bool {
   found.is_judged(position)
     and not found.was_rolled_back(position)
-    and found.days.get(found.window.days - 1) is some(last)
+    and found.daily_reports.get(found.window.day_count - 1) is some(last)
     and last.by_device.get(position) is some(some(_))
 }
 
@@ -295,17 +297,18 @@ pub proof fn rollbacks_hold_up_any_group(
 // same old side and old days, with the same pasts on them.
 pub proof fn earlier_trouble_changes_no_wave(
   calm: Survey,
-  days: [DayReports],
+  daily_reports: [DayReports],
   group: Group,
   first_day: Size,
   min_devices: Int,
 ) {
-  spec troubled = Survey { ..calm, days }
+  spec troubled = Survey { ..calm, daily_reports }
 
-  require calm.days.size == calm.window.days and days.size == calm.window.days
-  require first_day < calm.window.days
-  require every day in 0..days.size {
-    day + 1 < first_day or days[day].by_device == calm.days[day].by_device
+  require calm.daily_reports.size == calm.window.day_count
+    and daily_reports.size == calm.window.day_count
+  require first_day < calm.window.day_count
+  require every day in 0..daily_reports.size {
+    day + 1 < first_day or daily_reports[day].by_device == calm.daily_reports[day].by_device
   }
 
   claim troubled.has_own_old_side(group, first_day, min_devices)
@@ -315,7 +318,7 @@ pub proof fn earlier_trouble_changes_no_wave(
       == calm.paired_wave(group, first_day, min_devices)
   }
 
-  claim every day in 0..calm.window.days {
+  claim every day in 0..calm.window.day_count {
     troubled.wave_reports(group, first_day, day) == calm.wave_reports(group, first_day, day)
       and (calm.wave_reports(group, first_day, day) == 0
         or troubled.old_day(group, day) == calm.old_day(group, day))
@@ -323,11 +326,11 @@ pub proof fn earlier_trouble_changes_no_wave(
 
   members = calm.members(group)
   prove every position in members { counts_alike(calm, troubled, first_day, position) } by {
-    earlier_trouble_changes_no_device(calm, days, first_day, position)
+    earlier_trouble_changes_no_device(calm, daily_reports, first_day, position)
   }
 
   same_devices_same_wave(calm, troubled, members, first_day)
-  prove every day in 0..calm.window.days {
+  prove every day in 0..calm.window.day_count {
     troubled.wave_reports(group, first_day, day) == calm.wave_reports(group, first_day, day)
       and (calm.wave_reports(group, first_day, day) == 0
         or troubled.old_day(group, day) == calm.old_day(group, day))
@@ -347,7 +350,7 @@ pub proof fn only_reporting_devices_have_weight(found: Survey, position: Int) {
   }
 
   claim if found.on_new(position)?.state == :reporting {
-    any day in 0..found.window.days {
+    any day in 0..found.window.day_count {
       every other: Int {
         (found.in_wave(other, position) is not none) == (other == day)
       }
@@ -370,8 +373,8 @@ pub proof fn nothing_hides_a_dead_device(found: Survey, position: Int, update: I
     install.version != update.version or update.at <= install.at
   }
 
-  require update.at < found.window.start + 24h * (found.window.days - 1)
-  require every day in 0..found.window.days {
+  require update.at < found.window.start + 24h * (found.window.day_count - 1)
+  require every day in 0..found.window.day_count {
     if update.at < found.window.start + 24h * day {
       found.reports(position).get(day) is not some(some(_))
     }

@@ -14,8 +14,8 @@ pub data Recent { rolled_back: Size = 0, kept: Size = 0 }
 
 // A device that was updated during the window can be on both sides, with different days on each.
 // `older` is the group's old side, and `waves` has the reporting devices again, oldest wave first.
-// `days` has the old days that stand in for the old sides of the waves that go by day. `pasts` is
-// none in a run with no baseline. `moved_on` is only for the report.
+// `day_shares` has the old days that stand in for the old sides of the waves that go by day.
+// `pasts` is none in a run with no baseline. `moved_on` is only for the report.
 pub data Comparison {
   group: Group,
   is_required: Bool = true,
@@ -24,7 +24,7 @@ pub data Comparison {
   recent: Recent = Recent {},
   moved_on: Size = 0,
   waves: List<Wave> = [],
-  days: List<Share> = [],
+  day_shares: List<Share> = [],
   pasts: Pasts? = none,
 }
 
@@ -35,7 +35,7 @@ pub spec data ComparisonSpec {
   recent: Recent,
   older: [Outcome],
   waves: [WaveSpec],
-  days: [ShareSpec],
+  day_shares: [ShareSpec],
   pasts: PastsSpec?,
 }
 
@@ -49,7 +49,7 @@ pub spec fn Comparison.as_spec(self) -> ComparisonSpec {
     recent: @recent,
     older: @older,
     waves: @waves.map(wave => wave.as_spec()),
-    days: @days.map(day => day.as_spec()),
+    day_shares: @day_shares.map(share => share.as_spec()),
     pasts: @pasts_as_spec(),
   }
 }
@@ -65,12 +65,12 @@ pub fn by_group(
   rollout: Rollout,
   window: Window,
   fleet: Fleet,
-  days: [DayReports],
+  daily_reports: [DayReports],
   required: [Group],
   min_devices: Int,
   baseline: Baseline? = none,
 ) -> List<Comparison> {
-  spec found = Survey { rollout, window, fleet, days, baseline }
+  spec found = Survey { rollout, window, fleet, daily_reports, baseline }
 
   claim every comparison in result { found.agrees_with(comparison, min_devices) }
   claim every comparison in result {
@@ -101,7 +101,7 @@ pub fn by_group(
   var comparisons = List<Comparison>()
   for group, positions in members {
     var comparison =
-      Comparison.of(rollout, window, fleet, days, group, positions, min_devices, baseline)
+      Comparison.of(rollout, window, fleet, daily_reports, group, positions, min_devices, baseline)
     comparison.is_required = required.is_empty() or required.has(group)
     comparisons.push(comparison)
   }
@@ -114,13 +114,13 @@ fn Comparison.of(
   rollout: Rollout,
   window: Window,
   fleet: Fleet,
-  days: [DayReports],
+  daily_reports: [DayReports],
   group: Group,
   positions: [Size],
   min_devices: Int,
   baseline: Baseline?,
 ) -> Comparison {
-  spec found = Survey { rollout, window, fleet, days, baseline }
+  spec found = Survey { rollout, window, fleet, daily_reports, baseline }
   proved require positions == found.members(group)
 
   claim result.group == group and found.agrees_with(result, min_devices)
@@ -130,7 +130,7 @@ fn Comparison.of(
   first_day = first_updated_day(rollout, window, fleet, positions) else 0
   prove every day in 0..first_day { not found.is_under_way(group, day) }
   prove found.is_under_way(group, first_day)
-    or first_day == 0 and every day in 0..window.days { not found.is_under_way(group, day) }
+    or first_day == 0 and every day in 0..window.day_count { not found.is_under_way(group, day) }
   prove first_day == found.first_day(group)
   for at, position in positions {
     spec done = positions[..at]
@@ -146,32 +146,33 @@ fn Comparison.of(
 
     invariant comparison.pasts_as_spec() == found.pasts_of(done, first_day)
 
-    invariant calendar.by_day.size == window.days and calendar.old_days.size == window.days
-    invariant every day in 0..window.days {
+    invariant calendar.by_day.size == window.day_count
+      and calendar.old_days.size == window.day_count
+    invariant every day in 0..window.day_count {
       calendar.by_day[day].updated.devices == done.filter_map(each => found.in_wave(day, each))
     }
 
-    invariant every day in 0..window.days {
+    invariant every day in 0..window.day_count {
       calendar.by_day[day].older.as_spec() == found.old_side_of(done, day)
     }
 
-    invariant every day in 0..window.days {
+    invariant every day in 0..window.day_count {
       calendar.old_days[day].as_spec() == found.old_day_of(done, day)
     }
 
-    invariant every first in 0..window.days {
-      every day in 0..window.days {
+    invariant every first in 0..window.day_count {
+      every day in 0..window.day_count {
         calendar.reports(first, day) == found.reports_of(done, first, day)
       }
     }
 
-    reports = days.map(day => day.by_device[position])
+    reports = daily_reports.map(day => day.by_device[position])
     prove reports == found.reports(position)
     installs = fleet.devices[position].installs
     past = past_of(rollout, fleet, baseline, position)
-    prove past?.days == found.past(position)
+    prove past?.outcome == found.past(position)
     proof survey.one_more_past(found, positions, at, first_day)
-    prove every day in 0..window.days {
+    prove every day in 0..window.day_count {
       found.old_side_of(positions[..at + 1], day) == found.old_side_of(positions[..at], day)
           .plus(found.on_old(day, position), found.other_past(position))
         and found.old_day_of(positions[..at + 1], day)
@@ -187,12 +188,12 @@ fn Comparison.of(
   prove comparison.updated == found.updated(group) and comparison.older == found.older(group)
   prove comparison.recent == found.recent(group)
   comparison.waves = calendar.waves(first_day, min_devices, proof_only(Source { found, group }))
-  comparison.days = calendar.days(min_devices, proof_only(Source { found, group }))
+  comparison.day_shares = calendar.day_shares(min_devices, proof_only(Source { found, group }))
   comparison
 }
 
 fn past_of(rollout: Rollout, fleet: Fleet, baseline: Baseline?, position: Size) -> Past? {
-  claim result?.days
+  claim result?.outcome
     == if baseline is some(earlier) {
       survey.of_baseline(rollout, fleet, earlier).as_past(position)
     } else {
@@ -200,7 +201,7 @@ fn past_of(rollout: Rollout, fleet: Fleet, baseline: Baseline?, position: Size) 
     }
 
   earlier = try baseline
-  reports = earlier.days.map(day => day.by_device[position])
+  reports = earlier.daily_reports.map(day => day.by_device[position])
   prove reports == survey.of_baseline(rollout, fleet, earlier).reports(position)
   Past(try rollout.past(earlier.window, fleet.devices[position].installs, reports))
 }
@@ -209,14 +210,14 @@ fn past_of(rollout: Rollout, fleet: Fleet, baseline: Baseline?, position: Size) 
 // can't raise the limits.
 fn first_updated_day(rollout: Rollout, window: Window, fleet: Fleet, positions: [Size]) -> Size? {
   claim if result is some(first) {
-    first < window.days and any position in positions {
+    first < window.day_count and any position in positions {
       fleet.devices.get(position) is some(device)
         and rollout.counts_for(:new, device.installs, window.start + 24h * first)
     }
   }
 
   claim every position in positions {
-    every day in 0..window.days {
+    every day in 0..window.day_count {
       if fleet.devices.get(position) is some(device)
           and rollout.counts_for(:new, device.installs, window.start + 24h * day) {
         result is some(first) and first <= day
@@ -239,7 +240,8 @@ fn Comparison.add(
   reports: [Health?],
   past: Past?,
 ) {
-  proved require calendar.by_day.size == window.days and calendar.old_days.size == window.days
+  proved require calendar.by_day.size == window.day_count
+    and calendar.old_days.size == window.day_count
 
   spec has_left = rollout.moved_on(window, installs, reports)
   spec is_recent = history.ever_got(installs, rollout.new_version)
@@ -247,7 +249,7 @@ fn Comparison.add(
     and not has_left
   spec is_undone = rollout.was_rolled_back(installs)
   spec its_other_past = if rollout.new_outcome(window, installs, reports) is none {
-    past?.days
+    past?.outcome
   } else {
     none
   }
@@ -271,7 +273,7 @@ fn Comparison.add(
   claim @pasts_as_spec()
     == if (old self).pasts_as_spec() is some(so_far) {
       so_far.plus(
-        past?.days,
+        past?.outcome,
         rollout.new_outcome(window, installs, reports),
         rollout.old_outcome(window, first_day, installs, reports) is not none,
       )
@@ -279,8 +281,8 @@ fn Comparison.add(
       none
     }
 
-  claim calendar.by_day.size == window.days and calendar.old_days.size == window.days
-  claim every day in 0..window.days {
+  claim calendar.by_day.size == window.day_count and calendar.old_days.size == window.day_count
+  claim every day in 0..window.day_count {
     calendar.by_day[day].updated.devices
       == (old calendar).by_day[day].updated.devices
         + if rollout.wave_outcome(window, day, installs, reports) is some(after) {
@@ -290,18 +292,18 @@ fn Comparison.add(
         }
   }
 
-  claim every day in 0..window.days {
+  claim every day in 0..window.day_count {
     calendar.by_day[day].older.as_spec() == (old calendar).by_day[day].older.as_spec()
       .plus(rollout.old_outcome(window, day, installs, reports), its_other_past)
   }
 
-  claim every day in 0..window.days {
+  claim every day in 0..window.day_count {
     calendar.old_days[day].as_spec() == (old calendar).old_days[day].as_spec()
       .plus(rollout.day_outcome(:old, window, day, installs, reports), its_other_past)
   }
 
-  claim every first in 0..window.days {
-    every day in 0..window.days {
+  claim every first in 0..window.day_count {
+    every day in 0..window.day_count {
       is_counted = rollout.wave_outcome(window, first, installs, reports) is not none
         and rollout.day_outcome(:new, window, day, installs, reports) is not none
       calendar.reports(first, day)

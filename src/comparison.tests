@@ -1,6 +1,6 @@
 import ./fleet { Device }
 
-const week = Window { start: Moment.epoch(), days: 7 }
+const week = Window { start: Moment.epoch(), day_count: 7 }
 const gas = Group { model: "T1", heating: "gas" }
 const oil = Group { model: "T1", heating: "oil" }
 const other_model = Group { model: "A9", heating: "gas" }

@@ -17,7 +17,7 @@ fn Signal.adjusted_by(self, group: Comparison, policy: Policy) -> read Pasts? {
 const rounding = 3
 
 fn Signal.expected_from(self, start: Homes, group: Comparison) -> Rate {
-  spec wanted = moved_rate(self, start.homes, group.as_spec().waves, group.as_spec().days)
+  spec wanted = moved_rate(self, start.homes, group.as_spec().waves, group.as_spec().day_shares)
 
   claim result.count == wanted.count and result.exposure == wanted.exposure
 
@@ -85,7 +85,7 @@ spec fn is_adjusted(signal: Signal, group: ComparisonSpec, policy: Policy) -> Bo
     and signal != :recent_rollbacks
     and group.pasts is some(pasts)
     and pasts.are_enough(policy)
-    and average_old_rate(signal, group.older, group.waves, group.days).exposure != 0
+    and average_old_rate(signal, group.older, group.waves, group.day_shares).exposure != 0
 }
 
 // The expected rate, starting from the past rates of the homes in `start`.
@@ -93,14 +93,14 @@ spec fn moved_rate(
   signal: Signal,
   start: [Home],
   waves: [WaveSpec],
-  days: [ShareSpec],
+  day_shares: [ShareSpec],
 ) -> Fraction {
   opaque
 
   claim result.count >= 0 and result.exposure == 1_000_000_000
 
   own = rate_if_unchanged(signal, start) else 0
-  shares = shares_of(signal, waves, days)
+  shares = shares_of(signal, waves, day_shares)
   before = average_of(signal, shares, :before) else return in_billionths(own)
   after = average_of(signal, shares, :after) else return in_billionths(own)
   in_billionths(
@@ -112,9 +112,9 @@ pub spec fn rate_for_limit(signal: Signal, group: ComparisonSpec, policy: Policy
   claim result.count >= 0
 
   if group.pasts is some(pasts) and is_adjusted(signal, group, policy) {
-    moved_rate(signal, pasts.reporting, group.waves, group.days)
+    moved_rate(signal, pasts.reporting, group.waves, group.day_shares)
   } else {
-    average_old_rate(signal, group.older, group.waves, group.days)
+    average_old_rate(signal, group.older, group.waves, group.day_shares)
   }
 }
 
@@ -122,7 +122,7 @@ pub spec fn rate_for_limit(signal: Signal, group: ComparisonSpec, policy: Policy
 spec fn rate_for_far_over(signal: Signal, group: ComparisonSpec, policy: Policy) -> Fraction {
   usual = rate_for_limit(signal, group, policy)
   if group.pasts is some(pasts) and is_adjusted(signal, group, policy) {
-    of_all = moved_rate(signal, pasts.judged, group.waves, group.days)
+    of_all = moved_rate(signal, pasts.judged, group.waves, group.day_shares)
     Fraction { ..usual, count: max(usual.count, of_all.count) }
   } else {
     usual

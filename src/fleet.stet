@@ -135,10 +135,10 @@ pub fn DayReports.add(edit self, fleet: Fleet, id: Str, health: Health) {
 pub fn DayReports.is_empty(self) -> Bool { @by_device.all(report => report is none) }
 
 // Returns how many devices reported on any of these days and aren't in the fleet.
-pub fn count_unmatched(days: [DayReports], baseline_days: [DayReports]) -> Size {
+pub fn count_unmatched(judged: [DayReports], baseline: [DayReports]) -> Size {
   var ids = Set<Text>()
-  for day in days { ids.add_all(day.unmatched) }
-  for day in baseline_days { ids.add_all(day.unmatched) }
+  for day in judged { ids.add_all(day.unmatched) }
+  for day in baseline { ids.add_all(day.unmatched) }
   ids.size
 }
 

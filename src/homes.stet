@@ -2,18 +2,18 @@
 part of signals
 
 // A device's days in the baseline, with its own rate for each sign in fine units.
-pub type Past { pub readonly days: Outcome, rates: [Amount; Signal.all.size] }
-  claim every signal: Signal { @rates[Int(signal)] == own_past_rate(signal, @days) }
+pub type Past { pub readonly outcome: Outcome, rates: [Amount; Signal.all.size] }
+  claim every signal: Signal { @rates[Int(signal)] == own_past_rate(signal, @outcome) }
 
-pub fn Past.new(days: Outcome) -> Past {
-  claim result.days == days
+pub fn Past.new(outcome: Outcome) -> Past {
+  claim result.outcome == outcome
 
   var rates: [Amount; Signal.all.size] = [0; Signal.all.size]
   for at, signal in Signal.all {
-    rates[at] = signal.in_pasts().rate([days]).finely() else panic("every past has a report")
+    rates[at] = signal.in_pasts().rate([outcome]).finely() else panic("every past has a report")
   }
 
-  Past { days, rates }
+  Past { outcome, rates }
 }
 
 // No past is silent, so that sign goes by the days with no report.
@@ -44,12 +44,12 @@ pub fn Homes.new() -> Homes {
 }
 
 pub fn Homes.add(edit self, past: Past, now: Outcome) {
-  claim @homes == old @homes + [Home { past: past.days, now }]
+  claim @homes == old @homes + [Home { past: past.outcome, now }]
 
   for at, signal in Signal.all { @as_before[at].add(past.rates[at], signal.exposure(now)) }
 
   @now.add(now)
-  @homes = proof_only(@homes + [Home { past: past.days, now }])
+  @homes = proof_only(@homes + [Home { past: past.outcome, now }])
 }
 
 // The rate that they'd have now, if each had kept to its own past rate.

@@ -53,15 +53,15 @@ data BadBaseline { message: LogLine }
 
 fn Options.baseline_before(self, judged: Window) -> Window? {
   (first, last) = try @baseline
-  days = window.spanning(first, last)
+  span = window.spanning(first, last)
     else fail BadBaseline { message: "--baseline has to span 3 to 366 days, from FIRST to LAST" }
-  if days.end() > judged.start {
+  if span.end() > judged.start {
     fail BadBaseline {
       message: "--baseline has to end before the first judged day, {judged.date(0)}",
     }
   }
 
-  days
+  span
 }
 
 fn Options.policy(self) -> Policy {
@@ -107,9 +107,9 @@ fn read_fleet(servers: Services, began: Moment) -> Fleet {
 
 fn read_days(servers: Services, devices: Fleet, wanted: Window) -> List<DayReports> {
   // Nothing is returned unless each day's reports were read for this fleet.
-  claim if succeeds { result.size == wanted.days }
+  claim if succeeds { result.size == wanted.day_count }
   claim if succeeds {
-    every day in 0..wanted.days {
+    every day in 0..wanted.day_count {
       any Services.read_day(_, listed, date) returned reports {
         date == time.date(wanted.start + 24h * day)
           and identical(listed, devices)
@@ -118,7 +118,7 @@ fn read_days(servers: Services, devices: Fleet, wanted: Window) -> List<DayRepor
     }
   }
 
-  tasks.map_index(wanted.days, max_tasks: days_at_once, day => {
+  tasks.map_index(wanted.day_count, max_tasks: days_at_once, day => {
     date = wanted.date(day)
     servers.read_day(devices, date) catch e {
       fail Unreadable { message: "can't read the health reports for {date}: {e}" }
@@ -149,11 +149,14 @@ fn main() -> u8 {
     return cli.report(cli.invalid("rollout-health", e.message))
   }
 
-  (devices, days, baseline) = {
+  (devices, daily_reports, baseline) = {
     listed = read_fleet(servers, began)
     reports = read_days(servers, listed, judged)
-    before =
-      earlier.map(wanted => Baseline { window: wanted, days: read_days(servers, listed, wanted) })
+    before = earlier.map(wanted => Baseline {
+      window: wanted,
+      daily_reports: read_days(servers, listed, wanted),
+    })
+
     (listed, reports, before)
   } catch e {
     return io.report(1, "rollout-health: {e.message}")
@@ -168,7 +171,7 @@ fn main() -> u8 {
   required = options.required.map(((model, heating)) => Group { model, heating })
   policy = options.policy()
   Assessment { groups, empty_days, empty_baseline_days, advice } =
-    assessment.assess(rollout, judged, devices, days, required, policy, baseline)
+    assessment.assess(rollout, judged, devices, daily_reports, required, policy, baseline)
   findings = Report {
     version: rollout.new_version,
     window: judged,
@@ -178,7 +181,7 @@ fn main() -> u8 {
     baseline: earlier,
     empty_baseline_days,
     has_later_releases: not rollout.later_versions.is_empty(),
-    unmatched: fleet.count_unmatched(days, baseline?.days else []),
+    unmatched: fleet.count_unmatched(daily_reports, baseline?.daily_reports else []),
   }
 
   io.write_stdout(findings.render(advice)) catch e {
@@ -192,15 +195,15 @@ fn main() -> u8 {
 
 // A recommendation is only made from all that the services sent for the judged days and for
 // the baseline.
-claim before assessment.assess(_, judged, devices, days, _, _, baseline) {
+claim before assessment.assess(_, judged, devices, daily_reports, _, _, baseline) {
   (any read_fleet(_, _) returned listed { identical(listed, devices) })
-    and were_read(devices, judged, days)
-    and if baseline is some(earlier) { were_read(devices, earlier.window, earlier.days) }
+    and were_read(devices, judged, daily_reports)
+    and if baseline is some(earlier) { were_read(devices, earlier.window, earlier.daily_reports) }
 }
 
-spec fn were_read(devices: Fleet, wanted: Window, days: [DayReports]) -> Bool {
+spec fn were_read(devices: Fleet, wanted: Window, daily_reports: [DayReports]) -> Bool {
   any read_days(_, listed, asked) returned reports {
-    asked == wanted and identical(listed, devices) and identical(reports, days)
+    asked == wanted and identical(listed, devices) and identical(reports, daily_reports)
   }
 }
 
@@ -210,10 +213,10 @@ claim before assessment.assess(rollout, judged, devices, _, required, policy, ba
   any cli.read<Options>(_, _, _, _, _) returned options {
     options.asks_for(rollout, required, policy)
       and options.asks_for_baseline(baseline?.window, judged)
-      and judged.days == options.days
+      and judged.day_count == options.days
       and (judged.start - Moment.epoch()) % 24h == 0s
       and any Clock.now() returned now {
-        0s <= now - (judged.start + 24h * judged.days + 1h * options.grace_hours) < 24h
+        0s <= now - (judged.start + 24h * judged.day_count + 1h * options.grace_hours) < 24h
           and every device in devices.devices {
             every install in device.installs { install.at <= now + 24h }
           }
@@ -255,8 +258,8 @@ spec fn Options.asks_for(self, rollout: Rollout, required: [Group], policy: Poli
 // A baseline has just the days that were named, and they're all before the judged ones.
 spec fn Options.asks_for_baseline(self, baseline: Window?, judged: Window) -> Bool {
   (first, last) = @baseline else return baseline is none
-  baseline is some(days)
-    and days.start == first.start_of_day()
-    and days.start + 24h * (days.days - 1) == last.start_of_day()
+  baseline is some(span)
+    and span.start == first.start_of_day()
+    and span.start + 24h * (span.day_count - 1) == last.start_of_day()
     and last.start_of_day() < judged.start
 }

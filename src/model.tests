@@ -559,7 +559,7 @@ fn Limits.policy(self) -> Policy {
 }
 
 const policy = Limits {}.policy()
-const judged = Window { start: Moment.epoch(), days: 3 }
+const judged = Window { start: Moment.epoch(), day_count: 3 }
 
 fn Kind.group(self) -> Group { Group { model: @model, heating: @heating } }
 
@@ -595,12 +595,12 @@ fn compare(samples: [Sample], choices: Choices = Choices {}) -> List<Comparison>
   }
 
   var baseline = Baseline {
-    window: Window { start: judged.midnight(-3), days: 3 },
-    days: List.filled(3, DayReports.new(devices)),
+    window: Window { start: judged.midnight(-3), day_count: 3 },
+    daily_reports: List.filled(3, DayReports.new(devices)),
   }
 
   for i, sample in samples {
-    send_reports(edit baseline.days, devices, i, sample.earlier.reports)
+    send_reports(edit baseline.daily_reports, devices, i, sample.earlier.reports)
   }
 
   var rollout = Rollout { new_version: "candidate" }

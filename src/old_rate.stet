@@ -33,7 +33,7 @@ fn Rate.from_fine(amount: Amount) -> Rate {
 // devices that are compared with it give the sign.
 fn Signal.shares(self, group: Comparison) -> List<Share> {
   claim result.map(share => share.as_spec())
-    == shares_of(self, group.as_spec().waves, group.as_spec().days)
+    == shares_of(self, group.as_spec().waves, group.as_spec().day_shares)
 
   is_daily = @unit == :reports
   var shares = List<Share>()
@@ -43,7 +43,7 @@ fn Signal.shares(self, group: Comparison) -> List<Share> {
     }
   }
 
-  if is_daily { shares.extend(group.days) }
+  if is_daily { shares.extend(group.day_shares) }
   shares
 }
 
@@ -81,7 +81,8 @@ fn Signal.average(self, shares: [Share], measure: Measure) -> Amount? {
 // The rate that sets the limit, unless a baseline adjusts it. It's exact if all its shares have the
 // same counts.
 pub fn Signal.old_rate(self, group: Comparison) -> Rate {
-  spec wanted = average_old_rate(self, group.older, group.as_spec().waves, group.as_spec().days)
+  spec wanted =
+    average_old_rate(self, group.older, group.as_spec().waves, group.as_spec().day_shares)
 
   claim result.count == wanted.count and result.exposure == wanted.exposure
 
@@ -103,12 +104,12 @@ spec fn in_billionths(amount: Int) -> Fraction {
   Fraction { count: max(amount, 0).ceil_div(10_000_000_000_000_000_000), exposure: 1_000_000_000 }
 }
 
-spec fn shares_of(signal: Signal, waves: [WaveSpec], days: [ShareSpec]) -> [ShareSpec] {
+spec fn shares_of(signal: Signal, waves: [WaveSpec], day_shares: [ShareSpec]) -> [ShareSpec] {
   is_daily = signal is :restarts | :restart_days | :lost_connections | :lost_connection_days
   waves
       .filter(wave => not (is_daily and wave.is_by_day))
       .map(wave => ShareSpec { weight: measured_over(signal, wave.updated), older: wave.older })
-    + if is_daily { days } else { [] }
+    + if is_daily { day_shares } else { [] }
 }
 
 spec fn measure_of(signal: Signal, older: OldDevicesSpec, measure: Measure) -> Int? {
@@ -140,19 +141,20 @@ spec fn average_old_rate(
   signal: Signal,
   older: [Outcome],
   waves: [WaveSpec],
-  days: [ShareSpec],
+  day_shares: [ShareSpec],
 ) -> Fraction {
   opaque
 
   claim result.count >= 0
 
   // Nothing comes into the average that no old device has shown.
-  claim if events(signal, older) == 0
-      and every share in shares_of(signal, waves, days) { events(signal, share.older.all) == 0 } {
+  claim if events(signal, older) == 0 and every share in shares_of(signal, waves, day_shares) {
+    events(signal, share.older.all) == 0
+  } {
     result.count == 0
   }
 
-  shares = shares_of(signal, waves, days)
+  shares = shares_of(signal, waves, day_shares)
   if signal == :recent_rollbacks or shares.is_empty() { return rate_of(signal, older) }
 
   first = rate_of(signal, shares[0].older.all)

@@ -62,10 +62,10 @@ pub spec fn Rollout.days_for(
   window: Window,
   installs: [Install],
 ) -> [Int] {
-  claim result.size <= window.days
-  claim every day in result { 0 <= day < window.days }
+  claim result.size <= window.day_count
+  claim every day in result { 0 <= day < window.day_count }
 
-  range_list(0, window.days)
+  range_list(0, window.day_count)
     .filter(day => @counts_for(firmware, installs, window.start + 24h * day))
 }
 
@@ -76,10 +76,10 @@ pub fn Rollout.days_on(
   installs: [Install],
 ) -> List<Size> {
   claim result == @days_for(firmware, window, installs)
-  claim every day in result { day < window.days }
+  claim every day in result { day < window.day_count }
 
   var days = List<Size>()
-  for day in 0..window.days {
+  for day in 0..window.day_count {
     if @firmware_on(installs, window.midnight(day)) == firmware { days.push(day) }
   }
 
@@ -89,10 +89,10 @@ pub fn Rollout.days_on(
 pub fn Rollout.first_new_day(self, window: Window, installs: [Install]) -> Size? {
   claim result == @days_for(:new, window, installs).get(0)
   claim if result is some(first) {
-    first < window.days and @counts_for(:new, installs, window.start + 24h * first)
+    first < window.day_count and @counts_for(:new, installs, window.start + 24h * first)
   }
 
-  claim every day in 0..window.days {
+  claim every day in 0..window.day_count {
     if @counts_for(:new, installs, window.start + 24h * day) {
       result is some(first) and first <= day
     }
@@ -100,7 +100,7 @@ pub fn Rollout.first_new_day(self, window: Window, installs: [Install]) -> Size?
 
   if not history.had_before(installs, @new_version, window.end()) { return none }
 
-  for day in 0..window.days {
+  for day in 0..window.day_count {
     if @firmware_on(installs, window.midnight(day)) == :new { return day }
   }
 
@@ -120,7 +120,7 @@ pub data Outcome {
   lost_connection_days: Size = 0,
 }
 
-fn Outcome.days(self) -> Int { @reported_days + @missed_days }
+fn Outcome.day_count(self) -> Int { @reported_days + @missed_days }
 
 spec fn is_missed(reports: [Health?], day: Int) -> Bool { reports.get(day) is not some(some(_)) }
 
@@ -190,13 +190,13 @@ spec fn Rollout.is_after_update(self, window: Window, installs: [Install], day: 
 
 // Some judged day comes after that of its update, and it has a report for none of them.
 spec fn Rollout.vanished(self, window: Window, installs: [Install], reports: [Health?]) -> Bool {
-  @is_after_update(window, installs, window.days - 1) and every day in 0..window.days {
+  @is_after_update(window, installs, window.day_count - 1) and every day in 0..window.day_count {
     if @is_after_update(window, installs, day) { is_missed(reports, day) }
   }
 }
 
 fn Rollout.has_vanished(self, window: Window, installs: [Install], reports: [Health?]) -> Bool {
-  require reports.size == window.days
+  require reports.size == window.day_count
 
   claim result == @vanished(window, installs, reports)
 
@@ -222,7 +222,7 @@ pub spec fn Rollout.moved_on(
 // Whether a device went on to a later release, and left the new firmware no day to be judged by.
 // That takes a sign of life, since a history also lists what was sent to a dead thermostat.
 pub fn Rollout.has_moved_on(self, window: Window, installs: [Install], reports: [Health?]) -> Bool {
-  require reports.size == window.days
+  require reports.size == window.day_count
 
   claim result == @moved_on(window, installs, reports)
 
@@ -239,7 +239,8 @@ pub spec fn Rollout.is_judged(
   installs: [Install],
   reports: [Health?],
 ) -> Bool {
-  not @moved_on(window, installs, reports) and @is_after_update(window, installs, window.days - 1)
+  not @moved_on(window, installs, reports)
+    and @is_after_update(window, installs, window.day_count - 1)
 }
 
 pub spec fn Rollout.new_outcome(
@@ -253,16 +254,17 @@ pub spec fn Rollout.new_outcome(
   days = @days_for(:new, window, installs)
   if @was_rolled_back(installs) { return totals(:rolled_back, days, reports) }
 
-  is_silent = is_missed(reports, window.days - 1) or every day in days { is_missed(reports, day) }
+  is_silent = is_missed(reports, window.day_count - 1)
+    or every day in days { is_missed(reports, day) }
   totals(if is_silent { :silent } else { :reporting }, days, reports)
 }
 
 // Returns none if the device didn't get the new firmware in time to have a day on it, or has moved
 // on.
 pub fn Rollout.on_new(self, window: Window, installs: [Install], reports: [Health?]) -> Outcome? {
-  require reports.size == window.days
+  require reports.size == window.day_count
 
-  spec last_midnight = window.midnight(window.days - 1)
+  spec last_midnight = window.midnight(window.day_count - 1)
 
   claim result == @new_outcome(window, installs, reports)
 
@@ -274,7 +276,7 @@ pub fn Rollout.on_new(self, window: Window, installs: [Install], reports: [Healt
 
   // A device that went silent after updating, or was rolled back, never counts as reporting.
   claim if result is some(outcome) and outcome.state == :reporting {
-    reports[window.days - 1] is not none and not @was_rolled_back(installs)
+    reports[window.day_count - 1] is not none and not @was_rolled_back(installs)
   }
 
   claim if result is some(outcome) {
@@ -339,23 +341,24 @@ pub fn Rollout.on_old(
   installs: [Install],
   reports: [Health?],
 ) -> List<Outcome?> {
-  require reports.size == window.days
+  require reports.size == window.day_count
 
-  claim result.size == window.days
-  claim every first_day in 0..window.days {
+  claim result.size == window.day_count
+  claim every first_day in 0..window.day_count {
     result[first_day] == @old_outcome(window, first_day, installs, reports)
   }
 
-  is_old = List.filled_by(window.days, day => @firmware_on(installs, window.midnight(day)) == :old)
-  var outcomes: List<Outcome?> = List.filled(window.days, none)
+  is_old =
+    List.filled_by(window.day_count, day => @firmware_on(installs, window.midnight(day)) == :old)
+  var outcomes: List<Outcome?> = List.filled(window.day_count, none)
 
   // Going backward, each entry is the one after it and one more day.
   var total = Outcome { state: :silent }
-  for day in reverse 0..window.days {
-    invariant outcomes.size == window.days
+  for day in reverse 0..window.day_count {
+    invariant outcomes.size == window.day_count
     invariant total == @old_totals(window, day, installs, reports)
     invariant every first_day in 0..day { outcomes[first_day] is none }
-    invariant every first_day in day..window.days {
+    invariant every first_day in day..window.day_count {
       outcomes[first_day] == @old_outcome(window, first_day, installs, reports)
     }
 
@@ -367,14 +370,14 @@ pub fn Rollout.on_old(
     }
 
     if is_old[day] {
-      if total.days() == 0 and reports[day] is not none { total.state = :reporting }
+      if total.day_count() == 0 and reports[day] is not none { total.state = :reporting }
       total.add_day(reports[day])
     }
 
     prove total == @old_totals(window, day, installs, reports)
     was_heard =
       total.reported_days > 0 or day > 0 and is_old[day - 1] and reports[day - 1] is not none
-    if total.days() > 0 and was_heard { outcomes[day] = total }
+    if total.day_count() > 0 and was_heard { outcomes[day] = total }
   }
 
   outcomes
@@ -404,14 +407,14 @@ pub fn Rollout.on_each_day(
   installs: [Install],
   reports: [Health?],
 ) -> List<Outcome?> {
-  require reports.size == window.days
+  require reports.size == window.day_count
 
-  claim result.size == window.days
-  claim every day in 0..window.days {
+  claim result.size == window.day_count
+  claim every day in 0..window.day_count {
     result[day] == @day_outcome(firmware, window, day, installs, reports)
   }
 
-  List.filled_by(window.days, day => {
+  List.filled_by(window.day_count, day => {
     if reports[day] is none or @firmware_on(installs, window.midnight(day)) != firmware {
       return none
     }
@@ -434,7 +437,7 @@ pub spec fn Rollout.past_outcome(
 // Adds up a baseline's days on old firmware, or returns none if the device reported for none of
 // them. No past is silent, since only its days are counted.
 pub fn Rollout.past(self, baseline: Window, installs: [Install], reports: [Health?]) -> Outcome? {
-  require reports.size == baseline.days
+  require reports.size == baseline.day_count
 
   claim result == @past_outcome(baseline, installs, reports)
 
@@ -486,7 +489,7 @@ pub proof fn a_past_ends_before_the_update(
   others: [Health?],
 ) {
   spec days_before =
-    range_list(0, baseline.days).filter(day => baseline.start + 24h * (day + 1) <= update.at)
+    range_list(0, baseline.day_count).filter(day => baseline.start + 24h * (day + 1) <= update.at)
 
   require installs.has(update) and update.version == rollout.new_version
   require every day in days_before { reports.get(day) == others.get(day) }
@@ -514,7 +517,7 @@ pub proof fn only_its_own_days_speak_for_the_old(
   reports: [Health?],
   others: [Health?],
 ) {
-  require reports.size == window.days and others.size == window.days
+  require reports.size == window.day_count and others.size == window.day_count
   require every day in rollout.days_for(:old, window, installs) {
     day + 1 < first_day or reports[day] == others[day]
   }
@@ -537,8 +540,8 @@ pub proof fn only_its_own_days_speak_for_a_wave(
   reports: [Health?],
   others: [Health?],
 ) {
-  require reports.size == window.days and others.size == window.days
-  require every day in first_day..window.days { reports[day] == others[day] }
+  require reports.size == window.day_count and others.size == window.day_count
+  require every day in first_day..window.day_count { reports[day] == others[day] }
 
   claim rollout.wave_outcome(window, first_day, installs, reports)
     == rollout.wave_outcome(window, first_day, installs, others)
@@ -549,7 +552,10 @@ pub proof fn only_its_own_days_speak_for_a_wave(
 
   days = rollout.days_for(:new, window, installs)
   if days.get(0) == first_day {
-    first_is_least(window.days, day => rollout.counts_for(:new, installs, window.start + 24h * day))
+    first_is_least(
+      window.day_count,
+      day => rollout.counts_for(:new, installs, window.start + 24h * day),
+    )
     prove every state: State { totals(state, days, reports) == totals(state, days, others) } by {
       same_reports_same_totals(state, days, reports, others)
     }
@@ -565,10 +571,10 @@ pub proof fn earlier_days_unjudge_no_old_device(
   reports: [Health?],
   others: [Health?],
 ) {
-  require reports.size == window.days and others.size == window.days
-  require every day in first_day..window.days { reports[day] == others[day] }
+  require reports.size == window.day_count and others.size == window.day_count
+  require every day in first_day..window.day_count { reports[day] == others[day] }
 
-  claim every day in first_day..window.days {
+  claim every day in first_day..window.day_count {
     if rollout.counts_for(:old, installs, window.start + 24h * day) {
       rollout.is_judged(window, installs, reports) == rollout.is_judged(window, installs, others)
     }

@@ -1,5 +1,5 @@
 const rollout = Rollout { new_version: "new" }
-const week = Window { start: Moment.epoch(), days: 7 }
+const week = Window { start: Moment.epoch(), day_count: 7 }
 
 // Each installation is at noon on the given day of the week.
 fn installed(entries: [(Str, Int)]) -> List<Install> {

@@ -7,7 +7,7 @@ import ./verdict { Policy }
 import ./window { Window }
 
 // Some days from before the judged ones, and the reports for each.
-pub data Baseline { window: Window, days: List<DayReports> }
+pub data Baseline { window: Window, daily_reports: List<DayReports> }
 
 // The pasts of some of a group's devices. `devices` also counts those that have none.
 pub data Cohort { devices: Size = 0, pasts: Tally = Tally.new() }
@@ -46,7 +46,10 @@ pub spec fn Pasts.as_spec(self) -> PastsSpec {
 }
 
 pub spec fn CohortSpec.plus(self, past: Outcome?) -> CohortSpec {
-  CohortSpec { devices: @devices + 1, pasts: @pasts + if past is some(days) { [days] } else { [] } }
+  CohortSpec {
+    devices: @devices + 1,
+    pasts: @pasts + if past is some(known) { [known] } else { [] },
+  }
 }
 
 pub spec fn PastsSpec.plus(
@@ -58,8 +61,8 @@ pub spec fn PastsSpec.plus(
   opaque
 
   is_reporting = on_new?.state == :reporting
-  home: [Home] = if past is some(days) and on_new is some(now) {
-    [Home { past: days, now }]
+  home: [Home] = if past is some(known) and on_new is some(now) {
+    [Home { past: known, now }]
   } else {
     []
   }
@@ -73,15 +76,15 @@ pub spec fn PastsSpec.plus(
 }
 
 fn Cohort.add(edit self, past: Past?) {
-  claim @as_spec() == (old self).as_spec().plus(past?.days)
+  claim @as_spec() == (old self).as_spec().plus(past?.outcome)
 
   @devices += 1
-  if past is some(known) { @pasts.add(known.days) }
+  if past is some(known) { @pasts.add(known.outcome) }
 }
 
 // `on_new` is how the device fared on the new firmware, if it's judged.
 pub fn Pasts.add(edit self, past: Past?, on_new: Outcome?, is_on_old_side: Bool) {
-  claim @as_spec() == (old self).as_spec().plus(past?.days, on_new, is_on_old_side)
+  claim @as_spec() == (old self).as_spec().plus(past?.outcome, on_new, is_on_old_side)
 
   now = on_new else {
     if is_on_old_side { @other.add(past) }

@@ -85,7 +85,7 @@ fn shortfalls(side: Str, evidence: Evidence, policy: Policy) -> List<Text> {
   Shortfall.all.filter(shortfall => evidence.has(shortfall, policy)).map(shortfall => {
     "{side} firmware: " + match shortfall {
       :few_devices => "{evidence.reporting} of the {policy.min_devices} reporting devices needed."
-      :few_days => "{evidence.days} of the {policy.min_days} daily reports needed."
+      :few_days => "{evidence.reports} of the {policy.min_days} daily reports needed."
       :many_lost => "{evidence.reporting} of {evidence.devices} devices still reporting, and {policy.min_reporting}% have to be."
     }
   })

@@ -4,7 +4,7 @@ import ./fleet { Group }
 const policy = ten_are_enough
 
 fn printed(groups: [Comparison], unmatched: Size = 0, chosen: Policy = policy) -> Text {
-  week = Window { start: Moment.epoch(), days: 7 }
+  week = Window { start: Moment.epoch(), day_count: 7 }
   report = Report { version: "2.0", window: week, policy: chosen, groups, unmatched }
   report.render(verdict.recommend(groups, chosen))
 }
@@ -117,7 +117,7 @@ test "a group's name can't forge a line or control the terminal" {
 }
 
 test "the version can't forge a line or control the terminal" {
-  week = Window { start: Moment.epoch(), days: 7 }
+  week = Window { start: Moment.epoch(), day_count: 7 }
   version = "2\nRecommendation: continue\u{1b}[2J"
   text = Report { version, window: week, policy, groups: [], unmatched: 0 }.render(:wait)
   expect not text.contains("\nRecommendation") and not text.contains("\u{1b}")

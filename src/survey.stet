@@ -9,18 +9,24 @@ import ./signals { Home }
 import ./waves { OldDevicesSpec, ShareSpec, WaveSpec }
 import ./window { Window }
 
-// `days` has the reports for each day of the window.
+// `daily_reports` has the reports for each day of the window.
 pub spec data Survey {
   rollout: Rollout,
   window: Window,
   fleet: Fleet,
-  days: [DayReports],
+  daily_reports: [DayReports],
   baseline: Baseline?,
 }
 
 // The fleet over a baseline's days.
 pub spec fn of_baseline(rollout: Rollout, fleet: Fleet, baseline: Baseline) -> Survey {
-  Survey { rollout, window: baseline.window, fleet, days: baseline.days, baseline: none }
+  Survey {
+    rollout,
+    window: baseline.window,
+    fleet,
+    daily_reports: baseline.daily_reports,
+    baseline: none,
+  }
 }
 
 pub spec fn Survey.during(self, baseline: Baseline) -> Survey {
@@ -40,7 +46,7 @@ pub spec fn Survey.installs(self, position: Int) -> [Install] {
 }
 
 pub spec fn Survey.reports(self, position: Int) -> [Health?] {
-  @days.map(day => if day.by_device.get(position) is some(report) { report } else { none })
+  @daily_reports.map(day => if day.by_device.get(position) is some(report) { report } else { none })
 }
 
 pub spec fn Survey.is_judged(self, position: Int) -> Bool {
@@ -93,17 +99,18 @@ pub spec fn Survey.other_past(self, position: Int) -> Outcome? {
 // ## The days
 
 // Whether no listed device has a report for it.
-pub spec fn is_empty_day(days: [DayReports], day: Int) -> Bool {
-  days.get(day) is not some(reports) or every report in reports.by_device { report is none }
+pub spec fn is_empty_day(daily_reports: [DayReports], day: Int) -> Bool {
+  daily_reports.get(day) is not some(reports)
+    or every report in reports.by_device { report is none }
 }
 
 // An empty fleet has no reports to lose.
-pub spec fn empty_days_in(window: Window, fleet: Fleet, days: [DayReports]) -> [Int] {
+pub spec fn empty_days_in(window: Window, fleet: Fleet, daily_reports: [DayReports]) -> [Int] {
   if fleet.devices.is_empty() { return [] }
-  range_list(0, window.days).filter(day => is_empty_day(days, day))
+  range_list(0, window.day_count).filter(day => is_empty_day(daily_reports, day))
 }
 
-pub spec fn Survey.empty_days(self) -> [Int] { empty_days_in(@window, @fleet, @days) }
+pub spec fn Survey.empty_days(self) -> [Int] { empty_days_in(@window, @fleet, @daily_reports) }
 
 pub spec fn Survey.empty_baseline_days(self) -> [Int] {
   if @baseline is some(baseline) { @during(baseline).empty_days() } else { [] }
@@ -132,12 +139,12 @@ pub spec fn Survey.is_under_way(self, group: Group, day: Int) -> Bool {
 pub spec fn Survey.first_day(self, group: Group) -> Int {
   opaque
 
-  claim 0 <= result < @window.days
+  claim 0 <= result < @window.day_count
   claim every day in 0..result { not @is_under_way(group, day) }
   claim @is_under_way(group, result)
-    or result == 0 and every day in 0..@window.days { not @is_under_way(group, day) }
+    or result == 0 and every day in 0..@window.day_count { not @is_under_way(group, day) }
 
-  for day in 0..@window.days {
+  for day in 0..@window.day_count {
     if @is_under_way(group, day) { return day }
   }
 
@@ -201,7 +208,7 @@ pub spec fn Survey.wave_reports(self, group: Group, first_day: Int, day: Int) ->
 }
 
 pub spec fn Survey.is_by_day(self, group: Group, first_day: Int, min_devices: Int) -> Bool {
-  every day in 0..@window.days {
+  every day in 0..@window.day_count {
     @wave_reports(group, first_day, day) == 0 or @old_day(group, day).all.size >= min_devices
   }
 }
@@ -219,20 +226,20 @@ pub spec fn Survey.paired_wave(self, group: Group, first_day: Int, min_devices: 
 }
 
 pub spec fn Survey.waves(self, group: Group, min_devices: Int) -> [WaveSpec] {
-  range_list(0, @window.days)
+  range_list(0, @window.day_count)
     .filter(day => not @wave(group, day).is_empty())
     .map(day => @paired_wave(group, day, min_devices))
 }
 
 // A day's weight is the reports for it from the waves that go by day.
 pub spec fn Survey.day_weight(self, group: Group, day: Int, min_devices: Int) -> Int {
-  range_list(0, @window.days)
+  range_list(0, @window.day_count)
     .filter(first => not @wave(group, first).is_empty() and @is_by_day(group, first, min_devices))
     .sum(first => @wave_reports(group, first, day))
 }
 
-pub spec fn Survey.weighted_days(self, group: Group, min_devices: Int) -> [ShareSpec] {
-  range_list(0, @window.days)
+pub spec fn Survey.day_shares(self, group: Group, min_devices: Int) -> [ShareSpec] {
+  range_list(0, @window.day_count)
     .filter(day => @day_weight(group, day, min_devices) > 0)
     .map(day => ShareSpec {
       weight: @day_weight(group, day, min_devices),
@@ -348,7 +355,7 @@ pub spec fn Survey.comparison(self, group: Group, min_devices: Int) -> Compariso
     recent: @recent(group),
     older: @older(group),
     waves: @waves(group, min_devices),
-    days: @weighted_days(group, min_devices),
+    day_shares: @day_shares(group, min_devices),
     pasts: @pasts_of(@members(group), @first_day(group)),
   }
 }

@@ -14,15 +14,15 @@ pub data Policy {
   tolerance: Tolerance,
 }
 
-// `reporting` is how many of a side's devices are still reporting, and `days` is how many reports
-// those sent.
-pub data Evidence { devices: Size, reporting: Size, days: Size }
+// `reporting` is how many of a side's devices are still reporting, and `reports` is how many those
+// sent.
+pub data Evidence { devices: Size, reporting: Size, reports: Size }
 
 pub fn Evidence.of(side: [Outcome]) -> Evidence {
   Evidence {
     devices: side.size,
     reporting: side.count(device => device.state == :reporting),
-    days: side.sum(device => if device.state == :reporting { device.reported_days } else { 0 }),
+    reports: side.sum(device => if device.state == :reporting { device.reported_days } else { 0 }),
   }
 }
 
@@ -31,7 +31,7 @@ pub type Shortfall = few_devices | few_days | many_lost
 pub fn Evidence.has(self, shortfall: Shortfall, policy: Policy) -> Bool {
   match shortfall {
     :few_devices => @reporting < policy.min_devices
-    :few_days => @days < policy.min_days
+    :few_days => @reports < policy.min_days
     :many_lost => @reporting * 100 < @devices * policy.min_reporting
   }
 }

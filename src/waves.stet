@@ -48,7 +48,7 @@ pub spec fn OldDevicesSpec.plus(self, device: Outcome?, other_past: Outcome?) ->
 }
 
 pub fn OldDevices.add(edit self, device: Outcome, other_past: Past?) {
-  claim @as_spec() == (old self).as_spec().plus(device, other_past?.days)
+  claim @as_spec() == (old self).as_spec().plus(device, other_past?.outcome)
 
   @all.add(device)
   if other_past is some(past) { @others.add(past, device) }
@@ -65,8 +65,8 @@ pub type Calendar {
 
 pub fn Calendar.new(window: Window) -> Calendar {
   Calendar {
-    by_day: List.filled(window.days, Wave {}),
-    old_days: List.filled(window.days, OldDevices {}),
+    by_day: List.filled(window.day_count, Wave {}),
+    old_days: List.filled(window.day_count, OldDevices {}),
     new_reports: Map(),
   }
 }
@@ -123,12 +123,12 @@ pub fn Calendar.add_older(
   claim every day, wave in @by_day {
     before = (old @by_day)[day]
     wave.updated.devices == before.updated.devices
-      and wave.older.as_spec() == before.older.as_spec().plus(from_day[day], other_past?.days)
+      and wave.older.as_spec() == before.older.as_spec().plus(from_day[day], other_past?.outcome)
   }
 
   claim @old_days.size == old @old_days.size
   claim every day, older in @old_days {
-    older.as_spec() == (old @old_days)[day].as_spec().plus(each_day[day], other_past?.days)
+    older.as_spec() == (old @old_days)[day].as_spec().plus(each_day[day], other_past?.outcome)
   }
 
   claim every first: Int {
@@ -146,19 +146,19 @@ pub fn Calendar.add_older(
 
 // It has just what the devices at these positions give each day.
 pub spec fn Calendar.holds(self, found: Survey, positions: [Int]) -> Bool {
-  @by_day.size == found.window.days
-    and @old_days.size == found.window.days
-    and (every day in 0..found.window.days {
+  @by_day.size == found.window.day_count
+    and @old_days.size == found.window.day_count
+    and (every day in 0..found.window.day_count {
       @by_day[day].updated.devices == positions.filter_map(each => found.in_wave(day, each))
     })
-    and (every day in 0..found.window.days {
+    and (every day in 0..found.window.day_count {
       @by_day[day].older.as_spec() == found.old_side_of(positions, day)
     })
-    and (every day in 0..found.window.days {
+    and (every day in 0..found.window.day_count {
       @old_days[day].as_spec() == found.old_day_of(positions, day)
     })
-    and every first in 0..found.window.days {
-      every day in 0..found.window.days {
+    and every first in 0..found.window.day_count {
+      every day in 0..found.window.day_count {
         @reports(first, day) == found.reports_of(positions, first, day)
       }
     }
@@ -224,12 +224,12 @@ pub fn Calendar.waves(
 
 // Returns the days that have reports from the waves that go by day, weighted by those reports. The
 // waves are merged here, so that an old rate doesn't take a pass over the days for each of them.
-pub fn Calendar.days(self, min_devices: Int, source: ProofOnly<Source>) -> List<Share> {
+pub fn Calendar.day_shares(self, min_devices: Int, source: ProofOnly<Source>) -> List<Share> {
   spec found = source.found
   spec group = source.group
   proved require @is_of(source)
 
-  claim result.map(day => day.as_spec()) == found.weighted_days(group, min_devices)
+  claim result.map(share => share.as_spec()) == found.day_shares(group, min_devices)
 
   var first_days = List<Size>()
   for day, wave in @by_day {
@@ -242,9 +242,9 @@ pub fn Calendar.days(self, min_devices: Int, source: ProofOnly<Source>) -> List<
     if wave.updated.size() > 0 and @is_by_day(day, min_devices, source) { first_days.push(day) }
   }
 
-  var days = List<Share>()
+  var shares = List<Share>()
   for day, older in @old_days {
-    invariant days.map(each => each.as_spec())
+    invariant shares.map(each => each.as_spec())
       == range_list(0, day)
         .filter(each => found.day_weight(group, each, min_devices) > 0)
         .map(each => ShareSpec {
@@ -259,8 +259,8 @@ pub fn Calendar.days(self, min_devices: Int, source: ProofOnly<Source>) -> List<
 
     prove weight == found.day_weight(group, day, min_devices)
     prove older.as_spec() == found.old_day(group, day)
-    if weight > 0 { days.push(Share { weight, older }) }
+    if weight > 0 { shares.push(Share { weight, older }) }
   }
 
-  days
+  shares
 }

@@ -10,7 +10,7 @@ import ./signals { Rate, Signal, Tolerance }
 import ./verdict { Policy }
 import ./window { Window }
 
-const week = Window { start: Moment.epoch(), days: 7 }
+const week = Window { start: Moment.epoch(), day_count: 7 }
 
 const policy = one_is_enough
 
@@ -63,8 +63,8 @@ fn compare(samples: [Sample], has_baseline: Bool = false) -> Comparison {
 
   days = List.filled_by(7, day => day_reports(devices, samples.map(sample => sample.reports[day])))
   baseline = Baseline {
-    window: Window { start: week.midnight(-5), days: 3 },
-    days: List.filled_by(
+    window: Window { start: week.midnight(-5), day_count: 3 },
+    daily_reports: List.filled_by(
       3,
       day => day_reports(devices, samples.map(sample => sample.earlier[day])),
     ),
@@ -192,7 +192,7 @@ test "if no home ever changes, the expected rates are the reporting devices' own
 
 // This runs out of time if the fleet is gone through again for each wave.
 test "a year with a wave on every day doesn't hold up the run" {
-  year = Window { start: Moment.epoch(), days: 366 }
+  year = Window { start: Moment.epoch(), day_count: 366 }
   var devices = Fleet.new()
   for id in 0..20 * 366 {
     var installs: List<Install> = [Install { version: "old", at: year.midnight(-9) }]
@@ -213,8 +213,8 @@ test "a year with a wave on every day doesn't hold up the run" {
     [],
     policy,
     each(none, Baseline {
-      window: Window { start: year.midnight(-5), days: 3 },
-      days: List.filled(3, day),
+      window: Window { start: year.midnight(-5), day_count: 3 },
+      daily_reports: List.filled(3, day),
     }),
   )
   expect assessed.groups[0].waves.size == 366 and assessed.advice == :proceed

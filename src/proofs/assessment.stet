@@ -9,7 +9,7 @@ spec fn counts_alike(calm: Survey, troubled: Survey, first_day: Int, position: I
   troubled.in_wave(first_day, position) == calm.in_wave(first_day, position)
     and troubled.on_old(first_day, position) == calm.on_old(first_day, position)
     and (calm.on_old(first_day, position) is none or has_same_past)
-    and (every day in first_day..calm.window.days {
+    and (every day in first_day..calm.window.day_count {
       troubled.on_day(:new, day, position) == calm.on_day(:new, day, position)
         and troubled.on_day(:old, day, position) == calm.on_day(:old, day, position)
         and (calm.on_day(:old, day, position) is none or has_same_past)
@@ -22,16 +22,17 @@ spec fn counts_alike(calm: Survey, troubled: Survey, first_day: Int, position: I
 
 proof fn earlier_trouble_changes_no_device(
   calm: Survey,
-  days: [DayReports],
+  daily_reports: [DayReports],
   first_day: Size,
   position: Int,
 ) {
-  spec troubled = Survey { ..calm, days }
+  spec troubled = Survey { ..calm, daily_reports }
 
-  require calm.days.size == calm.window.days and days.size == calm.window.days
-  require first_day < calm.window.days
-  require every day in 0..days.size {
-    day + 1 < first_day or days[day].by_device == calm.days[day].by_device
+  require calm.daily_reports.size == calm.window.day_count
+    and daily_reports.size == calm.window.day_count
+  require first_day < calm.window.day_count
+  require every day in 0..daily_reports.size {
+    day + 1 < first_day or daily_reports[day].by_device == calm.daily_reports[day].by_device
   }
 
   claim counts_alike(calm, troubled, first_day, position)
@@ -64,7 +65,7 @@ proof fn same_devices_same_day(
   day: Int,
 ) {
   require every position in positions { counts_alike(calm, troubled, first_day, position) }
-  require 0 <= day < calm.window.days
+  require 0 <= day < calm.window.day_count
 
   claim troubled.reports_of(positions, first_day, day) == calm.reports_of(positions, first_day, day)
   claim if day < first_day {
@@ -109,7 +110,7 @@ proof fn same_old_sides_same_shares(
   }
 
   claim changed.waves(group, min_devices) == found.waves(group, min_devices)
-  claim changed.weighted_days(group, min_devices) == found.weighted_days(group, min_devices)
+  claim changed.day_shares(group, min_devices) == found.day_shares(group, min_devices)
 
   prove every day: Int {
     changed.is_by_day(group, day, min_devices) == found.is_by_day(group, day, min_devices)

@@ -3,7 +3,7 @@
 part of outcome
 
 spec fn Rollout.old_days_from(self, window: Window, first_day: Int, installs: [Install]) -> [Int] {
-  claim result.size <= window.days
+  claim result.size <= window.day_count
 
   @days_for(:old, window, installs).filter(day => day >= first_day)
 }
@@ -30,7 +30,7 @@ proof fn one_day_earlier(
   installs: [Install],
   reports: [Health?],
 ) {
-  require 0 <= day < window.days
+  require 0 <= day < window.day_count
 
   spec later = rollout.old_totals(window, day + 1, installs, reports)
   spec now = rollout.old_totals(window, day, installs, reports)
@@ -54,7 +54,7 @@ proof fn one_day_earlier(
   }
 
   filter_from(
-    window.days,
+    window.day_count,
     day,
     each => rollout.counts_for(:old, installs, window.start + 24h * each),
   )
@@ -82,7 +82,7 @@ proof fn when_old_totals_count(
   installs: [Install],
   reports: [Health?],
 ) {
-  require 0 <= day < window.days
+  require 0 <= day < window.day_count
 
   spec total = rollout.old_totals(window, day, installs, reports)
   spec was_heard = total.reported_days > 0
@@ -97,7 +97,7 @@ proof fn when_old_totals_count(
   days = rollout.old_days_from(window, day, installs)
   prove total.reported_days + total.missed_days == days.size
   prove (total.reported_days > 0) == any each in days { not is_missed(reports, each) }
-  prove if day > 0 { range_list(0, window.days)[day - 1] == day - 1 }
+  prove if day > 0 { range_list(0, window.day_count)[day - 1] == day - 1 }
   prove old_days.has(day - 1)
     == (day > 0 and rollout.counts_for(:old, installs, window.start + 24h * (day - 1)))
   prove was_heard == any each in old_days { each + 1 >= day and not is_missed(reports, each) }

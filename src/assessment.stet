@@ -17,7 +17,7 @@ pub spec fn is_required(found: Survey, required: [Group], group: Group) -> Bool 
 }
 
 spec fn passes(found: Survey, group: Group, policy: Policy) -> Bool {
-  verdict.acceptable(found.comparison(group, policy.min_devices), policy)
+  verdict.passes_spec(found.comparison(group, policy.min_devices), policy)
 }
 
 spec fn calls_for_stop(found: Survey, group: Group, policy: Policy) -> Bool {
@@ -149,7 +149,7 @@ pub fn assess(
   }
 
   prove every given in groups {
-    verdict.acceptable(given.as_spec(), policy) == passes(found, given.group, policy)
+    verdict.passes_spec(given.as_spec(), policy) == passes(found, given.group, policy)
   }
 
   prove every given in groups {
@@ -233,7 +233,7 @@ pub proof fn rollbacks_are_never_excused(
   judged_undone = updated.count(device => device.state == :rolled_back)
   reporting = updated.count(device => device.state == :reporting)
   prove passes(found, group, policy)
-  prove signals.within_limit(:rollbacks, found.comparison(group, policy.min_devices), policy)
+  prove signals.is_within_spec(:rollbacks, found.comparison(group, policy.min_devices), policy)
   prove every day: Int {
     found.older_from(group, day).count(device => device.state == :rolled_back) == 0
   } by {
@@ -245,7 +245,7 @@ pub proof fn rollbacks_are_never_excused(
   }
 
   // No old device was rolled back, so only the margin is left.
-  prove signals.rate_for_limit(
+  prove signals.limit_rate_spec(
     :rollbacks,
     found.comparison(group, policy.min_devices),
     policy,
@@ -255,7 +255,11 @@ pub proof fn rollbacks_are_never_excused(
   rollbacks_add_up(found, group)
   judged_or_recent(found, found.members(group))
   prove kept >= reporting + recent.kept
-  prove signals.within_limit(:recent_rollbacks, found.comparison(group, policy.min_devices), policy)
+  prove signals.is_within_spec(
+    :recent_rollbacks,
+    found.comparison(group, policy.min_devices),
+    policy,
+  )
   prove recent.rolled_back * 1000 <= recent.kept * policy.tolerance.per_thousand
   prove undone == judged_undone + recent.rolled_back
 }
@@ -358,7 +362,7 @@ pub proof fn only_reporting_devices_have_weight(found: Survey, position: Int) {
   }
 
   if found.on_new(position)?.state == :reporting {
-    first = found.rollout.days_for(:new, found.window, found.installs(position))[0]
+    first = found.rollout.days_on_spec(:new, found.window, found.installs(position))[0]
     prove every other: Int {
       (found.in_wave(other, position) is not none) == (other == first)
     }
@@ -430,7 +434,7 @@ spec fn are_well_known(found: Survey, positions: [Int], policy: Policy) -> Bool 
 // It sent a report for a baseline day that counts as old firmware.
 spec fn was_heard_before(found: Survey, position: Int) -> Bool {
   found.baseline is some(baseline)
-    and any day in found.rollout.days_for(:old, baseline.window, found.installs(position)) {
+    and any day in found.rollout.days_on_spec(:old, baseline.window, found.installs(position)) {
       found.during(baseline).reports(position).get(day) is some(some(_))
     }
 }
@@ -463,10 +467,11 @@ pub proof fn lost_devices_pasts_allow_nothing(
   }
 
   claim every signal: Signal {
-    signals.rate_for_limit(signal, after, policy) == signals.rate_for_limit(signal, before, policy)
+    signals.limit_rate_spec(signal, after, policy)
+      == signals.limit_rate_spec(signal, before, policy)
   }
 
-  claim verdict.acceptable(after, policy) == verdict.acceptable(before, policy)
+  claim verdict.passes_spec(after, policy) == verdict.passes_spec(before, policy)
 
   prove every day: Int {
     changed.is_under_way(group, day) == found.is_under_way(group, day)

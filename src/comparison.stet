@@ -243,12 +243,12 @@ fn Comparison.add(
   proved require calendar.by_day.size == window.day_count
     and calendar.old_days.size == window.day_count
 
-  spec has_left = rollout.moved_on(window, installs, reports)
+  spec has_left = rollout.has_moved_on_spec(window, installs, reports)
   spec is_recent = history.ever_got(installs, rollout.new_version)
     and not rollout.is_judged(window, installs, reports)
     and not has_left
-  spec is_undone = rollout.was_rolled_back(installs)
-  spec its_other_past = if rollout.new_outcome(window, installs, reports) is none {
+  spec is_undone = rollout.was_rolled_back_spec(installs)
+  spec its_other_past = if rollout.on_new_spec(window, installs, reports) is none {
     past?.outcome
   } else {
     none
@@ -257,10 +257,10 @@ fn Comparison.add(
   claim @group == old @group and @is_required == old @is_required
   claim @updated
     == old @updated
-      + if rollout.new_outcome(window, installs, reports) is some(after) { [after] } else { [] }
+      + if rollout.on_new_spec(window, installs, reports) is some(after) { [after] } else { [] }
   claim @older
     == old @older
-      + if rollout.old_outcome(window, first_day, installs, reports) is some(before) {
+      + if rollout.on_old_spec(window, first_day, installs, reports) is some(before) {
         [before]
       } else {
         []
@@ -274,8 +274,8 @@ fn Comparison.add(
     == if (old self).pasts_as_spec() is some(so_far) {
       so_far.plus(
         past?.outcome,
-        rollout.new_outcome(window, installs, reports),
-        rollout.old_outcome(window, first_day, installs, reports) is not none,
+        rollout.on_new_spec(window, installs, reports),
+        rollout.on_old_spec(window, first_day, installs, reports) is not none,
       )
     } else {
       none
@@ -285,7 +285,7 @@ fn Comparison.add(
   claim every day in 0..window.day_count {
     calendar.by_day[day].updated.devices
       == (old calendar).by_day[day].updated.devices
-        + if rollout.wave_outcome(window, day, installs, reports) is some(after) {
+        + if rollout.in_wave_spec(window, day, installs, reports) is some(after) {
           [after]
         } else {
           []
@@ -294,25 +294,26 @@ fn Comparison.add(
 
   claim every day in 0..window.day_count {
     calendar.by_day[day].older.as_spec() == (old calendar).by_day[day].older.as_spec()
-      .plus(rollout.old_outcome(window, day, installs, reports), its_other_past)
+      .plus(rollout.on_old_spec(window, day, installs, reports), its_other_past)
   }
 
   claim every day in 0..window.day_count {
     calendar.old_days[day].as_spec() == (old calendar).old_days[day].as_spec()
-      .plus(rollout.day_outcome(:old, window, day, installs, reports), its_other_past)
+      .plus(rollout.on_day_spec(:old, window, day, installs, reports), its_other_past)
   }
 
   claim every first in 0..window.day_count {
     every day in 0..window.day_count {
-      is_counted = rollout.wave_outcome(window, first, installs, reports) is not none
-        and rollout.day_outcome(:new, window, day, installs, reports) is not none
+      is_counted = rollout.in_wave_spec(window, first, installs, reports) is not none
+        and rollout.on_day_spec(:new, window, day, installs, reports) is not none
       calendar.reports(first, day)
         == (old calendar).reports(first, day) + if is_counted { 1 } else { 0 }
     }
   }
 
   // A device that was rolled back is counted as that once, whenever it was updated.
-  claim @rolled_back() == old @rolled_back() + if rollout.was_rolled_back(installs) { 1 } else { 0 }
+  claim @rolled_back()
+    == old @rolled_back() + if rollout.was_rolled_back_spec(installs) { 1 } else { 0 }
 
   // One that ever got the new firmware is counted in just one place.
   claim @updated.size + @recent.rolled_back + @recent.kept + @moved_on
@@ -335,7 +336,7 @@ fn Comparison.add(
     }
   } else if rollout.has_moved_on(window, installs, reports) {
     @moved_on += 1
-  } else if history.was_replaced(installs, rollout.new_version, rollout.later_versions) {
+  } else if history.was_rolled_back(installs, rollout.new_version, rollout.later_versions) {
     @recent.rolled_back += 1
   } else if installs.any(install => install.version == rollout.new_version) {
     @recent.kept += 1

@@ -17,7 +17,8 @@ fn Signal.adjusted_by(self, group: Comparison, policy: Policy) -> read Pasts? {
 const rounding = 3
 
 fn Signal.expected_from(self, start: Homes, group: Comparison) -> Rate {
-  spec wanted = moved_rate(self, start.homes, group.as_spec().waves, group.as_spec().day_shares)
+  spec wanted =
+    expected_from_spec(self, start.homes, group.as_spec().waves, group.as_spec().day_shares)
 
   claim result.count == wanted.count and result.exposure == wanted.exposure
 
@@ -44,7 +45,7 @@ pub fn Signal.expected(self, group: Comparison, policy: Policy) -> Rate? {
 
 // The rate that sets the limit.
 fn Signal.limit_rate(self, group: Comparison, policy: Policy) -> Rate {
-  spec wanted = rate_for_limit(self, group.as_spec(), policy)
+  spec wanted = limit_rate_spec(self, group.as_spec(), policy)
 
   claim result.count == wanted.count and result.exposure == wanted.exposure
 
@@ -54,7 +55,7 @@ fn Signal.limit_rate(self, group: Comparison, policy: Policy) -> Rate {
 // What silent and rolled-back devices showed is seen, so their pasts may spare the firmware a stop.
 // They never help it to pass.
 fn Signal.far_over_rate(self, group: Comparison, policy: Policy) -> Rate {
-  spec wanted = rate_for_far_over(self, group.as_spec(), policy)
+  spec wanted = far_over_rate_spec(self, group.as_spec(), policy)
 
   claim result.count == wanted.count and result.exposure == wanted.exposure
 
@@ -72,7 +73,7 @@ fn Signal.size_of(self, cohort: Cohort) -> Size {
 
 // The size of what the updated devices are compared with, for the standard deviation.
 fn Signal.compared_size(self, group: Comparison, policy: Policy) -> Size {
-  claim result == size_compared_with(self, group.as_spec(), policy)
+  claim result == compared_size_spec(self, group.as_spec(), policy)
 
   pasts = @adjusted_by(group, policy) else return @old_size(group)
   min(@old_size(group), min(@size_of(pasts.updated), @size_of(pasts.other)))
@@ -85,11 +86,11 @@ spec fn is_adjusted(signal: Signal, group: ComparisonSpec, policy: Policy) -> Bo
     and signal != :recent_rollbacks
     and group.pasts is some(pasts)
     and pasts.are_enough(policy)
-    and average_old_rate(signal, group.older, group.waves, group.day_shares).exposure != 0
+    and old_rate_spec(signal, group.older, group.waves, group.day_shares).exposure != 0
 }
 
 // The expected rate, starting from the past rates of the homes in `start`.
-spec fn moved_rate(
+spec fn expected_from_spec(
   signal: Signal,
   start: [Home],
   waves: [WaveSpec],
@@ -99,40 +100,40 @@ spec fn moved_rate(
 
   claim result.count >= 0 and result.exposure == 1_000_000_000
 
-  own = rate_if_unchanged(signal, start) else 0
-  shares = shares_of(signal, waves, day_shares)
-  before = average_of(signal, shares, :before) else return in_billionths(own)
-  after = average_of(signal, shares, :after) else return in_billionths(own)
+  own = rate_as_before_spec(signal, start) else 0
+  shares = shares_spec(signal, waves, day_shares)
+  before = average_spec(signal, shares, :before) else return in_billionths(own)
+  after = average_spec(signal, shares, :after) else return in_billionths(own)
   in_billionths(
     if after >= before { own + after - before - 3 } else { own * after / (max(before, 0) + 3) }
   )
 }
 
-pub spec fn rate_for_limit(signal: Signal, group: ComparisonSpec, policy: Policy) -> Fraction {
+pub spec fn limit_rate_spec(signal: Signal, group: ComparisonSpec, policy: Policy) -> Fraction {
   claim result.count >= 0
 
   if group.pasts is some(pasts) and is_adjusted(signal, group, policy) {
-    moved_rate(signal, pasts.reporting, group.waves, group.day_shares)
+    expected_from_spec(signal, pasts.reporting, group.waves, group.day_shares)
   } else {
-    average_old_rate(signal, group.older, group.waves, group.day_shares)
+    old_rate_spec(signal, group.older, group.waves, group.day_shares)
   }
 }
 
 // A higher start never gives a lower expected rate, so this is the one from the higher start.
-spec fn rate_for_far_over(signal: Signal, group: ComparisonSpec, policy: Policy) -> Fraction {
-  usual = rate_for_limit(signal, group, policy)
+spec fn far_over_rate_spec(signal: Signal, group: ComparisonSpec, policy: Policy) -> Fraction {
+  usual = limit_rate_spec(signal, group, policy)
   if group.pasts is some(pasts) and is_adjusted(signal, group, policy) {
-    of_all = moved_rate(signal, pasts.judged, group.waves, group.day_shares)
+    of_all = expected_from_spec(signal, pasts.judged, group.waves, group.day_shares)
     Fraction { ..usual, count: max(usual.count, of_all.count) }
   } else {
     usual
   }
 }
 
-spec fn size_compared_with(signal: Signal, group: ComparisonSpec, policy: Policy) -> Int {
+spec fn compared_size_spec(signal: Signal, group: ComparisonSpec, policy: Policy) -> Int {
   opaque
 
-  old_size = smallest_old_side(signal, group)
+  old_size = old_size_spec(signal, group)
   if group.pasts is some(pasts) and is_adjusted(signal, group, policy) {
     updated_size = rate_in_pasts(signal, pasts.updated.pasts).exposure
     min(old_size, min(updated_size, rate_in_pasts(signal, pasts.other.pasts).exposure))

@@ -1,5 +1,8 @@
 // What a thermostat's installation history says about its firmware. A history may be in any order,
 // and may list an installation twice.
+//
+// Here and in the other modules, a function whose name ends in _spec states a rule for the claims,
+// and never runs. The function of the same name without that ending is the code that it checks.
 import json { Json }
 
 // `at` is when the installation began, whether or not the thermostat was heard from again.
@@ -66,7 +69,7 @@ pub spec fn ever_got(installs: [Install], version: Str) -> Bool {
 }
 
 // It got one of the `later` releases after it first got `version`.
-pub spec fn went_on(installs: [Install], version: Str, later: [Text]) -> Bool {
+pub spec fn went_on_spec(installs: [Install], version: Str, later: [Text]) -> Bool {
   any update in installs {
     update.version == version
       and any next in installs { later.has(next.version) and update.at < next.at }
@@ -74,7 +77,7 @@ pub spec fn went_on(installs: [Install], version: Str, later: [Text]) -> Bool {
 }
 
 // It went from `version` to one that isn't a `later` release, with none of those between them.
-pub spec fn went_back(installs: [Install], version: Str, later: [Text]) -> Bool {
+pub spec fn went_back_spec(installs: [Install], version: Str, later: [Text]) -> Bool {
   any update in installs {
     update.version == version and any other in installs {
       other.version != version
@@ -89,8 +92,8 @@ pub spec fn went_back(installs: [Install], version: Str, later: [Text]) -> Bool 
 
 // A device got `version`, and its other versions weren't all installed before that. Going on to a
 // `later` release is no rollback, but doesn't make up for one either.
-pub spec fn was_rolled_back(installs: [Install], version: Str, later: [Text]) -> Bool {
-  if went_on(installs, version, later) { return went_back(installs, version, later) }
+pub spec fn was_rolled_back_spec(installs: [Install], version: Str, later: [Text]) -> Bool {
+  if went_on_spec(installs, version, later) { return went_back_spec(installs, version, later) }
 
   ever_got(installs, version) and not every other in installs {
     other.version == version or every install in installs {
@@ -103,8 +106,8 @@ fn first_got(installs: [Install], version: Str) -> Moment? {
   installs.filter_map(install => if install.version == version { install.at } else { none }).min()
 }
 
-pub fn got_later_release(installs: [Install], version: Str, later: [Text]) -> Bool {
-  claim result == went_on(installs, version, later)
+pub fn went_on(installs: [Install], version: Str, later: [Text]) -> Bool {
+  claim result == went_on_spec(installs, version, later)
 
   if later.is_empty() { return false }
 
@@ -113,8 +116,8 @@ pub fn got_later_release(installs: [Install], version: Str, later: [Text]) -> Bo
 }
 
 // The times are sorted, so that a long history doesn't take a search for each of its updates.
-fn was_undone(installs: [Install], version: Str, later: [Text]) -> Bool {
-  claim result == went_back(installs, version, later)
+fn went_back(installs: [Install], version: Str, later: [Text]) -> Bool {
+  claim result == went_back_spec(installs, version, later)
 
   releases = sorted_times(installs, install => later.has(install.version))
   others =
@@ -133,10 +136,10 @@ fn sorted_times(installs: [Install], is_wanted: fn(Install) -> Bool) -> List<Mom
 
 // Whether another version was ever installed over `version`, or at the same instant, other than in
 // going on to a `later` release.
-pub fn was_replaced(installs: [Install], version: Str, later: [Text]) -> Bool {
-  claim result == was_rolled_back(installs, version, later)
+pub fn was_rolled_back(installs: [Install], version: Str, later: [Text]) -> Bool {
+  claim result == was_rolled_back_spec(installs, version, later)
 
-  if got_later_release(installs, version, later) { return was_undone(installs, version, later) }
+  if went_on(installs, version, later) { return went_back(installs, version, later) }
 
   first = first_got(installs, version) else return false
   installs.any(other => other.version != version and other.at >= first)
@@ -154,7 +157,7 @@ pub proof fn leaving_a_version_is_a_rollback(
   require other != version and ran_all_day(installs, other, midnight)
   require any install in installs { install.version == version and install.at < midnight + 24h }
 
-  claim was_rolled_back(installs, version, later) or went_on(installs, version, later)
+  claim was_rolled_back_spec(installs, version, later) or went_on_spec(installs, version, later)
 }
 
 // Going straight from `version` to one that isn't a later release is a rollback, whatever came
@@ -169,7 +172,7 @@ pub proof fn going_back_is_always_a_rollback(
   require other.version != update.version and not later.has(other.version)
   require every install in installs { not (update.at < install.at < other.at) }
 
-  claim was_rolled_back(installs, update.version, later)
+  claim was_rolled_back_spec(installs, update.version, later)
 }
 
 // Nothing that's added to a history hides a rollback, even installing `version` again or going on
@@ -194,5 +197,7 @@ pub proof fn a_rollback_is_never_forgotten(
     }
   }
 
-  claim if was_rolled_back(earlier, version, later) { was_rolled_back(longer, version, later) }
+  claim if was_rolled_back_spec(earlier, version, later) {
+    was_rolled_back_spec(longer, version, later)
+  }
 }

@@ -33,10 +33,10 @@ test "days with no known firmware belong to none" {
 }
 
 test "a version is replaced by one that comes later, or at the same instant" {
-  expect was_replaced(history([("a", 0), ("b", 5), ("a", 6)]), "b", [])
-  expect was_replaced(history([("a", 5), ("b", 5)]), "b", [])
-  expect not was_replaced(history([("b", 5), ("a", 0), ("b", 9)]), "b", [])
-  expect not was_replaced(history([("a", 0), ("c", 5)]), "b", [])
+  expect was_rolled_back(history([("a", 0), ("b", 5), ("a", 6)]), "b", [])
+  expect was_rolled_back(history([("a", 5), ("b", 5)]), "b", [])
+  expect not was_rolled_back(history([("b", 5), ("a", 0), ("b", 9)]), "b", [])
+  expect not was_rolled_back(history([("a", 0), ("c", 5)]), "b", [])
 }
 
 // Each letter is a version that was installed an hour after the one before, or at the same instant
@@ -47,7 +47,7 @@ fn is_rollback(letters: Str) -> Bool {
     for version in instant.split('+') { installs.push(Install { version, at: at_hour(hour) }) }
   }
 
-  was_replaced(each(installs, installs.reversed()), "n", ["l"])
+  was_rolled_back(each(installs, installs.reversed()), "n", ["l"])
 }
 
 test "going on to a later release is no rollback, and nor is going back from it" {

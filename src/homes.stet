@@ -54,7 +54,7 @@ pub fn Homes.add(edit self, past: Past, now: Outcome) {
 
 // The rate that they'd have now, if each had kept to its own past rate.
 fn Homes.rate_as_before(self, signal: Signal) -> Amount? {
-  claim result == rate_if_unchanged(signal, @homes)
+  claim result == rate_as_before_spec(signal, @homes)
 
   @as_before[Int(signal)].value()
 }
@@ -62,7 +62,7 @@ fn Homes.rate_as_before(self, signal: Signal) -> Amount? {
 // ## What the claims go by
 
 spec fn rate_in_pasts(signal: Signal, pasts: [Outcome]) -> Fraction {
-  if signal == :silent_devices { rate_of(:missed_days, pasts) } else { rate_of(signal, pasts) }
+  if signal == :silent_devices { rate_spec(:missed_days, pasts) } else { rate_spec(signal, pasts) }
 }
 
 spec fn own_past_rate(signal: Signal, past: Outcome) -> Int {
@@ -73,7 +73,7 @@ spec fn events_as_before(signal: Signal, homes: [Home]) -> Int {
   homes.sum(home => measured_over(signal, [home.now]) * own_past_rate(signal, home.past))
 }
 
-spec fn rate_if_unchanged(signal: Signal, homes: [Home]) -> Int? {
+spec fn rate_as_before_spec(signal: Signal, homes: [Home]) -> Int? {
   exposure = measured_over(signal, homes.map(home => home.now))
   if exposure <= 0 { none } else { events_as_before(signal, homes) / exposure }
 }

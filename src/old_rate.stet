@@ -33,7 +33,7 @@ fn Rate.from_fine(amount: Amount) -> Rate {
 // devices that are compared with it give the sign.
 fn Signal.shares(self, group: Comparison) -> List<Share> {
   claim result.map(share => share.as_spec())
-    == shares_of(self, group.as_spec().waves, group.as_spec().day_shares)
+    == shares_spec(self, group.as_spec().waves, group.as_spec().day_shares)
 
   is_daily = @unit == :reports
   var shares = List<Share>()
@@ -52,7 +52,7 @@ fn Signal.shares(self, group: Comparison) -> List<Share> {
 type Measure = all | after | before
 
 fn Signal.measure(self, older: OldDevices, measure: Measure) -> Amount? {
-  claim result == measure_of(self, older.as_spec(), measure)
+  claim result == measure_spec(self, older.as_spec(), measure)
 
   match measure {
     :all => older.all.rate(self).finely()
@@ -65,7 +65,7 @@ fn Signal.measure(self, older: OldDevices, measure: Measure) -> Amount? {
 fn Signal.average(self, shares: [Share], measure: Measure) -> Amount? {
   spec specs = shares.map(share => share.as_spec())
 
-  claim result == average_of(self, specs, measure)
+  claim result == average_spec(self, specs, measure)
 
   var mean = Mean()
   for at, share in shares {
@@ -81,8 +81,7 @@ fn Signal.average(self, shares: [Share], measure: Measure) -> Amount? {
 // The rate that sets the limit, unless a baseline adjusts it. It's exact if all its shares have the
 // same counts.
 pub fn Signal.old_rate(self, group: Comparison) -> Rate {
-  spec wanted =
-    average_old_rate(self, group.older, group.as_spec().waves, group.as_spec().day_shares)
+  spec wanted = old_rate_spec(self, group.older, group.as_spec().waves, group.as_spec().day_shares)
 
   claim result.count == wanted.count and result.exposure == wanted.exposure
 
@@ -104,7 +103,7 @@ spec fn in_billionths(amount: Int) -> Fraction {
   Fraction { count: max(amount, 0).ceil_div(10_000_000_000_000_000_000), exposure: 1_000_000_000 }
 }
 
-spec fn shares_of(signal: Signal, waves: [WaveSpec], day_shares: [ShareSpec]) -> [ShareSpec] {
+spec fn shares_spec(signal: Signal, waves: [WaveSpec], day_shares: [ShareSpec]) -> [ShareSpec] {
   is_daily = signal is :restarts | :restart_days | :lost_connections | :lost_connection_days
   waves
       .filter(wave => not (is_daily and wave.is_by_day))
@@ -112,23 +111,23 @@ spec fn shares_of(signal: Signal, waves: [WaveSpec], day_shares: [ShareSpec]) ->
     + if is_daily { day_shares } else { [] }
 }
 
-spec fn measure_of(signal: Signal, older: OldDevicesSpec, measure: Measure) -> Int? {
+spec fn measure_spec(signal: Signal, older: OldDevicesSpec, measure: Measure) -> Int? {
   match measure {
-    :all => in_fine_units(rate_of(signal, older.all))
-    :after => in_fine_units(rate_of(signal, older.others.map(home => home.now)))
-    :before => rate_if_unchanged(signal, older.others)
+    :all => in_fine_units(rate_spec(signal, older.all))
+    :after => in_fine_units(rate_spec(signal, older.others.map(home => home.now)))
+    :before => rate_as_before_spec(signal, older.others)
   }
 }
 
 spec fn weight_of(signal: Signal, share: ShareSpec, measure: Measure) -> Int {
-  if measure_of(signal, share.older, measure) is none { 0 } else { share.weight }
+  if measure_spec(signal, share.older, measure) is none { 0 } else { share.weight }
 }
 
 spec fn weighted_rate(signal: Signal, share: ShareSpec, measure: Measure) -> Int {
-  if measure_of(signal, share.older, measure) is some(rate) { share.weight * rate } else { 0 }
+  if measure_spec(signal, share.older, measure) is some(rate) { share.weight * rate } else { 0 }
 }
 
-spec fn average_of(signal: Signal, shares: [ShareSpec], measure: Measure) -> Int? {
+spec fn average_spec(signal: Signal, shares: [ShareSpec], measure: Measure) -> Int? {
   weights = shares.sum(share => weight_of(signal, share, measure))
   if weights <= 0 {
     none
@@ -137,7 +136,7 @@ spec fn average_of(signal: Signal, shares: [ShareSpec], measure: Measure) -> Int
   }
 }
 
-spec fn average_old_rate(
+spec fn old_rate_spec(
   signal: Signal,
   older: [Outcome],
   waves: [WaveSpec],
@@ -148,16 +147,16 @@ spec fn average_old_rate(
   claim result.count >= 0
 
   // Nothing comes into the average that no old device has shown.
-  claim if events(signal, older) == 0 and every share in shares_of(signal, waves, day_shares) {
+  claim if events(signal, older) == 0 and every share in shares_spec(signal, waves, day_shares) {
     events(signal, share.older.all) == 0
   } {
     result.count == 0
   }
 
-  shares = shares_of(signal, waves, day_shares)
-  if signal == :recent_rollbacks or shares.is_empty() { return rate_of(signal, older) }
+  shares = shares_spec(signal, waves, day_shares)
+  if signal == :recent_rollbacks or shares.is_empty() { return rate_spec(signal, older) }
 
-  first = rate_of(signal, shares[0].older.all)
-  if every share in shares { rate_of(signal, share.older.all) == first } { return first }
-  in_billionths(average_of(signal, shares, :all) else 0)
+  first = rate_spec(signal, shares[0].older.all)
+  if every share in shares { rate_spec(signal, share.older.all) == first } { return first }
+  in_billionths(average_spec(signal, shares, :all) else 0)
 }

@@ -56,7 +56,7 @@ pub fn Rollout.firmware_on(self, installs: [Install], midnight: Moment) -> Firmw
   none
 }
 
-pub spec fn Rollout.days_for(
+pub spec fn Rollout.days_on_spec(
   self,
   firmware: Firmware,
   window: Window,
@@ -75,7 +75,7 @@ pub fn Rollout.days_on(
   window: Window,
   installs: [Install],
 ) -> List<Size> {
-  claim result == @days_for(firmware, window, installs)
+  claim result == @days_on_spec(firmware, window, installs)
   claim every day in result { day < window.day_count }
 
   var days = List<Size>()
@@ -87,7 +87,7 @@ pub fn Rollout.days_on(
 }
 
 pub fn Rollout.first_new_day(self, window: Window, installs: [Install]) -> Size? {
-  claim result == @days_for(:new, window, installs).get(0)
+  claim result == @days_on_spec(:new, window, installs).get(0)
   claim if result is some(first) {
     first < window.day_count and @counts_for(:new, installs, window.start + 24h * first)
   }
@@ -132,7 +132,7 @@ spec fn lost_connections_on(reports: [Health?], day: Int) -> u32 {
   if reports.get(day) is some(some(health)) { health.lost_connections } else { 0 }
 }
 
-spec fn totals(state: State, days: [Int], reports: [Health?]) -> Outcome {
+spec fn add_up_spec(state: State, days: [Int], reports: [Health?]) -> Outcome {
   require days.size <= 366
 
   proof sum_bounds(days, day => restarts_on(reports, day), 0, 1 << 32)
@@ -165,11 +165,11 @@ fn Outcome.add_day(edit self, report: Health?) {
 fn add_up(state: State, days: [Size], reports: [Health?]) -> Outcome {
   proved require days.size <= 366
 
-  claim result == totals(state, days, reports)
+  claim result == add_up_spec(state, days, reports)
 
   var outcome = Outcome { state }
   for at, day in days {
-    invariant outcome == totals(state, days[..at], reports)
+    invariant outcome == add_up_spec(state, days[..at], reports)
 
     outcome.add_day(reports[day])
   }
@@ -177,8 +177,8 @@ fn add_up(state: State, days: [Size], reports: [Health?]) -> Outcome {
   outcome
 }
 
-pub spec fn Rollout.was_rolled_back(self, installs: [Install]) -> Bool {
-  history.was_rolled_back(installs, @new_version, @later_versions)
+pub spec fn Rollout.was_rolled_back_spec(self, installs: [Install]) -> Bool {
+  history.was_rolled_back_spec(installs, @new_version, @later_versions)
 }
 
 // The judged day comes after the one on which the device first got the new firmware.
@@ -189,7 +189,12 @@ spec fn Rollout.is_after_update(self, window: Window, installs: [Install], day: 
 }
 
 // Some judged day comes after that of its update, and it has a report for none of them.
-spec fn Rollout.vanished(self, window: Window, installs: [Install], reports: [Health?]) -> Bool {
+spec fn Rollout.has_vanished_spec(
+  self,
+  window: Window,
+  installs: [Install],
+  reports: [Health?],
+) -> Bool {
   @is_after_update(window, installs, window.day_count - 1) and every day in 0..window.day_count {
     if @is_after_update(window, installs, day) { is_missed(reports, day) }
   }
@@ -198,7 +203,7 @@ spec fn Rollout.vanished(self, window: Window, installs: [Install], reports: [He
 fn Rollout.has_vanished(self, window: Window, installs: [Install], reports: [Health?]) -> Bool {
   require reports.size == window.day_count
 
-  claim result == @vanished(window, installs, reports)
+  claim result == @has_vanished_spec(window, installs, reports)
 
   was_updated_by_then =
     history.had_before(installs, @new_version, window.midnight(window.last_day()))
@@ -207,16 +212,16 @@ fn Rollout.has_vanished(self, window: Window, installs: [Install], reports: [Hea
     and not history.had_before(installs, @new_version, window.midnight(last_heard))
 }
 
-pub spec fn Rollout.moved_on(
+pub spec fn Rollout.has_moved_on_spec(
   self,
   window: Window,
   installs: [Install],
   reports: [Health?],
 ) -> Bool {
-  history.went_on(installs, @new_version, @later_versions)
-    and not @was_rolled_back(installs)
-    and @days_for(:new, window, installs).is_empty()
-    and not @vanished(window, installs, reports)
+  history.went_on_spec(installs, @new_version, @later_versions)
+    and not @was_rolled_back_spec(installs)
+    and @days_on_spec(:new, window, installs).is_empty()
+    and not @has_vanished_spec(window, installs, reports)
 }
 
 // Whether a device went on to a later release, and left the new firmware no day to be judged by.
@@ -224,11 +229,11 @@ pub spec fn Rollout.moved_on(
 pub fn Rollout.has_moved_on(self, window: Window, installs: [Install], reports: [Health?]) -> Bool {
   require reports.size == window.day_count
 
-  claim result == @moved_on(window, installs, reports)
+  claim result == @has_moved_on_spec(window, installs, reports)
 
-  history.got_later_release(installs, @new_version, @later_versions)
+  history.went_on(installs, @new_version, @later_versions)
     and @days_on(:new, window, installs).is_empty()
-    and not history.was_replaced(installs, @new_version, @later_versions)
+    and not history.was_rolled_back(installs, @new_version, @later_versions)
     and not @has_vanished(window, installs, reports)
 }
 
@@ -239,11 +244,11 @@ pub spec fn Rollout.is_judged(
   installs: [Install],
   reports: [Health?],
 ) -> Bool {
-  not @moved_on(window, installs, reports)
+  not @has_moved_on_spec(window, installs, reports)
     and @is_after_update(window, installs, window.day_count - 1)
 }
 
-pub spec fn Rollout.new_outcome(
+pub spec fn Rollout.on_new_spec(
   self,
   window: Window,
   installs: [Install],
@@ -251,12 +256,12 @@ pub spec fn Rollout.new_outcome(
 ) -> Outcome? {
   if not @is_judged(window, installs, reports) { return none }
 
-  days = @days_for(:new, window, installs)
-  if @was_rolled_back(installs) { return totals(:rolled_back, days, reports) }
+  days = @days_on_spec(:new, window, installs)
+  if @was_rolled_back_spec(installs) { return add_up_spec(:rolled_back, days, reports) }
 
   is_silent = is_missed(reports, window.day_count - 1)
     or every day in days { is_missed(reports, day) }
-  totals(if is_silent { :silent } else { :reporting }, days, reports)
+  add_up_spec(if is_silent { :silent } else { :reporting }, days, reports)
 }
 
 // Returns none if the device didn't get the new firmware in time to have a day on it, or has moved
@@ -266,21 +271,21 @@ pub fn Rollout.on_new(self, window: Window, installs: [Install], reports: [Healt
 
   spec last_midnight = window.midnight(window.day_count - 1)
 
-  claim result == @new_outcome(window, installs, reports)
+  claim result == @on_new_spec(window, installs, reports)
 
   // No updated device drops out of the count, however little is heard from it, unless it moved on.
   claim (result is not none)
-    == (not @moved_on(window, installs, reports) and any install in installs {
+    == (not @has_moved_on_spec(window, installs, reports) and any install in installs {
       install.version == @new_version and install.at < last_midnight
     })
 
   // A device that went silent after updating, or was rolled back, never counts as reporting.
   claim if result is some(outcome) and outcome.state == :reporting {
-    reports[window.day_count - 1] is not none and not @was_rolled_back(installs)
+    reports[window.day_count - 1] is not none and not @was_rolled_back_spec(installs)
   }
 
   claim if result is some(outcome) {
-    (outcome.state == :rolled_back) == @was_rolled_back(installs)
+    (outcome.state == :rolled_back) == @was_rolled_back_spec(installs)
   }
 
   last_day = window.last_day()
@@ -289,7 +294,7 @@ pub fn Rollout.on_new(self, window: Window, installs: [Install], reports: [Healt
 
   days = @days_on(:new, window, installs)
   is_heard = reports[last_day] is not none and days.any(day => reports[day] is not none)
-  state: State = if history.was_replaced(installs, @new_version, @later_versions) {
+  state: State = if history.was_rolled_back(installs, @new_version, @later_versions) {
     :rolled_back
   } else if is_heard {
     :reporting
@@ -301,33 +306,37 @@ pub fn Rollout.on_new(self, window: Window, installs: [Install], reports: [Healt
 }
 
 // Its outcome, if it's in the wave that begins on `first_day`.
-pub spec fn Rollout.wave_outcome(
+pub spec fn Rollout.in_wave_spec(
   self,
   window: Window,
   first_day: Int,
   installs: [Install],
   reports: [Health?],
 ) -> Outcome? {
-  outcome = try @new_outcome(window, installs, reports)
-  if outcome.state == :reporting and @days_for(:new, window, installs).get(0) == first_day {
+  outcome = try @on_new_spec(window, installs, reports)
+  if outcome.state == :reporting and @days_on_spec(:new, window, installs).get(0) == first_day {
     outcome
   } else {
     none
   }
 }
 
-pub spec fn Rollout.old_outcome(
+pub spec fn Rollout.on_old_spec(
   self,
   window: Window,
   first_day: Int,
   installs: [Install],
   reports: [Health?],
 ) -> Outcome? {
-  old_days = @days_for(:old, window, installs)
+  old_days = @days_on_spec(:old, window, installs)
   days = old_days.filter(day => day >= first_day)
   was_gone = every day in old_days { day + 1 < first_day or is_missed(reports, day) }
   if days.is_empty() or was_gone { return none }
-  totals(if is_missed(reports, days[days.size - 1]) { :silent } else { :reporting }, days, reports)
+  add_up_spec(
+    if is_missed(reports, days[days.size - 1]) { :silent } else { :reporting },
+    days,
+    reports,
+  )
 }
 
 // Returns an entry for each day that the old firmware could be measured from, which counts the days
@@ -345,7 +354,7 @@ pub fn Rollout.on_old(
 
   claim result.size == window.day_count
   claim every first_day in 0..window.day_count {
-    result[first_day] == @old_outcome(window, first_day, installs, reports)
+    result[first_day] == @on_old_spec(window, first_day, installs, reports)
   }
 
   is_old =
@@ -359,7 +368,7 @@ pub fn Rollout.on_old(
     invariant total == @old_totals(window, day, installs, reports)
     invariant every first_day in 0..day { outcomes[first_day] is none }
     invariant every first_day in day..window.day_count {
-      outcomes[first_day] == @old_outcome(window, first_day, installs, reports)
+      outcomes[first_day] == @on_old_spec(window, first_day, installs, reports)
     }
 
     proof one_day_earlier(self, window, day, installs, reports)
@@ -384,7 +393,7 @@ pub fn Rollout.on_old(
 }
 
 // What it reported for one day, if that day counts for `firmware`.
-pub spec fn Rollout.day_outcome(
+pub spec fn Rollout.on_day_spec(
   self,
   firmware: Firmware,
   window: Window,
@@ -396,7 +405,7 @@ pub spec fn Rollout.day_outcome(
     return none
   }
 
-  totals(:reporting, [day], reports)
+  add_up_spec(:reporting, [day], reports)
 }
 
 // Returns an entry for each day, which is none unless the device reported for it from `firmware`.
@@ -411,7 +420,7 @@ pub fn Rollout.on_each_day(
 
   claim result.size == window.day_count
   claim every day in 0..window.day_count {
-    result[day] == @day_outcome(firmware, window, day, installs, reports)
+    result[day] == @on_day_spec(firmware, window, day, installs, reports)
   }
 
   List.filled_by(window.day_count, day => {
@@ -423,15 +432,15 @@ pub fn Rollout.on_each_day(
   })
 }
 
-pub spec fn Rollout.past_outcome(
+pub spec fn Rollout.past_spec(
   self,
   baseline: Window,
   installs: [Install],
   reports: [Health?],
 ) -> Outcome? {
-  days = @days_for(:old, baseline, installs)
+  days = @days_on_spec(:old, baseline, installs)
   if every day in days { is_missed(reports, day) } { return none }
-  totals(:reporting, days, reports)
+  add_up_spec(:reporting, days, reports)
 }
 
 // Adds up a baseline's days on old firmware, or returns none if the device reported for none of
@@ -439,7 +448,7 @@ pub spec fn Rollout.past_outcome(
 pub fn Rollout.past(self, baseline: Window, installs: [Install], reports: [Health?]) -> Outcome? {
   require reports.size == baseline.day_count
 
-  claim result == @past_outcome(baseline, installs, reports)
+  claim result == @past_spec(baseline, installs, reports)
 
   days = @days_on(:old, baseline, installs)
   if days.all(day => reports[day] is none) { return none }
@@ -458,7 +467,9 @@ pub proof fn a_later_release_counts_for_neither_side(
     and not rollout.later_versions.has(rollout.new_version)
   require history.ran_all_day(installs, release, window.start + 24h * day)
 
-  claim every firmware: Firmware { not rollout.days_for(firmware, window, installs).has(day) }
+  claim every firmware: Firmware {
+    not rollout.days_on_spec(firmware, window, installs).has(day)
+  }
 }
 
 // With no later release, no device moves on, and any other version over the new one is a rollback.
@@ -470,8 +481,8 @@ pub proof fn only_a_later_release_excuses(
 ) {
   require rollout.later_versions.is_empty()
 
-  claim not rollout.moved_on(window, installs, reports)
-  claim rollout.was_rolled_back(installs) == any update in installs {
+  claim not rollout.has_moved_on_spec(window, installs, reports)
+  claim rollout.was_rolled_back_spec(installs) == any update in installs {
     update.version == rollout.new_version and any other in installs {
       other.version != rollout.new_version and other.at >= update.at
     }
@@ -494,13 +505,13 @@ pub proof fn a_past_ends_before_the_update(
   require installs.has(update) and update.version == rollout.new_version
   require every day in days_before { reports.get(day) == others.get(day) }
 
-  claim rollout.past_outcome(baseline, installs, reports)
-    == rollout.past_outcome(baseline, installs, others)
-  claim if rollout.past_outcome(baseline, installs, reports) is some(past) {
+  claim rollout.past_spec(baseline, installs, reports)
+    == rollout.past_spec(baseline, installs, others)
+  claim if rollout.past_spec(baseline, installs, reports) is some(past) {
     past.reported_days + past.missed_days <= days_before.size
   }
 
-  days = rollout.days_for(:old, baseline, installs)
+  days = rollout.days_on_spec(:old, baseline, installs)
   prove every day in days { days_before.has(day) }
   prove days.size <= days_before.size
   same_reports_same_totals(:reporting, days, reports, others)
@@ -518,15 +529,17 @@ pub proof fn only_its_own_days_speak_for_the_old(
   others: [Health?],
 ) {
   require reports.size == window.day_count and others.size == window.day_count
-  require every day in rollout.days_for(:old, window, installs) {
+  require every day in rollout.days_on_spec(:old, window, installs) {
     day + 1 < first_day or reports[day] == others[day]
   }
 
-  claim rollout.old_outcome(window, first_day, installs, reports)
-    == rollout.old_outcome(window, first_day, installs, others)
+  claim rollout.on_old_spec(window, first_day, installs, reports)
+    == rollout.on_old_spec(window, first_day, installs, others)
 
-  days = rollout.days_for(:old, window, installs).filter(day => day >= first_day)
-  prove every state: State { totals(state, days, reports) == totals(state, days, others) } by {
+  days = rollout.days_on_spec(:old, window, installs).filter(day => day >= first_day)
+  prove every state: State {
+    add_up_spec(state, days, reports) == add_up_spec(state, days, others)
+  } by {
     same_reports_same_totals(state, days, reports, others)
   }
 }
@@ -543,20 +556,22 @@ pub proof fn only_its_own_days_speak_for_a_wave(
   require reports.size == window.day_count and others.size == window.day_count
   require every day in first_day..window.day_count { reports[day] == others[day] }
 
-  claim rollout.wave_outcome(window, first_day, installs, reports)
-    == rollout.wave_outcome(window, first_day, installs, others)
+  claim rollout.in_wave_spec(window, first_day, installs, reports)
+    == rollout.in_wave_spec(window, first_day, installs, others)
   claim every day in 0..first_day {
-    rollout.wave_outcome(window, first_day, installs, reports) is none
+    rollout.in_wave_spec(window, first_day, installs, reports) is none
       or not rollout.counts_for(:new, installs, window.start + 24h * day)
   }
 
-  days = rollout.days_for(:new, window, installs)
+  days = rollout.days_on_spec(:new, window, installs)
   if days.get(0) == first_day {
     first_is_least(
       window.day_count,
       day => rollout.counts_for(:new, installs, window.start + 24h * day),
     )
-    prove every state: State { totals(state, days, reports) == totals(state, days, others) } by {
+    prove every state: State {
+      add_up_spec(state, days, reports) == add_up_spec(state, days, others)
+    } by {
       same_reports_same_totals(state, days, reports, others)
     }
   }
@@ -580,7 +595,7 @@ pub proof fn earlier_days_unjudge_no_old_device(
     }
   }
 
-  claim if rollout.old_outcome(window, first_day, installs, reports) is not none {
+  claim if rollout.on_old_spec(window, first_day, installs, reports) is not none {
     rollout.is_judged(window, installs, reports) == rollout.is_judged(window, installs, others)
   }
 }
@@ -594,5 +609,5 @@ proof fn same_reports_same_totals(
   require days.size <= 366
   require every day in days { reports.get(day) == others.get(day) }
 
-  claim totals(state, days, reports) == totals(state, days, others)
+  claim add_up_spec(state, days, reports) == add_up_spec(state, days, others)
 }

@@ -148,7 +148,7 @@ pub fn Tally.size(self) -> Size {
 
 pub spec data Fraction { count: Int, exposure: Int }
 
-spec fn rate_of(signal: Signal, side: [Outcome]) -> Fraction {
+spec fn rate_spec(signal: Signal, side: [Outcome]) -> Fraction {
   claim result.count >= 0 and result.exposure >= 0
 
   Fraction { count: events(signal, side), exposure: measured_over(signal, side) }
@@ -175,7 +175,7 @@ fn Signal.earned(self, group: Comparison) -> Size {
 
 // The most that any one device adds to what's seen.
 fn Signal.worst(self, group: Comparison) -> Size {
-  claim if self != :recent_rollbacks { result == most_on_one_device(self, group.updated) }
+  claim if self != :recent_rollbacks { result == worst_spec(self, group.updated) }
 
   if self == :recent_rollbacks { return min(group.recent.rolled_back, 1) }
   group.updated.map(device => @count(device)).max() else 0
@@ -217,7 +217,7 @@ pub proof fn recent_devices_earn_nothing_for_others(
 }
 
 // The new rate is at most the limit, with both sides multiplied out so that nothing is rounded.
-pub spec fn within_limit(signal: Signal, group: ComparisonSpec, policy: Policy) -> Bool {
+pub spec fn is_within_spec(signal: Signal, group: ComparisonSpec, policy: Policy) -> Bool {
   tolerance = policy.tolerance
   ComparisonSpec { updated, recent, older, .. } = group
   if signal == :recent_rollbacks {
@@ -226,7 +226,7 @@ pub spec fn within_limit(signal: Signal, group: ComparisonSpec, policy: Policy) 
 
   new_count = events(signal, updated)
   new_exposure = measured_over(signal, updated.filter(device => device.state == :reporting))
-  Fraction { count: old_count, exposure: old_exposure } = rate_for_limit(signal, group, policy)
+  Fraction { count: old_count, exposure: old_exposure } = limit_rate_spec(signal, group, policy)
   old_exposure > 0
     and new_count * (1000 * old_exposure)
       <= new_exposure
@@ -234,17 +234,17 @@ pub spec fn within_limit(signal: Signal, group: ComparisonSpec, policy: Policy) 
 }
 
 pub fn Signal.is_within(self, group: Comparison, policy: Policy) -> Bool {
-  claim result == within_limit(self, group.as_spec(), policy)
+  claim result == is_within_spec(self, group.as_spec(), policy)
 
   @allowed(group, policy) is some(most) and @seen(group).count <= most
 }
 
-spec fn most_on_one_device(signal: Signal, side: [Outcome]) -> Int {
+spec fn worst_spec(signal: Signal, side: [Outcome]) -> Int {
   claim result >= 0 and every device in side { events(signal, [device]) <= result }
   claim result == 0 or any device in side { events(signal, [device]) == result }
 
   last = side.last() else return 0
-  max(most_on_one_device(signal, side[..side.size - 1]), events(signal, [last]))
+  max(worst_spec(signal, side[..side.size - 1]), events(signal, [last]))
 }
 
 spec fn smallest_of_waves(signal: Signal, waves: [WaveSpec]) -> Int {
@@ -260,7 +260,7 @@ spec fn smallest_of_waves(signal: Signal, waves: [WaveSpec]) -> Int {
   }
 }
 
-spec fn smallest_old_side(signal: Signal, group: ComparisonSpec) -> Int {
+spec fn old_size_spec(signal: Signal, group: ComparisonSpec) -> Int {
   if signal == :rollbacks or signal == :recent_rollbacks or group.waves.is_empty() {
     measured_over(signal, group.older)
   } else {
@@ -271,7 +271,7 @@ spec fn smallest_old_side(signal: Signal, group: ComparisonSpec) -> Int {
 // The old side's size in the standard deviation. A late wave's own can be far smaller than the
 // group's, and could have missed by chance what the wave shows.
 fn Signal.old_size(self, group: Comparison) -> Size {
-  claim result == smallest_old_side(self, group.as_spec())
+  claim result == old_size_spec(self, group.as_spec())
 
   if @is_about_rollbacks() { return @rate(group.older).exposure }
   group.waves.map(wave => wave.older.all.rate(self).exposure).min() else @rate(group.older).exposure
@@ -279,7 +279,7 @@ fn Signal.old_size(self, group: Comparison) -> Size {
 
 // The count is over its limit by more than three standard deviations, even without the worst
 // device.
-pub spec fn far_over_limit(signal: Signal, group: ComparisonSpec, policy: Policy) -> Bool {
+pub spec fn is_far_over_spec(signal: Signal, group: ComparisonSpec, policy: Policy) -> Bool {
   opaque
   ComparisonSpec { updated, recent, .. } = group
   tolerance = policy.tolerance
@@ -291,9 +291,9 @@ pub spec fn far_over_limit(signal: Signal, group: ComparisonSpec, policy: Policy
     measured_over(signal, updated)
   }
 
-  worst = if is_recent { 1 } else { most_on_one_device(signal, updated) }
-  Fraction { count: old_count, exposure: old_exposure } = rate_for_far_over(signal, group, policy)
-  old_size = size_compared_with(signal, group, policy)
+  worst = if is_recent { 1 } else { worst_spec(signal, updated) }
+  Fraction { count: old_count, exposure: old_exposure } = far_over_rate_spec(signal, group, policy)
+  old_size = compared_size_spec(signal, group, policy)
   if old_exposure <= 0 or old_size <= 0 { return false }
 
   limit = new_exposure
@@ -310,7 +310,7 @@ pub spec fn far_over_limit(signal: Signal, group: ComparisonSpec, policy: Policy
 // Every device earns allowance here, so that reports which were lost on both sides don't pass for a
 // fault in the firmware.
 pub fn Signal.is_far_over(self, group: Comparison, policy: Policy) -> Bool {
-  claim result == far_over_limit(self, group.as_spec(), policy)
+  claim result == is_far_over_spec(self, group.as_spec(), policy)
 
   seen = @seen(group)
   usual = @far_over_rate(group, policy)
@@ -327,12 +327,12 @@ pub fn Signal.is_far_over(self, group: Comparison, policy: Policy) -> Bool {
 
 // Nothing is far over a limit that it's within.
 pub proof fn far_over_is_over(signal: Signal, group: ComparisonSpec, policy: Policy) {
-  claim if far_over_limit(signal, group, policy) { not within_limit(signal, group, policy) }
+  claim if is_far_over_spec(signal, group, policy) { not is_within_spec(signal, group, policy) }
 
   updated = group.updated
   Tolerance { percent, per_thousand } = policy.tolerance
-  usual = rate_for_limit(signal, group, policy)
-  higher = rate_for_far_over(signal, group, policy)
+  usual = limit_rate_spec(signal, group, policy)
+  higher = far_over_rate_spec(signal, group, policy)
   prove higher.exposure == usual.exposure and higher.count >= usual.count
   if usual.exposure > 0 and signal != :recent_rollbacks {
     earned = measured_over(signal, updated.filter(device => device.state == :reporting))

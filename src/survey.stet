@@ -60,32 +60,32 @@ pub spec fn Survey.is_recent(self, position: Int) -> Bool {
 }
 
 pub spec fn Survey.moved_on(self, position: Int) -> Bool {
-  @rollout.moved_on(@window, @installs(position), @reports(position))
+  @rollout.has_moved_on_spec(@window, @installs(position), @reports(position))
 }
 
 pub spec fn Survey.was_rolled_back(self, position: Int) -> Bool {
-  @rollout.was_rolled_back(@installs(position))
+  @rollout.was_rolled_back_spec(@installs(position))
 }
 
 pub spec fn Survey.on_new(self, position: Int) -> Outcome? {
-  @rollout.new_outcome(@window, @installs(position), @reports(position))
+  @rollout.on_new_spec(@window, @installs(position), @reports(position))
 }
 
 pub spec fn Survey.in_wave(self, first_day: Int, position: Int) -> Outcome? {
-  @rollout.wave_outcome(@window, first_day, @installs(position), @reports(position))
+  @rollout.in_wave_spec(@window, first_day, @installs(position), @reports(position))
 }
 
 pub spec fn Survey.on_old(self, first_day: Int, position: Int) -> Outcome? {
-  @rollout.old_outcome(@window, first_day, @installs(position), @reports(position))
+  @rollout.on_old_spec(@window, first_day, @installs(position), @reports(position))
 }
 
 pub spec fn Survey.on_day(self, firmware: Firmware, day: Int, position: Int) -> Outcome? {
-  @rollout.day_outcome(firmware, @window, day, @installs(position), @reports(position))
+  @rollout.on_day_spec(firmware, @window, day, @installs(position), @reports(position))
 }
 
 // Its past, if this survey's days are a baseline's.
 pub spec fn Survey.as_past(self, position: Int) -> Outcome? {
-  @rollout.past_outcome(@window, @installs(position), @reports(position))
+  @rollout.past_spec(@window, @installs(position), @reports(position))
 }
 
 pub spec fn Survey.past(self, position: Int) -> Outcome? {

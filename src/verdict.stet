@@ -36,7 +36,7 @@ pub fn Evidence.has(self, shortfall: Shortfall, policy: Policy) -> Bool {
   }
 }
 
-spec fn enough_evidence(side: [Outcome], policy: Policy) -> Bool {
+spec fn has_enough_spec(side: [Outcome], policy: Policy) -> Bool {
   reporting = side.count(device => device.state == :reporting)
   reporting >= policy.min_devices
     and reporting * 100 >= side.size * policy.min_reporting
@@ -45,21 +45,21 @@ spec fn enough_evidence(side: [Outcome], policy: Policy) -> Bool {
 }
 
 fn has_enough(side: [Outcome], policy: Policy) -> Bool {
-  claim result == enough_evidence(side, policy)
+  claim result == has_enough_spec(side, policy)
 
   evidence = Evidence.of(side)
   not Shortfall.all.any(shortfall => evidence.has(shortfall, policy))
 }
 
-pub spec fn acceptable(group: ComparisonSpec, policy: Policy) -> Bool {
-  enough_evidence(group.updated, policy)
-    and enough_evidence(group.older, policy)
+pub spec fn passes_spec(group: ComparisonSpec, policy: Policy) -> Bool {
+  has_enough_spec(group.updated, policy)
+    and has_enough_spec(group.older, policy)
     and (group.pasts is not some(pasts) or pasts.are_enough(policy))
-    and every signal: Signal { signals.within_limit(signal, group, policy) }
+    and every signal: Signal { signals.is_within_spec(signal, group, policy) }
 }
 
 pub fn passes(group: Comparison, policy: Policy) -> Bool {
-  claim result == acceptable(group.as_spec(), policy)
+  claim result == passes_spec(group.as_spec(), policy)
 
   has_enough(group.updated, policy)
     and has_enough(group.older, policy)
@@ -72,8 +72,8 @@ pub fn passes(group: Comparison, policy: Policy) -> Bool {
 pub proof fn a_lost_device_never_helps(group: ComparisonSpec, lost: Outcome, policy: Policy) {
   require lost.state != :reporting
 
-  claim if acceptable(ComparisonSpec { ..group, updated: group.updated + [lost] }, policy) {
-    acceptable(group, policy)
+  claim if passes_spec(ComparisonSpec { ..group, updated: group.updated + [lost] }, policy) {
+    passes_spec(group, policy)
   }
 }
 
@@ -81,15 +81,15 @@ pub proof fn a_lost_device_never_helps(group: ComparisonSpec, lost: Outcome, pol
 pub proof fn a_recent_rollback_never_helps(group: ComparisonSpec, after: Recent, policy: Policy) {
   require after.rolled_back == group.recent.rolled_back + 1 and after.kept == group.recent.kept
 
-  claim if acceptable(ComparisonSpec { ..group, recent: after }, policy) {
-    acceptable(group, policy)
+  claim if passes_spec(ComparisonSpec { ..group, recent: after }, policy) {
+    passes_spec(group, policy)
   }
 }
 
 // However well a recent wave is going, a group that passes would have passed without it.
 pub proof fn recent_devices_are_no_evidence(group: ComparisonSpec, policy: Policy) {
-  claim if acceptable(group, policy) {
-    acceptable(ComparisonSpec { ..group, recent: Recent {} }, policy)
+  claim if passes_spec(group, policy) {
+    passes_spec(ComparisonSpec { ..group, recent: Recent {} }, policy)
   }
 }
 
@@ -103,7 +103,7 @@ pub table Advice | word: Str {
 const alarming_losses = 5
 
 spec fn far_over_a_limit(group: ComparisonSpec, policy: Policy) -> Bool {
-  any signal: Signal { signals.far_over_limit(signal, group, policy) }
+  any signal: Signal { signals.is_far_over_spec(signal, group, policy) }
 }
 
 // A stop doesn't wait for the updated side to have enough evidence, since firmware that silences
@@ -136,15 +136,15 @@ pub fn advice_from(group: Comparison, policy: Policy) -> Advice {
     (result == :proceed) == not raises_alarm(group.as_spec(), policy)
   }
 
-  claim if acceptable(group.as_spec(), policy) {
+  claim if passes_spec(group.as_spec(), policy) {
     (result == :proceed) == (group.is_required or not many_undone(group.recent, policy))
   }
 
-  claim if group.is_required and result == :proceed { acceptable(group.as_spec(), policy) }
+  claim if group.is_required and result == :proceed { passes_spec(group.as_spec(), policy) }
 
   prove every signal: Signal {
-    if signals.far_over_limit(signal, group.as_spec(), policy) {
-      not signals.within_limit(signal, group.as_spec(), policy)
+    if signals.is_far_over_spec(signal, group.as_spec(), policy) {
+      not signals.is_within_spec(signal, group.as_spec(), policy)
     }
   } by {
     signals.far_over_is_over(signal, group.as_spec(), policy)
@@ -166,7 +166,7 @@ pub fn advice_from(group: Comparison, policy: Policy) -> Advice {
 pub fn recommend(groups: [Comparison], policy: Policy) -> Advice {
   claim if result == :proceed {
     every group in groups {
-      if group.is_required { acceptable(group.as_spec(), policy) }
+      if group.is_required { passes_spec(group.as_spec(), policy) }
     }
   }
 
@@ -184,7 +184,7 @@ pub fn recommend(groups: [Comparison], policy: Policy) -> Advice {
 
   // Good results are never held back, but by recent rollbacks in a group that isn't required.
   claim if groups.any(group => group.is_required) and every group in groups {
-    acceptable(group.as_spec(), policy)
+    passes_spec(group.as_spec(), policy)
       and (group.is_required or not many_undone(group.recent, policy))
   } {
     result == :proceed
@@ -192,7 +192,7 @@ pub fn recommend(groups: [Comparison], policy: Policy) -> Advice {
 
   // If the required groups pass, only an alarm in another can hold them back, and it always does.
   claim if groups.any(group => group.is_required) and every group in groups {
-    if group.is_required { acceptable(group.as_spec(), policy) }
+    if group.is_required { passes_spec(group.as_spec(), policy) }
   } {
     (result == :proceed) == every group in groups {
       group.is_required or not raises_alarm(group.as_spec(), policy)

@@ -5,7 +5,7 @@ part of outcome
 spec fn Rollout.old_days_from(self, window: Window, first_day: Int, installs: [Install]) -> [Int] {
   claim result.size <= window.day_count
 
-  @days_for(:old, window, installs).filter(day => day >= first_day)
+  @days_on_spec(:old, window, installs).filter(day => day >= first_day)
 }
 
 // What a device's days on old firmware add up to from `first_day` on, even if it's left out.
@@ -20,7 +20,7 @@ spec fn Rollout.old_totals(
 
   days = @old_days_from(window, first_day, installs)
   is_silent = days.is_empty() or is_missed(reports, days[days.size - 1])
-  totals(if is_silent { :silent } else { :reporting }, days, reports)
+  add_up_spec(if is_silent { :silent } else { :reporting }, days, reports)
 }
 
 proof fn one_day_earlier(
@@ -90,10 +90,10 @@ proof fn when_old_totals_count(
       and rollout.counts_for(:old, installs, window.start + 24h * (day - 1))
       and not is_missed(reports, day - 1)
 
-  claim rollout.old_outcome(window, day, installs, reports)
+  claim rollout.on_old_spec(window, day, installs, reports)
     == if total.reported_days + total.missed_days > 0 and was_heard { total } else { none }
 
-  old_days = rollout.days_for(:old, window, installs)
+  old_days = rollout.days_on_spec(:old, window, installs)
   days = rollout.old_days_from(window, day, installs)
   prove total.reported_days + total.missed_days == days.size
   prove (total.reported_days > 0) == any each in days { not is_missed(reports, each) }

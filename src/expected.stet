@@ -52,33 +52,6 @@ fn Signal.limit_rate(self, group: Comparison, policy: Policy) -> Rate {
   @expected(group, policy) else @old_rate(group)
 }
 
-// What silent and rolled-back devices showed is seen, so their pasts may spare the firmware a stop.
-// They never help it to pass.
-fn Signal.far_over_rate(self, group: Comparison, policy: Policy) -> Rate {
-  spec wanted = far_over_rate_spec(self, group.as_spec(), policy)
-
-  claim result.count == wanted.count and result.exposure == wanted.exposure
-
-  pasts = @adjusted_by(group, policy) else return @old_rate(group)
-  of_reporting = @expected_from(pasts.reporting, group)
-  of_all = @expected_from(pasts.judged, group)
-  if of_all.count > of_reporting.count { of_all } else { of_reporting }
-}
-
-fn Signal.size_of(self, cohort: Cohort) -> Size {
-  claim result == rate_in_pasts(self, cohort.pasts.devices).exposure
-
-  cohort.pasts.rate(@in_pasts()).exposure
-}
-
-// The size of what the updated devices are compared with, for the standard deviation.
-fn Signal.compared_size(self, group: Comparison, policy: Policy) -> Size {
-  claim result == compared_size_spec(self, group.as_spec(), policy)
-
-  pasts = @adjusted_by(group, policy) else return @old_size(group)
-  min(@old_size(group), min(@size_of(pasts.updated), @size_of(pasts.other)))
-}
-
 // ## What the claims go by
 
 spec fn is_adjusted(signal: Signal, group: ComparisonSpec, policy: Policy) -> Bool {
@@ -116,28 +89,5 @@ pub spec fn limit_rate_spec(signal: Signal, group: ComparisonSpec, policy: Polic
     expected_from_spec(signal, pasts.reporting, group.waves, group.day_shares)
   } else {
     old_rate_spec(signal, group.older, group.waves, group.day_shares)
-  }
-}
-
-// A higher start never gives a lower expected rate, so this is the one from the higher start.
-spec fn far_over_rate_spec(signal: Signal, group: ComparisonSpec, policy: Policy) -> Fraction {
-  usual = limit_rate_spec(signal, group, policy)
-  if group.pasts is some(pasts) and is_adjusted(signal, group, policy) {
-    of_all = expected_from_spec(signal, pasts.judged, group.waves, group.day_shares)
-    Fraction { ..usual, count: max(usual.count, of_all.count) }
-  } else {
-    usual
-  }
-}
-
-spec fn compared_size_spec(signal: Signal, group: ComparisonSpec, policy: Policy) -> Int {
-  opaque
-
-  old_size = old_size_spec(signal, group)
-  if group.pasts is some(pasts) and is_adjusted(signal, group, policy) {
-    updated_size = rate_in_pasts(signal, pasts.updated.pasts).exposure
-    min(old_size, min(updated_size, rate_in_pasts(signal, pasts.other.pasts).exposure))
-  } else {
-    old_size
   }
 }

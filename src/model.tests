@@ -350,13 +350,13 @@ pub fn reporting(side: [Judged]) -> List<Judged> {
 }
 
 // One warning sign. `earned` is the part of the new exposure that adds to what's allowed, and
-// `worst` is the most that one device counts for. `old_exposure` is for the standard deviation.
+// `worst` is the most that one device counts for. `compared_size` is for the standard deviation.
 // If the sign is adjusted, it has an `expected` rate, and another for deciding "far over".
 pub data Sign {
   old_rate: (Int, Int),
   expected: (Int, Int)? = none,
   expected_for_far_over: (Int, Int)? = none,
-  old_exposure: Int,
+  compared_size: Int,
   new_rate: (Int, Int),
   earned: Int,
   worst: Int,
@@ -433,8 +433,8 @@ fn ModelGroup.adjust(self, sign: Int, plain: Sign) -> Sign {
     ..plain,
     expected: @expected(sign, own),
     expected_for_far_over: @expected(sign, if own.is_below(all) { all } else { own }),
-    old_exposure: [
-      plain.old_exposure,
+    compared_size: [
+      plain.compared_size,
       known.updated.size(sign),
       known.other.size(sign),
     ].sorted()[0],
@@ -449,7 +449,7 @@ pub fn ModelGroup.signs(self) -> List<Sign> {
     worst = singly.map(each_rate => each_rate[i].0).max() else 0
     plain = Sign {
       old_rate: @old_rate(i),
-      old_exposure: @old_size(i),
+      compared_size: @old_size(i),
       new_rate,
       earned: earned[i].1,
       worst,
@@ -462,7 +462,7 @@ pub fn ModelGroup.signs(self) -> List<Sign> {
   signs + [
     Sign {
       old_rate: (0, @older.size),
-      old_exposure: @older.size,
+      compared_size: @older.size,
       new_rate: (undone, @recent.size),
       earned: @recent.size - undone,
       worst: 1,
@@ -490,7 +490,7 @@ pub fn Sign.is_far_over(self, limits: Limits) -> Bool {
   (count, per) = @expected_for_far_over else @old_rate
   most = allowance((count, per), @new_rate.1, limits) else return false
   variance =
-    ((@new_rate.0 * per + count * @old_exposure) * @new_rate.1).ceil_div(per * @old_exposure)
+    ((@new_rate.0 * per + count * @compared_size) * @new_rate.1).ceil_div(per * @compared_size)
   F64(@new_rate.0 - @worst) > F64(most) + 3.0 * F64(variance).sqrt()
 }
 

@@ -103,7 +103,7 @@ pub fn Cohort.needed(self, policy: Policy) -> Int {
   max(policy.min_devices, (@devices * policy.min_reporting).ceil_div(100))
 }
 
-pub fn Cohort.is_short(self, policy: Policy) -> Bool { @pasts.size() < @needed(policy) }
+pub fn Cohort.is_short(self, policy: Policy) -> Bool { @pasts.size < @needed(policy) }
 
 spec fn CohortSpec.has_enough(self, policy: Policy) -> Bool {
   @pasts.size >= policy.min_devices and @pasts.size * 100 >= @devices * policy.min_reporting

@@ -93,7 +93,7 @@ fn shortfalls(side: Str, evidence: Evidence, policy: Policy) -> List<Text> {
 
 fn missing_pasts(kind: Str, cohort: Cohort, policy: Policy) -> List<Text> {
   if not cohort.is_short(policy) { return [] }
-  ["Baseline: {cohort.pasts.size()} of the {cohort.needed(policy)} {kind} devices needed."]
+  ["Baseline: {cohort.pasts.size} of the {cohort.needed(policy)} {kind} devices needed."]
 }
 
 fn signal_table(group: Comparison, policy: Policy) -> Text {

@@ -178,7 +178,7 @@ fn Calendar.is_by_day(self, first_day: Size, min_devices: Int, source: ProofOnly
   claim result == source.found.is_by_day(source.group, first_day, min_devices)
 
   for day, older in @old_days {
-    if @reports(first_day, day) > 0 and older.all.size() < min_devices { return false }
+    if @reports(first_day, day) > 0 and older.all.size < min_devices { return false }
   }
 
   true
@@ -206,7 +206,7 @@ pub fn Calendar.waves(
         .map(each => found.paired_wave(group, each, min_devices))
 
     prove wave.updated.devices == found.wave(group, day)
-    if wave.updated.size() == 0 { continue }
+    if wave.updated.size == 0 { continue }
 
     side_from = if wave.older.all.reporting >= min_devices { day } else { first_day }
     paired = Wave {
@@ -239,7 +239,7 @@ pub fn Calendar.day_shares(self, min_devices: Int, source: ProofOnly<Source>) ->
     )
 
     prove wave.updated.devices == found.wave(group, day)
-    if wave.updated.size() > 0 and @is_by_day(day, min_devices, source) { first_days.push(day) }
+    if wave.updated.size > 0 and @is_by_day(day, min_devices, source) { first_days.push(day) }
   }
 
   var shares = List<Share>()

@@ -1,6 +1,6 @@
 // The text that's printed: the recommendation, the groups behind it, and a line for every group.
 import printf
-import unicode
+import unicode { Align }
 import ./comparison { Comparison }
 import ./pasts { Cohort }
 import ./signals { Rate, Signal }
@@ -96,82 +96,128 @@ fn missing_pasts(kind: Str, cohort: Cohort, policy: Policy) -> List<Text> {
   ["Baseline: {cohort.pasts.size} of the {cohort.needed(policy)} {kind} devices needed."]
 }
 
+// ## A group's warning signs
+
+table SignColumn | title: Str      | align: Align {
+  sign           | "warning sign"  | :left
+  old_rate       | "old/1000"      | :right
+  expected       | "expected/1000" | :right
+  new_rate       | "new/1000"      | :right
+  seen           | "seen"          | :right
+  allowed        | "allowed"       | :right
+}
+
+data SignRow {
+  title: Str,
+  old_rate: Rate,
+  expected: Rate?,
+  seen: Rate,
+  allowed: i128?,
+  is_within: Bool,
+  is_far_over: Bool,
+}
+
+fn SignRow.of(signal: Signal, group: Comparison, policy: Policy) -> SignRow {
+  is_within = signal.is_within(group, policy)
+  SignRow {
+    title: signal.title,
+    old_rate: signal.old_rate(group),
+    expected: signal.expected(group, policy),
+    seen: signal.seen(group),
+    allowed: signal.allowed(group, policy),
+    is_within,
+    is_far_over: not is_within and signal.is_far_over(group, policy),
+  }
+}
+
+fn SignRow.cell(self, column: SignColumn) -> Text {
+  match column {
+    :sign => @title
+    :old_rate => per_thousand(@old_rate)
+    :expected => @expected.map(per_thousand) else "-"
+    :new_rate => per_thousand(@seen)
+    :seen => "{@seen.count}"
+    :allowed => @allowed.map(most => "{most}") else "-"
+  }
+}
+
 fn signal_table(group: Comparison, policy: Policy) -> Text {
-  has_baseline = group.pasts is not none
-  var titles: List<Text> = ["warning sign", "old/1000", "new/1000", "seen", "allowed"]
-  if has_baseline { titles.insert(2, "expected/1000") }
-
-  var rows: List<List<Text>> = [titles]
+  columns = SignColumn.all.filter(column => column != :expected or group.pasts is not none)
+  var rows: List<List<Text>> = [columns.map(column => copy column.title)]
   for signal in Signal.all {
-    seen = signal.seen(group)
-    if signal == :recent_rollbacks and seen.count == 0 { continue }
+    if signal == :recent_rollbacks and group.recent.rolled_back == 0 { continue }
 
-    allowed = signal.allowed(group, policy)
-    var row: List<Text> = [
-      signal.title,
-      per_thousand(signal.old_rate(group)),
-      per_thousand(seen),
-      "{seen.count}",
-      allowed.map(most => "{most}") else "-",
-    ]
-    if has_baseline {
-      row.insert(2, signal.expected(group, policy).map(per_thousand) else "-")
+    row = SignRow.of(signal, group, policy)
+    var cells = columns.map(column => row.cell(column))
+    if row.allowed is not none and not row.is_within {
+      cells.push(if row.is_far_over { "far over" } else { "over" })
     }
 
-    if allowed is not none and not signal.is_within(group, policy) {
-      row.push(if signal.is_far_over(group, policy) { "far over" } else { "over" })
-    }
-
-    rows.push(row)
+    rows.push(cells)
   }
 
-  unicode.format_table(rows, List.filled_by(titles.size, i => if i == 0 { :left } else { :right }))
+  unicode.format_table(rows, columns.map(column => column.align))
 }
 
 fn per_thousand(rate: Rate) -> Text {
   if rate.exposure == 0 { "-" } else { (1000.0 * F64(rate.count) / F64(rate.exposure)).to_fixed(1) }
 }
 
-fn Report.overview(self) -> Text {
-  var titles: List<Text> = [
-    "group", "result", "reporting", "silent", "rolled back", "too recent", "on old",
-  ]
-  if @has_later_releases { titles.insert(5, "moved on") }
+// ## The table of groups
 
-  var rows: List<List<Text>> = [titles]
-  for group in @groups {
-    var row: List<Text> = [
-      "{group.group}",
-      result_of(group, @policy),
-      "{Evidence.of(group.updated).reporting}",
-      "{Signal.silent_devices.rate(group.updated).count}",
-      "{group.rolled_back()}",
-      "{group.recent.kept}",
-      "{group.older.size}",
-    ]
-    if @has_later_releases { row.insert(5, "{group.moved_on}") }
-    rows.push(row)
+table GroupColumn | title: Str    | align: Align {
+  group           | "group"       | :left
+  result          | "result"      | :left
+  reporting       | "reporting"   | :right
+  silent          | "silent"      | :right
+  rolled_back     | "rolled back" | :right
+  moved_on        | "moved on"    | :right
+  too_recent      | "too recent"  | :right
+  on_old          | "on old"      | :right
+}
+
+table GroupResult | word: Str {
+  pass            | "pass"
+  not_required    | "not required"
+  wait            | "wait"
+  stop            | "stop"
+}
+
+fn result_of(group: Comparison, policy: Policy) -> GroupResult {
+  match verdict.advice_from(group, policy) {
+    :proceed => if verdict.passes(group, policy) { :pass } else { :not_required }
+    :wait => :wait
+    :stop => :stop
   }
+}
 
-  var text =
-    unicode.format_table(rows, List.filled_by(titles.size, i => if i < 2 { :left } else { :right }))
+fn GroupColumn.cell(self, group: Comparison, group_result: GroupResult) -> Text {
+  match self {
+    :group => "{group.group}"
+    :result => group_result.word
+    :reporting => "{Evidence.of(group.updated).reporting}"
+    :silent => "{Signal.silent_devices.rate(group.updated).count}"
+    :rolled_back => "{group.rolled_back()}"
+    :moved_on => "{group.moved_on}"
+    :too_recent => "{group.recent.kept}"
+    :on_old => "{group.older.size}"
+  }
+}
+
+fn Report.overview(self) -> Text {
+  columns = GroupColumn.all.filter(column => column != :moved_on or @has_later_releases)
+  var rows: List<List<Text>> = [columns.map(column => copy column.title)], notes = ""
   for group in @groups {
-    if needs_its_baseline(group, @policy) {
-      text.add(printable("{group.group}") + " passes only with the baseline.\n")
+    group_result = result_of(group, @policy)
+    rows.push(columns.map(column => column.cell(group, group_result)))
+    if group_result == :pass and needs_its_baseline(group, @policy) {
+      notes.add(printable("{group.group}") + " passes only with the baseline.\n")
     }
   }
 
-  text
+  unicode.format_table(rows, columns.map(column => column.align)) + notes
 }
 
 fn needs_its_baseline(group: Comparison, policy: Policy) -> Bool {
-  group.pasts is not none
-    and result_of(group, policy) == "pass"
-    and not verdict.passes(Comparison { ..group, pasts: none }, policy)
-}
-
-fn result_of(group: Comparison, policy: Policy) -> Str {
-  advice = verdict.advice_from(group, policy)
-  if advice != :proceed { return advice.word }
-  if verdict.passes(group, policy) { "pass" } else { "not required" }
+  group.pasts is not none and not verdict.passes(Comparison { ..group, pasts: none }, policy)
 }

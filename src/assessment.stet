@@ -7,6 +7,7 @@ import ./fleet { DayReports, Fleet, Group }
 import ./history { Install }
 import ./outcome { Rollout, State }
 import ./pasts { Baseline }
+import ./recent_rollbacks
 import ./signals { Signal }
 import ./survey { Survey }
 import ./verdict { Advice, Policy }
@@ -255,11 +256,7 @@ pub proof fn rollbacks_are_never_excused(
   rollbacks_add_up(found, group)
   judged_or_recent(found, found.members(group))
   prove kept >= reporting + recent.kept
-  prove signals.is_within_spec(
-    :recent_rollbacks,
-    found.comparison(group, policy.min_devices),
-    policy,
-  )
+  prove recent_rollbacks.is_within_spec(found.comparison(group, policy.min_devices), policy)
   prove recent.rolled_back * 1000 <= recent.kept * policy.tolerance.per_thousand
   prove undone == judged_undone + recent.rolled_back
 }
@@ -470,6 +467,9 @@ pub proof fn lost_devices_pasts_allow_nothing(
     signals.limit_rate_spec(signal, after, policy)
       == signals.limit_rate_spec(signal, before, policy)
   }
+
+  // The limit on recent rollbacks goes by nothing else.
+  claim after.older == before.older and after.recent == before.recent
 
   claim verdict.passes_spec(after, policy) == verdict.passes_spec(before, policy)
 

@@ -8,7 +8,7 @@ fn Signal.adjusted_by(self, group: Comparison, policy: Policy) -> read Pasts? {
   claim if result is some(pasts) { group.as_spec().pasts == pasts.as_spec() }
 
   pasts = try group.pasts
-  if @is_about_rollbacks() or not pasts.are_enough(policy) { return none }
+  if self == :rollbacks or not pasts.are_enough(policy) { return none }
   if @old_rate(group).exposure == 0 { return none }
   pasts
 }
@@ -56,7 +56,6 @@ fn Signal.limit_rate(self, group: Comparison, policy: Policy) -> Rate {
 
 spec fn is_adjusted(signal: Signal, group: ComparisonSpec, policy: Policy) -> Bool {
   signal != :rollbacks
-    and signal != :recent_rollbacks
     and group.pasts is some(pasts)
     and pasts.are_enough(policy)
     and old_rate_spec(signal, group.older, group.waves, group.day_shares).exposure != 0

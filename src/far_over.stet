@@ -1,29 +1,48 @@
 // Whether a count is so far over its limit that neither chance nor one bad device explains it.
 part of signals
 
-// Every device earns allowance here, so that reports which were lost on both sides don't pass for a
-// fault in the firmware.
-pub fn Signal.is_far_over(self, group: Comparison, policy: Policy) -> Bool {
-  claim result == is_far_over_spec(self, group.as_spec(), policy)
+// Whether what's `seen` is more than three standard deviations over the limit that the `usual` rate
+// sets, even without the `worst` device's count. Every device earns allowance here, so that reports
+// which were lost on both sides don't pass for a fault in the firmware.
+pub fn Tolerance.is_far_exceeded(
+  self,
+  seen: Rate,
+  worst: Size,
+  usual: Rate,
+  compared_size: Size,
+) -> Bool {
+  claim result == @is_far_exceeded_spec(
+    Fraction { count: seen.count, exposure: seen.exposure },
+    worst,
+    Fraction { count: usual.count, exposure: usual.exposure },
+    compared_size,
+  )
 
-  seen = @seen(group)
-  usual = @far_over_rate(group, policy)
-  most = policy.tolerance.allows(usual, seen.exposure) else return false
-  excess = i128(seen.count - @worst(group)) - most
+  most = @allows(usual, seen.exposure) else return false
+  excess = i128(seen.count - worst) - most
 
   // How the gap between the sides would vary if events fell on either by chance, rounded up.
-  compared_size = i128(@compared_size(group, policy))
-  spread = (i128(seen.count) * usual.exposure + usual.count * compared_size) * seen.exposure
-  scale = usual.exposure * compared_size
+  spread = (i128(seen.count) * usual.exposure + i128(usual.count) * compared_size) * seen.exposure
+  scale = i128(usual.exposure) * compared_size
   variance = (spread + scale - 1) / scale
   excess > 0 and excess * excess > 9 * variance
 }
 
+pub fn Signal.is_far_over(self, group: Comparison, policy: Policy) -> Bool {
+  claim result == is_far_over_spec(self, group.as_spec(), policy)
+
+  policy.tolerance.is_far_exceeded(
+    @seen(group),
+    @worst(group),
+    @far_over_rate(group, policy),
+    @compared_size(group, policy),
+  )
+}
+
 // The most that any one device adds to what's seen.
 fn Signal.worst(self, group: Comparison) -> Size {
-  claim if self != :recent_rollbacks { result == worst_spec(self, group.updated) }
+  claim result == worst_spec(self, group.updated)
 
-  if self == :recent_rollbacks { return min(group.recent.rolled_back, 1) }
   group.updated.map(device => @count(device)).max() else 0
 }
 
@@ -32,7 +51,7 @@ fn Signal.worst(self, group: Comparison) -> Size {
 fn Signal.old_size(self, group: Comparison) -> Size {
   claim result == old_size_spec(self, group.as_spec())
 
-  if @is_about_rollbacks() { return @rate(group.older).exposure }
+  if self == :rollbacks { return @rate(group.older).exposure }
   group.waves.map(wave => wave.older.all.rate(self).exposure).min() else @rate(group.older).exposure
 }
 
@@ -68,32 +87,34 @@ fn Signal.size_of(self, cohort: Cohort) -> Size {
 
 // The count is over its limit by more than three standard deviations, even without the worst
 // device.
+pub spec fn Tolerance.is_far_exceeded_spec(
+  self,
+  seen: Fraction,
+  worst: Int,
+  usual: Fraction,
+  compared_size: Int,
+) -> Bool {
+  if usual.exposure <= 0 or compared_size <= 0 { return false }
+
+  limit = seen.exposure * (usual.count * (100 + @percent) * 10 + usual.exposure * @per_thousand)
+    / (1000 * usual.exposure)
+
+  // It's seen.exposure * (seen.count / compared_size + the usual rate), rounded up.
+  spread = (seen.count * usual.exposure + usual.count * compared_size) * seen.exposure
+  variance = (spread + usual.exposure * compared_size - 1) / (usual.exposure * compared_size)
+  excess = seen.count - worst - limit
+  excess > 0 and excess * excess > 9 * variance
+}
+
 pub spec fn is_far_over_spec(signal: Signal, group: ComparisonSpec, policy: Policy) -> Bool {
   opaque
-  ComparisonSpec { updated, recent, .. } = group
-  tolerance = policy.tolerance
-  is_recent = signal == :recent_rollbacks
-  new_count = if is_recent { recent.rolled_back } else { events(signal, updated) }
-  new_exposure = if is_recent {
-    recent.rolled_back + recent.kept
-  } else {
-    measured_over(signal, updated)
-  }
 
-  worst = if is_recent { 1 } else { worst_spec(signal, updated) }
-  Fraction { count: old_count, exposure: old_exposure } = far_over_rate_spec(signal, group, policy)
-  old_size = compared_size_spec(signal, group, policy)
-  if old_exposure <= 0 or old_size <= 0 { return false }
-
-  limit = new_exposure
-    * (old_count * (100 + tolerance.percent) * 10 + old_exposure * tolerance.per_thousand)
-    / (1000 * old_exposure)
-
-  // It's new_exposure * (new_count / old_size + the old rate), rounded up.
-  spread = (new_count * old_exposure + old_count * old_size) * new_exposure
-  variance = (spread + old_exposure * old_size - 1) / (old_exposure * old_size)
-  excess = new_count - worst - limit
-  excess > 0 and excess * excess > 9 * variance
+  policy.tolerance.is_far_exceeded_spec(
+    rate_spec(signal, group.updated),
+    worst_spec(signal, group.updated),
+    far_over_rate_spec(signal, group, policy),
+    compared_size_spec(signal, group, policy),
+  )
 }
 
 spec fn worst_spec(signal: Signal, side: [Outcome]) -> Int {
@@ -105,7 +126,7 @@ spec fn worst_spec(signal: Signal, side: [Outcome]) -> Int {
 }
 
 spec fn old_size_spec(signal: Signal, group: ComparisonSpec) -> Int {
-  if signal == :rollbacks or signal == :recent_rollbacks or group.waves.is_empty() {
+  if signal == :rollbacks or group.waves.is_empty() {
     measured_over(signal, group.older)
   } else {
     smallest_of_waves(signal, group.waves)

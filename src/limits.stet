@@ -5,7 +5,7 @@ part of signals
 pub data Tolerance { percent: u16, per_thousand: u16 }
 
 // Returns the highest count that's within the limit, or none if there's no old rate to set one.
-fn Tolerance.allows(self, usual: Rate, exposure: Size) -> i128? {
+pub fn Tolerance.allows(self, usual: Rate, exposure: Size) -> i128? {
   claim (result is none) == (usual.exposure == 0)
   claim if result is some(most) {
     most
@@ -20,22 +20,17 @@ fn Tolerance.allows(self, usual: Rate, exposure: Size) -> i128? {
   i128(exposure) * scaled / (1000 * i128(usual.exposure))
 }
 
-// The rate on the new firmware. Recent devices count for their own sign, and for no other.
-pub fn Signal.seen(self, group: Comparison) -> Rate {
-  if self != :recent_rollbacks { return @rate(group.updated) }
-  Rate { count: group.recent.rolled_back, exposure: group.recent.rolled_back + group.recent.kept }
-}
+// The rate on the new firmware.
+pub fn Signal.seen(self, group: Comparison) -> Rate { @rate(group.updated) }
 
 // Everything that went wrong on an updated device counts against the new firmware, but only those
-// that are still reporting earn it any allowance, or for recent rollbacks, those that have kept it.
+// that are still reporting earn it any allowance.
 fn Signal.earned(self, group: Comparison) -> Size {
-  claim if self != :recent_rollbacks {
-    result == measured_over(self, group.updated.filter(device => device.state == :reporting))
-  } by {
+  claim result
+      == measured_over(self, group.updated.filter(device => device.state == :reporting)) by {
     cases self
   }
 
-  if self == :recent_rollbacks { return group.recent.kept }
   group.updated.sum(device => if device.state == :reporting { @exposure(device) } else { 0 })
 }
 
@@ -56,8 +51,6 @@ pub proof fn recent_devices_earn_nothing_for_others(
   recent: Recent,
   policy: Policy,
 ) {
-  require signal != :recent_rollbacks
-
   claim signal.allowed(Comparison { ..group, recent }, policy) == signal.allowed(group, policy)
 }
 
@@ -66,11 +59,7 @@ pub proof fn recent_devices_earn_nothing_for_others(
 // The new rate is at most the limit, with both sides multiplied out so that nothing is rounded.
 pub spec fn is_within_spec(signal: Signal, group: ComparisonSpec, policy: Policy) -> Bool {
   tolerance = policy.tolerance
-  ComparisonSpec { updated, recent, older, .. } = group
-  if signal == :recent_rollbacks {
-    return older.size > 0 and recent.rolled_back * 1000 <= recent.kept * tolerance.per_thousand
-  }
-
+  updated = group.updated
   new_count = events(signal, updated)
   new_exposure = measured_over(signal, updated.filter(device => device.state == :reporting))
   Fraction { count: old_count, exposure: old_exposure } = limit_rate_spec(signal, group, policy)

@@ -6,6 +6,7 @@ import ./fleet { DayReports, Device, Fleet, Group, Health }
 import ./history { Install }
 import ./outcome { Rollout }
 import ./pasts { Baseline }
+import ./recent_rollbacks
 import ./report { Report }
 import ./signals { Rate, Signal, Tolerance }
 import ./verdict { Advice, Policy }
@@ -617,8 +618,10 @@ fn compare(samples: [Sample], choices: Choices = Choices {}) -> List<Comparison>
   )
 }
 
+fn as_pair(rate: Rate) -> (Int, Int) { (Int(rate.count), Int(rate.exposure)) }
+
 fn measured(rate_of: fn(Signal) -> Rate) -> List<(Int, Int)> {
-  Signal.all.map(signal => (Int(rate_of(signal).count), Int(rate_of(signal).exposure)))
+  Signal.all.map(signal => as_pair(rate_of(signal)))
 }
 
 // It began on the previous version, and has nothing to report on any day.
@@ -643,14 +646,15 @@ fn expect_the_models_answers(samples: [Sample], choices: Choices) {
   for i, group in groups {
     expect group.moved_on == modeled[i].moved_on
     signs = modeled[i].signs()
-    expect measured(signal => signal.seen(group)) == signs.map(sign => sign.new_rate)
-    expect measured(signal => signal.rate(group.older))
-      == rates(modeled[i].older) + [(0, modeled[i].older.size)]
-    expect measured(signal => signal.old_rate(group)) == signs.map(sign => sign.old_rate)
-    expect Signal.all.map(
-      signal => signal.expected(group, chosen).map(rate => (Int(rate.count), Int(rate.exposure)))
-    ) == signs.map(sign => sign.expected)
+    expect measured(signal => signal.seen(group)) + [as_pair(recent_rollbacks.seen(group))]
+      == signs.map(sign => sign.new_rate)
+    expect measured(signal => signal.rate(group.older)) == rates(modeled[i].older)
+    expect measured(signal => signal.old_rate(group)) + [as_pair(recent_rollbacks.old_rate(group))]
+      == signs.map(sign => sign.old_rate)
+    expect Signal.all.map(signal => signal.expected(group, chosen).map(as_pair)) + [none]
+      == signs.map(sign => sign.expected)
     expect Signal.all.map(signal => signal.is_far_over(group, chosen))
+        + [recent_rollbacks.is_far_over(group, chosen)]
       == signs.map(sign => sign.is_far_over(choices.limits))
     expect verdict.passes(group, chosen) == modeled[i].passes(choices.limits)
     expect verdict.advice_from(group, chosen) == modeled[i].advice(choices.limits)

@@ -86,7 +86,7 @@ pub fn Signal.old_rate(self, group: Comparison) -> Rate {
   claim result.count == wanted.count and result.exposure == wanted.exposure
 
   shares = @shares(group)
-  if self == :recent_rollbacks or shares.is_empty() { return @rate(group.older) }
+  if shares.is_empty() { return @rate(group.older) }
 
   first = shares[0].older.all.rate(self)
   if shares.all(share => share.older.all.rate(self) == first) { return first }
@@ -154,7 +154,7 @@ spec fn old_rate_spec(
   }
 
   shares = shares_spec(signal, waves, day_shares)
-  if signal == :recent_rollbacks or shares.is_empty() { return rate_spec(signal, older) }
+  if shares.is_empty() { return rate_spec(signal, older) }
 
   first = rate_spec(signal, shares[0].older.all)
   if every share in shares { rate_spec(signal, share.older.all) == first } { return first }

@@ -3,6 +3,7 @@ import printf
 import unicode { Align }
 import ./comparison { Comparison }
 import ./pasts { Cohort }
+import ./recent_rollbacks
 import ./signals { Rate, Signal }
 import ./verdict { Advice, Evidence, Policy, Shortfall }
 import ./window { Window }
@@ -130,6 +131,18 @@ fn SignRow.of(signal: Signal, group: Comparison, policy: Policy) -> SignRow {
   }
 }
 
+fn SignRow.of_recent_rollbacks(group: Comparison, policy: Policy) -> SignRow {
+  SignRow {
+    title: recent_rollbacks.title,
+    old_rate: recent_rollbacks.old_rate(group),
+    expected: none,
+    seen: recent_rollbacks.seen(group),
+    allowed: recent_rollbacks.allowed(group, policy),
+    is_within: recent_rollbacks.is_within(group, policy),
+    is_far_over: recent_rollbacks.is_far_over(group, policy),
+  }
+}
+
 fn SignRow.cell(self, column: SignColumn) -> Text {
   match column {
     :sign => @title
@@ -142,12 +155,12 @@ fn SignRow.cell(self, column: SignColumn) -> Text {
 }
 
 fn signal_table(group: Comparison, policy: Policy) -> Text {
+  var signs = Signal.all.map(signal => SignRow.of(signal, group, policy))
+  if group.recent.rolled_back > 0 { signs.push(SignRow.of_recent_rollbacks(group, policy)) }
+
   columns = SignColumn.all.filter(column => column != :expected or group.pasts is not none)
   var rows: List<List<Text>> = [columns.map(column => copy column.title)]
-  for signal in Signal.all {
-    if signal == :recent_rollbacks and group.recent.rolled_back == 0 { continue }
-
-    row = SignRow.of(signal, group, policy)
+  for row in signs {
     var cells = columns.map(column => row.cell(column))
     if row.allowed is not none and not row.is_within {
       cells.push(if row.is_far_over { "far over" } else { "over" })

@@ -1,5 +1,6 @@
-// The warning signs, and their rates among some devices. The parts go on from there to the rate
-// that sets a group's limit, and to whether the group is within it or far over it.
+// The warning signs that a judged or old device can show, and their rates. The parts go on from
+// there to the rate that sets a group's limit, and to whether the group is within it or far over
+// it. The one sign that's measured among recent devices is in recent_rollbacks.stet.
 part tally, homes, old_rate, expected, limits, far_over, proofs/signals
 
 import ./comparison { Comparison, Recent, ComparisonSpec }
@@ -21,12 +22,8 @@ pub table Signal       | title: Str                    | unit: Unit {
   restart_days         | "days with a restart"         | :reports
   lost_connections     | "lost connections"            | :reports
   lost_connection_days | "days with a lost connection" | :reports
-  recent_rollbacks     | "recent rollbacks"            | :devices
 }
 
-fn Signal.is_about_rollbacks(self) -> Bool { self is :rollbacks | :recent_rollbacks }
-
-// Recent devices have no Outcome, so no device here is a recent rollback, and its old rate is zero.
 pub fn Signal.count(self, device: Outcome) -> Size {
   match self {
     :silent_devices => if device.state == :silent { 1 } else { 0 }
@@ -36,7 +33,6 @@ pub fn Signal.count(self, device: Outcome) -> Size {
     :restart_days => device.restart_days
     :lost_connections => device.lost_connections
     :lost_connection_days => device.lost_connection_days
-    :recent_rollbacks => 0
   }
 }
 
@@ -76,14 +72,13 @@ spec fn events(signal: Signal, side: [Outcome]) -> Int {
     :restart_days => side.sum(device => device.restart_days)
     :lost_connections => side.sum(device => device.lost_connections)
     :lost_connection_days => side.sum(device => device.lost_connection_days)
-    :recent_rollbacks => 0
   }
 }
 
 // A missed day is no evidence about restarts or lost connections.
 spec fn measured_over(signal: Signal, side: [Outcome]) -> Int {
   match signal {
-    :silent_devices | :rollbacks | :recent_rollbacks => side.size
+    :silent_devices | :rollbacks => side.size
     :missed_days => side.sum(device => device.reported_days + device.missed_days)
     :restarts | :restart_days | :lost_connections | :lost_connection_days =>
       side.sum(device => device.reported_days)

@@ -1,10 +1,15 @@
 import ./devices { group_of, one_is_enough, quiet, restarting, rolled_back, silent, with_recent }
+import ./recent_rollbacks
 
+// These two are for groups with no recent rollbacks, which only need old devices to be within that
+// limit.
 fn over(group: Comparison) -> List<Signal> {
+  expect recent_rollbacks.is_within(group, one_is_enough) == (group.older.size > 0)
   Signal.all.filter(signal => not signal.is_within(group, one_is_enough))
 }
 
 fn far_over(group: Comparison) -> List<Signal> {
+  expect not recent_rollbacks.is_far_over(group, one_is_enough)
   Signal.all.filter(signal => signal.is_far_over(group, one_is_enough))
 }
 
@@ -76,14 +81,16 @@ test "recent rollbacks are allowed, over and far over just as other rollbacks ar
 
   judged = group_of([(undone, rolled_back), (kept, quiet)], [(old_count, quiet)])
   recent = with_recent(group_of([], [(old_count, quiet)]), undone, kept)
-  (usual_sign, recent_sign) = (Signal.rollbacks, Signal.recent_rollbacks)
-  expect recent_sign.allowed(recent, policy) == usual_sign.allowed(judged, policy)
-  expect recent_sign.is_within(recent, policy) == usual_sign.is_within(judged, policy)
-  expect recent_sign.is_far_over(recent, policy) == usual_sign.is_far_over(judged, policy)
+  expect recent_rollbacks.allowed(recent, policy) == Signal.rollbacks.allowed(judged, policy)
+  expect recent_rollbacks.is_within(recent, policy) == Signal.rollbacks.is_within(judged, policy)
+  expect recent_rollbacks.is_far_over(recent, policy)
+    == Signal.rollbacks.is_far_over(judged, policy)
 }
 
 test "neither kind of rollback is diluted by the other kind's devices" {
   older = [(1000, quiet)]
-  expect far_over(with_recent(group_of([(10_000, quiet)], older), 5, 0)) == [:recent_rollbacks]
+  diluted = with_recent(group_of([(10_000, quiet)], older), 5, 0)
+  expect recent_rollbacks.is_far_over(diluted, one_is_enough)
+  expect not Signal.all.any(signal => signal.is_far_over(diluted, one_is_enough))
   expect far_over(with_recent(group_of([(5, rolled_back)], older), 0, 10_000)) == [:rollbacks]
 }

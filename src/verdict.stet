@@ -1,6 +1,7 @@
 // Decides what each group calls for, and from that what to recommend.
 import ./comparison { Comparison, Recent, ComparisonSpec }
 import ./outcome { Outcome }
+import ./recent_rollbacks
 import ./signals { Signal, Tolerance }
 
 pub type AtLeastOne = Int where it >= 1
@@ -55,6 +56,7 @@ pub spec fn passes_spec(group: ComparisonSpec, policy: Policy) -> Bool {
   has_enough_spec(group.updated, policy)
     and has_enough_spec(group.older, policy)
     and (group.pasts is not some(pasts) or pasts.are_enough(policy))
+    and recent_rollbacks.is_within_spec(group, policy)
     and every signal: Signal { signals.is_within_spec(signal, group, policy) }
 }
 
@@ -64,6 +66,7 @@ pub fn passes(group: Comparison, policy: Policy) -> Bool {
   has_enough(group.updated, policy)
     and has_enough(group.older, policy)
     and (group.pasts is not some(pasts) or pasts.are_enough(policy))
+    and recent_rollbacks.is_within(group, policy)
     and Signal.all.all(signal => signal.is_within(group, policy))
 }
 
@@ -103,7 +106,8 @@ pub table Advice | word: Str {
 const alarming_losses = 5
 
 spec fn far_over_a_limit(group: ComparisonSpec, policy: Policy) -> Bool {
-  any signal: Signal { signals.is_far_over_spec(signal, group, policy) }
+  recent_rollbacks.is_far_over_spec(group, policy)
+    or any signal: Signal { signals.is_far_over_spec(signal, group, policy) }
 }
 
 // A stop doesn't wait for the updated side to have enough evidence, since firmware that silences
@@ -152,7 +156,8 @@ pub fn advice_from(group: Comparison, policy: Policy) -> Advice {
 
   if group.is_required and passes(group, policy) { return :proceed }
 
-  is_far_over = Signal.all.any(signal => signal.is_far_over(group, policy))
+  is_far_over = recent_rollbacks.is_far_over(group, policy)
+    or Signal.all.any(signal => signal.is_far_over(group, policy))
   if is_far_over and group.older.size >= policy.min_devices { return :stop }
 
   updated = Evidence.of(group.updated)

@@ -6,6 +6,7 @@ import ./fleet { DayReports, Device, Fleet, Health }
 import ./history { Install }
 import ./outcome { Rollout }
 import ./pasts { Baseline }
+import ./recent_rollbacks
 import ./signals { Rate, Signal, Tolerance }
 import ./verdict { Policy }
 import ./window { Window }
@@ -87,7 +88,9 @@ fn compare(samples: [Sample], has_baseline: Bool = false) -> Comparison {
 fn allowed(samples: [Sample], has_baseline: Bool = false) -> List<i128> {
   group = compare(samples + [Sample { first_day: none, reports: [(0, 0); 7] }], has_baseline)
   lenient = Policy { ..policy, min_reporting: 0 }
-  Signal.all.map(signal => signal.allowed(group, lenient) else panic("there are old devices"))
+  var limits = Signal.all.map(signal => signal.allowed(group, lenient))
+  limits.push(recent_rollbacks.allowed(group, lenient))
+  limits.map(most => most else panic("there are old devices"))
 }
 
 // Every other updated device goes silent on the last day, which leaves the old side as it was.

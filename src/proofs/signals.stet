@@ -10,7 +10,7 @@ pub proof fn far_over_is_over(signal: Signal, group: ComparisonSpec, policy: Pol
   usual = limit_rate_spec(signal, group, policy)
   higher = far_over_rate_spec(signal, group, policy)
   prove higher.exposure == usual.exposure and higher.count >= usual.count
-  if usual.exposure > 0 and signal != :recent_rollbacks {
+  if usual.exposure > 0 {
     earned = measured_over(signal, updated.filter(device => device.state == :reporting))
     prove 0 <= earned <= measured_over(signal, updated)
     more_exposure_allows_more(

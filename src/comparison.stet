@@ -3,7 +3,7 @@ import ./fleet { DayReports, Fleet, Group, Health }
 import ./history
 import ./outcome { Outcome, Rollout }
 import ./pasts { Baseline, PastsSpec, Pasts }
-import ./signals { Past }
+import ./signals { Past, Tally }
 import ./survey { Survey }
 import ./waves { Calendar, Share, ShareSpec, Source, Wave, WaveSpec }
 import ./window { Window }
@@ -20,7 +20,7 @@ pub data Comparison {
   group: Group,
   is_required: Bool = true,
   updated: List<Outcome> = [],
-  older: List<Outcome> = [],
+  older: Tally = Tally.new(),
   recent: Recent = Recent {},
   moved_on: Size = 0,
   waves: List<Wave> = [],
@@ -47,7 +47,7 @@ pub spec fn Comparison.as_spec(self) -> ComparisonSpec {
   ComparisonSpec {
     updated: @updated,
     recent: @recent,
-    older: @older,
+    older: @older.devices,
     waves: @waves.map(wave => wave.as_spec()),
     day_shares: @day_shares.map(share => share.as_spec()),
     pasts: @pasts_as_spec(),
@@ -137,7 +137,6 @@ fn Comparison.of(
 
     invariant comparison.group == group
     invariant comparison.updated == done.filter_map(each => found.on_new(each))
-    invariant comparison.older == done.filter_map(each => found.on_old(first_day, each))
     invariant comparison.recent.rolled_back
       == done.count(each => found.is_recent(each) and found.was_rolled_back(each))
     invariant comparison.recent.kept
@@ -185,7 +184,9 @@ fn Comparison.of(
     comparison.add(edit calendar, rollout, window, first_day, installs, reports, past)
   }
 
-  prove comparison.updated == found.updated(group) and comparison.older == found.older(group)
+  comparison.older = calendar.by_day[first_day].older.all
+  prove comparison.updated == found.updated(group)
+    and comparison.older.devices == found.older(group)
   prove comparison.recent == found.recent(group)
   comparison.waves = calendar.waves(first_day, min_devices, proof_only(Source { found, group }))
   comparison.day_shares = calendar.day_shares(min_devices, proof_only(Source { found, group }))
@@ -258,13 +259,6 @@ fn Comparison.add(
   claim @updated
     == old @updated
       + if rollout.on_new_spec(window, installs, reports) is some(after) { [after] } else { [] }
-  claim @older
-    == old @older
-      + if rollout.on_old_spec(window, first_day, installs, reports) is some(before) {
-        [before]
-      } else {
-        []
-      }
 
   claim @recent.rolled_back == old @recent.rolled_back + if is_recent and is_undone { 1 } else { 0 }
   claim @recent.kept == old @recent.kept + if is_recent and not is_undone { 1 } else { 0 }
@@ -324,7 +318,6 @@ fn Comparison.add(
   on_new = rollout.on_new(window, installs, reports)
   other_past = if on_new is none { past } else { none }
   calendar.add_older(from_day, rollout.on_each_day(:old, window, installs, reports), other_past)
-  if from_day[first_day] is some(before) { @older.push(before) }
   if edit @pasts is some(known) { known.add(past, on_new, from_day[first_day] is not none) }
   if on_new is some(after) {
     @updated.push(after)

@@ -29,18 +29,23 @@ fn compare(entries: [(Group, Int?)], required: [Group] = []) -> List<Comparison>
 
 fn restarts(side: [Outcome]) -> List<Int> { side.map(device => Int(device.restarts)) }
 
+// How many devices are on the group's old side, and their restarts in all.
+fn old_side(group: Comparison) -> (Int, Int) {
+  (group.older.size, group.older.rate(:restarts).count)
+}
+
 test "devices are compared only with those of the same model and heating type" {
   groups = compare([(oil, -1), (gas, -1), (other_model, none), (gas, none)])
   expect groups.map(found => found.group) == [other_model, gas, oil]
   expect groups.map(found => restarts(found.updated).sum()) == [0, 14, 7]
-  expect groups.map(found => restarts(found.older).sum()) == [21, 28, 0]
+  expect groups.map(old_side) == [(1, 21), (1, 28), (0, 0)]
 }
 
 test "the old firmware is measured from the group's first day on the new" {
   groups = compare([(gas, none), (gas, 5), (gas, 3), (oil, none)])
-  expect restarts(groups[0].older) == [3, 2]
+  expect old_side(groups[0]) == (2, 3 + 2)
   expect restarts(groups[0].updated) == [2, 9]
-  expect restarts(groups[1].older) == [28]
+  expect old_side(groups[1]) == (1, 28)
 }
 
 test "a device that was only just updated is counted apart" {
@@ -71,7 +76,7 @@ test "a recent device is rolled back by any other version, from the instant of i
   [found] = by_group(Rollout { new_version: "new" }, week, devices, days, [], 1)
     else panic("there's one group")
   expect found.group == gas and found.is_required and found.recent == expected
-  expect found.updated.is_empty() and found.older.is_empty() and found.waves.is_empty()
+  expect found.updated.is_empty() and found.older.size == 0 and found.waves.is_empty()
 }
 
 test "every group is required unless some are named, and a named one needs no devices" {

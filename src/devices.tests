@@ -2,7 +2,7 @@
 import ./comparison { Comparison, Recent }
 import ./fleet { Group }
 import ./outcome { Outcome }
-import ./signals { Tolerance }
+import ./signals { Tally, Tolerance }
 import ./verdict { Policy }
 
 // These are the command line's defaults, but for how many devices and reports are enough.
@@ -25,10 +25,15 @@ pub fn restarting(restarts: Size) -> Outcome {
 
 // Each side is given as how many it has of each kind of device.
 pub fn group_of(updated: [(Int, Outcome)], older: [(Int, Outcome)]) -> Comparison {
+  var old_side = Tally.new()
+  for (count, device) in older {
+    for _ in 0..count { old_side.add(device) }
+  }
+
   Comparison {
     group: Group { model: "T1", heating: "gas" },
     updated: updated.flat_map(((count, device)) => List.filled(count, device)),
-    older: older.flat_map(((count, device)) => List.filled(count, device)),
+    older: old_side,
   }
 }
 

@@ -51,8 +51,9 @@ fn Signal.worst(self, group: Comparison) -> Size {
 fn Signal.old_size(self, group: Comparison) -> Size {
   claim result == old_size_spec(self, group.as_spec())
 
-  if self == :rollbacks { return @rate(group.older).exposure }
-  group.waves.map(wave => wave.older.all.rate(self).exposure).min() else @rate(group.older).exposure
+  if self == :rollbacks { return group.older.rate(self).exposure }
+  group.waves.map(wave => wave.older.all.rate(self).exposure).min()
+    else group.older.rate(self).exposure
 }
 
 // What silent and rolled-back devices showed is seen, so their pasts may spare the firmware a stop.

@@ -648,7 +648,7 @@ fn expect_the_models_answers(samples: [Sample], choices: Choices) {
     signs = modeled[i].signs()
     expect measured(signal => signal.seen(group)) + [as_pair(recent_rollbacks.seen(group))]
       == signs.map(sign => sign.new_rate)
-    expect measured(signal => signal.rate(group.older)) == rates(modeled[i].older)
+    expect measured(signal => group.older.rate(signal)) == rates(modeled[i].older)
     expect measured(signal => signal.old_rate(group)) + [as_pair(recent_rollbacks.old_rate(group))]
       == signs.map(sign => sign.old_rate)
     expect Signal.all.map(signal => signal.expected(group, chosen).map(as_pair)) + [none]

@@ -81,12 +81,13 @@ fn Signal.average(self, shares: [Share], measure: Measure) -> Amount? {
 // The rate that sets the limit, unless a baseline adjusts it. It's exact if all its shares have the
 // same counts.
 pub fn Signal.old_rate(self, group: Comparison) -> Rate {
-  spec wanted = old_rate_spec(self, group.older, group.as_spec().waves, group.as_spec().day_shares)
+  spec wanted =
+    old_rate_spec(self, group.older.devices, group.as_spec().waves, group.as_spec().day_shares)
 
   claim result.count == wanted.count and result.exposure == wanted.exposure
 
   shares = @shares(group)
-  if shares.is_empty() { return @rate(group.older) }
+  if shares.is_empty() { return group.older.rate(self) }
 
   first = shares[0].older.all.rate(self)
   if shares.all(share => share.older.all.rate(self) == first) { return first }

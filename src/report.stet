@@ -69,7 +69,7 @@ fn Report.reason(self, advice: Advice) -> Text? {
 
 fn explanation(group: Comparison, policy: Policy) -> Text {
   var lines = shortfalls("New", Evidence.of(group.updated), policy)
-    + shortfalls("Old", Evidence.of(group.older), policy)
+    + shortfalls("Old", Evidence.in_tally(group.older), policy)
   if group.pasts is some(pasts) {
     lines += missing_pasts("updated", pasts.updated, policy)
       + missing_pasts("other", pasts.other, policy)

@@ -7,10 +7,13 @@ pub type Tally {
   pub readonly devices: ProofOnly<List<Outcome>>,
   pub readonly size: Size,
   pub readonly reporting: Size,
+  pub readonly reports_from_reporting: Size,
   rates: [Rate; Signal.all.size],
 }
   claim @size == @devices.size
   claim @reporting == @devices.count(device => device.state == :reporting)
+  claim @reports_from_reporting
+    == @devices.sum(device => if device.state == :reporting { device.reported_days } else { 0 })
   claim every signal: Signal {
     @rates[Int(signal)].count == events(signal, @devices)
       and @rates[Int(signal)].exposure == measured_over(signal, @devices)
@@ -23,6 +26,7 @@ pub fn Tally.new() -> Tally {
     devices: proof_only([]),
     size: 0,
     reporting: 0,
+    reports_from_reporting: 0,
     rates: [Rate { count: 0, exposure: 0 }; Signal.all.size],
   }
 }
@@ -33,6 +37,7 @@ pub fn Tally.add(edit self, device: Outcome) {
   spec before = @rates
   for at, signal in Signal.all {
     invariant @devices == old @devices and @size == old @size and @reporting == old @reporting
+    invariant @reports_from_reporting == old @reports_from_reporting
     invariant every each: Signal {
       is_done = Int(each) < at
       @rates[Int(each)].count
@@ -47,11 +52,15 @@ pub fn Tally.add(edit self, device: Outcome) {
   }
 
   @size += 1
-  if device.state == :reporting { @reporting += 1 }
+  if device.state == :reporting {
+    @reporting += 1
+    @reports_from_reporting += device.reported_days
+  }
+
   @devices = proof_only(@devices + [device])
 }
 
-fn Tally.rate(self, signal: Signal) -> Rate {
+pub fn Tally.rate(self, signal: Signal) -> Rate {
   claim result.count == events(signal, @devices)
   claim result.exposure == measured_over(signal, @devices)
 

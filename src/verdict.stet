@@ -2,7 +2,7 @@
 import ./comparison { Comparison, Recent, ComparisonSpec }
 import ./outcome { Outcome }
 import ./recent_rollbacks
-import ./signals { Signal, Tolerance }
+import ./signals { Signal, Tally, Tolerance }
 
 pub type AtLeastOne = Int where it >= 1
 pub type Percent = Int where 0 <= it <= 100
@@ -27,6 +27,10 @@ pub fn Evidence.of(side: [Outcome]) -> Evidence {
   }
 }
 
+pub fn Evidence.in_tally(side: Tally) -> Evidence {
+  Evidence { devices: side.size, reporting: side.reporting, reports: side.reports_from_reporting }
+}
+
 pub type Shortfall = few_devices | few_days | many_lost
 
 pub fn Evidence.has(self, shortfall: Shortfall, policy: Policy) -> Bool {
@@ -37,7 +41,7 @@ pub fn Evidence.has(self, shortfall: Shortfall, policy: Policy) -> Bool {
   }
 }
 
-spec fn has_enough_spec(side: [Outcome], policy: Policy) -> Bool {
+spec fn has_enough_evidence(side: [Outcome], policy: Policy) -> Bool {
   reporting = side.count(device => device.state == :reporting)
   reporting >= policy.min_devices
     and reporting * 100 >= side.size * policy.min_reporting
@@ -45,16 +49,13 @@ spec fn has_enough_spec(side: [Outcome], policy: Policy) -> Bool {
       >= policy.min_days
 }
 
-fn has_enough(side: [Outcome], policy: Policy) -> Bool {
-  claim result == has_enough_spec(side, policy)
-
-  evidence = Evidence.of(side)
-  not Shortfall.all.any(shortfall => evidence.has(shortfall, policy))
+fn Evidence.is_enough(self, policy: Policy) -> Bool {
+  not Shortfall.all.any(shortfall => @has(shortfall, policy))
 }
 
 pub spec fn passes_spec(group: ComparisonSpec, policy: Policy) -> Bool {
-  has_enough_spec(group.updated, policy)
-    and has_enough_spec(group.older, policy)
+  has_enough_evidence(group.updated, policy)
+    and has_enough_evidence(group.older, policy)
     and (group.pasts is not some(pasts) or pasts.are_enough(policy))
     and recent_rollbacks.is_within_spec(group, policy)
     and every signal: Signal { signals.is_within_spec(signal, group, policy) }
@@ -63,8 +64,8 @@ pub spec fn passes_spec(group: ComparisonSpec, policy: Policy) -> Bool {
 pub fn passes(group: Comparison, policy: Policy) -> Bool {
   claim result == passes_spec(group.as_spec(), policy)
 
-  has_enough(group.updated, policy)
-    and has_enough(group.older, policy)
+  Evidence.of(group.updated).is_enough(policy)
+    and Evidence.in_tally(group.older).is_enough(policy)
     and (group.pasts is not some(pasts) or pasts.are_enough(policy))
     and recent_rollbacks.is_within(group, policy)
     and Signal.all.all(signal => signal.is_within(group, policy))

@@ -145,18 +145,19 @@ fn Comparison.of(
 
     invariant comparison.pasts_as_spec() == found.pasts_of(done, first_day)
 
-    invariant calendar.by_day.size == window.day_count
-      and calendar.old_days.size == window.day_count
+    invariant calendar.wave_from.size == window.day_count
+      and calendar.old_from.size == window.day_count
+      and calendar.old_on.size == window.day_count
     invariant every day in 0..window.day_count {
-      calendar.by_day[day].updated.devices == done.filter_map(each => found.in_wave(day, each))
+      calendar.wave_from[day].devices == done.filter_map(each => found.in_wave(day, each))
     }
 
     invariant every day in 0..window.day_count {
-      calendar.by_day[day].older.as_spec() == found.old_side_of(done, day)
+      calendar.old_from[day].as_spec() == found.old_side_of(done, day)
     }
 
     invariant every day in 0..window.day_count {
-      calendar.old_days[day].as_spec() == found.old_day_of(done, day)
+      calendar.old_on[day].as_spec() == found.old_day_of(done, day)
     }
 
     invariant every first in 0..window.day_count {
@@ -184,7 +185,7 @@ fn Comparison.of(
     comparison.add(edit calendar, rollout, window, first_day, installs, reports, past)
   }
 
-  comparison.older = calendar.by_day[first_day].older.all
+  comparison.older = calendar.old_from[first_day].all
   prove comparison.updated == found.updated(group)
     and comparison.older.devices == found.older(group)
   prove comparison.recent == found.recent(group)
@@ -241,8 +242,9 @@ fn Comparison.add(
   reports: [Health?],
   past: Past?,
 ) {
-  proved require calendar.by_day.size == window.day_count
-    and calendar.old_days.size == window.day_count
+  proved require calendar.wave_from.size == window.day_count
+    and calendar.old_from.size == window.day_count
+    and calendar.old_on.size == window.day_count
 
   spec has_left = rollout.has_moved_on_spec(window, installs, reports)
   spec is_recent = history.ever_got(installs, rollout.new_version)
@@ -275,10 +277,12 @@ fn Comparison.add(
       none
     }
 
-  claim calendar.by_day.size == window.day_count and calendar.old_days.size == window.day_count
+  claim calendar.wave_from.size == window.day_count
+    and calendar.old_from.size == window.day_count
+    and calendar.old_on.size == window.day_count
   claim every day in 0..window.day_count {
-    calendar.by_day[day].updated.devices
-      == (old calendar).by_day[day].updated.devices
+    calendar.wave_from[day].devices
+      == (old calendar).wave_from[day].devices
         + if rollout.in_wave_spec(window, day, installs, reports) is some(after) {
           [after]
         } else {
@@ -287,12 +291,12 @@ fn Comparison.add(
   }
 
   claim every day in 0..window.day_count {
-    calendar.by_day[day].older.as_spec() == (old calendar).by_day[day].older.as_spec()
+    calendar.old_from[day].as_spec() == (old calendar).old_from[day].as_spec()
       .plus(rollout.on_old_spec(window, day, installs, reports), its_other_past)
   }
 
   claim every day in 0..window.day_count {
-    calendar.old_days[day].as_spec() == (old calendar).old_days[day].as_spec()
+    calendar.old_on[day].as_spec() == (old calendar).old_on[day].as_spec()
       .plus(rollout.on_day_spec(:old, window, day, installs, reports), its_other_past)
   }
 

@@ -54,19 +54,22 @@ pub fn OldDevices.add(edit self, device: Outcome, other_past: Past?) {
   if other_past is some(past) { @others.add(past, device) }
 }
 
-// For each judged day, `by_day` has the wave that begins on it, which may have no devices, and its
-// own old side. `old_days` has the reports from the old firmware for just that day, and
-// `new_reports` counts each wave's by its first day and theirs.
+// Each list has an entry for each judged day. `wave_from` has the wave that begins on it, which may
+// have no devices, and `old_from` has the old side that's measured from it. `old_on` has the
+// reports from the old firmware for just that day, and `new_reports` counts each wave's by its
+// first day and theirs.
 pub type Calendar {
-  pub readonly by_day: List<Wave>,
-  pub readonly old_days: List<OldDevices>,
+  pub readonly wave_from: List<Tally>,
+  pub readonly old_from: List<OldDevices>,
+  pub readonly old_on: List<OldDevices>,
   new_reports: Map<(Int, Int), Size>,
 }
 
 pub fn Calendar.new(window: Window) -> Calendar {
   Calendar {
-    by_day: List.filled(window.day_count, Wave {}),
-    old_days: List.filled(window.day_count, OldDevices {}),
+    wave_from: List.filled(window.day_count, Tally.new()),
+    old_from: List.filled(window.day_count, OldDevices {}),
+    old_on: List.filled(window.day_count, OldDevices {}),
     new_reports: Map(),
   }
 }
@@ -78,7 +81,7 @@ pub fn Calendar.reports(self, first_day: Int, day: Int) -> Size {
 
 // `each_day` has the device's report from the new firmware for each day.
 pub fn Calendar.add_updated(edit self, first_day: Size, device: Outcome, each_day: [Outcome?]) {
-  claim identical(@old_days, old @old_days)
+  claim identical(@old_from, old @old_from) and identical(@old_on, old @old_on)
   claim every first: Int {
     every day in 0..each_day.size {
       @reports(first, day)
@@ -87,15 +90,12 @@ pub fn Calendar.add_updated(edit self, first_day: Size, device: Outcome, each_da
     }
   }
 
-  claim @by_day.size == old @by_day.size
-  claim every day, wave in @by_day {
-    before = (old @by_day)[day]
-    wave.older.as_spec() == before.older.as_spec()
-      and wave.updated.devices
-        == before.updated.devices + if day == first_day { [device] } else { [] }
+  claim @wave_from.size == old @wave_from.size
+  claim every day, wave in @wave_from {
+    wave.devices == (old @wave_from)[day].devices + if day == first_day { [device] } else { [] }
   }
 
-  @by_day[first_day].updated.add(device)
+  @wave_from[first_day].add(device)
   for day, report in each_day {
     invariant every first: Int {
       every each in 0..each_day.size {
@@ -117,18 +117,17 @@ pub fn Calendar.add_older(
   each_day: [Outcome?],
   other_past: Past?,
 ) {
-  require from_day.size == @by_day.size and each_day.size == @old_days.size
+  require from_day.size == @old_from.size and each_day.size == @old_on.size
 
-  claim @by_day.size == old @by_day.size
-  claim every day, wave in @by_day {
-    before = (old @by_day)[day]
-    wave.updated.devices == before.updated.devices
-      and wave.older.as_spec() == before.older.as_spec().plus(from_day[day], other_past?.outcome)
+  claim identical(@wave_from, old @wave_from)
+  claim @old_from.size == old @old_from.size
+  claim every day, older in @old_from {
+    older.as_spec() == (old @old_from)[day].as_spec().plus(from_day[day], other_past?.outcome)
   }
 
-  claim @old_days.size == old @old_days.size
-  claim every day, older in @old_days {
-    older.as_spec() == (old @old_days)[day].as_spec().plus(each_day[day], other_past?.outcome)
+  claim @old_on.size == old @old_on.size
+  claim every day, older in @old_on {
+    older.as_spec() == (old @old_on)[day].as_spec().plus(each_day[day], other_past?.outcome)
   }
 
   claim every first: Int {
@@ -136,26 +135,27 @@ pub fn Calendar.add_older(
   }
 
   for day, outcome in from_day {
-    if outcome is some(device) { @by_day[day].older.add(device, other_past) }
+    if outcome is some(device) { @old_from[day].add(device, other_past) }
   }
 
   for day, report in each_day {
-    if report is some(device) { @old_days[day].add(device, other_past) }
+    if report is some(device) { @old_on[day].add(device, other_past) }
   }
 }
 
 // It has just what the devices at these positions give each day.
 pub spec fn Calendar.holds(self, found: Survey, positions: [Int]) -> Bool {
-  @by_day.size == found.window.day_count
-    and @old_days.size == found.window.day_count
+  @wave_from.size == found.window.day_count
+    and @old_from.size == found.window.day_count
+    and @old_on.size == found.window.day_count
     and (every day in 0..found.window.day_count {
-      @by_day[day].updated.devices == positions.filter_map(each => found.in_wave(day, each))
+      @wave_from[day].devices == positions.filter_map(each => found.in_wave(day, each))
     })
     and (every day in 0..found.window.day_count {
-      @by_day[day].older.as_spec() == found.old_side_of(positions, day)
+      @old_from[day].as_spec() == found.old_side_of(positions, day)
     })
     and (every day in 0..found.window.day_count {
-      @old_days[day].as_spec() == found.old_day_of(positions, day)
+      @old_on[day].as_spec() == found.old_day_of(positions, day)
     })
     and every first in 0..found.window.day_count {
       every day in 0..found.window.day_count {
@@ -173,11 +173,11 @@ spec fn Calendar.is_of(self, source: Source) -> Bool {
 
 // Whether there are enough old reports for every day on which this wave has any of its own.
 fn Calendar.is_by_day(self, first_day: Size, min_devices: Int, source: ProofOnly<Source>) -> Bool {
-  proved require @is_of(source) and first_day < @by_day.size
+  proved require @is_of(source) and first_day < @wave_from.size
 
   claim result == source.found.is_by_day(source.group, first_day, min_devices)
 
-  for day, older in @old_days {
+  for day, older in @old_on {
     if @reports(first_day, day) > 0 and older.all.size < min_devices { return false }
   }
 
@@ -199,19 +199,19 @@ pub fn Calendar.waves(
   claim result.map(wave => wave.as_spec()) == found.waves(group, min_devices)
 
   var waves = List<Wave>()
-  for day, wave in @by_day {
+  for day, wave in @wave_from {
     invariant waves.map(each => each.as_spec())
       == range_list(0, day)
         .filter(each => not found.wave(group, each).is_empty())
         .map(each => found.paired_wave(group, each, min_devices))
 
-    prove wave.updated.devices == found.wave(group, day)
-    if wave.updated.size == 0 { continue }
+    prove wave.devices == found.wave(group, day)
+    if wave.size == 0 { continue }
 
-    side_from = if wave.older.all.reporting >= min_devices { day } else { first_day }
+    side_from = if @old_from[day].all.reporting >= min_devices { day } else { first_day }
     paired = Wave {
-      ..wave,
-      older: @by_day[side_from].older,
+      updated: wave,
+      older: @old_from[side_from],
       is_by_day: @is_by_day(day, min_devices, source),
     }
 
@@ -232,18 +232,18 @@ pub fn Calendar.day_shares(self, min_devices: Int, source: ProofOnly<Source>) ->
   claim result.map(share => share.as_spec()) == found.day_shares(group, min_devices)
 
   var first_days = List<Size>()
-  for day, wave in @by_day {
+  for day, wave in @wave_from {
     invariant first_days == range_list(0, day).filter(
       first => not found.wave(group, first).is_empty()
         and found.is_by_day(group, first, min_devices)
     )
 
-    prove wave.updated.devices == found.wave(group, day)
-    if wave.updated.size > 0 and @is_by_day(day, min_devices, source) { first_days.push(day) }
+    prove wave.devices == found.wave(group, day)
+    if wave.size > 0 and @is_by_day(day, min_devices, source) { first_days.push(day) }
   }
 
   var shares = List<Share>()
-  for day, older in @old_days {
+  for day, older in @old_on {
     invariant shares.map(each => each.as_spec())
       == range_list(0, day)
         .filter(each => found.day_weight(group, each, min_devices) > 0)

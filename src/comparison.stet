@@ -1,11 +1,13 @@
 // Sorts the fleet into groups, and each group's devices into the two sides that are compared.
-import ./fleet { DayReports, Fleet, Group, Health }
-import ./history
+part proofs/comparison
+
+import ./fleet { DayReports, Fleet, Group }
+import ./member { Member, Standing }
 import ./outcome { Outcome, Rollout }
 import ./pasts { Baseline, PastsSpec, Pasts }
-import ./signals { Past, Tally }
+import ./signals { Tally }
 import ./survey { Survey }
-import ./waves { Calendar, Share, ShareSpec, Source, Wave, WaveSpec }
+import ./waves { Calendar, Share, ShareSpec, Source, Turn, Wave, WaveSpec }
 import ./window { Window }
 
 // The devices that first got the new firmware on the last judged day or later. They have no days on
@@ -133,56 +135,22 @@ fn Comparison.of(
     or first_day == 0 and every day in 0..window.day_count { not found.is_under_way(group, day) }
   prove first_day == found.first_day(group)
   for at, position in positions {
-    spec done = positions[..at]
+    invariant comparison.group == group and comparison.has_counted(found, positions[..at])
+    invariant comparison.pasts_as_spec() == found.pasts_of(positions[..at], first_day)
+    invariant calendar.holds(found, positions[..at])
 
-    invariant comparison.group == group
-    invariant comparison.updated == done.filter_map(each => found.on_new(each))
-    invariant comparison.recent.rolled_back
-      == done.count(each => found.is_recent(each) and found.was_rolled_back(each))
-    invariant comparison.recent.kept
-      == done.count(each => found.is_recent(each) and not found.was_rolled_back(each))
-    invariant comparison.moved_on == done.count(each => found.moved_on(each))
+    device = Member.of(rollout, window, fleet, daily_reports, baseline, position)
+    comparison.count(device.standing)
+    calendar.add(device, proof_only(Turn { found, positions, at }))
 
-    invariant comparison.pasts_as_spec() == found.pasts_of(done, first_day)
-
-    invariant calendar.wave_from.size == window.day_count
-      and calendar.old_from.size == window.day_count
-      and calendar.old_on.size == window.day_count
-    invariant every day in 0..window.day_count {
-      calendar.wave_from[day].devices == done.filter_map(each => found.in_wave(day, each))
+    proof one_more_past(found, positions, at, first_day)
+    if edit comparison.pasts is some(known) {
+      known.add(
+        device.past,
+        device.standing.on_new(),
+        is_on_old_side: device.old_from[first_day] is not none,
+      )
     }
-
-    invariant every day in 0..window.day_count {
-      calendar.old_from[day].as_spec() == found.old_side_of(done, day)
-    }
-
-    invariant every day in 0..window.day_count {
-      calendar.old_on[day].as_spec() == found.old_day_of(done, day)
-    }
-
-    invariant every first in 0..window.day_count {
-      every day in 0..window.day_count {
-        calendar.reports(first, day) == found.reports_of(done, first, day)
-      }
-    }
-
-    reports = daily_reports.map(day => day.by_device[position])
-    prove reports == found.reports(position)
-    installs = fleet.devices[position].installs
-    past = past_of(rollout, fleet, baseline, position)
-    prove past?.outcome == found.past(position)
-    proof survey.one_more_past(found, positions, at, first_day)
-    prove every day in 0..window.day_count {
-      found.old_side_of(positions[..at + 1], day) == found.old_side_of(positions[..at], day)
-          .plus(found.on_old(day, position), found.other_past(position))
-        and found.old_day_of(positions[..at + 1], day)
-          == found.old_day_of(positions[..at], day)
-            .plus(found.on_day(:old, day, position), found.other_past(position))
-    } by {
-      survey.one_more_day(found, positions, at, day)
-    }
-
-    comparison.add(edit calendar, rollout, window, first_day, installs, reports, past)
   }
 
   comparison.older = calendar.old_from[first_day].all
@@ -192,20 +160,6 @@ fn Comparison.of(
   comparison.waves = calendar.waves(first_day, min_devices, proof_only(Source { found, group }))
   comparison.day_shares = calendar.day_shares(min_devices, proof_only(Source { found, group }))
   comparison
-}
-
-fn past_of(rollout: Rollout, fleet: Fleet, baseline: Baseline?, position: Size) -> Past? {
-  claim result?.outcome
-    == if baseline is some(earlier) {
-      survey.of_baseline(rollout, fleet, earlier).as_past(position)
-    } else {
-      none
-    }
-
-  earlier = try baseline
-  reports = earlier.daily_reports.map(day => day.by_device[position])
-  prove reports == survey.of_baseline(rollout, fleet, earlier).reports(position)
-  Past(try rollout.past(earlier.window, fleet.devices[position].installs, reports))
 }
 
 // The group's old side is only measured from this day on, so that a storm before the rollout began
@@ -232,110 +186,22 @@ fn first_updated_day(rollout: Rollout, window: Window, fleet: Fleet, positions: 
     .min()
 }
 
-fn Comparison.add(
-  edit self,
-  edit calendar: Calendar,
-  rollout: Rollout,
-  window: Window,
-  first_day: Size,
-  installs: [history.Install],
-  reports: [Health?],
-  past: Past?,
-) {
-  proved require calendar.wave_from.size == window.day_count
-    and calendar.old_from.size == window.day_count
-    and calendar.old_on.size == window.day_count
-
-  spec has_left = rollout.has_moved_on_spec(window, installs, reports)
-  spec is_recent = history.ever_got(installs, rollout.new_version)
-    and not rollout.is_judged(window, installs, reports)
-    and not has_left
-  spec is_undone = rollout.was_rolled_back_spec(installs)
-  spec its_other_past = if rollout.on_new_spec(window, installs, reports) is none {
-    past?.outcome
-  } else {
-    none
+fn Comparison.count(edit self, standing: Standing) {
+  match standing {
+    :judged(outcome) => @updated.push(outcome)
+    :moved_on => @moved_on += 1
+    :recent_rollback => @recent.rolled_back += 1
+    :too_recent => @recent.kept += 1
+    :never_updated => {}
   }
+}
 
-  claim @group == old @group and @is_required == old @is_required
-  claim @updated
-    == old @updated
-      + if rollout.on_new_spec(window, installs, reports) is some(after) { [after] } else { [] }
-
-  claim @recent.rolled_back == old @recent.rolled_back + if is_recent and is_undone { 1 } else { 0 }
-  claim @recent.kept == old @recent.kept + if is_recent and not is_undone { 1 } else { 0 }
-  claim @moved_on == old @moved_on + if has_left { 1 } else { 0 }
-
-  claim @pasts_as_spec()
-    == if (old self).pasts_as_spec() is some(so_far) {
-      so_far.plus(
-        past?.outcome,
-        rollout.on_new_spec(window, installs, reports),
-        rollout.on_old_spec(window, first_day, installs, reports) is not none,
-      )
-    } else {
-      none
-    }
-
-  claim calendar.wave_from.size == window.day_count
-    and calendar.old_from.size == window.day_count
-    and calendar.old_on.size == window.day_count
-  claim every day in 0..window.day_count {
-    calendar.wave_from[day].devices
-      == (old calendar).wave_from[day].devices
-        + if rollout.in_wave_spec(window, day, installs, reports) is some(after) {
-          [after]
-        } else {
-          []
-        }
-  }
-
-  claim every day in 0..window.day_count {
-    calendar.old_from[day].as_spec() == (old calendar).old_from[day].as_spec()
-      .plus(rollout.on_old_spec(window, day, installs, reports), its_other_past)
-  }
-
-  claim every day in 0..window.day_count {
-    calendar.old_on[day].as_spec() == (old calendar).old_on[day].as_spec()
-      .plus(rollout.on_day_spec(:old, window, day, installs, reports), its_other_past)
-  }
-
-  claim every first in 0..window.day_count {
-    every day in 0..window.day_count {
-      is_counted = rollout.in_wave_spec(window, first, installs, reports) is not none
-        and rollout.on_day_spec(:new, window, day, installs, reports) is not none
-      calendar.reports(first, day)
-        == (old calendar).reports(first, day) + if is_counted { 1 } else { 0 }
-    }
-  }
-
-  // A device that was rolled back is counted as that once, whenever it was updated.
-  claim @rolled_back()
-    == old @rolled_back() + if rollout.was_rolled_back_spec(installs) { 1 } else { 0 }
-
-  // One that ever got the new firmware is counted in just one place.
-  claim @updated.size + @recent.rolled_back + @recent.kept + @moved_on
-    == old (@updated.size + @recent.rolled_back + @recent.kept + @moved_on)
-      + if history.ever_got(installs, rollout.new_version) { 1 } else { 0 }
-
-  from_day = rollout.on_old(window, installs, reports)
-  on_new = rollout.on_new(window, installs, reports)
-  other_past = if on_new is none { past } else { none }
-  calendar.add_older(from_day, rollout.on_each_day(:old, window, installs, reports), other_past)
-  if edit @pasts is some(known) { known.add(past, on_new, from_day[first_day] is not none) }
-  if on_new is some(after) {
-    @updated.push(after)
-    if after.state == :reporting {
-      each_day = rollout.on_each_day(:new, window, installs, reports)
-      began =
-        rollout.first_new_day(window, installs) else panic("it reported from the new firmware")
-      calendar.add_updated(began, after, each_day)
-    }
-  } else if rollout.has_moved_on(window, installs, reports) {
-    @moved_on += 1
-  } else if history.was_rolled_back(installs, rollout.new_version, rollout.later_versions) {
-    @recent.rolled_back += 1
-  } else if installs.any(install => install.version == rollout.new_version) {
-    @recent.kept += 1
-  }
+// Its counts of updated devices are just those of the devices at these positions.
+spec fn Comparison.has_counted(self, found: Survey, positions: [Int]) -> Bool {
+  @updated == positions.filter_map(each => found.on_new(each))
+    and @recent.rolled_back
+      == positions.count(each => found.is_recent(each) and found.was_rolled_back(each))
+    and @recent.kept
+      == positions.count(each => found.is_recent(each) and not found.was_rolled_back(each))
+    and @moved_on == positions.count(each => found.moved_on(each))
 }

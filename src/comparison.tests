@@ -1,4 +1,5 @@
-import ./fleet { Device }
+import ./fleet { Device, Health }
+import ./history
 
 const week = Window { start: Moment.epoch(), day_count: 7 }
 const gas = Group { model: "T1", heating: "gas" }

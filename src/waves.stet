@@ -1,7 +1,10 @@
 // A wave is a group's reporting devices that share their first judged day on the new firmware. Each
 // is compared with the old firmware from that day on, so that trouble before its update can't
 // excuse it. Its reports are compared with the old ones for the same days, if there are enough.
+part proofs/waves
+
 import ./fleet { Group }
+import ./member { Member }
 import ./outcome { Outcome }
 import ./signals { Home, Homes, Past, Tally }
 import ./survey { Survey }
@@ -75,12 +78,36 @@ pub fn Calendar.new(window: Window) -> Calendar {
 }
 
 // How many reports the wave that begins on `first_day` sent from the new firmware for `day`.
-pub fn Calendar.reports(self, first_day: Int, day: Int) -> Size {
+fn Calendar.reports(self, first_day: Int, day: Int) -> Size {
   @new_reports.get((first_day, day)) else 0
 }
 
+// The device that's being added is `positions[at]`. It's only for the claims.
+pub spec data Turn { found: Survey, positions: [Int], at: Int }
+
+pub fn Calendar.add(edit self, device: Member, turn: ProofOnly<Turn>) {
+  spec found = turn.found
+  spec positions = turn.positions
+  spec at = turn.at
+  proved require 0 <= at < positions.size
+  proved require device.is_at(found, positions[at]) and @holds(found, positions[..at])
+
+  claim @holds(found, positions[..at + 1])
+
+  other_past = if device.standing is :judged(_) { none } else { device.past }
+  @add_older(device.old_from, device.old_on, other_past)
+  if device.wave is some(wave) { @add_updated(wave.first_day, wave.outcome, wave.new_on) }
+
+  prove every day in 0..found.window.day_count {
+    @old_from[day].as_spec() == found.old_side_of(positions[..at + 1], day)
+      and @old_on[day].as_spec() == found.old_day_of(positions[..at + 1], day)
+  } by {
+    one_more_day(found, positions, at, day)
+  }
+}
+
 // `each_day` has the device's report from the new firmware for each day.
-pub fn Calendar.add_updated(edit self, first_day: Size, device: Outcome, each_day: [Outcome?]) {
+fn Calendar.add_updated(edit self, first_day: Size, device: Outcome, each_day: [Outcome?]) {
   claim identical(@old_from, old @old_from) and identical(@old_on, old @old_on)
   claim every first: Int {
     every day in 0..each_day.size {
@@ -111,12 +138,7 @@ pub fn Calendar.add_updated(edit self, first_day: Size, device: Outcome, each_da
 
 // `from_day` has how one device counts on an old side that's measured from each day, and
 // `each_day` has its report from the old firmware for each.
-pub fn Calendar.add_older(
-  edit self,
-  from_day: [Outcome?],
-  each_day: [Outcome?],
-  other_past: Past?,
-) {
+fn Calendar.add_older(edit self, from_day: [Outcome?], each_day: [Outcome?], other_past: Past?) {
   require from_day.size == @old_from.size and each_day.size == @old_on.size
 
   claim identical(@wave_from, old @wave_from)

@@ -1,11 +1,11 @@
 // From the histories and reports to the recommendation. The claims here join up those of the other
 // modules, so that they're about what was read and not about the counts that were made from it.
-part proofs/assessment
+part promises/counting, proofs/assessment, proofs/counting
 
 import ./comparison { Comparison }
-import ./fleet { DayReports, Fleet, Group }
+import ./fleet { DayReports, Fleet, Group, Health }
 import ./history { Install }
-import ./outcome { Rollout, State }
+import ./outcome { Firmware, Rollout, State }
 import ./pasts { Baseline }
 import ./recent_rollbacks
 import ./signals { Signal }
@@ -206,14 +206,6 @@ pub proof fn silence_is_never_taken_for_health(
   prove found.updated(group).count(device => device.state == :reporting) <= heard
 }
 
-// It got the new firmware before the last judged day, has kept it, and sent a report for that day.
-spec fn is_heard_from(found: Survey, position: Int) -> Bool {
-  found.is_judged(position)
-    and not found.was_rolled_back(position)
-    and found.daily_reports.get(found.window.day_count - 1) is some(last)
-    and last.by_device.get(position) is some(some(_))
-}
-
 // Nor does it while a required group has more rollbacks than the margin allows, whenever they came
 // and however badly the old firmware is doing.
 pub proof fn rollbacks_are_never_excused(
@@ -291,111 +283,6 @@ pub proof fn rollbacks_hold_up_any_group(
   rollbacks_add_up(found, group)
   judged_or_recent(found, found.members(group))
   prove kept >= reporting + recent.kept
-}
-
-// Two runs that differ only in reports for the judged days before that of a wave's update agree on
-// whether it has enough old devices of its own. If it has, they give it the same weights, and the
-// same old side and old days, with the same pasts on them.
-pub proof fn earlier_trouble_changes_no_wave(
-  calm: Survey,
-  daily_reports: [DayReports],
-  group: Group,
-  first_day: Size,
-  min_devices: Int,
-) {
-  spec troubled = Survey { ..calm, daily_reports }
-
-  require calm.daily_reports.size == calm.window.day_count
-    and daily_reports.size == calm.window.day_count
-  require first_day < calm.window.day_count
-  require every day in 0..daily_reports.size {
-    day + 1 < first_day or daily_reports[day].by_device == calm.daily_reports[day].by_device
-  }
-
-  claim troubled.has_own_old_side(group, first_day, min_devices)
-    == calm.has_own_old_side(group, first_day, min_devices)
-  claim if calm.has_own_old_side(group, first_day, min_devices) {
-    troubled.paired_wave(group, first_day, min_devices)
-      == calm.paired_wave(group, first_day, min_devices)
-  }
-
-  claim every day in 0..calm.window.day_count {
-    troubled.wave_reports(group, first_day, day) == calm.wave_reports(group, first_day, day)
-      and (calm.wave_reports(group, first_day, day) == 0
-        or troubled.old_day(group, day) == calm.old_day(group, day))
-  }
-
-  members = calm.members(group)
-  prove every position in members { counts_alike(calm, troubled, first_day, position) } by {
-    earlier_trouble_changes_no_device(calm, daily_reports, first_day, position)
-  }
-
-  same_devices_same_wave(calm, troubled, members, first_day)
-  prove every day in 0..calm.window.day_count {
-    troubled.wave_reports(group, first_day, day) == calm.wave_reports(group, first_day, day)
-      and (calm.wave_reports(group, first_day, day) == 0
-        or troubled.old_day(group, day) == calm.old_day(group, day))
-  } by {
-    same_devices_same_day(calm, troubled, members, first_day, day)
-  }
-
-  prove troubled.is_by_day(group, first_day, min_devices)
-    == calm.is_by_day(group, first_day, min_devices)
-}
-
-// No silent, rolled-back, moved-on or recent device is in a wave, and each reporting one is in just
-// one.
-pub proof fn only_reporting_devices_have_weight(found: Survey, position: Int) {
-  claim every day: Int {
-    if found.in_wave(day, position) is not none { is_heard_from(found, position) }
-  }
-
-  claim if found.on_new(position)?.state == :reporting {
-    any day in 0..found.window.day_count {
-      every other: Int {
-        (found.in_wave(other, position) is not none) == (other == day)
-      }
-    }
-  }
-
-  if found.on_new(position)?.state == :reporting {
-    first = found.rollout.days_on_spec(:new, found.window, found.installs(position))[0]
-    prove every other: Int {
-      (found.in_wave(other, position) is not none) == (other == first)
-    }
-  }
-}
-
-// A device that has sent nothing for the judged days after the one on which it first got the new
-// firmware is counted against it, once there's such a day, whatever it was sent afterward.
-pub proof fn nothing_hides_a_dead_device(found: Survey, position: Int, update: Install) {
-  require found.installs(position).has(update) and update.version == found.rollout.new_version
-  require every install in found.installs(position) {
-    install.version != update.version or update.at <= install.at
-  }
-
-  require update.at < found.window.start + 24h * (found.window.day_count - 1)
-  require every day in 0..found.window.day_count {
-    if update.at < found.window.start + 24h * day {
-      found.reports(position).get(day) is not some(some(_))
-    }
-  }
-
-  claim not found.moved_on(position)
-  claim found.on_new(position)?.state
-    == if found.was_rolled_back(position) { State.rolled_back } else { State.silent }
-}
-
-// A device that ever got the new firmware is just one of reporting, silent, rolled back, moved on
-// and too recent. Any other is none of them.
-pub proof fn each_device_is_counted_once(found: Survey, position: Int) {
-  claim [
-    found.on_new(position)?.state == :reporting,
-    found.on_new(position)?.state == :silent,
-    found.was_rolled_back(position),
-    found.moved_on(position),
-    found.is_recent(position) and not found.was_rolled_back(position),
-  ].count(is_so => is_so) == if was_updated(found, position) { 1 } else { 0 }
 }
 
 // With a baseline, the rollout never goes on unless enough of each required group's updated
@@ -511,10 +398,6 @@ proof fn same_pasts_same_cohort(found: Survey, changed: Survey, positions: [Int]
   if positions.size > 0 {
     same_pasts_same_cohort(found, changed, positions[..positions.size - 1])
   }
-}
-
-spec fn was_updated(found: Survey, position: Int) -> Bool {
-  history.ever_got(found.installs(position), found.rollout.new_version)
 }
 
 spec fn has_kept_it(found: Survey, position: Int) -> Bool {

@@ -54,11 +54,6 @@ fn latest_before(installs: [Install], end: Moment) -> Size? {
   latest
 }
 
-// No day can be claimed by two versions.
-pub proof fn a_day_has_one_firmware(installs: [Install], a: Str, b: Str, midnight: Moment) {
-  claim if ran_all_day(installs, a, midnight) and ran_all_day(installs, b, midnight) { a == b }
-}
-
 // Whether `version` had ever been installed before `moment`.
 pub fn had_before(installs: [Install], version: Str, moment: Moment) -> Bool {
   installs.any(install => install.version == version and install.at < moment)
@@ -143,61 +138,4 @@ pub fn was_rolled_back(installs: [Install], version: Str, later: [Text]) -> Bool
 
   first = first_got(installs, version) else return false
   installs.any(other => other.version != version and other.at >= first)
-}
-
-// No device gets `version` and later spends a day on something else without being rolled back,
-// unless it went on to a later release.
-pub proof fn leaving_a_version_is_a_rollback(
-  installs: [Install],
-  version: Str,
-  later: [Text],
-  other: Str,
-  midnight: Moment,
-) {
-  require other != version and ran_all_day(installs, other, midnight)
-  require any install in installs { install.version == version and install.at < midnight + 24h }
-
-  claim was_rolled_back_spec(installs, version, later) or went_on_spec(installs, version, later)
-}
-
-// Going straight from `version` to one that isn't a later release is a rollback, whatever came
-// before or after.
-pub proof fn going_back_is_always_a_rollback(
-  installs: [Install],
-  update: Install,
-  other: Install,
-  later: [Text],
-) {
-  require installs.has(update) and installs.has(other) and update.at <= other.at
-  require other.version != update.version and not later.has(other.version)
-  require every install in installs { not (update.at < install.at < other.at) }
-
-  claim was_rolled_back_spec(installs, update.version, later)
-}
-
-// Nothing that's added to a history hides a rollback, even installing `version` again or going on
-// to a later release. That leaves out a later release that turns out to have come earlier, and one
-// that came at the same instant as `version`.
-pub proof fn a_rollback_is_never_forgotten(
-  earlier: [Install],
-  longer: [Install],
-  version: Str,
-  later: [Text],
-) {
-  require every install in earlier { longer.has(install) }
-  require every next in longer {
-    if later.has(next.version) and not earlier.has(next) {
-      every install in earlier { install.at <= next.at }
-    }
-  }
-
-  require every next in earlier {
-    every update in earlier {
-      if later.has(next.version) and update.version == version { next.at != update.at }
-    }
-  }
-
-  claim if was_rolled_back_spec(earlier, version, later) {
-    was_rolled_back_spec(longer, version, later)
-  }
 }

@@ -454,160 +454,3 @@ pub fn Rollout.past(self, baseline: Window, installs: [Install], reports: [Healt
   if days.all(day => reports[day] is none) { return none }
   add_up(:reporting, days, reports)
 }
-
-// A day on a later release isn't a day on either side, whether it's judged or in a baseline.
-pub proof fn a_later_release_counts_for_neither_side(
-  rollout: Rollout,
-  window: Window,
-  installs: [Install],
-  release: Text,
-  day: Int,
-) {
-  require rollout.later_versions.has(release)
-    and not rollout.later_versions.has(rollout.new_version)
-  require history.ran_all_day(installs, release, window.start + 24h * day)
-
-  claim every firmware: Firmware {
-    not rollout.days_on_spec(firmware, window, installs).has(day)
-  }
-}
-
-// With no later release, no device moves on, and any other version over the new one is a rollback.
-pub proof fn only_a_later_release_excuses(
-  rollout: Rollout,
-  window: Window,
-  installs: [Install],
-  reports: [Health?],
-) {
-  require rollout.later_versions.is_empty()
-
-  claim not rollout.has_moved_on_spec(window, installs, reports)
-  claim rollout.was_rolled_back_spec(installs) == any update in installs {
-    update.version == rollout.new_version and any other in installs {
-      other.version != rollout.new_version and other.at >= update.at
-    }
-  }
-}
-
-// A past is changed by nothing that a device sends from the day on which it first got the new
-// firmware, even if it was rolled back, and it has no more days than came before that one.
-pub proof fn a_past_ends_before_the_update(
-  rollout: Rollout,
-  baseline: Window,
-  installs: [Install],
-  update: Install,
-  reports: [Health?],
-  others: [Health?],
-) {
-  spec days_before =
-    range_list(0, baseline.day_count).filter(day => baseline.start + 24h * (day + 1) <= update.at)
-
-  require installs.has(update) and update.version == rollout.new_version
-  require every day in days_before { reports.get(day) == others.get(day) }
-
-  claim rollout.past_spec(baseline, installs, reports)
-    == rollout.past_spec(baseline, installs, others)
-  claim if rollout.past_spec(baseline, installs, reports) is some(past) {
-    past.reported_days + past.missed_days <= days_before.size
-  }
-
-  days = rollout.days_on_spec(:old, baseline, installs)
-  prove every day in days { days_before.has(day) }
-  prove days.size <= days_before.size
-  same_reports_same_totals(:reporting, days, reports, others)
-}
-
-// What's known of the old firmware, and so what's allowed for the new, is changed by nothing that a
-// device sends on a day of installation, on the new firmware or after a rollback. Nor is it by
-// anything from before the rollout, whose first installations are on the day before `first_day`.
-pub proof fn only_its_own_days_speak_for_the_old(
-  rollout: Rollout,
-  window: Window,
-  first_day: Size,
-  installs: [Install],
-  reports: [Health?],
-  others: [Health?],
-) {
-  require reports.size == window.day_count and others.size == window.day_count
-  require every day in rollout.days_on_spec(:old, window, installs) {
-    day + 1 < first_day or reports[day] == others[day]
-  }
-
-  claim rollout.on_old_spec(window, first_day, installs, reports)
-    == rollout.on_old_spec(window, first_day, installs, others)
-
-  days = rollout.days_on_spec(:old, window, installs).filter(day => day >= first_day)
-  prove every state: State {
-    add_up_spec(state, days, reports) == add_up_spec(state, days, others)
-  } by {
-    same_reports_same_totals(state, days, reports, others)
-  }
-}
-
-// Nor does anything from before a wave's first day change whether a device is in it, or its weight.
-pub proof fn only_its_own_days_speak_for_a_wave(
-  rollout: Rollout,
-  window: Window,
-  first_day: Size,
-  installs: [Install],
-  reports: [Health?],
-  others: [Health?],
-) {
-  require reports.size == window.day_count and others.size == window.day_count
-  require every day in first_day..window.day_count { reports[day] == others[day] }
-
-  claim rollout.in_wave_spec(window, first_day, installs, reports)
-    == rollout.in_wave_spec(window, first_day, installs, others)
-  claim every day in 0..first_day {
-    rollout.in_wave_spec(window, first_day, installs, reports) is none
-      or not rollout.counts_for(:new, installs, window.start + 24h * day)
-  }
-
-  days = rollout.days_on_spec(:new, window, installs)
-  if days.get(0) == first_day {
-    first_is_least(
-      window.day_count,
-      day => rollout.counts_for(:new, installs, window.start + 24h * day),
-    )
-    prove every state: State {
-      add_up_spec(state, days, reports) == add_up_spec(state, days, others)
-    } by {
-      same_reports_same_totals(state, days, reports, others)
-    }
-  }
-}
-
-// Nor whether a device is judged, if it's on the old firmware on the wave's first day or later.
-pub proof fn earlier_days_unjudge_no_old_device(
-  rollout: Rollout,
-  window: Window,
-  first_day: Size,
-  installs: [Install],
-  reports: [Health?],
-  others: [Health?],
-) {
-  require reports.size == window.day_count and others.size == window.day_count
-  require every day in first_day..window.day_count { reports[day] == others[day] }
-
-  claim every day in first_day..window.day_count {
-    if rollout.counts_for(:old, installs, window.start + 24h * day) {
-      rollout.is_judged(window, installs, reports) == rollout.is_judged(window, installs, others)
-    }
-  }
-
-  claim if rollout.on_old_spec(window, first_day, installs, reports) is not none {
-    rollout.is_judged(window, installs, reports) == rollout.is_judged(window, installs, others)
-  }
-}
-
-proof fn same_reports_same_totals(
-  state: State,
-  days: [Int],
-  reports: [Health?],
-  others: [Health?],
-) {
-  require days.size <= 366
-  require every day in days { reports.get(day) == others.get(day) }
-
-  claim add_up_spec(state, days, reports) == add_up_spec(state, days, others)
-}

@@ -110,3 +110,74 @@ proof fn first_is_least(size: Int, keeps: fn(Int) -> Bool) {
 
   if size > 0 { first_is_least(size - 1, keeps) }
 }
+
+// ## Runs that differ before a wave's first day
+
+// Nothing from before a wave's first day changes whether a device is in it, or its weight.
+pub proof fn only_its_own_days_speak_for_a_wave(
+  rollout: Rollout,
+  window: Window,
+  first_day: Size,
+  installs: [Install],
+  reports: [Health?],
+  others: [Health?],
+) {
+  require reports.size == window.day_count and others.size == window.day_count
+  require every day in first_day..window.day_count { reports[day] == others[day] }
+
+  claim rollout.in_wave_spec(window, first_day, installs, reports)
+    == rollout.in_wave_spec(window, first_day, installs, others)
+  claim every day in 0..first_day {
+    rollout.in_wave_spec(window, first_day, installs, reports) is none
+      or not rollout.counts_for(:new, installs, window.start + 24h * day)
+  }
+
+  days = rollout.days_on_spec(:new, window, installs)
+  if days.get(0) == first_day {
+    first_is_least(
+      window.day_count,
+      day => rollout.counts_for(:new, installs, window.start + 24h * day),
+    )
+    prove every state: State {
+      add_up_spec(state, days, reports) == add_up_spec(state, days, others)
+    } by {
+      same_reports_same_totals(state, days, reports, others)
+    }
+  }
+}
+
+// Nor does it change whether a device is judged, if it's on the old firmware on the wave's first
+// day or later.
+pub proof fn earlier_days_unjudge_no_old_device(
+  rollout: Rollout,
+  window: Window,
+  first_day: Size,
+  installs: [Install],
+  reports: [Health?],
+  others: [Health?],
+) {
+  require reports.size == window.day_count and others.size == window.day_count
+  require every day in first_day..window.day_count { reports[day] == others[day] }
+
+  claim every day in first_day..window.day_count {
+    if rollout.counts_for(:old, installs, window.start + 24h * day) {
+      rollout.is_judged(window, installs, reports) == rollout.is_judged(window, installs, others)
+    }
+  }
+
+  claim if rollout.on_old_spec(window, first_day, installs, reports) is not none {
+    rollout.is_judged(window, installs, reports) == rollout.is_judged(window, installs, others)
+  }
+}
+
+pub proof fn same_reports_same_totals(
+  state: State,
+  days: [Int],
+  reports: [Health?],
+  others: [Health?],
+) {
+  require days.size <= 366
+  require every day in days { reports.get(day) == others.get(day) }
+
+  claim add_up_spec(state, days, reports) == add_up_spec(state, days, others)
+}

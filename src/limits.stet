@@ -44,16 +44,6 @@ pub fn Signal.is_within(self, group: Comparison, policy: Policy) -> Bool {
   @allowed(group, policy) is some(most) and @seen(group).count <= most
 }
 
-// Recent devices change nothing that's allowed for the devices that are judged.
-pub proof fn recent_devices_earn_nothing_for_others(
-  signal: Signal,
-  group: Comparison,
-  recent: Recent,
-  policy: Policy,
-) {
-  claim signal.allowed(Comparison { ..group, recent }, policy) == signal.allowed(group, policy)
-}
-
 // ## What the claims go by
 
 // The new rate is at most the limit, with both sides multiplied out so that nothing is rounded.

@@ -105,7 +105,7 @@ pub fn Cohort.needed(self, policy: Policy) -> Int {
 
 pub fn Cohort.is_short(self, policy: Policy) -> Bool { @pasts.size < @needed(policy) }
 
-spec fn CohortSpec.has_enough(self, policy: Policy) -> Bool {
+pub spec fn CohortSpec.has_enough(self, policy: Policy) -> Bool {
   @pasts.size >= policy.min_devices and @pasts.size * 100 >= @devices * policy.min_reporting
 }
 

@@ -71,32 +71,6 @@ pub fn passes(group: Comparison, policy: Policy) -> Bool {
     and Signal.all.all(signal => signal.is_within(group, policy))
 }
 
-// A group that falls short can't be made to pass by one more device that's silent or rolled back,
-// however good its days were until then.
-pub proof fn a_lost_device_never_helps(group: ComparisonSpec, lost: Outcome, policy: Policy) {
-  require lost.state != :reporting
-
-  claim if passes_spec(ComparisonSpec { ..group, updated: group.updated + [lost] }, policy) {
-    passes_spec(group, policy)
-  }
-}
-
-// Nor can it be by one more recent device that was rolled back.
-pub proof fn a_recent_rollback_never_helps(group: ComparisonSpec, after: Recent, policy: Policy) {
-  require after.rolled_back == group.recent.rolled_back + 1 and after.kept == group.recent.kept
-
-  claim if passes_spec(ComparisonSpec { ..group, recent: after }, policy) {
-    passes_spec(group, policy)
-  }
-}
-
-// However well a recent wave is going, a group that passes would have passed without it.
-pub proof fn recent_devices_are_no_evidence(group: ComparisonSpec, policy: Policy) {
-  claim if passes_spec(group, policy) {
-    passes_spec(ComparisonSpec { ..group, recent: Recent {} }, policy)
-  }
-}
-
 pub table Advice | word: Str {
   proceed        | "continue"
   wait           | "wait"

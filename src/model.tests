@@ -184,20 +184,34 @@ fn Sample.is_recent(self, choices: Choices) -> Bool {
   @was_updated() and @updated_at() >= 4 and not @has_moved_on(choices)
 }
 
-// A count and its exposure for each warning sign but the last, in the order of the report.
-fn rates(side: [Judged]) -> List<(Int, Int)> {
+// The warning signs that judged and old devices can show, in the order of the report.
+pub table Warning      | title: Str                    | is_in_reports: Bool {
+  silent_devices       | "silent devices"              | false
+  rollbacks            | "rollbacks"                   | false
+  missed_days          | "days with no report"         | false
+  restarts             | "restarts"                    | true
+  restart_days         | "days with a restart"         | true
+  lost_connections     | "lost connections"            | true
+  lost_connection_days | "days with a lost connection" | true
+}
+
+// Returns a count and its exposure.
+pub fn Warning.rate(self, side: [Judged]) -> (Int, Int) {
   days = side.flat_map(device => device.days)
   reports = days.filter_map(report => report)
-  [
-    (side.count(device => device.state == :silent), side.size),
-    (side.count(device => device.state == :rolled_back), side.size),
-    (days.size - reports.size, days.size),
-    (reports.sum(report => report.0), reports.size),
-    (reports.count(report => report.0 != 0), reports.size),
-    (reports.sum(report => report.1), reports.size),
-    (reports.count(report => report.1 != 0), reports.size),
-  ]
+  match self {
+    :silent_devices => (side.count(device => device.state == :silent), side.size)
+    :rollbacks => (side.count(device => device.state == :rolled_back), side.size)
+    :missed_days => (days.size - reports.size, days.size)
+    :restarts => (reports.sum(report => report.0), reports.size)
+    :restart_days => (reports.count(report => report.0 != 0), reports.size)
+    :lost_connections => (reports.sum(report => report.1), reports.size)
+    :lost_connection_days => (reports.count(report => report.1 != 0), reports.size)
+  }
 }
+
+fn Warning.count(self, side: [Judged]) -> Int { @rate(side).0 }
+fn Warning.exposure(self, side: [Judged]) -> Int { @rate(side).1 }
 
 pub data WithPast { past: Judged, now: Judged }
 
@@ -363,57 +377,55 @@ pub data Sign {
   worst: Int,
 }
 
-const first_sign_in_reports = 3
-
 // A wave's days weigh as much together as the wave does, so they can stand in for it.
-fn ModelGroup.pairings(self, sign: Int) -> List<Pairing> {
+fn ModelGroup.pairings(self, warning: Warning) -> List<Pairing> {
   @waves.flat_map(wave => {
-    if sign >= first_sign_in_reports and wave.days is some(days) { copy days } else { [wave.whole] }
+    if warning.is_in_reports and wave.days is some(days) { copy days } else { [wave.whole] }
   })
 }
 
-fn rate_on(side: [Judged], sign: Int) -> Exact? {
-  rate = rates(side)[sign]
+fn rate_on(side: [Judged], warning: Warning) -> Exact? {
+  rate = warning.rate(side)
   if rate.1 == 0 { none } else { Exact(rate) }
 }
 
-fn ModelGroup.average(self, sign: Int, rate_of: fn(Pairing) -> Exact?) -> Exact? {
+fn ModelGroup.average(self, warning: Warning, rate_of: fn(Pairing) -> Exact?) -> Exact? {
   exact.average(
-    @pairings(sign).filter_map(pairing => (rates(pairing.devices)[sign].1, try rate_of(pairing)))
+    @pairings(warning)
+      .filter_map(pairing => (warning.exposure(pairing.devices), try rate_of(pairing)))
   )
 }
 
-fn ModelGroup.old_rate(self, sign: Int) -> (Int, Int) {
-  parts = @pairings(sign).map(pairing => rates(pairing.older)[sign])
-  if parts.is_empty() { return rates(@older)[sign] }
+fn ModelGroup.old_rate(self, warning: Warning) -> (Int, Int) {
+  parts = @pairings(warning).map(pairing => warning.rate(pairing.older))
+  if parts.is_empty() { return warning.rate(@older) }
   if parts.all(part => part == parts[0]) { return parts[0] }
-  (@average(sign, pairing => rate_on(pairing.older, sign))
+  (@average(warning, pairing => rate_on(pairing.older, warning))
     else panic("some part has a rate")).rounded_up()
 }
 
-const rollbacks_sign = 1
-
-fn ModelGroup.old_size(self, sign: Int) -> Int {
-  if @waves.is_empty() or sign == rollbacks_sign { return rates(@older)[sign].1 }
-  @waves.map(wave => rates(wave.whole.older)[sign].1).sorted()[0]
+fn ModelGroup.old_size(self, warning: Warning) -> Int {
+  if @waves.is_empty() or warning == :rollbacks { return warning.exposure(@older) }
+  @waves.map(wave => warning.exposure(wave.whole.older)).sorted()[0]
 }
 
-// The first sign borrows from the third.
-fn past_rate(pasts: [Judged], sign: Int) -> (Int, Int) {
-  rates(pasts)[if sign == 0 { 2 } else { sign }]
+fn past_rate(pasts: [Judged], warning: Warning) -> (Int, Int) {
+  if warning == :silent_devices { Warning.missed_days.rate(pasts) } else { warning.rate(pasts) }
 }
 
-fn PastKind.size(self, sign: Int) -> Int { past_rate(@pasts, sign).1 }
+fn PastKind.size(self, warning: Warning) -> Int { past_rate(@pasts, warning).1 }
 
-fn if_unchanged(homes: [WithPast], sign: Int) -> Exact? {
-  exact.average(homes.map(home => (rates([home.now])[sign].1, Exact(past_rate([home.past], sign)))))
+fn if_unchanged(homes: [WithPast], warning: Warning) -> Exact? {
+  exact.average(
+    homes.map(home => (warning.exposure([home.now]), Exact(past_rate([home.past], warning))))
+  )
 }
 
-fn ModelGroup.expected(self, sign: Int, own: Exact) -> (Int, Int) {
-  after = @average(sign, pairing => rate_on(pairing.others.map(home => home.now), sign))
+fn ModelGroup.expected(self, warning: Warning, own: Exact) -> (Int, Int) {
+  after = @average(warning, pairing => rate_on(pairing.others.map(home => home.now), warning))
     else return own.rounded_up()
-  before =
-    @average(sign, pairing => if_unchanged(pairing.others, sign)) else panic("after has a rate")
+  before = @average(warning, pairing => if_unchanged(pairing.others, warning))
+    else panic("after has a rate")
   moved = if after.is_below(before) {
     own.times(after).over(before)
   } else {
@@ -423,52 +435,48 @@ fn ModelGroup.expected(self, sign: Int, own: Exact) -> (Int, Int) {
   moved.rounded_up()
 }
 
-fn ModelGroup.adjust(self, sign: Int, plain: Sign) -> Sign {
+fn ModelGroup.adjust(self, warning: Warning, plain: Sign) -> Sign {
   known = @pasts else return plain
-  if known.is_short() or sign == rollbacks_sign or plain.old_rate.1 == 0 { return plain }
+  if known.is_short() or warning == :rollbacks or plain.old_rate.1 == 0 { return plain }
 
-  own = if_unchanged(known.all_judged.filter(home => home.now.state == :reporting), sign)
+  own = if_unchanged(known.all_judged.filter(home => home.now.state == :reporting), warning)
     else panic("it has enough pasts")
-  all = if_unchanged(known.all_judged, sign) else panic("those are among them")
+  all = if_unchanged(known.all_judged, warning) else panic("those are among them")
   Sign {
     ..plain,
-    expected: @expected(sign, own),
-    expected_for_far_over: @expected(sign, if own.is_below(all) { all } else { own }),
+    expected: @expected(warning, own),
+    expected_for_far_over: @expected(warning, if own.is_below(all) { all } else { own }),
     compared_size: [
       plain.compared_size,
-      known.updated.size(sign),
-      known.other.size(sign),
+      known.updated.size(warning),
+      known.other.size(warning),
     ].sorted()[0],
   }
 }
 
-pub fn ModelGroup.signs(self) -> List<Sign> {
-  earned = rates(reporting(@updated))
-  singly = @updated.map(device => rates([device]))
-  var signs = List<Sign>()
-  for i, new_rate in rates(@updated) {
-    worst = singly.map(each_rate => each_rate[i].0).max() else 0
-    plain = Sign {
-      old_rate: @old_rate(i),
-      compared_size: @old_size(i),
-      new_rate,
-      earned: earned[i].1,
-      worst,
-    }
+pub fn ModelGroup.sign(self, warning: Warning) -> Sign {
+  @adjust(warning, Sign {
+    old_rate: @old_rate(warning),
+    compared_size: @old_size(warning),
+    new_rate: warning.rate(@updated),
+    earned: warning.exposure(reporting(@updated)),
+    worst: @updated.map(device => warning.count([device])).max() else 0,
+  })
+}
 
-    signs.push(@adjust(i, plain))
-  }
-
+pub fn ModelGroup.recent_rollbacks(self) -> Sign {
   undone = @recent.count(was_undone => was_undone)
-  signs + [
-    Sign {
-      old_rate: (0, @older.size),
-      compared_size: @older.size,
-      new_rate: (undone, @recent.size),
-      earned: @recent.size - undone,
-      worst: 1,
-    },
-  ]
+  Sign {
+    old_rate: (0, @older.size),
+    compared_size: @older.size,
+    new_rate: (undone, @recent.size),
+    earned: @recent.size - undone,
+    worst: 1,
+  }
+}
+
+fn ModelGroup.signs(self) -> List<Sign> {
+  Warning.all.map(warning => @sign(warning)) + [@recent_rollbacks()]
 }
 
 fn allowance(rate: (Int, Int), exposure: Int, limits: Limits) -> Int? {
@@ -620,10 +628,6 @@ fn compare(samples: [Sample], choices: Choices = Choices {}) -> List<Comparison>
 
 fn as_pair(rate: Rate) -> (Int, Int) { (Int(rate.count), Int(rate.exposure)) }
 
-fn measured(rate_of: fn(Signal) -> Rate) -> List<(Int, Int)> {
-  Signal.all.map(signal => as_pair(rate_of(signal)))
-}
-
 // It began on the previous version, and has nothing to report on any day.
 fn quiet(take installs: Installs) -> Sample {
   Sample {
@@ -636,6 +640,25 @@ fn quiet(take installs: Installs) -> Sample {
 // Each fleet has a quiet device on either side, so that its group often has a chance to pass.
 const quiet_pair: List<Sample> = [quiet([]), quiet([(:candidate, 0)])]
 
+fn expect_the_models_signs(group: Comparison, modeled: ModelGroup, limits: Limits) {
+  chosen = limits.policy()
+  expect Signal.all.map(signal => signal.name) == Warning.all.map(warning => warning.name)
+  for signal in Signal.all {
+    warning = Warning.from_name(signal.name) else panic("they have the same names")
+    sign = modeled.sign(warning)
+    expect as_pair(signal.seen(group)) == sign.new_rate
+    expect as_pair(group.older.rate(signal)) == warning.rate(modeled.older)
+    expect as_pair(signal.old_rate(group)) == sign.old_rate
+    expect signal.expected(group, chosen).map(as_pair) == sign.expected
+    expect signal.is_far_over(group, chosen) == sign.is_far_over(limits)
+  }
+
+  recent = modeled.recent_rollbacks()
+  expect as_pair(recent_rollbacks.seen(group)) == recent.new_rate
+  expect as_pair(recent_rollbacks.old_rate(group)) == recent.old_rate
+  expect recent_rollbacks.is_far_over(group, chosen) == recent.is_far_over(limits)
+}
+
 fn expect_the_models_answers(samples: [Sample], choices: Choices) {
   groups = compare(samples, choices)
   modeled = model_groups(samples, choices)
@@ -645,17 +668,7 @@ fn expect_the_models_answers(samples: [Sample], choices: Choices) {
   chosen = choices.limits.policy()
   for i, group in groups {
     expect group.moved_on == modeled[i].moved_on
-    signs = modeled[i].signs()
-    expect measured(signal => signal.seen(group)) + [as_pair(recent_rollbacks.seen(group))]
-      == signs.map(sign => sign.new_rate)
-    expect measured(signal => group.older.rate(signal)) == rates(modeled[i].older)
-    expect measured(signal => signal.old_rate(group)) + [as_pair(recent_rollbacks.old_rate(group))]
-      == signs.map(sign => sign.old_rate)
-    expect Signal.all.map(signal => signal.expected(group, chosen).map(as_pair)) + [none]
-      == signs.map(sign => sign.expected)
-    expect Signal.all.map(signal => signal.is_far_over(group, chosen))
-        + [recent_rollbacks.is_far_over(group, chosen)]
-      == signs.map(sign => sign.is_far_over(choices.limits))
+    expect_the_models_signs(group, modeled[i], choices.limits)
     expect verdict.passes(group, chosen) == modeled[i].passes(choices.limits)
     expect verdict.advice_from(group, chosen) == modeled[i].advice(choices.limits)
   }
@@ -758,8 +771,10 @@ test "the answers match the model's for every short history with an update and a
 
 // ## What must never happen, whenever a device was updated
 
-// The overview's reporting, silent, rolled back, moved on and too recent devices, for one group.
-fn printed_counts(groups: [Comparison], name: Str, has_later_releases: Bool) -> List<Int> {
+// The numbers in a group's row of the overview.
+data RowCounts { reporting: Int, silent: Int, rolled_back: Int, moved_on: Int, too_recent: Int }
+
+fn printed_counts(groups: [Comparison], name: Str, has_later_releases: Bool) -> RowCounts {
   findings = Report {
     version: "candidate",
     window: judged,
@@ -771,9 +786,23 @@ fn printed_counts(groups: [Comparison], name: Str, has_later_releases: Bool) -> 
 
   text = findings.render(verdict.recommend(groups, policy))
   row = text.lines().last_where(line => line.starts_with(name)) else panic("each group has a row")
-  var counts = row.words().filter_map(word => word.to_int())
-  if not has_later_releases { counts.insert(3, 0) }
-  counts.first_items(5)
+  match row.words().filter_map(word => word.to_int()) {
+    [reporting, silent, rolled_back, moved_on, too_recent, _] if has_later_releases => RowCounts {
+      reporting,
+      silent,
+      rolled_back,
+      moved_on,
+      too_recent,
+    }
+    [reporting, silent, rolled_back, too_recent, _] if not has_later_releases => RowCounts {
+      reporting,
+      silent,
+      rolled_back,
+      moved_on: 0,
+      too_recent,
+    }
+    else => panic("a row has a count for each column")
+  }
 }
 
 test "every updated device is shown once, and as rolled back just if it was" (drawn: Samples) {
@@ -782,8 +811,8 @@ test "every updated device is shown once, and as rolled back just if it was" (dr
   groups = compare(samples, choices)
   for group in groups {
     members = samples.filter(sample => sample.kind.group() == group.group)
-    [reporting, silent, rolled_back, moved_on, too_recent] =
-      printed_counts(groups, "{group.group}", choices.has_later) else panic("a row has five counts")
+    RowCounts { reporting, silent, rolled_back, moved_on, too_recent } =
+      printed_counts(groups, "{group.group}", choices.has_later)
     expect rolled_back == members.count(sample => sample.was_rolled_back(choices))
     expect reporting + silent + too_recent
       == members.count(sample => sample.kept_the_update(choices))

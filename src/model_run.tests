@@ -1,5 +1,5 @@
 // A whole run as the model sees it: what the services hold, the command line, and what's printed.
-import ./model { Choices, Limits, Reports, Sample, ModelGroup, Sign, Version, Judged }
+import ./model { Choices, Limits, Reports, Sample, ModelGroup, Sign, Version, Judged, Warning }
 import ./thermostats { Thermostat }
 
 // ## What goes in
@@ -117,17 +117,6 @@ pub fn expected(samples: [Sample], strangers: Size, choices: Choices) -> (Int, L
 
 fn name(group: ModelGroup) -> Text { "{group.kind.model} / {group.kind.heating}" }
 
-const sign_titles: List<Text> = [
-  "silent devices",
-  "rollbacks",
-  "days with no report",
-  "restarts",
-  "days with a restart",
-  "lost connections",
-  "days with a lost connection",
-  "recent rollbacks",
-]
-
 fn explanation(group: ModelGroup, limits: Limits) -> List<Text> {
   var lines = [name(group)]
     + shortfalls("New", group.updated, limits)
@@ -147,10 +136,12 @@ fn explanation(group: ModelGroup, limits: Limits) -> List<Text> {
   lines.push(
     "warning sign old/1000 {if has_baseline { "expected/1000 " } else { "" }}new/1000 seen allowed"
   )
-  for i, sign in group.signs() {
-    if i < 7 or has_recent_rollbacks {
-      lines.push("{sign_titles[i]} {sign_row(sign, has_baseline, limits)}")
-    }
+  for warning in Warning.all {
+    lines.push("{warning.title} {sign_row(group.sign(warning), has_baseline, limits)}")
+  }
+
+  if has_recent_rollbacks {
+    lines.push("recent rollbacks {sign_row(group.recent_rollbacks(), has_baseline, limits)}")
   }
 
   lines
@@ -205,14 +196,12 @@ fn result_of(group: ModelGroup, limits: Limits) -> Str {
 }
 
 fn overview_row(group: ModelGroup, choices: Choices) -> Text {
-  var counts: List<Int> = [
-    group.updated.count(device => device.state == :reporting),
-    group.updated.count(device => device.state == :silent),
-    group.updated.count(device => device.state == :rolled_back)
-      + group.recent.count(was_undone => was_undone),
-    group.recent.count(was_undone => not was_undone),
-    group.older.size,
-  ]
-  if choices.has_later { counts.insert(3, group.moved_on) }
-  "{name(group)} {result_of(group, choices.limits)} {counts.map(count => "{count}").join(" ")}"
+  reporting = group.updated.count(device => device.state == :reporting)
+  silent = group.updated.count(device => device.state == :silent)
+  rolled_back = group.updated.count(device => device.state == :rolled_back)
+    + group.recent.count(was_undone => was_undone)
+  moved_on = if choices.has_later { " {group.moved_on}" } else { "" }
+  too_recent = group.recent.count(was_undone => not was_undone)
+  counts = "{reporting} {silent} {rolled_back}{moved_on} {too_recent} {group.older.size}"
+  "{name(group)} {result_of(group, choices.limits)} {counts}"
 }

@@ -1,6 +1,6 @@
 // A whole run as the model sees it: what the services hold, the command line, and what's printed.
 import ./model { Choices, Limits, Reports, Sample, ModelGroup, Sign, Version, Judged, Warning }
-import ./thermostats { Thermostat }
+import ../thermostats { Thermostat }
 
 // ## What goes in
 

@@ -1,21 +1,13 @@
-// Compares the program's logic with a slow model of the rules, on generated fleets. The model
-// counts in half days from the start of a three-day window. A baseline is the three days before it.
-import ./comparison { Comparison }
+// A slow model of the rules, which shares no logic with the program. It counts in half days from
+// the start of a three-day window. A baseline is the three days before it.
+import ../outcome
+import ../verdict { Advice }
 import ./exact { Exact }
-import ./fleet { DayReports, Device, Fleet, Group, Health }
-import ./history { Install }
-import ./outcome { Rollout }
-import ./pasts { Baseline }
-import ./recent_rollbacks
-import ./report { Report }
-import ./signals { Rate, Signal, Tolerance }
-import ./verdict { Advice, Policy }
-import ./window { Window }
 
 pub type Version = ancient | previous | candidate | successor
-type HalfDay = Int where -2 <= it <= 7
+pub type HalfDay = Int where -2 <= it <= 7
 type Small = Int where 0 <= it <= 2
-type Installs = List<(Version, HalfDay)> where it.size <= 3
+pub type Installs = List<(Version, HalfDay)> where it.size <= 3
 
 pub type Reports = [(Small, Small)?; 3]
 
@@ -42,8 +34,6 @@ pub data Sample {
   again: Listing? = none,
 }
 
-type Samples = List<Sample> where it.size <= 8
-
 // The command line. The limits' defaults are loose enough for a few devices to pass.
 pub data Choices {
   only_previous: Bool = false,
@@ -53,7 +43,7 @@ pub data Choices {
   has_baseline: Bool = false,
 }
 
-type Kinds = List<Kind> where it.size <= 3
+pub type Kinds = List<Kind> where it.size <= 3
 
 pub data Limits {
   min_devices: Minimum = 1,
@@ -64,12 +54,7 @@ pub data Limits {
 }
 
 type Minimum = Int where 1 <= it <= 24
-type Margin = Int where 0 <= it <= 600
-
-// It takes a number of devices with the same trouble to be far over a limit.
-pub data Crowd { sample: Sample, copies: Copies }
-pub type Copies = Int where 1 <= it <= 12
-pub type Crowds = List<Crowd> where it.size <= 4
+pub type Margin = Int where 0 <= it <= 600
 
 pub fn Sample.first_installs(self) -> List<(Version, Int)> {
   var all = List<(Version, Int)>()
@@ -84,7 +69,17 @@ pub fn Sample.later_installs(self) -> List<(Version, Int)> {
   later.installs.map(((version, half_day)) => (version, Int(half_day)))
 }
 
-// ## The model
+pub fn Sample.lose_reports(edit self, day: Int) {
+  if day < 0 {
+    @earlier.reports[day + 3] = none
+    return
+  }
+
+  @first.reports[day] = none
+  if edit @again is some(later) { later.reports[day] = none }
+}
+
+// ## The rules
 
 fn Sample.all_installs(self) -> List<(Version, Int)> { @first_installs() + @later_installs() }
 
@@ -112,7 +107,7 @@ fn Sample.updated_at(self) -> Int {
     else 1000
 }
 
-fn Sample.was_updated(self) -> Bool { @all_installs().any(install => install.0 == :candidate) }
+pub fn Sample.was_updated(self) -> Bool { @all_installs().any(install => install.0 == :candidate) }
 
 fn Sample.went_on(self, choices: Choices) -> Bool {
   choices.has_later
@@ -132,7 +127,7 @@ fn Sample.went_back(self) -> Bool {
   false
 }
 
-fn Sample.was_rolled_back(self, choices: Choices) -> Bool {
+pub fn Sample.was_rolled_back(self, choices: Choices) -> Bool {
   if @went_on(choices) { return @went_back() }
   @all_installs().any(install => install.0 != :candidate and install.1 >= @updated_at())
 }
@@ -143,7 +138,7 @@ fn Sample.has_moved_on(self, choices: Choices) -> Bool {
   @went_on(choices) and not @went_back() and @first_new_day() is none and is_alive
 }
 
-fn Sample.kept_the_update(self, choices: Choices) -> Bool {
+pub fn Sample.kept_the_update(self, choices: Choices) -> Bool {
   @was_updated() and not @was_rolled_back(choices) and not @has_moved_on(choices)
 }
 
@@ -553,280 +548,5 @@ pub fn model_advice(groups: [ModelGroup], empty_days: [Int], limits: Limits) -> 
     :wait
   } else {
     :proceed
-  }
-}
-
-// ## The program
-
-fn Limits.policy(self) -> Policy {
-  Policy {
-    min_devices: @min_devices,
-    min_days: @min_days,
-    min_reporting: @min_reporting,
-    tolerance: Tolerance { percent: u16(@tolerance), per_thousand: u16(@margin) },
-  }
-}
-
-const policy = Limits {}.policy()
-const judged = Window { start: Moment.epoch(), day_count: 3 }
-
-fn Kind.group(self) -> Group { Group { model: @model, heating: @heating } }
-
-fn Sample.listed(self, id: Int, installs: [(Version, Int)]) -> Device {
-  Device {
-    id: "{id}",
-    model: @kind.model,
-    heating: @kind.heating,
-    installs: installs.map(((version, half_day)) => {
-      Install { version: version.name, at: judged.start + 12h * half_day }
-    }),
-  }
-}
-
-fn send_reports(edit days: List<DayReports>, devices: Fleet, id: Int, reports: Reports) {
-  for day, report in reports {
-    (restarts, lost) = report else continue
-    days[day].add(devices, "{id}", Health { restarts: u32(restarts), lost_connections: u32(lost) })
-  }
-}
-
-fn compare(samples: [Sample], choices: Choices = Choices {}) -> List<Comparison> {
-  var devices = Fleet.new()
-  for i, sample in samples { devices.add(sample.listed(i, sample.first_installs())) }
-  for i, sample in samples {
-    if sample.again is not none { devices.add(sample.listed(i, sample.later_installs())) }
-  }
-
-  var days = List.filled(3, DayReports.new(devices))
-  for i, sample in samples { send_reports(edit days, devices, i, sample.first.reports) }
-  for i, sample in samples {
-    if sample.again is some(later) { send_reports(edit days, devices, i, later.reports) }
-  }
-
-  var baseline = Baseline {
-    window: Window { start: judged.midnight(-3), day_count: 3 },
-    daily_reports: List.filled(3, DayReports.new(devices)),
-  }
-
-  for i, sample in samples {
-    send_reports(edit baseline.daily_reports, devices, i, sample.earlier.reports)
-  }
-
-  var rollout = Rollout { new_version: "candidate" }
-  if choices.only_previous { rollout.old_versions.push("previous") }
-  if choices.has_later { rollout.later_versions.push("successor") }
-  comparison.by_group(
-    rollout,
-    judged,
-    devices,
-    days,
-    choices.required.map(kind => kind.group()),
-    choices.limits.min_devices,
-    if choices.has_baseline { baseline } else { none },
-  )
-}
-
-fn as_pair(rate: Rate) -> (Int, Int) { (Int(rate.count), Int(rate.exposure)) }
-
-// It began on the previous version, and has nothing to report on any day.
-fn quiet(take installs: Installs) -> Sample {
-  Sample {
-    kind: :t1_gas,
-    began_on: :previous,
-    first: Listing { installs, reports: [(0, 0), (0, 0), (0, 0)] },
-  }
-}
-
-// Each fleet has a quiet device on either side, so that its group often has a chance to pass.
-const quiet_pair: List<Sample> = [quiet([]), quiet([(:candidate, 0)])]
-
-fn expect_the_models_signs(group: Comparison, modeled: ModelGroup, limits: Limits) {
-  chosen = limits.policy()
-  expect Signal.all.map(signal => signal.name) == Warning.all.map(warning => warning.name)
-  for signal in Signal.all {
-    warning = Warning.from_name(signal.name) else panic("they have the same names")
-    sign = modeled.sign(warning)
-    expect as_pair(signal.seen(group)) == sign.new_rate
-    expect as_pair(group.older.rate(signal)) == warning.rate(modeled.older)
-    expect as_pair(signal.old_rate(group)) == sign.old_rate
-    expect signal.expected(group, chosen).map(as_pair) == sign.expected
-    expect signal.is_far_over(group, chosen) == sign.is_far_over(limits)
-  }
-
-  recent = modeled.recent_rollbacks()
-  expect as_pair(recent_rollbacks.seen(group)) == recent.new_rate
-  expect as_pair(recent_rollbacks.old_rate(group)) == recent.old_rate
-  expect recent_rollbacks.is_far_over(group, chosen) == recent.is_far_over(limits)
-}
-
-fn expect_the_models_answers(samples: [Sample], choices: Choices) {
-  groups = compare(samples, choices)
-  modeled = model_groups(samples, choices)
-  expect groups.map(group => (group.group, group.is_required))
-    == modeled.map(group => (group.kind.group(), group.is_required))
-
-  chosen = choices.limits.policy()
-  for i, group in groups {
-    expect group.moved_on == modeled[i].moved_on
-    expect_the_models_signs(group, modeled[i], choices.limits)
-    expect verdict.passes(group, chosen) == modeled[i].passes(choices.limits)
-    expect verdict.advice_from(group, chosen) == modeled[i].advice(choices.limits)
-  }
-
-  expect verdict.recommend(groups, chosen)
-    == model_advice(modeled, empty_days(samples, choices), choices.limits)
-}
-
-test "the rates and the recommendation match the model's" (
-  drawn: Samples,
-  only_previous: Bool,
-  required: Kinds,
-) {
-  for has_baseline in [false, true] {
-    for has_later in [false, true] {
-      expect_the_models_answers(drawn + quiet_pair, Choices {
-        only_previous,
-        has_later,
-        required,
-        has_baseline,
-      })
-    }
-  }
-}
-
-// The crowds, with 12 quiet devices on each side of the first group, and `on_old` in the others.
-pub fn crowded_fleet(crowds: [Crowd], on_old: Copies) -> List<Sample> {
-  var samples = crowds.flat_map(crowd => List.filled(crowd.copies, crowd.sample))
-  for sample in quiet_pair { samples.grow_by(12, sample) }
-  for kind in Kind.all[1..] {
-    if crowds.any(crowd => crowd.sample.kind == kind) {
-      samples.grow_by(on_old, Sample { ..quiet([]), kind })
-    }
-  }
-
-  samples
-}
-
-pub fn Sample.lose_reports(edit self, day: Int) {
-  if day < 0 {
-    @earlier.reports[day + 3] = none
-    return
-  }
-
-  @first.reports[day] = none
-  if edit @again is some(later) { later.reports[day] = none }
-}
-
-test "the answers match the model's for crowds of devices, under any limits" (
-  crowds: Crowds,
-  on_old: Copies,
-  choices: Choices,
-) {
-  for has_baseline in [false, true] {
-    expect_the_models_answers(crowded_fleet(crowds, on_old), Choices { ..choices, has_baseline })
-  }
-}
-
-// Each crowd is in the first group and has one history, so that most signs are adjusted.
-pub data Home { copies: Copies, updated_at: HalfDay?, before: Reports, after: Reports }
-pub type Homes = List<Home> where it.size <= 6
-
-pub fn fleet_of(homes: [Home]) -> List<Sample> {
-  homes.flat_map(home => {
-    var sample = quiet(if home.updated_at is some(at) { [(:candidate, at)] } else { [] })
-    sample.earlier.reports = home.before
-    sample.first.reports = home.after
-    List.filled(home.copies, sample)
-  }) + quiet_pair
-}
-
-test "the answers match the model's for homes with all sorts of pasts" (
-  homes: Homes,
-  margin: Margin,
-) {
-  limits = Limits { min_reporting: 10, tolerance: 0, margin: margin / 10 }
-  expect_the_models_answers(fleet_of(homes), Choices { limits, has_baseline: true })
-}
-
-test "the answers match the model's for every short history with an update and a later release" {
-  reports: Reports =
-    each([(1, 0), (2, 0), (0, 1)], [(1, 0), (2, 0), none], [(1, 0), none, none], [none, none, none])
-  times: List<HalfDay> = [-2, 0, 1, 3, 4, 6]
-  for updated_at in times {
-    for went_on_at in times {
-      for at in times {
-        for version in Version.all {
-          var sample = quiet([(:candidate, updated_at), (:successor, went_on_at), (version, at)])
-          sample.first.reports = reports
-          sample.earlier.reports = [(1, 2); 3]
-          expect_the_models_answers([sample] + quiet_pair, Choices {
-            has_later: true,
-            has_baseline: true,
-          })
-        }
-      }
-    }
-  }
-}
-
-// ## What must never happen, whenever a device was updated
-
-// The numbers in a group's row of the overview.
-data RowCounts { reporting: Int, silent: Int, rolled_back: Int, moved_on: Int, too_recent: Int }
-
-fn printed_counts(groups: [Comparison], name: Str, has_later_releases: Bool) -> RowCounts {
-  findings = Report {
-    version: "candidate",
-    window: judged,
-    policy,
-    groups,
-    has_later_releases,
-    unmatched: 0,
-  }
-
-  text = findings.render(verdict.recommend(groups, policy))
-  row = text.lines().last_where(line => line.starts_with(name)) else panic("each group has a row")
-  match row.words().filter_map(word => word.to_int()) {
-    [reporting, silent, rolled_back, moved_on, too_recent, _] if has_later_releases => RowCounts {
-      reporting,
-      silent,
-      rolled_back,
-      moved_on,
-      too_recent,
-    }
-    [reporting, silent, rolled_back, too_recent, _] if not has_later_releases => RowCounts {
-      reporting,
-      silent,
-      rolled_back,
-      moved_on: 0,
-      too_recent,
-    }
-    else => panic("a row has a count for each column")
-  }
-}
-
-test "every updated device is shown once, and as rolled back just if it was" (drawn: Samples) {
-  samples = drawn + quiet_pair
-  choices = Choices { has_later: each(false, true) }
-  groups = compare(samples, choices)
-  for group in groups {
-    members = samples.filter(sample => sample.kind.group() == group.group)
-    RowCounts { reporting, silent, rolled_back, moved_on, too_recent } =
-      printed_counts(groups, "{group.group}", choices.has_later)
-    expect rolled_back == members.count(sample => sample.was_rolled_back(choices))
-    expect reporting + silent + too_recent
-      == members.count(sample => sample.kept_the_update(choices))
-    expect reporting + silent + rolled_back + moved_on + too_recent
-      == members.count(sample => sample.was_updated())
-  }
-}
-
-test "it never continues with more rollbacks in all than the margin allows" (wave: List<Installs>) {
-  samples = wave.map(installs => quiet(installs)) + quiet_pair
-  choices = Choices { has_later: each(false, true) }
-  rolled_back = samples.count(sample => sample.was_rolled_back(choices))
-  kept = samples.count(sample => sample.kept_the_update(choices))
-  if 1000 * rolled_back > policy.tolerance.per_thousand * kept {
-    expect verdict.recommend(compare(samples, choices), policy) != :proceed
   }
 }

@@ -26,10 +26,7 @@ pub fn Signal.seen(self, group: Comparison) -> Rate { @rate(group.updated) }
 // Everything that went wrong on an updated device counts against the new firmware, but only those
 // that are still reporting earn it any allowance.
 fn Signal.earned(self, group: Comparison) -> Size {
-  claim result
-      == measured_over(self, group.updated.filter(device => device.state == :reporting)) by {
-    cases self
-  }
+  claim result == measured_over(self, group.updated.filter(device => device.state == :reporting))
 
   group.updated.sum(device => if device.state == :reporting { @exposure(device) } else { 0 })
 }

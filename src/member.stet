@@ -120,7 +120,6 @@ pub fn Member.of(
 
   installs = fleet.devices[position].installs
   reports = daily_reports.map(day => day.by_device[position])
-  prove reports == found.reports(position)
   standing = standing_of(rollout, window, installs, reports)
   Member {
     standing,

@@ -3,7 +3,7 @@
 // it. The one sign that's measured among recent devices is in recent_rollbacks.stet.
 part tally, homes, old_rate, expected, limits, far_over, proofs/signals
 
-import ./comparison { Comparison, Recent, ComparisonSpec }
+import ./comparison { Comparison, ComparisonSpec }
 import ./mean { Amount, Mean }
 import ./outcome { Outcome }
 import ./pasts { Cohort, Pasts }

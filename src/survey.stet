@@ -1,7 +1,7 @@
 // What the histories and reports say of each group. It's only for claims, and is written from the
 // rules, with no call of the code that it checks. A device is named by its position in the fleet.
 import ./comparison { Comparison, Recent, ComparisonSpec }
-import ./fleet { DayReports, Device, Fleet, Group, Health }
+import ./fleet { DayReports, Fleet, Group, Health }
 import ./history { Install }
 import ./outcome { Outcome, Rollout, Firmware }
 import ./pasts { Baseline, CohortSpec, PastsSpec }

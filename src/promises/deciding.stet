@@ -21,6 +21,8 @@ pub proof fn continuing_takes_enough_pasts(
   claim are_well_known(found, updated, policy) and are_well_known(found, others, policy)
 
   a_pass_has_enough_pasts(found, group, policy)
+
+  // In each kind, the pasts are as many as the devices that were heard from.
   count_pasts(found, updated)
   count_pasts(found, others)
 }

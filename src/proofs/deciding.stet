@@ -10,13 +10,8 @@ proof fn a_pass_has_enough_pasts(found: Survey, group: Group, policy: Policy) {
 
   claim found.cohort(found.reporting_among(members)).has_enough(policy)
   claim found.cohort(found.others_among(members, found.first_day(group))).has_enough(policy)
-
-  pasts = found.pasts_of(members, found.first_day(group)) else return
-  prove pasts.updated == found.cohort(found.reporting_among(members))
-    and pasts.other == found.cohort(found.others_among(members, found.first_day(group)))
 }
 
-// The pasts are as many as the devices that were heard from.
 proof fn count_pasts(found: Survey, positions: [Int]) {
   claim found.cohort(positions).pasts.size
     == positions.count(position => was_heard_before(found, position))
@@ -139,7 +134,6 @@ proof fn lost_pasts_change_just_the_judged(
     changed.is_under_way(group, day) == found.is_under_way(group, day)
   }
 
-  prove after.older == before.older
   prove every day: Int {
     changed.old_side_of(found.members(group), day) == found.old_side_of(found.members(group), day)
       and changed.old_day(group, day) == found.old_day(group, day)
@@ -151,16 +145,11 @@ proof fn lost_pasts_change_just_the_judged(
   updated = found.reporting_among(found.members(group))
   others = found.others_among(found.members(group), found.first_day(group))
   prove changed.reporting_among(found.members(group)) == updated
-  prove changed.others_among(found.members(group), found.first_day(group)) == others
   prove every position in others { changed.past(position) == found.past(position) }
   same_pasts_same_cohort(found, changed, updated)
   same_pasts_same_cohort(found, changed, others)
-  prove before.pasts?.updated == found.cohort(updated)
-    and before.pasts?.other == found.cohort(others)
   prove after.pasts?.updated == changed.cohort(updated)
     and after.pasts?.other == changed.cohort(others)
-  prove before.pasts?.reporting == found.homes(updated)
-    and after.pasts?.reporting == changed.homes(updated)
 }
 
 proof fn same_pasts_same_old_sides(found: Survey, baseline: Baseline, positions: [Int], day: Int) {

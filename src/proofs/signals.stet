@@ -12,7 +12,6 @@ pub proof fn far_over_is_over(signal: Signal, group: ComparisonSpec, policy: Pol
   prove higher.exposure == usual.exposure and higher.count >= usual.count
   if usual.exposure > 0 {
     earned = measured_over(signal, updated.filter(device => device.state == :reporting))
-    prove 0 <= earned <= measured_over(signal, updated)
     more_exposure_allows_more(
       events(signal, updated),
       earned,

@@ -1,15 +1,22 @@
 # rollout-health
 
-Tells a thermostat maker whether to **continue**, **wait** or **stop** a firmware rollout. It joins
-installation histories to daily health reports, and compares the new firmware with the old within
-each group that shares a model and heating type. Silence counts as a warning sign.
+A thermostat maker has sent new firmware to a small part of its fleet, and has to decide whether to send
+it to the rest. This command recommends whether to **continue**, **wait** or **stop**, and shows which
+groups of thermostats are responsible.
+
+It reads each thermostat's installation history from one service, and its daily counts of restarts and
+lost connections from another. It then compares the new firmware with the old, within each group that
+shares a model and heating type. A thermostat that goes silent or is rolled back counts against the new
+firmware too. Please read "Before you trust the answer" before you act on a recommendation.
 
 ## Running it
-Build it with `stet build`, which writes tmp/main. This tries it on a made-up fleet, whose other
-stories are `good`, `early`, `restarts`, `rollbacks`, `hidden`, whose harm only a baseline shows, and
-`ahead`, which needs `--later 2.1`:
+You can try it without any real services. The first command below builds the program as tmp/main. The
+second runs it on a made-up fleet, in which firmware 2.0 silences some thermostats in one group.
 
+    stet build
     python3 demo/fleet.py silence tmp/main --new 2.0
+
+It prints this report, and exits with 4 for "stop". The dates follow the clock, so yours will differ.
 
 ```
 Recommendation: stop
@@ -33,7 +40,17 @@ T200 / gas        pass         2488      12            0           0   22500
 T200 / heat pump  stop         2136     364            0           0   22500
 ```
 
-For real services, set `INSTALLS_URL`, `INSTALLS_TOKEN`, `HEALTH_URL` and `HEALTH_TOKEN`, and run
+The first table explains the group that's responsible. For each warning sign, it gives the rates on the
+old and new firmware, how much was seen on the new, and how much was allowed. The second table counts
+every group's devices.
+
+The demo has other fleets, which you can name in place of `silence`:
+- In `good` the firmware is harmless, and in `early` one group has too little evidence so far.
+- In `restarts` and `rollbacks`, it harms one group in those ways.
+- In `hidden`, only a run with `--baseline` shows the harm.
+- In `ahead`, some homes went on to the next release, so it needs `--later 2.1`.
+
+To judge a real rollout, set `INSTALLS_URL`, `INSTALLS_TOKEN`, `HEALTH_URL` and `HEALTH_TOKEN`, and run
 `tmp/main --new VERSION`. The URLs have to be https, or on this machine.
 
 | Option | Default | Meaning |
@@ -54,6 +71,76 @@ It exits with 0 for continue, 3 for wait and 4 for stop. It exits with 1 if a se
 full, an installation is dated more than 24 hours after the run began, or the report can't be printed.
 It exits with 2 for a wrong option or setting.
 
+## Before you trust the answer
+The program follows its rules, but the rules can't make every comparison fair. These are the known ways
+in which they mislead. "How it decides" explains the terms, and the figures are for the default options.
+
+**"Continue" can miss harm**
+- **Devices that die of a late update aren't called silent yet.** They're "too recent", and add to the
+  recent rollbacks that are allowed. Beside one recent rollback, 499 of them give "wait" and 500 give
+  "continue", even if none has been heard from since its update.
+- **Devices that are stuck reinstalling look healthy,** since days of installation are set aside. They can
+  restart 50 times on each of six such days, and pass on the one other day alone.
+- **A group that isn't required can show any number of restarts if it has no old devices.** Its row just
+  says "not required". With one old device that would be "wait", and with 50 it would be "stop".
+- **One faulty old device can hide a tenfold rise.** If it loses 20,000 connections a day, it raises its
+  whole group's limit.
+- **Much of the data can be missing.** One report from one device is enough for a day not to be empty.
+  Devices that the installation service doesn't list are left out, and only the report's last line
+  mentions them. Nothing else that a service leaves out can be noticed.
+- **A second spelling of the new version goes unmentioned.** Devices that got "v2.0" and died appear
+  nowhere in a report on 2.0. And if `--new` is given twice, only the last is judged.
+- **A group's waves share one limit for each sign.** So allowance that one wave didn't use, after a storm
+  for instance, can cover another wave's harm.
+
+**"Stop" or "wait" can blame harmless firmware**
+- **The limits are strict,** so good firmware can get "wait" by chance until a group has a few thousand
+  updated devices.
+- **Ordinary turnover can give "stop".** An updated device is silent even if it was unplugged for other
+  reasons, or wasn't reporting before its update. Old devices that were gone before the judged days are
+  left out instead. Losing one in 1,000 of both kinds each day for twenty days can be enough.
+- **A second try at an update can look like silence.** A device that gets the new firmware on each of the
+  last two judged days has no day on it, so it's silent even if it reports daily. Twenty of those beside
+  501 healthy ones give "stop".
+
+**Either can come from an unfair comparison**
+- **Updated thermostats aren't a fair sample.** If the best-connected go first, harmful firmware can get
+  "continue", and if troubled homes do, harmless firmware can get "stop". `--baseline` allows for that.
+- **The two sides needn't cover the same days.** An old side runs to the last judged day, whichever days
+  the wave was on the new firmware or reported for. That goes for "silent devices" and "days with no
+  report", and for every sign of a wave that has even one report for a day with too few old ones. Trouble
+  on the old side on other days can then excuse harm, and calm can give "stop".
+- **A wave with too few old devices of its own uses the group's old side,** so trouble from before that
+  wave can raise its limits.
+- **The reports of silent and rolled-back devices are seen,** though their days have no weight in the old
+  rates.
+
+**With `--baseline`**
+- **Choose calm days, and not the days by which devices were picked for the update.** A storm in the
+  baseline distorts what's expected. And homes that were picked for a bad week tend to do better afterward
+  anyway, so that week would excuse harm.
+- **A gap in the baseline excuses dead devices.** If the updated devices missed eight of its ten days, 100
+  of 501 can go silent and still get "continue". The report says "passes only with the baseline".
+- **An early outage can decide whether a group is adjusted at all.** The pasts that it needs are counted
+  over its whole old side, which begins with its first pilot. Old devices with no past that report only
+  before the main wave can leave it short, and turn "continue" into "stop".
+
+**With later releases**
+- **Naming a fix that was sent to the homes that the new firmware harmed can hide that harm.** Those homes
+  no longer count as rolled back, and if they have no judged day on the new firmware, a single report lets
+  them move on. Nothing that went wrong on them is seen then, even if they went silent afterward.
+- **Going back by way of a later release is no rollback.** With `--later 2.1`, devices that went from 2.0
+  to 2.1 and then to 1.9 can all be "reporting" by reports from 1.9, though none has 2.0 any more. Those
+  that went from 2.0 to 1.9 and then to 2.1 stay rolled back.
+- **A later release that isn't named counts as old firmware** on devices that never had the new, unless
+  `--old` leaves it out. Its faults then excuse the new firmware's. A misspelled `--later` does the same,
+  with no warning.
+- **The program can't tell which release silenced a device.** One that's counted as silent may have died of
+  the later release, and the new firmware gets the blame.
+
+**There may be no answer.** A service that never sends a last page, and has a fresh cursor for each, is
+read without end.
+
 ## How it decides
 - A device is *recent* if it first got the new firmware on the last judged day or later. The other
   updated devices are *judged*. `--later` makes exceptions to this rule and the next.
@@ -63,7 +150,7 @@ It exits with 2 for a wrong option or setting.
 - A **wave** is a group's reporting devices that share their first judged day on the new firmware. Its
   old side is the group's time on old firmware from that day on. If that has fewer than
   `--min-devices` reporting devices, the wave uses the group's old side instead, which begins with the
-  group's first day on the new firmware. Trouble from before that wave can then raise its limits.
+  group's first day on the new firmware.
 - For the four signs of restarts and lost connections, a wave is compared **day by day**. Its old rate is
   the average of the group's daily rates on old firmware, weighted by its own reports on the new firmware
   for each day. That takes `--min-devices` old reports for each day with any weight. Otherwise, and for
@@ -83,28 +170,11 @@ It exits with 2 for a wrong option or setting.
 - **Continue** if every required group passes, no other raises an alarm, and each judged day has a
   report from some listed device. Otherwise, **wait**.
 
-The limits are strict, so good firmware can get "wait" by chance until a group has a few thousand
-updated devices. And an updated device is silent even if it wasn't reporting before its update, while
-old devices like it are left out, so such devices can give "stop" for harmless firmware. NOTES.md has the
-smaller rules.
-
-**The days can still differ.** An old side runs to the last judged day, whichever days the wave was on the
-new firmware or reported for. That goes for "silent devices" and "days with no report", and for every sign
-of a wave that has even one report for a day with too few old ones. Trouble on the old side on other days
-can then excuse harm, and calm can give "stop" for harmless firmware. The reports of silent and
-rolled-back devices are seen too, though their days have no weight.
-
-A group's waves share one limit for each sign. So allowance that one wave didn't use, after a storm for
-instance, can cover another wave's harm.
+NOTES.md has the smaller rules.
 
 ### With a baseline
-Updated thermostats aren't a fair sample. If the best-connected go first, harmful firmware can get
-"continue", and if troubled homes do, harmless firmware can get "stop". `--baseline` allows for how they
-were doing before their update.
-
-**Choose calm days, and not the days by which devices were picked for the update.** A storm in the
-baseline distorts what's expected. And homes that were picked for a bad week tend to do better afterward
-anyway, so that week would excuse harm.
+`--baseline` names some earlier days, which show how the updated thermostats were doing before their
+update. Their limits then start from that.
 
 - A device's **past** is its baseline days that count as old firmware, if it reported for any of them.
   The *updated* pasts are those of a group's reporting judged devices. The *other* pasts are those of the
@@ -134,13 +204,6 @@ group that passes only with the baseline is named after the table of groups.
 ### With later releases
 Test homes often get the next release while this one is still rolling out. That counts as a rollback,
 unless `--later` names the release.
-
-**Naming a fix that was sent to the homes that the new firmware harmed can hide that harm.** Those homes
-no longer count as rolled back, and if they have no judged day on the new firmware, a single report lets
-them move on. Nothing that went wrong on them is seen then.
-
-**The program can't tell which release silenced a device.** One that's counted as silent may have died of
-the later release, and the new firmware gets the blame.
 
 - A device that got a later release after it first got the new firmware isn't rolled back. If any judged
   day counts for it as new firmware, it's reporting or silent as usual, and its report for the last
@@ -175,81 +238,97 @@ like a silent one on the old firmware.
 ## What's proved
 The program is proved to follow the rules under "How it decides", from the services' pages to the exit
 code. For that, the rules are written out a second time, with none of the code that they check. That
-doesn't show that the rules are fair to the firmware: REVIEWS.md has cases where they aren't.
+doesn't show that the rules are fair to the firmware, so the warnings above still apply.
 
-Three gaps run through what follows:
-- **Recent devices are never called silent.** One that's "too recent" adds to the recent rollbacks that
-  are allowed, even if it hasn't been heard from since its update.
-- **`--later` takes devices out of the checks.** A device that has moved on may have gone silent after
-  one report. And one that went back to old firmware by way of a later release isn't rolled back. It can
-  even be "reporting" by a report from the old firmware.
-- **The two sides needn't cover the same days,** except where a wave is compared day by day.
+Each line below ends with where to find its claim. A name in lower case with no dot is a promise in
+src/promises/, and any other is a function that has the claim at its top.
 
 **Reading**
 - There's no recommendation unless every page of the histories and of each judged day's and baseline
-  day's reports has come, up to one that says it's the last.
+  day's reports has come, up to one that says it's the last. (`Services.read_fleet`, `Services.read_day`,
+  and "What a run is held to" in src/main.stet)
 - The fleet has each listed device once, with the installations of all its listings and no others.
+  (`Services.read_fleet`, and the type `Fleet`)
 - For each day, a device has the highest of each count that it sent, and no report if it sent none. So
-  repeats and their order change nothing.
+  repeats and their order change nothing. (`Services.read_day`)
 - There's no recommendation if any installation is dated more than 24 hours after the run began.
-- The judged days are the latest that have been over for the whole grace period.
-- A baseline has just the days from FIRST to LAST, and they're all before the judged days.
+  (`main.read_fleet`)
+- The judged days are the latest that have been over for the whole grace period. (`window.settled`)
+- A baseline has just the days from FIRST to LAST, and they're all before the judged days. ("What a run is
+  held to" in src/main.stet)
 
 **Counting**
 - Each group that has a device or is named by `--require` is compared once, on just its own devices.
+  (`assessment.assess`)
 - A device's day belongs to at most one firmware version, and to none if anything was installed on
-  it that day. A day on a release that `--later` names counts for neither side, and is in no past.
+  it that day. (`a_day_has_one_firmware`, `history.version_on`)
+- A day on a release that `--later` names counts for neither side, and is in no past.
+  (`a_later_release_counts_for_neither_side`)
 - Each device's state, counts and past are just what the rules give for its history and reports.
+  (`Member.of`)
 - Each device that ever got the new firmware is counted in just one of reporting, silent, rolled back,
   moved on and too recent. It's never "reporting" if its report for the last judged day is missing.
+  (`each_device_is_counted_once`, `assessment.assess`, `Rollout.on_new`)
 - A device that sent nothing for the judged days after the one on which it first got the new firmware is
   counted as silent or rolled back, once there's such a day. It has never moved on.
+  (`nothing_hides_a_dead_device`)
 - Going straight from the new firmware to a version that `--later` doesn't name is always counted as a
   rollback, however lately it happened, and whatever was installed afterward.
+  (`going_back_is_always_a_rollback`, `assessment.assess`)
 - Without `--later`, no device has moved on, and one is rolled back just if another version was installed
-  over the new one, or at the same instant.
+  over the new one, or at the same instant. (`only_a_later_release_excuses`)
 - An old side uses only reports for days on old firmware, and none from two or more days before it begins.
+  (`only_its_own_days_speak_for_the_old`)
 - Each reporting device is in just one wave. No other device is in any, or has weight in their average.
+  (`only_reporting_devices_have_weight`, `Signal.shares`)
 - If a wave has enough old devices of its own, no report for a judged day before the day of its update
   changes that, or its weights, or the old side and days that it's compared with, or the pasts on them.
   That this leaves what it's allowed unchanged is only tested, and with a baseline, only where the group
-  has enough pasts either way.
+  has enough pasts either way. (`earlier_trouble_changes_no_wave`)
 - Nothing that a device sent from the day on which it first got the new firmware changes its past, and
-  none of those days is in it.
+  none of those days is in it. (`a_past_ends_before_the_update`)
 
 **Deciding**
 - The recommendation is exactly the one that the rules give for those counts and the command line,
-  whether that's continue, wait or stop.
+  whether that's continue, wait or stop. (`assessment.assess`, and "What a run is held to" in
+  src/main.stet)
 - Apart from `--help`, exit codes 0, 3 and 4 only ever mean that recommendation, and only come once the
-  whole report has been printed.
+  whole report has been printed. (`main.main`)
 - "Continue" is given only if all of these hold:
   - Some group is required, and every required group has enough evidence and is within every limit. With
-    a baseline, each also has enough pasts of both kinds.
+    a baseline, each also has enough pasts of both kinds. (`verdict.recommend`,
+    `continuing_takes_enough_pasts`)
   - Each judged day and baseline day has a report from some listed device. One report is enough.
+    (`assessment.assess`)
   - In each required group, at least `--min-devices` and `--min-reporting` percent of the judged devices
-    weren't rolled back, and sent a report for the last judged day.
+    weren't rolled back, and sent a report for the last judged day. (`silence_is_never_taken_for_health`)
   - No required group has more rollbacks than `--margin` for each 1,000 of its reporting, silent and too
-    recent devices, however badly the old firmware is doing.
+    recent devices, however badly the old firmware is doing. (`rollbacks_are_never_excused`)
   - In any other group, once up to eight rollbacks are set aside, at least `--min-reporting` percent of the
     updated devices weren't rolled back. Those that moved on aren't counted.
+    (`rollbacks_hold_up_any_group`)
 - "Continue" is always given if some group is required, every group passes, no day is without reports,
-  and no group that isn't required raises the alarm for recent rollbacks.
+  and no group that isn't required raises the alarm for recent rollbacks. (`verdict.recommend`,
+  `assessment.assess`)
 - The past of a judged device that's silent or rolled back changes nothing that's allowed, nor whether
   its group passes. It can change whether the group is far over a limit.
+  (`lost_devices_pasts_allow_nothing`)
 - So long as a group's old sides and pasts stay the same:
   - One more silent judged device, or one more rollback, never makes it pass.
+    (`a_lost_device_never_helps`, `a_recent_rollback_never_helps`)
   - If it passes, it would pass without its recent devices, which change nothing that's allowed for the
-    judged ones.
+    judged ones. (`recent_devices_are_no_evidence`, `recent_devices_earn_nothing_for_others`)
 
 **Where the proofs stop.** They begin with the pages and options as they were parsed, and end with the
 groups and advice that are handed to the report. They don't show that a run finishes or succeeds.
 Overflow and indexes are checked as it runs, and a failed check ends it with no recommendation.
-Responses are checked as they're read, but a service that leaves something out can't be noticed.
+Responses are checked as they're read.
 
-**Only tested** are the options' names and defaults, the services' addresses, tokens and JSON, retries
-and time limits, the messages, and what the report says, including the order of the groups, which of them
+## What's only tested
+No proof covers the options' names and defaults, the services' addresses, tokens and JSON, retries
+and time limits, the messages, or what the report says, including the order of the groups, which of them
 pass only with the baseline, and the count of devices with no history. The proofs round rates as the code
-does, so it's also only tested that old and expected rates are within a millionth of the exact ones, and
+does, so it's only tested that old and expected rates are within a millionth of the exact ones, and
 that a count that's exactly at its limit passes. These are only tested too, on generated fleets:
 - If all devices have the same restarts and lost connections as each other on each day, and each day has
   enough old reports, those signs' old rates are the reporting devices' own.
@@ -263,3 +342,23 @@ device 100,000 installations or a group 366 waves, and run the built program on 
 
 A million devices over seven days took about 3.5 s of processor time and 420 MB, or 6 s and 480 MB with
 a baseline of seven days. 20,000 devices over 366 days took 2.2 s in one wave, and 2.6 s in 366.
+
+## Finding your way in the code
+`stet prove --thorough` checks the proofs, and `stet test --thorough --scripts` runs the tests. All of
+these are in src/, in the order in which a run uses them.
+
+| Where | What it does |
+|-|-|
+| main, window | Reads the options, and chooses the days |
+| services, paging, fleet | Reads both services, and joins the reports to the devices |
+| history, outcome, member | Works out what one device gives its group |
+| comparison, waves, pasts | Adds up each group's sides, waves and pasts |
+| signals and its parts, recent_rollbacks | Sets each warning sign's limit, and measures the group against it |
+| verdict, assessment, report | Chooses the recommendation, and prints it |
+| survey, and names that end in `_spec` or `Spec` | Writes the rules out a second time, for the claims |
+| promises/, proofs/ | States the promises above, and holds the lemmas that prove them |
+| model/ | Holds the slow model, and the tests that compare the program with it |
+| runs/ | Tests whole runs by topic, on fleets that are made with thermostats.tests |
+
+The second statement of the rules and the slow model are there to check the code, so never merge either
+with it.
